@@ -1,0 +1,15 @@
+// A scoring group. Nobody assigns tests to it: it holds every test that's within its limits.
+import ./ids { DimensionId, GroupId }
+import ./test_case { Amount, TestCase }
+
+pub const max_points = 10_000
+
+pub type Points = Int where 1 <= it <= max_points
+
+// A dimension that has no entry in `limits` may be any size.
+pub data Group { key id: GroupId, points: Points, limits: Map<DimensionId, Amount> = Map() }
+
+// A size that hasn't been recorded isn't known to be within a limit, so it keeps the test out.
+pub fn Group.holds(self, test: TestCase) -> Bool {
+  @limits.all((dimension, limit) => test.input.sizes.get(dimension) is some(size) and size <= limit)
+}

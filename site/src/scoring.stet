@@ -1,0 +1,98 @@
+// What a solution would score on a set of tests.
+import ./group { Group }
+import ./ids { SolutionId }
+import ./test_case { TestCase }
+
+pub type Outcome = passed | failed | undecided
+
+// One failure settles a group, whatever is missing. A group with no tests has shown nothing about
+// any solution, so it's undecided, and doesn't hand out its points for free.
+pub fn outcome(tests: [TestCase], group: Group, solution: SolutionId) -> Outcome {
+  spec has_tests = any test in tests { group.holds(test) }
+  spec all_pass = every test in tests { not group.holds(test) or test.accepts(solution) }
+  claim (result == :passed) == (has_tests and all_pass)
+  claim (result == :failed) == (any test in tests { group.holds(test) and test.catches(solution) })
+
+  if tests.any(test => test.catches(solution) and group.holds(test)) { return :failed }
+  if tests.any(test => test.awaits(solution) and group.holds(test)) { return :undecided }
+  if tests.any(test => group.holds(test)) { :passed } else { :undecided }
+}
+
+// The least and the most that a solution can end up with, once its missing results are in.
+pub data Score { least: Int, most: Int }
+
+pub fn Score.is_decided(self) -> Bool { @least == @most }
+
+fn points_won(group: Group, result: Outcome) -> Int {
+  if result == :passed { group.points } else { 0 }
+}
+
+fn points_in_reach(group: Group, result: Outcome) -> Int {
+  if result == :failed { 0 } else { group.points }
+}
+
+pub fn score(tests: [TestCase], groups: [Group], solution: SolutionId) -> Score {
+  claim result.least <= result.most
+  claim result.is_decided()
+    == (every group in groups { outcome(tests, group, solution) != :undecided })
+
+  Score {
+    least: groups.sum(group => points_won(group, outcome(tests, group, solution))),
+    most: groups.sum(group => points_in_reach(group, outcome(tests, group, solution))),
+  }
+}
+
+// Whether `later` has the same inputs as `tests`, and every result that they have for a solution.
+pub spec fn fills_in(later: [TestCase], tests: [TestCase], solution: SolutionId) -> Bool {
+  later.size == tests.size and every i in 0..tests.size {
+    identical(later[i].input, tests[i].input)
+      and (tests[i].awaits(solution)
+        or later[i].results.get(solution) == tests[i].results.get(solution))
+  }
+}
+
+// The page never promises a score that a missing result could take away, or rules out one that
+// it could bring.
+pub proof fn missing_results_stay_in_range(
+  tests: [TestCase],
+  later: [TestCase],
+  groups: [Group],
+  solution: SolutionId,
+) {
+  require fills_in(later, tests, solution)
+
+  claim score(tests, groups, solution).least <= score(later, groups, solution).least
+  claim score(later, groups, solution).most <= score(tests, groups, solution).most
+
+  prove every group in groups {
+    outcome(tests, group, solution) == :undecided
+      or outcome(later, group, solution) == outcome(tests, group, solution)
+  } by {
+    decided_groups_stay_decided(tests, later, group, solution)
+  }
+
+  sum_le(
+    groups,
+    group => points_won(group, outcome(tests, group, solution)),
+    group => points_won(group, outcome(later, group, solution)),
+  )
+  sum_le(
+    groups,
+    group => points_in_reach(group, outcome(later, group, solution)),
+    group => points_in_reach(group, outcome(tests, group, solution)),
+  )
+}
+
+proof fn decided_groups_stay_decided(
+  tests: [TestCase],
+  later: [TestCase],
+  group: Group,
+  solution: SolutionId,
+) {
+  require fills_in(later, tests, solution)
+
+  claim outcome(tests, group, solution) == :undecided
+    or outcome(later, group, solution) == outcome(tests, group, solution)
+
+  prove every i in 0..tests.size { group.holds(later[i]) == group.holds(tests[i]) }
+}

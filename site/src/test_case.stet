@@ -1,0 +1,74 @@
+// A test: its input, and what each solution did with that input.
+import ./ids { DimensionId, SolutionId, TestId }
+
+pub table Verdict | code: Str | label: Str {
+  accepted        | "AC"      | "Accepted"
+  wrong_answer    | "WA"      | "Wrong answer"
+  too_slow        | "TLE"     | "Time limit exceeded"
+  out_of_memory   | "MLE"     | "Memory limit exceeded"
+  crashed         | "RE"      | "Runtime error"
+}
+
+// The size of an input in one dimension, such as its N, or a group's limit on that.
+pub type Amount = Int where it >= 0
+
+// `text` is the input itself, or the command that generates it.
+pub data Input { sizes: Map<DimensionId, Amount> = Map(), text: Text = "" }
+
+// Filling in a size that had never been recorded says more about the same input. Any other
+// difference makes it a new one.
+pub fn Input.differs_from(self, earlier: Input) -> Bool {
+  claim if @text != earlier.text { result }
+  claim every dimension, size in earlier.sizes { @sizes.get(dimension) == size or result }
+  claim if self == earlier { not result }
+
+  @text != earlier.text or earlier.sizes.any((dimension, size) => @sizes.get(dimension) != size)
+}
+
+pub type TestCase {
+  pub readonly id: TestId,
+  pub name: Text,
+  pub is_pinned: Bool = false,
+  pub readonly input: Input,
+  pub readonly results: Map<SolutionId, Verdict> = Map(),
+}
+  // No result outlives the input that it was observed on, whichever method changes that.
+  claim every method { not @input.differs_from(old @input) or @results.is_empty() }
+
+pub fn TestCase.new(id: TestId, name: Str, input: Input) -> TestCase {
+  TestCase { id, name, input }
+}
+
+pub fn TestCase.set_input(edit self, input: Input) {
+  claim @input == input
+  claim if input.differs_from(old @input) { @results.is_empty() } else { @results == old @results }
+
+  if input.differs_from(@input) { @results.clear() }
+  @input = input
+}
+
+// Records what a solution did, or with none, forgets it.
+pub fn TestCase.record(edit self, solution: SolutionId, verdict: Verdict?) {
+  claim @results.get(solution) == verdict
+  claim every other: SolutionId {
+    other == solution or @results.get(other) == (old @results).get(other)
+  }
+
+  if verdict is some(observed) {
+    @results[solution] = observed
+  } else {
+    @results.swap_remove(solution)
+  }
+}
+
+pub fn TestCase.accepts(self, solution: SolutionId) -> Bool {
+  @results.get(solution) is some(:accepted)
+}
+
+pub fn TestCase.catches(self, solution: SolutionId) -> Bool {
+  claim result == (@results.has(solution) and not @accepts(solution))
+
+  @results.get(solution) is some(verdict) and verdict != :accepted
+}
+
+pub fn TestCase.awaits(self, solution: SolutionId) -> Bool { not @results.has(solution) }
