@@ -1,0 +1,170 @@
+// One contest problem, and every change that can be made to it.
+import unicode
+import ./group { Group, Points }
+import ./ids { DimensionId, GroupId, ProblemId, SolutionId, TestId }
+import ./solution { Intent, Solution }
+import ./test_case { Amount, Input, TestCase, Verdict }
+
+// A way in which an input is large or small, such as N, Q or the greatest value in it.
+pub data Dimension { key id: DimensionId, name: Text }
+
+// A record is `gone` if another tab has deleted it.
+pub type Refusal = blank_name | name_taken(Text) | gone
+
+Refusal is Shown {
+  fn text(self) -> LogLine {
+    match self {
+      :blank_name => "Give it a name."
+      :name_taken(name) => "The name “{name}” is already taken."
+      :gone => "That has been deleted, perhaps in another tab."
+    }
+  }
+}
+
+pub type Problem {
+  pub readonly id: ProblemId,
+  pub name: Text,
+  pub readonly dimensions: List<Dimension> = [],
+  pub readonly groups: List<Group> = [],
+  pub readonly tests: List<TestCase> = [],
+  pub readonly solutions: List<Solution> = [],
+  // An id is never used twice, so a new record can't inherit what was said about a deleted one.
+  last_id: Int = 0,
+}
+
+pub fn Problem.new(id: ProblemId, name: Str) -> Problem { Problem { id, name } }
+
+fn Problem.new_id(edit self) -> Int {
+  @last_id += 1
+  @last_id
+}
+
+// Returns the name without the spaces round it, unless it's blank or is one of `others`.
+pub fn free_name(typed: Str, others: [Text]) -> Text {
+  name = unicode.trim(typed)
+  if name.is_empty() { fail Refusal.blank_name }
+  if others.any(other => is_same_name(other, name)) { fail Refusal.name_taken(name) }
+  name
+}
+
+pub fn is_same_name(a: Str, b: Str) -> Bool { unicode.name_key(a) == unicode.name_key(b) }
+
+pub fn Problem.total_points(self) -> Int { @groups.sum(group => group.points) }
+
+pub fn Problem.add_dimension(edit self, typed: Str) -> ignorable DimensionId {
+  name = free_name(typed, @dimensions.map(other => other.name))
+  id = DimensionId(@new_id())
+  @dimensions.push(Dimension { id, name })
+  id
+}
+
+pub fn Problem.rename_dimension(edit self, id: DimensionId, typed: Str) {
+  at = @dimensions.find_where(dimension => dimension.id == id) else fail Refusal.gone
+  others = @dimensions.filter(other => other.id != id)
+  @dimensions[at].name = free_name(typed, others.map(other => other.name))
+}
+
+// The tests' inputs haven't changed, so they're left alone, and keep their results.
+pub fn Problem.remove_dimension(edit self, id: DimensionId) {
+  @dimensions.retain(dimension => dimension.id != id)
+  for edit group in @groups { group.limits.swap_remove(id) }
+}
+
+pub fn Problem.add_group(
+  edit self,
+  points: Points,
+  limits: Map<DimensionId, Amount>,
+) -> ignorable GroupId {
+  id = GroupId(@new_id())
+  @groups.push(Group { id, points, limits })
+  id
+}
+
+pub fn Problem.change_group(edit self, group: Group) {
+  at = @groups.find_where(other => other.id == group.id) else fail Refusal.gone
+  @groups[at] = group
+}
+
+// Puts a group just before another, or with none, last.
+pub fn Problem.move_group(edit self, id: GroupId, before: GroupId?) {
+  from = @groups.find_where(group => group.id == id) else fail Refusal.gone
+  moved = @groups.remove(from)
+  @groups.insert(@groups.find_where(group => group.id == before) else @groups.size, moved)
+}
+
+pub fn Problem.remove_group(edit self, id: GroupId) {
+  @groups.retain(group => group.id != id)
+  for edit solution in @solutions { solution.intent.earns.retain(other => other != id) }
+}
+
+pub fn Problem.add_solution(edit self, typed: Str, intent: Intent) -> ignorable SolutionId {
+  name = free_name(typed, @solutions.map(other => other.name))
+  id = SolutionId(@new_id())
+  @solutions.push(Solution { id, name, intent })
+  id
+}
+
+pub fn Problem.change_solution(edit self, id: SolutionId, typed: Str, intent: Intent) {
+  at = @solutions.find_where(solution => solution.id == id) else fail Refusal.gone
+  others = @solutions.filter(other => other.id != id)
+  @solutions[at] = Solution { id, name: free_name(typed, others.map(other => other.name)), intent }
+}
+
+pub fn Problem.remove_solution(edit self, id: SolutionId) {
+  @solutions.retain(solution => solution.id != id)
+  @clear_results(id)
+}
+
+pub fn Problem.position_of_test(self, id: TestId) -> Size {
+  @tests.find_where(test => test.id == id) else fail Refusal.gone
+}
+
+pub fn Problem.add_test(edit self, typed: Str, input: Input) -> ignorable TestId {
+  name = free_name(typed, @tests.map(other => other.name))
+  id = TestId(@new_id())
+  @tests.push(TestCase(id, name, input))
+  id
+}
+
+pub fn Problem.change_test(edit self, id: TestId, typed: Str, input: Input) {
+  claim @tests.size == old @tests.size
+  claim if fails { identical(self, old self) }
+  claim if succeeds {
+    any test in @tests { test.id == id and test.input == input }
+  }
+
+  // A test whose input has changed has no results, and every other test has all that it had.
+  claim every i, earlier in old @tests {
+    if @tests[i].input.differs_from(earlier.input) {
+      earlier.id == id and @tests[i].results.is_empty()
+    } else {
+      @tests[i].results == earlier.results
+    }
+  }
+
+  at = @position_of_test(id)
+  others = @tests.filter(other => other.id != id)
+  @tests[at].name = free_name(typed, others.map(other => other.name))
+  @tests[at].set_input(input)
+}
+
+pub fn Problem.pin_test(edit self, id: TestId, is_pinned: Bool) {
+  @tests[@position_of_test(id)].is_pinned = is_pinned
+}
+
+pub fn Problem.record(edit self, test: TestId, solution: SolutionId, verdict: Verdict?) {
+  if not @solutions.any(other => other.id == solution) { fail Refusal.gone }
+  @tests[@position_of_test(test)].record(solution, verdict)
+}
+
+// Most results are passes, so it's quickest to record the failures and then accept the rest.
+pub fn Problem.accept_missing(edit self, solution: SolutionId) {
+  if not @solutions.any(other => other.id == solution) { fail Refusal.gone }
+  for edit test in @tests {
+    if test.awaits(solution) { test.record(solution, :accepted) }
+  }
+}
+
+pub fn Problem.clear_results(edit self, solution: SolutionId) {
+  for edit test in @tests { test.record(solution, none) }
+}

@@ -1,0 +1,61 @@
+import ./sample { sample_problem }
+import ./scoring
+
+fn scores(problem: Problem) -> List<(Int, Int)> {
+  problem.solutions
+    .map(solution => scoring.score(problem.tests, problem.groups, solution.id))
+    .map(score => (score.least, score.most))
+}
+
+test "the sample scores as it does by hand" {
+  problem = sample_problem(ProblemId(1))
+  expect scores(problem) == [(100, 100), (53, 53), (11, 11), (34, 34), (0, 0), (34, 34), (53, 100)]
+  expect problem.solutions.map(solution => solution.deserved_points(problem.groups))
+    == [100, 53, 11, 11, 0, 34, 53]
+}
+
+test "a name can't be blank, or repeat another in a different case" {
+  var problem = sample_problem(ProblemId(1))
+  expect problem.add_test(" \u{3000}", Input {}) fails Refusal.blank_name
+  expect problem.add_test(" 01-SAMPLE ", Input {}) fails Refusal.name_taken("01-SAMPLE")
+  expect problem.add_dimension("Q") fails Refusal.name_taken("Q")
+  expect problem == sample_problem(ProblemId(1))
+}
+
+test "renaming a test keeps its results, and editing its input clears only its own" {
+  var problem = sample_problem(ProblemId(1))
+  first = copy problem.tests[0]
+  problem.change_test(first.id, "예제 1", first.input)
+  expect problem.tests[0].results.size == 7
+  problem.change_test(first.id, "예제 1", Input { ..first.input, text: "1 1" })
+  expect problem.tests[..2].map(test => test.results.size) == [0, 7]
+}
+
+test "a new solution doesn't inherit a deleted one's results" {
+  var problem = sample_problem(ProblemId(1))
+  problem.remove_solution(problem.solutions[6].id)
+  added = problem.add_solution("Slow input", Intent { kind: :slow })
+  expect problem.tests.all(test => test.awaits(added) and test.results.size == 6)
+}
+
+test "accepting the missing results leaves the failures alone" {
+  var problem = sample_problem(ProblemId(1))
+  for solution in copy problem.solutions { problem.accept_missing(solution.id) }
+  expect scores(problem).map(score => score.0) == [100, 53, 11, 34, 0, 34, 100]
+}
+
+test "removing a dimension lifts the limits on it, and keeps the results" {
+  var problem = sample_problem(ProblemId(1))
+  problem.remove_dimension(problem.dimensions[1].id)
+  expect problem.tests.count(test => problem.groups[2].holds(test)) == 12
+  expect problem.tests[0].results.size == 7
+}
+
+test "a group moves to just before another, or to the end" {
+  var problem = sample_problem(ProblemId(1))
+  ids = problem.groups.map(group => group.id)
+  problem.move_group(ids[0], ids[2])
+  expect problem.groups.map(group => group.points) == [23, 11, 19, 47]
+  problem.move_group(ids[1], none)
+  expect problem.groups.map(group => group.points) == [11, 19, 47, 23]
+}

@@ -1,0 +1,23 @@
+// A sample solution, and what its author thinks that it ought to score.
+import ./group { Group }
+import ./ids { GroupId, SolutionId }
+
+pub table Kind | label: Str {
+  correct      | "Correct"
+  wrong        | "Wrong"
+  slow         | "Slow"
+}
+
+// What a setter says about a solution. `note` describes its idea, or its mistake.
+pub data Intent { kind: Kind, note: Text = "", earns: List<GroupId> = [] }
+
+pub data Solution { key id: SolutionId, name: Text, intent: Intent }
+
+// A correct solution deserves every group, including one that's added later.
+pub fn Solution.deserves(self, group: Group) -> Bool {
+  @intent.kind == :correct or @intent.earns.has(group.id)
+}
+
+pub fn Solution.deserved_points(self, groups: [Group]) -> Int {
+  groups.sum(group => if @deserves(group) { group.points } else { 0 })
+}
