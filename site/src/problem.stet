@@ -1,7 +1,9 @@
 // One contest problem, and every change that can be made to it.
 import unicode
+import ./catches { Catch }
 import ./group { Group, Points }
 import ./ids { DimensionId, GroupId, ProblemId, SolutionId, TestId }
+import ./scoring
 import ./solution { Intent, Solution }
 import ./test_case { Amount, Input, TestCase, Verdict }
 
@@ -9,7 +11,7 @@ import ./test_case { Amount, Input, TestCase, Verdict }
 pub data Dimension { key id: DimensionId, name: Text }
 
 // A record is `gone` if another tab has deleted it.
-pub type Refusal = blank_name | name_taken(Text) | gone
+pub type Refusal = blank_name | name_taken(Text) | gone | unwarned_loss
 
 Refusal is Shown {
   fn text(self) -> LogLine {
@@ -17,6 +19,7 @@ Refusal is Shown {
       :blank_name => "Give it a name."
       :name_taken(name) => "The name “{name}” is already taken."
       :gone => "That has been deleted, perhaps in another tab."
+      :unwarned_loss => "The results have changed meanwhile, so the test wasn't deleted."
     }
   }
 }
@@ -146,6 +149,38 @@ pub fn Problem.change_test(edit self, id: TestId, typed: Str, input: Input) {
   others = @tests.filter(other => other.id != id)
   @tests[at].name = free_name(typed, others.map(other => other.name))
   @tests[at].set_input(input)
+}
+
+pub fn Problem.sole_catches(self, at: Size) -> List<Catch> {
+  catches.sole_catches(@tests[at], @tests[..at] + @tests[at + 1..], @groups, @solutions)
+}
+
+// Deletes a test, unless that would lose a catch that isn't among those the person was `warned` of.
+pub fn Problem.remove_test(edit self, id: TestId, warned: [Catch]) {
+  claim if fails { identical(self, old self) }
+  claim if succeeds {
+    any i, test in old @tests { test.id == id and identical(@tests, (old @tests).without(i)) }
+  }
+
+  // No solution gets through a group that it used to fail, without a warning that says so.
+  claim every solution in @solutions {
+    every group in @groups {
+      scoring.outcome(old @tests, group, solution.id) != :failed
+        or scoring.outcome(@tests, group, solution.id) == :failed
+        or warned.has(Catch { solution: solution.id, group: group.id })
+    }
+  }
+
+  // Nor does the last evidence against a solution go without one.
+  claim every solution in @solutions {
+    (old @tests).any(test => test.catches(solution.id))
+        == @tests.any(test => test.catches(solution.id))
+      or warned.has(Catch { solution: solution.id, group: none })
+  }
+
+  at = @position_of_test(id)
+  if not @sole_catches(at).all(lost => warned.has(lost)) { fail Refusal.unwarned_loss }
+  _ = @tests.remove(at)
 }
 
 pub fn Problem.pin_test(edit self, id: TestId, is_pinned: Bool) {

@@ -1,5 +1,4 @@
 import ./sample { sample_problem }
-import ./scoring
 
 fn scores(problem: Problem) -> List<(Int, Int)> {
   problem.solutions
@@ -58,4 +57,29 @@ test "a group moves to just before another, or to the end" {
   expect problem.groups.map(group => group.points) == [23, 11, 19, 47]
   problem.move_group(ids[1], none)
   expect problem.groups.map(group => group.points) == [11, 19, 47, 23]
+}
+
+test "the only test that catches a mistake in a group isn't deleted without a warning" {
+  var problem = sample_problem(ProblemId(1))
+  (bright, overflow, off_by_one) =
+    (problem.tests[7].id, problem.solutions[3].id, problem.solutions[4].id)
+  lost = [overflow, off_by_one].map(solution => Catch { solution, group: problem.groups[2].id })
+  expect problem.sole_catches(7) == lost[..1]
+  expect problem.remove_test(bright, []) fails Refusal.unwarned_loss
+  expect problem.remove_test(bright, lost[1..]) fails Refusal.unwarned_loss
+  problem.remove_test(bright, lost[..1])
+  expect problem.tests.size == 11
+}
+
+test "of two tests that catch the same mistake, the second to go needs a warning" {
+  var problem = sample_problem(ProblemId(1))
+  problem.remove_test(problem.tests[4].id, [])
+  expect problem.remove_test(problem.tests[4].id, []) fails Refusal.unwarned_loss
+}
+
+test "a test that fits no group can still be the only one to catch a mistake" {
+  var problem = sample_problem(ProblemId(1))
+  model = problem.solutions[0].id
+  problem.record(problem.add_test("no sizes", Input {}), model, :crashed)
+  expect problem.sole_catches(12) == [Catch { solution: model, group: none }]
 }
