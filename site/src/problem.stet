@@ -6,6 +6,7 @@ import ./ids { DimensionId, GroupId, ProblemId, SolutionId, TestId }
 import ./scoring
 import ./solution { Intent, Solution }
 import ./test_case { Amount, Input, TestCase, Verdict }
+import ./trimming
 
 // A way in which an input is large or small, such as N, Q or the greatest value in it.
 pub data Dimension { key id: DimensionId, name: Text }
@@ -181,6 +182,20 @@ pub fn Problem.remove_test(edit self, id: TestId, warned: [Catch]) {
   at = @position_of_test(id)
   if not @sole_catches(at).all(lost => warned.has(lost)) { fail Refusal.unwarned_loss }
   _ = @tests.remove(at)
+}
+
+// Deletes those of the `unwanted` tests that no score depends on, and returns how many that was.
+pub fn Problem.trim(edit self, unwanted: [TestId]) -> Int {
+  claim every solution in @solutions {
+    scoring.score(@tests, @groups, solution.id)
+      == scoring.score(old @tests, old @groups, solution.id)
+  }
+
+  claim identical(self, Problem { ..old self, tests: @tests })
+
+  count = @tests.size
+  @tests = trimming.trim(@tests, unwanted, @groups, @solutions)
+  count - @tests.size
 }
 
 pub fn Problem.pin_test(edit self, id: TestId, is_pinned: Bool) {
