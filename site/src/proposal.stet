@@ -1,0 +1,52 @@
+// The smaller test set that the page proposes.
+import ./hitting_set { Need }
+import ./problem { Problem }
+import ./scoring { score }
+import ./test_case { TestCase }
+import ./trimming
+
+pub data Proposal { kept: List<TestCase>, dropped: List<TestCase>, is_smallest: Bool }
+
+pub fn propose(problem: Problem) -> Proposal {
+  claim every solution in problem.solutions {
+    score(result.kept, problem.groups, solution.id)
+      == score(problem.tests, problem.groups, solution.id)
+  }
+
+  claim trimming.has_same_outcomes(result.kept, problem.tests, problem.groups, problem.solutions)
+
+  choice = hitting_set.smallest(needs(problem))
+  chosen = choice.items.map(at => problem.tests[at].id)
+
+  // The chosen tests are tried too, since a search that was cut short may have one to spare.
+  candidates = problem.tests.map(test => test.id).filter(id => not chosen.has(id)) + chosen
+  kept = trimming.trim(problem.tests, candidates, problem.groups, problem.solutions)
+  dropped = problem.tests.filter(test => not kept.any(other => other.id == test.id))
+  Proposal { kept, dropped, is_smallest: choice.is_smallest }
+}
+
+// What a smaller set has to have, as lists of positions from which it needs at least one each.
+fn needs(problem: Problem) -> List<Need> {
+  var found = List<Need>(), positions = List<Size>()
+  for at, test in problem.tests {
+    if trimming.is_protected(test, problem.groups) { found.push([at]) }
+    positions.push(at)
+  }
+
+  for group in problem.groups {
+    members = positions.filter(at => group.holds(problem.tests[at]))
+    if not members.is_empty() { found.push(members) }
+    for solution in problem.solutions {
+      catchers = members.filter(at => problem.tests[at].catches(solution.id))
+      if catchers.is_empty() {
+        for at in members {
+          if problem.tests[at].awaits(solution.id) { found.push([at]) }
+        }
+      } else {
+        found.push(catchers)
+      }
+    }
+  }
+
+  found
+}
