@@ -1,0 +1,134 @@
+// What a setter should look at before the contest, with the most serious first.
+import ./group { Group }
+import ./ids { DimensionId, SolutionId }
+import ./problem { Problem }
+import ./report { Report }
+import ./test_case { Amount }
+import ./wording { groups_text, limits_text, listed, sizes_text }
+
+pub const full_marks = 100
+
+pub type Severity = unfair | unknown | advice
+
+// Where a finding can be put right.
+pub type Remedy = add_test(Group) | inspect(SolutionId) | record_results | see_tests | see_groups
+
+pub data Finding { severity: Severity, title: Text, detail: Text, remedy: Remedy }
+
+pub fn findings(problem: Problem, reports: [Report]) -> List<Finding> {
+  var found = List<Finding>()
+  for report in reports {
+    found.append(report.groups_where(:slips_through).map(at => slip(problem, report, at)))
+    if wrong_failure(problem, report) is some(finding) { found.push(finding) }
+    if missing_results(problem, report) is some(finding) { found.push(finding) }
+  }
+
+  for at in 0..problem.groups.size {
+    if weak_group(problem, at) is some(finding) { found.push(finding) }
+  }
+
+  if unplaced_tests(problem) is some(finding) { found.push(finding) }
+  if odd_total(problem) is some(finding) { found.push(finding) }
+  found.sorted_by(finding => Int(finding.severity))
+}
+
+fn slip(problem: Problem, report: Report, at: Size) -> Finding {
+  (solution, group) = (report.solution, problem.groups[at])
+  advice = "Add a test that it fails, with {limits_text(problem, group)}."
+  hint = match problem.tests.first_where(test => test.catches(solution.id)) {
+    some(test) => "{test.name} catches it, but isn't in this group ({sizes_text(problem, test)})."
+    none => "No test catches it at all."
+  }
+
+  Finding {
+    severity: :unfair,
+    title: "{solution.name} slips through group {at + 1}, for {group.points.with_noun("point", "points")}",
+    detail: "{advice} {hint}",
+    remedy: :add_test(group),
+  }
+}
+
+fn wrong_failure(problem: Problem, report: Report) -> Finding? {
+  (solution, lost) = (report.solution, report.groups_where(:wrongly_failed))
+  if lost.is_empty() { return none }
+  culprits = problem.tests.filter(
+    test => test.catches(solution.id) and lost.any(at => problem.groups[at].holds(test))
+  )
+  Finding {
+    severity: :unfair,
+    title: "{solution.name} fails {groups_text(lost)}, which it should pass",
+    detail: "It fails {listed(culprits.map(test => test.name))}. Check the solution, the test and its sizes.",
+    remedy: :inspect(solution.id),
+  }
+}
+
+// Only the results that could still change the score are worth asking for.
+fn missing_results(problem: Problem, report: Report) -> Finding? {
+  (solution, open) = (report.solution, report.groups_where(:undecided))
+  wanted = problem.tests.filter(
+    test => test.awaits(solution.id) and open.any(at => problem.groups[at].holds(test))
+  )
+  if wanted.is_empty() { return none }
+  Finding {
+    severity: :unknown,
+    title: "{solution.name} is undecided in {groups_text(open)}",
+    detail: "Run it on {listed(wanted.map(test => test.name))}.",
+    remedy: :record_results,
+  }
+}
+
+// The greatest size in one dimension among a group's tests, if any has it recorded.
+pub fn largest_in(problem: Problem, group: Group, dimension: DimensionId) -> Amount? {
+  problem.tests
+    .filter(test => group.holds(test))
+    .filter_map(test => test.input.sizes.get(dimension))
+    .max()
+}
+
+fn weak_group(problem: Problem, at: Size) -> Finding? {
+  group = problem.groups[at]
+  if not problem.tests.any(test => group.holds(test)) {
+    return Finding {
+      severity: :unknown,
+      title: "Group {at + 1} has no tests",
+      detail: "It can't award its points until there's a test with {limits_text(problem, group)}.",
+      remedy: :add_test(group),
+    }
+  }
+
+  shortfalls = problem.dimensions.filter_map(dimension => {
+    (limit, largest) =
+      (try group.limits.get(dimension.id), try largest_in(problem, group, dimension.id))
+    if largest == limit { return none }
+    "{dimension.name} may be {limit.with_commas()}, but its tests stop at {largest.with_commas()}."
+  })
+
+  if shortfalls.is_empty() { return none }
+  Finding {
+    severity: :advice,
+    title: "No test reaches the limits of group {at + 1}",
+    detail: shortfalls.join(" "),
+    remedy: :add_test(group),
+  }
+}
+
+fn unplaced_tests(problem: Problem) -> Finding? {
+  unplaced = problem.tests.filter(test => not problem.groups.any(group => group.holds(test)))
+  if unplaced.is_empty() or problem.groups.is_empty() { return none }
+  Finding {
+    severity: :advice,
+    title: "{unplaced.size.with_noun("test fits", "tests fit")} no group",
+    detail: "No score depends on {listed(unplaced.map(test => test.name))}. A size is too large, or hasn't been recorded.",
+    remedy: :see_tests,
+  }
+}
+
+fn odd_total(problem: Problem) -> Finding? {
+  if problem.groups.is_empty() or problem.total_points() == full_marks { return none }
+  Finding {
+    severity: :advice,
+    title: "The groups add up to {problem.total_points().with_noun("point", "points")}",
+    detail: "A problem is usually worth {full_marks}.",
+    remedy: :see_groups,
+  }
+}

@@ -1,0 +1,49 @@
+import ./ids { ProblemId }
+import ./report { report_on }
+import ./sample { sample_problem }
+import ./test_case { Input }
+
+fn said_of(problem: Problem) -> List<Text> {
+  findings(problem, problem.solutions.map(solution => report_on(problem, solution)))
+    .map(finding => "{finding.title}: {finding.detail}")
+}
+
+test "the sample has one slip and one missing result" {
+  expect said_of(sample_problem(ProblemId(1))) == [
+    "32-bit sums slips through group 2, for 23 points: Add a test that it fails, with N ≤ 5,000, Q ≤ 5,000. 08-long-bright catches it, but isn't in this group (N = 200,000, Q = 1).",
+    "Slow input is undecided in group 4: Run it on 11-large-wide.",
+  ]
+}
+
+test "a correct solution that fails a test is reported first" {
+  var problem = sample_problem(ProblemId(1))
+  problem.record(problem.tests[4].id, problem.solutions[0].id, :crashed)
+  expect said_of(problem)[0]
+    == "Prefix sums fails groups 2 and 4, which it should pass: It fails 05-mid-random. Check the solution, the test and its sizes."
+}
+
+test "a solution that gets the right total from the wrong groups isn't as deserved" {
+  var problem = sample_problem(ProblemId(1))
+  problem.change_group(Group { ..problem.groups[2], points: 23 })
+  var solution = copy problem.solutions[3]
+  solution.intent.earns.push(problem.groups[2].id)
+  report = report_on(problem, solution)
+  expect (report.score.least, report.score.most, report.deserved) == (34, 34, 34)
+  expect report.standings == [:earned, :slips_through, :wrongly_failed, :stopped]
+  expect not report.is_as_deserved()
+}
+
+test "weak groups, stray tests and an odd total are pointed out" {
+  var problem = sample_problem(ProblemId(1))
+  n = problem.dimensions[0].id
+  for solution in copy problem.solutions { problem.remove_solution(solution.id) }
+  problem.add_group(5, Map.of_pairs([(n, 70)]))
+  problem.add_group(5, Map.of_pairs([(n, 0)]))
+  problem.add_test("stray", Input {})
+  expect said_of(problem) == [
+    "Group 6 has no tests: It can't award its points until there's a test with N ≤ 0.",
+    "No test reaches the limits of group 5: N may be 70, but its tests stop at 60.",
+    "1 test fits no group: No score depends on stray. A size is too large, or hasn't been recorded.",
+    "The groups add up to 110 points: A problem is usually worth 100.",
+  ]
+}

@@ -1,0 +1,45 @@
+// Phrases that several screens share.
+import ./group { Group }
+import ./problem { Problem }
+import ./scoring { Score }
+import ./test_case { TestCase }
+
+// Joins names as a sentence would. A long list ends with how many more there are.
+pub fn listed(names: [Text], most: Size = 4) -> Text {
+  if names.size > most + 1 {
+    return "{names[..most].join(", ")} and {names.size - most} more"
+  }
+
+  last = names.last() else return ""
+  if names.size == 1 { last } else { "{names[..names.size - 1].join(", ")} and {last}" }
+}
+
+// Groups are known by their numbers, as they are in a problem's statement.
+pub fn groups_text(positions: [Size]) -> Text {
+  numbers = listed(positions.map(at => "{at + 1}"), most: positions.size)
+  if positions.size == 1 { "group {numbers}" } else { "groups {numbers}" }
+}
+
+pub fn limits_text(problem: Problem, group: Group) -> Text {
+  limits = problem.dimensions.filter_map(
+    dimension => group.limits.get(dimension.id)
+      .map(limit => "{dimension.name} ≤ {limit.with_commas()}")
+  )
+  if limits.is_empty() { "any size" } else { limits.join(", ") }
+}
+
+pub fn sizes_text(problem: Problem, test: TestCase) -> Text {
+  problem.dimensions
+    .map(
+      dimension => "{dimension.name} = {test.input.sizes.get(dimension.id)?.with_commas() else "?"}"
+    )
+    .join(", ")
+}
+
+pub fn score_text(score: Score) -> Text {
+  if score.is_decided() { "{score.least}" } else { "{score.least}–{score.most}" }
+}
+
+expect listed([]) == "" and listed(["a"]) == "a" and listed(["a", "b", "c"]) == "a, b and c"
+expect listed(["a", "b", "c", "d"], most: 2) == "a, b and 2 more"
+expect groups_text([1]) == "group 2" and groups_text([0, 3]) == "groups 1 and 4"
