@@ -1,4 +1,5 @@
 // One contest problem, and every change that can be made to it.
+import json { Json }
 import unicode
 import ./catches { Catch }
 import ./group { Group, Points }
@@ -35,6 +36,8 @@ pub type Problem {
   // An id is never used twice, so a new record can't inherit what was said about a deleted one.
   last_id: Int = 0,
 }
+
+pub Problem is Json
 
 pub fn Problem.new(id: ProblemId, name: Str) -> Problem { Problem { id, name } }
 

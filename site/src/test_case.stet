@@ -1,4 +1,5 @@
 // A test: its input, and what each solution did with that input.
+import json { Json }
 import ./ids { DimensionId, SolutionId, TestId }
 
 pub table Verdict | code: Str | label: Str {
@@ -34,6 +35,8 @@ pub type TestCase {
 }
   // No result outlives the input that it was observed on, whichever method changes that.
   claim every method { not @input.differs_from(old @input) or @results.is_empty() }
+
+pub TestCase is Json
 
 pub fn TestCase.new(id: TestId, name: Str, input: Input) -> TestCase {
   TestCase { id, name, input }

@@ -1,0 +1,108 @@
+// A row for each solution, with a tile for how it does in each group.
+import fields
+import icons { Icon }
+import extra/data_table { Column }
+import ./group { Group }
+import ./problem { Problem }
+import ./report { Report, Standing }
+import ./wording { limits_text, score_text }
+
+// What the table sorts by. The cells are drawn from the report at `at`.
+data Row { at: Int, name: Text, score: Int, deserved: Int }
+Row is fields.Fields
+
+fn row_for(at: Size, report: Report) -> Row {
+  Row { at, name: report.solution.name, score: report.score.least, deserved: report.deserved }
+}
+
+fn columns_for(problem: Problem) -> List<Column> {
+  var columns: List<Column> = [data_table.column("name", "Solution", width: 250)]
+  for at in 0..problem.groups.size {
+    columns.push(
+      data_table.column(
+        "{at}",
+        "Group {at + 1}",
+        width: 150,
+        cell_class: "tile-cell",
+        has_data: false,
+      )
+    )
+  }
+
+  columns + [
+    data_table.column("score", "Scores", width: 110),
+    data_table.column("deserved", "Deserves", width: 110),
+  ]
+}
+
+// A group's column is named by the group's position.
+fn group_in(problem: Problem, field: Str) -> (Size, Group)? {
+  at = try Size.of(try field.to_int())
+  (at, try problem.groups.get(at))
+}
+
+pub view Scoreboard(problem: Problem, reports: [Report]) {
+  live rows = List.filled_by(reports.size, at => row_for(at, reports[at]))
+  live table = data_table.table(@rows, row => "{row.at}", columns_for(problem), is_paged: false)
+
+  <data_table.Table
+    table={@table}
+    label="Scores"
+    empty="There are no solutions yet."
+    cards={false}
+    class="sheet scoreboard pin-first"
+  >
+    view header(index, column) {
+      if group_in(problem, column.field) is some((_, group)) {
+        <th scope="col" class="group-head">
+          "{column.label} " <span class="muted">"· {group.points} pts"</span>
+          <small>{limits_text(problem, group)}</small>
+        </th>
+      } else {
+        <data_table.Header table={@table} index={index} column={column}/>
+      }
+    }
+    view cell(row, field) {
+      if reports.get(row.at) is some(report) {
+        <Cell problem={problem} report={report} field={field}/>
+      }
+    }
+  </data_table.Table>
+}
+
+view Cell(problem: Problem, report: Report, field: Str) {
+  match field {
+    "name" => <div class="solution-name">
+      <strong>{report.solution.name}</strong>
+      <small>
+        <span class="kind" data-kind={report.solution.intent.kind}>
+          {report.solution.intent.kind.label}
+        </span>
+        " {report.solution.intent.note}"
+      </small>
+    </div>
+    "score" => <span
+      class="score"
+      class.off={not report.is_as_deserved() and report.score.is_decided()}
+    >
+      {score_text(report.score)}
+    </span>
+    "deserved" => <span class="deserved">"{report.deserved}"</span>
+    else => if group_in(problem, field) is some((at, group))
+        and report.standings.get(at) is some(standing) {
+      <Tile standing={standing} points={group.points}/>
+    }
+  }
+}
+
+pub view Tile(standing: Standing, points: Int) {
+  <span class="tile" data-standing={standing} data-tip={standing.label}>
+    match standing {
+      :earned => { <Icon name={icons.check}/> "{points}" }
+      :stopped => { <Icon name={icons.x}/> "0" }
+      :slips_through => { <Icon name={icons.triangle_alert}/> "{points} undeserved" }
+      :wrongly_failed => { <Icon name={icons.triangle_alert}/> "0 of {points}" }
+      :undecided => { <Icon name={icons.hourglass}/> "Undecided" }
+    }
+  </span>
+}
