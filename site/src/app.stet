@@ -2,7 +2,7 @@
 import icons { Icon }
 import site
 import widgets/tooltips
-import ./scores_screen { ScoresScreen }
+import ./screens/scores_screen { ScoresScreen }
 import ./store
 
 const config = site.Config { base: "./" }

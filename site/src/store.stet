@@ -1,7 +1,7 @@
 // The bank as the browser keeps it, and which problem is open. Every change comes through here.
 import storage
-import ./bank { Bank, first_bank }
-import ./problem { Problem }
+import ./rules/bank { Bank, first_bank }
+import ./rules/problem { Problem }
 
 live saved = storage.slot("bank", first_bank(), area: :unsent)
 

@@ -2,10 +2,10 @@
 import fields
 import icons { Icon }
 import extra/data_table { Column }
-import ./group { Group }
-import ./problem { Problem }
-import ./report { Report, Standing }
-import ./wording { limits_text, score_text }
+import ../rules/group { Group }
+import ../rules/problem { Problem }
+import ../rules/report { Report, Standing }
+import ../rules/wording { limits_text, score_text }
 
 // What the table sorts by. The cells are drawn from the report at `at`.
 data Row { at: Int, name: Text, score: Int, deserved: Int }

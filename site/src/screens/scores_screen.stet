@@ -1,8 +1,8 @@
 // The first screen: what every solution would score, and what needs attention.
 import icons { Icon }
-import ./findings { Finding, findings }
-import ./problem { Problem }
-import ./report { Report, report_on }
+import ../rules/findings { Finding, findings }
+import ../rules/problem { Problem }
+import ../rules/report { Report, report_on }
 import ./scoreboard { Scoreboard }
 
 pub view ScoresScreen(problem: Problem) {
