@@ -33,6 +33,10 @@ html, body { background: var(--sidebar) }
   padding: 1.5rem 1rem 5rem;
 }
 
+.problem-head p { margin: 0.25rem 0 0; color: var(--muted-foreground) }
+.screen { display: grid; grid-template-columns: minmax(0, 1fr); gap: 1rem; padding: 0 }
+.code { font-family: var(--mono) }
+
 .section-head { display: flex; flex-wrap: wrap; align-items: end; justify-content: space-between; gap: 0.75rem }
 .section-head p { color: var(--muted-foreground) }
 
@@ -98,3 +102,46 @@ h1, h2, h3 { margin: 0 }
 .tile[data-standing="undecided"] { border: 1px dashed var(--warning-mark); background: var(--warning-soft); color: var(--warning) }
 .tile[data-standing="slips_through"] { background: var(--destructive-fill); color: var(--destructive-foreground) }
 .tile[data-standing="wrongly_failed"] { border: 2px solid var(--destructive); color: var(--destructive) }
+
+/* Tests */
+
+.test-name small { display: block; max-width: 15rem; overflow: hidden; color: var(--muted-foreground); font-size: 0.75rem; text-overflow: ellipsis }
+.sizes { font-variant-numeric: tabular-nums }
+.tests :is(th, td):not(:last-child) { text-align: start }
+.catches { display: grid }
+.sole { display: flex; align-items: center; gap: 0.25rem; color: var(--primary-text); font-weight: 600 }
+.sole svg { flex: none }
+.actions { display: flex; justify-content: end }
+
+.group-chips { display: inline-flex; gap: 3px; vertical-align: middle }
+
+.group-chip, .group-gap {
+  display: inline-grid;
+  flex: none;
+  place-items: center;
+  width: 1.375rem;
+  height: 1.375rem;
+  border-radius: 5px;
+  background: var(--group-tint);
+  color: var(--group-ink);
+  font-size: 0.75rem;
+  font-weight: 700;
+}
+
+.group-gap { background: radial-gradient(circle, var(--border) 2px, transparent 2.5px) }
+
+[data-hue="1"] { --group-tint: var(--tint-1); --group-ink: var(--ink-1) }
+[data-hue="2"] { --group-tint: var(--tint-2); --group-ink: var(--ink-2) }
+[data-hue="3"] { --group-tint: var(--tint-3); --group-ink: var(--ink-3) }
+[data-hue="4"] { --group-tint: var(--tint-4); --group-ink: var(--ink-4) }
+[data-hue="5"] { --group-tint: var(--tint-5); --group-ink: var(--ink-5) }
+[data-hue="6"] { --group-tint: var(--tint-6); --group-ink: var(--ink-6) }
+
+/* Editors */
+
+dialog.editor { width: min(34rem, 100vw - 1.5rem); max-width: none }
+.editor form { max-width: none }
+.editor textarea { max-height: 14rem }
+.editor footer { justify-content: end }
+.amount-fields { display: grid; grid-template-columns: repeat(auto-fit, minmax(8rem, 1fr)); gap: 0.75rem }
+.placement { margin: 0 }

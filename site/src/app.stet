@@ -2,8 +2,8 @@
 import icons { Icon }
 import site
 import widgets/tooltips
-import ./screens/scores_screen { ScoresScreen }
 import ./store
+import ./workspace { Workspace }
 
 const config = site.Config { base: "./" }
 
@@ -14,8 +14,7 @@ view Page() {
     </header>
     <main class="workspace">
       if store.problem is some(problem) {
-        <h1>{problem.name}</h1>
-        <ScoresScreen problem={problem}/>
+        <Workspace key={problem.id} problem={problem}/>
       }
     </main>
     <tooltips.Tooltips/>

@@ -1,6 +1,23 @@
-import test_tabs { css, open_tab }
+import test_tabs { BrowserTab, css, open_tab, role }
 
 with test_tabs
+
+fn go_to(tab: BrowserTab, screen: Str) { tab.click(role(:tab, screen)) }
+
+fn scores(tab: BrowserTab) -> Text {
+  go_to(tab, "Scores")
+  tab.texts(css(".score")).join(" ")
+}
+
+fn add_test(tab: BrowserTab, name: Str, n: Str, q: Str) {
+  tab.click("Add test")
+  tab.type("Name", name)
+  tab.type("N =", n)
+  tab.type("Q =", q)
+  tab.click("Save test")
+}
+
+const sample_scores = "100 53 11 34 0 34 53–100"
 
 test "a first visit shows the sample's scores beside what each deserves" {
   tab = open_tab("/")
@@ -9,4 +26,64 @@ test "a first visit shows the sample's scores beside what each deserves" {
   expect tab.texts(css(".tile"))[12..16] == ["11", "23 undeserved", "0", "0"]
   expect tab.texts(css(".finding strong"))
     == ["32-bit sums slips through group 2, for 23 points", "Slow input is undecided in group 4"]
+}
+
+test "each test is listed with its sizes, its groups and what it catches" {
+  tab = open_tab("/")
+  go_to(tab, "Tests")
+  expect tab.texts(css(".sizes"))[7] == "N = 200,000, Q = 1"
+  expect tab.texts(css(".group-chips")).map(it => it.replace(" ", ""))
+    == ["124", "1234", "124", "124", "24", "24", "34", "34", "4", "4", "4", "4"]
+  expect tab.texts(css(".catches > span"))[..5]
+    == ["Nothing", "Off by one", "Nothing", "Nothing", "All pairs and Off by one"]
+  expect tab.texts(css(".sole")) == [
+    "Only catch of Off by one in group 1",
+    "Only catch of 32-bit sums in group 3",
+    "Only catch of Plain loop in group 4",
+  ]
+}
+
+test "a new test leaves undecided the groups that it goes in, and is saved" {
+  tab = open_tab("/")
+  go_to(tab, "Tests")
+  add_test(tab, "13-mid-bright", "5e3", "5,000")
+  expect scores(tab) == "30–100 30–53 11 11–34 0 11–34 30–100"
+  tab.reload()
+  expect scores(tab) == "30–100 30–53 11 11–34 0 11–34 30–100"
+}
+
+test "a test needs a name of its own and whole sizes, and Cancel saves nothing" {
+  tab = open_tab("/")
+  go_to(tab, "Tests")
+  add_test(tab, "01-Sample", "5", "")
+  expect tab.is_visible("Q has to be a whole number, such as 200000, 2e5 or 2*10^5.")
+  tab.type("Q =", "1")
+  tab.click("Save test")
+  expect tab.is_visible("The name “01-Sample” is already taken.")
+  tab.click("Cancel")
+  expect scores(tab) == sample_scores
+}
+
+test "editing a test's input clears its results, and the form says so first" {
+  (field, typed) = each(("Input", "gen bright 200000 1 --seed 2"), ("N =", "199,999"))
+  tab = open_tab("/")
+  go_to(tab, "Tests")
+  tab.click("Edit 08-long-bright")
+  tab.type(field, typed)
+  expect tab.texts(css("dialog .alert")) == [
+    "The input has changed, so saving clears its 7 results. It's the only test that catches 32-bit sums in group 3.",
+  ]
+  tab.click("Save test")
+  expect scores(tab) == "34–100 34–53 11 34–53 0 34 34–100"
+}
+
+test "renaming a test, or writing its size another way, keeps its results" {
+  tab = open_tab("/")
+  go_to(tab, "Tests")
+  tab.click("Edit 08-long-bright")
+  tab.type("Name", "08-overflow")
+  tab.type("N =", "2*10^5")
+  expect tab.count(css("dialog .alert")) == 0
+  tab.click("Save test")
+  expect tab.is_visible("08-overflow") and scores(tab) == sample_scores
 }

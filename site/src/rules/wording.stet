@@ -1,4 +1,5 @@
 // Phrases that several screens share.
+import ./catches { Catch }
 import ./group { Group }
 import ./problem { Problem }
 import ./scoring { Score }
@@ -38,6 +39,17 @@ pub fn sizes_text(problem: Problem, test: TestCase) -> Text {
 
 pub fn score_text(score: Score) -> Text {
   if score.is_decided() { "{score.least}" } else { "{score.least}–{score.most}" }
+}
+
+// A phrase for each solution among some catches, such as "Greedy in groups 1 and 2".
+pub fn catches_text(problem: Problem, catches: [Catch]) -> List<Text> {
+  problem.solutions.filter_map(solution => {
+    own = catches.filter(it => it.solution == solution.id)
+    if own.is_empty() { return none }
+    positions: List<Size> =
+      own.filter_map(it => problem.groups.find_where(group => group.id == it.group))
+    if positions.is_empty() { solution.name } else { "{solution.name} in {groups_text(positions)}" }
+  })
 }
 
 expect listed([]) == "" and listed(["a"]) == "a" and listed(["a", "b", "c"]) == "a, b and c"

@@ -3,6 +3,7 @@ import icons { Icon }
 import ../rules/findings { Finding, findings }
 import ../rules/problem { Problem }
 import ../rules/report { Report, report_on }
+import ./parts { SectionHead }
 import ./scoreboard { Scoreboard }
 
 pub view ScoresScreen(problem: Problem) {
@@ -14,15 +15,11 @@ pub view ScoresScreen(problem: Problem) {
       for i, finding in @found key i { <FindingRow finding={finding}/> }
     </ul>
   }
-  <section class="stack">
-    <header class="section-head">
-      <hgroup>
-        <h2>"What each solution would score"</h2>
-        <p>"A group awards its points only when every test in it passes."</p>
-      </hgroup>
-    </header>
-    <Scoreboard problem={problem} reports={@reports}/>
-  </section>
+  <SectionHead
+    title="What each solution would score"
+    hint="A group awards its points only when every test in it passes."
+  ></SectionHead>
+  <Scoreboard problem={problem} reports={@reports}/>
 }
 
 view FindingRow(finding: Finding) {

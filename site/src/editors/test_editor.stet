@@ -1,0 +1,73 @@
+// Adds a test, or edits one, and says beforehand what an edit would clear.
+import ../rules/ids { TestId }
+import ../rules/problem { Problem }
+import ../rules/test_case { Input, TestCase }
+import ../rules/wording { catches_text }
+import ../screens/parts { GroupChips }
+import ./amount_fields { AmountFields, amounts_in, complaint_about, typed_from }
+import ./form_dialog { FormDialog, submit }
+
+fn save_test(id: TestId?, name: Str, input: Input) -> Text? {
+  submit(problem => if id is some(known) {
+    problem.change_test(known, name, input)
+  } else {
+    problem.add_test(name, input)
+  })
+}
+
+// `id` is none for a new test.
+pub view TestEditor(problem: Problem, id: TestId?, first_name: Str, first_input: Input) {
+  var name: Text = first_name
+  var sizes = typed_from(first_input.sizes)
+  var text = first_input.text
+  var complaint: Text? = none
+
+  live input = Input { sizes: amounts_in(@sizes), text: @text }
+
+  fn save() {
+    @complaint = complaint_about(@sizes, problem.dimensions, may_be_blank: false)
+    if @complaint is not none { return }
+    @complaint = save_test(id, @name, @input)
+  }
+
+  <FormDialog
+    title={if id is none { "New test" } else { "Edit test" }}
+    accept="Save test"
+    complaint={@complaint}
+    on.submit={save()}
+  >
+    <label>"Name" <input autofocus autocomplete="off" value={edit @name}/></label>
+    <AmountFields dimensions={problem.dimensions} typed={edit @sizes} relation="="/>
+    <p class="row placement">
+      <span class="muted">"Goes in"</span>
+      <GroupChips problem={problem} test={TestCase(TestId(0), @name, @input)}/>
+    </p>
+    <label>
+      "Input"
+      <textarea
+        class="code"
+        rows="3"
+        spellcheck="false"
+        placeholder="The input itself, or the command that generates it"
+        value={edit @text}
+      ></textarea>
+    </label>
+    if problem.tests.find_where(test => test.id == id) is some(at)
+        and @input.differs_from(problem.tests[at].input) {
+      <ClearingWarning problem={problem} at={at}/>
+    }
+  </FormDialog>
+}
+
+view ClearingWarning(problem: Problem, at: Size) {
+  test = problem.tests.get(at) else return
+
+  if test.results.is_empty() { return }
+
+  lost = catches_text(problem, problem.sole_catches(at))
+
+  <p class="alert warning" role="status">
+    "The input has changed, so saving clears its {test.results.size.with_noun("result", "results")}."
+    if not lost.is_empty() { " It's the only test that catches {lost.join("; ")}." }
+  </p>
+}

@@ -1,0 +1,17 @@
+// Which screen is showing, and which dialog is open over it.
+import ./rules/test_case { Input, TestCase }
+
+pub table Screen | label: Str {
+  scores         | "Scores"
+  tests          | "Tests"
+}
+
+// An editor starts from the record as it was when the editor opened.
+pub type Editor = new_test(Input) | test(TestCase)
+
+pub var screen = Screen.scores
+pub var editor: Editor? = none
+
+pub fn show(next: Screen) { @screen = next }
+pub fn open(next: Editor) { @editor = next }
+pub fn close_editor() { @editor = none }

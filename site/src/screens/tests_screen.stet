@@ -1,0 +1,108 @@
+// The register of tests: each one's sizes, its groups and what it catches.
+import fields
+import icons { Icon }
+import extra/data_table { Column }
+import ../navigation
+import ../rules/problem { Problem }
+import ../rules/test_case { Input, TestCase }
+import ../rules/wording { catches_text, listed, sizes_text }
+import ./parts { GroupChips, SectionHead }
+
+// What the table sorts and searches by. The cells are drawn from the test at `at`.
+data Row { at: Int, id: Int, name: Text, input: Text, size: Int?, caught: Int }
+Row is fields.Fields
+
+fn row_for(problem: Problem, at: Size) -> Row {
+  test = problem.tests[at]
+  Row {
+    at,
+    id: Int(test.id),
+    name: test.name,
+    input: test.input.text.first_bytes(200),
+    size: if problem.dimensions.first() is some(first) {
+      test.input.sizes.get(first.id)
+    } else {
+      none
+    },
+    caught: problem.solutions.count(solution => test.catches(solution.id)),
+  }
+}
+
+const columns: List<Column> = [
+  data_table.column("name", "Test", also_shows: ["input"]),
+  data_table.column("size", "Sizes"),
+  data_table.column("groups", "Groups", has_data: false),
+  data_table.column("caught", "What it catches", cell_class: "wrap", searchable: false),
+  data_table.actions_column("Actions", width: 120),
+]
+
+pub view TestsScreen(problem: Problem) {
+  live rows = List.filled_by(problem.tests.size, at => row_for(problem, at))
+  live table = data_table.table(@rows, row => "{row.id}", columns)
+
+  <SectionHead title="Tests" hint="Each test goes in every group whose limits it fits.">
+    <data_table.Search table={@table}/>
+    <button class="primary" on.click={navigation.open(:new_test(Input {}))}>
+      <Icon name={icons.plus}/>"Add test"
+    </button>
+  </SectionHead>
+  <data_table.Table
+    table={@table}
+    label="Tests"
+    empty="There are no tests yet."
+    class="sheet tests"
+  >
+    view cell(row, field) {
+      if Size.of(row.at) is some(at) { <Cell problem={problem} at={at} field={field}/> }
+    }
+  </data_table.Table>
+  if @table.page_count > 1 { <data_table.Footer table={@table}/> }
+}
+
+view Cell(problem: Problem, at: Size, field: Str) {
+  test = problem.tests.get(at) else return
+
+  match field {
+    "name" => <div class="test-name">
+      <strong>{test.name}</strong><small class="code">{test.input.text.first_bytes(200)}</small>
+    </div>
+    "size" => <span class="sizes">{sizes_text(problem, test)}</span>
+    "groups" => <GroupChips problem={problem} test={test}/>
+    "caught" => <Catches problem={problem} at={at} test={test}/>
+    else => <Actions test={test}/>
+  }
+}
+
+view Catches(problem: Problem, at: Size, test: TestCase) {
+  caught =
+    problem.solutions.filter(solution => test.catches(solution.id)).map(solution => solution.name)
+  missing = problem.solutions.count(solution => test.awaits(solution.id))
+  sole = catches_text(problem, problem.sole_catches(at))
+
+  <div class="catches">
+    if not caught.is_empty() {
+      <span>{listed(caught)}</span>
+    } else if missing == 0 {
+      <span class="muted">"Nothing"</span>
+    }
+    if not sole.is_empty() {
+      <small class="sole"><Icon name={icons.shield}/>"Only catch of {sole.join("; ")}"</small>
+    }
+    if missing > 0 {
+      <small class="warning">"{missing.with_noun("result", "results")} missing"</small>
+    }
+  </div>
+}
+
+view Actions(test: TestCase) {
+  <div class="actions">
+    <button
+      class="ghost icon"
+      aria-label="Edit {test.name}"
+      data-tip="Edit"
+      on.click={navigation.open(:test(test))}
+    >
+      <Icon name={icons.pencil}/>
+    </button>
+  </div>
+}

@@ -1,0 +1,39 @@
+// The open problem: its name, its tabs, and the screen that's chosen.
+import widgets/tabs
+import ./editors/editors { OpenEditor }
+import ./navigation { Screen }
+import ./rules/problem { Problem }
+import ./screens/scores_screen { ScoresScreen }
+import ./screens/tests_screen { TestsScreen }
+
+pub view Workspace(problem: Problem) {
+  <header class="problem-head">
+    <h1>{problem.name}</h1>
+    <p>{summary(problem)}</p>
+  </header>
+  <tabs.Tabs
+    id="screens"
+    aria-label="Screens"
+    items={Screen.all}
+    selected={navigation.screen}
+    on.select={navigation.show(value)}
+  >
+    view label(screen) { {screen.label} }
+  </tabs.Tabs>
+  <tabs.Panel id="screens" class="screen">
+    match navigation.screen {
+      :scores => <ScoresScreen problem={problem}/>
+      :tests => <TestsScreen problem={problem}/>
+    }
+  </tabs.Panel>
+  if navigation.editor is some(editor) { <OpenEditor problem={problem} editor={editor}/> }
+}
+
+fn summary(problem: Problem) -> Text {
+  [
+    problem.tests.size.with_noun("test", "tests"),
+    problem.groups.size.with_noun("group", "groups"),
+    problem.solutions.size.with_noun("solution", "solutions"),
+    problem.total_points().with_noun("point", "points"),
+  ].join(" · ")
+}
