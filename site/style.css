@@ -24,6 +24,11 @@ html, body { background: var(--sidebar) }
 
 .top-bar .brand { display: flex; align-items: center; gap: 0.5rem; font-weight: 600; color: inherit }
 
+.top-bar > button { color: inherit }
+.top-bar > button:hover:enabled, .top-bar > button[aria-expanded="true"] { background: #ffffff22 }
+.top-bar > button:disabled { background: none; color: #ffffff99 }
+.top-bar .end { margin-inline-start: auto }
+
 .workspace {
   display: grid;
   grid-template-columns: minmax(0, 1fr);
@@ -43,7 +48,7 @@ html, body { background: var(--sidebar) }
 h1, h2, h3 { margin: 0 }
 
 /* Every table is drawn as a sheet of paper on the desk. */
-.sheet { --row-background: var(--card); border: 1px solid var(--border); border-radius: var(--radius); background: var(--card) }
+.sheet { margin: 0; padding: 0; --row-background: var(--card); border: 1px solid var(--border); border-radius: var(--radius); background: var(--card) }
 .sheet :is(th, td):first-child { padding-inline-start: 1rem }
 .sheet :is(th, td):last-child { padding-inline-end: 1rem }
 .sheet thead th { padding-block: 0.5rem }
@@ -108,6 +113,7 @@ h1, h2, h3 { margin: 0 }
 .test-name small { display: block; max-width: 15rem; overflow: hidden; color: var(--muted-foreground); font-size: 0.75rem; text-overflow: ellipsis }
 .sizes { font-variant-numeric: tabular-nums }
 .tests :is(th, td):not(:last-child) { text-align: start }
+.tests th button { flex-direction: row }
 .catches { display: grid }
 .sole { display: flex; align-items: center; gap: 0.25rem; color: var(--primary-text); font-weight: 600 }
 .sole svg { flex: none }

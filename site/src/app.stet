@@ -1,22 +1,34 @@
 // A problem setter's register of tests, scoring groups and sample solutions.
-import icons { Icon }
 import site
+import widgets/dialog
+import widgets/shortcuts { Command }
+import widgets/toasts
 import widgets/tooltips
-import ./store
+import ./store { Direction }
+import ./top_bar { TopBar }
 import ./workspace { Workspace }
 
 const config = site.Config { base: "./" }
 
+const commands: List<Command<Direction>> = [
+  Command { id: :back, label: "Undo", keys: "mod+z" },
+  Command { id: :forward, label: "Redo", keys: "mod+shift+z" },
+  Command { id: :forward, label: "Redo", keys: "mod+y" },
+]
+
 view Page() {
-  <div class="app">
-    <header class="top-bar">
-      <span class="brand"><Icon name={icons.flask_conical}/>"Test Case Bank"</span>
-    </header>
+  var listener = shortcuts.Listener()
+
+  <div
+    class="app"
+    on.keydown={if @listener.press(event, commands) is some(direction) { store.travel(direction) }}
+  >
+    <TopBar/>
     <main class="workspace">
-      if store.problem is some(problem) {
-        <Workspace key={problem.id} problem={problem}/>
-      }
+      if store.problem is some(problem) { <Workspace key={problem.id} problem={problem}/> }
     </main>
+    <dialog.ConfirmDialog/>
+    <toasts.ToastList/>
     <tooltips.Tooltips/>
   </div>
 }

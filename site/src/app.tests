@@ -37,9 +37,9 @@ test "each test is listed with its sizes, its groups and what it catches" {
   expect tab.texts(css(".catches > span"))[..5]
     == ["Nothing", "Off by one", "Nothing", "Nothing", "All pairs and Off by one"]
   expect tab.texts(css(".sole")) == [
-    "Only catch of Off by one in group 1",
-    "Only catch of 32-bit sums in group 3",
-    "Only catch of Plain loop in group 4",
+    "Only test to catch Off by one in group 1",
+    "Only test to catch 32-bit sums in group 3",
+    "Only test to catch Plain loop in group 4",
   ]
 }
 
@@ -86,4 +86,57 @@ test "renaming a test, or writing its size another way, keeps its results" {
   expect tab.count(css("dialog .alert")) == 0
   tab.click("Save test")
   expect tab.is_visible("08-overflow") and scores(tab) == sample_scores
+}
+
+test "deleting the only test that catches a mistake is asked about first" {
+  tab = open_tab("/")
+  go_to(tab, "Tests")
+  tab.click("Delete 08-long-bright")
+  expect tab.is_visible("No test but 08-long-bright catches 32-bit sums in group 3.")
+  tab.click("Keep it")
+  expect scores(tab) == sample_scores
+
+  go_to(tab, "Tests")
+  tab.click("Delete 08-long-bright")
+  tab.click("Delete anyway")
+  expect scores(tab) == "100 53 11 53 0 34 53–100"
+  tab.click("Undo")
+  expect scores(tab) == sample_scores
+}
+
+test "a test that has a twin goes at once, and then the twin is asked about" {
+  tab = open_tab("/")
+  go_to(tab, "Tests")
+  tab.click("Delete 05-mid-random")
+  expect tab.is_visible("Deleted 05-mid-random.") and not tab.is_visible("Keep it")
+  tab.click("Delete 06-mid-wide")
+  expect tab.is_visible("No test but 06-mid-wide catches All pairs in group 2.")
+}
+
+test "Undo and Redo step through the changes, and a toast's Undo goes at the next change" {
+  tab = open_tab("/")
+  expect tab.is_disabled("Undo last change")
+  go_to(tab, "Tests")
+  tab.click("Delete 01-sample")
+  expect tab.is_visible("Undo")
+  add_test(tab, "13", "1", "1")
+  expect not tab.is_visible("Undo")
+  tab.press("ctrl+z")
+  expect tab.count(css(".test-name")) == 11
+  tab.click("Undo last change")
+  expect tab.is_visible("01-sample") and tab.is_disabled("Undo last change")
+  tab.click("Redo")
+  expect not tab.is_visible("01-sample")
+}
+
+test "a warning that another tab has outdated doesn't let the test be deleted" {
+  (tab, other) = (open_tab("/"), open_tab("/"))
+  go_to(tab, "Tests")
+  tab.click("Delete 01-sample")
+  tab.click("Delete 08-long-bright")
+  go_to(other, "Tests")
+  other.click("Delete 07-long-random")
+  tab.click("Delete anyway")
+  expect tab.is_visible("The results have changed meanwhile, so the test wasn't deleted.")
+  expect tab.is_visible("08-long-bright") and tab.is_disabled("Undo last change")
 }

@@ -2,10 +2,12 @@
 import fields
 import icons { Icon }
 import extra/data_table { Column }
+import widgets/dialog
 import ../navigation
 import ../rules/problem { Problem }
 import ../rules/test_case { Input, TestCase }
 import ../rules/wording { catches_text, listed, sizes_text }
+import ../store
 import ./parts { GroupChips, SectionHead }
 
 // What the table sorts and searches by. The cells are drawn from the test at `at`.
@@ -69,7 +71,7 @@ view Cell(problem: Problem, at: Size, field: Str) {
     "size" => <span class="sizes">{sizes_text(problem, test)}</span>
     "groups" => <GroupChips problem={problem} test={test}/>
     "caught" => <Catches problem={problem} at={at} test={test}/>
-    else => <Actions test={test}/>
+    else => <Actions problem={problem} test={test}/>
   }
 }
 
@@ -86,7 +88,7 @@ view Catches(problem: Problem, at: Size, test: TestCase) {
       <span class="muted">"Nothing"</span>
     }
     if not sole.is_empty() {
-      <small class="sole"><Icon name={icons.shield}/>"Only catch of {sole.join("; ")}"</small>
+      <small class="sole"><Icon name={icons.shield}/>"Only test to catch {sole.join("; ")}"</small>
     }
     if missing > 0 {
       <small class="warning">"{missing.with_noun("result", "results")} missing"</small>
@@ -94,7 +96,7 @@ view Catches(problem: Problem, at: Size, test: TestCase) {
   </div>
 }
 
-view Actions(test: TestCase) {
+view Actions(problem: Problem, test: TestCase) {
   <div class="actions">
     <button
       class="ghost icon"
@@ -104,5 +106,31 @@ view Actions(test: TestCase) {
     >
       <Icon name={icons.pencil}/>
     </button>
+    <button
+      class="ghost icon"
+      aria-label="Delete {test.name}"
+      data-tip="Delete"
+      on.click={delete_test(problem, test)}
+    >
+      <Icon name={icons.trash_2}/>
+    </button>
   </div>
+}
+
+action delete_test(problem: Problem, test: TestCase) {
+  skip if running
+
+  lost = problem.sole_catches(problem.tests.find_where(it => it.id == test.id) else return)
+  if not lost.is_empty() {
+    is_sure = await dialog.confirm(
+      "Delete the only test that catches a mistake?",
+      detail: "No test but {test.name} catches {catches_text(problem, lost).join("; ")}.",
+      accept: "Delete anyway",
+      decline: "Keep it",
+      is_destructive: true,
+    )
+    if not is_sure { return }
+  }
+
+  if store.attempt(it => it.remove_test(test.id, lost)) { store.offer_undo("Deleted {test.name}.") }
 }
