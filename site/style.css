@@ -151,3 +151,46 @@ dialog.editor { width: min(34rem, 100vw - 1.5rem); max-width: none }
 .editor footer { justify-content: end }
 .amount-fields { display: grid; grid-template-columns: repeat(auto-fit, minmax(8rem, 1fr)); gap: 0.75rem }
 .placement { margin: 0 }
+
+/* Results */
+
+.results { max-height: max(20rem, 100dvh - 22rem) }
+.results :is(th, td):not(:first-child) { padding: 0.25rem; text-align: center }
+.result-test { display: flex; align-items: center; justify-content: space-between; gap: 0.5rem }
+.result-test > :first-child { overflow: hidden; text-overflow: ellipsis }
+.brushes { --gap: 0.375rem }
+
+/* The grid reports on its own edits, which aren't used, so it would say that nothing had changed. */
+.results-frame [role="status"] { display: none }
+
+.solution-bar {
+  display: flex;
+  flex-wrap: wrap;
+  align-items: center;
+  gap: 0.5rem;
+  padding: 0.625rem 1rem;
+  border-radius: var(--radius);
+  background: var(--selected);
+}
+
+.solution-bar p { flex: 1 1 16rem; margin: 0 }
+
+.verdict {
+  display: inline-grid;
+  place-items: center;
+  width: 3.25rem;
+  height: 1.75rem;
+  border: 1px dashed var(--input);
+  border-radius: 6px;
+  color: var(--muted-foreground);
+  font: 700 0.8125rem var(--mono);
+}
+
+.verdict[data-verdict] { border: none; background: var(--verdict-tint); color: var(--verdict-ink) }
+.brushes .verdict { height: 2rem; box-shadow: inset 0 0 0 1px color-mix(in srgb, currentColor 35%, transparent) }
+
+[data-verdict="accepted"] { --verdict-tint: var(--success-soft); --verdict-ink: var(--success) }
+[data-verdict="wrong_answer"] { --verdict-tint: var(--destructive-soft); --verdict-ink: var(--destructive) }
+[data-verdict="too_slow"] { --verdict-tint: var(--warning-soft); --verdict-ink: var(--warning) }
+[data-verdict="out_of_memory"] { --verdict-tint: var(--tint-1); --verdict-ink: var(--ink-1) }
+[data-verdict="crashed"] { --verdict-tint: var(--tint-4); --verdict-ink: var(--ink-4) }

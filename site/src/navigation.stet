@@ -3,6 +3,7 @@ import ./rules/test_case { Input, TestCase }
 
 pub table Screen | label: Str {
   scores         | "Scores"
+  results        | "Results"
   tests          | "Tests"
 }
 

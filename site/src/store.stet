@@ -34,9 +34,10 @@ pub fn attempt(make_change: pure fn(edit Problem) fails Refusal) -> ignorable Bo
 
 fn change_bank(make_change: pure fn(edit Bank) fails Refusal) {
   before = @saved.change(bank => {
-    earlier = copy bank
-    make_change(edit bank)
-    earlier
+    // The change is made on a copy, so that a refusal partway through leaves nothing behind.
+    var changed = copy bank
+    make_change(edit changed)
+    replace(edit bank, changed)
   })
 
   if before == @saved.value { return }

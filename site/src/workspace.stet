@@ -3,6 +3,7 @@ import widgets/tabs
 import ./editors/editors { OpenEditor }
 import ./navigation { Screen }
 import ./rules/problem { Problem }
+import ./screens/results_screen { ResultsScreen }
 import ./screens/scores_screen { ScoresScreen }
 import ./screens/tests_screen { TestsScreen }
 
@@ -23,6 +24,7 @@ pub view Workspace(problem: Problem) {
   <tabs.Panel id="screens" class="screen">
     match navigation.screen {
       :scores => <ScoresScreen problem={problem}/>
+      :results => <ResultsScreen problem={problem}/>
       :tests => <TestsScreen problem={problem}/>
     }
   </tabs.Panel>

@@ -12,6 +12,9 @@ import ./trimming
 // A way in which an input is large or small, such as N, Q or the greatest value in it.
 pub data Dimension { key id: DimensionId, name: Text }
 
+// A result to record, or with no verdict, to forget.
+pub data Entry { test: TestId, solution: SolutionId, verdict: Verdict? }
+
 // A record is `gone` if another tab has deleted it.
 pub type Refusal = blank_name | name_taken(Text) | gone | unwarned_loss
 
@@ -208,6 +211,10 @@ pub fn Problem.pin_test(edit self, id: TestId, is_pinned: Bool) {
 pub fn Problem.record(edit self, test: TestId, solution: SolutionId, verdict: Verdict?) {
   if not @solutions.any(other => other.id == solution) { fail Refusal.gone }
   @tests[@position_of_test(test)].record(solution, verdict)
+}
+
+pub fn Problem.record_all(edit self, entries: [Entry]) {
+  for entry in entries { @record(entry.test, entry.solution, entry.verdict) }
 }
 
 // Most results are passes, so it's quickest to record the failures and then accept the rest.

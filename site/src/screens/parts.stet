@@ -1,6 +1,8 @@
 // Small views that several screens share.
+import icons { Icon }
 import ../rules/problem { Problem }
-import ../rules/test_case { TestCase }
+import ../rules/report { Standing }
+import ../rules/test_case { TestCase, Verdict }
 
 // A screen's heading, with its buttons as the children.
 pub view SectionHead(title: Str, hint: Str, children: view()) {
@@ -23,6 +25,22 @@ pub view GroupChips(problem: Problem, test: TestCase) {
       }
     } else {
       <span class="badge warning">"No group"</span>
+    }
+  </span>
+}
+
+pub view VerdictMark(verdict: Verdict?) {
+  <span class="verdict" data-verdict={verdict}>{verdict?.code else "?"}</span>
+}
+
+pub view Tile(standing: Standing, points: Int) {
+  <span class="tile" data-standing={standing} data-tip={standing.label}>
+    match standing {
+      :earned => { <Icon name={icons.check}/> "{points}" }
+      :stopped => { <Icon name={icons.x}/> "0" }
+      :slips_through => { <Icon name={icons.triangle_alert}/> "{points} undeserved" }
+      :wrongly_failed => { <Icon name={icons.triangle_alert}/> "0 of {points}" }
+      :undecided => { <Icon name={icons.hourglass}/> "Undecided" }
     }
   </span>
 }

@@ -1,11 +1,11 @@
 // A row for each solution, with a tile for how it does in each group.
 import fields
-import icons { Icon }
 import extra/data_table { Column }
 import ../rules/group { Group }
 import ../rules/problem { Problem }
-import ../rules/report { Report, Standing }
+import ../rules/report { Report }
 import ../rules/wording { limits_text, score_text }
+import ./parts { Tile }
 
 // What the table sorts by. The cells are drawn from the report at `at`.
 data Row { at: Int, name: Text, score: Int, deserved: Int }
@@ -93,16 +93,4 @@ view Cell(problem: Problem, report: Report, field: Str) {
       <Tile standing={standing} points={group.points}/>
     }
   }
-}
-
-pub view Tile(standing: Standing, points: Int) {
-  <span class="tile" data-standing={standing} data-tip={standing.label}>
-    match standing {
-      :earned => { <Icon name={icons.check}/> "{points}" }
-      :stopped => { <Icon name={icons.x}/> "0" }
-      :slips_through => { <Icon name={icons.triangle_alert}/> "{points} undeserved" }
-      :wrongly_failed => { <Icon name={icons.triangle_alert}/> "0 of {points}" }
-      :undecided => { <Icon name={icons.hourglass}/> "Undecided" }
-    }
-  </span>
 }

@@ -1,0 +1,134 @@
+// A sheet of results, with a row for each test and a column for each solution.
+import fields
+import extra/data_table { Column }
+import extra/data_table/grid
+import widgets/toasts
+import ../rules/ids { SolutionId, TestId }
+import ../rules/problem { Entry, Problem }
+import ../rules/solution { Solution }
+import ../rules/test_case { Verdict }
+import ../rules/verdict_words { read_verdict }
+import ../store
+import ./parts { GroupChips, SectionHead, VerdictMark }
+import ./solution_bar { SolutionBar }
+
+// The table has a column for each solution, so its cells are drawn from the problem and not the
+// row.
+data Row { id: Int, name: Text }
+Row is fields.Fields
+
+fn rows_for(problem: Problem) -> List<Row> {
+  problem.tests.map(test => Row { id: Int(test.id), name: test.name })
+}
+
+fn columns_for(problem: Problem) -> List<Column> {
+  // A few solutions share the sheet's width, and more than that make it scroll.
+  width = max(104, 880 / max(1, problem.solutions.size))
+  var columns: List<Column> = [data_table.column("name", "Test", width: 260)]
+  for solution in problem.solutions {
+    columns.push(
+      data_table.column(
+        "{Int(solution.id)}",
+        solution.name,
+        width: width,
+        cell_class: "result-cell",
+        has_data: false,
+      )
+    )
+  }
+
+  columns
+}
+
+fn solution_in(field: Str) -> SolutionId? { SolutionId(try field.to_int()) }
+
+fn solution_at(problem: Problem, columns: [Column], at: Size?) -> Solution? {
+  id = try solution_in((try columns.get(try at)).field)
+  problem.solutions.first_where(solution => solution.id == id)
+}
+
+fn record(entries: [Entry]) { store.attempt(problem => problem.record_all(entries)) }
+
+// A Korean keyboard gives "ㅁ" for the A key, so a key that isn't Latin goes by where it is.
+fn verdict_for_key(event: KeyEvent) -> Verdict? {
+  if event.ctrl or event.meta or event.alt { return none }
+  read_verdict(if event.key.size == 1 { event.key } else { try event.code.strip_prefix("Key") })
+}
+
+pub view ResultsScreen(problem: Problem) {
+  live table =
+    data_table.table(rows_for(problem), row => "{row.id}", columns_for(problem), is_paged: false)
+  live cursor = grid.cursor(@table, can_edit: (_, _) => false)
+  live current = solution_at(problem, @table.visible_columns, @cursor.cell?.column)
+
+  fn selected_cells() -> List<(TestId, SolutionId)> {
+    block = @cursor.block else return []
+    columns = @table.visible_columns[block.left..block.right + 1]
+    solutions = columns.filter_map(column => solution_in(column.field))
+    rows =
+      @table.rows_at(@cursor.lines[block.top..block.bottom + 1].filter_map(line => line.position()))
+    rows.flat_map(row => solutions.map(solution => (TestId(row.id), solution)))
+  }
+
+  fn mark(verdict: Verdict?) {
+    cells = selected_cells()
+    if cells.is_empty() { return toasts.show("Select the cells to mark first.") }
+    record(cells.map(((test, solution)) => Entry { test, solution, verdict }))
+    Window.focus(@cursor.id)
+  }
+
+  <SectionHead title="Results" hint="Select cells, and press A, W, T, M or R. Delete clears them.">
+    <div class="row brushes" role="group" aria-label="Mark the selected cells">
+      for verdict in Verdict.all {
+        <button
+          class="plain"
+          aria-label={verdict.label}
+          data-tip={verdict.label}
+          data-tip-keys={verdict.code[..1]}
+          on.click={mark(verdict)}
+        >
+          <VerdictMark verdict={verdict}/>
+        </button>
+      }
+      <button
+        class="plain"
+        aria-label="Not run"
+        data-tip="Not run"
+        data-tip-keys="Delete"
+        on.click={mark(none)}
+      >
+        <VerdictMark verdict={none}/>
+      </button>
+    </div>
+  </SectionHead>
+
+  // The grid keeps the press of Delete to itself, so this goes by the release.
+  <div class="results-frame">
+    <grid.Grid
+      table={@table}
+      cursor={@cursor}
+      label="Results"
+      empty="There are no tests yet."
+      class="sheet results pin-first"
+      on.keydown={if verdict_for_key(event) is some(verdict) { mark(verdict) }}
+      on.keyup={if event.key is "Delete" | "Backspace" { mark(none) }}
+    >
+      view cell(row, field) {
+        <Cell problem={problem} id={TestId(row.id)} field={field}/>
+      }
+    </grid.Grid>
+  </div>
+  if @current is some(solution) { <SolutionBar problem={problem} solution={solution}/> }
+}
+
+view Cell(problem: Problem, id: TestId, field: Str) {
+  test = problem.tests.first_where(it => it.id == id) else return
+
+  if solution_in(field) is some(solution) {
+    <VerdictMark verdict={test.results.get(solution)}/>
+  } else {
+    <span class="result-test">
+      <span>{test.name}</span><GroupChips problem={problem} test={test}/>
+    </span>
+  }
+}

@@ -1,0 +1,68 @@
+import test_tabs { BrowserTab, css, open_tab }
+import ../steps { go_to, sample_scores, scores, select_result }
+
+with test_tabs
+
+fn open_results() -> BrowserTab {
+  tab = open_tab("/")
+  go_to(tab, "Results")
+  tab
+}
+
+fn row(tab: BrowserTab, test: Int) -> Text {
+  tab.texts(css("tr[aria-rowindex='{test + 1}'] .verdict")).join(" ")
+}
+
+test "a key records a result, and the score follows" {
+  tab = open_results()
+  expect row(tab, 11) == "AC TLE MLE AC WA RE ?"
+  select_result(tab, 11, 7)
+  expect tab.texts(css(".solution-bar p"))
+    == ["Slow input scores 53–100, and deserves 53. It has 1 result missing."]
+  tab.press("t")
+  expect row(tab, 11) == "AC TLE MLE AC WA RE TLE"
+  expect tab.texts(css(".solution-bar p")) == ["Slow input scores 53, and deserves 53."]
+}
+
+test "a block is marked by a button or cleared by Delete, as one step" {
+  tab = open_results()
+  select_result(tab, 1, 2)
+  tab.press("shift+down")
+  tab.press("shift+right")
+  tab.click("Runtime error")
+  expect [1, 2, 3].map(test => row(tab, test))
+    == ["AC RE RE AC AC AC AC", "AC RE RE AC WA AC AC", "AC AC AC AC AC AC AC"]
+  tab.press("delete")
+  expect row(tab, 2) == "AC ? ? AC WA AC AC"
+  tab.press("ctrl+z")
+  tab.press("ctrl+z")
+  expect scores(tab) == sample_scores
+}
+
+test "other keys and shortcuts record nothing" {
+  tab = open_results()
+  select_result(tab, 11, 7)
+  for key in ["x", "enter", "ctrl+a", "alt+w"] { tab.press(key) }
+  expect tab.is_disabled("Undo last change")
+}
+
+test "after a sort, a key still marks the test that's under the cursor" {
+  tab = open_results()
+  tab.click("Test")
+  tab.click("Test")
+  select_result(tab, 2, 7)
+  tab.press("a")
+  expect scores(tab) == "100 53 11 34 0 34 100"
+}
+
+test "a column can be cleared, and filled with passes round its failures" {
+  tab = open_results()
+  select_result(tab, 5, 1)
+  tab.click("Clear column")
+  expect tab.has_text(css(".solution-bar"), "Prefix sums scores 0–100,")
+  select_result(tab, 5, 1)
+  tab.press("w")
+  tab.click("Mark the rest AC")
+  expect tab.is_visible("Marked 11 tests as passed by Prefix sums.")
+  expect scores(tab) == "30 53 11 34 0 34 53–100"
+}

@@ -1,0 +1,37 @@
+// Under the results: the score of the solution that the cursor is on, and ways to fill its column.
+import ../rules/problem { Problem }
+import ../rules/report { report_on }
+import ../rules/solution { Solution }
+import ../rules/wording { score_text }
+import ../store
+
+fn accept_missing(solution: Solution, count: Int) {
+  if store.attempt(problem => problem.accept_missing(solution.id)) {
+    store.offer_undo("Marked {count.with_noun("test", "tests")} as passed by {solution.name}.")
+  }
+}
+
+fn clear_results(solution: Solution) {
+  if store.attempt(problem => problem.clear_results(solution.id)) {
+    store.offer_undo("Cleared the results of {solution.name}.")
+  }
+}
+
+pub view SolutionBar(problem: Problem, solution: Solution) {
+  report = report_on(problem, solution)
+  missing = problem.tests.count(test => test.awaits(solution.id))
+
+  <div class="solution-bar">
+    <p role="status">
+      <strong>{solution.name}</strong>
+      " scores {score_text(report.score)}, and deserves {report.deserved}."
+      if missing > 0 { " It has {missing.with_noun("result", "results")} missing." }
+    </p>
+    <button disabled={missing == 0} on.click={accept_missing(solution, missing)}>
+      "Mark the rest AC"
+    </button>
+    <button disabled={missing == problem.tests.size} on.click={clear_results(solution)}>
+      "Clear column"
+    </button>
+  </div>
+}

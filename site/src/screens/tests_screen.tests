@@ -1,0 +1,101 @@
+import test_tabs { css, open_tab }
+import ../steps { add_test, go_to, sample_scores, scores }
+
+with test_tabs
+
+test "each test is listed with its sizes, its groups and what it catches" {
+  tab = open_tab("/")
+  go_to(tab, "Tests")
+  expect tab.texts(css(".sizes"))[7] == "N = 200,000, Q = 1"
+  expect tab.texts(css(".group-chips")).map(it => it.replace(" ", ""))
+    == ["124", "1234", "124", "124", "24", "24", "34", "34", "4", "4", "4", "4"]
+  expect tab.texts(css(".catches > span"))[..5]
+    == ["Nothing", "Off by one", "Nothing", "Nothing", "All pairs and Off by one"]
+  expect tab.texts(css(".sole")) == [
+    "Only test to catch Off by one in group 1",
+    "Only test to catch 32-bit sums in group 3",
+    "Only test to catch Plain loop in group 4",
+  ]
+}
+
+test "a new test leaves undecided the groups that it goes in, and is saved" {
+  tab = open_tab("/")
+  go_to(tab, "Tests")
+  add_test(tab, "13-mid-bright", "5e3", "5,000")
+  expect scores(tab) == "30–100 30–53 11 11–34 0 11–34 30–100"
+  tab.reload()
+  expect scores(tab) == "30–100 30–53 11 11–34 0 11–34 30–100"
+}
+
+test "a test needs a name of its own and whole sizes, and Cancel saves nothing" {
+  tab = open_tab("/")
+  go_to(tab, "Tests")
+  add_test(tab, "01-Sample", "5", "")
+  expect tab.is_visible("Q has to be a whole number, such as 200000, 2e5 or 2*10^5.")
+  tab.type("Q =", "1")
+  tab.click("Save test")
+  expect tab.is_visible("The name “01-Sample” is already taken.")
+  tab.click("Cancel")
+  expect scores(tab) == sample_scores
+}
+
+test "editing a test's input clears its results, and the form says so first" {
+  (field, typed) = each(("Input", "gen bright 200000 1 --seed 2"), ("N =", "199,999"))
+  tab = open_tab("/")
+  go_to(tab, "Tests")
+  tab.click("Edit 08-long-bright")
+  tab.type(field, typed)
+  expect tab.texts(css("dialog .alert")) == [
+    "The input has changed, so saving clears its 7 results. It's the only test that catches 32-bit sums in group 3.",
+  ]
+  tab.click("Save test")
+  expect scores(tab) == "34–100 34–53 11 34–53 0 34 34–100"
+}
+
+test "renaming a test, or writing its size another way, keeps its results" {
+  tab = open_tab("/")
+  go_to(tab, "Tests")
+  tab.click("Edit 08-long-bright")
+  tab.type("Name", "08-overflow")
+  tab.type("N =", "2*10^5")
+  expect tab.count(css("dialog .alert")) == 0
+  tab.click("Save test")
+  expect tab.is_visible("08-overflow") and scores(tab) == sample_scores
+}
+
+test "deleting the only test that catches a mistake is asked about first" {
+  tab = open_tab("/")
+  go_to(tab, "Tests")
+  tab.click("Delete 08-long-bright")
+  expect tab.is_visible("No test but 08-long-bright catches 32-bit sums in group 3.")
+  tab.click("Keep it")
+  expect scores(tab) == sample_scores
+
+  go_to(tab, "Tests")
+  tab.click("Delete 08-long-bright")
+  tab.click("Delete anyway")
+  expect scores(tab) == "100 53 11 53 0 34 53–100"
+  tab.click("Undo")
+  expect scores(tab) == sample_scores
+}
+
+test "a test that has a twin goes at once, and then the twin is asked about" {
+  tab = open_tab("/")
+  go_to(tab, "Tests")
+  tab.click("Delete 05-mid-random")
+  expect tab.is_visible("Deleted 05-mid-random.") and not tab.is_visible("Keep it")
+  tab.click("Delete 06-mid-wide")
+  expect tab.is_visible("No test but 06-mid-wide catches All pairs in group 2.")
+}
+
+test "a warning that another tab has outdated doesn't let the test be deleted" {
+  (tab, other) = (open_tab("/"), open_tab("/"))
+  go_to(tab, "Tests")
+  tab.click("Delete 01-sample")
+  tab.click("Delete 08-long-bright")
+  go_to(other, "Tests")
+  other.click("Delete 07-long-random")
+  tab.click("Delete anyway")
+  expect tab.is_visible("The results have changed meanwhile, so the test wasn't deleted.")
+  expect tab.is_visible("08-long-bright") and tab.is_disabled("Undo last change")
+}

@@ -1,0 +1,24 @@
+// Steps that the page tests share.
+import test_tabs { BrowserTab, css, role }
+
+pub fn go_to(tab: BrowserTab, screen: Str) { tab.click(role(:tab, screen)) }
+
+pub fn scores(tab: BrowserTab) -> Text {
+  go_to(tab, "Scores")
+  tab.texts(css(".score")).join(" ")
+}
+
+pub fn add_test(tab: BrowserTab, name: Str, n: Str, q: Str) {
+  tab.click("Add test")
+  tab.type("Name", name)
+  tab.type("N =", n)
+  tab.type("Q =", q)
+  tab.click("Save test")
+}
+
+pub const sample_scores = "100 53 11 34 0 34 53–100"
+
+// Clicks a cell of the results. Rows and columns count from 1, as the sample's tests do.
+pub fn select_result(tab: BrowserTab, test: Int, solution: Int) {
+  tab.click(css("tbody tr[aria-rowindex='{test + 1}'] > :nth-child({solution + 1})"))
+}
