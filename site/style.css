@@ -79,7 +79,8 @@ h1, h2, h3 { margin: 0 }
 .group-head small, .solution-name small { display: block; font-weight: 400; color: var(--muted-foreground) }
 .group-head { color: var(--foreground); font-weight: 600; vertical-align: top }
 .group-head small { white-space: normal; font-size: 0.75rem; line-height: 1.3 }
-.solution-name small, .solution-name strong { overflow: hidden; text-overflow: ellipsis }
+.solution-name > * { max-width: 100%; overflow: hidden; text-overflow: ellipsis }
+.solution-name button { display: block; font-weight: 600 }
 .scoreboard .tile-cell, .scoreboard .group-head { padding-inline: 0.25rem; text-align: center }
 .kind { font-weight: 600; color: var(--success) }
 .kind[data-kind="wrong"] { color: var(--destructive) }
@@ -151,6 +152,37 @@ dialog.editor { width: min(34rem, 100vw - 1.5rem); max-width: none }
 .editor footer { justify-content: end }
 .amount-fields { display: grid; grid-template-columns: repeat(auto-fit, minmax(8rem, 1fr)); gap: 0.75rem }
 .placement { margin: 0 }
+.deserved-groups { display: grid; gap: 0.5rem }
+.deserved-groups label { display: flex; align-items: center; gap: 0.5rem }
+.deserved-groups .end { margin-inline-start: auto }
+.deserved-total { margin: 0; font-weight: 600; text-align: end }
+
+dialog.details { width: min(48rem, 100vw - 1.5rem); max-width: none }
+.details > header { display: flex; align-items: start; justify-content: space-between; overflow-wrap: anywhere }
+
+.group-run {
+  display: grid;
+  grid-template-columns: 1fr auto;
+  align-items: center;
+  gap: 0.5rem;
+  padding-top: 0.75rem;
+  border-top: 1px solid var(--border);
+}
+
+.group-run small { color: var(--muted-foreground); font-weight: 400 }
+
+.group-run ul {
+  display: grid;
+  grid-column: 1 / -1;
+  grid-template-columns: repeat(auto-fill, minmax(9.5rem, 1fr));
+  gap: 0.375rem;
+  margin: 0;
+  padding: 0;
+}
+
+.group-run li { display: flex; align-items: center; gap: 0.375rem; margin: 0; font-size: 0.8125rem }
+.group-run li > :last-child { overflow: hidden; text-overflow: ellipsis; white-space: nowrap }
+.group-run .verdict { flex: none; width: 2.25rem; height: 1.375rem; font-size: 0.75rem }
 
 /* Results */
 

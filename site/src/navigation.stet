@@ -1,4 +1,6 @@
 // Which screen is showing, and which dialog is open over it.
+import ./rules/ids { SolutionId }
+import ./rules/solution { Solution }
 import ./rules/test_case { Input, TestCase }
 
 pub table Screen | label: Str {
@@ -7,8 +9,8 @@ pub table Screen | label: Str {
   tests          | "Tests"
 }
 
-// An editor starts from the record as it was when the editor opened.
-pub type Editor = new_test(Input) | test(TestCase)
+// An editor starts from the record as it was when the editor opened, or with none, a new one.
+pub type Editor = new_test(Input) | test(TestCase) | solution(Solution?) | details(SolutionId)
 
 pub var screen = Screen.scores
 pub var editor: Editor? = none

@@ -1,5 +1,7 @@
 import ../navigation { Editor }
 import ../rules/problem { Problem }
+import ./solution_details { SolutionDetails }
+import ./solution_editor { SolutionEditor }
 import ./test_editor { TestEditor }
 
 // Draws whichever dialog is open.
@@ -12,5 +14,13 @@ pub view OpenEditor(problem: Problem, editor: Editor) {
       first_name={test.name}
       first_input={test.input}
     />
+    :solution(solution) => <SolutionEditor
+      key={solution?.id}
+      problem={problem}
+      existing={solution}
+    />
+    :details(id) => if problem.solutions.first_where(it => it.id == id) is some(solution) {
+      <SolutionDetails problem={problem} solution={solution}/>
+    }
   }
 }

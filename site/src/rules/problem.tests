@@ -9,7 +9,7 @@ fn scores(problem: Problem) -> List<(Int, Int)> {
 test "the sample scores as it does by hand" {
   problem = sample_problem(ProblemId(1))
   expect scores(problem) == [(100, 100), (53, 53), (11, 11), (34, 34), (0, 0), (34, 34), (53, 100)]
-  expect problem.solutions.map(solution => solution.deserved_points(problem.groups))
+  expect problem.solutions.map(solution => solution.intent.deserved_points(problem.groups))
     == [100, 53, 11, 11, 0, 34, 53]
 }
 

@@ -28,16 +28,20 @@ pub fn report_on(problem: Problem, solution: Solution) -> Report {
   claim result.score == scoring.score(problem.tests, problem.groups, solution.id)
   claim every i, group in problem.groups {
     (result.standings[i] == :slips_through)
-      == (outcome(problem.tests, group, solution.id) == :passed and not solution.deserves(group))
+      == (outcome(problem.tests, group, solution.id) == :passed
+        and not solution.intent.deserves(group))
   }
 
   Report {
     solution,
     standings: problem.groups.map(
-      group => standing_for(outcome(problem.tests, group, solution.id), solution.deserves(group))
+      group => standing_for(
+        outcome(problem.tests, group, solution.id),
+        solution.intent.deserves(group),
+      )
     ),
     score: scoring.score(problem.tests, problem.groups, solution.id),
-    deserved: solution.deserved_points(problem.groups),
+    deserved: solution.intent.deserved_points(problem.groups),
   }
 }
 

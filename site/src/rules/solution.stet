@@ -14,10 +14,8 @@ pub data Intent { kind: Kind, note: Text = "", earns: List<GroupId> = [] }
 pub data Solution { key id: SolutionId, name: Text, intent: Intent }
 
 // A correct solution deserves every group, including one that's added later.
-pub fn Solution.deserves(self, group: Group) -> Bool {
-  @intent.kind == :correct or @intent.earns.has(group.id)
-}
+pub fn Intent.deserves(self, group: Group) -> Bool { @kind == :correct or @earns.has(group.id) }
 
-pub fn Solution.deserved_points(self, groups: [Group]) -> Int {
+pub fn Intent.deserved_points(self, groups: [Group]) -> Int {
   groups.sum(group => if @deserves(group) { group.points } else { 0 })
 }

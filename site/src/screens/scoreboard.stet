@@ -1,6 +1,7 @@
 // A row for each solution, with a tile for how it does in each group.
 import fields
 import extra/data_table { Column }
+import ../navigation
 import ../rules/group { Group }
 import ../rules/problem { Problem }
 import ../rules/report { Report }
@@ -73,7 +74,9 @@ pub view Scoreboard(problem: Problem, reports: [Report]) {
 view Cell(problem: Problem, report: Report, field: Str) {
   match field {
     "name" => <div class="solution-name">
-      <strong>{report.solution.name}</strong>
+      <button class="link" on.click={navigation.open(:details(report.solution.id))}>
+        {report.solution.name}
+      </button>
       <small>
         <span class="kind" data-kind={report.solution.intent.kind}>
           {report.solution.intent.kind.label}

@@ -1,5 +1,6 @@
 // The first screen: what every solution would score, and what needs attention.
 import icons { Icon }
+import ../navigation
 import ../rules/findings { Finding, findings }
 import ../rules/problem { Problem }
 import ../rules/report { Report, report_on }
@@ -18,7 +19,11 @@ pub view ScoresScreen(problem: Problem) {
   <SectionHead
     title="What each solution would score"
     hint="A group awards its points only when every test in it passes."
-  ></SectionHead>
+  >
+    <button class="primary" on.click={navigation.open(:solution(none))}>
+      <Icon name={icons.plus}/>"Add solution"
+    </button>
+  </SectionHead>
   <Scoreboard problem={problem} reports={@reports}/>
 }
 
