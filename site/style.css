@@ -144,6 +144,31 @@ h1, h2, h3 { margin: 0 }
 [data-hue="5"] { --group-tint: var(--tint-5); --group-ink: var(--ink-5) }
 [data-hue="6"] { --group-tint: var(--tint-6); --group-ink: var(--ink-6) }
 
+/* Groups */
+
+.groups > li { padding: 0.875rem 0.75rem; border: 1px solid var(--border); border-radius: var(--radius); background: var(--card) }
+.group-card { display: flex; flex: 1; align-items: center; gap: 0.5rem 1rem; min-width: 0 }
+.group-card .group-chip { width: 2.5rem; height: 2.5rem; border-radius: var(--radius); font-size: 1.125rem }
+.group-facts { display: grid; min-width: 5.5rem }
+.group-facts small, .largest:not(.warning) { color: var(--muted-foreground) }
+
+.rulers {
+  display: grid;
+  flex: 1;
+  grid-template-columns: 9rem 1fr 9rem;
+  align-items: center;
+  gap: 0.5rem 1.25rem;
+  overflow-wrap: anywhere;
+}
+
+.limit { text-align: end; font-variant-numeric: tabular-nums }
+.ruler { position: relative; height: 1.125rem; background: linear-gradient(var(--border) 0 0) center / 100% 1px no-repeat }
+.ruler > * { position: absolute }
+
+/* The padding leaves room for a dot at either end. */
+.allowed { box-sizing: content-box; left: -0.5625rem; height: 100%; padding-inline: 0.5625rem; border-radius: 1rem; background: var(--group-tint) }
+.dot { top: 50%; width: 0.75rem; height: 0.75rem; border: 1.5px solid var(--group-tint); border-radius: 50%; background: var(--group-ink); translate: -50% -50% }
+
 /* Editors */
 
 dialog.editor { width: min(34rem, 100vw - 1.5rem); max-width: none }

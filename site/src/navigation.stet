@@ -1,4 +1,5 @@
 // Which screen is showing, and which dialog is open over it.
+import ./rules/group { Group }
 import ./rules/ids { SolutionId }
 import ./rules/solution { Solution }
 import ./rules/test_case { Input, TestCase }
@@ -7,10 +8,16 @@ pub table Screen | label: Str {
   scores         | "Scores"
   results        | "Results"
   tests          | "Tests"
+  groups         | "Groups"
 }
 
 // An editor starts from the record as it was when the editor opened, or with none, a new one.
-pub type Editor = new_test(Input) | test(TestCase) | solution(Solution?) | details(SolutionId)
+pub type Editor =
+  | new_test(Input)
+  | test(TestCase)
+  | group(Group?)
+  | solution(Solution?)
+  | details(SolutionId)
 
 pub var screen = Screen.scores
 pub var editor: Editor? = none

@@ -3,6 +3,7 @@ import widgets/tabs
 import ./editors/editors { OpenEditor }
 import ./navigation { Screen }
 import ./rules/problem { Problem }
+import ./screens/groups_screen { GroupsScreen }
 import ./screens/results_screen { ResultsScreen }
 import ./screens/scores_screen { ScoresScreen }
 import ./screens/tests_screen { TestsScreen }
@@ -25,6 +26,7 @@ pub view Workspace(problem: Problem) {
     match navigation.screen {
       :scores => <ScoresScreen problem={problem}/>
       :results => <ResultsScreen problem={problem}/>
+      :groups => <GroupsScreen problem={problem}/>
       :tests => <TestsScreen problem={problem}/>
     }
   </tabs.Panel>

@@ -1,5 +1,6 @@
 import ../navigation { Editor }
 import ../rules/problem { Problem }
+import ./group_editor { GroupEditor }
 import ./solution_details { SolutionDetails }
 import ./solution_editor { SolutionEditor }
 import ./test_editor { TestEditor }
@@ -14,6 +15,7 @@ pub view OpenEditor(problem: Problem, editor: Editor) {
       first_name={test.name}
       first_input={test.input}
     />
+    :group(group) => <GroupEditor key={group?.id} problem={problem} existing={group}/>
     :solution(solution) => <SolutionEditor
       key={solution?.id}
       problem={problem}
