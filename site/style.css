@@ -169,6 +169,20 @@ h1, h2, h3 { margin: 0 }
 .allowed { box-sizing: content-box; left: -0.5625rem; height: 100%; padding-inline: 0.5625rem; border-radius: 1rem; background: var(--group-tint) }
 .dot { top: 50%; width: 0.75rem; height: 0.75rem; border: 1.5px solid var(--group-tint); border-radius: 50%; background: var(--group-ink); translate: -50% -50% }
 
+/* The smaller set */
+
+.fates { display: grid; grid-template-columns: repeat(auto-fit, minmax(min(100%, 24rem), 1fr)); align-items: start; gap: 1rem }
+.fates > * { min-width: 0 }
+.fate { overflow: hidden; border: 1px solid var(--border); border-radius: var(--radius); background: var(--card) }
+.fate h3 { display: flex; align-items: center; gap: 0.5rem; padding: 0.625rem 1rem; background: var(--secondary) }
+.kept h3 { background: var(--success-soft); color: var(--success) }
+.fate ul { margin: 0; padding: 0 }
+.fate li { display: flex; align-items: center; gap: 0.75rem; margin: 0; padding: 0.625rem 0.5rem 0.625rem 1rem; border-top: 1px solid var(--border) }
+.fate li > div { display: grid; flex: 1; overflow-wrap: anywhere }
+.fate [aria-pressed="true"] svg { fill: currentColor }
+.reason { color: var(--muted-foreground) }
+.comparison table { min-width: 0 !important }
+
 /* Editors */
 
 dialog.editor { width: min(34rem, 100vw - 1.5rem); max-width: none }

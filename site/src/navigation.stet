@@ -9,6 +9,7 @@ pub table Screen | label: Str {
   results        | "Results"
   tests          | "Tests"
   groups         | "Groups"
+  trim           | "Smaller set"
 }
 
 // An editor starts from the record as it was when the editor opened, or with none, a new one.

@@ -7,6 +7,7 @@ import ./screens/groups_screen { GroupsScreen }
 import ./screens/results_screen { ResultsScreen }
 import ./screens/scores_screen { ScoresScreen }
 import ./screens/tests_screen { TestsScreen }
+import ./screens/trim_screen { TrimScreen }
 
 pub view Workspace(problem: Problem) {
   <header class="problem-head">
@@ -26,8 +27,9 @@ pub view Workspace(problem: Problem) {
     match navigation.screen {
       :scores => <ScoresScreen problem={problem}/>
       :results => <ResultsScreen problem={problem}/>
-      :groups => <GroupsScreen problem={problem}/>
       :tests => <TestsScreen problem={problem}/>
+      :groups => <GroupsScreen problem={problem}/>
+      :trim => <TrimScreen problem={problem}/>
     }
   </tabs.Panel>
   if navigation.editor is some(editor) { <OpenEditor problem={problem} editor={editor}/> }

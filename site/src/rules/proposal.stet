@@ -33,6 +33,12 @@ fn needs(problem: Problem) -> List<Need> {
     positions.push(at)
   }
 
+  // Of two tests that are as useful as each other, the search takes the first, and a larger test
+  // is likelier to catch a mistake that hasn't been recorded.
+  positions.sort_by(
+    at => problem.dimensions.map(it => -(problem.tests[at].input.sizes.get(it.id) else 0))
+  )
+
   for group in problem.groups {
     members = positions.filter(at => group.holds(problem.tests[at]))
     if not members.is_empty() { found.push(members) }

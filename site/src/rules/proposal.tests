@@ -4,9 +4,9 @@ import ./sample { sample_problem }
 import ./solution { Intent }
 import ./test_case { Input }
 
-test "the sample needs only four of its tests" {
+test "the sample needs only four of its tests, and of two twins it keeps the larger" {
   found = propose(sample_problem(ProblemId(1)))
-  expect found.kept.map(test => test.name[..2]) == ["02", "05", "08", "11"]
+  expect found.kept.map(test => test.name[..2]) == ["02", "06", "08", "11"]
   expect found.dropped.size == 8 and found.is_smallest
 }
 

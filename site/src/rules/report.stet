@@ -1,4 +1,5 @@
 // What a solution would score, set against what it deserves.
+import ./positions { positions_where }
 import ./problem { Problem }
 import ./scoring { Outcome, Score, outcome }
 import ./solution { Solution }
@@ -47,12 +48,7 @@ pub fn report_on(problem: Problem, solution: Solution) -> Report {
 
 // The positions of the groups in which the solution stands this way.
 pub fn Report.groups_where(self, wanted: Standing) -> List<Size> {
-  var found = List<Size>()
-  for at, standing in @standings {
-    if standing == wanted { found.push(at) }
-  }
-
-  found
+  positions_where(@standings, standing => standing == wanted)
 }
 
 // This goes by each group, since two mistakes can cancel out in the total.

@@ -1,0 +1,53 @@
+import test_tabs { BrowserTab, css, open_tab }
+import ../steps { go_to, sample_scores, scores }
+
+with test_tabs
+
+fn open_proposal() -> BrowserTab {
+  tab = open_tab("/")
+  go_to(tab, "Smaller set")
+  tab
+}
+
+test "the proposal gives a reason for each test, and the scores before and after" {
+  tab = open_proposal()
+  expect tab.is_visible("4 of the 12 tests would give the same scores")
+  expect tab.texts(css(".kept strong"))
+    == ["02-one-lantern", "06-mid-wide", "08-long-bright", "11-large-wide"]
+  expect tab.texts(css(".kept .reason")) == [
+    "Catches Off by one in group 1.",
+    "Catches All pairs in group 2.",
+    "Catches All pairs in group 3; 32-bit sums in groups 3 and 4; Short array in group 3.",
+    "Catches Plain loop in group 4. May yet catch Slow input.",
+  ]
+  expect tab.texts(css(".dropped .reason"))[2..5] == [
+    "Every solution passes it.",
+    "What it catches is also caught by 06-mid-wide.",
+    "What it catches is also caught by 08-long-bright.",
+  ]
+  expect tab.texts(css(".dropped .warning"))
+    == ["It reaches a limit of group 1 that no kept test does."]
+  for column in [2, 3] {
+    expect tab.texts(css(".comparison td:nth-child({column})")).join(" ") == sample_scores
+  }
+}
+
+test "dropping the spare tests changes no score, and can be undone" {
+  tab = open_proposal()
+  tab.click("Delete 8 tests")
+  expect tab.is_visible("Every test is needed") and tab.count(css(".kept li")) == 4
+  expect scores(tab) == sample_scores
+  tab.click("Undo")
+  expect tab.has_text(css(".problem-head"), "12 tests")
+}
+
+test "a pinned test is kept, in place of its twin" {
+  tab = open_proposal()
+  tab.click("Pin 01-sample")
+  tab.click("Pin 05-mid-random")
+  expect tab.is_focused("Pin 05-mid-random")
+  tab.click("Copy kept names")
+  expect tab.copied() == "01-sample\n02-one-lantern\n05-mid-random\n08-long-bright\n11-large-wide\n"
+  tab.click("Pin 01-sample")
+  expect tab.is_visible("Delete 8 tests")
+}
