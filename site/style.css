@@ -62,7 +62,8 @@ h1, h2, h3 { margin: 0 }
   display: flex;
   align-items: center;
   gap: 0.875rem;
-  padding: 0.75rem 1rem;
+  margin: 0;
+  padding: 0.625rem 1rem;
   border: 1px solid var(--border);
   border-radius: var(--radius);
   background: var(--card);
@@ -70,6 +71,11 @@ h1, h2, h3 { margin: 0 }
 
 .finding[data-severity="unfair"] { --tone: var(--destructive); background: var(--destructive-soft); border-color: transparent }
 .finding[data-severity="unknown"] { --tone: var(--warning); background: var(--warning-soft); border-color: transparent }
+.finding.fair { --tone: var(--success); background: var(--success-soft); border-color: transparent }
+.finding > button { flex: none; border: 1px solid var(--border); background: var(--card) }
+.finding > button:hover { background: var(--secondary) }
+.findings:empty { display: none }
+.more { justify-self: start }
 .finding > svg { flex: none; width: 1.25rem; height: 1.25rem; color: var(--tone) }
 .finding > div { flex: 1; min-width: 0; overflow-wrap: anywhere }
 .finding p { margin: 0; color: var(--muted-foreground) }

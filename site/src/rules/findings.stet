@@ -2,6 +2,7 @@
 import ./group { Group }
 import ./ids { DimensionId, SolutionId }
 import ./problem { Problem }
+import ./proposal { propose }
 import ./report { Report }
 import ./test_case { Amount }
 import ./wording { groups_text, limits_text, listed, sizes_text }
@@ -11,7 +12,13 @@ pub const full_marks = 100
 pub type Severity = unfair | unknown | advice
 
 // Where a finding can be put right.
-pub type Remedy = add_test(Group) | inspect(SolutionId) | record_results | see_tests | see_groups
+pub type Remedy =
+  | add_test(Group)
+  | inspect(SolutionId)
+  | record_results
+  | see_tests
+  | see_groups
+  | see_proposal
 
 pub data Finding { severity: Severity, title: Text, detail: Text, remedy: Remedy }
 
@@ -29,6 +36,7 @@ pub fn findings(problem: Problem, reports: [Report]) -> List<Finding> {
 
   if unplaced_tests(problem) is some(finding) { found.push(finding) }
   if odd_total(problem) is some(finding) { found.push(finding) }
+  if spare_tests(problem) is some(finding) { found.push(finding) }
   found.sorted_by(finding => Int(finding.severity))
 }
 
@@ -130,5 +138,17 @@ fn odd_total(problem: Problem) -> Finding? {
     title: "The groups add up to {problem.total_points().with_noun("point", "points")}",
     detail: "A problem is usually worth {full_marks}.",
     remedy: :see_groups,
+  }
+}
+
+fn spare_tests(problem: Problem) -> Finding? {
+  if problem.solutions.is_empty() { return none }
+  proposal = propose(problem)
+  if proposal.dropped.is_empty() { return none }
+  Finding {
+    severity: :advice,
+    title: "{proposal.dropped.size.with_noun("test adds", "tests add")} nothing",
+    detail: "Every solution here would score the same on just {proposal.kept.size} of the {problem.tests.size} tests.",
+    remedy: :see_proposal,
   }
 }

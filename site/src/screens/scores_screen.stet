@@ -1,21 +1,18 @@
 // The first screen: what every solution would score, and what needs attention.
 import icons { Icon }
 import ../navigation
-import ../rules/findings { Finding, findings }
+import ../rules/findings { findings }
 import ../rules/problem { Problem }
-import ../rules/report { Report, report_on }
+import ../rules/report { report_on }
+import ./finding_list { FindingList }
 import ./parts { SectionHead }
 import ./scoreboard { Scoreboard }
 
 pub view ScoresScreen(problem: Problem) {
   live reports = problem.solutions.map(solution => report_on(problem, solution))
-  live found = findings(problem, @reports)
+  live is_fair = not @reports.is_empty() and @reports.all(report => report.is_as_deserved())
 
-  if not @found.is_empty() {
-    <ul class="findings" aria-label="Needs attention">
-      for i, finding in @found key i { <FindingRow finding={finding}/> }
-    </ul>
-  }
+  <FindingList found={findings(problem, @reports)} is_fair={@is_fair}/>
   <SectionHead
     title="What each solution would score"
     hint="A group awards its points only when every test in it passes."
@@ -25,15 +22,4 @@ pub view ScoresScreen(problem: Problem) {
     </button>
   </SectionHead>
   <Scoreboard problem={problem} reports={@reports}/>
-}
-
-view FindingRow(finding: Finding) {
-  <li class="finding" data-severity={finding.severity}>
-    match finding.severity {
-      :unfair => <Icon name={icons.triangle_alert}/>
-      :unknown => <Icon name={icons.hourglass}/>
-      :advice => <Icon name={icons.lightbulb}/>
-    }
-    <div><strong>{finding.title}</strong><p>{finding.detail}</p></div>
-  </li>
 }

@@ -1,5 +1,5 @@
 import test_tabs { css, open_tab }
-import ../steps { sample_scores, scores }
+import ../steps { go_to, sample_scores, scores, select_result }
 
 with test_tabs
 
@@ -45,4 +45,32 @@ test "a deleted solution comes back with its results" {
   expect scores(tab) == "100 53 34 0 34 53–100"
   tab.click("Undo")
   expect scores(tab) == sample_scores
+}
+
+test "following the findings closes the gap, until every solution scores what it deserves" {
+  tab = open_tab("/")
+  expect not tab.is_visible("Every solution scores what it deserves")
+  tab.click("Add such a test")
+  expect (tab.value("N ="), tab.value("Q =")) == ("5,000", "5,000")
+  tab.type("Name", "13-mid-bright")
+  tab.click("Save test")
+  expect tab.count(css(".finding")) == 4
+  tab.click("Show 2 more")
+  expect tab.count(css(".finding")) == 6
+
+  go_to(tab, "Results")
+  for i, key in ["a", "a", "t", "w", "w", "a", "a"] {
+    select_result(tab, 13, i + 1)
+    tab.press(key)
+  }
+
+  go_to(tab, "Scores")
+  tab.click("Record results")
+  select_result(tab, 11, 7)
+  tab.press("t")
+  expect scores(tab) == "100 53 11 11 0 34 53"
+  expect tab.is_visible("Every solution scores what it deserves")
+  tab.click("See which")
+  expect tab.texts(css(".kept strong"))
+    == ["02-one-lantern", "08-long-bright", "11-large-wide", "13-mid-bright"]
 }
