@@ -38,6 +38,17 @@ html, body { background: var(--sidebar) }
   padding: 1.5rem 1rem 5rem;
 }
 
+.problem-menu { min-width: 0 }
+.problem-menu span { overflow: hidden; text-overflow: ellipsis }
+.shelf { padding-block: 5rem }
+.shelf .row { justify-content: center }
+.first-steps { display: grid; grid-template-columns: repeat(auto-fit, minmax(15rem, 1fr)); gap: 1rem; margin: 0; padding: 0 }
+.first-steps li { display: flex; flex-direction: column; margin: 0 }
+.first-steps h2 { display: flex; align-items: center; justify-content: space-between }
+.first-steps p { flex: 1 }
+
+.problem-head { display: flex; align-items: start; justify-content: space-between; gap: 1rem; overflow-wrap: anywhere }
+.problem-head button { flex: none }
 .problem-head p { margin: 0.25rem 0 0; color: var(--muted-foreground) }
 .screen { display: grid; grid-template-columns: minmax(0, 1fr); gap: 1rem; padding: 0 }
 .code { font-family: var(--mono) }
@@ -197,6 +208,8 @@ dialog.editor { width: min(34rem, 100vw - 1.5rem); max-width: none }
 .editor footer { justify-content: end }
 .amount-fields { display: grid; grid-template-columns: repeat(auto-fit, minmax(8rem, 1fr)); gap: 0.75rem }
 .placement { margin: 0 }
+.dimensions { display: grid; justify-items: start; gap: 0.5rem }
+.dimension { display: flex; gap: 0.25rem }
 .deserved-groups { display: grid; gap: 0.5rem }
 .deserved-groups label { display: flex; align-items: center; gap: 0.5rem }
 .deserved-groups .end { margin-inline-start: auto }

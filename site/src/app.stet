@@ -4,6 +4,9 @@ import widgets/dialog
 import widgets/shortcuts { Command }
 import widgets/toasts
 import widgets/tooltips
+import ./editors/editors { OpenEditor }
+import ./navigation
+import ./problem_menu { Shelf }
 import ./store { Direction }
 import ./top_bar { TopBar }
 import ./workspace { Workspace }
@@ -16,6 +19,13 @@ const commands: List<Command<Direction>> = [
   Command { id: :forward, label: "Redo", keys: "mod+y" },
 ]
 
+// An editor mustn't outlast its problem, or it would open again over the next one.
+task close_stale_editor {
+  restart on store.problem?.id
+
+  navigation.close_editor()
+}
+
 view Page() {
   var listener = shortcuts.Listener()
 
@@ -25,8 +35,13 @@ view Page() {
   >
     <TopBar/>
     <main class="workspace">
-      if store.problem is some(problem) { <Workspace key={problem.id} problem={problem}/> }
+      if store.problem is some(problem) {
+        <Workspace key={problem.id} problem={problem}/>
+      } else {
+        <Shelf/>
+      }
     </main>
+    if navigation.editor is some(editor) { <OpenEditor problem={store.problem} editor={editor}/> }
     <dialog.ConfirmDialog/>
     <toasts.ToastList/>
     <tooltips.Tooltips/>

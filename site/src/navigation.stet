@@ -19,6 +19,8 @@ pub type Editor =
   | group(Group?)
   | solution(Solution?)
   | details(SolutionId)
+  | new_problem
+  | problem
 
 pub var screen = Screen.scores
 pub var editor: Editor? = none

@@ -22,3 +22,8 @@ pub const sample_scores = "100 53 11 34 0 34 53–100"
 pub fn select_result(tab: BrowserTab, test: Int, solution: Int) {
   tab.click(css("tbody tr[aria-rowindex='{test + 1}'] > :nth-child({solution + 1})"))
 }
+
+pub fn choose(tab: BrowserTab, item: Str) {
+  tab.click("Problems")
+  tab.click(item)
+}

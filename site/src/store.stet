@@ -3,22 +3,36 @@ import storage
 import extra/undo
 import widgets/toasts
 import ./rules/bank { Bank, first_bank }
+import ./rules/ids { ProblemId }
 import ./rules/problem { Problem, Refusal }
 
 const max_undo_steps = 100
+const open_key = "open-problem"
 
 // Undo would erase another tab's work, so it can't go back past that.
 live saved = storage.slot("bank", first_bank(), area: :unsent, on.outside_change: forget_history())
 
 var history = undo.History<Bank>.new(max_undo_steps)
 
-pub live problem: Problem? = @saved.value.problems.first()
+// Each tab has its own. If another tab deletes this problem then none is open, so that an edit
+// which is under way can't land on a different one.
+var open_id = ProblemId(Storage.get(:local, open_key)?.to_int() else 1)
+
+pub live problems = @saved.value.problems
+pub live problem: Problem? = @saved.value.find(@open_id)
 pub live can_undo = @history.can_undo()
 pub live can_redo = @history.can_redo()
 
+pub fn open(id: ProblemId) {
+  @open_id = id
+
+  // If this can't be saved, the next visit merely opens another problem.
+  _ = Storage.set(:local, open_key, "{Int(id)}")
+}
+
 // Changes the open problem, as one step for Undo. A change that's refused leaves it as it was.
 pub fn change(make_change: pure fn(edit Problem) fails Refusal) {
-  id = @problem?.id else fail Refusal.gone
+  id = @open_id
   change_bank(bank => make_change(edit bank.problems[bank.position_of(id)]))
 }
 
@@ -32,7 +46,7 @@ pub fn attempt(make_change: pure fn(edit Problem) fails Refusal) -> ignorable Bo
   true
 }
 
-fn change_bank(make_change: pure fn(edit Bank) fails Refusal) {
+pub fn change_bank<E>(make_change: pure fn(edit Bank) fails E) fails E {
   before = @saved.change(bank => {
     // The change is made on a copy, so that a refusal partway through leaves nothing behind.
     var changed = copy bank
@@ -45,6 +59,11 @@ fn change_bank(make_change: pure fn(edit Bank) fails Refusal) {
   @history.record(before)
 }
 
+pub fn add_problem(added: Problem) {
+  change_bank(bank => bank.add(added))
+  open(ProblemId(@saved.value.last_id))
+}
+
 // The offer is withdrawn at the next change, so that its button never undoes something else.
 pub action offer_undo(news: Text) {
   restart if running
@@ -54,10 +73,13 @@ pub action offer_undo(news: Text) {
 
 pub type Direction = back | forward
 
+// Undoes or redoes a change, and opens the problem that it's in, so that it doesn't go unseen.
 pub fn travel(direction: Direction) {
   var bank = copy @saved.value
   has_moved = if direction == :back { @history.undo(edit bank) } else { @history.redo(edit bank) }
-  if has_moved { @saved.set(bank) }
+  if not has_moved { return }
+  if bank.changed_since(@saved.value) is some(id) { open(id) }
+  @saved.set(bank)
   offer_undo.stop()
 }
 

@@ -1,4 +1,5 @@
 import icons { Icon }
+import ./problem_menu { ProblemMenu }
 import ./store
 
 pub view TopBar() {
@@ -6,6 +7,7 @@ pub view TopBar() {
     <span class="brand">
       <Icon name={icons.flask_conical}/><span class="wide-only">"Test Case Bank"</span>
     </span>
+    <ProblemMenu/>
     <button
       class="ghost icon end"
       aria-label="Undo last change"

@@ -1,6 +1,6 @@
 // The open problem: its name, its tabs, and the screen that's chosen.
+import icons { Icon }
 import widgets/tabs
-import ./editors/editors { OpenEditor }
 import ./navigation { Screen }
 import ./rules/problem { Problem }
 import ./screens/groups_screen { GroupsScreen }
@@ -11,8 +11,10 @@ import ./screens/trim_screen { TrimScreen }
 
 pub view Workspace(problem: Problem) {
   <header class="problem-head">
-    <h1>{problem.name}</h1>
-    <p>{summary(problem)}</p>
+    <hgroup><h1>{problem.name}</h1><p>{summary(problem)}</p></hgroup>
+    <button class="ghost" aria-label="Edit name and sizes" on.click={navigation.open(:problem)}>
+      <Icon name={icons.settings_2}/><span class="wide-only">"Edit name and sizes"</span>
+    </button>
   </header>
   <tabs.Tabs
     id="screens"
@@ -32,7 +34,6 @@ pub view Workspace(problem: Problem) {
       :trim => <TrimScreen problem={problem}/>
     }
   </tabs.Panel>
-  if navigation.editor is some(editor) { <OpenEditor problem={problem} editor={editor}/> }
 }
 
 fn summary(problem: Problem) -> Text {

@@ -1,13 +1,24 @@
 import ../navigation { Editor }
 import ../rules/problem { Problem }
 import ./group_editor { GroupEditor }
+import ./problem_editor { ProblemEditor }
 import ./solution_details { SolutionDetails }
 import ./solution_editor { SolutionEditor }
 import ./test_editor { TestEditor }
 
 // Draws whichever dialog is open.
-pub view OpenEditor(problem: Problem, editor: Editor) {
+pub view OpenEditor(problem: Problem?, editor: Editor) {
+  if editor == :new_problem {
+    <ProblemEditor key="new" existing={none}/>
+  } else if problem is some(open) {
+    <EditorIn key={open.id} problem={open} editor={editor}/>
+  }
+}
+
+view EditorIn(problem: Problem, editor: Editor) {
   match editor {
+    :new_problem => {}
+    :problem => <ProblemEditor key={problem.id} existing={problem}/>
     :new_test(input) => <TestEditor problem={problem} id={none} first_name="" first_input={input}/>
     :test(test) => <TestEditor
       problem={problem}

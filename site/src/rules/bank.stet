@@ -1,16 +1,54 @@
 // All of a setter's problems. This is what the browser saves.
 import json { Json }
 import ./ids { ProblemId }
-import ./problem { Problem, Refusal }
+import ./problem { Problem, Refusal, free_name, is_same_name }
 import ./sample { sample_problem }
 
 pub data Bank { problems: List<Problem> = [], last_id: Int = 0 }
 pub Bank is Json
 
 pub fn first_bank() -> Bank {
-  Bank { problems: [sample_problem(ProblemId(1))], last_id: 1 }
+  var bank = Bank {}
+  bank.add(sample_problem(ProblemId(0)))
+  bank
+}
+
+pub fn Bank.find(self, id: ProblemId?) -> read Problem? {
+  @problems.first_where(problem => problem.id == id)
 }
 
 pub fn Bank.position_of(self, id: ProblemId) -> Size {
   @problems.find_where(problem => problem.id == id) else fail Refusal.gone
+}
+
+// Adds a problem under an id of its own, with a number after its name if that's taken.
+pub fn Bank.add(edit self, take problem: Problem) {
+  wanted = copy problem.name
+  var number = 1
+  while @problems.any(other => is_same_name(other.name, problem.name)) {
+    number += 1
+    problem.name = "{wanted} ({number})"
+  }
+
+  @last_id += 1
+  problem.id = ProblemId(@last_id)
+  @problems.push(problem)
+}
+
+// The name that a new problem, or the one with this id, would get from what was typed.
+pub fn Bank.name_for(self, id: ProblemId?, typed: Str) -> Text {
+  others = @problems.filter(other => other.id != id)
+  free_name(typed, others.map(other => other.name))
+}
+
+// The problem that has been added or changed, if there is one.
+pub fn Bank.changed_since(self, earlier: Bank) -> ProblemId? {
+  @problems.first_where(problem => not earlier.problems.has(problem))?.id
+}
+
+test "a problem whose name is taken gets a number, and an id that no other has had" {
+  var bank = first_bank()
+  for _ in 0..2 { bank.add(sample_problem(ProblemId(1))) }
+  expect bank.problems.map(it => (Int(it.id), it.name))
+    == [(1, "Lantern Festival"), (2, "Lantern Festival (2)"), (3, "Lantern Festival (3)")]
 }

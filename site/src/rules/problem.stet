@@ -12,16 +12,20 @@ import ./trimming
 // A way in which an input is large or small, such as N, Q or the greatest value in it.
 pub data Dimension { key id: DimensionId, name: Text }
 
+// A dimension as a form has it. One with no id is new.
+pub data NamedDimension { id: DimensionId?, name: Text }
+
 // A result to record, or with no verdict, to forget.
 pub data Entry { test: TestId, solution: SolutionId, verdict: Verdict? }
 
 // A record is `gone` if another tab has deleted it.
-pub type Refusal = blank_name | name_taken(Text) | gone | unwarned_loss
+pub type Refusal = blank_name | blank_dimension | name_taken(Text) | gone | unwarned_loss
 
 Refusal is Shown {
   fn text(self) -> LogLine {
     match self {
       :blank_name => "Give it a name."
+      :blank_dimension => "Give each size a name, or remove it."
       :name_taken(name) => "The name “{name}” is already taken."
       :gone => "That has been deleted, perhaps in another tab."
       :unwarned_loss => "The results have changed meanwhile, so the test wasn't deleted."
@@ -30,7 +34,7 @@ Refusal is Shown {
 }
 
 pub type Problem {
-  pub readonly id: ProblemId,
+  pub id: ProblemId,
   pub name: Text,
   pub readonly dimensions: List<Dimension> = [],
   pub readonly groups: List<Group> = [],
@@ -68,16 +72,21 @@ pub fn Problem.add_dimension(edit self, typed: Str) -> ignorable DimensionId {
   id
 }
 
-pub fn Problem.rename_dimension(edit self, id: DimensionId, typed: Str) {
-  at = @dimensions.find_where(dimension => dimension.id == id) else fail Refusal.gone
-  others = @dimensions.filter(other => other.id != id)
-  @dimensions[at].name = free_name(typed, others.map(other => other.name))
-}
+// Adds, renames and removes dimensions. The tests' inputs haven't changed, so they're left alone,
+// and keep their results.
+pub fn Problem.set_dimensions(edit self, wanted: [NamedDimension]) {
+  var dimensions = List<Dimension>()
+  for row in wanted {
+    if unicode.trim(row.name).is_empty() { fail Refusal.blank_dimension }
+    name = free_name(row.name, dimensions.map(other => other.name))
+    dimensions.push(Dimension { id: row.id else DimensionId(@new_id()), name })
+  }
 
-// The tests' inputs haven't changed, so they're left alone, and keep their results.
-pub fn Problem.remove_dimension(edit self, id: DimensionId) {
-  @dimensions.retain(dimension => dimension.id != id)
-  for edit group in @groups { group.limits.swap_remove(id) }
+  for edit group in @groups {
+    group.limits.retain((id, _) => dimensions.any(it => it.id == id))
+  }
+
+  @dimensions = dimensions
 }
 
 pub fn Problem.add_group(

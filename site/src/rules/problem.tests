@@ -45,7 +45,7 @@ test "accepting the missing results leaves the failures alone" {
 
 test "removing a dimension lifts the limits on it, and keeps the results" {
   var problem = sample_problem(ProblemId(1))
-  problem.remove_dimension(problem.dimensions[1].id)
+  problem.set_dimensions([NamedDimension { id: problem.dimensions[0].id, name: "N" }])
   expect problem.tests.count(test => problem.groups[2].holds(test)) == 12
   expect problem.tests[0].results.size == 7
 }

@@ -5,12 +5,17 @@ import ../rules/findings { findings }
 import ../rules/problem { Problem }
 import ../rules/report { report_on }
 import ./finding_list { FindingList }
+import ./first_steps { FirstSteps, is_set_up }
 import ./parts { SectionHead }
 import ./scoreboard { Scoreboard }
 
 pub view ScoresScreen(problem: Problem) {
+  if is_set_up(problem) { <Scores problem={problem}/> } else { <FirstSteps problem={problem}/> }
+}
+
+view Scores(problem: Problem) {
   live reports = problem.solutions.map(solution => report_on(problem, solution))
-  live is_fair = not @reports.is_empty() and @reports.all(report => report.is_as_deserved())
+  live is_fair = @reports.all(report => report.is_as_deserved())
 
   <FindingList found={findings(problem, @reports)} is_fair={@is_fair}/>
   <SectionHead

@@ -10,6 +10,7 @@ import ../rules/scoring { score }
 import ../rules/test_case { TestCase }
 import ../rules/wording { groups_text, score_text }
 import ../store
+import ./first_steps { is_set_up }
 import ./parts { GroupChips, SectionHead }
 
 fn delete_tests(dropped: [TestCase]) {
@@ -33,7 +34,7 @@ action copy_names(tests: List<TestCase>) {
 }
 
 pub view TrimScreen(problem: Problem) {
-  if problem.tests.is_empty() or problem.groups.is_empty() or problem.solutions.is_empty() {
+  if not is_set_up(problem) {
     <p class="empty">
       "Once there are groups, tests and solutions, this shows which tests add nothing."
     </p>
