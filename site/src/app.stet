@@ -4,6 +4,7 @@ import widgets/dialog
 import widgets/shortcuts { Command }
 import widgets/toasts
 import widgets/tooltips
+import ./backups { StorageAlert }
 import ./editors/editors { OpenEditor }
 import ./navigation
 import ./problem_menu { Shelf }
@@ -35,6 +36,7 @@ view Page() {
   >
     <TopBar/>
     <main class="workspace">
+      <StorageAlert/>
       if store.problem is some(problem) {
         <Workspace key={problem.id} problem={problem}/>
       } else {

@@ -10,7 +10,13 @@ const max_undo_steps = 100
 const open_key = "open-problem"
 
 // Undo would erase another tab's work, so it can't go back past that.
-live saved = storage.slot("bank", first_bank(), area: :unsent, on.outside_change: forget_history())
+live saved = storage.slot(
+  "bank",
+  first_bank(),
+  area: :unsent,
+  shows_notice: false,
+  on.outside_change: forget_history(),
+)
 
 var history = undo.History<Bank>.new(max_undo_steps)
 
@@ -20,6 +26,8 @@ var open_id = ProblemId(Storage.get(:local, open_key)?.to_int() else 1)
 
 pub live problems = @saved.value.problems
 pub live problem: Problem? = @saved.value.find(@open_id)
+pub live has_save_failed = @saved.has_failed
+pub live is_unreadable = @saved.is_unreadable
 pub live can_undo = @history.can_undo()
 pub live can_redo = @history.can_redo()
 

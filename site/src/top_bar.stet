@@ -1,4 +1,6 @@
 import icons { Icon }
+import uploads { FileButton }
+import ./backups
 import ./problem_menu { ProblemMenu }
 import ./store
 
@@ -26,5 +28,18 @@ pub view TopBar() {
     >
       <Icon name={icons.redo_2}/>
     </button>
+    <FileButton
+      class="ghost"
+      aria-label="Open a file"
+      accept=".json"
+      on.files={for file in value { backups.open_file(file) }}
+    >
+      <Icon name={icons.folder_open}/><span class="wide-only">"Open a file"</span>
+    </FileButton>
+    if store.problem is some(problem) {
+      <button class="ghost" aria-label="Save to a file" on.click={backups.download(problem)}>
+        <Icon name={icons.download}/><span class="wide-only">"Save to a file"</span>
+      </button>
+    }
   </header>
 }

@@ -18,7 +18,7 @@ pub view OpenEditor(problem: Problem?, editor: Editor) {
 view EditorIn(problem: Problem, editor: Editor) {
   match editor {
     :new_problem => {}
-    :problem => <ProblemEditor key={problem.id} existing={problem}/>
+    :problem => <ProblemEditor key={problem.id} existing={copy problem}/>
     :new_test(input) => <TestEditor problem={problem} id={none} first_name="" first_input={input}/>
     :test(test) => <TestEditor
       problem={problem}

@@ -63,6 +63,31 @@ pub fn free_name(typed: Str, others: [Text]) -> Text {
 
 pub fn is_same_name(a: Str, b: Str) -> Bool { unicode.name_key(a) == unicode.name_key(b) }
 
+fn are_fit_names(names: [Text]) -> Bool {
+  not names.any(name => unicode.trim(name).is_empty())
+    and Set.of(names.map(name => unicode.name_key(name))).size == names.size
+}
+
+// Whether the names and ids are as the methods here would have left them.
+pub fn Problem.is_well_formed(self) -> Bool {
+  (dimensions, groups) = (@dimensions.map(it => it.id), @groups.map(it => it.id))
+  solutions = @solutions.map(it => it.id)
+  ids = dimensions.map(id => Int(id))
+    + groups.map(id => Int(id))
+    + solutions.map(id => Int(id))
+    + @tests.map(it => Int(it.id))
+
+  u32.of(@last_id) is not none
+    and Set.of(ids).size == ids.size
+    and ids.all(id => 1 <= id <= @last_id)
+    and @groups.all(group => group.limits.all((id, _) => dimensions.has(id)))
+    and @tests.all(test => test.results.all((id, _) => solutions.has(id)))
+    and are_fit_names([@name])
+    and are_fit_names(@dimensions.map(it => it.name))
+    and are_fit_names(@solutions.map(it => it.name))
+    and are_fit_names(@tests.map(it => it.name))
+}
+
 pub fn Problem.total_points(self) -> Int { @groups.sum(group => group.points) }
 
 pub fn Problem.add_dimension(edit self, typed: Str) -> ignorable DimensionId {

@@ -1,0 +1,34 @@
+// Saves a problem to a file, and opens one.
+import browser
+import widgets/toasts
+import ./rules/problem { Problem }
+import ./rules/problem_file
+import ./store
+
+pub fn download(problem: Problem) {
+  Files.download(File([problem_file.write(problem)], "{problem.name}.json"))
+}
+
+// The file's problem is added beside the others, so opening one never overwrites anything.
+pub action open_file(file: File) {
+  queue if running
+
+  if problem_file.read_problem(await Files.read_text(file) else "") is some(problem) {
+    store.add_problem(problem)
+  } else {
+    toasts.show("{Files.name(file)} isn't a problem that this page saved.", kind: :error)
+  }
+}
+
+// Says so if the browser's copy of the bank can't be relied on.
+pub view StorageAlert() {
+  if store.has_save_failed {
+    <p class="alert danger" role="alert">
+      "This browser couldn't save your last change. Save the problem to a file before you leave."
+    </p>
+  } else if store.is_unreadable {
+    <p class="alert danger" role="alert">
+      "What this browser had saved couldn't be read, so this is the sample problem."
+    </p>
+  }
+}

@@ -1,0 +1,41 @@
+import test_tabs { BrowserTab, css, open_tab }
+import ./steps { add_test, go_to, sample_scores, scores }
+
+with test_tabs
+
+fn open_text(tab: BrowserTab, text: Str) {
+  tab.add_file("chosen.json", "application/json", text.bytes)
+  tab.type(css("input[type=file]"), "chosen.json")
+}
+
+test "a saved file opens in another browser, beside the problems that are there" {
+  tab = open_tab("/")
+  go_to(tab, "Tests")
+  add_test(tab, "13", "200000", "200000")
+  tab.click("Save to a file")
+  saved = tab.downloads()[0]
+  expect saved.name == "Lantern Festival.json"
+
+  other = open_tab("/", browser: "laptop")
+  open_text(other, saved.text())
+  expect other.texts(css("h1")) == ["Lantern Festival (2)"]
+  expect scores(other) == "53–100 53 11 34 0 34 53–100"
+}
+
+test "another kind of file is refused" {
+  tab = open_tab("/")
+  open_text(tab, `{"name": "Sums"}`)
+  expect tab.is_visible("chosen.json isn't a problem that this page saved.")
+  expect tab.is_disabled("Undo last change")
+}
+
+test "the page says when it can't save, or can't read what was saved" {
+  tab = open_tab("/")
+  tab.store(:unsent, "bank", "[oops")
+  expect tab.has_text(css("main > .alert"), "couldn't be read") and scores(tab) == sample_scores
+  tab.set_storage_full(true)
+  go_to(tab, "Tests")
+  tab.click("Delete 01-sample")
+  expect tab.has_text(css("main > .alert"), "couldn't save your last change")
+  expect tab.count(css(".test-name")) == 11
+}
