@@ -205,6 +205,8 @@ h1, h2, h3 { margin: 0 }
 dialog.editor { width: min(34rem, 100vw - 1.5rem); max-width: none }
 .editor form { max-width: none }
 .editor textarea { max-height: 14rem }
+.editor .tall { min-height: 9rem; white-space: pre }
+.tally:empty { display: none }
 .editor footer { justify-content: end }
 .amount-fields { display: grid; grid-template-columns: repeat(auto-fit, minmax(8rem, 1fr)); gap: 0.75rem }
 .placement { margin: 0 }
@@ -258,11 +260,14 @@ dialog.details { width: min(48rem, 100vw - 1.5rem); max-width: none }
   flex-wrap: wrap;
   align-items: center;
   gap: 0.5rem;
+  min-height: 3.25rem;
+  margin: 0;
   padding: 0.625rem 1rem;
   border-radius: var(--radius);
   background: var(--selected);
 }
 
+.solution-bar button { background: var(--card) }
 .solution-bar p { flex: 1 1 16rem; margin: 0 }
 
 .verdict {

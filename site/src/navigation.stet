@@ -19,6 +19,7 @@ pub type Editor =
   | group(Group?)
   | solution(Solution?)
   | details(SolutionId)
+  | judge_log(Solution)
   | new_problem
   | problem
 

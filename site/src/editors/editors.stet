@@ -1,6 +1,7 @@
 import ../navigation { Editor }
 import ../rules/problem { Problem }
 import ./group_editor { GroupEditor }
+import ./log_editor { LogEditor }
 import ./problem_editor { ProblemEditor }
 import ./solution_details { SolutionDetails }
 import ./solution_editor { SolutionEditor }
@@ -32,6 +33,7 @@ view EditorIn(problem: Problem, editor: Editor) {
       problem={problem}
       existing={solution}
     />
+    :judge_log(solution) => <LogEditor key={solution.id} problem={problem} solution={solution}/>
     :details(id) => if problem.solutions.first_where(it => it.id == id) is some(solution) {
       <SolutionDetails problem={problem} solution={solution}/>
     }

@@ -118,7 +118,17 @@ pub view ResultsScreen(problem: Problem) {
       }
     </grid.Grid>
   </div>
-  if @current is some(solution) { <SolutionBar problem={problem} solution={solution}/> }
+  if @current is some(solution) {
+    <SolutionBar problem={problem} solution={solution}/>
+  } else {
+    <p class="solution-bar muted">
+      if problem.solutions.is_empty() {
+        "Add a solution under Scores, and it gets a column here."
+      } else {
+        "Select a cell to see that solution's score, or to paste a judge's log for it."
+      }
+    </p>
+  }
 }
 
 view Cell(problem: Problem, id: TestId, field: Str) {

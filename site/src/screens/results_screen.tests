@@ -66,3 +66,15 @@ test "a column can be cleared, and filled with passes round its failures" {
   expect tab.is_visible("Marked 11 tests as passed by Prefix sums.")
   expect scores(tab) == "30 53 11 34 0 34 53–100"
 }
+
+test "a judge's log is previewed, and then recorded for the solution under the cursor" {
+  tab = open_results()
+  select_result(tab, 1, 7)
+  tab.click("Paste a judge's log")
+  expect tab.is_disabled("Record 0 results")
+  tab.type("Judge's log", "Compiled.\n01-sample.in: 맞았습니다!!\n11-large-wide.in: 시간 초과")
+  expect tab.texts(css(".tally > span")) == ["AC × 1", "TLE × 1"]
+  expect tab.is_visible("No result was found in “Compiled.”.")
+  tab.click("Record 2 results")
+  expect row(tab, 11) == "AC TLE MLE AC WA RE TLE"
+}

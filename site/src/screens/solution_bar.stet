@@ -1,4 +1,5 @@
 // Under the results: the score of the solution that the cursor is on, and ways to fill its column.
+import ../navigation
 import ../rules/problem { Problem }
 import ../rules/report { report_on }
 import ../rules/solution { Solution }
@@ -27,6 +28,7 @@ pub view SolutionBar(problem: Problem, solution: Solution) {
       " scores {score_text(report.score)}, and deserves {report.deserved}."
       if missing > 0 { " It has {missing.with_noun("result", "results")} missing." }
     </p>
+    <button on.click={navigation.open(:judge_log(solution))}>"Paste a judge's log"</button>
     <button disabled={missing == 0} on.click={accept_missing(solution, missing)}>
       "Mark the rest AC"
     </button>

@@ -1,0 +1,54 @@
+// Records a whole run of one solution from a judge's log, and shows what was understood first.
+import ../rules/ids { SolutionId }
+import ../rules/judge_log { JudgeLog, read_log }
+import ../rules/problem { Entry, Problem }
+import ../rules/solution { Solution }
+import ../rules/test_case { Verdict }
+import ../rules/wording { listed }
+import ../screens/parts { VerdictMark }
+import ./form_dialog { FormDialog, submit }
+
+fn save_log(solution: SolutionId, log: JudgeLog) -> Text? {
+  entries = log.results.map((test, verdict) => Entry { test, solution, verdict })
+  submit(problem => problem.record_all(entries))
+}
+
+pub view LogEditor(problem: Problem, solution: Solution) {
+  var text = ""
+  var complaint: Text? = none
+
+  live log = read_log(@text, problem.tests)
+  live example = problem.tests.first()?.name else "01"
+
+  <FormDialog
+    title="Results of {solution.name}"
+    accept="Record {@log.results.size.with_noun("result", "results")}"
+    complaint={@complaint}
+    can_submit={not @log.results.is_empty()}
+    on.submit={@complaint = save_log(solution.id, @log)}
+  >
+    <label>
+      "Judge's log"
+      <textarea
+        autofocus
+        aria-label="Judge's log"
+        class="code tall"
+        spellcheck="false"
+        placeholder="{@example}: Wrong answer 12 ms"
+        value={edit @text}
+      ></textarea>
+      <small>"Each line has a test's name, and then a verdict in English or Korean."</small>
+    </label>
+    <p class="row tally">
+      for verdict in Verdict.all {
+        count = @log.results.count((_, it) => it == verdict)
+        if count > 0 { <span><VerdictMark verdict={verdict}/>" × {count}"</span> }
+      }
+    </p>
+    if not @log.skipped.is_empty() {
+      <p class="alert warning" role="status">
+        "No result was found in {listed(@log.skipped.map(line => "“{line.first_bytes(60)}”"))}."
+      </p>
+    }
+  </FormDialog>
+}
