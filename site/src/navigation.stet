@@ -16,6 +16,7 @@ pub table Screen | label: Str {
 pub type Editor =
   | new_test(Input)
   | test(TestCase)
+  | test_list
   | group(Group?)
   | solution(Solution?)
   | details(SolutionId)

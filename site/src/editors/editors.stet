@@ -6,6 +6,7 @@ import ./problem_editor { ProblemEditor }
 import ./solution_details { SolutionDetails }
 import ./solution_editor { SolutionEditor }
 import ./test_editor { TestEditor }
+import ./test_list_editor { TestListEditor }
 
 // Draws whichever dialog is open.
 pub view OpenEditor(problem: Problem?, editor: Editor) {
@@ -27,6 +28,7 @@ view EditorIn(problem: Problem, editor: Editor) {
       first_name={test.name}
       first_input={test.input}
     />
+    :test_list => <TestListEditor problem={problem}/>
     :group(group) => <GroupEditor key={group?.id} problem={problem} existing={group}/>
     :solution(solution) => <SolutionEditor
       key={solution?.id}

@@ -83,3 +83,5 @@ test "a test that fits no group can still be the only one to catch a mistake" {
   problem.record(problem.add_test("no sizes", Input {}), model, :crashed)
   expect problem.sole_catches(12) == [Catch { solution: model, group: none }]
 }
+
+expect "{Refusal.name_taken("예제 1")}" == "The name “예제 1” is already taken."

@@ -44,6 +44,9 @@ pub view TestsScreen(problem: Problem) {
 
   <SectionHead title="Tests" hint="Each test goes in every group whose limits it fits.">
     <data_table.Search table={@table}/>
+    <button on.click={navigation.open(:test_list)}>
+      <Icon name={icons.clipboard_paste}/>"Paste tests"
+    </button>
     <button class="primary" on.click={navigation.open(:new_test(Input {}))}>
       <Icon name={icons.plus}/>"Add test"
     </button>

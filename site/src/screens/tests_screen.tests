@@ -99,3 +99,16 @@ test "a warning that another tab has outdated doesn't let the test be deleted" {
   expect tab.is_visible("The results have changed meanwhile, so the test wasn't deleted.")
   expect tab.is_visible("08-long-bright") and tab.is_disabled("Undo last change")
 }
+
+test "a pasted list adds all of its tests or none" {
+  tab = open_tab("/")
+  go_to(tab, "Tests")
+  tab.click("Paste tests")
+  tab.type("One test to a line", "13 100 1\n14 many 1")
+  tab.click("Add 2 tests")
+  expect tab.is_visible("Line 2: N has to be a whole number.")
+  expect tab.count(css(".sizes")) == 12
+  tab.type("One test to a line", "13 100 1\n14 200001 1")
+  tab.click("Add 2 tests")
+  expect tab.texts(css(".group-chips"))[12..].map(it => it.replace(" ", "")) == ["1234", "Nogroup"]
+}

@@ -1,0 +1,20 @@
+import ./ids { ProblemId }
+import ./sample { sample_problem }
+import ./wording { sizes_text }
+
+fn added_by(text: Str) -> List<Text> {
+  var problem = sample_problem(ProblemId(1))
+  add_tests(edit problem, text)
+  problem.tests[12..].map(test => "{test.name} | {sizes_text(problem, test)} | {test.input.text}")
+}
+
+test "cells are split by tabs, or else by spaces" {
+  expect added_by("13 2e5 1 gen path 7\n\nlast one\t5,000\t2 * 10^3\t\r\n")
+    == ["13 | N = 200,000, Q = 1 | gen path 7", "last one | N = 5,000, Q = 2,000 | "]
+}
+
+test "a line that's wrong is named" {
+  expect added_by("13 1 1\n\n14 5") fails Refusal.bad_line(3, "Q has to be a whole number.")
+  expect added_by("13 1 1\n13 2 2") fails Refusal.bad_line(2, "The name “13” is already taken.")
+  expect added_by("\t1\t1") fails Refusal.bad_line(1, "Give it a name.")
+}
