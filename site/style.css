@@ -60,9 +60,12 @@ h1, h2, h3 { margin: 0 }
 
 /* Every table is drawn as a sheet of paper on the desk. */
 .sheet { margin: 0; padding: 0; --row-background: var(--card); border: 1px solid var(--border); border-radius: var(--radius); background: var(--card) }
-.sheet :is(th, td):first-child { padding-inline-start: 1rem }
-.sheet :is(th, td):last-child { padding-inline-end: 1rem }
 .sheet thead th { padding-block: 0.5rem }
+
+@media (width >= 48rem) {
+  .sheet :is(th, td):first-child { padding-inline-start: 1rem }
+  .sheet :is(th, td):last-child { padding-inline-end: 1rem }
+}
 
 /* Findings */
 
@@ -96,9 +99,11 @@ h1, h2, h3 { margin: 0 }
 .group-head small, .solution-name small { display: block; font-weight: 400; color: var(--muted-foreground) }
 .group-head { color: var(--foreground); font-weight: 600; vertical-align: top }
 .group-head small { white-space: normal; font-size: 0.75rem; line-height: 1.3 }
-.solution-name > * { max-width: 100%; overflow: hidden; text-overflow: ellipsis }
+.solution-name > * { max-width: 15rem; overflow: hidden; text-overflow: ellipsis }
 .solution-name button { display: block; font-weight: 600 }
 .scoreboard .tile-cell, .scoreboard .group-head { padding-inline: 0.25rem; text-align: center }
+.scoreboard :is(th, td):nth-child(3) { padding-inline-end: 1.5rem }
+.scoreboard .group-head { width: 10.5rem }
 .kind { font-weight: 600; color: var(--success) }
 .kind[data-kind="wrong"] { color: var(--destructive) }
 .kind[data-kind="slow"] { color: var(--warning) }
@@ -112,7 +117,7 @@ h1, h2, h3 { margin: 0 }
   align-items: center;
   justify-content: center;
   gap: 0.375rem;
-  min-width: 7.5rem;
+  min-width: 5.5rem;
   height: 2.125rem;
   padding-inline: 0.625rem;
   border-radius: 6px;
@@ -218,7 +223,7 @@ dialog.editor { width: min(34rem, 100vw - 1.5rem); max-width: none }
 .deserved-total { margin: 0; font-weight: 600; text-align: end }
 
 dialog.details { width: min(48rem, 100vw - 1.5rem); max-width: none }
-.details > header { display: flex; align-items: start; justify-content: space-between; overflow-wrap: anywhere }
+.details > header { display: flex; flex-wrap: nowrap; align-items: start; justify-content: space-between; overflow-wrap: anywhere }
 
 .group-run {
   display: grid;
@@ -229,6 +234,7 @@ dialog.details { width: min(48rem, 100vw - 1.5rem); max-width: none }
   border-top: 1px solid var(--border);
 }
 
+.group-run .tile { min-width: 9rem }
 .group-run small { color: var(--muted-foreground); font-weight: 400 }
 
 .group-run ul {
@@ -289,3 +295,45 @@ dialog.details { width: min(48rem, 100vw - 1.5rem); max-width: none }
 [data-verdict="too_slow"] { --verdict-tint: var(--warning-soft); --verdict-ink: var(--warning) }
 [data-verdict="out_of_memory"] { --verdict-tint: var(--tint-1); --verdict-ink: var(--ink-1) }
 [data-verdict="crashed"] { --verdict-tint: var(--tint-4); --verdict-ink: var(--ink-4) }
+
+/* Narrow screens */
+
+@media (width <= 56rem) {
+  .group-card { flex-wrap: wrap }
+  .group-card .actions { margin-inline-start: auto }
+  .rulers { order: 1; flex-basis: 100%; grid-template-columns: 6.5rem 1fr; gap: 0.125rem 1.25rem; padding-inline-end: 0.75rem }
+  .limit { text-align: start }
+  .largest { grid-column: 2 }
+}
+
+@media (width < 48rem) {
+  .top-bar { gap: 0.125rem }
+  .finding { flex-wrap: wrap; align-items: start; gap: 0.5rem 0.75rem }
+  .finding > div { flex-basis: calc(100% - 2rem) }
+  .finding > button { margin-inline-start: 2rem }
+
+  .tile { min-width: 0; padding-inline: 0.25rem; font-size: 0.8125rem }
+  .tile svg { display: none }
+  .group-run small { display: block }
+
+  /* These tables become cards, with a label over each cell. */
+  .scoreboard, .tests { padding-inline: 0.875rem }
+  .sheet:is(.scoreboard, .tests) tbody tr { display: grid; grid-template-columns: repeat(2, minmax(0, 1fr)); gap: 0.5rem }
+  .sheet:is(.scoreboard, .tests) tbody tr::before, .sheet:is(.scoreboard, .tests) tbody tr::after { display: none }
+  .scoreboard.sheet tbody tr > * { display: block; grid-area: auto; margin: 0; padding: 0; text-align: start }
+  .scoreboard.sheet tbody tr > :first-child, .tests.sheet .wrap { grid-column: 1 / -1 }
+
+  .scoreboard.sheet tbody tr > :not(:first-child)::before {
+    all: unset;
+    content: attr(data-label);
+    display: block;
+    color: var(--muted-foreground);
+    font-size: 0.75rem;
+  }
+
+  .results table { width: max-content; min-width: 0; table-layout: auto }
+  .results th { width: auto; min-width: 0 }
+  .results :is(th, td):first-child { max-width: 9rem; padding-inline: 0.5rem }
+  .results .group-chips { display: none }
+  .brushes .verdict { width: 3rem }
+}

@@ -30,3 +30,20 @@ test "Undo and Redo step through the changes, and a toast's Undo goes at the nex
   tab.click("Redo")
   expect not tab.is_visible("01-sample")
 }
+
+test "the sample is called one until something has been saved" {
+  tab = open_tab("/")
+  tab.click("Start your own problem")
+  tab.type("Name", "Rice Cakes")
+  tab.click("Save problem")
+  expect tab.texts(css(".problem-head p")) == ["0 tests · 0 groups · 0 solutions · 0 points"]
+}
+
+test "every screen fits a phone" {
+  tab = open_tab("/")
+  tab.resize(360, 740)
+  for screen in ["Scores", "Results", "Tests", "Groups", "Smaller set"] {
+    go_to(tab, screen)
+    expect not tab.overflows_horizontally(css("html"))
+  }
+}

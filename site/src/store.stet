@@ -28,6 +28,7 @@ pub live problems = @saved.value.problems
 pub live problem: Problem? = @saved.value.find(@open_id)
 pub live has_save_failed = @saved.has_failed
 pub live is_unreadable = @saved.is_unreadable
+pub live is_first_visit = @saved.found is none and not @saved.is_unreadable
 pub live can_undo = @history.can_undo()
 pub live can_redo = @history.can_redo()
 

@@ -8,10 +8,22 @@ import ./screens/results_screen { ResultsScreen }
 import ./screens/scores_screen { ScoresScreen }
 import ./screens/tests_screen { TestsScreen }
 import ./screens/trim_screen { TrimScreen }
+import ./store
 
 pub view Workspace(problem: Problem) {
   <header class="problem-head">
-    <hgroup><h1>{problem.name}</h1><p>{summary(problem)}</p></hgroup>
+    <hgroup>
+      <h1>{problem.name}</h1>
+      <p>
+        {summary(problem)}
+        if store.is_first_visit {
+          " · This is a sample to play with. "
+          <button class="link" on.click={navigation.open(:new_problem)}>
+            "Start your own problem"
+          </button>
+        }
+      </p>
+    </hgroup>
     <button class="ghost" aria-label="Edit name and sizes" on.click={navigation.open(:problem)}>
       <Icon name={icons.settings_2}/><span class="wide-only">"Edit name and sizes"</span>
     </button>

@@ -16,24 +16,21 @@ fn row_for(at: Size, report: Report) -> Row {
   Row { at, name: report.solution.name, score: report.score.least, deserved: report.deserved }
 }
 
+// The totals come first, so that they stay in sight however many groups there are.
 fn columns_for(problem: Problem) -> List<Column> {
-  var columns: List<Column> = [data_table.column("name", "Solution", width: 250)]
+  var columns: List<Column> = [
+    data_table.column("name", "Solution"),
+    data_table.column("score", "Scores"),
+    data_table.column("deserved", "Deserves"),
+  ]
+
   for at in 0..problem.groups.size {
     columns.push(
-      data_table.column(
-        "{at}",
-        "Group {at + 1}",
-        width: 150,
-        cell_class: "tile-cell",
-        has_data: false,
-      )
+      data_table.column("{at}", "Group {at + 1}", cell_class: "tile-cell", has_data: false)
     )
   }
 
-  columns + [
-    data_table.column("score", "Scores", width: 110),
-    data_table.column("deserved", "Deserves", width: 110),
-  ]
+  columns
 }
 
 // A group's column is named by the group's position.
@@ -44,15 +41,9 @@ fn group_in(problem: Problem, field: Str) -> (Size, Group)? {
 
 pub view Scoreboard(problem: Problem, reports: [Report]) {
   live rows = List.filled_by(reports.size, at => row_for(at, reports[at]))
-  live table = data_table.table(@rows, row => "{row.at}", columns_for(problem), is_paged: false)
+  live table = data_table.table(@rows, row => "{row.at}", columns_for(problem))
 
-  <data_table.Table
-    table={@table}
-    label="Scores"
-    empty="There are no solutions yet."
-    cards={false}
-    class="sheet scoreboard pin-first"
-  >
+  <data_table.Table table={@table} label="Scores" class="sheet scoreboard pin-first">
     view header(index, column) {
       if group_in(problem, column.field) is some((_, group)) {
         <th scope="col" class="group-head">
@@ -69,6 +60,7 @@ pub view Scoreboard(problem: Problem, reports: [Report]) {
       }
     }
   </data_table.Table>
+  if @table.page_count > 1 { <data_table.Footer table={@table}/> }
 }
 
 view Cell(problem: Problem, report: Report, field: Str) {
