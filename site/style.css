@@ -98,7 +98,7 @@ h1, h2, h3 { margin: 0 }
 
 .group-head small, .solution-name small { display: block; font-weight: 400; color: var(--muted-foreground) }
 .group-head { color: var(--foreground); font-weight: 600; vertical-align: top }
-.group-head small { white-space: normal; font-size: 0.75rem; line-height: 1.3 }
+.group-head small { white-space: pre; font-size: 0.75rem; line-height: 1.3 }
 .solution-name > * { max-width: 15rem; overflow: hidden; text-overflow: ellipsis }
 .solution-name button { display: block; font-weight: 600 }
 .scoreboard .tile-cell, .scoreboard .group-head { padding-inline: 0.25rem; text-align: center }
@@ -201,6 +201,8 @@ h1, h2, h3 { margin: 0 }
 .fate ul { margin: 0; padding: 0 }
 .fate li { display: flex; align-items: center; gap: 0.75rem; margin: 0; padding: 0.625rem 0.5rem 0.625rem 1rem; border-top: 1px solid var(--border) }
 .fate li > div { display: grid; flex: 1; overflow-wrap: anywhere }
+.fate .group-chips, .placement .group-chips { flex-wrap: wrap }
+.fate .group-chips { max-width: 6.125rem }
 .fate [aria-pressed="true"] svg { fill: currentColor }
 .reason { color: var(--muted-foreground) }
 .comparison table { min-width: 0 !important }
@@ -255,7 +257,9 @@ dialog.details { width: min(48rem, 100vw - 1.5rem); max-width: none }
 .results { max-height: max(20rem, 100dvh - 22rem) }
 .results :is(th, td):not(:first-child) { padding: 0.25rem; text-align: center }
 .result-test { display: flex; align-items: center; justify-content: space-between; gap: 0.5rem }
-.result-test > :first-child { overflow: hidden; text-overflow: ellipsis }
+.results thead th, .results thead th * { white-space: normal; overflow-wrap: anywhere }
+.result-test .group-chips { overflow: hidden }
+.result-test > :first-child { flex: 1 0 6rem; overflow: hidden; text-overflow: ellipsis }
 .brushes { --gap: 0.375rem }
 
 /* The grid reports on its own edits, which aren't used, so it would say that nothing had changed. */

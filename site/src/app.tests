@@ -1,5 +1,11 @@
+import json
 import test_tabs { css, open_tab }
-import ./steps { add_test, go_to }
+import ./rules/bank { Bank }
+import ./rules/ids { ProblemId }
+import ./rules/problem { Problem }
+import ./rules/solution { Intent }
+import ./rules/test_case { Input }
+import ./steps { add_test, go_to, scores }
 
 with test_tabs
 
@@ -46,4 +52,42 @@ test "every screen fits a phone" {
     go_to(tab, screen)
     expect not tab.overflows_horizontally(css("html"))
   }
+}
+
+// Group k holds tests 1 to 25k, and solution s fails only the tests numbered 10s and 10s + 1.
+fn large_bank() -> Bank {
+  var problem = Problem(ProblemId(1), "Large")
+  n = problem.add_dimension("N")
+  for k in 1..=8 { problem.add_group(10, Map.of_pairs([(n, 25 * k)])) }
+  for s in 0..20 { problem.add_solution("s{s}", Intent { kind: :wrong }) }
+  for number in 1..=200 {
+    test = problem.add_test("{number}", Input { sizes: Map.of_pairs([(n, number)]) })
+    for s, solution in copy problem.solutions {
+      problem.record(
+        test,
+        solution.id,
+        if s > 0 and number / 2 == 5 * s { :wrong_answer } else { :accepted },
+      )
+    }
+  }
+
+  Bank { problems: [problem], last_id: 1 }
+}
+
+test "a problem with 200 tests and 20 solutions is scored and trimmed" {
+  set_time_limit(120s)
+  by_hand = "80 0 0 10 10 10 20 20 30 30 30 40 40 50 50 50 60 60 70 70"
+  tab = open_tab("/")
+  tab.store(:unsent, "bank", json.encode(large_bank()))
+  expect scores(tab) == by_hand
+  go_to(tab, "Smaller set")
+  tab.click("Delete 181 tests")
+  expect scores(tab) == by_hand
+}
+
+test "clicking and typing at random never breaks the page" {
+  set_time_limit(120s)
+  tab = open_tab("/")
+  go_to(tab, each("Scores", "Results", "Tests", "Groups", "Smaller set"))
+  tab.run_random_steps(40)
 }

@@ -21,12 +21,12 @@ pub fn groups_text(positions: [Size]) -> Text {
   if positions.size == 1 { "group {numbers}" } else { "groups {numbers}" }
 }
 
-pub fn limits_text(problem: Problem, group: Group) -> Text {
+pub fn limits_text(problem: Problem, group: Group, separator: Str = ", ") -> Text {
   limits = problem.dimensions.filter_map(
     dimension => group.limits.get(dimension.id)
       .map(limit => "{dimension.name} ≤ {limit.with_commas()}")
   )
-  if limits.is_empty() { "any size" } else { limits.join(", ") }
+  if limits.is_empty() { "any size" } else { limits.join(separator) }
 }
 
 pub fn sizes_text(problem: Problem, test: TestCase) -> Text {

@@ -21,10 +21,14 @@ fn rows_for(problem: Problem) -> List<Row> {
   problem.tests.map(test => Row { id: Int(test.id), name: test.name })
 }
 
+// With more groups than this, their chips are cut off so as to leave room for the results.
+const most_chips = 10
+
 fn columns_for(problem: Problem) -> List<Column> {
   // A few solutions share the sheet's width, and more than that make it scroll.
-  width = max(104, 880 / max(1, problem.solutions.size))
-  var columns: List<Column> = [data_table.column("name", "Test", width: 260)]
+  name_width = 160 + 25 * min(problem.groups.size, most_chips)
+  width = max(104, (1140 - name_width) / max(1, problem.solutions.size))
+  var columns: List<Column> = [data_table.column("name", "Test", width: name_width)]
   for solution in problem.solutions {
     columns.push(
       data_table.column(

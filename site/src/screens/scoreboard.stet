@@ -48,7 +48,7 @@ pub view Scoreboard(problem: Problem, reports: [Report]) {
       if group_in(problem, column.field) is some((_, group)) {
         <th scope="col" class="group-head">
           "{column.label} " <span class="muted">"· {group.points} pts"</span>
-          <small>{limits_text(problem, group)}</small>
+          <small>{limits_text(problem, group, separator: "\n")}</small>
         </th>
       } else {
         <data_table.Header table={@table} index={index} column={column}/>
