@@ -8,7 +8,7 @@ import ../rules/problem { Dimension, Problem }
 import ../rules/ruler { ruler_for }
 import ../rules/wording { limits_text, listed }
 import ../store
-import ./parts { SectionHead }
+import ./parts { DeleteButton, SectionHead }
 
 fn number_of(problem: Problem, group: Group) -> Int {
   (problem.groups.find_where(other => other.id == group.id) else 0) + 1
@@ -73,14 +73,7 @@ view GroupCard(problem: Problem, group: Group, number: Int) {
       >
         <Icon name={icons.pencil}/>
       </button>
-      <button
-        class="ghost icon"
-        aria-label="Delete group {number}"
-        data-tip="Delete"
-        on.click={delete_group(group.id, number)}
-      >
-        <Icon name={icons.trash_2}/>
-      </button>
+      <DeleteButton label="Delete group {number}" on.delete={delete_group(group.id, number)}/>
     </div>
   </div>
 }

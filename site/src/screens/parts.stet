@@ -44,3 +44,15 @@ pub view Tile(standing: Standing, points: Int) {
     }
   </span>
 }
+
+// The second click of a double click would land on the row that has taken the deleted one's place.
+pub view DeleteButton(label: Str, on.delete) {
+  <button
+    class="ghost icon"
+    aria-label={label}
+    data-tip="Delete"
+    on.click={if event.click_count <= 1 { on.delete() }}
+  >
+    <Icon name={icons.trash_2}/>
+  </button>
+}

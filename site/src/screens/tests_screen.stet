@@ -8,7 +8,7 @@ import ../rules/problem { Problem }
 import ../rules/test_case { Input, TestCase }
 import ../rules/wording { catches_text, listed, sizes_text }
 import ../store
-import ./parts { GroupChips, SectionHead }
+import ./parts { DeleteButton, GroupChips, SectionHead }
 
 // What the table sorts and searches by. The cells are drawn from the test at `at`.
 data Row { at: Int, id: Int, name: Text, input: Text, size: Int?, caught: Int }
@@ -109,14 +109,7 @@ view Actions(problem: Problem, test: TestCase) {
     >
       <Icon name={icons.pencil}/>
     </button>
-    <button
-      class="ghost icon"
-      aria-label="Delete {test.name}"
-      data-tip="Delete"
-      on.click={delete_test(problem, test)}
-    >
-      <Icon name={icons.trash_2}/>
-    </button>
+    <DeleteButton label="Delete {test.name}" on.delete={delete_test(problem, test)}/>
   </div>
 }
 
