@@ -49,5 +49,17 @@ pub fn sole_catches(
     }
   }
 
+  // There's no warning for a test that's merely one of several.
+  claim every lost in result {
+    test.catches(lost.solution)
+      and if lost.group is some(id) {
+        any group in groups {
+          group.id == id and group.holds(test) and outcome(others, group, lost.solution) != :failed
+        }
+      } else {
+        not others.any(other => other.catches(lost.solution))
+      }
+  }
+
   solutions.flat_map(solution => sole_catches_of(test, others, groups, solution.id))
 }

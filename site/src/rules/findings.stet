@@ -86,7 +86,7 @@ fn missing_results(problem: Problem, report: Report) -> Finding? {
 }
 
 // The greatest size in one dimension among a group's tests, if any has it recorded.
-pub fn largest_in(problem: Problem, group: Group, dimension: DimensionId) -> Amount? {
+fn largest_in(problem: Problem, group: Group, dimension: DimensionId) -> Amount? {
   problem.tests
     .filter(test => group.holds(test))
     .filter_map(test => test.input.sizes.get(dimension))

@@ -11,5 +11,9 @@ pub data Group { key id: GroupId, points: Points, limits: Map<DimensionId, Amoun
 
 // A size that hasn't been recorded isn't known to be within a limit, so it keeps the test out.
 pub fn Group.holds(self, test: TestCase) -> Bool {
+  claim result == (every dimension, limit in @limits {
+    test.input.sizes.has(dimension) and test.input.sizes[dimension] <= limit
+  })
+
   @limits.all((dimension, limit) => test.input.sizes.get(dimension) is some(size) and size <= limit)
 }

@@ -205,6 +205,11 @@ pub fn Problem.sole_catches(self, at: Size) -> List<Catch> {
 
 // Deletes a test, unless that would lose a catch that isn't among those the person was `warned` of.
 pub fn Problem.remove_test(edit self, id: TestId, warned: [Catch]) {
+  spec before = old self
+  claim if before.tests.find_where(test => test.id == id) is some(position) {
+    succeeds == before.sole_catches(position).all(lost => warned.has(lost))
+  }
+
   claim if fails { identical(self, old self) }
   claim if succeeds {
     any i, test in old @tests { test.id == id and identical(@tests, (old @tests).without(i)) }

@@ -14,6 +14,12 @@ pub fn propose(problem: Problem) -> Proposal {
   }
 
   claim trimming.has_same_outcomes(result.kept, problem.tests, problem.groups, problem.solutions)
+  claim every test in result.kept { trimming.includes(problem.tests, test) }
+  claim every test in problem.tests {
+    trimming.includes(result.kept, test)
+      or (not test.is_pinned
+        and trimming.is_spent(test, problem.tests, problem.groups, problem.solutions))
+  }
 
   choice = hitting_set.smallest(needs(problem))
   chosen = choice.items.map(at => problem.tests[at].id)

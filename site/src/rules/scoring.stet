@@ -32,6 +32,18 @@ fn points_in_reach(group: Group, result: Outcome) -> Int {
 }
 
 pub fn score(tests: [TestCase], groups: [Group], solution: SolutionId) -> Score {
+  claim result.least == groups.sum(group => if outcome(tests, group, solution) == :passed {
+    group.points
+  } else {
+    0
+  })
+
+  claim result.most == groups.sum(group => if outcome(tests, group, solution) == :failed {
+    0
+  } else {
+    group.points
+  })
+
   claim result.least <= result.most
   claim result.is_decided()
     == (every group in groups { outcome(tests, group, solution) != :undecided })

@@ -65,6 +65,8 @@ pub fn TestCase.record(edit self, solution: SolutionId, verdict: Verdict?) {
 }
 
 pub fn TestCase.accepts(self, solution: SolutionId) -> Bool {
+  claim result == (@results.has(solution) and @results[solution] == :accepted)
+
   @results.get(solution) is some(:accepted)
 }
 

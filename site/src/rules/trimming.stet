@@ -40,7 +40,7 @@ pub fn can_drop(
     and not groups.any(group => is_needed_by(group, test, others, solutions))
 }
 
-spec fn includes(tests: [TestCase], test: TestCase) -> Bool {
+pub spec fn includes(tests: [TestCase], test: TestCase) -> Bool {
   any other in tests { identical(other, test) }
 }
 
