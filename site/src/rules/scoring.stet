@@ -105,6 +105,4 @@ proof fn decided_groups_stay_decided(
 
   claim outcome(tests, group, solution) == :undecided
     or outcome(later, group, solution) == outcome(tests, group, solution)
-
-  prove every i in 0..tests.size { group.holds(later[i]) == group.holds(tests[i]) }
 }
