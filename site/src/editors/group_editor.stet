@@ -26,7 +26,9 @@ pub view GroupEditor(problem: Problem, existing: Group?) {
   var limits = typed_from(existing?.limits else Map())
   var complaint: Text? = none
 
-  live trial = Group { id: GroupId(0), points: 1, limits: amounts_in(@limits) }
+  // Another tab may have removed a dimension since the form opened.
+  live entered = amounts_in(@limits).filter((id, _) => problem.dimensions.any(it => it.id == id))
+  live trial = Group { id: GroupId(0), points: 1, limits: @entered }
 
   fn save() {
     valid_points = Points.of(@points.trim().to_int() else 0) else {
@@ -36,7 +38,7 @@ pub view GroupEditor(problem: Problem, existing: Group?) {
 
     @complaint = complaint_about(@limits, problem.dimensions, may_be_blank: true)
     if @complaint is none {
-      @complaint = save_group(existing?.id, valid_points, @trial.limits)
+      @complaint = save_group(existing?.id, valid_points, @entered)
     }
   }
 

@@ -70,3 +70,14 @@ test "groups are renumbered when they're put in another order" {
   go_to(tab, "Scores")
   expect tab.is_visible("32-bit sums slips through group 1, for 23 points")
 }
+
+test "a group's form doesn't bring back a limit on a size that another tab has removed" {
+  (tab, other) = (open_groups(), open_tab("/"))
+  tab.click("Edit group 3")
+  other.click("Edit name and sizes")
+  other.click("Remove size 2")
+  other.click("Save problem")
+  expect tab.is_visible("It holds 12 of 12 tests.")
+  tab.click("Save group")
+  expect tab.texts(css(".group-facts small"))[2] == "12 tests"
+}
