@@ -4,7 +4,8 @@ import extra/undo
 import widgets/toasts
 import ./rules/bank { Bank, first_bank }
 import ./rules/ids { ProblemId }
-import ./rules/problem { Problem, Refusal }
+import ./rules/problem { Problem }
+import ./rules/refusal { Refusal }
 
 const max_undo_steps = 100
 const open_key = "open-problem"

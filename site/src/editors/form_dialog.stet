@@ -1,7 +1,8 @@
 // The frame that every editor shares.
 import widgets/dialog
 import ../navigation
-import ../rules/problem { Problem, Refusal }
+import ../rules/problem { Problem }
+import ../rules/refusal { Refusal }
 import ../store
 
 // Makes a change and closes the editor, or else returns why the change was refused.

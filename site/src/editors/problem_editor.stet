@@ -2,7 +2,8 @@
 import icons { Icon }
 import ../navigation
 import ../rules/ids { ProblemId }
-import ../rules/problem { NamedDimension, Problem, free_name }
+import ../rules/names { free_name }
+import ../rules/problem { NamedDimension, Problem }
 import ../store
 import ./form_dialog { FormDialog }
 

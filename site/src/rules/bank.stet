@@ -1,7 +1,9 @@
 // All of a setter's problems. This is what the browser saves.
 import json { Json }
 import ./ids { ProblemId }
-import ./problem { Problem, Refusal, free_name, is_same_name }
+import ./names { free_name, is_same_name }
+import ./problem { Problem }
+import ./refusal { Refusal }
 import ./sample { sample_problem }
 
 pub data Bank { problems: List<Problem> = [], last_id: Int = 0 }

@@ -4,6 +4,8 @@ import unicode
 import ./catches { Catch }
 import ./group { Group, Points }
 import ./ids { DimensionId, GroupId, ProblemId, SolutionId, TestId }
+import ./names { are_fit_names, free_name }
+import ./refusal { Refusal }
 import ./scoring
 import ./solution { Intent, Solution }
 import ./test_case { Amount, Input, TestCase, Verdict }
@@ -17,28 +19,6 @@ pub data NamedDimension { id: DimensionId?, name: Text }
 
 // A result to record, or with no verdict, to forget.
 pub data Entry { test: TestId, solution: SolutionId, verdict: Verdict? }
-
-// A record is `gone` if another tab has deleted it.
-pub type Refusal =
-  | blank_name
-  | blank_dimension
-  | name_taken(Text)
-  | bad_line(number: Int, reason: Text)
-  | gone
-  | unwarned_loss
-
-Refusal is Shown {
-  fn text(self) -> Text {
-    match self {
-      :blank_name => "Give it a name."
-      :blank_dimension => "Give each size a name, or remove it."
-      :name_taken(name) => "The name “{name}” is already taken."
-      :bad_line(number, reason) => "Line {number}: {reason}"
-      :gone => "That has been deleted, perhaps in another tab."
-      :unwarned_loss => "The results have changed meanwhile, so the test wasn't deleted."
-    }
-  }
-}
 
 pub type Problem {
   pub id: ProblemId,
@@ -58,21 +38,6 @@ pub fn Problem.new(id: ProblemId, name: Str) -> Problem { Problem { id, name } }
 fn Problem.new_id(edit self) -> Int {
   @last_id += 1
   @last_id
-}
-
-// Returns the name without the spaces round it, unless it's blank or is one of `others`.
-pub fn free_name(typed: Str, others: [Text]) -> Text {
-  name = unicode.trim(typed)
-  if name.is_empty() { fail Refusal.blank_name }
-  if others.any(other => is_same_name(other, name)) { fail Refusal.name_taken(name) }
-  name
-}
-
-pub fn is_same_name(a: Str, b: Str) -> Bool { unicode.name_key(a) == unicode.name_key(b) }
-
-fn are_fit_names(names: [Text]) -> Bool {
-  not names.any(name => unicode.trim(name).is_empty())
-    and Set.of(names.map(name => unicode.name_key(name))).size == names.size
 }
 
 // Whether the names and ids are as the methods here would have left them.

@@ -1,6 +1,7 @@
 // Adds many tests at once, from lines that have a name, the sizes, and then perhaps the input.
 import ./amounts { read_amount }
-import ./problem { Problem, Refusal }
+import ./problem { Problem }
+import ./refusal { Refusal }
 import ./test_case { Input }
 
 // A spreadsheet puts tabs between its cells, which may then have spaces in them.

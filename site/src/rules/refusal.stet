@@ -1,0 +1,23 @@
+// Why a change wasn't made, in the words that the person is told.
+
+// A record is `gone` if another tab has deleted it.
+pub type Refusal =
+  | blank_name
+  | blank_dimension
+  | name_taken(Text)
+  | bad_line(number: Int, reason: Text)
+  | gone
+  | unwarned_loss
+
+Refusal is Shown {
+  fn text(self) -> Text {
+    match self {
+      :blank_name => "Give it a name."
+      :blank_dimension => "Give each size a name, or remove it."
+      :name_taken(name) => "The name “{name}” is already taken."
+      :bad_line(number, reason) => "Line {number}: {reason}"
+      :gone => "That has been deleted, perhaps in another tab."
+      :unwarned_loss => "The results have changed meanwhile, so the test wasn't deleted."
+    }
+  }
+}
