@@ -78,3 +78,13 @@ test "an edit doesn't land on another problem when a second tab deletes its own"
   tab.click("Lantern Festival (2)")
   expect not tab.is_visible("Save test") and scores(tab) == sample_scores
 }
+
+test "Undo goes back to the problem that was changed" {
+  tab = open_tab("/")
+  choose(tab, "Add the sample problem")
+  go_to(tab, "Tests")
+  tab.click("Delete 01-sample")
+  choose(tab, "Lantern Festival")
+  tab.click("Undo last change")
+  expect tab.texts(css("h1")) == ["Lantern Festival (2)"] and tab.is_visible("01-sample")
+}

@@ -74,3 +74,18 @@ test "following the findings closes the gap, until every solution scores what it
   expect tab.texts(css(".kept strong"))
     == ["02-one-lantern", "08-long-bright", "11-large-wide", "13-mid-bright"]
 }
+
+test "the scoreboard sorts by the points that are certain" {
+  tab = open_tab("/")
+  tab.click(css("th button", text: "Scores"))
+  expect tab.texts(css(".score")) == ["0", "11", "34", "34", "53", "53–100", "100"]
+  expect tab.texts(css(".deserved")) == ["0", "11", "11", "34", "53", "53", "100"]
+  expect tab.texts(css(".solution-name button"))[..3] == ["Off by one", "All pairs", "32-bit sums"]
+
+  // The two orders differ once a solution gets much more than it deserves.
+  tab.click("Plain loop")
+  tab.click("Edit solution")
+  for box in ["Group 1", "Group 2", "Group 3"] { tab.click(css("dialog [aria-label='{box}']")) }
+  tab.click("Save solution")
+  expect tab.texts(css(".deserved")) == ["0", "11", "11", "34", "0", "53", "100"]
+}

@@ -112,3 +112,20 @@ test "a pasted list adds all of its tests or none" {
   tab.click("Add 2 tests")
   expect tab.texts(css(".group-chips"))[12..].map(it => it.replace(" ", "")) == ["1234", "Nogroup"]
 }
+
+test "the tests can be searched by their input, and sorted by size" {
+  tab = open_tab("/")
+  go_to(tab, "Tests")
+  tab.type("Search", "gen random")
+  tab.click("Sizes")
+  expect tab.texts(css(".test-name strong"))
+    == ["03-small-random", "05-mid-random", "09-large-random", "07-long-random"]
+}
+
+test "the form shows a test's groups as its sizes are typed" {
+  tab = open_tab("/")
+  go_to(tab, "Tests")
+  tab.click("Edit 08-long-bright")
+  tab.type("N =", "5000")
+  expect tab.texts(css("dialog .group-chip")) == ["2", "3", "4"]
+}
