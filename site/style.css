@@ -56,7 +56,7 @@ html, body { background: var(--sidebar) }
 .section-head { display: flex; flex-wrap: wrap; align-items: end; justify-content: space-between; gap: 0.75rem }
 .section-head p { color: var(--muted-foreground) }
 
-h1, h2, h3 { margin: 0 }
+:is(.workspace, .editor, .details) :is(h1, h2, h3) { margin: 0 }
 
 /* Every table is drawn as a sheet of paper on the desk. */
 .sheet { margin: 0; padding: 0; --row-background: var(--card); border: 1px solid var(--border); border-radius: var(--radius); background: var(--card) }
