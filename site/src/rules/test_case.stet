@@ -19,11 +19,21 @@ pub data Input { sizes: Map<DimensionId, Amount> = Map(), text: Text = "" }
 // Filling in a size that had never been recorded says more about the same input. Any other
 // difference makes it a new one.
 pub fn Input.differs_from(self, earlier: Input) -> Bool {
-  claim if @text != earlier.text { result }
-  claim every dimension, size in earlier.sizes { @sizes.get(dimension) == size or result }
+  spec keeps_sizes = every dimension, size in earlier.sizes { @sizes.get(dimension) == size }
+  claim result == not (@text == earlier.text and keeps_sizes)
   claim if self == earlier { not result }
 
   @text != earlier.text or earlier.sizes.any((dimension, size) => @sizes.get(dimension) != size)
+}
+
+// Nobody loses results by filling in a size, whatever its value.
+pub proof fn filling_in_a_size_is_no_edit(earlier: Input, filled: Input, dimension: DimensionId) {
+  require filled.text == earlier.text and not earlier.sizes.has(dimension)
+  require every other: DimensionId {
+    other == dimension or filled.sizes.get(other) == earlier.sizes.get(other)
+  }
+
+  claim not filled.differs_from(earlier)
 }
 
 pub type TestCase {
@@ -76,4 +86,8 @@ pub fn TestCase.catches(self, solution: SolutionId) -> Bool {
   @results.get(solution) is some(verdict) and verdict != :accepted
 }
 
-pub fn TestCase.awaits(self, solution: SolutionId) -> Bool { not @results.has(solution) }
+pub fn TestCase.awaits(self, solution: SolutionId) -> Bool {
+  claim result == not (@accepts(solution) or @catches(solution))
+
+  not @results.has(solution)
+}
