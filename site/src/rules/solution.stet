@@ -14,8 +14,18 @@ pub data Intent { kind: Kind, note: Text = "", earns: List<GroupId> = [] }
 pub data Solution { key id: SolutionId, name: Text, intent: Intent }
 
 // A correct solution deserves every group, including one that's added later.
-pub fn Intent.deserves(self, group: Group) -> Bool { @kind == :correct or @earns.has(group.id) }
+pub fn Intent.deserves(self, group: Group) -> Bool {
+  claim if @kind == :correct {
+    result
+  } else {
+    result == (any id in @earns { id == group.id })
+  }
+
+  @kind == :correct or @earns.has(group.id)
+}
 
 pub fn Intent.deserved_points(self, groups: [Group]) -> Int {
+  claim result == groups.filter(group => @deserves(group)).sum(group => group.points)
+
   groups.sum(group => if @deserves(group) { group.points } else { 0 })
 }

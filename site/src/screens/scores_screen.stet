@@ -3,7 +3,7 @@ import icons { Icon }
 import ../navigation
 import ../rules/findings { findings }
 import ../rules/problem { Problem }
-import ../rules/report { report_on }
+import ../rules/report { assess }
 import ./finding_list { FindingList }
 import ./first_steps { FirstSteps, is_set_up }
 import ./parts { SectionHead }
@@ -14,10 +14,9 @@ pub view ScoresScreen(problem: Problem) {
 }
 
 view Scores(problem: Problem) {
-  live reports = problem.solutions.map(solution => report_on(problem, solution))
-  live is_fair = @reports.all(report => report.is_as_deserved())
+  live assessment = assess(problem)
 
-  <FindingList found={findings(problem, @reports)} is_fair={@is_fair}/>
+  <FindingList found={findings(problem, @assessment.reports)} is_fair={@assessment.is_fair}/>
   <SectionHead
     title="What each solution would score"
     hint="A group awards its points only when every test in it passes."
@@ -26,5 +25,5 @@ view Scores(problem: Problem) {
       <Icon name={icons.plus}/>"Add solution"
     </button>
   </SectionHead>
-  <Scoreboard problem={problem} reports={@reports}/>
+  <Scoreboard problem={problem} reports={@assessment.reports}/>
 }
