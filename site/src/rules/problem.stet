@@ -8,7 +8,7 @@ import ./names { are_fit_names, free_name }
 import ./refusal { Refusal }
 import ./scoring
 import ./solution { Intent, Solution }
-import ./test_case { Amount, Input, TestCase, Verdict }
+import ./test_case { Amount, Input, TestCase, Verdict, has_id, have_own_ids }
 import ./trimming
 
 // A way in which an input is large or small, such as N, Q or the greatest value in it.
@@ -30,6 +30,10 @@ pub type Problem {
   // An id is never used twice, so a new record can't inherit what was said about a deleted one.
   last_id: Int = 0,
 }
+  // The page names a test by its id, so an id mustn't stand for two of them.
+  // allow(slow-guard): a problem has a few hundred tests, and its screens compare them in pairs too.
+  claim have_own_ids(@tests)
+  claim every test in @tests { Int(test.id) <= @last_id }
 
 pub Problem is Json
 
@@ -209,6 +213,31 @@ pub fn Problem.trim(edit self, unwanted: [TestId]) -> Int {
   }
 
   claim identical(self, Problem { ..old self, tests: @tests })
+  claim result == old @tests.size - @tests.size
+
+  // The tests that are left are as they were, in the same order.
+  claim identical(@tests, (old @tests).filter(test => has_id(@tests, test.id)))
+
+  // It deletes no test that wasn't asked for, or that has been pinned since it was proposed.
+  claim every test in old @tests {
+    has_id(@tests, test.id) or (unwanted.has(test.id) and not test.is_pinned)
+  }
+
+  // An unwanted test is left only if it's needed.
+  claim every test in @tests {
+    not unwanted.has(test.id) or trimming.is_needed(test, @tests, @groups, @solutions)
+  }
+
+  claim trimming.has_same_outcomes(@tests, old @tests, @groups, @solutions)
+  claim every test in old @tests {
+    has_id(@tests, test.id) or trimming.is_spent(test, old @tests, @groups, @solutions)
+  }
+
+  // It gives no warning, so it mustn't delete the last evidence against any solution.
+  claim every solution in @solutions {
+    @tests.any(test => test.catches(solution.id))
+      == (old @tests).any(test => test.catches(solution.id))
+  }
 
   count = @tests.size
   @tests = trimming.trim(@tests, unwanted, @groups, @solutions)

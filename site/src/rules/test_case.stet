@@ -91,3 +91,13 @@ pub fn TestCase.awaits(self, solution: SolutionId) -> Bool {
 
   not @results.has(solution)
 }
+
+pub spec fn has_id(tests: [TestCase], id: TestId) -> Bool {
+  any test in tests { test.id == id }
+}
+
+pub spec fn have_own_ids(tests: [TestCase]) -> Bool {
+  every i in 0..tests.size {
+    every j in 0..i { tests[i].id != tests[j].id }
+  }
+}

@@ -4,10 +4,14 @@ import ./group { Group }
 import ./ids { SolutionId, TestId }
 import ./scoring { outcome, score }
 import ./solution { Solution }
-import ./test_case { TestCase }
+import ./test_case { TestCase, has_id, have_own_ids }
+
+part proofs/trimming
 
 // A test in no group has more likely got the wrong sizes than nothing to offer, so it's kept too.
 pub fn is_protected(test: TestCase, groups: [Group]) -> Bool {
+  claim result == (test.is_pinned or every group in groups { not group.holds(test) })
+
   test.is_pinned or not groups.any(group => group.holds(test))
 }
 
@@ -74,15 +78,36 @@ pub spec fn is_spent(
   }
 }
 
+// Whether one of `tests` has a reason to stay. It's pinned, or in no group, or a group's only
+// test, or it may be a group's only one to catch some solution.
+pub spec fn is_needed(
+  test: TestCase,
+  tests: [TestCase],
+  groups: [Group],
+  solutions: [Solution],
+) -> Bool {
+  test.is_pinned or (every group in groups { not group.holds(test) }) or any group in groups {
+    group.holds(test)
+      and ((every other in tests { other.id == test.id or not group.holds(other) })
+        or any solution in solutions {
+          not test.accepts(solution.id) and every other in tests {
+            other.id == test.id or not (group.holds(other) and other.catches(solution.id))
+          }
+        })
+  }
+}
+
 fn drop_if_spare(edit tests: List<TestCase>, at: Size, groups: [Group], solutions: [Solution]) {
   require at < tests.size
   spec chosen = (old tests)[at]
+  claim identical(tests, (old tests).without(at))
+    or (identical(tests, old tests) and is_needed(chosen, tests, groups, solutions))
   claim has_same_outcomes(tests, old tests, groups, solutions)
   claim every test in tests { includes(old tests, test) }
   claim every test in old tests {
     includes(tests, test)
       or (identical(test, chosen)
-        and not test.is_pinned
+        and not is_protected(test, groups)
         and is_spent(test, tests, groups, solutions))
   }
 
@@ -101,6 +126,13 @@ pub fn trim(
   groups: [Group],
   solutions: [Solution],
 ) -> List<TestCase> {
+  proved require have_own_ids(tests)
+  claim have_own_ids(result)
+  claim identical(result, tests.filter(test => has_id(result, test.id)))
+  claim every test in result {
+    not candidates.has(test.id) or is_needed(test, result, groups, solutions)
+  }
+
   claim has_same_outcomes(result, tests, groups, solutions)
   claim every solution in solutions {
     score(result, groups, solution.id) == score(tests, groups, solution.id)
@@ -110,7 +142,7 @@ pub fn trim(
   claim every test in tests {
     includes(result, test)
       or (candidates.has(test.id)
-        and not test.is_pinned
+        and not is_protected(test, groups)
         and is_spent(test, tests, groups, solutions))
   }
 
@@ -119,11 +151,17 @@ pub fn trim(
   }
 
   var kept: List<TestCase> = copy tests
-  for id in candidates {
+  for tried, id in candidates {
+    invariant have_own_ids(kept)
+    invariant identical(kept, tests.filter(test => has_id(kept, test.id)))
+    invariant every test in kept {
+      not candidates[..tried].has(test.id) or is_needed(test, kept, groups, solutions)
+    }
+
     invariant has_same_outcomes(kept, tests, groups, solutions)
     invariant every test in kept { includes(tests, test) }
     invariant every test in tests {
-      includes(kept, test) or (candidates.has(test.id) and not test.is_pinned)
+      includes(kept, test) or (candidates.has(test.id) and not is_protected(test, groups))
     }
 
     invariant every test in tests {
@@ -135,7 +173,14 @@ pub fn trim(
     }
 
     at = kept.find_where(test => test.id == id) else continue
+    spec before = kept
     drop_if_spare(edit kept, at, groups, solutions)
+    proof stays_in_order(tests, before, at, before.without(at))
+    prove every test in kept {
+      not is_needed(test, before, groups, solutions) or is_needed(test, kept, groups, solutions)
+    } by {
+      stays_needed(test, before, kept, groups, solutions)
+    }
   }
 
   kept

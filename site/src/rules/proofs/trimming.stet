@@ -1,0 +1,56 @@
+// The lemmas that `trim` uses.
+part of trimming
+
+// One pass is enough, since dropping other tests never makes a needed one spare.
+proof fn stays_needed(
+  test: TestCase,
+  tests: [TestCase],
+  fewer: [TestCase],
+  groups: [Group],
+  solutions: [Solution],
+) {
+  require every other in fewer { includes(tests, other) }
+
+  claim not is_needed(test, tests, groups, solutions) or is_needed(test, fewer, groups, solutions)
+}
+
+proof fn stays_in_order(tests: [TestCase], kept: [TestCase], at: Size, rest: [TestCase]) {
+  require at < kept.size and have_own_ids(kept)
+  require identical(kept, tests.filter(test => has_id(kept, test.id)))
+
+  require identical(rest, kept.without(at))
+
+  claim identical(rest, tests.filter(test => has_id(rest, test.id)))
+
+  spec id = kept[at].id
+  prove identical(kept, kept[..at] + [kept[at]] + kept[at + 1..])
+  filter_all(kept[..at], test => test.id != id)
+  filter_none([kept[at]], test => test.id != id)
+  filter_all(kept[at + 1..], test => test.id != id)
+  filter_join(kept[..at], [kept[at]], test => test.id != id)
+  filter_join(kept[..at] + [kept[at]], kept[at + 1..], test => test.id != id)
+  prove identical(rest, kept.filter(test => test.id != id))
+  prove every test in tests {
+    has_id(rest, test.id) == (has_id(kept, test.id) and test.id != id)
+  }
+
+  filter_twice(
+    tests,
+    test => has_id(kept, test.id),
+    test => test.id != id,
+    test => has_id(rest, test.id),
+  )
+}
+
+proof fn filter_twice(
+  tests: [TestCase],
+  first: fn(TestCase) -> Bool,
+  second: fn(TestCase) -> Bool,
+  both: fn(TestCase) -> Bool,
+) {
+  require every test in tests { both(test) == (first(test) and second(test)) }
+
+  claim identical(tests.filter(first).filter(second), tests.filter(both))
+
+  if tests.size > 0 { filter_twice(tests[..tests.size - 1], first, second, both) }
+}
