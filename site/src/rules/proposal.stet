@@ -2,8 +2,10 @@
 import ./hitting_set { Need }
 import ./problem { Problem }
 import ./scoring { score }
-import ./test_case { TestCase }
+import ./test_case { TestCase, has_id }
 import ./trimming
+
+part proofs/proposal
 
 pub data Proposal { kept: List<TestCase>, dropped: List<TestCase>, is_smallest: Bool }
 
@@ -21,6 +23,24 @@ pub fn propose(problem: Problem) -> Proposal {
         and trimming.is_spent(test, problem.tests, problem.groups, problem.solutions))
   }
 
+  // Every test is in one list or the other, and in just one.
+  claim identical(result.kept, problem.tests.filter(test => has_id(result.kept, test.id)))
+  claim is_permutation(result.kept + result.dropped, problem.tests)
+  claim every test in result.dropped { not has_id(result.kept, test.id) }
+  claim every test in result.dropped {
+    not trimming.is_protected(test, problem.groups)
+      and trimming.is_spent(test, problem.tests, problem.groups, problem.solutions)
+  }
+
+  claim every group in problem.groups {
+    result.kept.any(test => group.holds(test)) == problem.tests.any(test => group.holds(test))
+  }
+
+  // Even if the search was cut short, no one test that's kept could go.
+  claim every test in result.kept {
+    trimming.is_needed(test, result.kept, problem.groups, problem.solutions)
+  }
+
   choice = hitting_set.smallest(needs(problem))
   chosen = choice.items.map(at => problem.tests[at].id)
 
@@ -28,7 +48,30 @@ pub fn propose(problem: Problem) -> Proposal {
   candidates = problem.tests.map(test => test.id).filter(id => not chosen.has(id)) + chosen
   kept = trimming.trim(problem.tests, candidates, problem.groups, problem.solutions)
   dropped = problem.tests.filter(test => not kept.any(other => other.id == test.id))
+  proof permutation_partition(
+    problem.tests,
+    test => has_id(kept, test.id),
+    test => not kept.any(other => other.id == test.id),
+  )
   Proposal { kept, dropped, is_smallest: choice.is_smallest }
+}
+
+// The page proposes, and then passes the dropped tests' ids to `trim`. That leaves just the set
+// that was shown.
+pub fn adopting_leaves_what_was_kept(problem: Problem) -> ProofOnly<Bool> {
+  claim result
+
+  proposal = propose(problem)
+  var trimmed = copy problem
+  count = trimmed.trim(proposal.dropped.map(test => test.id))
+  prove every test in proposal.kept { has_id(trimmed.tests, test.id) }
+  prove every test in proposal.dropped {
+    not trimming.is_needed(test, trimmed.tests, problem.groups, problem.solutions)
+  } by {
+    is_not_needed(test, proposal.kept, trimmed.tests, problem)
+  }
+
+  proof_only(identical(trimmed.tests, proposal.kept) and count == proposal.dropped.size)
 }
 
 // What a smaller set has to have, as lists of positions from which it needs at least one each.

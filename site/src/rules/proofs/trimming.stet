@@ -23,16 +23,6 @@ proof fn stays_in_order(tests: [TestCase], kept: [TestCase], at: Size, rest: [Te
   claim identical(rest, tests.filter(test => has_id(rest, test.id)))
 
   spec id = kept[at].id
-  prove identical(kept, kept[..at] + [kept[at]] + kept[at + 1..])
-  filter_all(kept[..at], test => test.id != id)
-  filter_none([kept[at]], test => test.id != id)
-  filter_all(kept[at + 1..], test => test.id != id)
-  filter_join(kept[..at], [kept[at]], test => test.id != id)
-  filter_join(kept[..at] + [kept[at]], kept[at + 1..], test => test.id != id)
-  prove identical(rest, kept.filter(test => test.id != id))
-  prove every test in tests {
-    has_id(rest, test.id) == (has_id(kept, test.id) and test.id != id)
-  }
 
   filter_twice(
     tests,
