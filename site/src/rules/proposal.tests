@@ -1,8 +1,9 @@
 import ./helpers { verdict_for }
-import ./ids { ProblemId }
+import ./ids { DimensionId, ProblemId }
+import ./reasons { why_dropped, why_kept }
 import ./sample { sample_problem }
 import ./solution { Intent }
-import ./test_case { Input }
+import ./test_case { Amount, Input }
 
 test "the sample needs only four of its tests, and of two twins it keeps the larger" {
   found = propose(sample_problem(ProblemId(1)))
@@ -17,20 +18,28 @@ test "a problem with no tests has nothing to propose" {
 
 type Small = Int where 0 <= it <= 3
 type Letter = u8 where it is 'A' | 'W' | 'T' | '.'
-data DrawnTest { n: Small, q: Small, results: (Letter, Letter, Letter) }
 
-fn problem_of(limits: [(Small, Small)], tests: [DrawnTest]) -> Problem {
+// A size of none hasn't been recorded, and a limit of none is no limit.
+data Amounts { n: Small?, q: Small? }
+data DrawnTest { sizes: Amounts, results: [Letter; 4], is_pinned: Bool = false }
+
+fn amounts_of(drawn: Amounts, n: DimensionId, q: DimensionId) -> Map<DimensionId, Amount> {
+  var amounts = Map<DimensionId, Amount>()
+  if drawn.n is some(amount) { amounts[n] = amount }
+  if drawn.q is some(amount) { amounts[q] = amount }
+  amounts
+}
+
+fn problem_of(limits: [Amounts], tests: [DrawnTest]) -> Problem {
   var problem = Problem(ProblemId(1), "Drawn")
   (n, q) = (problem.add_dimension("N"), problem.add_dimension("Q"))
-  for (max_n, max_q) in limits {
-    problem.add_group(10, Map.of_pairs([(n, max_n), (q, max_q)]))
-  }
+  for drawn in limits { problem.add_group(10, amounts_of(drawn, n, q)) }
 
-  solutions = ["a", "b", "c"].map(name => problem.add_solution(name, Intent { kind: :wrong }))
+  solutions = ["a", "b", "c", "d"].map(name => problem.add_solution(name, Intent { kind: :wrong }))
   for i, drawn in tests {
-    id = problem.add_test("{i}", Input { sizes: Map.of_pairs([(n, drawn.n), (q, drawn.q)]) })
-    (a, b, c) = drawn.results
-    for j, letter in [a, b, c] { problem.record(id, solutions[j], verdict_for(letter)) }
+    id = problem.add_test("{i}", Input { sizes: amounts_of(drawn.sizes, n, q) })
+    problem.pin_test(id, drawn.is_pinned)
+    for j, letter in drawn.results { problem.record(id, solutions[j], verdict_for(letter)) }
   }
 
   problem
@@ -38,8 +47,8 @@ fn problem_of(limits: [(Small, Small)], tests: [DrawnTest]) -> Problem {
 
 // A plain statement of what a smaller set may leave out, which shares no code with the search.
 fn may_keep_only(kept: [TestCase], problem: Problem) -> Bool {
-  dropped = problem.tests.filter(test => not kept.has(test))
-  dropped.all(test => problem.groups.any(group => group.holds(test)))
+  dropped = problem.tests.filter(test => not kept.any(other => other.id == test.id))
+  dropped.all(test => not test.is_pinned and problem.groups.any(group => group.holds(test)))
     and problem.groups.all(group => {
       (stay, go) =
         (kept.filter(test => group.holds(test)), dropped.filter(test => group.holds(test)))
@@ -51,15 +60,11 @@ fn may_keep_only(kept: [TestCase], problem: Problem) -> Bool {
     })
 }
 
-test "the proposal is the smallest of all the sets that would do" (
-  limits: [(Small, Small); 3],
-  tests: [DrawnTest; 6],
-) {
-  problem = problem_of(limits, tests)
+fn expect_smallest(problem: Problem) {
   found = propose(problem)
   expect may_keep_only(found.kept, problem) and found.is_smallest
-  expect found.kept.size + found.dropped.size == 6
-  for bits in 0..64 {
+  expect found.kept.size + found.dropped.size == problem.tests.size
+  for bits in 0..(1 << problem.tests.size) {
     var subset = List<TestCase>()
     for i, test in problem.tests {
       if (bits >> i) & 1 == 1 { subset.push(test) }
@@ -71,4 +76,56 @@ test "the proposal is the smallest of all the sets that would do" (
   var trimmed = copy problem
   expect trimmed.trim(found.dropped.map(test => test.id)) == found.dropped.size
   expect trimmed.tests == found.kept
+}
+
+test "the proposal is the smallest of all the sets that would do" (
+  limits: [(Small, Small); 3],
+  tests: [(Small, Small, [Letter; 4]); 6],
+) {
+  expect_smallest(
+    problem_of(
+      limits.map(((n, q)) => Amounts { n, q }),
+      tests.map(((n, q, results)) => DrawnTest { sizes: Amounts { n, q }, results }),
+    )
+  )
+}
+
+type DrawnLimits = List<Amounts> where it.size <= 3
+
+test "it's still the smallest with pinned tests, unrecorded sizes and groups with no limit" (
+  limits: DrawnLimits,
+  tests: [DrawnTest; 6],
+) {
+  expect_smallest(problem_of(limits, tests))
+}
+
+// A search that overlooked the last test would choose the first two, and end up with three.
+test "a test that has to stay, for its pin or its missing result, makes its catches for free" {
+  is_pinned = each(true, false)
+  sizes = Amounts { n: none, q: none }
+  tests = [
+    DrawnTest { sizes, results: ['W', 'W', 'A', 'A'] },
+    DrawnTest { sizes, results: ['A', 'A', 'W', 'A'] },
+    DrawnTest { sizes, results: ['A', 'W', 'W', 'A'] },
+    DrawnTest { sizes, results: ['W', 'A', 'A', if is_pinned { 'A' } else { '.' }], is_pinned },
+  ]
+  expect propose(problem_of([sizes], tests)).kept.map(test => test.name) == ["2", "3"]
+}
+
+test "every test has a reason to stay or go" (limits: DrawnLimits, tests: [DrawnTest; 6]) {
+  problem = problem_of(limits, tests)
+  found = propose(problem)
+  for test in found.kept {
+    reason = why_kept(problem, test, found.kept)
+    expect reason.contains("You pinned it.") == test.is_pinned
+
+    // The last reason is what's given when there's no other, and then it has to name a group.
+    expect not reason.starts_with("Without it") or reason.bytes.any(byte => byte.is_digit())
+  }
+
+  for test in found.dropped {
+    reason = why_dropped(problem, test, found.kept)
+    catches = problem.solutions.any(solution => test.catches(solution.id))
+    expect found.kept.any(other => reason.contains(other.name)) == catches
+  }
 }
