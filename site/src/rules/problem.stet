@@ -1,4 +1,5 @@
-// One contest problem, and every change that can be made to it.
+// One contest problem, and every change that can be made to it. Those that record results are in
+// problem_results.stet.
 import json { Json }
 import unicode
 import ./catches { Catch }
@@ -11,14 +12,13 @@ import ./solution { Intent, Solution }
 import ./test_case { Amount, Input, TestCase, Verdict, has_id, have_own_ids }
 import ./trimming
 
+part problem_results
+
 // A way in which an input is large or small, such as N, Q or the greatest value in it.
 pub data Dimension { key id: DimensionId, name: Text }
 
 // A dimension as a form has it. One with no id is new.
 pub data NamedDimension { id: DimensionId?, name: Text }
-
-// A result to record, or with no verdict, to forget.
-pub data Entry { test: TestId, solution: SolutionId, verdict: Verdict? }
 
 pub type Problem {
   pub id: ProblemId,
@@ -131,6 +131,11 @@ pub fn Problem.change_solution(edit self, id: SolutionId, typed: Str, intent: In
 }
 
 pub fn Problem.remove_solution(edit self, id: SolutionId) {
+  claim identical(self, Problem { ..old self, tests: @tests, solutions: @solutions })
+  claim identical(@solutions, (old @solutions).filter(solution => solution.id != id))
+  claim differ_only_in_column(@tests, old @tests, id)
+  claim every test in @tests { test.awaits(id) }
+
   @solutions.retain(solution => solution.id != id)
   @clear_results(id)
 }
@@ -246,25 +251,4 @@ pub fn Problem.trim(edit self, unwanted: [TestId]) -> Int {
 
 pub fn Problem.pin_test(edit self, id: TestId, is_pinned: Bool) {
   @tests[@position_of_test(id)].is_pinned = is_pinned
-}
-
-pub fn Problem.record(edit self, test: TestId, solution: SolutionId, verdict: Verdict?) {
-  if not @solutions.any(other => other.id == solution) { fail Refusal.gone }
-  @tests[@position_of_test(test)].record(solution, verdict)
-}
-
-pub fn Problem.record_all(edit self, entries: [Entry]) {
-  for entry in entries { @record(entry.test, entry.solution, entry.verdict) }
-}
-
-// Most results are passes, so it's quickest to record the failures and then accept the rest.
-pub fn Problem.accept_missing(edit self, solution: SolutionId) {
-  if not @solutions.any(other => other.id == solution) { fail Refusal.gone }
-  for edit test in @tests {
-    if test.awaits(solution) { test.record(solution, :accepted) }
-  }
-}
-
-pub fn Problem.clear_results(edit self, solution: SolutionId) {
-  for edit test in @tests { test.record(solution, none) }
 }

@@ -60,8 +60,13 @@ pub fn TestCase.set_input(edit self, input: Input) {
   @input = input
 }
 
+pub spec fn TestCase.is_same_but_for_results(self, other: TestCase) -> Bool {
+  identical(self, TestCase { ..other, results: @results })
+}
+
 // Records what a solution did, or with none, forgets it.
 pub fn TestCase.record(edit self, solution: SolutionId, verdict: Verdict?) {
+  claim @is_same_but_for_results(old self)
   claim @results.get(solution) == verdict
   claim every other: SolutionId {
     other == solution or @results.get(other) == (old @results).get(other)

@@ -1,0 +1,121 @@
+// Recording results. Every score rests on them, so each change says just which cells it touches.
+part of problem
+
+// A result to record, or with no verdict, to forget.
+pub data Entry { test: TestId, solution: SolutionId, verdict: Verdict? }
+
+spec fn Entry.is_for(self, test: TestId, solution: SolutionId) -> Bool {
+  @test == test and @solution == solution
+}
+
+spec fn Problem.has_solution(self, id: SolutionId) -> Bool {
+  any solution in @solutions { solution.id == id }
+}
+
+spec fn differ_only_in_results(tests: [TestCase], earlier: [TestCase]) -> Bool {
+  tests.size == earlier.size and every i, test in tests { test.is_same_but_for_results(earlier[i]) }
+}
+
+spec fn differ_only_in_column(
+  tests: [TestCase],
+  earlier: [TestCase],
+  solution: SolutionId,
+) -> Bool {
+  differ_only_in_results(tests, earlier) and every i, test in tests {
+    every other: SolutionId {
+      other == solution or test.results.get(other) == earlier[i].results.get(other)
+    }
+  }
+}
+
+pub fn Problem.record(edit self, test: TestId, solution: SolutionId, verdict: Verdict?) {
+  claim succeeds == (has_id(old @tests, test) and (old self).has_solution(solution))
+  claim if fails { identical(self, old self) }
+  claim identical(self, Problem { ..old self, tests: @tests })
+  claim differ_only_in_column(@tests, old @tests, solution)
+  claim if succeeds {
+    every i, earlier in old @tests {
+      @tests[i].results.get(solution)
+        == if earlier.id == test { verdict } else { earlier.results.get(solution) }
+    }
+  }
+
+  if not @solutions.any(other => other.id == solution) { fail Refusal.gone }
+  @tests[@position_of_test(test)].record(solution, verdict)
+}
+
+// Whether each cell that an entry names holds the verdict of the last entry to name it.
+spec fn are_recorded(entries: [Entry], tests: [TestCase]) -> Bool {
+  every at, entry in entries {
+    every test in tests {
+      test.id != entry.test
+        or test.results.get(entry.solution) == entry.verdict
+        or any later in at + 1..entries.size { entries[later].is_for(entry.test, entry.solution) }
+    }
+  }
+}
+
+spec fn differ_only_in_cells(tests: [TestCase], earlier: [TestCase], entries: [Entry]) -> Bool {
+  differ_only_in_results(tests, earlier) and every i, test in tests {
+    every solution: SolutionId {
+      test.results.get(solution) == earlier[i].results.get(solution)
+        or any entry in entries { entry.is_for(test.id, solution) }
+    }
+  }
+}
+
+// Stops at the first entry that's refused, with those before it recorded.
+pub fn Problem.record_all(edit self, entries: [Entry]) {
+  claim succeeds == (every entry in entries {
+    has_id(old @tests, entry.test) and (old self).has_solution(entry.solution)
+  })
+
+  claim identical(self, Problem { ..old self, tests: @tests })
+  claim differ_only_in_cells(@tests, old @tests, entries)
+  claim if succeeds { are_recorded(entries, @tests) }
+
+  for done, entry in entries {
+    invariant identical(self, Problem { ..old self, tests: @tests })
+    invariant differ_only_in_cells(@tests, old @tests, entries)
+    invariant are_recorded(entries[..done], @tests)
+    invariant every earlier in entries[..done] {
+      has_id(old @tests, earlier.test) and (old self).has_solution(earlier.solution)
+    }
+
+    @record(entry.test, entry.solution, entry.verdict)
+  }
+}
+
+// Most results are passes, so it's quickest to record the failures and then accept the rest.
+pub fn Problem.accept_missing(edit self, solution: SolutionId) {
+  claim succeeds == (old self).has_solution(solution)
+  claim if fails { identical(self, old self) }
+  claim identical(self, Problem { ..old self, tests: @tests })
+  claim differ_only_in_column(@tests, old @tests, solution)
+  claim if succeeds {
+    every i, earlier in old @tests {
+      @tests[i].results.get(solution) == some(earlier.results.get(solution) else :accepted)
+    }
+  }
+
+  // It never hides a failure, so no solution gets through a group that had stopped it.
+  claim every group in @groups {
+    every other in @solutions {
+      (scoring.outcome(@tests, group, other.id) == :failed)
+        == (scoring.outcome(old @tests, group, other.id) == :failed)
+    }
+  }
+
+  if not @solutions.any(other => other.id == solution) { fail Refusal.gone }
+  for edit test in @tests {
+    if test.awaits(solution) { test.record(solution, :accepted) }
+  }
+}
+
+pub fn Problem.clear_results(edit self, solution: SolutionId) {
+  claim identical(self, Problem { ..old self, tests: @tests })
+  claim differ_only_in_column(@tests, old @tests, solution)
+  claim every test in @tests { test.awaits(solution) }
+
+  for edit test in @tests { test.record(solution, none) }
+}
