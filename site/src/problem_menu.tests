@@ -88,3 +88,23 @@ test "Undo goes back to the problem that was changed" {
   tab.click("Undo last change")
   expect tab.texts(css("h1")) == ["Lantern Festival (2)"] and tab.is_visible("01-sample")
 }
+
+test "Undo still finds the changed problem after it has taken back a record in another" {
+  tab = open_tab("/")
+  choose(tab, "Add the sample problem")
+  go_to(tab, "Tests")
+  tab.click("Delete 01-sample")
+  choose(tab, "Lantern Festival")
+  add_test(tab, "13", "1", "1")
+  for _ in 0..2 { tab.click("Undo last change") }
+  expect tab.texts(css("h1")) == ["Lantern Festival (2)"] and tab.is_visible("01-sample")
+}
+
+test "a problem that's undone doesn't pass its id, and the tabs that had it open, to the next" {
+  tab = open_tab("/")
+  choose(tab, "Add the sample problem")
+  other = open_tab("/")
+  tab.click("Undo last change")
+  choose(tab, "Add the sample problem")
+  expect other.is_visible("Choose a problem")
+}

@@ -88,6 +88,7 @@ pub fn travel(direction: Direction) {
   var bank = copy @saved.value
   has_moved = if direction == :back { @history.undo(edit bank) } else { @history.redo(edit bank) }
   if not has_moved { return }
+  bank.skip_ids_of(@saved.value)
   if bank.changed_since(@saved.value) is some(id) { open(id) }
   @saved.set(bank)
   offer_undo.stop()

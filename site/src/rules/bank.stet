@@ -43,6 +43,15 @@ pub fn Bank.name_for(self, id: ProblemId?, typed: Str) -> Text {
   free_name(typed, others.map(other => other.name))
 }
 
+// Undo takes back records, but not their ids. A form in another tab may still hold one of those,
+// and would be saved over whichever record got it next.
+pub fn Bank.skip_ids_of(edit self, other: Bank) {
+  @last_id = max(@last_id, other.last_id)
+  for edit problem in @problems {
+    if other.find(problem.id) is some(version) { problem.skip_ids_of(version) }
+  }
+}
+
 // The problem that has been added or changed, if there is one.
 pub fn Bank.changed_since(self, earlier: Bank) -> ProblemId? {
   @problems.first_where(problem => not earlier.problems.has(problem))?.id

@@ -44,6 +44,13 @@ fn Problem.new_id(edit self) -> Int {
   @last_id
 }
 
+// Makes sure that no id which `other` has given out is given out again.
+pub fn Problem.skip_ids_of(edit self, other: Problem) {
+  claim identical(self, Problem { ..old self, last_id: max(old @last_id, other.last_id) })
+
+  @last_id = max(@last_id, other.last_id)
+}
+
 // Whether the names and ids are as the methods here would have left them.
 pub fn Problem.is_well_formed(self) -> Bool {
   (dimensions, groups) = (@dimensions.map(it => it.id), @groups.map(it => it.id))

@@ -129,3 +129,15 @@ test "the form shows a test's groups as its sizes are typed" {
   tab.type("N =", "5000")
   expect tab.texts(css("dialog .group-chip")) == ["2", "3", "4"]
 }
+
+test "a form for a test that another tab has undone isn't saved over the next test" {
+  (tab, other) = (open_tab("/"), open_tab("/"))
+  for each_tab in [tab, other] { go_to(each_tab, "Tests") }
+  add_test(other, "13", "1", "1")
+  tab.click("Edit 13")
+  other.click("Undo last change")
+  add_test(other, "14", "2", "2")
+  tab.click("Save test")
+  expect tab.is_visible("That has been deleted, perhaps in another tab.")
+  expect other.texts(css(".test-name strong"))[12..] == ["14"]
+}
