@@ -39,3 +39,20 @@ test "the page says when it can't save, or can't read what was saved" {
   expect tab.has_text(css("main > .alert"), "couldn't save your last change")
   expect tab.count(css(".test-name")) == 11
 }
+
+test "a form with a size that another tab has undone is refused, so the backup still opens" {
+  (tab, other) = (open_tab("/"), open_tab("/"))
+  other.click("Edit name and sizes")
+  other.click("Add a size")
+  other.type("Size 3", "max A")
+  other.click("Save problem")
+  tab.click("Edit name and sizes")
+  other.click("Undo last change")
+  tab.click("Save problem")
+  expect tab.is_visible("That has been deleted, perhaps in another tab.")
+  tab.click("Remove size 3")
+  tab.click("Save problem")
+  tab.click("Save to a file")
+  open_text(tab, tab.downloads()[0].text())
+  expect tab.texts(css("h1")) == ["Lantern Festival (2)"]
+}

@@ -26,8 +26,7 @@ pub view GroupEditor(problem: Problem, existing: Group?) {
   var limits = typed_from(existing?.limits else Map())
   var complaint: Text? = none
 
-  // Another tab may have removed a dimension since the form opened.
-  live entered = amounts_in(@limits).filter((id, _) => problem.dimensions.any(it => it.id == id))
+  live entered = problem.known_limits(amounts_in(@limits))
   live trial = Group { id: GroupId(0), points: 1, limits: @entered }
 
   fn save() {

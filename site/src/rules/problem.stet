@@ -14,6 +14,9 @@ import ./trimming
 
 part problem_results
 
+// A file's ids are held to this, so that counting on from them can't overflow.
+const max_id = 4_294_967_295
+
 // A way in which an input is large or small, such as N, Q or the greatest value in it.
 pub data Dimension { key id: DimensionId, name: Text }
 
@@ -40,6 +43,7 @@ pub Problem is Json
 pub fn Problem.new(id: ProblemId, name: Str) -> Problem { Problem { id, name } }
 
 fn Problem.new_id(edit self) -> Int {
+  if @last_id >= max_id { fail Refusal.out_of_ids }
   @last_id += 1
   @last_id
 }
@@ -60,7 +64,7 @@ pub fn Problem.is_well_formed(self) -> Bool {
     + solutions.map(id => Int(id))
     + @tests.map(it => Int(it.id))
 
-  u32.of(@last_id) is not none
+  0 <= @last_id <= max_id
     and Set.of(ids).size == ids.size
     and ids.all(id => 1 <= id <= @last_id)
     and @groups.all(group => group.limits.all((id, _) => dimensions.has(id)))
@@ -72,6 +76,13 @@ pub fn Problem.is_well_formed(self) -> Bool {
 }
 
 pub fn Problem.total_points(self) -> Int { @groups.sum(group => group.points) }
+
+fn Problem.has_dimension(self, id: DimensionId) -> Bool { @dimensions.any(it => it.id == id) }
+
+// Leaves out any limit on a size that's gone, as it may be since a form was opened in another tab.
+pub fn Problem.known_limits(self, limits: Map<DimensionId, Amount>) -> Map<DimensionId, Amount> {
+  limits.filter((id, _) => @has_dimension(id))
+}
 
 pub fn Problem.add_dimension(edit self, typed: Str) -> ignorable DimensionId {
   name = free_name(typed, @dimensions.map(other => other.name))
@@ -87,6 +98,10 @@ pub fn Problem.set_dimensions(edit self, wanted: [NamedDimension]) {
   for row in wanted {
     if unicode.trim(row.name).is_empty() { fail Refusal.blank_dimension }
     name = free_name(row.name, dimensions.map(other => other.name))
+    if row.id is some(id) and (not @has_dimension(id) or dimensions.any(it => it.id == id)) {
+      fail Refusal.gone
+    }
+
     dimensions.push(Dimension { id: row.id else DimensionId(@new_id()), name })
   }
 
@@ -103,13 +118,13 @@ pub fn Problem.add_group(
   limits: Map<DimensionId, Amount>,
 ) -> ignorable GroupId {
   id = GroupId(@new_id())
-  @groups.push(Group { id, points, limits })
+  @groups.push(Group { id, points, limits: @known_limits(limits) })
   id
 }
 
 pub fn Problem.change_group(edit self, group: Group) {
   at = @groups.find_where(other => other.id == group.id) else fail Refusal.gone
-  @groups[at] = group
+  @groups[at] = Group { ..group, limits: @known_limits(group.limits) }
 }
 
 // Puts a group just before another, or with none, last.

@@ -8,6 +8,7 @@ pub type Refusal =
   | bad_line(number: Int, reason: Text)
   | gone
   | unwarned_loss
+  | out_of_ids
 
 Refusal is Shown {
   fn text(self) -> Text {
@@ -18,6 +19,7 @@ Refusal is Shown {
       :bad_line(number, reason) => "Line {number}: {reason}"
       :gone => "That has been deleted, perhaps in another tab."
       :unwarned_loss => "The results have changed meanwhile, so the test wasn't deleted."
+      :out_of_ids => "This problem has run out of ids, so nothing can be added to it."
     }
   }
 }
