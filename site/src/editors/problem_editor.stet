@@ -12,7 +12,7 @@ fn save_problem(id: ProblemId?, typed: Str, dimensions: [NamedDimension]) {
     store.change_bank(bank => {
       name = bank.name_for(known, typed)
       edit problem = bank.problems[bank.position_of(known)]
-      problem.name = name
+      problem.rename(name)
       problem.set_dimensions(dimensions)
     })
   } else {

@@ -29,11 +29,11 @@ pub fn Bank.add(edit self, take problem: Problem) {
   var number = 1
   while @problems.any(other => is_same_name(other.name, problem.name)) {
     number += 1
-    problem.name = "{wanted} ({number})"
+    problem.rename("{wanted} ({number})")
   }
 
   @last_id += 1
-  problem.id = ProblemId(@last_id)
+  problem.set_id(ProblemId(@last_id))
   @problems.push(problem)
 }
 

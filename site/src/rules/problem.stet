@@ -5,7 +5,7 @@ import unicode
 import ./catches { Catch }
 import ./group { Group, Points }
 import ./ids { DimensionId, GroupId, ProblemId, SolutionId, TestId }
-import ./names { are_fit_names, free_name }
+import ./names { are_fit_names, free_name, is_blank_name }
 import ./refusal { Refusal }
 import ./scoring
 import ./solution { Intent, Solution }
@@ -13,6 +13,7 @@ import ./test_case { Amount, Input, TestCase, Verdict, has_id, have_own_ids }
 import ./trimming
 
 part problem_results
+part problem_soundness
 
 // A file's ids are held to this, so that counting on from them can't overflow.
 const max_id = 4_294_967_295
@@ -24,8 +25,8 @@ pub data Dimension { key id: DimensionId, name: Text }
 pub data NamedDimension { id: DimensionId?, name: Text }
 
 pub type Problem {
-  pub id: ProblemId,
-  pub name: Text,
+  pub readonly id: ProblemId,
+  pub readonly name: Text,
   pub readonly dimensions: List<Dimension> = [],
   pub readonly groups: List<Group> = [],
   pub readonly tests: List<TestCase> = [],
@@ -37,10 +38,26 @@ pub type Problem {
   // allow(slow-guard): a problem has a few hundred tests, and its screens compare them in pairs too.
   claim have_own_ids(@tests)
   claim every test in @tests { Int(test.id) <= @last_id }
+  // Whatever is changed, and even if the change is refused, a backup can still be opened.
+  claim every method { not (old self).is_sound() or @is_sound() }
 
 pub Problem is Json
 
-pub fn Problem.new(id: ProblemId, name: Str) -> Problem { Problem { id, name } }
+pub fn Problem.new(id: ProblemId, name: Str) -> Problem {
+  require not is_blank_name(name)
+  claim result.is_sound()
+
+  Problem { id, name }
+}
+
+pub fn Problem.set_id(edit self, id: ProblemId) { @id = id }
+
+pub fn Problem.rename(edit self, name: Str) {
+  require not is_blank_name(name)
+  claim identical(self, Problem { ..old self, name })
+
+  @name = name
+}
 
 fn Problem.new_id(edit self) -> Int {
   if @last_id >= max_id { fail Refusal.out_of_ids }
@@ -50,13 +67,16 @@ fn Problem.new_id(edit self) -> Int {
 
 // Makes sure that no id which `other` has given out is given out again.
 pub fn Problem.skip_ids_of(edit self, other: Problem) {
-  claim identical(self, Problem { ..old self, last_id: max(old @last_id, other.last_id) })
+  claim identical(self, Problem { ..old self, last_id: @last_id })
+  claim if other.is_sound() { @last_id == max(old @last_id, other.last_id) }
 
-  @last_id = max(@last_id, other.last_id)
+  @last_id = max(@last_id, min(other.last_id, max_id))
 }
 
 // Whether the names and ids are as the methods here would have left them.
 pub fn Problem.is_well_formed(self) -> Bool {
+  claim result == @is_sound()
+
   (dimensions, groups) = (@dimensions.map(it => it.id), @groups.map(it => it.id))
   solutions = @solutions.map(it => it.id)
   ids = dimensions.map(id => Int(id))
@@ -96,7 +116,7 @@ pub fn Problem.add_dimension(edit self, typed: Str) -> ignorable DimensionId {
 pub fn Problem.set_dimensions(edit self, wanted: [NamedDimension]) {
   var dimensions = List<Dimension>()
   for row in wanted {
-    if unicode.trim(row.name).is_empty() { fail Refusal.blank_dimension }
+    if is_blank_name(row.name) { fail Refusal.blank_dimension }
     name = free_name(row.name, dimensions.map(other => other.name))
     if row.id is some(id) and (not @has_dimension(id) or dimensions.any(it => it.id == id)) {
       fail Refusal.gone

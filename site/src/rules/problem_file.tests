@@ -7,7 +7,7 @@ import ./test_case { Input }
 
 test "a problem reads back from its file" {
   var problem = sample_problem(ProblemId(1))
-  problem.name = "등불 \"축제\""
+  problem.rename("등불 \"축제\"")
   problem.pin_test(problem.tests[0].id, true)
   expect read_problem(write(problem)) == problem
 }
