@@ -40,6 +40,20 @@ pub type Problem {
   claim every test in @tests { Int(test.id) <= @last_id }
   // Whatever is changed, and even if the change is refused, a backup can still be opened.
   claim every method { not (old self).is_sound() or @is_sound() }
+  claim every method { @last_id >= old @last_id }
+  // There's no way round the checks that these two make before they delete a test.
+  claim every method except [remove_test, trim] {
+    every test in old @tests { has_id(@tests, test.id) }
+  }
+  // No other change records, alters or forgets a result, or edits the input that it's for.
+  claim every method except [
+    change_test,
+    remove_solution,
+    record,
+    record_all,
+    accept_missing,
+    clear_results,
+  ] { keep_their_results(@tests, old @tests) }
 
 pub Problem is Json
 
@@ -160,6 +174,11 @@ pub fn Problem.remove_group(edit self, id: GroupId) {
 }
 
 pub fn Problem.add_solution(edit self, typed: Str, intent: Intent) -> ignorable SolutionId {
+  // It starts with no results, whatever was recorded for a solution that has been deleted.
+  claim if succeeds and (old self).is_sound() {
+    every test in @tests { test.awaits(result) }
+  }
+
   name = free_name(typed, @solutions.map(other => other.name))
   id = SolutionId(@new_id())
   @solutions.push(Solution { id, name, intent })
@@ -194,7 +213,16 @@ pub fn Problem.add_test(edit self, typed: Str, input: Input) -> ignorable TestId
 }
 
 pub fn Problem.change_test(edit self, id: TestId, typed: Str, input: Input) {
+  claim identical(self, Problem { ..old self, tests: @tests })
   claim @tests.size == old @tests.size
+  claim every i, earlier in old @tests {
+    if earlier.id == id {
+      @tests[i].id == id and @tests[i].is_pinned == earlier.is_pinned
+    } else {
+      identical(@tests[i], earlier)
+    }
+  }
+
   claim if fails { identical(self, old self) }
   claim if succeeds {
     any test in @tests { test.id == id and test.input == input }
@@ -216,6 +244,22 @@ pub fn Problem.change_test(edit self, id: TestId, typed: Str, input: Input) {
 }
 
 pub fn Problem.sole_catches(self, at: Size) -> List<Catch> {
+  require at < @tests.size
+
+  // It's no false alarm: without this test, nothing catches that solution, in that group or at all.
+  claim every lost in result {
+    @tests[at].catches(lost.solution)
+      and if lost.group is some(id) {
+        any group in @groups {
+          group.id == id
+            and group.holds(@tests[at])
+            and scoring.outcome(@tests.without(at), group, lost.solution) != :failed
+        }
+      } else {
+        every other in @tests.without(at) { not other.catches(lost.solution) }
+      }
+  }
+
   catches.sole_catches(@tests[at], @tests[..at] + @tests[at + 1..], @groups, @solutions)
 }
 
@@ -292,5 +336,12 @@ pub fn Problem.trim(edit self, unwanted: [TestId]) -> Int {
 }
 
 pub fn Problem.pin_test(edit self, id: TestId, is_pinned: Bool) {
+  claim succeeds == has_id(old @tests, id)
+  claim @tests.size == old @tests.size
+  claim every i, earlier in old @tests {
+    @tests[i].id == earlier.id
+      and @tests[i].is_pinned == if earlier.id == id { is_pinned } else { earlier.is_pinned }
+  }
+
   @tests[@position_of_test(id)].is_pinned = is_pinned
 }

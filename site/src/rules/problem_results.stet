@@ -12,6 +12,15 @@ spec fn Problem.has_solution(self, id: SolutionId) -> Bool {
   any solution in @solutions { solution.id == id }
 }
 
+// Whether each test has the input and the results that it had, or is new and has no results.
+spec fn keep_their_results(tests: [TestCase], earlier: [TestCase]) -> Bool {
+  every test in tests {
+    (any it in earlier {
+      it.id == test.id and identical(it.input, test.input) and identical(it.results, test.results)
+    }) or (not has_id(earlier, test.id) and test.results.is_empty())
+  }
+}
+
 spec fn differ_only_in_results(tests: [TestCase], earlier: [TestCase]) -> Bool {
   tests.size == earlier.size and every i, test in tests { test.is_same_but_for_results(earlier[i]) }
 }
