@@ -8,11 +8,16 @@ import ./backups { StorageAlert }
 import ./editors/editors { OpenEditor }
 import ./navigation
 import ./problem_menu { Shelf }
+import ./rules/problem { Problem }
 import ./store { Direction }
 import ./top_bar { TopBar }
 import ./workspace { Workspace }
 
 const config = site.Config { base: "./" }
+
+// No handler passes on a warning about deleting a test unless the person has said yes to a
+// question.
+claim before Problem.remove_test(_, _, warned) { warned.is_empty() or dialog.confirm returned true }
 
 const commands: List<Command<Direction>> = [
   Command { id: :back, label: "Undo", keys: "mod+z" },
