@@ -4,6 +4,7 @@ import ./refusal { Refusal }
 
 // Returns the name without the spaces round it, unless it's blank or is one of `others`.
 pub fn free_name(typed: Str, others: [Text]) -> Text {
+  claim if succeeds { result == unicode.trim(typed) }
   claim if succeeds {
     not is_blank_name(result)
       and every other in others { unicode.name_key(other) != unicode.name_key(result) }

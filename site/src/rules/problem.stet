@@ -115,6 +115,10 @@ fn Problem.has_dimension(self, id: DimensionId) -> Bool { @dimensions.any(it => 
 
 // Leaves out any limit on a size that's gone, as it may be since a form was opened in another tab.
 pub fn Problem.known_limits(self, limits: Map<DimensionId, Amount>) -> Map<DimensionId, Amount> {
+  claim every id: DimensionId {
+    result.get(id) == if @has_dimension(id) { limits.get(id) } else { none }
+  }
+
   limits.filter((id, _) => @has_dimension(id))
 }
 
@@ -151,29 +155,60 @@ pub fn Problem.add_group(
   points: Points,
   limits: Map<DimensionId, Amount>,
 ) -> ignorable GroupId {
+  claim succeeds == (old @last_id < max_id)
+  claim if succeeds {
+    @groups == old @groups + [Group { id: result, points, limits: (old self).known_limits(limits) }]
+  }
+
   id = GroupId(@new_id())
   @groups.push(Group { id, points, limits: @known_limits(limits) })
   id
 }
 
 pub fn Problem.change_group(edit self, group: Group) {
+  claim identical(self, Problem { ..old self, groups: @groups })
+    and @groups.size == old @groups.size
+  claim succeeds == (any earlier in old @groups { earlier.id == group.id })
+  claim if succeeds {
+    @groups.has(Group { ..group, limits: @known_limits(group.limits) })
+  }
+
+  claim every i, earlier in old @groups { earlier.id == group.id or identical(@groups[i], earlier) }
+
   at = @groups.find_where(other => other.id == group.id) else fail Refusal.gone
   @groups[at] = Group { ..group, limits: @known_limits(group.limits) }
 }
 
 // Puts a group just before another, or with none, last.
 pub fn Problem.move_group(edit self, id: GroupId, before: GroupId?) {
+  claim identical(self, Problem { ..old self, groups: @groups })
+  claim is_permutation(@groups, old @groups)
+
   from = @groups.find_where(group => group.id == id) else fail Refusal.gone
   moved = @groups.remove(from)
   @groups.insert(@groups.find_where(group => group.id == before) else @groups.size, moved)
 }
 
 pub fn Problem.remove_group(edit self, id: GroupId) {
+  claim identical(@groups, (old @groups).filter(group => group.id != id))
+
+  // Every solution deserves what it did of the groups that are left.
+  claim @solutions.size == old @solutions.size
+  claim every i, earlier in old @solutions {
+    @solutions[i].id == earlier.id and every group in @groups {
+      @solutions[i].intent.deserves(group) == earlier.intent.deserves(group)
+    }
+  }
+
   @groups.retain(group => group.id != id)
   for edit solution in @solutions { solution.intent.earns.retain(other => other != id) }
 }
 
 pub fn Problem.add_solution(edit self, typed: Str, intent: Intent) -> ignorable SolutionId {
+  claim if succeeds {
+    @solutions == old @solutions + [Solution { id: result, name: unicode.trim(typed), intent }]
+  }
+
   // It starts with no results, whatever was recorded for a solution that has been deleted.
   claim if succeeds and (old self).is_sound() {
     every test in @tests { test.awaits(result) }
@@ -186,6 +221,14 @@ pub fn Problem.add_solution(edit self, typed: Str, intent: Intent) -> ignorable 
 }
 
 pub fn Problem.change_solution(edit self, id: SolutionId, typed: Str, intent: Intent) {
+  claim identical(self, Problem { ..old self, solutions: @solutions })
+    and @solutions.size == old @solutions.size
+  claim if succeeds {
+    @solutions.has(Solution { id, name: unicode.trim(typed), intent })
+  }
+
+  claim every i, earlier in old @solutions { earlier.id == id or identical(@solutions[i], earlier) }
+
   at = @solutions.find_where(solution => solution.id == id) else fail Refusal.gone
   others = @solutions.filter(other => other.id != id)
   @solutions[at] = Solution { id, name: free_name(typed, others.map(other => other.name)), intent }
@@ -206,6 +249,10 @@ pub fn Problem.position_of_test(self, id: TestId) -> Size {
 }
 
 pub fn Problem.add_test(edit self, typed: Str, input: Input) -> ignorable TestId {
+  claim if succeeds {
+    @tests == old @tests + [TestCase(result, unicode.trim(typed), input)]
+  }
+
   name = free_name(typed, @tests.map(other => other.name))
   id = TestId(@new_id())
   @tests.push(TestCase(id, name, input))
