@@ -22,15 +22,28 @@ pub type Remedy =
 
 pub data Finding { severity: Severity, title: Text, detail: Text, remedy: Remedy }
 
+spec fn is_unfair(report: Report) -> Bool {
+  any standing in report.standings { standing is :slips_through | :wrongly_failed }
+}
+
 pub fn findings(problem: Problem, reports: [Report]) -> List<Finding> {
+  // Something is called unfair exactly when a solution passes or fails a group that it shouldn't.
+  claim result.any(finding => finding.severity == :unfair)
+    == reports.any(report => is_unfair(report))
+
   var found = List<Finding>()
-  for report in reports {
+  for done, report in reports {
+    invariant found.any(finding => finding.severity == :unfair)
+      == reports[..done].any(it => is_unfair(it))
+
     found.append(report.groups_where(:slips_through).map(at => slip(problem, report, at)))
     if wrong_failure(problem, report) is some(finding) { found.push(finding) }
     if missing_results(problem, report) is some(finding) { found.push(finding) }
   }
 
   for at in 0..problem.groups.size {
+    invariant found.any(finding => finding.severity == :unfair) == reports.any(it => is_unfair(it))
+
     if weak_group(problem, at) is some(finding) { found.push(finding) }
   }
 
