@@ -56,3 +56,16 @@ test "a form with a size that another tab has undone is refused, so the backup s
   open_text(tab, tab.downloads()[0].text())
   expect tab.texts(css("h1")) == ["Lantern Festival (2)"]
 }
+
+test "sizes too large for a JavaScript number survive a reload and a backup" {
+  tab = open_tab("/")
+  go_to(tab, "Tests")
+  add_test(tab, "13", "10^18", "999999999999999999")
+  tab.reload()
+  tab.click("Save to a file")
+  open_text(tab, tab.downloads()[0].text())
+  go_to(tab, "Tests")
+  expect tab.texts(css("h1")) == ["Lantern Festival (2)"]
+  expect tab.texts(css(".sizes"))[12]
+    == "N = 1,000,000,000,000,000,000, Q = 999,999,999,999,999,999"
+}
