@@ -35,7 +35,6 @@ pub fn a_backup_opens_as_it_was_saved(problem: Problem) -> ProofOnly<Bool> {
   claim if problem.is_sound() { result }
 
   text = write(problem)
-  prove json.means(text, ProblemFile { format: format_name, problem })
   opened = read_problem(text)
   proof_only(json.is_copy(opened, problem))
 }

@@ -83,16 +83,7 @@ pub fn Problem.record_all(edit self, entries: [Entry]) {
   claim differ_only_in_cells(@tests, old @tests, entries)
   claim if succeeds { are_recorded(entries, @tests) }
 
-  for done, entry in entries {
-    invariant identical(self, Problem { ..old self, tests: @tests })
-    invariant differ_only_in_cells(@tests, old @tests, entries)
-    invariant are_recorded(entries[..done], @tests)
-    invariant every earlier in entries[..done] {
-      has_id(old @tests, earlier.test) and (old self).has_solution(earlier.solution)
-    }
-
-    @record(entry.test, entry.solution, entry.verdict)
-  }
+  for entry in entries { @record(entry.test, entry.solution, entry.verdict) }
 }
 
 // Most results are passes, so it's quickest to record the failures and then accept the rest.
