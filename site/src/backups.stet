@@ -7,6 +7,14 @@ import ./store
 
 pub fn download(problem: Problem) {
   Files.download(File([problem_file.write(problem)], "{problem.name}.json"))
+
+  // No change can cause this, but the browser may have kept such a problem from an earlier version.
+  if not problem.is_well_formed() {
+    toasts.show(
+      "This problem's names or ids are damaged, so its file won't open as it is.",
+      kind: :error,
+    )
+  }
 }
 
 // The file's problem is added beside the others, so opening one never overwrites anything.

@@ -1,4 +1,6 @@
+import json
 import test_tabs { BrowserTab, css, open_tab }
+import ./rules/bank { first_bank }
 import ./steps { add_test, go_to, sample_scores, scores }
 
 with test_tabs
@@ -68,4 +70,15 @@ test "sizes too large for a JavaScript number survive a reload and a backup" {
   expect tab.texts(css("h1")) == ["Lantern Festival (2)"]
   expect tab.texts(css(".sizes"))[12]
     == "N = 1,000,000,000,000,000,000, Q = 999,999,999,999,999,999"
+}
+
+test "saving a problem that the browser had kept damaged says that its file won't open" {
+  warning = "This problem's names or ids are damaged, so its file won't open as it is."
+  tab = open_tab("/")
+  tab.click("Save to a file")
+  expect not tab.is_visible(warning)
+  damaged = json.encode(first_bank()).replace(`"id":2,"name":"Q"`, `"id":26,"name":"Q"`)
+  tab.store(:unsent, "bank", damaged)
+  tab.click("Save to a file")
+  expect tab.is_visible(warning) and tab.downloads().size == 2
 }
