@@ -39,20 +39,46 @@ call that panics, as by running out of memory.
 | A group holds exactly the tests that are within all of its limits. | group.stet |
 | A group awards its points exactly when it has tests and they all pass. | scoring.stet |
 | A score is undecided exactly when a group with no failure has a result missing, or has no tests. Whatever the missing results turn out to be, the score stays within the range that was given. | scoring.stet |
-| A solution is said to slip through exactly the groups that it passes and doesn't deserve. | report.stet |
-| The smaller set gives every recorded solution the same score, and the same outcome in each group. It keeps every pinned test, and every test whose missing result could still matter. | proposal.stet, trimming.stet |
-| Deleting the spare tests changes no score, even if the proposal has gone out of date. | problem.stet |
-| Deleting a single test is refused if it's the only one to catch a solution, in a group or at all, unless a warning of each such catch is passed along. There's no warning for a catch that another test makes too. | problem.stet, catches.stet |
-| Changing a test's input or one of its recorded sizes clears its results, and no other test's. | test_case.stet, problem.stet |
+| A correct solution deserves every group, and any other just those that were ticked. Its standing in a group is the one of the five that its results and what it deserves call for. | solution.stet, report.stet |
+| A problem is called fair exactly when it has groups and solutions, and each solution is accepted on all the tests of each group that it deserves, which has to have some, and is caught in each other group. Then every score is decided, and is the one deserved. | report.stet |
+| There's a finding of something unfair exactly when a solution slips through a group, or fails one that it deserves. | findings.stet |
+| Recording results changes only the cells that were named, each to the last verdict given for it. "Mark the rest AC" fills only the empty cells of its column, so it never hides a failure. Clearing a column, or deleting a solution, empties that column and no other. | problem_results.stet, problem.stet |
+| Changing a test's input or one of its recorded sizes clears its results, and no other test's. Renaming it or filling in a size keeps them. | test_case.stet, problem.stet |
+| No other change to a problem touches a result or an input, apart from deleting its test. A new test or solution starts with no results. | problem.stet |
+| The smaller set gives every recorded solution the same score, and the same outcome in each group. It empties no group, and keeps every test that's pinned, fits no group, or has a missing result that could still matter. No single test in it could go too. | proposal.stet, trimming.stet |
+| Every test is listed to keep or to drop, and not both. Deleting those to drop leaves exactly those to keep. | proposal.stet |
+| Even if the proposal has gone out of date, deleting its spare tests changes no score, and takes no test that wasn't listed, has been pinned since, or is the last to catch a solution. It leaves a listed test only if that's now needed. | problem.stet |
+| Deleting a single test is refused if it's the only one to catch a solution, in a group or at all, unless a warning of each such catch is passed along. There's no warning for a catch that another test makes too. A problem has no third way to lose a test. | problem.stet, catches.stet |
+| A new problem is well formed, and so is one from a file. Every change keeps it so, even one that's refused. The backup of such a problem opens as it was saved. | problem.stet, problem_soundness.stet, problem_file.stet |
+
+One thing is proved of the page itself, in app.stet: it passes a warning along only after a yes in a
+dialog. That rests on Stet's model of a page, and what the dialog says is only tested.
+
+The proofs stop at these points:
+
+- They begin with the values that a rule is given. That a button or a form passes the right test,
+  cell or sizes, and that a screen draws the answer, is only tested.
+- Those about files assume that the browser's JSON parser reads what Stet's would.
+- A problem that comes from the browser's storage is checked only for its shape and its tests' ids.
+  One that's otherwise damaged, by hand or by an earlier version, stays so, and may give a new
+  solution old results. "Save to a file" checks for that each time, and says if the file won't open.
+- Undo puts back a whole earlier version, so the claims about a change don't cover it.
+
+It's checked at run time that a file is well formed, and that a problem's name isn't blank.
 
 The rest is only tested:
 
-- That the smaller set is the smallest. That's compared with trying every subset of small generated
-  problems. If a problem is too hard to search in full, the page says that there may be a smaller one.
-- What a solution deserves, the findings, and the reasons that are given for keeping a test.
-- Reading sizes, logs, lists and files.
-- All that the page draws and does, including that it shows the warning before it passes it along,
-  Undo, saving, and two tabs at once. The largest problem that's tested has 200 tests and 20 solutions.
+- That the smaller set is the smallest. That's compared with trying every subset of six generated
+  tests, with pins, missing results, unrecorded sizes and groups that have no limit. If a problem is
+  too hard to search in full, the page says that there may be a smaller one.
+- The findings' words and order, that an undecided group has one, and the advice. Also the reasons
+  that are given for keeping or dropping a test.
+- Which names count as blank or as the same, and that any other is accepted.
+- What editing the list of sizes does to the groups' limits.
+- Reading sizes, logs and lists.
+- The rest of what the page draws and does, including Undo, saving, that a refused change leaves
+  nothing behind, and two tabs at once. The largest problem that's tested has 200 tests and 20
+  solutions.
 
 Two things were only checked by hand: that a double click deletes one row, and that the verdict keys
 work with a Korean keyboard layout.
@@ -72,6 +98,9 @@ work with a Korean keyboard layout.
 - **The smaller set never empties a group,** and keeps a test that fits no group, whose sizes are
   probably wrong. Of two tests that are as useful as each other, it prefers the larger.
 - **A test that a log has as both passed and failed** is recorded as failed.
+- **A form that's out of date is refused** if another tab has deleted or undone its record, or a size
+  that it would rename or keep. A group's limit on a size that's gone is just left out. Undo never
+  frees an id, so a form can't land on a record that was added later.
 
 ## The code
 
