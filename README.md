@@ -49,7 +49,7 @@ call that panics, as by running out of memory.
 | Every test is listed to keep or to drop, and not both. Deleting those to drop leaves exactly those to keep. | proposal.stet |
 | Even if the proposal has gone out of date, deleting its spare tests changes no score, and takes no test that wasn't listed, has been pinned since, or is the last to catch a solution. It leaves a listed test only if that's now needed. | problem.stet |
 | Deleting a single test is refused if it's the only one to catch a solution, in a group or at all, unless a warning of each such catch is passed along. There's no warning for a catch that another test makes too. A problem has no third way to lose a test. | problem.stet, catches.stet |
-| A new problem is well formed, and so is one from a file. Every change keeps it so, even one that's refused. The backup of such a problem opens as it was saved. | problem.stet, problem_soundness.stet, problem_file.stet |
+| A new problem is well formed, and so is one from a file: no id is used twice, no name is blank or repeated in its list, and no limit or result is for something that's gone. Every change keeps it so, even one that's refused. The backup of such a problem opens as it was saved. | problem.stet, problem_soundness.stet, problem_file.stet |
 
 One thing is proved of the page itself, in app.stet: it passes a warning along only after a yes in a
 dialog. That rests on Stet's model of a page, and what the dialog says is only tested.
@@ -60,8 +60,8 @@ The proofs stop at these points:
   cell or sizes, and that a screen draws the answer, is only tested.
 - Those about files assume that the browser's JSON parser reads what Stet's would.
 - A problem that comes from the browser's storage is checked only for its shape and its tests' ids.
-  One that's otherwise damaged, by hand or by an earlier version, stays so, and may give a new
-  solution old results. "Save to a file" checks for that each time, and says if the file won't open.
+  If a hand or an earlier version has left it ill formed, the rules about backups and about a new
+  solution's results don't cover it. "Save to a file" checks each time, and says if the file won't open.
 - Undo puts back a whole earlier version, so the claims about a change don't cover it.
 
 It's checked at run time that a file is well formed, and that a problem's name isn't blank.

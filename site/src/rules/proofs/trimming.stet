@@ -17,7 +17,6 @@ proof fn stays_needed(
 proof fn stays_in_order(tests: [TestCase], kept: [TestCase], at: Size, rest: [TestCase]) {
   require at < kept.size and have_own_ids(kept)
   require identical(kept, tests.filter(test => has_id(kept, test.id)))
-
   require identical(rest, kept.without(at))
 
   claim identical(rest, tests.filter(test => has_id(rest, test.id)))
