@@ -1,5 +1,8 @@
 // What's kept when a save fails, or when another tab saves too.
+import json
 import test_tabs { BrowserTab, css, open_tab }
+import ./rules/bank { Bank, first_bank }
+import ./rules/test_case { Input }
 import ./steps { add_test, go_to }
 
 with test_tabs
@@ -21,4 +24,36 @@ test "undoing a change that couldn't be saved doesn't erase what another tab has
   add_test(other, "theirs", "1", "1")
   tab.click("Undo last change")
   expect saved_tests() == ["theirs"]
+}
+
+fn stored_bank(tab: BrowserTab) -> Bank {
+  tab.stored(:unsent, "bank").map(text => json.decode<Bank>(text)) else first_bank()
+}
+
+// A tab that's frozen doesn't hear of another's save.
+type Step = add(is_storage_full: Bool) | undo | redo | save_elsewhere(is_heard: Bool)
+
+test "nothing that a tab does erases a test that another has saved" (steps: [Step; 5]) {
+  tab = open_tests()
+  var theirs = List<Text>()
+  for i, step in steps {
+    match step {
+      :add(is_storage_full) => {
+        tab.set_storage_full(is_storage_full)
+        add_test(tab, "mine {i}", "1", "1")
+        tab.set_storage_full(false)
+      }
+      :undo => tab.press("ctrl+z")
+      :redo => tab.press("ctrl+y")
+      :save_elsewhere(is_heard) => {
+        var bank = stored_bank(tab)
+        theirs.push("theirs {i}")
+        bank.problems[0].add_test("theirs {i}", Input {})
+        tab.store(:unsent, "bank", json.encode(bank), is_heard: is_heard)
+      }
+    }
+
+    names = stored_bank(tab).problems[0].tests.map(test => test.name)
+    expect names.filter(name => name.starts_with("theirs")) == theirs
+  }
 }
