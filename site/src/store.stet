@@ -85,13 +85,16 @@ pub type Direction = back | forward
 
 // Undoes or redoes a change, and opens the problem that it's in, so that it doesn't go unseen.
 pub fn travel(direction: Direction) {
-  var bank = copy @saved.value
+  seen = copy @saved.value
+  var bank = copy seen
   has_moved = if direction == :back { @history.undo(edit bank) } else { @history.redo(edit bank) }
   if not has_moved { return }
-  bank.skip_ids_of(@saved.value)
-  if bank.changed_since(@saved.value) is some(id) { open(id) }
-  @saved.set(bank)
   offer_undo.stop()
+  bank.skip_ids_of(seen)
+
+  // This tab may not have heard of another's save, which the slot's `set` would erase.
+  @saved.change(newest => if newest == seen { newest = copy bank })
+  if @saved.value == bank and bank.changed_since(seen) is some(id) { open(id) }
 }
 
 fn forget_history() {
