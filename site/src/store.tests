@@ -57,3 +57,19 @@ test "nothing that a tab does erases a test that another has saved" (steps: [Ste
     expect names.filter(name => name.starts_with("theirs")) == theirs
   }
 }
+
+test "the browser asks before a change that couldn't be saved is left behind" {
+  tab = open_tests()
+  tab.set_storage_full(true)
+  add_test(tab, "mine", "1", "1")
+  tab.reload()
+  expect tab.browser_messages() == ["Leave site?"]
+}
+
+test "the alert that a save has failed is in sight from the foot of a long list" {
+  tab = open_tests()
+  tab.resize(1280, 600)
+  tab.set_storage_full(true)
+  tab.click("Delete 12-large-bright")
+  expect tab.bounding_box(css("main > .alert")).y >= 0.0
+}
