@@ -1,6 +1,6 @@
 // What's kept when a save fails, or when another tab saves too.
 import json
-import test_tabs { BrowserTab, css, open_tab }
+import test_tabs { BrowserTab, css, open_tab, role }
 import ./rules/bank { Bank, first_bank }
 import ./rules/test_case { Input }
 import ./steps { add_test, go_to }
@@ -72,4 +72,29 @@ test "the alert that a save has failed is in sight from the foot of a long list"
   tab.set_storage_full(true)
   tab.click("Delete 12-large-bright")
   expect tab.bounding_box(css("main > .alert")).y >= 0.0
+}
+
+test "on any screen, the page warns for just as long as there's something unsaved" {
+  tab = open_tests()
+  tab.resize(each(360, 1280), 400)
+  tab.set_storage_full(true)
+  add_test(tab, "mine", "1", "1")
+  is_saved_later = each(false, true)
+  if is_saved_later {
+    tab.set_storage_full(false)
+    add_test(tab, "next", "1", "1")
+  }
+
+  for screen in ["Scores", "Results", "Tests", "Groups", "Smaller set"] {
+    go_to(tab, screen)
+    tab.scroll_by(role(:tab, screen), 0.0, 5000.0)
+    expect tab.is_visible(css("main > .alert")) != is_saved_later
+    if not is_saved_later {
+      expect 0.0 <= tab.bounding_box(css("main > .alert")).y < 300.0
+    }
+  }
+
+  tab.reload()
+  expect tab.browser_messages().has("Leave site?") != is_saved_later
+  expect saved_tests().has("mine") == is_saved_later
 }
