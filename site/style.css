@@ -30,13 +30,16 @@ html, body { background: var(--sidebar) }
 .top-bar .end { margin-inline-start: auto }
 
 .workspace {
-  display: grid;
-  grid-template-columns: minmax(0, 1fr);
+  display: flex;
+  flex-direction: column;
   gap: 1.25rem;
   max-width: 74rem;
   margin-inline: auto;
   padding: 1.5rem 1rem 5rem;
 }
+
+/* A save can fail wherever the page has been scrolled to. */
+.unsaved { position: sticky; top: 0.5rem; z-index: 10; background: linear-gradient(var(--destructive-soft) 0 0), var(--card) }
 
 .problem-menu { min-width: 0 }
 .problem-menu span { overflow: hidden; text-overflow: ellipsis }

@@ -1,5 +1,6 @@
 // Saves a problem to a file, and opens one.
 import browser
+import router
 import widgets/toasts
 import ./rules/problem { Problem }
 import ./rules/problem_file
@@ -30,8 +31,14 @@ pub action open_file(file: File) {
 
 // Says so if the browser's copy of the bank can't be relied on.
 pub view StorageAlert() {
+  task keep_unsaved_work {
+    run while store.has_save_failed
+
+    await router.ask_before_leaving("Leave, and lose the changes that couldn't be saved?")
+  }
+
   if store.has_save_failed {
-    <p class="alert danger" role="alert">
+    <p class="alert danger unsaved" role="alert">
       "This browser couldn't save your last change. Save the problem to a file before you leave."
     </p>
   } else if store.is_unreadable {
