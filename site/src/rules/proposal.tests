@@ -1,3 +1,4 @@
+import ./group { Group }
 import ./helpers { verdict_for }
 import ./ids { DimensionId, ProblemId }
 import ./reasons { why_dropped, why_kept }
@@ -9,6 +10,16 @@ test "the sample needs only four of its tests, and of two twins it keeps the lar
   found = propose(sample_problem(ProblemId(1)))
   expect found.kept.map(test => test.name[..2]) == ["02", "06", "08", "11"]
   expect found.dropped.size == 8 and found.is_smallest
+}
+
+test "a test isn't dropped while a size that it lacks keeps it out of a group" {
+  var problem = sample_problem(ProblemId(1))
+  var limits = copy problem.groups[0].limits
+  limits[problem.add_dimension("max A")] = 1_000
+  problem.change_group(Group { ..problem.groups[0], limits })
+
+  // It's the only one of group 1's size that catches Off by one.
+  expect propose(problem).kept.any(test => test.name == "02-one-lantern")
 }
 
 test "a problem with no tests has nothing to propose" {
