@@ -377,6 +377,9 @@ pub fn Problem.trim(edit self, unwanted: [TestId]) -> Int {
       == (old @tests).any(test => test.catches(solution.id))
   }
 
+  // Nor may it delete a test that some group may yet turn out to need.
+  claim every test in old @tests { has_id(@tests, test.id) or trimming.is_placed(test, @groups) }
+
   count = @tests.size
   @tests = trimming.trim(@tests, unwanted, @groups, @solutions)
   count - @tests.size

@@ -32,6 +32,9 @@ pub fn propose(problem: Problem) -> Proposal {
       and trimming.is_spent(test, problem.tests, problem.groups, problem.solutions)
   }
 
+  // No test is said to add nothing while some group may yet turn out to need it.
+  claim every test in result.dropped { trimming.is_placed(test, problem.groups) }
+
   claim every group in problem.groups {
     result.kept.any(test => group.holds(test)) == problem.tests.any(test => group.holds(test))
   }

@@ -44,6 +44,15 @@ pub fn can_drop(
     and not groups.any(group => is_needed_by(group, test, others, solutions))
 }
 
+// Whether a test would be in the same groups whatever its unrecorded sizes turned out to be.
+pub spec fn is_placed(test: TestCase, groups: [Group]) -> Bool {
+  every group in groups {
+    group.holds(test) or any dimension, limit in group.limits {
+      test.input.sizes.has(dimension) and test.input.sizes[dimension] > limit
+    }
+  }
+}
+
 pub spec fn includes(tests: [TestCase], test: TestCase) -> Bool {
   any other in tests { identical(other, test) }
 }
