@@ -17,3 +17,15 @@ pub fn Group.holds(self, test: TestCase) -> Bool {
 
   @limits.all((dimension, limit) => test.input.sizes.get(dimension) is some(size) and size <= limit)
 }
+
+// Whether all that keeps a test out is a size that hasn't been recorded.
+pub fn Group.awaits_size_of(self, test: TestCase) -> Bool {
+  claim result == (not @holds(test) and every dimension, limit in @limits {
+    not test.input.sizes.has(dimension) or test.input.sizes[dimension] <= limit
+  })
+
+  not @holds(test)
+    and not @limits.any(
+      (dimension, limit) => test.input.sizes.get(dimension) is some(size) and size > limit
+    )
+}

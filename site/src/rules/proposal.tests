@@ -19,7 +19,10 @@ test "a test isn't dropped while a size that it lacks keeps it out of a group" {
   problem.change_group(Group { ..problem.groups[0], limits })
 
   // It's the only one of group 1's size that catches Off by one.
-  expect propose(problem).kept.any(test => test.name == "02-one-lantern")
+  kept = propose(problem).kept
+  expect kept.any(test => test.name == "02-one-lantern")
+  expect why_kept(problem, problem.tests[1], kept)
+    == "It may belong in group 1, so fill in its sizes."
 }
 
 test "a problem with no tests has nothing to propose" {
@@ -56,10 +59,17 @@ fn problem_of(limits: [Amounts], tests: [DrawnTest]) -> Problem {
   problem
 }
 
+fn is_in_same_groups_if_small(test: TestCase, problem: Problem) -> Bool {
+  sizes = Map.of(problem.dimensions, it => (it.id, test.input.sizes.get(it.id) else Amount(0)))
+  filled = TestCase(test.id, test.name, Input { sizes })
+  problem.groups.all(group => group.holds(filled) == group.holds(test))
+}
+
 // A plain statement of what a smaller set may leave out, which shares no code with the search.
 fn may_keep_only(kept: [TestCase], problem: Problem) -> Bool {
   dropped = problem.tests.filter(test => not kept.any(other => other.id == test.id))
   dropped.all(test => not test.is_pinned and problem.groups.any(group => group.holds(test)))
+    and dropped.all(test => is_in_same_groups_if_small(test, problem))
     and problem.groups.all(group => {
       (stay, go) =
         (kept.filter(test => group.holds(test)), dropped.filter(test => group.holds(test)))

@@ -10,6 +10,7 @@ import ./wording { catches_text, groups_text, listed }
 pub fn why_kept(problem: Problem, test: TestCase, kept: [TestCase]) -> Text {
   others = kept.filter(other => other.id != test.id)
   groups = problem.groups.filter(group => group.holds(test))
+  may_join = positions_where(problem.groups, group => group.awaits_size_of(test))
   sole = catches_text(problem, catches.sole_catches(test, others, groups, problem.solutions))
   awaited = problem.solutions.filter(
     solution => test.awaits(solution.id)
@@ -18,7 +19,12 @@ pub fn why_kept(problem: Problem, test: TestCase, kept: [TestCase]) -> Text {
 
   var reasons = List<Text>()
   if test.is_pinned { reasons.push("You pinned it.") }
-  if groups.is_empty() { reasons.push("It fits no group, so check its sizes.") }
+  if groups.is_empty() {
+    reasons.push("It fits no group, so check its sizes.")
+  } else if not may_join.is_empty() {
+    reasons.push("It may belong in {groups_text(may_join)}, so fill in its sizes.")
+  }
+
   if not sole.is_empty() { reasons.push("Catches {sole.join("; ")}.") }
   if not awaited.is_empty() {
     reasons.push("May yet catch {listed(awaited.map(it => it.name))}.")

@@ -9,10 +9,16 @@ import ./test_case { TestCase, has_id, have_own_ids }
 part proofs/trimming
 
 // A test in no group has more likely got the wrong sizes than nothing to offer, so it's kept too.
+// So is one that may join another group once its sizes are filled in.
 pub fn is_protected(test: TestCase, groups: [Group]) -> Bool {
-  claim result == (test.is_pinned or every group in groups { not group.holds(test) })
+  claim result
+    == (test.is_pinned
+      or not is_placed(test, groups)
+      or every group in groups { not group.holds(test) })
 
-  test.is_pinned or not groups.any(group => group.holds(test))
+  test.is_pinned
+    or groups.any(group => group.awaits_size_of(test))
+    or not groups.any(group => group.holds(test))
 }
 
 // A missing result counts as a possible failure, since it may turn out to be one.
@@ -87,15 +93,16 @@ pub spec fn is_spent(
   }
 }
 
-// Whether one of `tests` has a reason to stay. It's pinned, or in no group, or a group's only
-// test, or it may be a group's only one to catch some solution.
+// Whether one of `tests` has a reason to stay. It's pinned, or in no group, or may join another,
+// or it's a group's only test, or it may be a group's only one to catch some solution.
 pub spec fn is_needed(
   test: TestCase,
   tests: [TestCase],
   groups: [Group],
   solutions: [Solution],
 ) -> Bool {
-  test.is_pinned or (every group in groups { not group.holds(test) }) or any group in groups {
+  if test.is_pinned or not is_placed(test, groups) { return true }
+  (every group in groups { not group.holds(test) }) or any group in groups {
     group.holds(test)
       and ((every other in tests { other.id == test.id or not group.holds(other) })
         or any solution in solutions {
