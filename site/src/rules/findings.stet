@@ -1,6 +1,7 @@
 // What a setter should look at before the contest, with the most serious first.
 import ./group { Group }
 import ./ids { DimensionId, SolutionId }
+import ./positions { positions_where }
 import ./problem { Problem }
 import ./proposal { propose }
 import ./report { Report }
@@ -48,6 +49,7 @@ pub fn findings(problem: Problem, reports: [Report]) -> List<Finding> {
   }
 
   if unplaced_tests(problem) is some(finding) { found.push(finding) }
+  if unmeasured_tests(problem) is some(finding) { found.push(finding) }
   if odd_total(problem) is some(finding) { found.push(finding) }
   if spare_tests(problem) is some(finding) { found.push(finding) }
   found.sorted_by(finding => Int(finding.severity))
@@ -140,6 +142,22 @@ fn unplaced_tests(problem: Problem) -> Finding? {
     severity: :advice,
     title: "{unplaced.size.with_noun("test fits", "tests fit")} no group",
     detail: "No score depends on {listed(unplaced.map(test => test.name))}. A size is too large, or hasn't been recorded.",
+    remedy: :see_tests,
+  }
+}
+
+// Those that fit no group at all have a finding already.
+fn unmeasured_tests(problem: Problem) -> Finding? {
+  unmeasured = problem.tests.filter(
+    test => problem.groups.any(group => group.holds(test))
+      and problem.groups.any(group => group.awaits_size_of(test))
+  )
+  if unmeasured.is_empty() { return none }
+  short = positions_where(problem.groups, group => unmeasured.any(it => group.awaits_size_of(it)))
+  Finding {
+    severity: :advice,
+    title: "{unmeasured.size.with_noun("test", "tests")} may be missing from {groups_text(short)}",
+    detail: "Fill in the sizes of {listed(unmeasured.map(test => test.name))}. Scores may change when you do.",
     remedy: :see_tests,
   }
 }

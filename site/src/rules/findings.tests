@@ -48,3 +48,13 @@ test "weak groups, stray tests and an odd total are pointed out" {
     "The groups add up to 110 points: A problem is usually worth 100.",
   ]
 }
+
+test "tests that are out of a group only for want of a size are pointed out" {
+  var problem = sample_problem(ProblemId(1))
+  var limits = copy problem.groups[2].limits
+  limits[problem.add_dimension("max A")] = 1_000
+  problem.change_group(Group { ..problem.groups[2], limits })
+  expect said_of(problem).has(
+    "3 tests may be missing from group 3: Fill in the sizes of 02-one-lantern, 07-long-random and 08-long-bright. Scores may change when you do."
+  )
+}
