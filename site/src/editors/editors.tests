@@ -1,5 +1,5 @@
 // Forms that are open while another tab changes the same problem.
-import test_tabs { css, open_tab }
+import test_tabs { BrowserTab, css, open_tab }
 import ../steps { go_to }
 
 with test_tabs
@@ -16,4 +16,55 @@ test "changing a group's points doesn't put back a limit that another tab has ch
   tab.type("Points", "12")
   tab.click("Save group")
   expect other.texts(css(".limit"))[0] == "N ≤ 50"
+}
+
+table Form | screen: Str | opener: Str           | accept: Str {
+  group    | "Groups"    | "Edit group 1"        | "Save group"
+  solution | "Scores"    | "Plain loop"          | "Save solution"
+  test     | "Tests"     | "Edit 01-sample"      | "Save test"
+  problem  | "Scores"    | "Edit name and sizes" | "Save problem"
+}
+
+fn open_form(form: Form) -> BrowserTab {
+  tab = open_tab("/")
+  go_to(tab, form.screen)
+  tab.click(form.opener)
+  if form == :solution { tab.click("Edit solution") }
+  tab
+}
+
+fn alter(tab: BrowserTab, control: Str) {
+  match control {
+    "Wrong" => tab.click(css("dialog button", text: control))
+    "Group 1" => tab.click(css("dialog [aria-label='Group 1']"))
+    "Add a size" => {
+      tab.click(control)
+      tab.type("Size 3", "7")
+    }
+    else => tab.type(control, "7")
+  }
+}
+
+test "whatever another tab changes in a record, a form that was already open doesn't change it back" {
+  (form, control) = each(
+    (Form.group, "Points"),
+    (Form.group, "N ≤"),
+    (Form.solution, "Name"),
+    (Form.solution, "Wrong"),
+    (Form.solution, "Idea or mistake"),
+    (Form.solution, "Group 1"),
+    (Form.test, "Name"),
+    (Form.test, "N ="),
+    (Form.test, "Input"),
+    (Form.problem, "Name"),
+    (Form.problem, "Size 1"),
+    (Form.problem, "Add a size"),
+  )
+  (tab, other) = (open_form(form), open_form(form))
+  alter(other, control)
+  other.click(form.accept)
+  saved = other.stored(:unsent, "bank")
+  expect saved is not none
+  tab.click(form.accept)
+  expect tab.stored(:unsent, "bank") == saved
 }
