@@ -1,6 +1,7 @@
 // Which screen is showing, and which dialog is open over it.
 import ./rules/group { Group }
 import ./rules/ids { SolutionId }
+import ./rules/problem { Problem }
 import ./rules/solution { Solution }
 import ./rules/test_case { Input, TestCase }
 
@@ -21,8 +22,7 @@ pub type Editor =
   | solution(Solution?)
   | details(SolutionId)
   | judge_log(Solution)
-  | new_problem
-  | problem
+  | problem(Problem?)
 
 pub var screen = Screen.scores
 pub var editor: Editor? = none

@@ -34,7 +34,7 @@ pub view ProblemMenu() {
       </RadioItem>
     }
     if not store.problems.is_empty() { <hr/> }
-    <MenuItem on.click={navigation.open(:new_problem)}>
+    <MenuItem on.click={navigation.open(:problem(none))}>
       <Icon name={icons.plus}/>"New problem…"
     </MenuItem>
     <MenuItem on.click={store.add_problem(sample_problem(ProblemId(0)))}>
@@ -59,7 +59,7 @@ pub view Shelf() {
       for problem in store.problems key problem.id {
         <button on.click={store.open(problem.id)}>{problem.name}</button>
       }
-      <button class="primary" on.click={navigation.open(:new_problem)}>"Start a problem"</button>
+      <button class="primary" on.click={navigation.open(:problem(none))}>"Start a problem"</button>
     </div>
   </div>
 }

@@ -18,13 +18,17 @@ pub view Workspace(problem: Problem) {
         {summary(problem)}
         if store.is_first_visit {
           " · This is a sample to play with. "
-          <button class="link" on.click={navigation.open(:new_problem)}>
+          <button class="link" on.click={navigation.open(:problem(none))}>
             "Start your own problem"
           </button>
         }
       </p>
     </hgroup>
-    <button class="ghost" aria-label="Edit name and sizes" on.click={navigation.open(:problem)}>
+    <button
+      class="ghost"
+      aria-label="Edit name and sizes"
+      on.click={navigation.open(:problem(problem))}
+    >
       <Icon name={icons.settings_2}/><span class="wide-only">"Edit name and sizes"</span>
     </button>
   </header>

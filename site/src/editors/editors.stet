@@ -10,8 +10,8 @@ import ./test_list_editor { TestListEditor }
 
 // Draws whichever dialog is open.
 pub view OpenEditor(problem: Problem?, editor: Editor) {
-  if editor == :new_problem {
-    <ProblemEditor key="new" existing={none}/>
+  if editor is :problem(existing) {
+    <ProblemEditor key={existing?.id} existing={existing}/>
   } else if problem is some(open) {
     <EditorIn key={open.id} problem={open} editor={editor}/>
   }
@@ -19,13 +19,12 @@ pub view OpenEditor(problem: Problem?, editor: Editor) {
 
 view EditorIn(problem: Problem, editor: Editor) {
   match editor {
-    :new_problem => {}
-    :problem => <ProblemEditor key={problem.id} existing={copy problem}/>
-    :new_test(input) => <TestEditor problem={problem} id={none} first_name="" first_input={input}/>
+    :problem(_) => {}
+    :new_test(input) => <TestEditor problem={problem} existing={none} first_input={input}/>
     :test(test) => <TestEditor
+      key={test.id}
       problem={problem}
-      id={test.id}
-      first_name={test.name}
+      existing={copy test}
       first_input={test.input}
     />
     :test_list => <TestListEditor problem={problem}/>

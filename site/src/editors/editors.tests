@@ -1,6 +1,6 @@
 // Forms that are open while another tab changes the same problem.
 import test_tabs { BrowserTab, css, open_tab }
-import ../steps { go_to }
+import ../steps { go_to, select_result }
 
 with test_tabs
 
@@ -67,4 +67,21 @@ test "whatever another tab changes in a record, a form that was already open doe
   expect saved is not none
   tab.click(form.accept)
   expect tab.stored(:unsent, "bank") == saved
+  expect tab.has_text(css("dialog"), "Another tab has changed this since you opened it.")
+}
+
+test "a form is still saved after another tab has changed only what it doesn't show" {
+  form = each(Form.all)
+  (tab, other) = (open_form(form), open_tab("/"))
+  go_to(other, "Groups")
+  other.click("Delete group 2")
+  go_to(other, "Smaller set")
+  other.click("Pin 01-sample")
+  go_to(other, "Results")
+  select_result(other, 1, 2)
+  other.press("w")
+  saved = other.stored(:unsent, "bank")
+  alter(tab, if form == :group { "Points" } else { "Name" })
+  tab.click(form.accept)
+  expect tab.count(css("dialog")) == 0 and tab.stored(:unsent, "bank") != saved
 }

@@ -7,9 +7,9 @@ import ../rules/test_case { Amount }
 import ./amount_fields { AmountFields, amounts_in, complaint_about, typed_from }
 import ./form_dialog { FormDialog, submit }
 
-fn save_group(id: GroupId?, points: Points, limits: Map<DimensionId, Amount>) -> Text? {
-  submit(problem => if id is some(known) {
-    problem.change_group(Group { id: known, points, limits })
+fn save_group(existing: Group?, points: Points, limits: Map<DimensionId, Amount>) -> Text? {
+  submit(problem => if existing is some(seen) {
+    problem.change_group(seen, points, limits)
   } else {
     problem.add_group(points, limits)
   })
@@ -36,9 +36,7 @@ pub view GroupEditor(problem: Problem, existing: Group?) {
     }
 
     @complaint = complaint_about(@limits, problem.dimensions, may_be_blank: true)
-    if @complaint is none {
-      @complaint = save_group(existing?.id, valid_points, @entered)
-    }
+    if @complaint is none { @complaint = save_group(existing, valid_points, @entered) }
   }
 
   <FormDialog

@@ -7,14 +7,9 @@ import ../rules/problem { NamedDimension, Problem }
 import ../store
 import ./form_dialog { FormDialog }
 
-fn save_problem(id: ProblemId?, typed: Str, dimensions: [NamedDimension]) {
-  if id is some(known) {
-    store.change_bank(bank => {
-      name = bank.name_for(known, typed)
-      edit problem = bank.problems[bank.position_of(known)]
-      problem.rename(name)
-      problem.set_dimensions(dimensions)
-    })
+fn save_problem(existing: Problem?, typed: Str, dimensions: [NamedDimension]) {
+  if existing is some(seen) {
+    store.change_bank(bank => bank.change_problem(seen, typed, dimensions))
   } else {
     var problem = Problem(ProblemId(0), free_name(typed, store.problems.map(other => other.name)))
     problem.set_dimensions(dimensions)
@@ -39,7 +34,7 @@ pub view ProblemEditor(existing: Problem?) {
     .any(before => before.id is not none and not @dimensions.any(it => it.id == before.id))
 
   fn save() {
-    save_problem(existing?.id, @name, @dimensions) catch refusal { @complaint = "{refusal}" }
+    save_problem(existing, @name, @dimensions) catch refusal { @complaint = "{refusal}" }
   }
 
   fn add_dimension() {

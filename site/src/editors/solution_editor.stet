@@ -1,13 +1,13 @@
 // Adds a solution, or edits what's said about one.
-import ../rules/ids { GroupId, SolutionId }
+import ../rules/ids { GroupId }
 import ../rules/problem { Problem }
 import ../rules/solution { Intent, Kind, Solution }
 import ../rules/wording { limits_text }
 import ./form_dialog { FormDialog, submit }
 
-fn save_solution(id: SolutionId?, name: Str, intent: Intent) -> Text? {
-  submit(problem => if id is some(known) {
-    problem.change_solution(known, name, intent)
+fn save_solution(existing: Solution?, name: Str, intent: Intent) -> Text? {
+  submit(problem => if existing is some(seen) {
+    problem.change_solution(seen, name, intent)
   } else {
     problem.add_solution(name, intent)
   })
@@ -28,7 +28,7 @@ pub view SolutionEditor(problem: Problem, existing: Solution?) {
     title={if existing is none { "New solution" } else { "Edit solution" }}
     accept="Save solution"
     complaint={@complaint}
-    on.submit={@complaint = save_solution(existing?.id, @name, @intent)}
+    on.submit={@complaint = save_solution(existing, @name, @intent)}
   >
     <label>"Name" <input autofocus autocomplete="off" value={edit @name}/></label>
     <div class="segmented" role="group" aria-label="Kind">

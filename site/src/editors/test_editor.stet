@@ -7,17 +7,16 @@ import ../screens/parts { GroupChips }
 import ./amount_fields { AmountFields, amounts_in, complaint_about, typed_from }
 import ./form_dialog { FormDialog, submit }
 
-fn save_test(id: TestId?, name: Str, input: Input) -> Text? {
-  submit(problem => if id is some(known) {
-    problem.change_test(known, name, input)
+fn save_test(existing: TestCase?, name: Str, input: Input) -> Text? {
+  submit(problem => if existing is some(seen) {
+    problem.change_test(seen, name, input)
   } else {
     problem.add_test(name, input)
   })
 }
 
-// `id` is none for a new test.
-pub view TestEditor(problem: Problem, id: TestId?, first_name: Str, first_input: Input) {
-  var name: Text = first_name
+pub view TestEditor(problem: Problem, existing: TestCase?, first_input: Input) {
+  var name = existing?.name else ""
   var sizes = typed_from(first_input.sizes)
   var text = first_input.text
   var complaint: Text? = none
@@ -27,11 +26,11 @@ pub view TestEditor(problem: Problem, id: TestId?, first_name: Str, first_input:
   fn save() {
     @complaint = complaint_about(@sizes, problem.dimensions, may_be_blank: false)
     if @complaint is not none { return }
-    @complaint = save_test(id, @name, @input)
+    @complaint = save_test(existing, @name, @input)
   }
 
   <FormDialog
-    title={if id is none { "New test" } else { "Edit test" }}
+    title={if existing is none { "New test" } else { "Edit test" }}
     accept="Save test"
     complaint={@complaint}
     on.submit={save()}
@@ -52,7 +51,7 @@ pub view TestEditor(problem: Problem, id: TestId?, first_name: Str, first_input:
         value={edit @text}
       ></textarea>
     </label>
-    if problem.tests.find_where(test => test.id == id) is some(at)
+    if problem.tests.find_where(test => test.id == existing?.id) is some(at)
         and @input.differs_from(problem.tests[at].input) {
       <ClearingWarning problem={problem} at={at}/>
     }

@@ -2,7 +2,7 @@
 import json { Json }
 import ./ids { ProblemId }
 import ./names { free_name, is_same_name }
-import ./problem { Problem }
+import ./problem { NamedDimension, Problem }
 import ./refusal { Refusal }
 import ./sample { sample_problem }
 
@@ -37,10 +37,26 @@ pub fn Bank.add(edit self, take problem: Problem) {
   @problems.push(problem)
 }
 
-// The name that a new problem, or the one with this id, would get from what was typed.
-pub fn Bank.name_for(self, id: ProblemId?, typed: Str) -> Text {
-  others = @problems.filter(other => other.id != id)
-  free_name(typed, others.map(other => other.name))
+// Renames a problem and sets its sizes, unless it has a name or a size that wasn't `seen` when the
+// form opened.
+pub fn Bank.change_problem(edit self, seen: Problem, typed: Str, dimensions: [NamedDimension]) {
+  claim @problems.size == old @problems.size
+  claim every i, earlier in old @problems {
+    identical(@problems[i], earlier)
+      or (earlier.id == seen.id
+        and earlier.name == seen.name
+        and every dimension in earlier.dimensions { seen.dimensions.has(dimension) })
+  }
+
+  others = @problems.filter(other => other.id != seen.id)
+  name = free_name(typed, others.map(other => other.name))
+  edit problem = @problems[@position_of(seen.id)]
+  if problem.name != seen.name or not problem.dimensions.all(it => seen.dimensions.has(it)) {
+    fail Refusal.outdated
+  }
+
+  problem.rename(name)
+  problem.set_dimensions(dimensions)
 }
 
 // Undo takes back records, but not their ids. A form in another tab may still hold one of those,

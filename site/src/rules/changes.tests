@@ -6,8 +6,8 @@ import ./names
 import ./problem { NamedDimension, Problem }
 import ./problem_file { read_problem, write }
 import ./report { assess }
-import ./solution { Intent, Kind }
-import ./test_case { Amount, Input, Verdict }
+import ./solution { Intent, Kind, Solution }
+import ./test_case { Amount, Input, TestCase, Verdict }
 
 // Picks one of a list's records, or one that isn't there, as an out-of-date form would.
 type Pick = Int where 0 <= it <= 2
@@ -47,6 +47,15 @@ type Changes = List<Change> where it.size <= 16
 
 // No record has this id yet, though one may get it later.
 const stale_id = 9
+const stale_group = Group { id: GroupId(stale_id), points: 1 }
+
+const stale_solution = Solution {
+  id: SolutionId(stale_id),
+  name: "1",
+  intent: Intent { kind: :wrong },
+}
+
+const stale_test = TestCase(TestId(stale_id), "1", Input {})
 
 fn dimension_at(problem: Problem, at: Pick) -> DimensionId {
   problem.dimensions.get(at)?.id else DimensionId(stale_id)
@@ -76,23 +85,24 @@ fn apply(edit problem: Problem, change: Change) {
     }))
     :add_group(points, limits) => _ = problem.add_group(points, amounts_in(was, limits))
     :change_group(at, points, limits) =>
-      problem.change_group(Group { id: group_at(was, at), points, limits: amounts_in(was, limits) })
+      problem.change_group(was.groups.get(at) else stale_group, points, amounts_in(was, limits))
     :move_group(at, before) => problem.move_group(group_at(was, at), group_at(was, before))
     :remove_group(at) => problem.remove_group(group_at(was, at))
     :add_solution(name, kind, earned) =>
       _ = problem.add_solution(name.typed, Intent { kind, earns: [group_at(was, earned)] })
     :change_solution(at, name, kind, earned) => problem.change_solution(
-      solution_at(was, at),
+      was.solutions.get(at) else stale_solution,
       name.typed,
       Intent { kind, earns: [group_at(was, earned)] },
     )
     :remove_solution(at) => problem.remove_solution(solution_at(was, at))
     :add_test(name, sizes, text) =>
       _ = problem.add_test(name.typed, Input { sizes: amounts_in(was, sizes), text })
-    :change_test(at, name, sizes, text) => problem.change_test(test_at(was, at), name.typed, Input {
-      sizes: amounts_in(was, sizes),
-      text,
-    })
+    :change_test(at, name, sizes, text) => problem.change_test(
+      was.tests.get(at) else stale_test,
+      name.typed,
+      Input { sizes: amounts_in(was, sizes), text },
+    )
     :remove_test(at) => problem.remove_test(
       test_at(was, at),
       if at < was.tests.size { was.sole_catches(at) } else { [] },

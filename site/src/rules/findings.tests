@@ -25,7 +25,8 @@ test "a correct solution that fails a test is reported first" {
 
 test "a solution that gets the right total from the wrong groups isn't as deserved" {
   var problem = sample_problem(ProblemId(1))
-  problem.change_group(Group { ..problem.groups[2], points: 23 })
+  third = copy problem.groups[2]
+  problem.change_group(third, 23, third.limits)
   var solution = copy problem.solutions[3]
   solution.intent.earns.push(problem.groups[2].id)
   report = report_on(problem, solution)
@@ -53,7 +54,7 @@ test "tests that are out of a group only for want of a size are pointed out" {
   var problem = sample_problem(ProblemId(1))
   var limits = copy problem.groups[2].limits
   limits[problem.add_dimension("max A")] = 1_000
-  problem.change_group(Group { ..problem.groups[2], limits })
+  problem.change_group(copy problem.groups[2], 19, limits)
   expect said_of(problem).has(
     "3 tests may be missing from group 3: Fill in the sizes of 02-one-lantern, 07-long-random and 08-long-bright. Scores may change when you do."
   )

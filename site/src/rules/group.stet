@@ -20,9 +20,10 @@ pub fn Group.holds(self, test: TestCase) -> Bool {
 
 // Whether all that keeps a test out is a size that hasn't been recorded.
 pub fn Group.awaits_size_of(self, test: TestCase) -> Bool {
-  claim result == (not @holds(test) and every dimension, limit in @limits {
-    not test.input.sizes.has(dimension) or test.input.sizes[dimension] <= limit
-  })
+  claim result
+    == (not @holds(test) and every dimension, limit in @limits {
+      not test.input.sizes.has(dimension) or test.input.sizes[dimension] <= limit
+    })
 
   not @holds(test)
     and not @limits.any(

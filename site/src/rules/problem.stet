@@ -165,18 +165,34 @@ pub fn Problem.add_group(
   id
 }
 
-pub fn Problem.change_group(edit self, group: Group) {
+// Each of the methods that save a form takes the record that was `seen` when the form opened, and
+// refuses to replace any other version of it.
+pub fn Problem.change_group(
+  edit self,
+  seen: Group,
+  points: Points,
+  limits: Map<DimensionId, Amount>,
+) {
   claim identical(self, Problem { ..old self, groups: @groups })
     and @groups.size == old @groups.size
-  claim succeeds == (any earlier in old @groups { earlier.id == group.id })
+  claim succeeds
+    == ((old @groups).first_where(it => it.id == seen.id) is some(earlier)
+      and earlier.points == seen.points
+      and @known_limits(earlier.limits) == @known_limits(seen.limits))
+  claim if fails { identical(self, old self) }
   claim if succeeds {
-    @groups.has(Group { ..group, limits: @known_limits(group.limits) })
+    @groups.has(Group { id: seen.id, points, limits: @known_limits(limits) })
   }
 
-  claim every i, earlier in old @groups { earlier.id == group.id or identical(@groups[i], earlier) }
+  claim every i, earlier in old @groups { earlier.id == seen.id or identical(@groups[i], earlier) }
 
-  at = @groups.find_where(other => other.id == group.id) else fail Refusal.gone
-  @groups[at] = Group { ..group, limits: @known_limits(group.limits) }
+  at = @groups.find_where(other => other.id == seen.id) else fail Refusal.gone
+  if @groups[at].points != seen.points
+      or @known_limits(@groups[at].limits) != @known_limits(seen.limits) {
+    fail Refusal.outdated
+  }
+
+  @groups[at] = Group { id: seen.id, points, limits: @known_limits(limits) }
 }
 
 // Puts a group just before another, or with none, last.
@@ -220,16 +236,21 @@ pub fn Problem.add_solution(edit self, typed: Str, intent: Intent) -> ignorable 
   id
 }
 
-pub fn Problem.change_solution(edit self, id: SolutionId, typed: Str, intent: Intent) {
+pub fn Problem.change_solution(edit self, seen: Solution, typed: Str, intent: Intent) {
   claim identical(self, Problem { ..old self, solutions: @solutions })
     and @solutions.size == old @solutions.size
   claim if succeeds {
-    @solutions.has(Solution { id, name: unicode.trim(typed), intent })
+    @solutions.has(Solution { id: seen.id, name: unicode.trim(typed), intent })
   }
 
-  claim every i, earlier in old @solutions { earlier.id == id or identical(@solutions[i], earlier) }
+  claim every i, earlier in old @solutions {
+    identical(@solutions[i], earlier)
+      or (succeeds and earlier.id == seen.id and earlier.says_the_same_as(seen, @groups))
+  }
 
+  id = seen.id
   at = @solutions.find_where(solution => solution.id == id) else fail Refusal.gone
+  if not @solutions[at].says_the_same_as(seen, @groups) { fail Refusal.outdated }
   others = @solutions.filter(other => other.id != id)
   @solutions[at] = Solution { id, name: free_name(typed, others.map(other => other.name)), intent }
 }
@@ -259,12 +280,12 @@ pub fn Problem.add_test(edit self, typed: Str, input: Input) -> ignorable TestId
   id
 }
 
-pub fn Problem.change_test(edit self, id: TestId, typed: Str, input: Input) {
+pub fn Problem.change_test(edit self, seen: TestCase, typed: Str, input: Input) {
   claim identical(self, Problem { ..old self, tests: @tests })
   claim @tests.size == old @tests.size
   claim every i, earlier in old @tests {
-    if earlier.id == id {
-      @tests[i].id == id and @tests[i].is_pinned == earlier.is_pinned
+    if earlier.id == seen.id {
+      @tests[i].id == seen.id and @tests[i].is_pinned == earlier.is_pinned
     } else {
       identical(@tests[i], earlier)
     }
@@ -272,20 +293,29 @@ pub fn Problem.change_test(edit self, id: TestId, typed: Str, input: Input) {
 
   claim if fails { identical(self, old self) }
   claim if succeeds {
-    any test in @tests { test.id == id and test.input == input }
+    any test in @tests {
+      test.id == seen.id and test.name == unicode.trim(typed) and test.input == input
+    }
+  }
+
+  claim if succeeds {
+    any earlier in old @tests {
+      earlier.id == seen.id and earlier.name == seen.name and earlier.input == seen.input
+    }
   }
 
   // A test whose input has changed has no results, and every other test has all that it had.
   claim every i, earlier in old @tests {
     if @tests[i].input.differs_from(earlier.input) {
-      earlier.id == id and @tests[i].results.is_empty()
+      earlier.id == seen.id and @tests[i].results.is_empty()
     } else {
       @tests[i].results == earlier.results
     }
   }
 
-  at = @position_of_test(id)
-  others = @tests.filter(other => other.id != id)
+  at = @position_of_test(seen.id)
+  if @tests[at].name != seen.name or @tests[at].input != seen.input { fail Refusal.outdated }
+  others = @tests.filter(other => other.id != seen.id)
   @tests[at].name = free_name(typed, others.map(other => other.name))
   @tests[at].set_input(input)
 }

@@ -24,9 +24,9 @@ test "a name can't be blank, or repeat another in a different case" {
 test "renaming a test keeps its results, and editing its input clears only its own" {
   var problem = sample_problem(ProblemId(1))
   first = copy problem.tests[0]
-  problem.change_test(first.id, "예제 1", first.input)
+  problem.change_test(first, "예제 1", first.input)
   expect problem.tests[0].results.size == 7
-  problem.change_test(first.id, "예제 1", Input { ..first.input, text: "1 1" })
+  problem.change_test(copy problem.tests[0], "예제 1", Input { ..first.input, text: "1 1" })
   expect problem.tests[..2].map(test => test.results.size) == [0, 7]
 }
 

@@ -1,4 +1,3 @@
-import ./group { Group }
 import ./ids { DimensionId, ProblemId }
 import ./problem { NamedDimension }
 import ./refusal { Refusal }
@@ -31,7 +30,7 @@ test "a size or a limit that the problem doesn't have stays out of its file" {
   var problem = sample_problem(ProblemId(1))
   (n, unknown) = (problem.dimensions[0].id, DimensionId(99))
   problem.add_group(5, Map.of_pairs([(unknown, 1), (n, 7)]))
-  problem.change_group(Group { ..problem.groups[0], limits: Map.of_pairs([(unknown, 1)]) })
+  problem.change_group(copy problem.groups[0], 11, Map.of_pairs([(unknown, 1)]))
   expect problem.groups.map(group => group.limits.size) == [0, 2, 2, 2, 1]
   rows = [NamedDimension { id: n, name: "N" }, NamedDimension { id: each(unknown, n), name: "M" }]
   expect problem.set_dimensions(rows) fails Refusal.gone

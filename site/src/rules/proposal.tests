@@ -1,4 +1,3 @@
-import ./group { Group }
 import ./helpers { verdict_for }
 import ./ids { DimensionId, ProblemId }
 import ./reasons { why_dropped, why_kept }
@@ -16,7 +15,7 @@ test "a test isn't dropped while a size that it lacks keeps it out of a group" {
   var problem = sample_problem(ProblemId(1))
   var limits = copy problem.groups[0].limits
   limits[problem.add_dimension("max A")] = 1_000
-  problem.change_group(Group { ..problem.groups[0], limits })
+  problem.change_group(copy problem.groups[0], 11, limits)
 
   // It's the only one of group 1's size that catches Off by one.
   kept = propose(problem).kept

@@ -1,12 +1,13 @@
 // Why a change wasn't made, in the words that the person is told.
 
-// A record is `gone` if another tab has deleted it.
+// A record is `gone` if another tab has deleted it, and a form is `outdated` if one has edited it.
 pub type Refusal =
   | blank_name
   | blank_dimension
   | name_taken(Text)
   | bad_line(number: Int, reason: Text)
   | gone
+  | outdated
   | unwarned_loss
   | out_of_ids
 
@@ -18,6 +19,7 @@ Refusal is Shown {
       :name_taken(name) => "The name “{name}” is already taken."
       :bad_line(number, reason) => "Line {number}: {reason}"
       :gone => "That has been deleted, perhaps in another tab."
+      :outdated => "Another tab has changed this since you opened it. Cancel, and open it again."
       :unwarned_loss => "The results have changed meanwhile, so the test wasn't deleted."
       :out_of_ids => "This problem has run out of ids, so nothing can be added to it."
     }

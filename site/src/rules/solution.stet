@@ -13,6 +13,13 @@ pub data Intent { kind: Kind, note: Text = "", earns: List<GroupId> = [] }
 
 pub data Solution { key id: SolutionId, name: Text, intent: Intent }
 
+// A tick for a group that has been deleted makes no difference.
+pub fn Solution.says_the_same_as(self, other: Solution, groups: [Group]) -> Bool {
+  @name == other.name
+    and Intent { ..@intent, earns: [] } == Intent { ..other.intent, earns: [] }
+    and groups.all(group => @intent.deserves(group) == other.intent.deserves(group))
+}
+
 // A correct solution deserves every group, including one that's added later.
 pub fn Intent.deserves(self, group: Group) -> Bool {
   claim if @kind == :correct {
