@@ -18,3 +18,7 @@ test "a line that's wrong is named" {
   expect added_by("13 1 1\n13 2 2") fails Refusal.bad_line(2, "The name “13” is already taken.")
   expect added_by("\t1\t1") fails Refusal.bad_line(1, "Give it a name.")
 }
+
+test "a size may have spaces round its times sign, as it may in a form" {
+  expect added_by("13 5 2 × 10^5 gen path") == ["13 | N = 5, Q = 200,000 | gen path"]
+}
