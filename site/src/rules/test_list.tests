@@ -22,3 +22,38 @@ test "a line that's wrong is named" {
 test "a size may have spaces round its times sign, as it may in a form" {
   expect added_by("13 5 2 × 10^5 gen path") == ["13 | N = 5, Q = 200,000 | gen path"]
 }
+
+type Gap = Int where 0 <= it <= 2
+
+table Notation | before: Str | sign: Str | after: Str | amount: Str {
+  plain        | "200,000"   | ""        | ""         | "200,000"
+  product      | "2"         | "*"       | "10^5"     | "200,000"
+  times        | "5"         | "×"       | "1000"     | "5,000"
+  power        | "10"        | "^"       | "5"        | "100,000"
+  myriads      | "20"        | "만"      | ""         | "200,000"
+}
+
+data Written { notation: Notation, gaps: (Gap, Gap) }
+
+fn Written.text(self) -> Text {
+  [
+    @notation.before,
+    " ".repeat(@gaps.0),
+    @notation.sign,
+    " ".repeat(@gaps.1),
+    @notation.after,
+  ].join("")
+}
+
+test "a line is added as it was meant, or is refused if a form would refuse one of its sizes" (
+  n: Written,
+  q: Written,
+) {
+  input = each("", "gen 2 * 3", "echo 'a  b'", "7", "만들기 5")
+  line = ["13", n.text(), q.text(), input].join(each(" ", "\t"))
+  if read_amount(n.text()) is none or read_amount(q.text()) is none {
+    expect added_by(line) fails Refusal.bad_line(1, _)
+  } else {
+    expect added_by(line) == ["13 | N = {n.notation.amount}, Q = {q.notation.amount} | {input}"]
+  }
+}
