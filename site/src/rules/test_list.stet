@@ -5,15 +5,38 @@ import ./refusal { Refusal }
 import ./test_case { Input }
 
 // A spreadsheet puts tabs between its cells, which may then have spaces in them.
-fn cells_of(line: Str) -> List<Str> {
-  if line.has('\t') { line.split('\t').list() } else { line.words().list() }
+fn cells_of(line: Str, size_count: Size) -> List<Str> {
+  if line.has('\t') { return line.split('\t').list() }
+  (name, after_name) = line.trim().cut(' ')
+  var cells: List<Str> = [name], rest = (after_name else "").trim()
+  for _ in 0..size_count {
+    end = end_of_size(rest)
+    cells.push(rest[..end])
+    rest = rest[end..].trim()
+  }
+
+  cells.push(rest)
+  cells
+}
+
+// A size goes on past a space that's beside one of its signs, so "2 × 10^5" isn't taken for two.
+fn end_of_size(text: Str) -> Size {
+  for at, byte in text.bytes {
+    if byte != ' ' { continue }
+    (before, next_word) = (text[..at].trim(), text[at..].trim().cut(' ').0)
+    goes_on = next_word == "만"
+      or ["*", "×", "^"].any(sign => before.ends_with(sign) or next_word.starts_with(sign))
+    if not goes_on { return at }
+  }
+
+  text.size
 }
 
 // Stops at the first line that's wrong, with the tests before it added.
 pub fn add_tests(edit problem: Problem, text: Str) {
   for index, line in text.lines() {
     if line.is_blank() { continue }
-    cells = cells_of(line)
+    cells = cells_of(line, problem.dimensions.size)
     var input = Input {}
     for at, dimension in problem.dimensions {
       input.sizes[dimension.id] = read_amount(cells.get(at + 1) else "")
