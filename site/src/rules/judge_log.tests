@@ -26,3 +26,7 @@ test "lines that give no result are listed" {
 test "a test that both passed and failed counts as failed" {
   expect results_of(each("1 AC\n1 WA", "1 WA\n1 AC")) == [(0, :wrong_answer)]
 }
+
+test "a run that ended well, but gave a wrong answer, isn't taken for a pass" {
+  expect results_of("10 OK (0.02 s) Wrong answer") == []
+}
