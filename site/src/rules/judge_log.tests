@@ -30,3 +30,34 @@ test "a test that both passed and failed counts as failed" {
 test "a run that ended well, but gave a wrong answer, isn't taken for a pass" {
   expect results_of("10 OK (0.02 s) Wrong answer") == []
 }
+
+table Pass | text: Str {
+  code     | "AC"
+  letter   | "a"
+  status   | "OK"
+  english  | "Correct"
+  korean   | "맞았습니다!!"
+}
+
+// What a judge may add to a line without giving a verdict, down to a unit that's one letter.
+table Aside | text: Str {
+  nothing   | ""
+  time      | " 12 ms"
+  units     | " (t 0.5, 3 M)"
+  checker   | " answer is 5"
+}
+
+test "a line that begins with a pass is recorded as one only if it names no failure" (
+  pass: Pass,
+  aside: Aside,
+  verdict: Verdict,
+) {
+  expect results_of("10 {pass.text}{aside.text}") == [(1, :accepted)]
+  named = each(verdict.code, verdict.label, if verdict == :accepted { "정답" } else { "시간 초과" })
+  line = "10 {pass.text}{aside.text}{each(" {named}", ": {named}.", " ({named})", " /{named}")}"
+  if verdict == :accepted {
+    expect results_of(line) == [(1, :accepted)]
+  } else {
+    expect results_of(line) == [] and log_of(line).skipped == [line]
+  }
+}
