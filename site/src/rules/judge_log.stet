@@ -30,7 +30,13 @@ fn read_line(line: Str, tests: [TestCase]) -> (TestId, Verdict)? {
 
   // Of tests named "big" and "big a", a line that starts "big a" is about the second.
   test = try tests.filter(it => after_name(lowered, it.name) is not none).max_by(it => it.name.size)
-  (test.id, try leading_verdict(try after_name(lowered, test.name)))
+  rest = try after_name(lowered, test.name)
+  spaced = rest.replace(":", " ").replace(",", " ")
+  verdict = try leading_verdict(spaced.words().list())
+
+  // In "OK, wrong answer" the run failed, and in "OK, TL 2 s" it passed, so a person has to decide.
+  if verdict == :accepted and names_a_failure(rest) { return none }
+  (test.id, verdict)
 }
 
 fn after_name(line: Str, name: Str) -> Text? {
@@ -39,9 +45,17 @@ fn after_name(line: Str, name: Str) -> Text? {
   if after.bytes.first() is some(' ' | '\t' | ':' | ',') { after } else { none }
 }
 
-fn leading_verdict(text: Str) -> Verdict? {
-  spaced = text.replace(":", " ").replace(",", " ")
-  words = spaced.words().list()
+// A letter by itself is more likely a unit than a verdict.
+fn names_a_failure(text: Str) -> Bool {
+  words = unicode.split_where(text, c => not unicode.is_word_char(c)).filter(word => word.size > 1)
+  for at in 0..words.size {
+    if leading_verdict(words[at..]) is some(verdict) and verdict != :accepted { return true }
+  }
+
+  false
+}
+
+fn leading_verdict(words: [Str]) -> Verdict? {
   for count in reverse 1..=min(words.size, most_words_in_a_verdict) {
     if read_verdict(words[..count].join(" ")) is some(verdict) { return verdict }
   }
