@@ -61,3 +61,11 @@ test "a line that begins with a pass is recorded as one only if it names no fail
     expect results_of(line) == [] and log_of(line).skipped == [line]
   }
 }
+
+// A Mac may spell a Korean file's name letter by letter, though it looks just the same.
+test "a test is known by any spelling that counts as the same name" {
+  (whole, by_letter) = ("예제1", unicode.nfd("예제1"))
+  (name, logged) = each((whole, by_letter), (by_letter, whole))
+  log = read_log("{logged}.in: 시간 초과", [TestCase(TestId(1), name, Input {})])
+  expect log.results.get(TestId(1)) == :too_slow
+}
