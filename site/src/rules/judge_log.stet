@@ -7,13 +7,17 @@ import ./verdict_words { read_verdict }
 // `skipped` has the lines that gave no result.
 pub data JudgeLog { results: Map<TestId, Verdict> = Map(), skipped: List<Text> = [] }
 
+// A test's name, in the spelling by which names are compared.
+data Name { test: TestId, folded: Text }
+
 // "Time limit exceeded" is the longest.
 const most_words_in_a_verdict = 3
 
 pub fn read_log(text: Str, tests: [TestCase]) -> JudgeLog {
+  names = tests.map(test => Name { test: test.id, folded: unicode.name_key(test.name) })
   var log = JudgeLog {}
   for line in text.lines().filter(it => not it.is_blank()) {
-    (test, verdict) = read_line(line, tests) else {
+    (test, verdict) = read_line(line, names) else {
       log.skipped.push(line.trim())
       continue
     }
@@ -25,22 +29,23 @@ pub fn read_log(text: Str, tests: [TestCase]) -> JudgeLog {
   log
 }
 
-fn read_line(line: Str, tests: [TestCase]) -> (TestId, Verdict)? {
-  lowered = unicode.lower(unicode.trim(line))
+fn read_line(line: Str, names: [Name]) -> (TestId, Verdict)? {
+  folded = unicode.name_key(line)
 
   // Of tests named "big" and "big a", a line that starts "big a" is about the second.
-  test = try tests.filter(it => after_name(lowered, it.name) is not none).max_by(it => it.name.size)
-  rest = try after_name(lowered, test.name)
+  name =
+    try names.filter(it => after_name(folded, it.folded) is not none).max_by(it => it.folded.size)
+  rest = try after_name(folded, name.folded)
   spaced = rest.replace(":", " ").replace(",", " ")
   verdict = try leading_verdict(spaced.words().list())
 
   // In "OK, wrong answer" the run failed, and in "OK, TL 2 s" it passed, so a person has to decide.
   if verdict == :accepted and names_a_failure(rest) { return none }
-  (test.id, verdict)
+  (name.test, verdict)
 }
 
 fn after_name(line: Str, name: Str) -> Text? {
-  rest = try line.strip_prefix(unicode.lower(name))
+  rest = try line.strip_prefix(name)
   after = rest.strip_prefix(".in") else rest.strip_prefix(".txt") else rest
   if after.bytes.first() is some(' ' | '\t' | ':' | ',') { after } else { none }
 }
