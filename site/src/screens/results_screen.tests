@@ -78,3 +78,10 @@ test "a judge's log is previewed, and then recorded for the solution under the c
   tab.click("Record 2 results")
   expect row(tab, 11) == "AC TLE MLE AC WA RE TLE"
 }
+
+test "the browser's shortcut for clearing its history doesn't clear results" {
+  tab = open_results()
+  select_result(tab, 1, 1)
+  tab.press("ctrl+shift+delete")
+  expect row(tab, 1) == "AC AC AC AC AC AC AC"
+}
