@@ -85,3 +85,19 @@ test "the browser's shortcut for clearing its history doesn't clear results" {
   tab.press("ctrl+shift+delete")
   expect row(tab, 1) == "AC AC AC AC AC AC AC"
 }
+
+test "each of the sheet's keys changes a result by itself, and none does in a shortcut" {
+  tab = open_results()
+  for key in ["w", "t", "m", "r", "delete", "a", "backspace"] {
+    before = row(tab, 1)
+    for held in ["ctrl", "alt", "meta", "ctrl+shift"] {
+      select_result(tab, 1, 1)
+      tab.press("{held}+{key}")
+      expect row(tab, 1) == before
+    }
+
+    select_result(tab, 1, 1)
+    tab.press(key)
+    expect row(tab, 1) != before
+  }
+}
