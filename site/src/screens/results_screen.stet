@@ -53,9 +53,11 @@ fn solution_at(problem: Problem, columns: [Column], at: Size?) -> Solution? {
 
 fn record(entries: [Entry]) { store.attempt(problem => problem.record_all(entries)) }
 
+fn is_shortcut(event: KeyEvent) -> Bool { event.ctrl or event.meta or event.alt }
+
 // A Korean keyboard gives "ㅁ" for the A key, so a key that isn't Latin goes by where it is.
 fn verdict_for_key(event: KeyEvent) -> Verdict? {
-  if event.ctrl or event.meta or event.alt { return none }
+  if is_shortcut(event) { return none }
   read_verdict(if event.key.size == 1 { event.key } else { try event.code.strip_prefix("Key") })
 }
 
@@ -115,7 +117,7 @@ pub view ResultsScreen(problem: Problem) {
       empty="There are no tests yet."
       class="sheet results pin-first"
       on.keydown={if verdict_for_key(event) is some(verdict) { mark(verdict) }}
-      on.keyup={if event.key is "Delete" | "Backspace" { mark(none) }}
+      on.keyup={if not is_shortcut(event) and event.key is "Delete" | "Backspace" { mark(none) }}
     >
       view cell(row, field) {
         <Cell problem={problem} id={TestId(row.id)} field={field}/>
