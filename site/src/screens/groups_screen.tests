@@ -81,3 +81,12 @@ test "a group's form doesn't bring back a limit on a size that another tab has r
   tab.click("Save group")
   expect tab.texts(css(".group-facts small"))[2] == "12 tests"
 }
+
+test "the most points that the form offers can be typed as it writes them" {
+  tab = open_groups()
+  tab.click("Edit group 1")
+  tab.type("Points", "10,000")
+  tab.click("Save group")
+  expect tab.count(css("dialog")) == 0
+  expect tab.texts(css(".group-facts strong"))[0] == "10,000 points"
+}
