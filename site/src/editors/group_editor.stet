@@ -1,4 +1,5 @@
 // Adds a scoring group, or edits one, and shows how many tests it would hold.
+import ../rules/amounts { read_amount }
 import ../rules/findings { full_marks }
 import ../rules/group { Group, Points, max_points }
 import ../rules/ids { DimensionId, GroupId }
@@ -30,7 +31,7 @@ pub view GroupEditor(problem: Problem, existing: Group?) {
   live trial = Group { id: GroupId(0), points: 1, limits: @entered }
 
   fn save() {
-    valid_points = Points.of(@points.trim().to_int() else 0) else {
+    valid_points = Points.of(read_amount(@points) else 0) else {
       @complaint = "The points have to be a whole number from 1 to {max_points.with_commas()}."
       return
     }
