@@ -101,3 +101,19 @@ test "each of the sheet's keys changes a result by itself, and none does in a sh
     expect row(tab, 1) != before
   }
 }
+
+// A test's tab can't change its layout, so these are the events that a Korean one sends.
+test "a Korean keyboard's keys give the verdicts that are printed on them" {
+  (key, code, verdict) = each(
+    ("ㅁ", "KeyA", Verdict.accepted),
+    ("ㅈ", "KeyW", Verdict.wrong_answer),
+    ("ㅅ", "KeyT", Verdict.too_slow),
+    ("ㅡ", "KeyM", Verdict.out_of_memory),
+    ("ㄱ", "KeyR", Verdict.crashed),
+  )
+  expect verdict_for_key(KeyEvent { key, code }) == verdict
+  expect verdict_for_key(KeyEvent { key, code, ctrl: true }) is none
+}
+
+// On a French keyboard, Q is where the A would be.
+expect verdict_for_key(KeyEvent { key: "q", code: "KeyA" }) is none

@@ -141,3 +141,14 @@ test "a form for a test that another tab has undone isn't saved over the next te
   expect tab.is_visible("That has been deleted, perhaps in another tab.")
   expect other.texts(css(".test-name strong"))[12..] == ["14"]
 }
+
+test "a double click deletes one test, and not the one that takes its place" {
+  tab = open_tab("/")
+  go_to(tab, "Tests")
+
+  // Asking for the layout moves the test to a real browser, where the next row does move up.
+  spot = tab.bounding_box("Delete 03-small-random")
+  tab.double_click("Delete 03-small-random")
+  expect tab.count(css(".test-name")) == 11
+  expect tab.bounding_box("Delete 04-small-bright").overlaps(spot)
+}
