@@ -25,6 +25,15 @@ pub fn Bank.position_of(self, id: ProblemId) -> Size {
 
 // Adds a problem under an id of its own, with a number after its name if that's taken.
 pub fn Bank.add(edit self, take problem: Problem) {
+  // Opening a file replaces no problem, and leaves out nothing that was in it.
+  claim @problems.size == old @problems.size + 1
+  claim every i, earlier in old @problems { identical(@problems[i], earlier) }
+  claim @problems.last() is some(added)
+    and identical(added.tests, (old problem).tests)
+    and identical(added.groups, (old problem).groups)
+    and identical(added.solutions, (old problem).solutions)
+    and identical(added.dimensions, (old problem).dimensions)
+
   wanted = copy problem.name
   var number = 1
   while @problems.any(other => is_same_name(other.name, problem.name)) {

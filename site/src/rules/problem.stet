@@ -45,6 +45,13 @@ pub type Problem {
   claim every method except [remove_test, trim] {
     every test in old @tests { has_id(@tests, test.id) }
   }
+  // A solution's score and its due change with these, so nothing else may touch them.
+  claim every method except [set_dimensions, add_group, change_group, move_group, remove_group] {
+    identical(@groups, old @groups)
+  }
+  claim every method except [add_solution, change_solution, remove_solution, remove_group] {
+    identical(@solutions, old @solutions)
+  }
   // No other change records, alters or forgets a result, or edits the input that it's for.
   claim every method except [
     change_test,
@@ -64,7 +71,11 @@ pub fn Problem.new(id: ProblemId, name: Str) -> Problem {
   Problem { id, name }
 }
 
-pub fn Problem.set_id(edit self, id: ProblemId) { @id = id }
+pub fn Problem.set_id(edit self, id: ProblemId) {
+  claim identical(self, Problem { ..old self, id })
+
+  @id = id
+}
 
 pub fn Problem.rename(edit self, name: Str) {
   require not is_blank_name(name)
@@ -132,6 +143,17 @@ pub fn Problem.add_dimension(edit self, typed: Str) -> ignorable DimensionId {
 // Adds, renames and removes dimensions. The tests' inputs haven't changed, so they're left alone,
 // and keep their results.
 pub fn Problem.set_dimensions(edit self, wanted: [NamedDimension]) {
+  claim identical(@tests, old @tests)
+  claim if succeeds {
+    @groups.size == old @groups.size and every i, earlier in old @groups {
+      @groups[i].id == earlier.id
+        and @groups[i].points == earlier.points
+        and every id: DimensionId {
+          @groups[i].limits.get(id) == @known_limits(earlier.limits).get(id)
+        }
+    }
+  }
+
   var dimensions = List<Dimension>()
   for row in wanted {
     if is_blank_name(row.name) { fail Refusal.blank_dimension }

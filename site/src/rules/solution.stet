@@ -15,6 +15,13 @@ pub data Solution { key id: SolutionId, name: Text, intent: Intent }
 
 // A tick for a group that has been deleted makes no difference.
 pub fn Solution.says_the_same_as(self, other: Solution, groups: [Group]) -> Bool {
+  claim if result {
+    (@name, @intent.kind, @intent.note) == (other.name, other.intent.kind, other.intent.note)
+      and groups.all(group => @intent.deserves(group) == other.intent.deserves(group))
+  }
+
+  claim if self == other { result }
+
   @name == other.name
     and Intent { ..@intent, earns: [] } == Intent { ..other.intent, earns: [] }
     and groups.all(group => @intent.deserves(group) == other.intent.deserves(group))
