@@ -144,6 +144,7 @@ pub fn Problem.add_dimension(edit self, typed: Str) -> ignorable DimensionId {
 // and keep their results.
 pub fn Problem.set_dimensions(edit self, wanted: [NamedDimension]) {
   claim identical(@tests, old @tests)
+  claim if fails { identical(@groups, old @groups) }
   claim if succeeds {
     @groups.size == old @groups.size and every i, earlier in old @groups {
       @groups[i].id == earlier.id
