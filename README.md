@@ -11,6 +11,24 @@ It's written in Stet, whose pages are experimental. It has been tried only in Ch
     stet prove
     stet release   # writes the site to site/dist, which works from any folder
 
+## Open questions
+
+1. **Should a missing size leave a score undecided?** A test stays out of a group that limits a size
+   which it doesn't have, so the group can award its points without it. The page points such tests
+   out, and the smaller set keeps them. But deleting one by hand warns only of its catches in the
+   groups that hold it now. The alternative is to treat the group as undecided until they're filled in.
+2. **Should any missing result leave a score undecided,** even in a group that has already failed?
+   Here it doesn't, since it can't change the score.
+3. **Are there groups worth no points, or verdicts beyond the five?** Points start at 1. A log's line
+   with another verdict, such as 출력 초과, is listed as giving no result, and "Mark the rest AC" would
+   then record it as a pass.
+4. **Should removing a size clear results?** Its values go with it, and the results stay. So a size
+   that's removed and added again can be given other values without clearing them.
+5. **Should the page repair what it can't use?** If the saved bank can't be read, it shows the sample,
+   and the next change moves the old text to the browser's key "bank.unread", where the page doesn't
+   offer it. A problem with a size that an earlier version brought back has backups that won't open,
+   until that size is removed.
+
 ## Using it
 
 It opens with a sample problem that has one gap in its tests. Follow the findings to close it, or
@@ -27,7 +45,9 @@ start your own from the menu at the top.
 
 Ctrl+Z undoes up to 100 changes, until you reload or another tab changes something. Everything is
 saved in this browser, which has room for about 5 MB, so record a large input by the command that
-generates it. "Save to a file" makes a backup of the open problem.
+generates it. If a change can't be saved, an alert stays in sight and the browser asks before you
+leave. "Save to a file" makes a backup of the open problem. What's typed in a form isn't kept until
+you save it, and Escape closes the form as Cancel does.
 
 ## The rules, and what's proved
 
@@ -45,7 +65,9 @@ call that panics, as by running out of memory.
 | Recording results changes only the cells that were named, each to the last verdict given for it. "Mark the rest AC" fills only the empty cells of its column, so it never hides a failure. Clearing a column, or deleting a solution, empties that column and no other. | problem_results.stet, problem.stet |
 | Changing a test's input or one of its recorded sizes clears its results, and no other test's. Renaming it or filling in a size keeps them. | test_case.stet, problem.stet |
 | No other change to a problem touches a result or an input, apart from deleting its test. A new test or solution starts with no results. | problem.stet |
-| The smaller set gives every recorded solution the same score, and the same outcome in each group. It empties no group, and keeps every test that's pinned, fits no group, or has a missing result that could still matter. No single test in it could go too. | proposal.stet, trimming.stet |
+| Only a change to a group or to the list of sizes touches the groups, and the second just lifts the limits on sizes that have gone. Only a change to a solution, or deleting a group, touches the solutions. Adding a problem leaves the others as they were. | problem.stet, bank.stet |
+| Editing a test, a group, a solution or a problem's name and sizes never replaces a value that differs from the one that the edit started from. | problem.stet, bank.stet |
+| The smaller set gives every recorded solution the same score, and the same outcome in each group. It empties no group, and keeps every test that's pinned, fits no group, may join another once its sizes are filled in, or has a missing result that could still matter. No single test in it could go too. | proposal.stet, trimming.stet |
 | Every test is listed to keep or to drop, and not both. Deleting those to drop leaves exactly those to keep. | proposal.stet |
 | Even if the proposal has gone out of date, deleting its spare tests changes no score, and takes no test that wasn't listed, has been pinned since, or is the last to catch a solution. It leaves a listed test only if that's now needed. | problem.stet |
 | Deleting a single test is refused if it's the only one to catch a solution, in a group or at all, unless a warning of each such catch is passed along. There's no warning for a catch that another test makes too. A problem has no third way to lose a test. | problem.stet, catches.stet |
@@ -62,6 +84,8 @@ The proofs stop at these points:
 - A problem that comes from the browser's storage is checked only for its shape and its tests' ids.
   If a hand or an earlier version has left it ill formed, the rules about backups and about a new
   solution's results don't cover it. "Save to a file" checks each time, and says if the file won't open.
+- Well formed says nothing of the ids in a solution's ticks or a test's sizes. In a file that was
+  edited by hand, one that hasn't been given out yet will apply to the group or size that gets it.
 - Undo puts back a whole earlier version, so the claims about a change don't cover it.
 
 It's checked at run time that a file is well formed, and that a problem's name isn't blank.
@@ -74,14 +98,15 @@ The rest is only tested:
 - The findings' words and order, that an undecided group has one, and the advice. Also the reasons
   that are given for keeping or dropping a test.
 - Which names count as blank or as the same, and that any other is accepted.
-- What editing the list of sizes does to the groups' limits.
+- That the list of sizes is saved as it was typed, and that an edit of a test, a solution or a problem
+  which is up to date isn't refused.
 - Reading sizes, logs and lists.
 - The rest of what the page draws and does, including Undo, saving, that a refused change leaves
   nothing behind, and two tabs at once. The largest problem that's tested has 200 tests and 20
   solutions.
 
-Two things were only checked by hand: that a double click deletes one row, and that the verdict keys
-work with a Korean keyboard layout.
+The verdict keys are tested with the events that a Korean keyboard sends, but were only tried with
+a real one by hand.
 
 ## Where the brief was silent
 
@@ -97,10 +122,13 @@ work with a Korean keyboard layout.
   nor does filling in a size that was added to the problem later.
 - **The smaller set never empties a group,** and keeps a test that fits no group, whose sizes are
   probably wrong. Of two tests that are as useful as each other, it prefers the larger.
-- **A test that a log has as both passed and failed** is recorded as failed.
-- **A form that's out of date is refused** if another tab has deleted or undone its record, or a size
-  that it would rename or keep. A group's limit on a size that's gone is just left out. Undo never
-  frees an id, so a form can't land on a record that was added later.
+- **A test that a log has as both passed and failed** is recorded as failed. A single line that
+  begins with a pass and goes on to name a failure gives no result, and is listed.
+- **In a pasted list with no tabs,** a size ends at the first space that isn't beside `*`, `×` or `^`,
+  or before `만`. So `200 000` is two cells.
+- **A form that's out of date is refused** if another tab has edited, deleted or undone its record, or
+  a size that it would rename or keep. A group's limit on a size that's gone is just left out. Undo
+  never frees an id, so a form can't land on a record that was added later.
 
 ## The code
 
