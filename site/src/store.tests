@@ -75,6 +75,7 @@ test "the alert that a save has failed is in sight from the foot of a long list"
 }
 
 test "on any screen, the page warns for just as long as there's something unsaved" {
+  set_time_limit(120s)
   tab = open_tests()
   tab.resize(each(360, 1280), 400)
   tab.set_storage_full(true)

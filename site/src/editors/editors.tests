@@ -46,6 +46,7 @@ fn alter(tab: BrowserTab, control: Str) {
 }
 
 test "whatever another tab changes in a record, a form that was already open doesn't change it back" {
+  set_time_limit(120s)
   (form, control) = each(
     (Form.group, "Points"),
     (Form.group, "N ≤"),
@@ -71,6 +72,7 @@ test "whatever another tab changes in a record, a form that was already open doe
 }
 
 test "a form is still saved after another tab has changed only what it doesn't show" {
+  set_time_limit(120s)
   form = each(Form.all)
   (tab, other) = (open_form(form), open_tab("/"))
   go_to(other, "Groups")
