@@ -11,23 +11,16 @@ It's written in Stet, whose pages are experimental. It has been tried only in Ch
     stet prove
     stet release   # writes the site to site/dist, which works from any folder
 
-## Open questions
+## Decisions
 
-1. **Should a missing size leave a score undecided?** A test stays out of a group that limits a size
-   which it doesn't have, so the group can award its points without it. The page points such tests
-   out, and the smaller set keeps them. But deleting one by hand warns only of its catches in the
-   groups that hold it now. The alternative is to treat the group as undecided until they're filled in.
-2. **Should any missing result leave a score undecided,** even in a group that has already failed?
-   Here it doesn't, since it can't change the score.
-3. **Are there groups worth no points, or verdicts beyond the five?** Points start at 1. A log's line
-   with another verdict, such as 출력 초과, is listed as giving no result, and "Mark the rest AC" would
-   then record it as a pass.
-4. **Should removing a size clear results?** Its values go with it, and the results stay. So a size
-   that's removed and added again can be given other values without clearing them.
-5. **Should the page repair what it can't use?** If the saved bank can't be read, it shows the sample,
-   and the next change moves the old text to the browser's key "bank.unread", where the page doesn't
-   offer it. A problem with a size that an earlier version brought back has backups that won't open,
-   until that size is removed.
+- **One failure settles a group,** whatever is missing. So a log from a judge that stops at the first
+  failure can be enough. An empty group is undecided.
+- **Points start at 1.**
+- **Changing a recorded size clears the test's results.** Filling one in doesn't, and nor does
+  removing a size from the problem.
+- **A form that's out of date is refused.** Escape or a reload discards an unsaved one.
+- **Damaged problems aren't repaired,** and a bank with repeated test ids is unreadable.
+- **The page is in English only.**
 
 ## Using it
 
@@ -46,8 +39,7 @@ start your own from the menu at the top.
 Ctrl+Z undoes up to 100 changes, until you reload or another tab changes something. Everything is
 saved in this browser, which has room for about 5 MB, so record a large input by the command that
 generates it. If a change can't be saved, an alert stays in sight and the browser asks before you
-leave. "Save to a file" makes a backup of the open problem. What's typed in a form isn't kept until
-you save it, and Escape closes the form as Cancel does.
+leave. "Save to a file" makes a backup of the open problem.
 
 ## The rules, and what's proved
 
@@ -110,25 +102,20 @@ a real one by hand.
 
 ## Where the brief was silent
 
-- **One failure settles a group,** even if other results in it are missing, since they can't change
-  it. So a log from a judge that stops at the first failure can be enough.
-- **A group with no tests is undecided.** It doesn't award its points for free.
 - **Limits are upper limits,** so a small test is in the larger groups too. For a subtask such as
   "every A is 1", add a size called "max A". A test stays out of a group that limits a size which it
   doesn't have.
 - **What a solution deserves is a set of groups,** since the right total can come from the wrong
   ones. A correct solution deserves them all, and any other deserves only those that you tick.
-- **Sizes are part of the input,** so changing one clears the results. Renaming a test doesn't, and
-  nor does filling in a size that was added to the problem later.
 - **The smaller set never empties a group,** and keeps a test that fits no group, whose sizes are
   probably wrong. Of two tests that are as useful as each other, it prefers the larger.
 - **A test that a log has as both passed and failed** is recorded as failed. A single line that
   begins with a pass and goes on to name a failure gives no result, and is listed.
 - **In a pasted list with no tabs,** a size ends at the first space that isn't beside `*`, `×` or `^`,
   or before `만`. So `200 000` is two cells.
-- **A form that's out of date is refused** if another tab has edited, deleted or undone its record, or
-  a size that it would rename or keep. A group's limit on a size that's gone is just left out. Undo
-  never frees an id, so a form can't land on a record that was added later.
+- **A form is out of date** if another tab has edited, deleted or undone its record, or a size that
+  it would rename or keep. A group's limit on a size that's gone is just left out. Undo never frees
+  an id, so a form can't land on a record that was added later.
 
 ## The code
 
