@@ -27,3 +27,27 @@ pub fn choose(tab: BrowserTab, item: Str) {
   tab.click("Problems")
   tab.click(item)
 }
+
+pub fn add_size(tab: BrowserTab, name: Str) {
+  tab.click("Edit name and sizes")
+  tab.click("Add a size")
+  tab.type("Size 3", name)
+  tab.click("Save problem")
+}
+
+pub fn set_max_a(tab: BrowserTab, test: Str, size: Str) {
+  go_to(tab, "Tests")
+  tab.click("Edit {test}")
+  tab.type("max A =", size)
+  tab.click("Save test")
+}
+
+// Leaves 01-sample alone in group 1. Tests 02, 03 and 04 are out of it only for want of a max A.
+pub fn limit_max_a(tab: BrowserTab) {
+  add_size(tab, "max A")
+  go_to(tab, "Groups")
+  tab.click("Edit group 1")
+  tab.type("max A ≤", "100")
+  tab.click("Save group")
+  set_max_a(tab, "01-sample", "5")
+}

@@ -1,0 +1,50 @@
+// What the page makes of tests that may join a group, once their sizes are filled in.
+import test_tabs { BrowserTab, css, open_tab }
+import ./steps { go_to, limit_max_a, scores, select_result, set_max_a }
+
+with test_tabs
+
+fn open_limited() -> BrowserTab {
+  tab = open_tab("/")
+  limit_max_a(tab)
+  tab
+}
+
+test "a failure on a test that may join a group leaves it undecided, and asks for the size" {
+  tab = open_limited()
+  expect scores(tab) == "100 53 11 34 0–11 34 53–100"
+  expect tab.texts(css(".tile"))[16..20] == ["Undecided", "0", "0", "0"]
+  tab.click("Show 2 more")
+  expect tab.texts(css(".finding strong")).filter(it => it.contains("Off by one"))
+    == ["Off by one is undecided in group 1"]
+  expect tab.texts(css(".finding p"))[1] == "Fill in the max A of 02-one-lantern."
+  tab.click(css(".finding:nth-child(2) button"))
+  expect tab.is_visible("Edit 02-one-lantern")
+}
+
+test "the smaller set keeps the tests that may join a group, and gives the same scores" {
+  tab = open_limited()
+  go_to(tab, "Smaller set")
+  expect tab.texts(css(".kept strong")).map(name => name[..2]).join(" ") == "01 02 03 04 06 08 11"
+  tab.click("Delete 5 tests")
+  expect scores(tab) == "100 53 11 34 0–11 34 53–100"
+}
+
+test "filling in the size decides the group, one way or the other" {
+  (size, score, slips) = each(("7", "0", false), ("101", "11", true))
+  tab = open_limited()
+  set_max_a(tab, "02-one-lantern", size)
+  expect scores(tab) == "100 53 11 34 {score} 34 53–100"
+  expect tab.is_visible("Off by one slips through group 1, for 11 points") == slips
+}
+
+test "a missing result on a test that may join a group leaves it undecided too" {
+  tab = open_limited()
+  go_to(tab, "Results")
+  select_result(tab, 3, 1)
+  tab.press("delete")
+  expect scores(tab) == "19–100 53 11 34 0–11 34 53–100"
+  expect tab.texts(css(".finding strong"))[1] == "Prefix sums is undecided in groups 1, 2 and 4"
+  expect tab.texts(css(".finding p"))[1]
+    == "Run it on 03-small-random. Fill in the max A of 03-small-random."
+}
