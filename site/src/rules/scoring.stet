@@ -54,18 +54,18 @@ pub fn score(tests: [TestCase], groups: [Group], solution: SolutionId) -> Score 
   }
 }
 
-// Whether `later` has the same inputs as `tests`, and every result that they have for a solution.
+// Whether `later` has every size that `tests` have, and every result that they have for a solution.
 pub spec fn fills_in(later: [TestCase], tests: [TestCase], solution: SolutionId) -> Bool {
   later.size == tests.size and every i in 0..tests.size {
-    identical(later[i].input, tests[i].input)
+    (every dimension, size in tests[i].input.sizes { later[i].input.sizes.get(dimension) == size })
       and (tests[i].awaits(solution)
         or later[i].results.get(solution) == tests[i].results.get(solution))
   }
 }
 
-// The page never promises a score that a missing result could take away, or rules out one that
-// it could bring.
-pub proof fn missing_results_stay_in_range(
+// The page never promises a score that a missing size or result could take away, or rules out one
+// that it could bring.
+pub proof fn scores_stay_in_range(
   tests: [TestCase],
   later: [TestCase],
   groups: [Group],
