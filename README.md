@@ -48,11 +48,11 @@ call that panics, as by running out of memory.
 
 | Rule | Where |
 |-|-|
-| A group holds exactly the tests that are within all of its limits. | group.stet |
-| A group awards its points exactly when it has tests and they all pass. | scoring.stet |
-| A score is undecided exactly when a group with no failure has a result missing, or has no tests. Whatever the missing results turn out to be, the score stays within the range that was given. | scoring.stet |
+| A group holds exactly the tests that are within all of its limits. A test *may join* it when only unrecorded sizes keep it out. | group.stet |
+| A group awards its points exactly when it has tests, and they and any that may join it all pass. | scoring.stet |
+| A score is undecided exactly when a group with no failure has a result missing, has no tests, or may be joined by a test that has a failure or no result. Whatever the missing sizes and results turn out to be, the score stays within the range that was given. | scoring.stet |
 | A correct solution deserves every group, and any other just those that were ticked. Its standing in a group is the one of the five that its results and what it deserves call for. | solution.stet, report.stet |
-| A problem is called fair exactly when it has groups and solutions, and each solution is accepted on all the tests of each group that it deserves, which has to have some, and is caught in each other group. Then every score is decided, and is the one deserved. | report.stet |
+| A problem is called fair exactly when it has groups and solutions, and each solution is accepted on all the tests that are in or may join each group that it deserves, which has to have some, and is caught in each other group. Then every score is decided, and is the one deserved. | report.stet |
 | There's a finding of something unfair exactly when a solution slips through a group, or fails one that it deserves. | findings.stet |
 | Recording results changes only the cells that were named, each to the last verdict given for it. "Mark the rest AC" fills only the empty cells of its column, so it never hides a failure. Clearing a column, or deleting a solution, empties that column and no other. | problem_results.stet, problem.stet |
 | Changing a test's input or one of its recorded sizes clears its results, and no other test's. Renaming it or filling in a size keeps them. | test_case.stet, problem.stet |
@@ -87,8 +87,8 @@ The rest is only tested:
 - That the smaller set is the smallest. That's compared with trying every subset of six generated
   tests, with pins, missing results, unrecorded sizes and groups that have no limit. If a problem is
   too hard to search in full, the page says that there may be a smaller one.
-- The findings' words and order, that an undecided group has one, and the advice. Also the reasons
-  that are given for keeping or dropping a test.
+- The findings' words and order, that an undecided group has one, the tests and sizes that it asks
+  for, and the advice. Also the reasons that are given for keeping or dropping a test.
 - Which names count as blank or as the same, and that any other is accepted.
 - That the list of sizes is saved as it was typed, and that an edit of a test, a solution or a problem
   which is up to date isn't refused.

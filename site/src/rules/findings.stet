@@ -5,7 +5,7 @@ import ./positions { positions_where }
 import ./problem { Problem }
 import ./proposal { propose }
 import ./report { Report }
-import ./test_case { Amount }
+import ./test_case { Amount, TestCase }
 import ./wording { groups_text, limits_text, listed, sizes_text }
 
 pub const full_marks = 100
@@ -39,7 +39,7 @@ pub fn findings(problem: Problem, reports: [Report]) -> List<Finding> {
 
     found.append(report.groups_where(:slips_through).map(at => slip(problem, report, at)))
     if wrong_failure(problem, report) is some(finding) { found.push(finding) }
-    if missing_results(problem, report) is some(finding) { found.push(finding) }
+    if undecided_groups(problem, report) is some(finding) { found.push(finding) }
   }
 
   for at in 0..problem.groups.size {
@@ -85,19 +85,38 @@ fn wrong_failure(problem: Problem, report: Report) -> Finding? {
   }
 }
 
-// Only the results that could still change the score are worth asking for.
-fn missing_results(problem: Problem, report: Report) -> Finding? {
+// Only the results and sizes that could still change the score are worth asking for.
+fn undecided_groups(problem: Problem, report: Report) -> Finding? {
   (solution, open) = (report.solution, report.groups_where(:undecided))
+  groups = open.map(at => problem.groups[at])
   wanted = problem.tests.filter(
-    test => test.awaits(solution.id) and open.any(at => problem.groups[at].holds(test))
+    test => not test.accepts(solution.id) and groups.any(group => group.may_hold(test))
   )
   if wanted.is_empty() { return none }
+  unrun = wanted.filter(test => test.awaits(solution.id))
+  var steps = List<Text>()
+  if not unrun.is_empty() {
+    steps.push("Run it on {listed(unrun.map(test => test.name))}.")
+  }
+
+  for dimension in problem.dimensions {
+    unmeasured = wanted.filter(test => lacks_size(test, dimension.id, groups))
+    if unmeasured.is_empty() { continue }
+    steps.push("Fill in the {dimension.name} of {listed(unmeasured.map(test => test.name))}.")
+  }
+
   Finding {
     severity: :unknown,
     title: "{solution.name} is undecided in {groups_text(open)}",
-    detail: "Run it on {listed(wanted.map(test => test.name))}.",
-    remedy: :record_results,
+    detail: steps.join(" "),
+    remedy: if unrun.is_empty() { :see_tests } else { :record_results },
   }
+}
+
+// Whether a test needs this size before it can join one of the groups.
+fn lacks_size(test: TestCase, dimension: DimensionId, groups: [Group]) -> Bool {
+  not test.input.sizes.has(dimension)
+    and groups.any(group => group.limits.has(dimension) and group.may_hold(test))
 }
 
 // The greatest size in one dimension among a group's tests, if any has it recorded.
@@ -136,22 +155,18 @@ fn weak_group(problem: Problem, at: Size) -> Finding? {
 }
 
 fn unplaced_tests(problem: Problem) -> Finding? {
-  unplaced = problem.tests.filter(test => not problem.groups.any(group => group.holds(test)))
+  unplaced = problem.tests.filter(test => not problem.groups.any(group => group.may_hold(test)))
   if unplaced.is_empty() or problem.groups.is_empty() { return none }
   Finding {
     severity: :advice,
     title: "{unplaced.size.with_noun("test fits", "tests fit")} no group",
-    detail: "No score depends on {listed(unplaced.map(test => test.name))}. A size is too large, or hasn't been recorded.",
+    detail: "No score depends on {listed(unplaced.map(test => test.name))}. A size is too large.",
     remedy: :see_tests,
   }
 }
 
-// Those that fit no group at all have a finding already.
 fn unmeasured_tests(problem: Problem) -> Finding? {
-  unmeasured = problem.tests.filter(
-    test => problem.groups.any(group => group.holds(test))
-      and problem.groups.any(group => group.awaits_size_of(test))
-  )
+  unmeasured = problem.tests.filter(test => problem.groups.any(group => group.awaits_size_of(test)))
   if unmeasured.is_empty() { return none }
   short = positions_where(problem.groups, group => unmeasured.any(it => group.awaits_size_of(it)))
   Finding {

@@ -41,11 +41,11 @@ test "weak groups, stray tests and an odd total are pointed out" {
   for solution in copy problem.solutions { problem.remove_solution(solution.id) }
   problem.add_group(5, Map.of_pairs([(n, 70)]))
   problem.add_group(5, Map.of_pairs([(n, 0)]))
-  problem.add_test("stray", Input {})
+  problem.add_test("stray", Input { sizes: Map.of_pairs([(n, 200_001)]) })
   expect said_of(problem) == [
     "Group 6 has no tests: It can't award its points until there's a test with N ≤ 0.",
     "No test reaches the limits of group 5: N may be 70, but its tests stop at 60.",
-    "1 test fits no group: No score depends on stray. A size is too large, or hasn't been recorded.",
+    "1 test fits no group: No score depends on stray. A size is too large.",
     "The groups add up to 110 points: A problem is usually worth 100.",
   ]
 }
@@ -57,5 +57,32 @@ test "tests that are out of a group only for want of a size are pointed out" {
   problem.change_group(copy problem.groups[2], 19, limits)
   expect said_of(problem).has(
     "3 tests may be missing from group 3: Fill in the sizes of 02-one-lantern, 07-long-random and 08-long-bright. Scores may change when you do."
+  )
+}
+
+test "a test with no sizes is in no group, but isn't said to make no difference" {
+  var problem = sample_problem(ProblemId(1))
+  bare = problem.add_test("bare", Input {})
+  for solution in copy problem.solutions { problem.accept_missing(solution.id) }
+  problem.record(bare, problem.solutions[0].id, :crashed)
+  expect said_of(problem).filter(it => it.contains("bare")) == [
+    "Prefix sums is undecided in groups 1, 2, 3 and 4: Fill in the N of bare. Fill in the Q of bare.",
+    "1 test may be missing from groups 1, 2, 3 and 4: Fill in the sizes of bare. Scores may change when you do.",
+  ]
+}
+
+test "a size is asked for only if an undecided group that the test may join limits it" {
+  var problem = sample_problem(ProblemId(1))
+  for (at, name) in [(0, "max A"), (2, "K")] {
+    var limits = copy problem.groups[at].limits
+    limits[problem.add_dimension(name)] = 100
+    problem.change_group(copy problem.groups[at], problem.groups[at].points, limits)
+  }
+
+  expect said_of(problem).has(
+    "Short array is undecided in groups 1 and 3: Fill in the K of 07-long-random and 08-long-bright."
+  )
+  expect said_of(problem).has(
+    "Off by one is undecided in groups 1 and 3: Fill in the max A of 02-one-lantern. Fill in the K of 02-one-lantern and 08-long-bright."
   )
 }

@@ -18,6 +18,17 @@ pub fn Group.holds(self, test: TestCase) -> Bool {
   @limits.all((dimension, limit) => test.input.sizes.get(dimension) is some(size) and size <= limit)
 }
 
+// Whether a test is in the group, or may join it once its sizes are filled in.
+pub fn Group.may_hold(self, test: TestCase) -> Bool {
+  claim result == (every dimension, limit in @limits {
+    not test.input.sizes.has(dimension) or test.input.sizes[dimension] <= limit
+  })
+
+  not @limits.any(
+    (dimension, limit) => test.input.sizes.get(dimension) is some(size) and size > limit
+  )
+}
+
 // Whether all that keeps a test out is a size that hasn't been recorded.
 pub fn Group.awaits_size_of(self, test: TestCase) -> Bool {
   claim result
@@ -25,8 +36,5 @@ pub fn Group.awaits_size_of(self, test: TestCase) -> Bool {
       not test.input.sizes.has(dimension) or test.input.sizes[dimension] <= limit
     })
 
-  not @holds(test)
-    and not @limits.any(
-      (dimension, limit) => test.input.sizes.get(dimension) is some(size) and size > limit
-    )
+  not @holds(test) and @may_hold(test)
 }

@@ -25,12 +25,12 @@ table standing_for(result: Outcome, is_deserved: Bool) -> Standing {
 pub data Report { solution: Solution, standings: List<Standing>, score: Score, deserved: Int }
 
 // What's fair to one solution, in terms of the recorded results alone: it's accepted on all the
-// tests of each group that it deserves, and caught by a test in each of the others.
+// tests that are in, or may join, each group that it deserves, and caught in each of the others.
 pub spec fn gets_its_due(problem: Problem, solution: Solution) -> Bool {
   problem.groups.size > 0 and every group in problem.groups {
     if solution.intent.deserves(group) {
       (any test in problem.tests { group.holds(test) })
-        and every test in problem.tests { not group.holds(test) or test.accepts(solution.id) }
+        and every test in problem.tests { not group.may_hold(test) or test.accepts(solution.id) }
     } else {
       any test in problem.tests { group.holds(test) and test.catches(solution.id) }
     }

@@ -6,19 +6,21 @@ import ./test_case { TestCase }
 pub type Outcome = passed | failed | undecided
 
 // One failure settles a group, whatever is missing. A group with no tests has shown nothing about
-// any solution, so it's undecided, and doesn't hand out its points for free.
+// any solution, so it's undecided, and doesn't hand out its points for free. Nor does it hand them
+// out while a test that may join it hasn't been passed.
 pub fn outcome(tests: [TestCase], group: Group, solution: SolutionId) -> Outcome {
   spec has_tests = any test in tests { group.holds(test) }
-  spec all_pass = every test in tests { not group.holds(test) or test.accepts(solution) }
+  spec all_pass = every test in tests { not group.may_hold(test) or test.accepts(solution) }
   claim (result == :passed) == (has_tests and all_pass)
   claim (result == :failed) == (any test in tests { group.holds(test) and test.catches(solution) })
 
   if tests.any(test => test.catches(solution) and group.holds(test)) { return :failed }
-  if tests.any(test => test.awaits(solution) and group.holds(test)) { return :undecided }
+  if tests.any(test => not test.accepts(solution) and group.may_hold(test)) { return :undecided }
   if tests.any(test => group.holds(test)) { :passed } else { :undecided }
 }
 
-// The least and the most that a solution can end up with, once its missing results are in.
+// The least and the most that a solution can end up with, once the missing sizes and results are
+// in.
 pub data Score { least: Int, most: Int }
 
 pub fn Score.is_decided(self) -> Bool { @least == @most }

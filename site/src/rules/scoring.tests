@@ -1,5 +1,6 @@
 import ./helpers { group_up_to, test_of }
 import ./ids { DimensionId }
+import ./test_case { Input }
 
 const first = SolutionId(0)
 
@@ -38,4 +39,18 @@ test "a missing result can't save a group that has already failed" {
 test "a group with no tests awards nothing yet" {
   expect score_of([test_of(50, "A")]) == (70, 100)
   expect score_of([]) == (0, 100)
+}
+
+test "a group isn't passed until every test that may join it is" {
+  (result, expected) = each(("A", Outcome.passed), ("W", :undecided), (".", :undecided))
+  var group = group_up_to(10, 30), inside = test_of(1, "A")
+  group.limits[DimensionId(2)] = 5
+  inside.set_input(Input { sizes: group.limits })
+  inside.record(first, :accepted)
+  expect outcome([inside, test_of(10, result)], group, first) == expected
+
+  // A size that's recorded, and too large, keeps a test out whatever the other turns out to be.
+  expect outcome([inside, test_of(11, result)], group, first) == :passed
+  inside.record(first, :crashed)
+  expect outcome([inside, test_of(10, result)], group, first) == :failed
 }
