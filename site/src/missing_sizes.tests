@@ -48,3 +48,19 @@ test "a missing result on a test that may join a group leaves it undecided too" 
   expect tab.texts(css(".finding p"))[1]
     == "Run it on 03-small-random. Fill in the max A of 03-small-random."
 }
+
+test "deleting a test that may be a group's only one to catch a mistake is asked about first" {
+  tab = open_limited()
+  tab.click("Delete 02-one-lantern")
+  expect tab.is_visible(
+    "02-one-lantern may be the only test to catch Off by one in group 1, once its sizes are filled in."
+  )
+  if each(true, false) { tab.click("Keep it") } else { tab.press("escape") }
+  expect tab.is_visible("02-one-lantern") and not tab.is_visible("Keep it")
+
+  tab.click("Delete 03-small-random")
+  expect tab.is_visible("Deleted 03-small-random.") and not tab.is_visible("Keep it")
+  tab.click("Delete 02-one-lantern")
+  tab.click("Delete anyway")
+  expect scores(tab) == "100 53 11 34 11 34 53–100"
+}
