@@ -384,6 +384,24 @@ pub fn Problem.remove_test(edit self, id: TestId, warned: [Catch]) {
     }
   }
 
+  // Nor does a catch go without one, if it would be a group's last once the sizes are filled in.
+  claim every test in old @tests {
+    every measured: TestCase {
+      every solution in @solutions {
+        every group in @groups {
+          if succeeds
+              and test.id == id
+              and test.catches(solution.id)
+              and not measured.input.differs_from(test.input)
+              and group.holds(measured) {
+            scoring.outcome(@tests, group, solution.id) == :failed
+              or warned.has(Catch { solution: solution.id, group: group.id })
+          }
+        }
+      }
+    }
+  }
+
   // Nor does the last evidence against a solution go without one.
   claim every solution in @solutions {
     (old @tests).any(test => test.catches(solution.id))
