@@ -62,7 +62,7 @@ call that panics, as by running out of memory.
 | The smaller set gives every recorded solution the same score, and the same outcome in each group. It empties no group, and keeps every test that's pinned, fits no group, may join another once its sizes are filled in, or has a missing result that could still matter. No single test in it could go too. | proposal.stet, trimming.stet |
 | Every test is listed to keep or to drop, and not both. Deleting those to drop leaves exactly those to keep. | proposal.stet |
 | Even if the proposal has gone out of date, deleting its spare tests changes no score, and takes no test that wasn't listed, has been pinned since, or is the last to catch a solution. It leaves a listed test only if that's now needed. | problem.stet |
-| Deleting a single test is refused if it's the only one to catch a solution, in a group or at all, unless a warning of each such catch is passed along. There's no warning for a catch that another test makes too. A problem has no third way to lose a test. | problem.stet, catches.stet |
+| Deleting a single test is refused if it catches a solution that no other test catches at all, or in a group that it's in or may join, unless a warning of each such catch is passed along. There's no warning for any other catch. A problem has no third way to lose a test. | problem.stet, catches.stet |
 | A new problem is well formed, and so is one from a file: no id is used twice, no name is blank or repeated in its list, and no limit or result is for something that's gone. Every change keeps it so, even one that's refused. The backup of such a problem opens as it was saved. | problem.stet, problem_soundness.stet, problem_file.stet |
 
 One thing is proved of the page itself, in app.stet: it passes a warning along only after a yes in a

@@ -64,3 +64,25 @@ test "deleting a test that may be a group's only one to catch a mistake is asked
   tab.click("Delete anyway")
   expect scores(tab) == "100 53 11 34 11 34 53–100"
 }
+
+test "the list, the form and the warning tell a catch that a test makes from one that it may" {
+  tab = open_limited()
+  go_to(tab, "Results")
+  select_result(tab, 2, 1)
+  tab.press("w")
+  go_to(tab, "Tests")
+  (certain, possible) =
+    ("Prefix sums in groups 2, 3 and 4", "Prefix sums in group 1; Off by one in group 1")
+  expect tab.texts(css(".sole"))[..2]
+    == ["Only test to catch {certain}", "May be the only test to catch {possible}"]
+  tab.click("Edit 02-one-lantern")
+  tab.type("N =", "2")
+  expect tab.texts(css("dialog .alert")) == [
+    "The input has changed, so saving clears its 7 results. It's the only test that catches {certain}. It may be the only test to catch {possible}.",
+  ]
+  tab.click("Cancel")
+  tab.click("Delete 02-one-lantern")
+  expect tab.is_visible(
+    "No test but 02-one-lantern catches {certain}. 02-one-lantern may be the only test to catch {possible}, once its sizes are filled in."
+  )
+}

@@ -2,7 +2,7 @@
 import ../rules/ids { TestId }
 import ../rules/problem { Problem }
 import ../rules/test_case { Input, TestCase }
-import ../rules/wording { catches_text }
+import ../rules/wording { sole_catches_text }
 import ../screens/parts { GroupChips }
 import ./amount_fields { AmountFields, amounts_in, complaint_about, typed_from }
 import ./form_dialog { FormDialog, submit }
@@ -63,10 +63,11 @@ view ClearingWarning(problem: Problem, at: Size) {
 
   if test.results.is_empty() { return }
 
-  lost = catches_text(problem, problem.sole_catches(at))
+  lost = sole_catches_text(problem, at)
 
   <p class="alert warning" role="status">
     "The input has changed, so saving clears its {test.results.size.with_noun("result", "results")}."
-    if not lost.is_empty() { " It's the only test that catches {lost.join("; ")}." }
+    if not lost.certain.is_empty() { " It's the only test that catches {lost.certain.join("; ")}." }
+    if not lost.possible.is_empty() { " It may be the only test to catch {lost.possible.join("; ")}." }
   </p>
 }

@@ -9,7 +9,8 @@ import ./test_case { TestCase }
 // covers a test that isn't in any group yet.
 pub data Catch { solution: SolutionId, group: GroupId? }
 
-// The catches that `test` makes of one solution, and that none of the `others` does.
+// The catches that `test` makes of one solution, or may once its sizes are filled in, and that none
+// of the `others` does.
 fn sole_catches_of(
   test: TestCase,
   others: [TestCase],
@@ -18,7 +19,7 @@ fn sole_catches_of(
 ) -> List<Catch> {
   if not test.catches(solution) { return [] }
   var found = groups
-    .filter(group => group.holds(test) and outcome(others, group, solution) != :failed)
+    .filter(group => group.may_hold(test) and outcome(others, group, solution) != :failed)
     .map(group => Catch { solution, group: group.id })
   if not others.any(other => other.catches(solution)) {
     found.push(Catch { solution, group: none })
@@ -36,7 +37,7 @@ pub fn sole_catches(
   claim every solution in solutions {
     every group in groups {
       if test.catches(solution.id)
-          and group.holds(test)
+          and group.may_hold(test)
           and outcome(others, group, solution.id) != :failed {
         result.has(Catch { solution: solution.id, group: group.id })
       }
@@ -54,7 +55,9 @@ pub fn sole_catches(
     test.catches(lost.solution)
       and if lost.group is some(id) {
         any group in groups {
-          group.id == id and group.holds(test) and outcome(others, group, lost.solution) != :failed
+          group.id == id
+            and group.may_hold(test)
+            and outcome(others, group, lost.solution) != :failed
         }
       } else {
         not others.any(other => other.catches(lost.solution))

@@ -352,7 +352,7 @@ pub fn Problem.sole_catches(self, at: Size) -> List<Catch> {
       and if lost.group is some(id) {
         any group in @groups {
           group.id == id
-            and group.holds(@tests[at])
+            and group.may_hold(@tests[at])
             and scoring.outcome(@tests.without(at), group, lost.solution) != :failed
         }
       } else {

@@ -80,8 +80,22 @@ test "of two tests that catch the same mistake, the second to go needs a warning
 test "a test that fits no group can still be the only one to catch a mistake" {
   var problem = sample_problem(ProblemId(1))
   model = problem.solutions[0].id
-  problem.record(problem.add_test("no sizes", Input {}), model, :crashed)
+  sizes = Map.of_pairs([(problem.dimensions[0].id, Amount(200_001))])
+  problem.record(problem.add_test("too large", Input { sizes }), model, :crashed)
   expect problem.sole_catches(12) == [Catch { solution: model, group: none }]
+}
+
+test "a test that may join a group can't stand in for another, since it may not join" {
+  var problem = sample_problem(ProblemId(1))
+  (model, off_by_one) = (problem.solutions[0].id, problem.solutions[4].id)
+  for name in ["no sizes", "its twin"] {
+    test = problem.add_test(name, Input {})
+    for solution in [model, off_by_one] { problem.record(test, solution, :crashed) }
+  }
+
+  expect problem.sole_catches(each(12, 13))
+    == problem.groups.map(group => Catch { solution: model, group: group.id })
+  expect problem.sole_catches(1) == [Catch { solution: off_by_one, group: problem.groups[0].id }]
 }
 
 test "a proposal that's out of date deletes only the tests that are still spare" {

@@ -52,6 +52,20 @@ pub fn catches_text(problem: Problem, catches: [Catch]) -> List<Text> {
   })
 }
 
+// Those phrases for the catches that only one test makes. The `possible` ones are in groups that it
+// may join.
+pub data SoleCatches { certain: List<Text>, possible: List<Text> }
+
+pub fn sole_catches_text(problem: Problem, at: Size) -> SoleCatches {
+  sole = problem.sole_catches(at)
+  may_join = problem.groups.filter(group => group.awaits_size_of(problem.tests[at]))
+  possible = sole.filter(it => may_join.any(group => group.id == it.group))
+  SoleCatches {
+    certain: catches_text(problem, sole.filter(it => not possible.has(it))),
+    possible: catches_text(problem, possible),
+  }
+}
+
 expect listed([]) == "" and listed(["a"]) == "a" and listed(["a", "b", "c"]) == "a, b and c"
 expect listed(["a", "b", "c", "d"], most: 2) == "a, b and 2 more"
 expect groups_text([1]) == "group 2" and groups_text([0, 3]) == "groups 1 and 4"

@@ -6,7 +6,7 @@ import widgets/dialog
 import ../navigation
 import ../rules/problem { Problem }
 import ../rules/test_case { Input, TestCase }
-import ../rules/wording { catches_text, listed, sizes_text }
+import ../rules/wording { listed, sizes_text, sole_catches_text }
 import ../store
 import ./parts { DeleteButton, GroupChips, SectionHead }
 
@@ -82,7 +82,7 @@ view Catches(problem: Problem, at: Size, test: TestCase) {
   caught =
     problem.solutions.filter(solution => test.catches(solution.id)).map(solution => solution.name)
   missing = problem.solutions.count(solution => test.awaits(solution.id))
-  sole = catches_text(problem, problem.sole_catches(at))
+  sole = sole_catches_text(problem, at)
 
   <div class="catches">
     if not caught.is_empty() {
@@ -90,8 +90,15 @@ view Catches(problem: Problem, at: Size, test: TestCase) {
     } else if missing == 0 {
       <span class="muted">"Nothing"</span>
     }
-    if not sole.is_empty() {
-      <small class="sole"><Icon name={icons.shield}/>"Only test to catch {sole.join("; ")}"</small>
+    if not sole.certain.is_empty() {
+      <small class="sole">
+        <Icon name={icons.shield}/>"Only test to catch {sole.certain.join("; ")}"
+      </small>
+    }
+    if not sole.possible.is_empty() {
+      <small class="sole">
+        <Icon name={icons.shield}/>"May be the only test to catch {sole.possible.join("; ")}"
+      </small>
     }
     if missing > 0 {
       <small class="warning">"{missing.with_noun("result", "results")} missing"</small>
@@ -113,14 +120,31 @@ view Actions(problem: Problem, test: TestCase) {
   </div>
 }
 
+fn warning_about(problem: Problem, at: Size) -> Text {
+  (name, sole) = (problem.tests[at].name, sole_catches_text(problem, at))
+  var sentences = List<Text>()
+  if not sole.certain.is_empty() {
+    sentences.push("No test but {name} catches {sole.certain.join("; ")}.")
+  }
+
+  if not sole.possible.is_empty() {
+    sentences.push(
+      "{name} may be the only test to catch {sole.possible.join("; ")}, once its sizes are filled in."
+    )
+  }
+
+  sentences.join(" ")
+}
+
 action delete_test(problem: Problem, test: TestCase) {
   skip if running
 
-  lost = problem.sole_catches(problem.tests.find_where(it => it.id == test.id) else return)
+  at = problem.tests.find_where(it => it.id == test.id) else return
+  lost = problem.sole_catches(at)
   if not lost.is_empty() {
     is_sure = await dialog.confirm(
       "Delete the only test that catches a mistake?",
-      detail: "No test but {test.name} catches {catches_text(problem, lost).join("; ")}.",
+      detail: warning_about(problem, at),
       accept: "Delete anyway",
       decline: "Keep it",
       is_destructive: true,
