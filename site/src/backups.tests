@@ -1,14 +1,9 @@
 import json
-import test_tabs { BrowserTab, css, open_tab }
+import test_tabs { css, open_tab }
 import ./rules/bank { first_bank }
-import ./steps { add_test, go_to, sample_scores, scores }
+import ./steps { add_test, go_to, open_text, sample_scores, scores }
 
 with test_tabs
-
-fn open_text(tab: BrowserTab, text: Str) {
-  tab.add_file("chosen.json", "application/json", text.bytes)
-  tab.type(css("input[type=file]"), "chosen.json")
-}
 
 test "a saved file opens in another browser, beside the problems that are there" {
   tab = open_tab("/")

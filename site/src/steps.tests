@@ -51,3 +51,8 @@ pub fn limit_max_a(tab: BrowserTab) {
   tab.click("Save group")
   set_max_a(tab, "01-sample", "5")
 }
+
+pub fn open_text(tab: BrowserTab, text: Str) {
+  tab.add_file("chosen.json", "application/json", text.bytes)
+  tab.type(css("input[type=file]"), "chosen.json")
+}

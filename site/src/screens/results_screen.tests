@@ -1,5 +1,5 @@
 import test_tabs { BrowserTab, css, open_tab }
-import ../steps { go_to, sample_scores, scores, select_result }
+import ../steps { go_to, open_text, sample_scores, scores, select_result }
 
 with test_tabs
 
@@ -117,3 +117,50 @@ test "a Korean keyboard's keys give the verdicts that are printed on them" {
 
 // On a French keyboard, Q is where the A would be.
 expect verdict_for_key(KeyEvent { key: "q", code: "KeyA" }) is none
+
+fn paste_log(tab: BrowserTab, log: Str) {
+  select_result(tab, 11, 7)
+  tab.click("Paste a judge's log")
+  tab.type("Judge's log", log)
+}
+
+test "too much output is recorded as a failure, which is saved and warned of like any other" {
+  tab = open_results()
+  paste_log(tab, "11-large-wide: 출력 초과")
+  expect tab.texts(css(".tally > span")) == ["OLE × 1"]
+  tab.click("Record 1 result")
+  expect row(tab, 11) == "AC TLE MLE AC WA RE OLE" and tab.is_disabled("Mark the rest AC")
+  expect scores(tab) == "100 53 11 34 0 34 53"
+  tab.reload()
+  expect scores(tab) == "100 53 11 34 0 34 53"
+  tab.click("Save to a file")
+  open_text(tab, tab.downloads()[0].text())
+  expect tab.texts(css("h1")) == ["Lantern Festival (2)"] and scores(tab) == "100 53 11 34 0 34 53"
+  go_to(tab, "Tests")
+  tab.click("Delete 11-large-wide")
+  expect tab.is_visible(
+    "No test but 11-large-wide catches Plain loop in group 4; Slow input in group 4."
+  )
+}
+
+test "a log records a presentation error, and a Korean verdict that has no space" {
+  (logged, code) = each(("PE", "PE"), ("시간초과", "TLE"))
+  tab = open_results()
+  paste_log(tab, "11-large-wide: {logged}")
+  expect tab.texts(css(".tally > span")) == ["{code} × 1"]
+  tab.click("Record 1 result")
+  expect row(tab, 11) == "AC TLE MLE AC WA RE {code}" and scores(tab) == "100 53 11 34 0 34 53"
+}
+
+test "O and P are keys for failures, but a log's line that may mean a pass is listed" {
+  tab = open_results()
+  for (key, code) in [("o", "OLE"), ("p", "PE")] {
+    select_result(tab, 11, 7)
+    tab.press(key)
+    expect row(tab, 11) == "AC TLE MLE AC WA RE {code}"
+  }
+
+  line = each("11-large-wide: O", "11-large-wide: OK, presentation error")
+  paste_log(tab, line)
+  expect tab.is_visible("No result was found in “{line}”.") and tab.is_disabled("Record 0 results")
+}
