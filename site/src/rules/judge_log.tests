@@ -69,3 +69,36 @@ test "a test is known by any spelling that counts as the same name" {
   log = read_log("{logged}.in: 시간 초과", [TestCase(TestId(1), name, Input {})])
   expect log.results.get(TestId(1)) == :too_slow
 }
+
+// The failures that a judge reports. They're written out, so that one the page lacks is noticed.
+table Failure | code: Str | english: Str            | korean: Str {
+  answer      | "WA"      | "Wrong answer"          | "틀렸습니다"
+  time        | "TLE"     | "Time limit exceeded"   | "시간 초과"
+  memory      | "MLE"     | "Memory limit exceeded" | "메모리 초과"
+  crash       | "RE"      | "Runtime error"         | "런타임 에러"
+  output      | "OLE"     | "Output limit exceeded" | "출력 초과"
+  layout      | "PE"      | "Presentation error"    | "출력 형식이 잘못되었습니다"
+}
+
+test "every failure is read, with any of its Korean spaces left out, and undoes a pass before it" (
+  aside: Aside,
+  pass: Pass,
+  gaps: [Bool; 3],
+) {
+  for failure in Failure.all {
+    var korean = ""
+    for i, word in failure.korean.words().list() {
+      korean.add(if gaps[i] { " {word}" } else { word })
+    }
+
+    for named in [failure.code, failure.english, korean] {
+      expect results_of("10: {named}{aside.text}").map(it => it.1.code) == [failure.code]
+      expect results_of("10: {pass.text}{aside.text}, {named}") == []
+    }
+  }
+}
+
+test "a lone O or P gives no result, since people write those for a pass" (aside: Aside) {
+  line = "10: {each("O", "o", "P", "p", "O!", "P E")}{aside.text}"
+  expect results_of(line) == [] and log_of(line).skipped == [line]
+}
