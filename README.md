@@ -29,8 +29,10 @@ start your own from the menu at the top.
 
 - **Scores** has what each solution would score beside what it deserves, and what to do about any
   difference. Click a solution for its result on every test.
-- **Results** is where you record what happened. Select cells and press A, W, T, M or R, or paste a
-  judge's log, with verdicts in English or Korean. The page doesn't run any code itself.
+- **Results** is where you record what happened. Select cells and press A, W, T, M, R, O or P, for
+  AC, WA, TLE, MLE, RE, OLE or PE. All but AC are failures. Or paste a judge's log, with verdicts in
+  English, or in Korean with or without their spaces. There a lone O or P gives no result, since
+  people write those for a pass. The page doesn't run any code itself.
 - **Tests** has each test's sizes, its groups and what it catches. You can paste a list of them, and
   write a size as `200,000`, `2e5`, `2*10^5` or `20만`.
 - **Groups** has the points and limits, and how near the tests come to each limit.

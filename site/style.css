@@ -302,6 +302,8 @@ dialog.details { width: min(48rem, 100vw - 1.5rem); max-width: none }
 [data-verdict="too_slow"] { --verdict-tint: var(--warning-soft); --verdict-ink: var(--warning) }
 [data-verdict="out_of_memory"] { --verdict-tint: var(--tint-1); --verdict-ink: var(--ink-1) }
 [data-verdict="crashed"] { --verdict-tint: var(--tint-4); --verdict-ink: var(--ink-4) }
+[data-verdict="too_much_output"] { --verdict-tint: var(--tint-2); --verdict-ink: var(--ink-2) }
+[data-verdict="badly_presented"] { --verdict-tint: var(--tint-6); --verdict-ink: var(--ink-6) }
 
 /* Narrow screens */
 
@@ -342,5 +344,6 @@ dialog.details { width: min(48rem, 100vw - 1.5rem); max-width: none }
   .results th { width: auto; min-width: 0 }
   .results :is(th, td):first-child { max-width: 9rem; padding-inline: 0.5rem }
   .results .group-chips { display: none }
-  .brushes .verdict { width: 3rem }
+  .brushes { --gap: 0.25rem }
+  .brushes .verdict { width: 2.25rem }
 }

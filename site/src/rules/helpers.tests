@@ -17,6 +17,8 @@ pub table verdict_for(letter: u8) -> Verdict? {
   'T'  => :too_slow
   'M'  => :out_of_memory
   'R'  => :crashed
+  'O'  => :too_much_output
+  'P'  => :badly_presented
   else => none
 }
 

@@ -21,7 +21,7 @@ test "a test stays out of a group that limits a size it doesn't have" {
 }
 
 test "any kind of failure loses every group that holds the test" {
-  failure = each("W", "T", "M", "R")
+  failure = each("W", "T", "M", "R", "O", "P")
   expect score_of([test_of(5, "A"), test_of(50, failure)]) == (30, 30)
   expect score_of([test_of(5, failure), test_of(50, "A")]) == (0, 0)
 }

@@ -8,6 +8,8 @@ pub table Verdict | code: Str | label: Str {
   too_slow        | "TLE"     | "Time limit exceeded"
   out_of_memory   | "MLE"     | "Memory limit exceeded"
   crashed         | "RE"      | "Runtime error"
+  too_much_output | "OLE"     | "Output limit exceeded"
+  badly_presented | "PE"      | "Presentation error"
 }
 
 // The size of an input in one dimension, such as its N, or a group's limit on that.

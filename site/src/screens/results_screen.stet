@@ -7,7 +7,6 @@ import ../rules/ids { SolutionId, TestId }
 import ../rules/problem { Entry, Problem }
 import ../rules/solution { Solution }
 import ../rules/test_case { Verdict }
-import ../rules/verdict_words { read_verdict }
 import ../store
 import ./parts { GroupChips, SectionHead, VerdictMark }
 import ./solution_bar { SolutionBar }
@@ -58,7 +57,8 @@ fn is_shortcut(event: KeyEvent) -> Bool { event.ctrl or event.meta or event.alt 
 // A Korean keyboard gives "ㅁ" for the A key, so a key that isn't Latin goes by where it is.
 fn verdict_for_key(event: KeyEvent) -> Verdict? {
   if is_shortcut(event) { return none }
-  read_verdict(if event.key.size == 1 { event.key } else { try event.code.strip_prefix("Key") })
+  letter = if event.key.size == 1 { event.key } else { try event.code.strip_prefix("Key") }
+  Verdict.all.first_where(verdict => verdict.code[..1] == letter.upper_ascii())
 }
 
 pub view ResultsScreen(problem: Problem) {
@@ -83,7 +83,10 @@ pub view ResultsScreen(problem: Problem) {
     Window.focus(@cursor.id)
   }
 
-  <SectionHead title="Results" hint="Select cells, and press A, W, T, M or R. Delete clears them.">
+  <SectionHead
+    title="Results"
+    hint="Select cells, and press A, W, T, M, R, O or P. Delete clears them."
+  >
     <div class="row brushes" role="group" aria-label="Mark the selected cells">
       for verdict in Verdict.all {
         <button

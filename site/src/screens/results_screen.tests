@@ -88,7 +88,7 @@ test "the browser's shortcut for clearing its history doesn't clear results" {
 
 test "each of the sheet's keys changes a result by itself, and none does in a shortcut" {
   tab = open_results()
-  for key in ["w", "t", "m", "r", "delete", "a", "backspace"] {
+  for key in ["w", "t", "m", "r", "o", "p", "delete", "a", "backspace"] {
     before = row(tab, 1)
     for held in ["ctrl", "alt", "meta", "ctrl+shift"] {
       select_result(tab, 1, 1)
@@ -110,6 +110,8 @@ test "a Korean keyboard's keys give the verdicts that are printed on them" {
     ("ㅅ", "KeyT", Verdict.too_slow),
     ("ㅡ", "KeyM", Verdict.out_of_memory),
     ("ㄱ", "KeyR", Verdict.crashed),
+    ("ㅐ", "KeyO", Verdict.too_much_output),
+    ("ㅔ", "KeyP", Verdict.badly_presented),
   )
   expect verdict_for_key(KeyEvent { key, code }) == verdict
   expect verdict_for_key(KeyEvent { key, code, ctrl: true }) is none
