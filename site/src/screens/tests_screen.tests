@@ -113,6 +113,22 @@ test "a pasted list adds all of its tests or none" {
   expect tab.texts(css(".group-chips"))[12..].map(it => it.replace(" ", "")) == ["1234", "Nogroup"]
 }
 
+test "a pasted size with a space in its thousands is refused, and isn't taken for two" {
+  tab = open_tab("/")
+  go_to(tab, "Tests")
+  tab.click("Paste tests")
+  tab.type("One test to a line", "13-big 200 000 200 000 gen big")
+  tab.click("Add 1 test")
+  expect tab.count(css(".sizes")) == 12
+  expect tab.is_visible(
+    "Line 1: Q is “000”, which looks like the end of a larger number. Write a size with no spaces or leading zeros, as in 200,000 or 200000."
+  )
+  tab.type("One test to a line", "13-big 200,000 200,000 gen big\n14-none 200 0")
+  tab.click("Add 2 tests")
+  expect tab.texts(css(".sizes"))[12..] == ["N = 200,000, Q = 200,000", "N = 200, Q = 0"]
+  expect tab.texts(css(".group-chips"))[12..].map(it => it.replace(" ", "")) == ["4", "234"]
+}
+
 test "the tests can be searched by their input, and sorted by size" {
   tab = open_tab("/")
   go_to(tab, "Tests")
