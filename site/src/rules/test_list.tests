@@ -1,5 +1,6 @@
 import ./ids { ProblemId }
 import ./sample { sample_problem }
+import ./test_case { Amount }
 import ./wording { sizes_text }
 
 fn added_by(text: Str) -> List<Text> {
@@ -56,4 +57,26 @@ test "a line is added as it was meant, or is refused if a form would refuse one 
   } else {
     expect added_by(line) == ["13 | N = {n.notation.amount}, Q = {q.notation.amount} | {input}"]
   }
+}
+
+type Thousands = Int where 1 <= it <= 999
+type Units = Int where 0 <= it <= 99
+
+test "a size that's cut off from its thousands is refused, whatever follows it" (
+  thousands: Thousands,
+  units: Units,
+) {
+  size = "{thousands} {units.zero_pad(3)}"
+  expect added_by(
+    "13 1 1\n14 {size}{each("", " 5", " {size} gen big", " 000")}"
+  ) fails Refusal.bad_line(2, _)
+}
+
+test "sizes that are written plainly are added as they are" (n: Amount, q: Units) {
+  expect added_by("13 {n} {q} 010") == ["13 | N = {n.with_commas()}, Q = {q} | 010"]
+  expect added_by("007 {q} {n}") == ["007 | N = {q}, Q = {n.with_commas()} | "]
+}
+
+test "a leading zero is allowed where it can't be the end of a larger number" {
+  expect added_by(each("13\t200\t007", "13 200 07", "13 200 0007")) == ["13 | N = 200, Q = 7 | "]
 }
