@@ -114,7 +114,10 @@ a real one by hand.
 - **A test that a log has as both passed and failed** is recorded as failed. A single line that
   begins with a pass and goes on to name a failure gives no result, and is listed.
 - **In a pasted list with no tabs,** a size ends at the first space that isn't beside `*`, `×` or `^`,
-  or before `만`. So `200 000` is two cells.
+  or before `만`. So `200 000` is two cells, and a size of three digits that starts with 0 is refused.
+  That rule has a limit. It can't tell `200 500` from two sizes, and if the line's last size is
+  `200 000`, that's read as 200 with an input that starts `000`, as an input may. Write `200,000`, or
+  use tabs.
 - **A form is out of date** if another tab has edited, deleted or undone its record, or a size that
   it would rename or keep. A group's limit on a size that's gone is just left out. Undo never frees
   an id, so a form can't land on a record that was added later.

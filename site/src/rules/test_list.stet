@@ -4,6 +4,8 @@ import ./problem { Problem }
 import ./refusal { Refusal }
 import ./test_case { Input }
 
+const how_to_write = "Write a size with no spaces or leading zeros, as in 200,000 or 200000."
+
 // A spreadsheet puts tabs between its cells, which may then have spaces in them.
 fn cells_of(line: Str, size_count: Size) -> List<Str> {
   if line.has('\t') { return line.split('\t').list() }
@@ -32,6 +34,11 @@ fn end_of_size(text: Str) -> Size {
   text.size
 }
 
+// Without tabs, "200 000" is two cells, and only the second shows that they were meant as one.
+fn is_end_of_number(cell: Str) -> Bool {
+  cell.size == 3 and cell.starts_with("0") and cell.bytes.all(byte => byte.is_digit())
+}
+
 // Stops at the first line that's wrong, with the tests before it added.
 pub fn add_tests(edit problem: Problem, text: Str) {
   for index, line in text.lines() {
@@ -39,7 +46,15 @@ pub fn add_tests(edit problem: Problem, text: Str) {
     cells = cells_of(line, problem.dimensions.size)
     var input = Input {}
     for at, dimension in problem.dimensions {
-      input.sizes[dimension.id] = read_amount(cells.get(at + 1) else "")
+      cell = cells.get(at + 1) else ""
+      if not line.has('\t') and is_end_of_number(cell) {
+        fail Refusal.bad_line(
+          index + 1,
+          "{dimension.name} is “{cell}”, which looks like the end of a larger number. {how_to_write}",
+        )
+      }
+
+      input.sizes[dimension.id] = read_amount(cell)
         else fail Refusal.bad_line(index + 1, "{dimension.name} has to be a whole number.")
     }
 

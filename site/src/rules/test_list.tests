@@ -80,3 +80,9 @@ test "sizes that are written plainly are added as they are" (n: Amount, q: Units
 test "a leading zero is allowed where it can't be the end of a larger number" {
   expect added_by(each("13\t200\t007", "13 200 07", "13 200 0007")) == ["13 | N = 200, Q = 7 | "]
 }
+
+// README.md gives these two limits.
+test "a spaced size isn't noticed if its end could be a size, or falls in the input" {
+  expect added_by("13 200 500") == ["13 | N = 200, Q = 500 | "]
+  expect added_by("13 5 200 000 gen") == ["13 | N = 5, Q = 200 | 000 gen"]
+}
