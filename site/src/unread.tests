@@ -1,6 +1,6 @@
 // What becomes of a saved bank that can't be read.
-import test_tabs { BrowserTab, css, open_tab }
-import ./steps { go_to }
+import test_tabs { BrowserTab, css, open_tab, wait }
+import ./steps { add_test, go_to }
 
 with test_tabs
 
@@ -34,4 +34,81 @@ test "an unreadable bank is offered as a file, through changes and reloads, unti
   expect not tab.is_visible(css("main > .alert"))
   reload(tab)
   expect not tab.is_visible(css("main > .alert")) and tab.count(css(".test-name")) == 11
+}
+
+// The text of each file that the page offers.
+fn offered(tab: BrowserTab) -> List<Text> {
+  earlier = tab.downloads().size
+  for number in 1..=tab.count(css(".unread")) {
+    tab.click(css(".unread:nth-of-type({number}) button", text: "Save the text to a file"))
+  }
+
+  wait(2s)
+  tab.downloads()[earlier..].map(file => file.text())
+}
+
+table Damaged | text: Str {
+  cut_short   | `{"problems":[{"id":1,"name":"등불`
+  empty       | ""
+  spaced      | " [oops\r\n\t"
+}
+
+type Step = damage(Damaged, is_heard: Bool) | change | undo | reload | discard(is_sure: Bool)
+
+test "each unreadable text is offered exactly, whatever happens, until she says to discard it" (
+  first: Damaged,
+  steps: [Step; 5],
+) {
+  set_time_limit(120s)
+  tab = open_with(first.text)
+  var kept: List<Text> = [first.text]
+  for i, step in steps {
+    match step {
+      :damage(damaged, is_heard) => {
+        // Only a save sets a text aside, so there's one before the next damage lands on it.
+        add_test(tab, "before {i}", "1", "1")
+        tab.store(:unsent, "bank", damaged.text, is_heard: is_heard)
+        if not is_heard { add_test(tab, "after {i}", "1", "1") }
+        if not kept.has(damaged.text) { kept.push(damaged.text) }
+      }
+      :change => add_test(tab, "mine {i}", "1", "1")
+      :undo => tab.press("ctrl+z")
+      :reload => reload(tab)
+      :discard(is_sure) => if offered(tab).first() is some(text) {
+        tab.click(css(".unread:nth-of-type(1) button", text: "Discard the text"))
+        tab.click(if is_sure { "Discard" } else { "Keep it" })
+        if is_sure { kept.retain(other => other != text) }
+      }
+    }
+
+    expect offered(tab).sorted() == kept.sorted()
+  }
+}
+
+test "discarding the text after another tab has saved over it leaves that tab's work" {
+  tab = open_with("[oops")
+  other = open_tab("/")
+  go_to(other, "Tests")
+  tab.click("Discard the text")
+  other.click("Delete 01-sample")
+  tab.click("Discard")
+  expect offered(tab) == [] and offered(other) == []
+  reload(tab)
+  expect offered(tab) == [] and tab.count(css(".test-name")) == 11
+}
+
+test "with storage full the text is still offered, and discarding it loses no unsaved change" {
+  tab = open_with("[oops")
+  tab.set_storage_full(true)
+  tab.click("Delete 01-sample")
+  expect tab.is_visible(css(".unsaved")) and offered(tab) == ["[oops"]
+  is_still_full = each(false, true)
+  tab.set_storage_full(is_still_full)
+  tab.click("Discard the text")
+  tab.click("Discard")
+  expect tab.count(css(".test-name")) == 11 and tab.is_visible(css(".unsaved")) == is_still_full
+  if not is_still_full {
+    reload(tab)
+    expect offered(tab) == [] and tab.count(css(".test-name")) == 11
+  }
 }
