@@ -43,6 +43,10 @@ saved in this browser, which has room for about 5 MB, so record a large input by
 generates it. If a change can't be saved, an alert stays in sight and the browser asks before you
 leave. "Save to a file" makes a backup of the open problem.
 
+If what the browser has saved can't be read, the page starts again from the sample, and doesn't
+repair it. An alert offers the exact text as a file. It stays, through changes and reloads, until you
+discard that text and confirm. Each such text has an alert of its own.
+
 ## The rules, and what's proved
 
 These are proved, for every input, of the functions in site/src/rules. A proof says nothing about a
@@ -67,8 +71,10 @@ call that panics, as by running out of memory.
 | Deleting a single test is refused if it catches a solution that no other test catches at all, or in a group that it's in or may join, unless a warning of each such catch is passed along. There's no warning for any other catch. A problem has no third way to lose a test. | problem.stet, catches.stet |
 | A new problem is well formed, and so is one from a file: no id is used twice, no name is blank or repeated in its list, and no limit or result is for something that's gone. Every change keeps it so, even one that's refused. The backup of such a problem opens as it was saved. | problem.stet, problem_soundness.stet, problem_file.stet |
 
-One thing is proved of the page itself, in app.stet: it passes a warning along only after a yes in a
-dialog. That rests on Stet's model of a page, and what the dialog says is only tested.
+Two things are proved of the page itself, in app.stet. It passes a warning along only after a yes in
+a dialog, and it removes a key from the browser's storage only after one. Those rest on Stet's model
+of a page. What the dialogs say is only tested, and so is that an unreadable bank is set aside before
+it's saved over, is offered exactly, and is all that discarding it removes.
 
 The proofs stop at these points:
 

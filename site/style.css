@@ -41,6 +41,10 @@ html, body { background: var(--sidebar) }
 /* A save can fail wherever the page has been scrolled to. */
 .unsaved { position: sticky; top: 0.5rem; z-index: 10; background: linear-gradient(var(--destructive-soft) 0 0), var(--card) }
 
+.unread { display: flex; flex-wrap: wrap; align-items: center; gap: 0.5rem }
+.unread p { flex: 1 1 20rem; margin: 0 }
+.unread button { background: var(--card) }
+
 .problem-menu { min-width: 0 }
 .problem-menu span { overflow: hidden; text-overflow: ellipsis }
 .shelf { padding-block: 5rem }

@@ -1,6 +1,7 @@
 // Saves a problem to a file, and opens one.
 import browser
 import router
+import widgets/dialog
 import widgets/toasts
 import ./rules/problem { Problem }
 import ./rules/problem_file
@@ -29,6 +30,20 @@ pub action open_file(file: File) {
   }
 }
 
+action discard_unread(text: Text) {
+  skip if running
+
+  if await dialog.confirm(
+    "Discard the text that couldn't be read?",
+    detail: "It may hold your earlier work, and Undo won't bring it back. The problems that you see now will stay.",
+    accept: "Discard",
+    decline: "Keep it",
+    is_destructive: true,
+  ) {
+    store.discard_unread(text)
+  }
+}
+
 // Says so if the browser's copy of the bank can't be relied on.
 pub view StorageAlert() {
   task keep_unsaved_work {
@@ -41,9 +56,17 @@ pub view StorageAlert() {
     <p class="alert danger unsaved" role="alert">
       "This browser couldn't save your last change. Save the problem to a file before you leave."
     </p>
-  } else if store.is_unreadable {
-    <p class="alert danger" role="alert">
-      "What this browser had saved couldn't be read, so this is the sample problem."
-    </p>
+  }
+  for text in store.unread {
+    <div class="alert danger unread" role="alert">
+      <p>
+        "What this browser had saved couldn't be read, so the page started again from the sample problem. "
+        "The text ({text.size.with_noun("byte", "bytes")}) is kept until you discard it."
+      </p>
+      <button on.click={Files.download(File([text], "Unreadable bank.txt"))}>
+        "Save the text to a file"
+      </button>
+      <button on.click={discard_unread(text)}>"Discard the text"</button>
+    </div>
   }
 }

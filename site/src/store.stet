@@ -1,4 +1,5 @@
 // The bank as the browser keeps it, and which problem is open. Every change comes through here.
+import json
 import storage
 import extra/undo
 import widgets/toasts
@@ -9,15 +10,30 @@ import ./rules/refusal { Refusal }
 
 const max_undo_steps = 100
 const open_key = "open-problem"
+const bank_key = "bank"
+
+// Before the slot saves over text that it can't read, it copies that to a new key with this prefix.
+const unread_prefix = "bank.unread"
 
 // Undo would erase another tab's work, so it can't go back past that.
 live saved = storage.slot(
-  "bank",
+  bank_key,
   first_bank(),
   area: :unsent,
   shows_notice: false,
   on.outside_change: forget_history(),
 )
+
+// Each saved text that couldn't be read as a bank, and that hasn't been discarded.
+pub var unread = List<Text>()
+
+task notice_unread {
+  restart on @saved.is_unreadable
+
+  find_unread()
+}
+
+live other_tabs = storage.watch(bank_key, on.outside_change: find_unread())
 
 var history = undo.History<Bank>.new(max_undo_steps)
 
@@ -28,7 +44,6 @@ var open_id = ProblemId(Storage.get(:local, open_key)?.to_int() else 1)
 pub live problems = @saved.value.problems
 pub live problem: Problem? = @saved.value.find(@open_id)
 pub live has_save_failed = @saved.has_failed
-pub live is_unreadable = @saved.is_unreadable
 pub live is_first_visit = @saved.found is none and not @saved.is_unreadable
 pub live can_undo = @history.can_undo()
 pub live can_redo = @history.can_redo()
@@ -64,6 +79,7 @@ pub fn change_bank<E>(make_change: pure fn(edit Bank) fails E) fails E {
     replace(edit bank, changed)
   })
 
+  find_unread()
   if before == @saved.value { return }
   offer_undo.stop()
   @history.record(before)
@@ -94,10 +110,42 @@ pub fn travel(direction: Direction) {
 
   // This tab may not have heard of another's save, which the slot's `set` would erase.
   @saved.change(newest => if newest == seen { newest = copy bank })
+  find_unread()
   if @saved.value == bank and bank.changed_since(seen) is some(id) { open(id) }
 }
 
 fn forget_history() {
   offer_undo.stop()
   @history.clear()
+}
+
+// What's under a key, if that's a bank which couldn't be read.
+fn unread_at(key: Str) -> Text? {
+  if key.starts_with(unread_prefix) { return Storage.get(:unsent, key) }
+  if key != bank_key or not @saved.is_unreadable { return none }
+
+  // This tab may not have heard that another has saved a good bank there.
+  text = try Storage.get(:unsent, key)
+  if json.try_decode<Bank>(text) is none { text } else { none }
+}
+
+fn find_unread() {
+  @unread.clear()
+  for key in Storage.keys(:unsent) {
+    if unread_at(key) is some(text) and not @unread.has(text) { @unread.push(text) }
+  }
+}
+
+// This goes by the text, since a save in any tab may have moved it to another key.
+pub fn discard_unread(text: Str) {
+  // The slot starts afresh if its own text goes, so what it couldn't save is saved again.
+  (bank, is_unsaved) = (copy @saved.value, @saved.has_failed and unread_at(bank_key) == text)
+
+  // If the browser refuses to remove one, it's found again, and its alert stays.
+  for key in Storage.keys(:unsent) {
+    if unread_at(key) == text { _ = Storage.set(:unsent, key, none) }
+  }
+
+  if is_unsaved { @saved.set(bank) }
+  find_unread()
 }

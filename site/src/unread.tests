@@ -1,6 +1,8 @@
 // What becomes of a saved bank that can't be read.
-import test_tabs { BrowserTab, css, open_tab, wait }
-import ./steps { add_test, go_to }
+import json
+import test_tabs { BrowserTab, becomes_true, css, open_tab }
+import ./rules/bank { first_bank }
+import ./steps { choose, go_to }
 
 with test_tabs
 
@@ -38,12 +40,12 @@ test "an unreadable bank is offered as a file, through changes and reloads, unti
 
 // The text of each file that the page offers.
 fn offered(tab: BrowserTab) -> List<Text> {
-  earlier = tab.downloads().size
-  for number in 1..=tab.count(css(".unread")) {
+  (earlier, count) = (tab.downloads().size, tab.count(css(".unread")))
+  for number in 1..=count {
     tab.click(css(".unread:nth-of-type({number}) button", text: "Save the text to a file"))
   }
 
-  wait(2s)
+  expect becomes_true(2s, () => tab.downloads().size == earlier + count)
   tab.downloads()[earlier..].map(file => file.text())
 }
 
@@ -53,6 +55,8 @@ table Damaged | text: Str {
   spaced      | " [oops\r\n\t"
 }
 
+fn change(tab: BrowserTab) { choose(tab, "Add the sample problem") }
+
 type Step = damage(Damaged, is_heard: Bool) | change | undo | reload | discard(is_sure: Bool)
 
 test "each unreadable text is offered exactly, whatever happens, until she says to discard it" (
@@ -61,19 +65,20 @@ test "each unreadable text is offered exactly, whatever happens, until she says 
 ) {
   set_time_limit(120s)
   tab = open_with(first.text)
+  go_to(tab, "Groups")  // It's the quickest screen to draw.
   var kept: List<Text> = [first.text]
-  for i, step in steps {
+  for step in steps {
     match step {
       :damage(damaged, is_heard) => {
         // Only a save sets a text aside, so there's one before the next damage lands on it.
-        add_test(tab, "before {i}", "1", "1")
+        change(tab)
         tab.store(:unsent, "bank", damaged.text, is_heard: is_heard)
-        if not is_heard { add_test(tab, "after {i}", "1", "1") }
+        if not is_heard { change(tab) }
         if not kept.has(damaged.text) { kept.push(damaged.text) }
       }
-      :change => add_test(tab, "mine {i}", "1", "1")
+      :change => change(tab)
       :undo => tab.press("ctrl+z")
-      :reload => reload(tab)
+      :reload => tab.reload()
       :discard(is_sure) => if offered(tab).first() is some(text) {
         tab.click(css(".unread:nth-of-type(1) button", text: "Discard the text"))
         tab.click(if is_sure { "Discard" } else { "Keep it" })
@@ -111,4 +116,20 @@ test "with storage full the text is still offered, and discarding it loses no un
     reload(tab)
     expect offered(tab) == [] and tab.count(css(".test-name")) == 11
   }
+}
+
+test "a tab that missed a save over the text doesn't take the new bank for an unreadable one" {
+  tab = open_with("[oops")
+  tab.store(:unsent, "bank.unread", "[oops", is_heard: false)
+  tab.store(:unsent, "bank", json.encode(first_bank()), is_heard: false)
+  tab.click("Discard the text")
+  tab.click("Discard")
+  expect offered(tab) == [] and tab.stored(:unsent, "bank") == json.encode(first_bank())
+}
+
+test "a second unreadable text, even an empty one, is offered beside the first" {
+  tab = open_with("[oops")
+  tab.click("Delete 01-sample")
+  tab.store(:unsent, "bank", "")
+  expect offered(tab).sorted() == ["", "[oops"]
 }
