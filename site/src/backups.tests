@@ -1,5 +1,5 @@
 import json
-import test_tabs { css, open_tab }
+import test_tabs { BrowserTab, css, open_tab }
 import ./rules/bank { first_bank }
 import ./steps { add_test, go_to, open_text, sample_scores, scores }
 
@@ -76,4 +76,46 @@ test "saving a problem that the browser had kept damaged says that its file won'
   tab.store(:unsent, "bank", damaged)
   tab.click("Save to a file")
   expect tab.is_visible(warning) and tab.downloads().size == 2
+}
+
+// The next id is 5, which the solution has ticked and the test has a size for.
+const edited_problem = """
+  \{"id": 1, "name": "By hand", "last_id": 4,
+   "dimensions": [\{"id": 1, "name": "N"}],
+   "groups": [\{"id": 2, "points": 40, "limits": []}],
+   "solutions": [\{"id": 3, "name": "Wrong", "intent": \{"kind": "wrong", "earns": [5]}}],
+   "tests": [\{"id": 4, "name": "1", "input": \{"sizes": [[1, 9], [5, 7]]}, "results": [[3, "wrong_answer"]]}]}
+  """
+
+// The page may have saved such a problem already, in the bank or in a backup.
+fn open_edited_problem(is_in_bank: Bool) -> BrowserTab {
+  tab = open_tab("/")
+  if is_in_bank {
+    tab.store(:unsent, "bank", "\{\"problems\": [{edited_problem}], \"last_id\": 1}")
+  } else {
+    open_text(tab, "\{\"format\": \"contest-test-case-bank/1\", \"problem\": {edited_problem}}")
+  }
+
+  expect tab.texts(css("h1")) == ["By hand"] and scores(tab) == "0"
+  tab
+}
+
+test "a file's tick for a group that doesn't exist yet isn't for the next one" {
+  tab = open_edited_problem(each(false, true))
+  go_to(tab, "Groups")
+  tab.click("Add group")
+  tab.type("Points", "60")
+  tab.click("Save group")
+  expect tab.has_text(css(".problem-head"), "2 groups · 1 solution · 100 points")
+  expect scores(tab) == "0" and tab.texts(css(".deserved")) == ["0"]
+}
+
+test "a file's value for a size that doesn't exist yet isn't for the next one" {
+  tab = open_edited_problem(each(false, true))
+  tab.click("Edit name and sizes")
+  tab.click("Add a size")
+  tab.type("Size 2", "Q")
+  tab.click("Save problem")
+  go_to(tab, "Tests")
+  expect tab.texts(css(".sizes")) == ["N = 9, Q = ?"] and scores(tab) == "0"
 }
