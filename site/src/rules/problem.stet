@@ -41,6 +41,8 @@ pub type Problem {
   // Whatever is changed, and even if the change is refused, a backup can still be opened.
   claim every method { not (old self).is_sound() or @is_sound() }
   claim every method { @last_id >= old @last_id }
+  // Whatever a file has said about an id, a group or a size that's added later starts afresh.
+  claim every method { @adds_only_fresh_records_to(old self) }
   // There's no way round the checks that these two make before they delete a test.
   claim every method except [remove_test, trim] {
     every test in old @tests { has_id(@tests, test.id) }

@@ -58,3 +58,15 @@ spec fn Problem.has_sound_names(self) -> Bool {
     and @solutions.all_distinct(it => unicode.name_key(it.name))
     and @tests.all_distinct(it => unicode.name_key(it.name))
 }
+
+// Whether no new group had been ticked, and no test had a value for a new size.
+spec fn Problem.adds_only_fresh_records_to(self, earlier: Problem) -> Bool {
+  (every group in @groups {
+    earlier.is_group_id(Int(group.id))
+      or every solution in earlier.solutions { not solution.intent.earns.has(group.id) }
+  })
+    and (every dimension in @dimensions {
+      earlier.is_dimension_id(Int(dimension.id))
+        or every test in earlier.tests { not test.input.sizes.has(dimension.id) }
+    })
+}
