@@ -70,6 +70,7 @@ call that panics, as by running out of memory.
 | Even if the proposal has gone out of date, deleting its spare tests changes no score, and takes no test that wasn't listed, has been pinned since, or is the last to catch a solution. It leaves a listed test only if that's now needed. | problem.stet |
 | Deleting a single test is refused if it catches a solution that no other test catches at all, or in a group that it's in or may join, unless a warning of each such catch is passed along. There's no warning for any other catch. A problem has no third way to lose a test. | problem.stet, catches.stet |
 | A new problem is well formed, and so is one from a file: no id is used twice, no name is blank or repeated in its list, and no limit or result is for something that's gone. Every change keeps it so, even one that's refused. The backup of such a problem opens as it was saved. | problem.stet, problem_soundness.stet, problem_file.stet |
+| No solution has a tick for a group that has just been added, and no test has a value for a size that has, whatever a file said about their ids. | problem.stet, problem_soundness.stet |
 
 Two things are proved of the page itself, in app.stet. It passes a warning along only after a yes in
 a dialog, and it removes a key from the browser's storage only after one. Those rest on Stet's model
@@ -84,8 +85,6 @@ The proofs stop at these points:
 - A problem that comes from the browser's storage is checked only for its shape and its tests' ids.
   If a hand or an earlier version has left it ill formed, the rules about backups and about a new
   solution's results don't cover it. "Save to a file" checks each time, and says if the file won't open.
-- Well formed says nothing of the ids in a solution's ticks or a test's sizes. In a file that was
-  edited by hand, one that hasn't been given out yet will apply to the group or size that gets it.
 - Undo puts back a whole earlier version, so the claims about a change don't cover it.
 
 It's checked at run time that a file is well formed, and that a problem's name isn't blank.
@@ -124,6 +123,8 @@ a real one by hand.
   That rule has a limit. It can't tell `200 500` from two sizes, and if the line's last size is
   `200 000`, that's read as 200 with an input that starts `000`, as an input may. Write `200,000`, or
   use tabs.
+- **A file that ticks a group which doesn't exist still opens,** and so does one with a value for such
+  a size. They count for nothing, since no later group or size is given that id.
 - **A form is out of date** if another tab has edited, deleted or undone its record, or a size that
   it would rename or keep. A group's limit on a size that's gone is just left out. Undo never frees
   an id, so a form can't land on a record that was added later.

@@ -19,7 +19,8 @@ const config = site.Config { base: "./" }
 // question.
 claim before Problem.remove_test(_, _, warned) { warned.is_empty() or dialog.confirm returned true }
 
-// Nothing is removed from the browser's storage without a yes, and that includes an unreadable bank.
+// Nothing is removed from the browser's storage without a yes, and that includes an unreadable
+// bank.
 claim before Storage.set(_, _, value) { value is not none or dialog.confirm returned true }
 
 const commands: List<Command<Direction>> = [

@@ -67,7 +67,11 @@ view ClearingWarning(problem: Problem, at: Size) {
 
   <p class="alert warning" role="status">
     "The input has changed, so saving clears its {test.results.size.with_noun("result", "results")}."
-    if not lost.certain.is_empty() { " It's the only test that catches {lost.certain.join("; ")}." }
-    if not lost.possible.is_empty() { " It may be the only test to catch {lost.possible.join("; ")}." }
+    if not lost.certain.is_empty() {
+      " It's the only test that catches {lost.certain.join("; ")}."
+    }
+    if not lost.possible.is_empty() {
+      " It may be the only test to catch {lost.possible.join("; ")}."
+    }
   </p>
 }

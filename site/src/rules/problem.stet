@@ -86,10 +86,35 @@ pub fn Problem.rename(edit self, name: Str) {
   @name = name
 }
 
-fn Problem.new_id(edit self) -> Int {
+// A file may have a tick or a size for an id that hasn't been given out, so a new group or
+// dimension passes over those. Refusing the file would shut out the backups that have been made of
+// it since.
+fn Problem.new_id(edit self, passed_over: [Int] = []) -> Int {
+  claim identical(self, Problem { ..old self, last_id: @last_id })
+  claim succeeds == (any id in old @last_id + 1..=max_id { not passed_over.has(id) })
+  claim if fails {
+    @last_id == old @last_id
+  } else {
+    old @last_id < result <= max_id and result == @last_id and not passed_over.has(result)
+  }
+
   if @last_id >= max_id { fail Refusal.out_of_ids }
-  @last_id += 1
-  @last_id
+  unfit = Set.of(passed_over)
+  for id in @last_id + 1..=max_id {
+    if unfit.has(id) { continue }
+    @last_id = id
+    return id
+  }
+
+  fail Refusal.out_of_ids
+}
+
+fn Problem.ticked_ids(self) -> List<Int> {
+  @solutions.flat_map(solution => solution.intent.earns.map(id => Int(id)))
+}
+
+fn Problem.measured_ids(self) -> List<Int> {
+  @tests.flat_map(test => test.input.sizes.keys().map(id => Int(id)))
 }
 
 // Makes sure that no id which `other` has given out is given out again.
@@ -137,7 +162,7 @@ pub fn Problem.known_limits(self, limits: Map<DimensionId, Amount>) -> Map<Dimen
 
 pub fn Problem.add_dimension(edit self, typed: Str) -> ignorable DimensionId {
   name = free_name(typed, @dimensions.map(other => other.name))
-  id = DimensionId(@new_id())
+  id = DimensionId(@new_id(passed_over: @measured_ids()))
   @dimensions.push(Dimension { id, name })
   id
 }
@@ -165,7 +190,10 @@ pub fn Problem.set_dimensions(edit self, wanted: [NamedDimension]) {
       fail Refusal.gone
     }
 
-    dimensions.push(Dimension { id: row.id else DimensionId(@new_id()), name })
+    dimensions.push(Dimension {
+      id: row.id else DimensionId(@new_id(passed_over: @measured_ids())),
+      name,
+    })
   }
 
   for edit group in @groups {
@@ -180,12 +208,15 @@ pub fn Problem.add_group(
   points: Points,
   limits: Map<DimensionId, Amount>,
 ) -> ignorable GroupId {
-  claim succeeds == (old @last_id < max_id)
+  claim succeeds == (any number in old @last_id + 1..=max_id {
+    every solution in @solutions { not solution.intent.earns.has(GroupId(number)) }
+  })
+
   claim if succeeds {
     @groups == old @groups + [Group { id: result, points, limits: (old self).known_limits(limits) }]
   }
 
-  id = GroupId(@new_id())
+  id = GroupId(@new_id(passed_over: @ticked_ids()))
   @groups.push(Group { id, points, limits: @known_limits(limits) })
   id
 }
