@@ -1,4 +1,6 @@
+import json
 import test_tabs { BrowserTab, css, open_tab }
+import ../rules/bank { first_bank }
 import ../steps { go_to, sample_scores, scores }
 
 with test_tabs
@@ -50,4 +52,16 @@ test "a pinned test is kept, in place of its twin" {
   expect tab.copied() == "01-sample\n02-one-lantern\n05-mid-random\n08-long-bright\n11-large-wide\n"
   tab.click("Pin 01-sample")
   expect tab.is_visible("Delete 8 tests")
+}
+
+test "a tab that missed another's pin keeps that test, and says how many really went" {
+  tab = open_proposal()
+  var bank = first_bank()
+  bank.problems[0].pin_test(bank.problems[0].tests[0].id, true)
+  tab.store(:unsent, "bank", json.encode(bank), is_heard: false)
+  tab.click("Delete 8 tests")
+  expect tab.texts(css(".kept strong")).map(name => name[..2]) == ["01", "02", "06", "08", "11"]
+  expect tab.is_visible("Deleted 7 tests. No score has changed.")
+  tab.click("Undo")
+  expect tab.has_text(css(".problem-head"), "12 tests") and tab.is_visible("Delete 7 tests")
 }
