@@ -2,8 +2,9 @@
 import json
 import test_tabs { BrowserTab, css, open_tab, role }
 import ./rules/bank { Bank, first_bank }
+import ./rules/proposal { propose }
 import ./rules/test_case { Input }
-import ./steps { add_test, go_to }
+import ./steps { add_test, go_to, select_result }
 
 with test_tabs
 
@@ -98,4 +99,46 @@ test "on any screen, the page warns for just as long as there's something unsave
   tab.reload()
   expect tab.browser_messages().has("Leave site?") != is_saved_later
   expect saved_tests().has("mine") == is_saved_later
+}
+
+// What another tab does to the sample, unheard, to a test that's proposed for deletion.
+type Missed = nothing | pin | delete
+
+test "the count of deleted tests is the number that went, whatever the tab had missed" (
+  missed: [Missed; 3],
+  is_rest_pinned: Bool,
+) {
+  tab = open_tab("/")
+  go_to(tab, "Smaller set")
+  var bank = first_bank()
+  spare = propose(bank.problems[0]).dropped.map(test => test.id)
+  for i, id in spare {
+    match missed.get(i) else (if is_rest_pinned { Missed.pin } else { :nothing }) {
+      :nothing => {}
+      :pin => bank.problems[0].pin_test(id, true)
+      :delete => _ = bank.problems[0].trim([id])
+    }
+  }
+
+  tab.store(:unsent, "bank", json.encode(bank), is_heard: false)
+  tab.click("Delete 8 tests")
+  gone = bank.problems[0].tests.size - stored_bank(tab).problems[0].tests.size
+  expect tab.is_visible("Deleted {gone.with_noun("test", "tests")}. No score has changed.")
+  expect tab.is_visible("Undo") == (gone > 0)
+}
+
+test "the count of tests marked as passed is the number that were, whatever the tab had missed" {
+  tab = open_tab("/")
+  go_to(tab, "Results")
+  select_result(tab, 11, 7)
+  (missing, said) = each((0, "0 tests"), (1, "1 test"), (3, "3 tests"))
+  var bank = first_bank()
+  edit theirs = bank.problems[0]
+  solution = theirs.solutions[6].id
+  theirs.accept_missing(solution)
+  for at in 0..missing { theirs.record(theirs.tests[at].id, solution, none) }
+  tab.store(:unsent, "bank", json.encode(bank), is_heard: false)
+  tab.click("Mark the rest AC")
+  expect tab.is_visible("Marked {said} as passed by Slow input.")
+  expect tab.is_visible("Undo") == (missing > 0)
 }
