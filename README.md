@@ -60,14 +60,14 @@ call that panics, as by running out of memory.
 | A correct solution deserves every group, and any other just those that were ticked. Its standing in a group is the one of the five that its results and what it deserves call for. | solution.stet, report.stet |
 | A problem is called fair exactly when it has groups and solutions, and each solution is accepted on all the tests that are in or may join each group that it deserves, which has to have some, and is caught in each other group. Then every score is decided, and is the one deserved. | report.stet |
 | There's a finding of something unfair exactly when a solution slips through a group, or fails one that it deserves. | findings.stet |
-| Recording results changes only the cells that were named, each to the last verdict given for it. "Mark the rest AC" fills only the empty cells of its column, so it never hides a failure. Clearing a column, or deleting a solution, empties that column and no other. | problem_results.stet, problem.stet |
+| Recording results changes only the cells that were named, each to the last verdict given for it. "Mark the rest AC" fills only the empty cells of its column, so it never hides a failure, and counts them. Clearing a column, or deleting a solution, empties that column and no other. | problem_results.stet, problem.stet |
 | Changing a test's input or one of its recorded sizes clears its results, and no other test's. Renaming it or filling in a size keeps them. | test_case.stet, problem.stet |
 | No other change to a problem touches a result or an input, apart from deleting its test. A new test or solution starts with no results. | problem.stet |
 | Only a change to a group or to the list of sizes touches the groups, and the second just lifts the limits on sizes that have gone. Only a change to a solution, or deleting a group, touches the solutions. Adding a problem leaves the others as they were. | problem.stet, bank.stet |
 | Editing a test, a group, a solution or a problem's name and sizes never replaces a value that differs from the one that the edit started from. | problem.stet, bank.stet |
 | The smaller set gives every recorded solution the same score, and the same outcome in each group. It empties no group, and keeps every test that's pinned, fits no group, may join another once its sizes are filled in, or has a missing result that could still matter. No single test in it could go too. | proposal.stet, trimming.stet |
 | Every test is listed to keep or to drop, and not both. Deleting those to drop leaves exactly those to keep. | proposal.stet |
-| Even if the proposal has gone out of date, deleting its spare tests changes no score, and takes no test that wasn't listed, has been pinned since, or is the last to catch a solution. It leaves a listed test only if that's now needed. | problem.stet |
+| Even if the proposal has gone out of date, deleting its spare tests changes no score, and takes no test that wasn't listed, has been pinned since, or is the last to catch a solution. It leaves a listed test only if that's now needed, and counts those that went. | problem.stet |
 | Deleting a single test is refused if it catches a solution that no other test catches at all, or in a group that it's in or may join, unless a warning of each such catch is passed along. There's no warning for any other catch. A problem has no third way to lose a test. | problem.stet, catches.stet |
 | A new problem is well formed, and so is one from a file: no id is used twice, no name is blank or repeated in its list, and no limit or result is for something that's gone. Every change keeps it so, even one that's refused. The backup of such a problem opens as it was saved. | problem.stet, problem_soundness.stet, problem_file.stet |
 | No solution has a tick for a group that has just been added, and no test has a value for a size that has, whatever a file said about their ids. | problem.stet, problem_soundness.stet |

@@ -71,18 +71,33 @@ pub fn attempt(make_change: pure fn(edit Problem) fails Refusal) -> ignorable Bo
   true
 }
 
-pub fn change_bank<E>(make_change: pure fn(edit Bank) fails E) fails E {
-  before = @saved.change(bank => {
+// The same, for a change that returns how many tests it touched, and whose `news` gives that
+// number. It can't be taken from the screen, since this tab may not have heard of another's save.
+pub fn attempt_and_count(
+  make_change: pure fn(edit Problem) -> Int fails Refusal,
+  news: fn(Int) -> Text,
+) {
+  id = @open_id
+  count = change_bank(bank => make_change(edit bank.problems[bank.position_of(id)])) catch refusal {
+    return toasts.show("{refusal}", kind: :error)
+  }
+
+  if count > 0 { offer_undo(news(count)) } else { toasts.show(news(count)) }
+}
+
+pub fn change_bank<R: Owned, E>(make_change: pure fn(edit Bank) -> R fails E) -> R fails E {
+  (answer, before) = @saved.change(bank => {
     // The change is made on a copy, so that a refusal partway through leaves nothing behind.
     var changed = copy bank
-    make_change(edit changed)
-    replace(edit bank, changed)
+    made = make_change(edit changed)
+    (made, replace(edit bank, changed))
   })
 
   find_unread()
-  if before == @saved.value { return }
+  if before == @saved.value { return answer }
   offer_undo.stop()
   @history.record(before)
+  answer
 }
 
 pub fn add_problem(added: Problem) {

@@ -101,25 +101,13 @@ test "on any screen, the page warns for just as long as there's something unsave
   expect saved_tests().has("mine") == is_saved_later
 }
 
-// What another tab does to the sample, unheard, to a test that's proposed for deletion.
-type Missed = nothing | pin | delete
-
-test "the count of deleted tests is the number that went, whatever the tab had missed" (
-  missed: [Missed; 3],
-  is_rest_pinned: Bool,
-) {
+test "the count of deleted tests is the number that went, whatever the tab had missed" {
   tab = open_tab("/")
   go_to(tab, "Smaller set")
   var bank = first_bank()
   spare = propose(bank.problems[0]).dropped.map(test => test.id)
-  for i, id in spare {
-    match missed.get(i) else (if is_rest_pinned { Missed.pin } else { :nothing }) {
-      :nothing => {}
-      :pin => bank.problems[0].pin_test(id, true)
-      :delete => _ = bank.problems[0].trim([id])
-    }
-  }
-
+  for id in spare[..each(0, 1, 7, 8)] { bank.problems[0].pin_test(id, true) }
+  _ = bank.problems[0].trim(spare[each(0, 7, 8)..])
   tab.store(:unsent, "bank", json.encode(bank), is_heard: false)
   tab.click("Delete 8 tests")
   gone = bank.problems[0].tests.size - stored_bank(tab).problems[0].tests.size

@@ -63,7 +63,6 @@ test "each unreadable text is offered exactly, whatever happens, until she says 
   first: Damaged,
   steps: [Step; 5],
 ) {
-  set_time_limit(120s)
   tab = open_with(first.text)
   go_to(tab, "Groups")  // It's the quickest screen to draw.
   var kept: List<Text> = [first.text]

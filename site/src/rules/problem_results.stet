@@ -87,7 +87,12 @@ pub fn Problem.record_all(edit self, entries: [Entry]) {
 }
 
 // Most results are passes, so it's quickest to record the failures and then accept the rest.
-pub fn Problem.accept_missing(edit self, solution: SolutionId) {
+// Returns how many that was.
+pub fn Problem.accept_missing(edit self, solution: SolutionId) -> ignorable Int {
+  claim if succeeds {
+    result == (old @tests).count(test => not test.results.has(solution))
+  }
+
   claim succeeds == (old self).has_solution(solution)
   claim if fails { identical(self, old self) }
   claim identical(self, Problem { ..old self, tests: @tests })
@@ -107,9 +112,12 @@ pub fn Problem.accept_missing(edit self, solution: SolutionId) {
   }
 
   if not @solutions.any(other => other.id == solution) { fail Refusal.gone }
+  count = @tests.count(test => test.awaits(solution))
   for edit test in @tests {
     if test.awaits(solution) { test.record(solution, :accepted) }
   }
+
+  count
 }
 
 pub fn Problem.clear_results(edit self, solution: SolutionId) {

@@ -6,10 +6,11 @@ import ../rules/solution { Solution }
 import ../rules/wording { score_text }
 import ../store
 
-fn accept_missing(solution: Solution, count: Int) {
-  if store.attempt(problem => problem.accept_missing(solution.id)) {
-    store.offer_undo("Marked {count.with_noun("test", "tests")} as passed by {solution.name}.")
-  }
+fn accept_missing(solution: Solution) {
+  store.attempt_and_count(
+    problem => problem.accept_missing(solution.id),
+    count => "Marked {count.with_noun("test", "tests")} as passed by {solution.name}.",
+  )
 }
 
 fn clear_results(solution: Solution) {
@@ -29,9 +30,7 @@ pub view SolutionBar(problem: Problem, solution: Solution) {
       if missing > 0 { " It has {missing.with_noun("result", "results")} missing." }
     </p>
     <button on.click={navigation.open(:judge_log(solution))}>"Paste a judge's log"</button>
-    <button disabled={missing == 0} on.click={accept_missing(solution, missing)}>
-      "Mark the rest AC"
-    </button>
+    <button disabled={missing == 0} on.click={accept_missing(solution)}>"Mark the rest AC"</button>
     <button disabled={missing == problem.tests.size} on.click={clear_results(solution)}>
       "Clear column"
     </button>

@@ -14,9 +14,10 @@ import ./first_steps { is_set_up }
 import ./parts { GroupChips, SectionHead }
 
 fn delete_tests(dropped: [TestCase]) {
-  if store.attempt(problem => _ = problem.trim(dropped.map(test => test.id))) {
-    store.offer_undo("Deleted {dropped.size.with_noun("test", "tests")}. No score has changed.")
-  }
+  store.attempt_and_count(
+    problem => problem.trim(dropped.map(test => test.id)),
+    count => "Deleted {count.with_noun("test", "tests")}. No score has changed.",
+  )
 }
 
 fn toggle_pin(test: TestCase) {
