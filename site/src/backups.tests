@@ -87,15 +87,20 @@ const edited_problem = """
    "tests": [\{"id": 4, "name": "1", "input": \{"sizes": [[1, 9], [5, 7]]}, "results": [[3, "wrong_answer"]]}]}
   """
 
-// The page may have saved such a problem already, in the bank or in a backup.
-fn open_edited_problem(is_in_bank: Bool) -> BrowserTab {
+fn open_saved(problem: Str, is_in_bank: Bool) -> BrowserTab {
   tab = open_tab("/")
   if is_in_bank {
-    tab.store(:unsent, "bank", "\{\"problems\": [{edited_problem}], \"last_id\": 1}")
+    tab.store(:unsent, "bank", "\{\"problems\": [{problem}], \"last_id\": 1}")
   } else {
-    open_text(tab, "\{\"format\": \"contest-test-case-bank/1\", \"problem\": {edited_problem}}")
+    open_text(tab, "\{\"format\": \"contest-test-case-bank/1\", \"problem\": {problem}}")
   }
 
+  tab
+}
+
+// The page may have saved such a problem already, in the bank or in a backup.
+fn open_edited_problem(is_in_bank: Bool) -> BrowserTab {
+  tab = open_saved(edited_problem, is_in_bank)
   expect tab.texts(css("h1")) == ["By hand"] and scores(tab) == "0"
   tab
 }
@@ -118,4 +123,24 @@ test "a file's value for a size that doesn't exist yet isn't for the next one" {
   tab.click("Save problem")
   go_to(tab, "Tests")
   expect tab.texts(css(".sizes")) == ["N = 9, Q = ?"] and scores(tab) == "0"
+}
+
+// As the page wrote it when there were five verdicts. Group 2 and size 8 have been deleted since
+// the tick and the value that name them.
+const earlier_problem = """
+  \{"id":1,"name":"Earlier","dimensions":[\{"id":1,"name":"N"}],"groups":[\{"id":9,"points":100,"limits":[[1,5]]}],
+  "tests":[\{"id":10,"name":"1","is_pinned":false,"input":\{"sizes":[[1,5],[8,3]],"text":""},
+  "results":[[3,"accepted"],[4,"wrong_answer"],[5,"too_slow"],[6,"out_of_memory"],[7,"crashed"]]}],
+  "solutions":[\{"id":3,"name":"a","intent":\{"kind":"correct","note":"","earns":[]}},
+  \{"id":4,"name":"w","intent":\{"kind":"wrong","note":"","earns":[2]}},
+  \{"id":5,"name":"t","intent":\{"kind":"slow","note":"","earns":[]}},
+  \{"id":6,"name":"m","intent":\{"kind":"slow","note":"","earns":[]}},
+  \{"id":7,"name":"r","intent":\{"kind":"wrong","note":"","earns":[]}}],"last_id":10}
+  """
+
+test "a bank or a backup that an earlier version saved opens with all its results" {
+  tab = open_saved(earlier_problem, each(false, true))
+  expect scores(tab) == "100 0 0 0 0"
+  go_to(tab, "Results")
+  expect tab.texts(css("tbody .verdict")) == ["AC", "WA", "TLE", "MLE", "RE"]
 }
