@@ -45,7 +45,8 @@ leave. "Save to a file" makes a backup of the open problem.
 
 If what the browser has saved can't be read, the page starts again from the sample, and doesn't
 repair it. An alert offers the exact text as a file. It stays, through changes and reloads, until you
-discard that text and confirm. Each such text has an alert of its own.
+discard that text and confirm. Each such text has an alert of its own. If there's no room to keep a
+copy of it, changes can't be saved until it's discarded.
 
 ## The rules, and what's proved
 
@@ -111,7 +112,7 @@ a real one by hand.
 
 - **Limits are upper limits,** so a small test is in the larger groups too. For a subtask such as
   "every A is 1", add a size called "max A". A test stays out of a group that limits a size which it
-  doesn't have.
+  doesn't have, but a solution has to pass it before that group awards its points.
 - **What a solution deserves is a set of groups,** since the right total can come from the wrong
   ones. A correct solution deserves them all, and any other deserves only those that you tick.
 - **The smaller set never empties a group,** and keeps a test that fits no group, whose sizes are

@@ -132,3 +132,17 @@ test "a second unreadable text, even an empty one, is offered beside the first" 
   tab.store(:unsent, "bank", "")
   expect offered(tab).sorted() == ["", "[oops"]
 }
+
+// A browser has no room for two of these.
+test "a text that's too large to set aside isn't saved over" {
+  text = "[oops " + "x".repeat(4_000_000)
+  tab = open_with(text)
+  tab.click("Delete 01-sample")
+  expect tab.is_visible(css(".unsaved"))
+  expect offered(tab).map(it => it == text) == [true]
+  tab.click("Discard the text")
+  tab.click("Discard")
+  expect not tab.is_visible(css("main > .alert"))
+  reload(tab)
+  expect not tab.is_visible(css("main > .alert")) and tab.count(css(".test-name")) == 11
+}
