@@ -48,6 +48,38 @@ repair it. An alert offers the exact text as a file. It stays, through changes a
 discard that text and confirm. Each such text has an alert of its own. If there's no room to keep a
 copy of it, changes can't be saved until it's discarded.
 
+## Times and the time limit
+
+A problem may have a time limit, from 1 ms to 60 s. It can be changed, but not removed, except by
+Undo. A result may have a time. Either is a number with ms, s, sec or 초, rounded up to whole
+milliseconds. With no limit, results count as recorded. With one, they count as below, and scores,
+findings, the warning on deleting and the smaller set all go by that.
+
+| Recorded | Counts as that | Otherwise |
+|-|-|-|
+| AC, with a time | at a limit of that time or more | TLE |
+| TLE, with the time at which it was stopped | at a limit of that time or less | missing |
+| AC, with no time | at the limit that it was recorded under, or more | missing |
+| TLE, with no time | at the limit that it was recorded under, or less | missing |
+| Any other failure | at every limit | |
+
+- **The first limit** is the one that the results so far were recorded under.
+- **A verdict key** replaces a result with one that has no time. "Mark the rest AC" fills only cells
+  that are really empty.
+- **A log's line gives its first time** after the test's name, just before the verdict or anywhere
+  after it. That rule has a limit: it can't tell what a time is for. `AC (limit 2 s) 310 ms` is read
+  as 2 s, `AC 1 min 5 s` as 5 s, and `AC 1 100 ms` as 100 ms. Take such words out, or type the time.
+- **Of two runs in one log** with the same verdict, the longer time is kept. A later log replaces the
+  result, time and all, since the solution may have changed.
+- **The range** is the limits at which every correct or slow solution is known to pass the groups
+  that it deserves, and to fail the others. Wrong solutions have no say in it.
+- **Two findings give advice,** about any solution: that it passes a group which it deserves, but
+  with a time over half the limit, or fails one which it doesn't, but would pass at twice the limit.
+- **The smaller set keeps the hardest tests,** with or without a limit. That's a test with each
+  correct or slow solution's longest time over all the groups that it deserves, one with a slow
+  solution's longest time in each other group, and one at each size limit that a group's tests reach.
+  A time counts here whatever its verdict.
+
 ## The rules, and what's proved
 
 These are proved, for every input, of the functions in site/src/rules. A proof says nothing about a
