@@ -28,7 +28,7 @@ fn read_factor(text: Str) -> Int? {
 }
 
 // A comma has to be where it would separate thousands, so that "1,5" isn't taken for fifteen.
-fn read_digits(text: Str) -> Int? {
+pub fn read_digits(text: Str) -> Int? {
   number = try text.replace(",", "").parse_digits(10)
   if text.has(',') and number.with_commas() != text { none } else { number }
 }
