@@ -8,6 +8,7 @@ import ./problem_file { read_problem, write }
 import ./report { assess }
 import ./solution { Intent, Kind, Solution }
 import ./test_case { Amount, Input, TestCase, Verdict }
+import ./times { Time }
 
 // Picks one of a list's records, or one that isn't there, as an out-of-date form would.
 type Pick = Int where 0 <= it <= 2
@@ -39,7 +40,7 @@ type Change =
   | remove_test(Pick)
   | pin_test(Pick, Bool)
   | trim
-  | record(Pick, Pick, Verdict?)
+  | record(Pick, Pick, Verdict?, Time?)
   | accept_missing(Pick)
   | clear_results(Pick)
 
@@ -109,8 +110,8 @@ fn apply(edit problem: Problem, change: Change) {
     )
     :pin_test(at, is_pinned) => problem.pin_test(test_at(was, at), is_pinned)
     :trim => _ = problem.trim(was.tests.map(test => test.id))
-    :record(test, solution, verdict) =>
-      problem.record(test_at(was, test), solution_at(was, solution), verdict)
+    :record(test, solution, verdict, time) =>
+      problem.record(test_at(was, test), solution_at(was, solution), verdict, time: time)
     :accept_missing(at) => problem.accept_missing(solution_at(was, at))
     :clear_results(at) => problem.clear_results(solution_at(was, at))
   }

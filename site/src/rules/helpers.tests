@@ -1,6 +1,7 @@
 // Short ways to write tests and groups, for a problem that has one dimension.
 import ./group { Group, Points }
 import ./ids { DimensionId, GroupId, SolutionId, TestId }
+import ./run { Run }
 import ./test_case { Amount, Input, TestCase, Verdict }
 
 pub const n = DimensionId(1)
@@ -25,6 +26,9 @@ pub table verdict_for(letter: u8) -> Verdict? {
 // `results` has a letter for each solution, from the one whose id is 0, and "." where it's missing.
 pub fn test_of(size: Amount, results: Str) -> TestCase {
   var test = TestCase(TestId(size), "n{size}", input_of(size))
-  for i, letter in results.bytes { test.record(SolutionId(i), verdict_for(letter)) }
+  for i, letter in results.bytes {
+    test.record(SolutionId(i), verdict_for(letter).map(verdict => Run { verdict }))
+  }
+
   test
 }

@@ -7,9 +7,11 @@ import ./group { Group, Points }
 import ./ids { DimensionId, GroupId, ProblemId, SolutionId, TestId }
 import ./names { are_fit_names, free_name, is_blank_name }
 import ./refusal { Refusal }
+import ./run { Run, Timing }
 import ./scoring
 import ./solution { Intent, Solution }
 import ./test_case { Amount, Input, TestCase, Verdict, has_id, have_own_ids }
+import ./times { Time }
 import ./trimming
 
 part problem_results
@@ -363,9 +365,9 @@ pub fn Problem.change_test(edit self, seen: TestCase, typed: Str, input: Input) 
   // A test whose input has changed has no results, and every other test has all that it had.
   claim every i, earlier in old @tests {
     if @tests[i].input.differs_from(earlier.input) {
-      earlier.id == seen.id and @tests[i].results.is_empty()
+      earlier.id == seen.id and @tests[i].has_no_results()
     } else {
-      @tests[i].results == earlier.results
+      @tests[i].has_results_of(earlier)
     }
   }
 

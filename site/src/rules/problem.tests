@@ -30,6 +30,21 @@ test "renaming a test keeps its results, and editing its input clears only its o
   expect problem.tests[..2].map(test => test.results.size) == [0, 7]
 }
 
+test "a time goes with its result, whether that's replaced, cleared or has its input edited" {
+  var problem = sample_problem(ProblemId(1))
+  (first, model) = (copy problem.tests[0], problem.solutions[0].id)
+  problem.record(first.id, model, :accepted, time: 450)
+  problem.change_test(first, "renamed", first.input)
+  expect problem.tests[0].time_of(model) == 450
+  match each(0..3) {
+    0 => problem.record(first.id, model, :accepted)
+    1 => problem.clear_results(model)
+    else => problem.change_test(copy problem.tests[0], "renamed", Input { ..first.input, text: "" })
+  }
+
+  expect problem.tests[0].timings.is_empty()
+}
+
 test "a new solution doesn't inherit a deleted one's results" {
   var problem = sample_problem(ProblemId(1))
   problem.remove_solution(problem.solutions[6].id)

@@ -2,7 +2,7 @@
 part of problem
 
 // A result to record, or with no verdict, to forget.
-pub data Entry { test: TestId, solution: SolutionId, verdict: Verdict? }
+pub data Entry { test: TestId, solution: SolutionId, verdict: Verdict?, time: Time? = none }
 
 spec fn Entry.is_for(self, test: TestId, solution: SolutionId) -> Bool {
   @test == test and @solution == solution
@@ -16,8 +16,8 @@ spec fn Problem.has_solution(self, id: SolutionId) -> Bool {
 spec fn keep_their_results(tests: [TestCase], earlier: [TestCase]) -> Bool {
   every test in tests {
     (any it in earlier {
-      it.id == test.id and identical(it.input, test.input) and identical(it.results, test.results)
-    }) or (not has_id(earlier, test.id) and test.results.is_empty())
+      it.id == test.id and identical(it.input, test.input) and test.has_results_of(it)
+    }) or (not has_id(earlier, test.id) and test.has_no_results())
   }
 }
 
@@ -32,33 +32,43 @@ spec fn differ_only_in_column(
 ) -> Bool {
   differ_only_in_results(tests, earlier) and every i, test in tests {
     every other: SolutionId {
-      other == solution or test.results.get(other) == earlier[i].results.get(other)
+      other == solution or test.run_of(other) == earlier[i].run_of(other)
     }
   }
 }
 
-pub fn Problem.record(edit self, test: TestId, solution: SolutionId, verdict: Verdict?) {
+fn new_run(verdict: Verdict?, time: Time?) -> Run? {
+  Run { verdict: try verdict, timing: time.map(it => Timing.took(it)) }
+}
+
+pub fn Problem.record(
+  edit self,
+  test: TestId,
+  solution: SolutionId,
+  verdict: Verdict?,
+  time: Time? = none,
+) {
   claim succeeds == (has_id(old @tests, test) and (old self).has_solution(solution))
   claim if fails { identical(self, old self) }
   claim identical(self, Problem { ..old self, tests: @tests })
   claim differ_only_in_column(@tests, old @tests, solution)
   claim if succeeds {
     every i, earlier in old @tests {
-      @tests[i].results.get(solution)
-        == if earlier.id == test { verdict } else { earlier.results.get(solution) }
+      @tests[i].run_of(solution)
+        == if earlier.id == test { new_run(verdict, time) } else { earlier.run_of(solution) }
     }
   }
 
   if not @solutions.any(other => other.id == solution) { fail Refusal.gone }
-  @tests[@position_of_test(test)].record(solution, verdict)
+  @tests[@position_of_test(test)].record(solution, new_run(verdict, time))
 }
 
-// Whether each cell that an entry names holds the verdict of the last entry to name it.
+// Whether each cell that an entry names holds the result of the last entry to name it.
 spec fn are_recorded(entries: [Entry], tests: [TestCase]) -> Bool {
   every at, entry in entries {
     every test in tests {
       test.id != entry.test
-        or test.results.get(entry.solution) == entry.verdict
+        or test.run_of(entry.solution) == new_run(entry.verdict, entry.time)
         or any later in at + 1..entries.size { entries[later].is_for(entry.test, entry.solution) }
     }
   }
@@ -67,7 +77,7 @@ spec fn are_recorded(entries: [Entry], tests: [TestCase]) -> Bool {
 spec fn differ_only_in_cells(tests: [TestCase], earlier: [TestCase], entries: [Entry]) -> Bool {
   differ_only_in_results(tests, earlier) and every i, test in tests {
     every solution: SolutionId {
-      test.results.get(solution) == earlier[i].results.get(solution)
+      test.run_of(solution) == earlier[i].run_of(solution)
         or any entry in entries { entry.is_for(test.id, solution) }
     }
   }
@@ -83,7 +93,9 @@ pub fn Problem.record_all(edit self, entries: [Entry]) {
   claim differ_only_in_cells(@tests, old @tests, entries)
   claim if succeeds { are_recorded(entries, @tests) }
 
-  for entry in entries { @record(entry.test, entry.solution, entry.verdict) }
+  for entry in entries {
+    @record(entry.test, entry.solution, entry.verdict, time: entry.time)
+  }
 }
 
 // Most results are passes, so it's quickest to record the failures and then accept the rest.
@@ -99,7 +111,7 @@ pub fn Problem.accept_missing(edit self, solution: SolutionId) -> ignorable Int 
   claim differ_only_in_column(@tests, old @tests, solution)
   claim if succeeds {
     every i, earlier in old @tests {
-      @tests[i].results.get(solution) == some(earlier.results.get(solution) else :accepted)
+      @tests[i].run_of(solution) == some(earlier.run_of(solution) else Run { verdict: :accepted })
     }
   }
 
@@ -114,7 +126,7 @@ pub fn Problem.accept_missing(edit self, solution: SolutionId) -> ignorable Int 
   if not @solutions.any(other => other.id == solution) { fail Refusal.gone }
   count = @tests.count(test => test.awaits(solution))
   for edit test in @tests {
-    if test.awaits(solution) { test.record(solution, :accepted) }
+    if test.awaits(solution) { test.record(solution, Run { verdict: :accepted }) }
   }
 
   count

@@ -1,5 +1,6 @@
 import ./helpers { group_up_to, test_of }
 import ./ids { DimensionId }
+import ./run { Run }
 import ./test_case { Input }
 
 const first = SolutionId(0)
@@ -46,11 +47,11 @@ test "a group isn't passed until every test that may join it is" {
   var group = group_up_to(10, 30), inside = test_of(1, "A")
   group.limits[DimensionId(2)] = 5
   inside.set_input(Input { sizes: group.limits })
-  inside.record(first, :accepted)
+  inside.record(first, Run { verdict: :accepted })
   expect outcome([inside, test_of(10, result)], group, first) == expected
 
   // A size that's recorded, and too large, keeps a test out whatever the other turns out to be.
   expect outcome([inside, test_of(11, result)], group, first) == :passed
-  inside.record(first, :crashed)
+  inside.record(first, Run { verdict: :crashed })
   expect outcome([inside, test_of(10, result)], group, first) == :failed
 }

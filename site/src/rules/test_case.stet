@@ -1,6 +1,8 @@
 // A test: its input, and what each solution did with that input.
 import json { Json }
 import ./ids { DimensionId, SolutionId, TestId }
+import ./run { Run, Timing }
+import ./times { Time }
 
 pub table Verdict | code: Str | label: Str {
   accepted        | "AC"      | "Accepted"
@@ -44,9 +46,14 @@ pub type TestCase {
   pub is_pinned: Bool = false,
   pub readonly input: Input,
   pub readonly results: Map<SolutionId, Verdict> = Map(),
+  // These are kept apart from the verdicts so that a test is saved as it was before there were
+  // times. `run_of` gives the two together, and `record` replaces both.
+  pub readonly timings: Map<SolutionId, Timing> = Map(),
 }
   // No result outlives the input that it was observed on, whichever method changes that.
-  claim every method { not @input.differs_from(old @input) or @results.is_empty() }
+  claim every method {
+    not @input.differs_from(old @input) or (@results.is_empty() and @timings.is_empty())
+  }
 
 pub TestCase is Json
 
@@ -54,30 +61,52 @@ pub fn TestCase.new(id: TestId, name: Str, input: Input) -> TestCase {
   TestCase { id, name, input }
 }
 
+pub spec fn TestCase.has_no_results(self) -> Bool { @results.is_empty() and @timings.is_empty() }
+
+pub spec fn TestCase.has_results_of(self, other: TestCase) -> Bool {
+  identical(@results, other.results) and identical(@timings, other.timings)
+}
+
 pub fn TestCase.set_input(edit self, input: Input) {
   claim @input == input
-  claim if input.differs_from(old @input) { @results.is_empty() } else { @results == old @results }
+  claim if input.differs_from(old @input) { @has_no_results() } else { @has_results_of(old self) }
 
-  if input.differs_from(@input) { @results.clear() }
+  if input.differs_from(@input) {
+    @results.clear()
+    @timings.clear()
+  }
+
   @input = input
 }
 
 pub spec fn TestCase.is_same_but_for_results(self, other: TestCase) -> Bool {
-  identical(self, TestCase { ..other, results: @results })
+  identical(self, TestCase { ..other, results: @results, timings: @timings })
 }
 
+pub fn TestCase.run_of(self, solution: SolutionId) -> Run? {
+  Run { verdict: try @results.get(solution), timing: @timings.get(solution) }
+}
+
+pub fn TestCase.time_of(self, solution: SolutionId) -> Time? { (try @run_of(solution)).time() }
+
 // Records what a solution did, or with none, forgets it.
-pub fn TestCase.record(edit self, solution: SolutionId, verdict: Verdict?) {
+pub fn TestCase.record(edit self, solution: SolutionId, run: Run?) {
   claim @is_same_but_for_results(old self)
-  claim @results.get(solution) == verdict
+  claim @run_of(solution) == run
   claim every other: SolutionId {
-    other == solution or @results.get(other) == (old @results).get(other)
+    other == solution or @run_of(other) == (old self).run_of(other)
   }
 
-  if verdict is some(observed) {
-    @results[solution] = observed
+  if run is some(observed) {
+    @results[solution] = observed.verdict
   } else {
     @results.swap_remove(solution)
+  }
+
+  if run?.timing is some(timing) {
+    @timings[solution] = timing
+  } else {
+    @timings.swap_remove(solution)
   }
 }
 
