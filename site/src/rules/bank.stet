@@ -33,6 +33,7 @@ pub fn Bank.add(edit self, take problem: Problem) {
     and identical(added.groups, (old problem).groups)
     and identical(added.solutions, (old problem).solutions)
     and identical(added.dimensions, (old problem).dimensions)
+    and added.time_limit == (old problem).time_limit
 
   wanted = copy problem.name
   var number = 1

@@ -8,7 +8,7 @@ import ./problem_file { read_problem, write }
 import ./report { assess }
 import ./solution { Intent, Kind, Solution }
 import ./test_case { Amount, Input, TestCase, Verdict }
-import ./times { Time }
+import ./times { Time, TimeLimit }
 
 // Picks one of a list's records, or one that isn't there, as an out-of-date form would.
 type Pick = Int where 0 <= it <= 2
@@ -43,6 +43,7 @@ type Change =
   | record(Pick, Pick, Verdict?, Time?)
   | accept_missing(Pick)
   | clear_results(Pick)
+  | set_time_limit(TimeLimit)
 
 type Changes = List<Change> where it.size <= 16
 
@@ -114,6 +115,7 @@ fn apply(edit problem: Problem, change: Change) {
       problem.record(test_at(was, test), solution_at(was, solution), verdict, time: time)
     :accept_missing(at) => problem.accept_missing(solution_at(was, at))
     :clear_results(at) => problem.clear_results(solution_at(was, at))
+    :set_time_limit(limit) => problem.set_time_limit(was.time_limit, limit)
   }
 }
 

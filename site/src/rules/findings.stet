@@ -58,7 +58,7 @@ pub fn findings(problem: Problem, reports: [Report]) -> List<Finding> {
 fn slip(problem: Problem, report: Report, at: Size) -> Finding {
   (solution, group) = (report.solution, problem.groups[at])
   advice = "Add a test that it fails, with {limits_text(problem, group)}."
-  hint = match problem.tests.first_where(test => test.catches(solution.id)) {
+  hint = match problem.tests.first_where(test => test.catches(solution.id, problem.time_limit)) {
     some(test) => "{test.name} catches it, but isn't in this group ({sizes_text(problem, test)})."
     none => "No test catches it at all."
   }
@@ -75,7 +75,8 @@ fn wrong_failure(problem: Problem, report: Report) -> Finding? {
   (solution, lost) = (report.solution, report.groups_where(:wrongly_failed))
   if lost.is_empty() { return none }
   culprits = problem.tests.filter(
-    test => test.catches(solution.id) and lost.any(at => problem.groups[at].holds(test))
+    test => test.catches(solution.id, problem.time_limit)
+      and lost.any(at => problem.groups[at].holds(test))
   )
   Finding {
     severity: :unfair,
@@ -90,10 +91,11 @@ fn undecided_groups(problem: Problem, report: Report) -> Finding? {
   (solution, open) = (report.solution, report.groups_where(:undecided))
   groups = open.map(at => problem.groups[at])
   wanted = problem.tests.filter(
-    test => not test.accepts(solution.id) and groups.any(group => group.may_hold(test))
+    test => not test.accepts(solution.id, problem.time_limit)
+      and groups.any(group => group.may_hold(test))
   )
   if wanted.is_empty() { return none }
-  unrun = wanted.filter(test => test.awaits(solution.id))
+  unrun = wanted.filter(test => test.awaits(solution.id, problem.time_limit))
   var steps = List<Text>()
   if not unrun.is_empty() {
     steps.push("Run it on {listed(unrun.map(test => test.name))}.")

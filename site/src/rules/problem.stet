@@ -11,7 +11,7 @@ import ./run { Run, Timing }
 import ./scoring
 import ./solution { Intent, Solution }
 import ./test_case { Amount, Input, TestCase, Verdict, has_id, have_own_ids }
-import ./times { Time }
+import ./times { Time, TimeLimit }
 import ./trimming
 
 part problem_results
@@ -33,6 +33,7 @@ pub type Problem {
   pub readonly groups: List<Group> = [],
   pub readonly tests: List<TestCase> = [],
   pub readonly solutions: List<Solution> = [],
+  pub readonly time_limit: TimeLimit? = none,
   // An id is never used twice, so a new record can't inherit what was said about a deleted one.
   last_id: Int = 0,
 }
@@ -56,6 +57,7 @@ pub type Problem {
   claim every method except [add_solution, change_solution, remove_solution, remove_group] {
     identical(@solutions, old @solutions)
   }
+  claim every method except [set_time_limit] { @time_limit == old @time_limit }
   // No other change records, alters or forgets a result, or edits the input that it's for.
   claim every method except [
     change_test,
@@ -64,6 +66,7 @@ pub type Problem {
     record_all,
     accept_missing,
     clear_results,
+    set_time_limit,
   ] { keep_their_results(@tests, old @tests) }
 
 pub Problem is Json
@@ -285,7 +288,7 @@ pub fn Problem.add_solution(edit self, typed: Str, intent: Intent) -> ignorable 
 
   // It starts with no results, whatever was recorded for a solution that has been deleted.
   claim if succeeds and (old self).is_sound() {
-    every test in @tests { test.awaits(result) }
+    every test in @tests { not test.results.has(result) }
   }
 
   name = free_name(typed, @solutions.map(other => other.name))
@@ -317,7 +320,7 @@ pub fn Problem.remove_solution(edit self, id: SolutionId) {
   claim identical(self, Problem { ..old self, tests: @tests, solutions: @solutions })
   claim identical(@solutions, (old @solutions).filter(solution => solution.id != id))
   claim differ_only_in_column(@tests, old @tests, id)
-  claim every test in @tests { test.awaits(id) }
+  claim every test in @tests { not test.results.has(id) }
 
   @solutions.retain(solution => solution.id != id)
   @clear_results(id)
@@ -383,19 +386,25 @@ pub fn Problem.sole_catches(self, at: Size) -> List<Catch> {
 
   // It's no false alarm: without this test, nothing catches that solution, in that group or at all.
   claim every lost in result {
-    @tests[at].catches(lost.solution)
+    @tests[at].catches(lost.solution, @time_limit)
       and if lost.group is some(id) {
         any group in @groups {
           group.id == id
             and group.may_hold(@tests[at])
-            and scoring.outcome(@tests.without(at), group, lost.solution) != :failed
+            and scoring.outcome(@tests.without(at), group, lost.solution, @time_limit) != :failed
         }
       } else {
-        every other in @tests.without(at) { not other.catches(lost.solution) }
+        every other in @tests.without(at) { not other.catches(lost.solution, @time_limit) }
       }
   }
 
-  catches.sole_catches(@tests[at], @tests[..at] + @tests[at + 1..], @groups, @solutions)
+  catches.sole_catches(
+    @tests[at],
+    @tests[..at] + @tests[at + 1..],
+    @groups,
+    @solutions,
+    @time_limit,
+  )
 }
 
 // Deletes a test, unless that would lose a catch that isn't among those the person was `warned` of.
@@ -413,8 +422,8 @@ pub fn Problem.remove_test(edit self, id: TestId, warned: [Catch]) {
   // No solution gets through a group that it used to fail, without a warning that says so.
   claim every solution in @solutions {
     every group in @groups {
-      scoring.outcome(old @tests, group, solution.id) != :failed
-        or scoring.outcome(@tests, group, solution.id) == :failed
+      scoring.outcome(old @tests, group, solution.id, @time_limit) != :failed
+        or scoring.outcome(@tests, group, solution.id, @time_limit) == :failed
         or warned.has(Catch { solution: solution.id, group: group.id })
     }
   }
@@ -426,10 +435,10 @@ pub fn Problem.remove_test(edit self, id: TestId, warned: [Catch]) {
         every group in @groups {
           if succeeds
               and test.id == id
-              and test.catches(solution.id)
+              and test.catches(solution.id, @time_limit)
               and not measured.input.differs_from(test.input)
               and group.holds(measured) {
-            scoring.outcome(@tests, group, solution.id) == :failed
+            scoring.outcome(@tests, group, solution.id, @time_limit) == :failed
               or warned.has(Catch { solution: solution.id, group: group.id })
           }
         }
@@ -439,8 +448,8 @@ pub fn Problem.remove_test(edit self, id: TestId, warned: [Catch]) {
 
   // Nor does the last evidence against a solution go without one.
   claim every solution in @solutions {
-    (old @tests).any(test => test.catches(solution.id))
-        == @tests.any(test => test.catches(solution.id))
+    (old @tests).any(test => test.catches(solution.id, @time_limit))
+        == @tests.any(test => test.catches(solution.id, @time_limit))
       or warned.has(Catch { solution: solution.id, group: none })
   }
 
@@ -452,8 +461,8 @@ pub fn Problem.remove_test(edit self, id: TestId, warned: [Catch]) {
 // Deletes those of the `unwanted` tests that no score depends on, and returns how many that was.
 pub fn Problem.trim(edit self, unwanted: [TestId]) -> Int {
   claim every solution in @solutions {
-    scoring.score(@tests, @groups, solution.id)
-      == scoring.score(old @tests, old @groups, solution.id)
+    scoring.score(@tests, @groups, solution.id, @time_limit)
+      == scoring.score(old @tests, old @groups, solution.id, @time_limit)
   }
 
   claim identical(self, Problem { ..old self, tests: @tests })
@@ -469,25 +478,25 @@ pub fn Problem.trim(edit self, unwanted: [TestId]) -> Int {
 
   // An unwanted test is left only if it's needed.
   claim every test in @tests {
-    not unwanted.has(test.id) or trimming.is_needed(test, @tests, @groups, @solutions)
+    not unwanted.has(test.id) or trimming.is_needed(test, @tests, @groups, @solutions, @time_limit)
   }
 
-  claim trimming.has_same_outcomes(@tests, old @tests, @groups, @solutions)
+  claim trimming.has_same_outcomes(@tests, old @tests, @groups, @solutions, @time_limit)
   claim every test in old @tests {
-    has_id(@tests, test.id) or trimming.is_spent(test, old @tests, @groups, @solutions)
+    has_id(@tests, test.id) or trimming.is_spent(test, old @tests, @groups, @solutions, @time_limit)
   }
 
   // It gives no warning, so it mustn't delete the last evidence against any solution.
   claim every solution in @solutions {
-    @tests.any(test => test.catches(solution.id))
-      == (old @tests).any(test => test.catches(solution.id))
+    @tests.any(test => test.catches(solution.id, @time_limit))
+      == (old @tests).any(test => test.catches(solution.id, @time_limit))
   }
 
   // Nor may it delete a test that some group may yet turn out to need.
   claim every test in old @tests { has_id(@tests, test.id) or trimming.is_placed(test, @groups) }
 
   count = @tests.size
-  @tests = trimming.trim(@tests, unwanted, @groups, @solutions)
+  @tests = trimming.trim(@tests, unwanted, @groups, @solutions, @time_limit)
   count - @tests.size
 }
 

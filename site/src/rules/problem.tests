@@ -2,7 +2,7 @@ import ./sample { sample_problem }
 
 fn scores(problem: Problem) -> List<(Int, Int)> {
   problem.solutions
-    .map(solution => scoring.score(problem.tests, problem.groups, solution.id))
+    .map(solution => scoring.score(problem.tests, problem.groups, solution.id, problem.time_limit))
     .map(score => (score.least, score.most))
 }
 
@@ -49,7 +49,9 @@ test "a new solution doesn't inherit a deleted one's results" {
   var problem = sample_problem(ProblemId(1))
   problem.remove_solution(problem.solutions[6].id)
   added = problem.add_solution("Slow input", Intent { kind: :slow })
-  expect problem.tests.all(test => test.awaits(added) and test.results.size == 6)
+  expect problem.tests.all(
+    test => test.awaits(added, problem.time_limit) and test.results.size == 6
+  )
 }
 
 test "accepting the missing results leaves the failures alone" {

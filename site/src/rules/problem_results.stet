@@ -37,8 +37,9 @@ spec fn differ_only_in_column(
   }
 }
 
-fn new_run(verdict: Verdict?, time: Time?) -> Run? {
-  Run { verdict: try verdict, timing: time.map(it => Timing.took(it)) }
+fn new_run(verdict: Verdict?, time: Time?, time_limit: TimeLimit?) -> Run? {
+  if time is some(taken) { return Run { verdict: try verdict, timing: :took(taken) } }
+  Run { verdict: try verdict, timing: time_limit.map(limit => Timing.under(limit)) }
 }
 
 pub fn Problem.record(
@@ -55,20 +56,24 @@ pub fn Problem.record(
   claim if succeeds {
     every i, earlier in old @tests {
       @tests[i].run_of(solution)
-        == if earlier.id == test { new_run(verdict, time) } else { earlier.run_of(solution) }
+        == if earlier.id == test {
+          new_run(verdict, time, @time_limit)
+        } else {
+          earlier.run_of(solution)
+        }
     }
   }
 
   if not @solutions.any(other => other.id == solution) { fail Refusal.gone }
-  @tests[@position_of_test(test)].record(solution, new_run(verdict, time))
+  @tests[@position_of_test(test)].record(solution, new_run(verdict, time, @time_limit))
 }
 
 // Whether each cell that an entry names holds the result of the last entry to name it.
-spec fn are_recorded(entries: [Entry], tests: [TestCase]) -> Bool {
+spec fn are_recorded(entries: [Entry], tests: [TestCase], time_limit: TimeLimit?) -> Bool {
   every at, entry in entries {
     every test in tests {
       test.id != entry.test
-        or test.run_of(entry.solution) == new_run(entry.verdict, entry.time)
+        or test.run_of(entry.solution) == new_run(entry.verdict, entry.time, time_limit)
         or any later in at + 1..entries.size { entries[later].is_for(entry.test, entry.solution) }
     }
   }
@@ -91,7 +96,7 @@ pub fn Problem.record_all(edit self, entries: [Entry]) {
 
   claim identical(self, Problem { ..old self, tests: @tests })
   claim differ_only_in_cells(@tests, old @tests, entries)
-  claim if succeeds { are_recorded(entries, @tests) }
+  claim if succeeds { are_recorded(entries, @tests, @time_limit) }
 
   for entry in entries {
     @record(entry.test, entry.solution, entry.verdict, time: entry.time)
@@ -99,7 +104,7 @@ pub fn Problem.record_all(edit self, entries: [Entry]) {
 }
 
 // Most results are passes, so it's quickest to record the failures and then accept the rest.
-// Returns how many that was.
+// Returns how many that was. A result that only counts as missing is left as it is.
 pub fn Problem.accept_missing(edit self, solution: SolutionId) -> ignorable Int {
   claim if succeeds {
     result == (old @tests).count(test => not test.results.has(solution))
@@ -111,22 +116,29 @@ pub fn Problem.accept_missing(edit self, solution: SolutionId) -> ignorable Int 
   claim differ_only_in_column(@tests, old @tests, solution)
   claim if succeeds {
     every i, earlier in old @tests {
-      @tests[i].run_of(solution) == some(earlier.run_of(solution) else Run { verdict: :accepted })
+      @tests[i].run_of(solution)
+        == if earlier.results.has(solution) {
+          earlier.run_of(solution)
+        } else {
+          new_run(:accepted, none, @time_limit)
+        }
     }
   }
 
   // It never hides a failure, so no solution gets through a group that had stopped it.
   claim every group in @groups {
     every other in @solutions {
-      (scoring.outcome(@tests, group, other.id) == :failed)
-        == (scoring.outcome(old @tests, group, other.id) == :failed)
+      (scoring.outcome(@tests, group, other.id, @time_limit) == :failed)
+        == (scoring.outcome(old @tests, group, other.id, @time_limit) == :failed)
     }
   }
 
   if not @solutions.any(other => other.id == solution) { fail Refusal.gone }
-  count = @tests.count(test => test.awaits(solution))
+  count = @tests.count(test => not test.results.has(solution))
   for edit test in @tests {
-    if test.awaits(solution) { test.record(solution, Run { verdict: :accepted }) }
+    if not test.results.has(solution) {
+      test.record(solution, new_run(:accepted, none, @time_limit))
+    }
   }
 
   count
@@ -135,7 +147,42 @@ pub fn Problem.accept_missing(edit self, solution: SolutionId) -> ignorable Int 
 pub fn Problem.clear_results(edit self, solution: SolutionId) {
   claim identical(self, Problem { ..old self, tests: @tests })
   claim differ_only_in_column(@tests, old @tests, solution)
-  claim every test in @tests { test.awaits(solution) }
+  claim every test in @tests { not test.results.has(solution) }
 
   for edit test in @tests { test.record(solution, none) }
+}
+
+// The first limit is taken to be the one that the results so far were recorded under.
+pub fn Problem.set_time_limit(edit self, seen: TimeLimit?, limit: TimeLimit) {
+  claim succeeds == (old @time_limit == seen)
+  claim if fails {
+    identical(self, old self)
+  } else {
+    identical(self, Problem { ..old self, tests: @tests, time_limit: limit })
+  }
+
+  claim if old @time_limit is not none { identical(@tests, old @tests) }
+
+  // No verdict or time is lost, and the first limit changes nothing for a result with no time.
+  claim differ_only_in_results(@tests, old @tests)
+  claim every i, earlier in old @tests {
+    identical(@tests[i].results, earlier.results)
+      and every solution: SolutionId { @tests[i].time_of(solution) == earlier.time_of(solution) }
+  }
+
+  claim if succeeds and seen is none {
+    every i, earlier in old @tests {
+      every solution, verdict in earlier.results {
+        earlier.timings.has(solution)
+          or @tests[i].run_of(solution) == Run { verdict, timing: :under(limit) }
+      }
+    }
+  }
+
+  if @time_limit != seen { fail Refusal.outdated }
+  if @time_limit is none {
+    for edit test in @tests { test.assume_limit(limit) }
+  }
+
+  @time_limit = limit
 }

@@ -11,16 +11,20 @@ pub data Proposal { kept: List<TestCase>, dropped: List<TestCase>, is_smallest: 
 
 pub fn propose(problem: Problem) -> Proposal {
   claim every solution in problem.solutions {
-    score(result.kept, problem.groups, solution.id)
-      == score(problem.tests, problem.groups, solution.id)
+    score(result.kept, problem.groups, solution.id, problem.time_limit)
+      == score(problem.tests, problem.groups, solution.id, problem.time_limit)
   }
 
-  claim trimming.has_same_outcomes(result.kept, problem.tests, problem.groups, problem.solutions)
+  claim trimming.has_same_outcomes(
+    result.kept, problem.tests, problem.groups, problem.solutions, problem.time_limit,
+  )
   claim every test in result.kept { trimming.includes(problem.tests, test) }
   claim every test in problem.tests {
     trimming.includes(result.kept, test)
       or (not test.is_pinned
-        and trimming.is_spent(test, problem.tests, problem.groups, problem.solutions))
+        and trimming.is_spent(
+          test, problem.tests, problem.groups, problem.solutions, problem.time_limit,
+        ))
   }
 
   // Every test is in one list or the other, and in just one.
@@ -29,7 +33,9 @@ pub fn propose(problem: Problem) -> Proposal {
   claim every test in result.dropped { not has_id(result.kept, test.id) }
   claim every test in result.dropped {
     not trimming.is_protected(test, problem.groups)
-      and trimming.is_spent(test, problem.tests, problem.groups, problem.solutions)
+      and trimming.is_spent(
+        test, problem.tests, problem.groups, problem.solutions, problem.time_limit,
+      )
   }
 
   // No test is said to add nothing while some group may yet turn out to need it.
@@ -41,7 +47,7 @@ pub fn propose(problem: Problem) -> Proposal {
 
   // Even if the search was cut short, no one test that's kept could go.
   claim every test in result.kept {
-    trimming.is_needed(test, result.kept, problem.groups, problem.solutions)
+    trimming.is_needed(test, result.kept, problem.groups, problem.solutions, problem.time_limit)
   }
 
   choice = hitting_set.smallest(needs(problem))
@@ -49,7 +55,8 @@ pub fn propose(problem: Problem) -> Proposal {
 
   // The chosen tests are tried too, since a search that was cut short may have one to spare.
   candidates = problem.tests.map(test => test.id).filter(id => not chosen.has(id)) + chosen
-  kept = trimming.trim(problem.tests, candidates, problem.groups, problem.solutions)
+  kept =
+    trimming.trim(problem.tests, candidates, problem.groups, problem.solutions, problem.time_limit)
   dropped = problem.tests.filter(test => not kept.any(other => other.id == test.id))
   proof permutation_partition(
     problem.tests,
@@ -69,7 +76,9 @@ pub fn adopting_leaves_what_was_kept(problem: Problem) -> ProofOnly<Bool> {
   count = trimmed.trim(proposal.dropped.map(test => test.id))
   prove every test in proposal.kept { has_id(trimmed.tests, test.id) }
   prove every test in proposal.dropped {
-    not trimming.is_needed(test, trimmed.tests, problem.groups, problem.solutions)
+    not trimming.is_needed(
+      test, trimmed.tests, problem.groups, problem.solutions, problem.time_limit,
+    )
   } by {
     is_not_needed(test, proposal.kept, trimmed.tests, problem)
   }
@@ -95,10 +104,10 @@ fn needs(problem: Problem) -> List<Need> {
     members = positions.filter(at => group.holds(problem.tests[at]))
     if not members.is_empty() { found.push(members) }
     for solution in problem.solutions {
-      catchers = members.filter(at => problem.tests[at].catches(solution.id))
+      catchers = members.filter(at => problem.tests[at].catches(solution.id, problem.time_limit))
       if catchers.is_empty() {
         for at in members {
-          if problem.tests[at].awaits(solution.id) { found.push([at]) }
+          if problem.tests[at].awaits(solution.id, problem.time_limit) { found.push([at]) }
         }
       } else {
         found.push(catchers)

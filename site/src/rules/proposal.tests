@@ -74,8 +74,8 @@ fn may_keep_only(kept: [TestCase], problem: Problem) -> Bool {
         (kept.filter(test => group.holds(test)), dropped.filter(test => group.holds(test)))
       (go.is_empty() or not stay.is_empty())
         and problem.solutions.all(
-          solution => go.all(test => test.accepts(solution.id))
-            or stay.any(test => test.catches(solution.id))
+          solution => go.all(test => test.accepts(solution.id, problem.time_limit))
+            or stay.any(test => test.catches(solution.id, problem.time_limit))
         )
     })
 }
@@ -145,7 +145,7 @@ test "every test has a reason to stay or go" (limits: DrawnLimits, tests: [Drawn
 
   for test in found.dropped {
     reason = why_dropped(problem, test, found.kept)
-    catches = problem.solutions.any(solution => test.catches(solution.id))
+    catches = problem.solutions.any(solution => test.catches(solution.id, problem.time_limit))
     expect found.kept.any(other => reason.contains(other.name)) == catches
   }
 }

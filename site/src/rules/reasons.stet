@@ -11,10 +11,13 @@ pub fn why_kept(problem: Problem, test: TestCase, kept: [TestCase]) -> Text {
   others = kept.filter(other => other.id != test.id)
   groups = problem.groups.filter(group => group.holds(test))
   may_join = positions_where(problem.groups, group => group.awaits_size_of(test))
-  sole = catches_text(problem, catches.sole_catches(test, others, groups, problem.solutions))
+  sole = catches_text(
+    problem,
+    catches.sole_catches(test, others, groups, problem.solutions, problem.time_limit),
+  )
   awaited = problem.solutions.filter(
-    solution => test.awaits(solution.id)
-      and groups.any(group => matters_to(test, others, group, solution.id))
+    solution => test.awaits(solution.id, problem.time_limit)
+      and groups.any(group => matters_to(test, others, group, solution.id, problem.time_limit))
   )
 
   var reasons = List<Text>()
@@ -40,8 +43,8 @@ pub fn why_kept(problem: Problem, test: TestCase, kept: [TestCase]) -> Text {
 }
 
 pub fn why_dropped(problem: Problem, test: TestCase, kept: [TestCase]) -> Text {
-  if not problem.solutions.any(solution => test.catches(solution.id)) {
-    has_run = problem.solutions.all(solution => test.accepts(solution.id))
+  if not problem.solutions.any(solution => test.catches(solution.id, problem.time_limit)) {
+    has_run = problem.solutions.all(solution => test.accepts(solution.id, problem.time_limit))
     return if has_run {
       "Every solution passes it."
     } else {
@@ -56,8 +59,13 @@ pub fn why_dropped(problem: Problem, test: TestCase, kept: [TestCase]) -> Text {
 fn stand_ins(problem: Problem, test: TestCase, kept: [TestCase]) -> List<TestCase> {
   var needs = List<hitting_set.Need>()
   for group in problem.groups.filter(it => it.holds(test)) {
-    for solution in problem.solutions.filter(it => test.catches(it.id)) {
-      needs.push(positions_where(kept, other => other.catches(solution.id) and group.holds(other)))
+    for solution in problem.solutions.filter(it => test.catches(it.id, problem.time_limit)) {
+      needs.push(
+        positions_where(
+          kept,
+          other => other.catches(solution.id, problem.time_limit) and group.holds(other),
+        )
+      )
     }
   }
 

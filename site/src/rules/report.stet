@@ -29,25 +29,29 @@ pub data Report { solution: Solution, standings: List<Standing>, score: Score, d
 pub spec fn gets_its_due(problem: Problem, solution: Solution) -> Bool {
   problem.groups.size > 0 and every group in problem.groups {
     if solution.intent.deserves(group) {
-      (any test in problem.tests { group.holds(test) })
-        and every test in problem.tests { not group.may_hold(test) or test.accepts(solution.id) }
+      (any test in problem.tests { group.holds(test) }) and every test in problem.tests {
+        not group.may_hold(test) or test.accepts(solution.id, problem.time_limit)
+      }
     } else {
-      any test in problem.tests { group.holds(test) and test.catches(solution.id) }
+      any test in problem.tests {
+        group.holds(test) and test.catches(solution.id, problem.time_limit)
+      }
     }
   }
 }
 
 pub fn report_on(problem: Problem, solution: Solution) -> Report {
   claim result.standings.size == problem.groups.size
-  claim result.score == scoring.score(problem.tests, problem.groups, solution.id)
+  claim result.score
+    == scoring.score(problem.tests, problem.groups, solution.id, problem.time_limit)
   claim every i, group in problem.groups {
     (result.standings[i] == :slips_through)
-      == (outcome(problem.tests, group, solution.id) == :passed
+      == (outcome(problem.tests, group, solution.id, problem.time_limit) == :passed
         and not solution.intent.deserves(group))
   }
 
   claim every i, group in problem.groups {
-    outcome(problem.tests, group, solution.id) == match result.standings[i] {
+    outcome(problem.tests, group, solution.id, problem.time_limit) == match result.standings[i] {
       :earned | :slips_through => Outcome.passed
       :stopped | :wrongly_failed => Outcome.failed
       :undecided => Outcome.undecided
@@ -75,11 +79,11 @@ pub fn report_on(problem: Problem, solution: Solution) -> Report {
     solution,
     standings: problem.groups.map(
       group => standing_for(
-        outcome(problem.tests, group, solution.id),
+        outcome(problem.tests, group, solution.id, problem.time_limit),
         solution.intent.deserves(group),
       )
     ),
-    score: scoring.score(problem.tests, problem.groups, solution.id),
+    score: scoring.score(problem.tests, problem.groups, solution.id, problem.time_limit),
     deserved: solution.intent.deserved_points(problem.groups),
   }
 }

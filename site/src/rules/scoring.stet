@@ -2,20 +2,33 @@
 import ./group { Group }
 import ./ids { SolutionId }
 import ./test_case { TestCase }
+import ./times { Time }
 
 pub type Outcome = passed | failed | undecided
 
 // One failure settles a group, whatever is missing. A group with no tests has shown nothing about
 // any solution, so it's undecided, and doesn't hand out its points for free. Nor does it hand them
 // out while a test that may join it hasn't been passed.
-pub fn outcome(tests: [TestCase], group: Group, solution: SolutionId) -> Outcome {
+pub fn outcome(
+  tests: [TestCase],
+  group: Group,
+  solution: SolutionId,
+  time_limit: Time?,
+) -> Outcome {
   spec has_tests = any test in tests { group.holds(test) }
-  spec all_pass = every test in tests { not group.may_hold(test) or test.accepts(solution) }
-  claim (result == :passed) == (has_tests and all_pass)
-  claim (result == :failed) == (any test in tests { group.holds(test) and test.catches(solution) })
+  spec all_pass = every test in tests {
+    not group.may_hold(test) or test.accepts(solution, time_limit)
+  }
 
-  if tests.any(test => test.catches(solution) and group.holds(test)) { return :failed }
-  if tests.any(test => not test.accepts(solution) and group.may_hold(test)) { return :undecided }
+  claim (result == :passed) == (has_tests and all_pass)
+  claim (result == :failed)
+    == (any test in tests { group.holds(test) and test.catches(solution, time_limit) })
+
+  if tests.any(test => test.catches(solution, time_limit) and group.holds(test)) { return :failed }
+  if tests.any(test => not test.accepts(solution, time_limit) and group.may_hold(test)) {
+    return :undecided
+  }
+
   if tests.any(test => group.holds(test)) { :passed } else { :undecided }
 }
 
@@ -33,35 +46,42 @@ fn points_in_reach(group: Group, result: Outcome) -> Int {
   if result == :failed { 0 } else { group.points }
 }
 
-pub fn score(tests: [TestCase], groups: [Group], solution: SolutionId) -> Score {
-  claim result.least == groups.sum(group => if outcome(tests, group, solution) == :passed {
-    group.points
-  } else {
-    0
-  })
+pub fn score(tests: [TestCase], groups: [Group], solution: SolutionId, time_limit: Time?) -> Score {
+  claim result.least
+    == groups.sum(group => if outcome(tests, group, solution, time_limit) == :passed {
+      group.points
+    } else {
+      0
+    })
 
-  claim result.most == groups.sum(group => if outcome(tests, group, solution) == :failed {
-    0
-  } else {
-    group.points
-  })
+  claim result.most
+    == groups.sum(group => if outcome(tests, group, solution, time_limit) == :failed {
+      0
+    } else {
+      group.points
+    })
 
   claim result.least <= result.most
   claim result.is_decided()
-    == (every group in groups { outcome(tests, group, solution) != :undecided })
+    == (every group in groups { outcome(tests, group, solution, time_limit) != :undecided })
 
   Score {
-    least: groups.sum(group => points_won(group, outcome(tests, group, solution))),
-    most: groups.sum(group => points_in_reach(group, outcome(tests, group, solution))),
+    least: groups.sum(group => points_won(group, outcome(tests, group, solution, time_limit))),
+    most: groups.sum(group => points_in_reach(group, outcome(tests, group, solution, time_limit))),
   }
 }
 
-// Whether `later` has every size that `tests` have, and every result that they have for a solution.
-pub spec fn fills_in(later: [TestCase], tests: [TestCase], solution: SolutionId) -> Bool {
+// Whether `later` has every size that `tests` have, and each of a solution's results that counts.
+pub spec fn fills_in(
+  later: [TestCase],
+  tests: [TestCase],
+  solution: SolutionId,
+  time_limit: Time?,
+) -> Bool {
   later.size == tests.size and every i in 0..tests.size {
     (every dimension, size in tests[i].input.sizes { later[i].input.sizes.get(dimension) == size })
-      and (tests[i].awaits(solution)
-        or later[i].results.get(solution) == tests[i].results.get(solution))
+      and (tests[i].awaits(solution, time_limit)
+        or later[i].run_of(solution) == tests[i].run_of(solution))
   }
 }
 
@@ -72,28 +92,31 @@ pub proof fn scores_stay_in_range(
   later: [TestCase],
   groups: [Group],
   solution: SolutionId,
+  time_limit: Time?,
 ) {
-  require fills_in(later, tests, solution)
+  require fills_in(later, tests, solution, time_limit)
 
-  claim score(tests, groups, solution).least <= score(later, groups, solution).least
-  claim score(later, groups, solution).most <= score(tests, groups, solution).most
+  claim score(tests, groups, solution, time_limit).least
+    <= score(later, groups, solution, time_limit).least
+  claim score(later, groups, solution, time_limit).most
+    <= score(tests, groups, solution, time_limit).most
 
   prove every group in groups {
-    outcome(tests, group, solution) == :undecided
-      or outcome(later, group, solution) == outcome(tests, group, solution)
+    outcome(tests, group, solution, time_limit) == :undecided
+      or outcome(later, group, solution, time_limit) == outcome(tests, group, solution, time_limit)
   } by {
-    decided_groups_stay_decided(tests, later, group, solution)
+    decided_groups_stay_decided(tests, later, group, solution, time_limit)
   }
 
   sum_le(
     groups,
-    group => points_won(group, outcome(tests, group, solution)),
-    group => points_won(group, outcome(later, group, solution)),
+    group => points_won(group, outcome(tests, group, solution, time_limit)),
+    group => points_won(group, outcome(later, group, solution, time_limit)),
   )
   sum_le(
     groups,
-    group => points_in_reach(group, outcome(later, group, solution)),
-    group => points_in_reach(group, outcome(tests, group, solution)),
+    group => points_in_reach(group, outcome(later, group, solution, time_limit)),
+    group => points_in_reach(group, outcome(tests, group, solution, time_limit)),
   )
 }
 
@@ -102,9 +125,10 @@ proof fn decided_groups_stay_decided(
   later: [TestCase],
   group: Group,
   solution: SolutionId,
+  time_limit: Time?,
 ) {
-  require fills_in(later, tests, solution)
+  require fills_in(later, tests, solution, time_limit)
 
-  claim outcome(tests, group, solution) == :undecided
-    or outcome(later, group, solution) == outcome(tests, group, solution)
+  claim outcome(tests, group, solution, time_limit) == :undecided
+    or outcome(later, group, solution, time_limit) == outcome(tests, group, solution, time_limit)
 }

@@ -6,7 +6,7 @@ import ./test_case { Input }
 const first = SolutionId(0)
 
 fn score_of(tests: [TestCase]) -> (Int, Int) {
-  found = score(tests, [group_up_to(10, 30), group_up_to(100, 70)], first)
+  found = score(tests, [group_up_to(10, 30), group_up_to(100, 70)], first, none)
   (found.least, found.most)
 }
 
@@ -48,10 +48,10 @@ test "a group isn't passed until every test that may join it is" {
   group.limits[DimensionId(2)] = 5
   inside.set_input(Input { sizes: group.limits })
   inside.record(first, Run { verdict: :accepted })
-  expect outcome([inside, test_of(10, result)], group, first) == expected
+  expect outcome([inside, test_of(10, result)], group, first, none) == expected
 
   // A size that's recorded, and too large, keeps a test out whatever the other turns out to be.
-  expect outcome([inside, test_of(11, result)], group, first) == :passed
+  expect outcome([inside, test_of(11, result)], group, first, none) == :passed
   inside.record(first, Run { verdict: :crashed })
-  expect outcome([inside, test_of(10, result)], group, first) == :failed
+  expect outcome([inside, test_of(10, result)], group, first, none) == :failed
 }

@@ -2,7 +2,7 @@
 import json { Json }
 import ./ids { DimensionId, SolutionId, TestId }
 import ./run { Run, Timing }
-import ./times { Time }
+import ./times { Time, TimeLimit }
 
 pub table Verdict | code: Str | label: Str {
   accepted        | "AC"      | "Accepted"
@@ -110,22 +110,41 @@ pub fn TestCase.record(edit self, solution: SolutionId, run: Run?) {
   }
 }
 
-pub fn TestCase.accepts(self, solution: SolutionId) -> Bool {
-  claim result == (@results.has(solution) and @results[solution] == :accepted)
-
-  @results.get(solution) is some(:accepted)
+pub fn TestCase.counts_as(self, solution: SolutionId, time_limit: Time?) -> Verdict? {
+  (try @run_of(solution)).counts_as(time_limit)
 }
 
-pub fn TestCase.catches(self, solution: SolutionId) -> Bool {
-  claim result == (@results.has(solution) and not @accepts(solution))
+pub fn TestCase.accepts(self, solution: SolutionId, time_limit: Time?) -> Bool {
+  claim result == (@run_of(solution) is some(run) and run.counts_as(time_limit) == :accepted)
 
-  @results.get(solution) is some(verdict) and verdict != :accepted
+  @counts_as(solution, time_limit) is some(:accepted)
 }
 
-pub fn TestCase.awaits(self, solution: SolutionId) -> Bool {
-  claim result == not (@accepts(solution) or @catches(solution))
+pub fn TestCase.catches(self, solution: SolutionId, time_limit: Time?) -> Bool {
+  claim result
+    == (@counts_as(solution, time_limit) is not none and not @accepts(solution, time_limit))
 
-  not @results.has(solution)
+  @counts_as(solution, time_limit) is some(verdict) and verdict != :accepted
+}
+
+// The cell may be empty, or have a result that says nothing about this limit.
+pub fn TestCase.awaits(self, solution: SolutionId, time_limit: Time?) -> Bool {
+  claim result == not (@accepts(solution, time_limit) or @catches(solution, time_limit))
+
+  @counts_as(solution, time_limit) is none
+}
+
+// Takes each result that has no timing to have been recorded under this limit.
+pub fn TestCase.assume_limit(edit self, limit: TimeLimit) {
+  claim identical(self, TestCase { ..old self, timings: @timings })
+  claim every solution: SolutionId {
+    @run_of(solution) == (old self).run_of(solution)
+      .map(run => Run { ..run, timing: run.timing else :under(limit) })
+  }
+
+  for solution, _ in @results {
+    if not @timings.has(solution) { @timings[solution] = :under(limit) }
+  }
 }
 
 pub spec fn has_id(tests: [TestCase], id: TestId) -> Bool {

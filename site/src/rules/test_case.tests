@@ -11,5 +11,5 @@ test "saving the same input, or filling in a new size, keeps the results" {
   var test = test_of(10, "AW")
   test.set_input(input_of(10))
   test.set_input(Input { sizes: Map.of_pairs([(DimensionId(2), Amount(7)), (n, Amount(10))]) })
-  expect test.accepts(SolutionId(0)) and test.catches(SolutionId(1))
+  expect test.accepts(SolutionId(0), none) and test.catches(SolutionId(1), none)
 }

@@ -5,6 +5,7 @@ import ./ids { SolutionId, TestId }
 import ./scoring { outcome, score }
 import ./solution { Solution }
 import ./test_case { TestCase, has_id, have_own_ids }
+import ./times { Time }
 
 part proofs/trimming
 
@@ -22,14 +23,26 @@ pub fn is_protected(test: TestCase, groups: [Group]) -> Bool {
 }
 
 // A missing result counts as a possible failure, since it may turn out to be one.
-pub fn matters_to(test: TestCase, others: [TestCase], group: Group, solution: SolutionId) -> Bool {
-  not test.accepts(solution) and outcome(others, group, solution) != :failed
+pub fn matters_to(
+  test: TestCase,
+  others: [TestCase],
+  group: Group,
+  solution: SolutionId,
+  time_limit: Time?,
+) -> Bool {
+  not test.accepts(solution, time_limit) and outcome(others, group, solution, time_limit) != :failed
 }
 
-fn is_needed_by(group: Group, test: TestCase, others: [TestCase], solutions: [Solution]) -> Bool {
+fn is_needed_by(
+  group: Group,
+  test: TestCase,
+  others: [TestCase],
+  solutions: [Solution],
+  time_limit: Time?,
+) -> Bool {
   if not group.holds(test) { return false }
   not others.any(other => group.holds(other))
-    or solutions.any(solution => matters_to(test, others, group, solution.id))
+    or solutions.any(solution => matters_to(test, others, group, solution.id, time_limit))
 }
 
 pub fn can_drop(
@@ -37,9 +50,10 @@ pub fn can_drop(
   others: [TestCase],
   groups: [Group],
   solutions: [Solution],
+  time_limit: Time?,
 ) -> Bool {
   claim if result {
-    not test.is_pinned and is_spent(test, others, groups, solutions)
+    not test.is_pinned and is_spent(test, others, groups, solutions, time_limit)
   }
 
   claim every group in groups {
@@ -47,7 +61,7 @@ pub fn can_drop(
   }
 
   not is_protected(test, groups)
-    and not groups.any(group => is_needed_by(group, test, others, solutions))
+    and not groups.any(group => is_needed_by(group, test, others, solutions, time_limit))
 }
 
 // Whether a test would be in the same groups whatever its unrecorded sizes turned out to be.
@@ -68,10 +82,12 @@ pub spec fn has_same_outcomes(
   tests: [TestCase],
   groups: [Group],
   solutions: [Solution],
+  time_limit: Time?,
 ) -> Bool {
   every solution in solutions {
     every group in groups {
-      outcome(kept, group, solution.id) == outcome(tests, group, solution.id)
+      outcome(kept, group, solution.id, time_limit)
+        == outcome(tests, group, solution.id, time_limit)
     }
   }
 }
@@ -83,12 +99,13 @@ pub spec fn is_spent(
   tests: [TestCase],
   groups: [Group],
   solutions: [Solution],
+  time_limit: Time?,
 ) -> Bool {
   every solution in solutions {
     every group in groups {
       not group.holds(test)
-        or test.accepts(solution.id)
-        or outcome(tests, group, solution.id) == :failed
+        or test.accepts(solution.id, time_limit)
+        or outcome(tests, group, solution.id, time_limit) == :failed
     }
   }
 }
@@ -100,31 +117,39 @@ pub spec fn is_needed(
   tests: [TestCase],
   groups: [Group],
   solutions: [Solution],
+  time_limit: Time?,
 ) -> Bool {
   if test.is_pinned or not is_placed(test, groups) { return true }
   (every group in groups { not group.holds(test) }) or any group in groups {
     group.holds(test)
       and ((every other in tests { other.id == test.id or not group.holds(other) })
         or any solution in solutions {
-          not test.accepts(solution.id) and every other in tests {
-            other.id == test.id or not (group.holds(other) and other.catches(solution.id))
+          not test.accepts(solution.id, time_limit) and every other in tests {
+            other.id == test.id
+              or not (group.holds(other) and other.catches(solution.id, time_limit))
           }
         })
   }
 }
 
-fn drop_if_spare(edit tests: List<TestCase>, at: Size, groups: [Group], solutions: [Solution]) {
+fn drop_if_spare(
+  edit tests: List<TestCase>,
+  at: Size,
+  groups: [Group],
+  solutions: [Solution],
+  time_limit: Time?,
+) {
   require at < tests.size
   spec chosen = (old tests)[at]
   claim identical(tests, (old tests).without(at))
-    or (identical(tests, old tests) and is_needed(chosen, tests, groups, solutions))
-  claim has_same_outcomes(tests, old tests, groups, solutions)
+    or (identical(tests, old tests) and is_needed(chosen, tests, groups, solutions, time_limit))
+  claim has_same_outcomes(tests, old tests, groups, solutions, time_limit)
   claim every test in tests { includes(old tests, test) }
   claim every test in old tests {
     includes(tests, test)
       or (identical(test, chosen)
         and not is_protected(test, groups)
-        and is_spent(test, tests, groups, solutions))
+        and is_spent(test, tests, groups, solutions, time_limit))
   }
 
   claim every group in groups {
@@ -132,7 +157,7 @@ fn drop_if_spare(edit tests: List<TestCase>, at: Size, groups: [Group], solution
   }
 
   candidate = tests.remove(at)
-  if not can_drop(candidate, tests, groups, solutions) { tests.insert(at, candidate) }
+  if not can_drop(candidate, tests, groups, solutions, time_limit) { tests.insert(at, candidate) }
 }
 
 // Drops each of the `candidates` in turn, if the tests that are left can do without it.
@@ -141,17 +166,18 @@ pub fn trim(
   candidates: [TestId],
   groups: [Group],
   solutions: [Solution],
+  time_limit: Time?,
 ) -> List<TestCase> {
   proved require have_own_ids(tests)
   claim have_own_ids(result)
   claim identical(result, tests.filter(test => has_id(result, test.id)))
   claim every test in result {
-    not candidates.has(test.id) or is_needed(test, result, groups, solutions)
+    not candidates.has(test.id) or is_needed(test, result, groups, solutions, time_limit)
   }
 
-  claim has_same_outcomes(result, tests, groups, solutions)
+  claim has_same_outcomes(result, tests, groups, solutions, time_limit)
   claim every solution in solutions {
-    score(result, groups, solution.id) == score(tests, groups, solution.id)
+    score(result, groups, solution.id, time_limit) == score(tests, groups, solution.id, time_limit)
   }
 
   claim every test in result { includes(tests, test) }
@@ -159,7 +185,7 @@ pub fn trim(
     includes(result, test)
       or (candidates.has(test.id)
         and not is_protected(test, groups)
-        and is_spent(test, tests, groups, solutions))
+        and is_spent(test, tests, groups, solutions, time_limit))
   }
 
   claim every group in groups {
@@ -171,17 +197,17 @@ pub fn trim(
     invariant have_own_ids(kept)
     invariant identical(kept, tests.filter(test => has_id(kept, test.id)))
     invariant every test in kept {
-      not candidates[..tried].has(test.id) or is_needed(test, kept, groups, solutions)
+      not candidates[..tried].has(test.id) or is_needed(test, kept, groups, solutions, time_limit)
     }
 
-    invariant has_same_outcomes(kept, tests, groups, solutions)
+    invariant has_same_outcomes(kept, tests, groups, solutions, time_limit)
     invariant every test in kept { includes(tests, test) }
     invariant every test in tests {
       includes(kept, test) or (candidates.has(test.id) and not is_protected(test, groups))
     }
 
     invariant every test in tests {
-      includes(kept, test) or is_spent(test, tests, groups, solutions)
+      includes(kept, test) or is_spent(test, tests, groups, solutions, time_limit)
     }
 
     invariant every group in groups {
@@ -190,12 +216,13 @@ pub fn trim(
 
     at = kept.find_where(test => test.id == id) else continue
     spec before = kept
-    drop_if_spare(edit kept, at, groups, solutions)
+    drop_if_spare(edit kept, at, groups, solutions, time_limit)
     proof stays_in_order(tests, before, at, before.without(at))
     prove every test in kept {
-      not is_needed(test, before, groups, solutions) or is_needed(test, kept, groups, solutions)
+      not is_needed(test, before, groups, solutions, time_limit)
+        or is_needed(test, kept, groups, solutions, time_limit)
     } by {
-      stays_needed(test, before, kept, groups, solutions)
+      stays_needed(test, before, kept, groups, solutions, time_limit)
     }
   }
 

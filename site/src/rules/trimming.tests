@@ -6,7 +6,7 @@ fn left_of(tests: [TestCase]) -> List<Text> {
   groups = [group_up_to(10, 30), group_up_to(100, 70)]
   solutions =
     [0, 1].map(i => Solution { id: SolutionId(i), name: "", intent: Intent { kind: :wrong } })
-  trim(tests, tests.map(test => test.id), groups, solutions).map(test => test.name)
+  trim(tests, tests.map(test => test.id), groups, solutions, none).map(test => test.name)
 }
 
 test "one of two tests that catch the same mistake is kept" {

@@ -21,7 +21,8 @@ fn clear_results(solution: Solution) {
 
 pub view SolutionBar(problem: Problem, solution: Solution) {
   report = report_on(problem, solution)
-  missing = problem.tests.count(test => test.awaits(solution.id))
+  missing = problem.tests.count(test => test.awaits(solution.id, problem.time_limit))
+  empty = problem.tests.count(test => not test.results.has(solution.id))
 
   <div class="solution-bar">
     <p role="status">
@@ -30,8 +31,8 @@ pub view SolutionBar(problem: Problem, solution: Solution) {
       if missing > 0 { " It has {missing.with_noun("result", "results")} missing." }
     </p>
     <button on.click={navigation.open(:judge_log(solution))}>"Paste a judge's log"</button>
-    <button disabled={missing == 0} on.click={accept_missing(solution)}>"Mark the rest AC"</button>
-    <button disabled={missing == problem.tests.size} on.click={clear_results(solution)}>
+    <button disabled={empty == 0} on.click={accept_missing(solution)}>"Mark the rest AC"</button>
+    <button disabled={empty == problem.tests.size} on.click={clear_results(solution)}>
       "Clear column"
     </button>
   </div>

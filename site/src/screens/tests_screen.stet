@@ -26,7 +26,7 @@ fn row_for(problem: Problem, at: Size) -> Row {
     } else {
       none
     },
-    caught: problem.solutions.count(solution => test.catches(solution.id)),
+    caught: problem.solutions.count(solution => test.catches(solution.id, problem.time_limit)),
   }
 }
 
@@ -79,9 +79,10 @@ view Cell(problem: Problem, at: Size, field: Str) {
 }
 
 view Catches(problem: Problem, at: Size, test: TestCase) {
-  caught =
-    problem.solutions.filter(solution => test.catches(solution.id)).map(solution => solution.name)
-  missing = problem.solutions.count(solution => test.awaits(solution.id))
+  caught = problem.solutions
+    .filter(solution => test.catches(solution.id, problem.time_limit))
+    .map(solution => solution.name)
+  missing = problem.solutions.count(solution => test.awaits(solution.id, problem.time_limit))
   sole = sole_catches_text(problem, at)
 
   <div class="catches">

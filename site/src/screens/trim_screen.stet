@@ -138,8 +138,8 @@ const columns: List<Column> = [
 view Comparison(problem: Problem, kept: [TestCase]) {
   live rows = problem.solutions.map(solution => Compared {
     name: solution.name,
-    before: score_text(score(problem.tests, problem.groups, solution.id)),
-    after: score_text(score(kept, problem.groups, solution.id)),
+    before: score_text(score(problem.tests, problem.groups, solution.id, problem.time_limit)),
+    after: score_text(score(kept, problem.groups, solution.id, problem.time_limit)),
   })
 
   live table = data_table.table(@rows, row => row.name, columns, is_paged: false)

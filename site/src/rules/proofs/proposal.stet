@@ -4,13 +4,17 @@ part of proposal
 proof fn is_not_needed(test: TestCase, kept: [TestCase], left: [TestCase], problem: Problem) {
   require trimming.includes(problem.tests, test) and not has_id(kept, test.id)
   require not trimming.is_protected(test, problem.groups)
-  require trimming.is_spent(test, problem.tests, problem.groups, problem.solutions)
-  require trimming.has_same_outcomes(kept, problem.tests, problem.groups, problem.solutions)
+  require trimming.is_spent(
+    test, problem.tests, problem.groups, problem.solutions, problem.time_limit,
+  )
+  require trimming.has_same_outcomes(
+    kept, problem.tests, problem.groups, problem.solutions, problem.time_limit,
+  )
   require every group in problem.groups {
     kept.any(other => group.holds(other)) == problem.tests.any(other => group.holds(other))
   }
 
   require every other in kept { trimming.includes(left, other) }
 
-  claim not trimming.is_needed(test, left, problem.groups, problem.solutions)
+  claim not trimming.is_needed(test, left, problem.groups, problem.solutions, problem.time_limit)
 }

@@ -8,10 +8,12 @@ proof fn stays_needed(
   fewer: [TestCase],
   groups: [Group],
   solutions: [Solution],
+  time_limit: Time?,
 ) {
   require every other in fewer { includes(tests, other) }
 
-  claim not is_needed(test, tests, groups, solutions) or is_needed(test, fewer, groups, solutions)
+  claim not is_needed(test, tests, groups, solutions, time_limit)
+    or is_needed(test, fewer, groups, solutions, time_limit)
 }
 
 proof fn stays_in_order(tests: [TestCase], kept: [TestCase], at: Size, rest: [TestCase]) {
