@@ -256,6 +256,7 @@ dialog.details { width: min(48rem, 100vw - 1.5rem); max-width: none }
 }
 
 .group-run li { display: flex; align-items: center; gap: 0.375rem; margin: 0; font-size: 0.8125rem }
+.group-run ul:has(.time) { grid-template-columns: repeat(auto-fill, minmax(13.5rem, 1fr)) }
 .group-run li > :last-child { overflow: hidden; text-overflow: ellipsis; white-space: nowrap }
 .group-run .verdict { flex: none; width: 2.25rem; height: 1.375rem; font-size: 0.75rem }
 
@@ -298,6 +299,10 @@ dialog.details { width: min(48rem, 100vw - 1.5rem); max-width: none }
   font: 700 0.8125rem var(--mono);
 }
 
+.run { display: inline-flex; flex: none; align-items: center; gap: 0.25rem; vertical-align: middle }
+.time { font-size: 0.75rem; font-variant-numeric: tabular-nums; white-space: nowrap }
+.results .time { min-width: 3.5rem; text-align: end }
+.verdict.recounted { width: 3.25rem; font-size: 0.75rem; white-space: nowrap }
 .verdict[data-verdict] { border: none; background: var(--verdict-tint); color: var(--verdict-ink) }
 .brushes .verdict { height: 2rem; box-shadow: inset 0 0 0 1px color-mix(in srgb, currentColor 35%, transparent) }
 

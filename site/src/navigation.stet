@@ -4,6 +4,7 @@ import ./rules/ids { SolutionId }
 import ./rules/problem { Problem }
 import ./rules/solution { Solution }
 import ./rules/test_case { Input, TestCase }
+import ./rules/times { TimeLimit }
 
 pub table Screen | label: Str {
   scores         | "Scores"
@@ -22,6 +23,7 @@ pub type Editor =
   | solution(Solution?)
   | details(SolutionId)
   | judge_log(Solution)
+  | time_limit(TimeLimit?)
   | problem(Problem?)
 
 pub var screen = Screen.scores

@@ -1,5 +1,8 @@
 // Steps that the page tests share.
-import test_tabs { BrowserTab, css, role }
+import json
+import test_tabs { BrowserTab, css, open_tab, role }
+import ./rules/bank { Bank }
+import ./rules/problem { Problem }
 
 pub fn go_to(tab: BrowserTab, screen: Str) { tab.click(role(:tab, screen)) }
 
@@ -55,4 +58,23 @@ pub fn limit_max_a(tab: BrowserTab) {
 pub fn open_text(tab: BrowserTab, text: Str) {
   tab.add_file("chosen.json", "application/json", text.bytes)
   tab.type(css("input[type=file]"), "chosen.json")
+}
+
+pub fn open_problem(problem: Problem) -> BrowserTab {
+  tab = open_tab("/")
+  tab.store(:unsent, "bank", json.encode(Bank { problems: [problem], last_id: 1 }))
+  tab
+}
+
+pub fn set_limit(tab: BrowserTab, limit: Str) {
+  go_to(tab, "Scores")
+  tab.click(css(".time-limit"))
+  tab.type("Time limit", limit)
+  tab.click("Save limit")
+}
+
+// What the results show for one solution, counting from 1, on each test.
+pub fn column(tab: BrowserTab, solution: Int) -> List<Text> {
+  go_to(tab, "Results")
+  tab.texts(css("tbody tr[aria-rowindex] > :nth-child({solution + 1})"))
 }

@@ -3,6 +3,7 @@ import icons { Icon }
 import widgets/tabs
 import ./navigation { Screen }
 import ./rules/problem { Problem }
+import ./rules/times { limit_text }
 import ./screens/groups_screen { GroupsScreen }
 import ./screens/results_screen { ResultsScreen }
 import ./screens/scores_screen { ScoresScreen }
@@ -53,10 +54,12 @@ pub view Workspace(problem: Problem) {
 }
 
 fn summary(problem: Problem) -> Text {
-  [
+  counts = [
     problem.tests.size.with_noun("test", "tests"),
     problem.groups.size.with_noun("group", "groups"),
     problem.solutions.size.with_noun("solution", "solutions"),
     problem.total_points().with_noun("point", "points"),
   ].join(" · ")
+
+  if problem.time_limit is some(limit) { "{counts} · time limit {limit_text(limit)}" } else { counts }
 }

@@ -7,6 +7,7 @@ import ./solution_details { SolutionDetails }
 import ./solution_editor { SolutionEditor }
 import ./test_editor { TestEditor }
 import ./test_list_editor { TestListEditor }
+import ./time_limit_editor { TimeLimitEditor }
 
 // Draws whichever dialog is open.
 pub view OpenEditor(problem: Problem?, editor: Editor) {
@@ -35,6 +36,7 @@ view EditorIn(problem: Problem, editor: Editor) {
       existing={solution}
     />
     :judge_log(solution) => <LogEditor key={solution.id} problem={problem} solution={solution}/>
+    :time_limit(limit) => <TimeLimitEditor key={limit} existing={limit}/>
     :details(id) => if problem.solutions.first_where(it => it.id == id) is some(solution) {
       <SolutionDetails problem={problem} solution={solution}/>
     }

@@ -6,7 +6,7 @@ import ../rules/problem { Problem }
 import ../rules/report { report_on }
 import ../rules/solution { Solution }
 import ../rules/wording { limits_text, score_text, sizes_text }
-import ../screens/parts { Tile, VerdictMark }
+import ../screens/parts { RunMark, Tile }
 import ../store
 
 fn delete_solution(solution: Solution) {
@@ -40,7 +40,8 @@ pub view SolutionDetails(problem: Problem, solution: Solution) {
         <ul>
           for test in problem.tests if group.holds(test) key test.id {
             <li data-tip={sizes_text(problem, test)}>
-              <VerdictMark verdict={test.results.get(solution.id)}/><span>{test.name}</span>
+              <RunMark run={test.run_of(solution.id)} time_limit={problem.time_limit}/>
+              <span>{test.name}</span>
             </li>
           }
         </ul>

@@ -2,8 +2,10 @@
 import ./catches { Catch }
 import ./group { Group }
 import ./problem { Problem }
+import ./run { Run }
 import ./scoring { Score }
 import ./test_case { TestCase }
+import ./times { Time, limit_text, time_text }
 
 // Joins names as a sentence would. A long list ends with how many more there are.
 pub fn listed(names: [Text], most: Size = 4) -> Text {
@@ -39,6 +41,22 @@ pub fn sizes_text(problem: Problem, test: TestCase) -> Text {
 
 pub fn score_text(score: Score) -> Text {
   if score.is_decided() { "{score.least}" } else { "{score.least}–{score.most}" }
+}
+
+// What was recorded, and what it counts as if that's different.
+pub fn run_text(run: Run, time_limit: Time?) -> Text {
+  recorded = match run.timing {
+    some(:took(time)) => "{run.verdict.code} at {time_text(time)}"
+    some(:under(limit)) => "{run.verdict.code} with no time, under a limit of {limit_text(limit)}"
+    none => "{run.verdict.code} with no time"
+  }
+
+  counted = run.counts_as(time_limit)
+  if counted != run.verdict and time_limit is some(limit) {
+    "{recorded}. It counts as {counted?.code else "missing"} at {limit_text(limit)}."
+  } else {
+    "{recorded}."
+  }
 }
 
 // A phrase for each solution among some catches, such as "Greedy in groups 1 and 2".

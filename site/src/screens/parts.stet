@@ -2,7 +2,10 @@
 import icons { Icon }
 import ../rules/problem { Problem }
 import ../rules/report { Standing }
+import ../rules/run { Run }
 import ../rules/test_case { TestCase, Verdict }
+import ../rules/times { Time, time_text }
+import ../rules/wording { run_text }
 
 // A screen's heading, with its buttons as the children.
 pub view SectionHead(title: Str, hint: Str, children: view()) {
@@ -31,6 +34,25 @@ pub view GroupChips(problem: Problem, test: TestCase) {
 
 pub view VerdictMark(verdict: Verdict?) {
   <span class="verdict" data-verdict={verdict}>{verdict?.code else "?"}</span>
+}
+
+// A result and its time. One that counts as something else shows both, in the color of the second.
+pub view RunMark(run: Run?, time_limit: Time?) {
+  if run is some(recorded) and (recorded.timing is not none or time_limit is not none) {
+    counted = recorded.counts_as(time_limit)
+    <span class="run" data-tip={run_text(recorded, time_limit)}>
+      if counted == recorded.verdict {
+        <VerdictMark verdict={counted}/>
+      } else {
+        <span class="verdict recounted" data-verdict={counted}>
+          "{recorded.verdict.code}→{counted?.code else "?"}"
+        </span>
+      }
+      if recorded.time() is some(time) { <small class="time">" {time_text(time)}"</small> }
+    </span>
+  } else {
+    <VerdictMark verdict={run?.verdict}/>
+  }
 }
 
 pub view Tile(standing: Standing, points: Int) {

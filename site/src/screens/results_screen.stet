@@ -8,7 +8,7 @@ import ../rules/problem { Entry, Problem }
 import ../rules/solution { Solution }
 import ../rules/test_case { Verdict }
 import ../store
-import ./parts { GroupChips, SectionHead, VerdictMark }
+import ./parts { GroupChips, RunMark, SectionHead, VerdictMark }
 import ./solution_bar { SolutionBar }
 
 // The table has a column for each solution, so its cells are drawn from the problem and not the
@@ -26,7 +26,9 @@ const most_chips = 10
 fn columns_for(problem: Problem) -> List<Column> {
   // A few solutions share the sheet's width, and more than that make it scroll.
   name_width = 160 + 25 * min(problem.groups.size, most_chips)
-  width = max(104, (1140 - name_width) / max(1, problem.solutions.size))
+  has_times = problem.tests.any(test => test.timings.any((_, timing) => timing is :took(_)))
+  width =
+    max(if has_times { 125 } else { 104 }, (1140 - name_width) / max(1, problem.solutions.size))
   var columns: List<Column> = [data_table.column("name", "Test", width: name_width)]
   for solution in problem.solutions {
     columns.push(
@@ -144,7 +146,7 @@ view Cell(problem: Problem, id: TestId, field: Str) {
   test = problem.tests.first_where(it => it.id == id) else return
 
   if solution_in(field) is some(solution) {
-    <VerdictMark verdict={test.results.get(solution)}/>
+    <RunMark run={test.run_of(solution)} time_limit={problem.time_limit}/>
   } else {
     <span class="result-test">
       <span>{test.name}</span><GroupChips problem={problem} test={test}/>

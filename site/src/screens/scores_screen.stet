@@ -4,6 +4,7 @@ import ../navigation
 import ../rules/findings { findings }
 import ../rules/problem { Problem }
 import ../rules/report { assess }
+import ../rules/times { limit_text }
 import ./finding_list { FindingList }
 import ./first_steps { FirstSteps, is_set_up }
 import ./parts { SectionHead }
@@ -21,6 +22,14 @@ view Scores(problem: Problem) {
     title="What each solution would score"
     hint="A group awards its points only when every test in it passes."
   >
+    <button class="time-limit" on.click={navigation.open(:time_limit(problem.time_limit))}>
+      <Icon name={icons.timer}/>
+      if problem.time_limit is some(limit) {
+        "Time limit: {limit_text(limit)}"
+      } else {
+        "Set a time limit"
+      }
+    </button>
     <button class="primary" on.click={navigation.open(:solution(none))}>
       <Icon name={icons.plus}/>"Add solution"
     </button>

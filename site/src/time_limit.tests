@@ -1,0 +1,105 @@
+// Setting the time limit, and what the page shows at each one.
+import test_tabs { css, open_tab }
+import ./rules/helpers { race }
+import ./steps { column, go_to, open_problem, sample_scores, scores, select_result, set_limit }
+
+with test_tabs
+
+test "a cell and a solution's details show the time, and what the result counts as" {
+  tab = open_problem(race())
+  expect scores(tab) == "100 30" and tab.is_visible("Time limit: 1 s")
+  shown: List<Text> = [
+    "AC 1 ms", "AC 120 ms", "AC→TLE 1,100 ms", "AC→TLE 1,200 ms", "AC→TLE 1,800 ms",
+  ]
+  tab.click("Square")
+  expect tab.texts(css(".group-run:nth-of-type(2) .run")) == shown
+  tab.click("Close")
+  expect column(tab, 2) == shown
+  expect tab.attribute(css(".run", text: shown[2]), "data-tip")
+    == "AC at 1,100 ms. It counts as TLE at 1 s."
+}
+
+test "scores and findings follow the limit" {
+  tab = open_problem(race())
+  set_limit(tab, "399 ms")
+  expect scores(tab) == "30 30" and tab.is_visible("Fast fails group 2, which it should pass")
+  set_limit(tab, "400 ms")
+  expect scores(tab) == "100 30"
+  set_limit(tab, "1,800 ms")
+  expect scores(tab) == "100 100" and tab.is_visible("Square slips through group 2, for 70 points")
+  set_limit(tab, "1,799 ms")
+  expect scores(tab) == "100 30"
+  go_to(tab, "Tests")
+  tab.click("Delete e")
+  expect tab.is_visible("No test but e catches Square in group 2.")
+  tab.click("Keep it")
+  set_limit(tab, "1 s")
+  go_to(tab, "Tests")
+  tab.click("Delete e")
+  expect tab.is_visible("Deleted e.") and not tab.is_visible("Keep it")
+}
+
+test "a limit that's blank, out of range or has no unit is refused, and changes nothing" {
+  tab = open_problem(race())
+  saved = tab.stored(:unsent, "bank")
+  tab.click("Time limit: 1 s")
+  for typed in ["0 ms", "61 s", "2", "", "60.0001 s"] {
+    tab.type("Time limit", typed)
+    tab.click("Save limit")
+    expect tab.has_text(css("dialog .alert"), "The limit has to be from 1 ms to 60 s")
+    expect tab.stored(:unsent, "bank") == saved
+  }
+
+  (typed, shown) = each(("0.2 ms", "1 ms"), ("60초", "60 s"))
+  tab.type("Time limit", typed)
+  tab.click("Save limit")
+  expect tab.is_visible("Time limit: {shown}")
+}
+
+test "the sample's results are taken as recorded under its first limit, as the form says" {
+  tab = open_tab("/")
+  note = "The results so far will be taken as recorded under this first limit"
+  tab.click("Set a time limit")
+  expect tab.has_text(css("dialog"), note)
+  tab.click("Cancel")
+  set_limit(tab, "1 s")
+  expect scores(tab) == sample_scores
+  tab.click("Time limit: 1 s")
+  expect not tab.has_text(css("dialog"), note)
+  tab.click("Cancel")
+  set_limit(tab, "2 s")
+  expect scores(tab) == "100 53–100 11–34 34 0 34 53–100"
+  expect column(tab, 3)[3..7] == ["AC", "TLE→?", "TLE→?", "MLE"]
+  set_limit(tab, "500 ms")
+  expect scores(tab) == "0–100 0–53 0–11 0–34 0 0–34 0–100"
+  expect column(tab, 3)[3..7] == ["AC→?", "TLE", "TLE", "MLE"]
+  set_limit(tab, "1 s")
+  expect scores(tab) == sample_scores
+}
+
+test "marking the rest fills only the empty cells, and a key replaces a time with none" {
+  tab = open_problem(race())
+  go_to(tab, "Results")
+  for (test, key) in [(3, "t"), (4, "delete")] {
+    select_result(tab, test, 2)
+    tab.press(key)
+  }
+
+  set_limit(tab, "2 s")
+  go_to(tab, "Results")
+  select_result(tab, 1, 2)
+  tab.click("Mark the rest AC")
+  expect tab.is_visible("Marked 1 test as passed by Square.")
+    and tab.is_disabled("Mark the rest AC")
+  expect column(tab, 2)[2..] == ["TLE→?", "AC", "AC 1,800 ms"]
+}
+
+test "a form for the first limit is refused once another tab has set one" {
+  (tab, other) = (open_tab("/"), open_tab("/"))
+  tab.click("Set a time limit")
+  set_limit(other, "1 s")
+  tab.type("Time limit", "2 s")
+  tab.click("Save limit")
+  expect tab.has_text(css("dialog"), "Another tab has changed this since you opened it.")
+  expect other.is_visible("Time limit: 1 s")
+}
