@@ -78,3 +78,11 @@ pub fn column(tab: BrowserTab, solution: Int) -> List<Text> {
   go_to(tab, "Results")
   tab.texts(css("tbody tr[aria-rowindex] > :nth-child({solution + 1})"))
 }
+
+pub fn record_log(tab: BrowserTab, solution: Int, lines: [Str]) {
+  go_to(tab, "Results")
+  select_result(tab, 1, solution)
+  tab.click("Paste a judge's log")
+  tab.type("Judge's log", lines.join("\n"))
+  tab.click(css("dialog button.primary"))
+}

@@ -9,7 +9,7 @@ import ../screens/parts { VerdictMark }
 import ./form_dialog { FormDialog, submit }
 
 fn save_log(solution: SolutionId, log: JudgeLog) -> Text? {
-  entries = log.results.map((test, verdict) => Entry { test, solution, verdict })
+  entries = log.results.map((test, run) => Entry { test, solution, verdict: run.verdict, time: run.time() })
   submit(problem => problem.record_all(entries))
 }
 
@@ -37,14 +37,19 @@ pub view LogEditor(problem: Problem, solution: Solution) {
         placeholder="{@example}: Wrong answer 12 ms"
         value={edit @text}
       ></textarea>
-      <small>"Each line has a test's name, and then a verdict in English or Korean."</small>
+      <small>"Each line has a test's name, and then a verdict in English or Korean. Its first time is kept too."</small>
     </label>
     <p class="row tally">
       for verdict in Verdict.all {
-        count = @log.results.count((_, it) => it == verdict)
+        count = @log.results.count((_, run) => run.verdict == verdict)
         if count > 0 { <span><VerdictMark verdict={verdict}/>" × {count}"</span> }
       }
     </p>
+    if not @log.results.is_empty() {
+      <p class="muted timed">
+        "{@log.results.count((_, run) => run.time() is not none)} of {@log.results.size} with a time"
+      </p>
+    }
     if not @log.skipped.is_empty() {
       <p class="alert warning" role="status">
         "No result was found in {listed(@log.skipped.map(line => "“{line.first_bytes(60)}”"))}."

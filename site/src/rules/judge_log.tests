@@ -6,7 +6,7 @@ fn log_of(text: Str) -> JudgeLog {
 }
 
 fn results_of(text: Str) -> List<(Int, Verdict)> {
-  log_of(text).results.map((test, verdict) => (Int(test), verdict))
+  log_of(text).results.map((test, run) => (Int(test), run.verdict))
 }
 
 test "a line has a test's name and then a verdict, whatever follows" {
@@ -67,7 +67,7 @@ test "a test is known by any spelling that counts as the same name" {
   (whole, by_letter) = ("예제1", unicode.nfd("예제1"))
   (name, logged) = each((whole, by_letter), (by_letter, whole))
   log = read_log("{logged}.in: 시간 초과", [TestCase(TestId(1), name, Input {})])
-  expect log.results.get(TestId(1)) == :too_slow
+  expect log.results.get(TestId(1))?.verdict == :too_slow
 }
 
 // The failures that a judge reports. They're written out, so that one the page lacks is noticed.
@@ -101,4 +101,53 @@ test "every failure is read, with any of its Korean spaces left out, and undoes 
 test "a lone O or P gives no result, since people write those for a pass" (aside: Aside) {
   line = "10: {each("O", "o", "P", "p", "O!", "P E")}{aside.text}"
   expect results_of(line) == [] and log_of(line).skipped == [line]
+}
+
+// What a log gives for the test named "10".
+fn read_as(text: Str) -> Text {
+  run = log_of(text).results.get(TestId(1)) else return "nothing"
+  if run.time() is some(time) { "{run.verdict.code} {time}" } else { run.verdict.code }
+}
+
+test read_as {
+  "10: AC 0.2 ms"                     => "AC 1"
+  "10: 5 ms AC"                       => "AC 5"
+  "10 [5ms] Wrong answer"             => "WA 5"
+  "10: OK (0.4s)"                     => "AC 400"
+  "10: OK(.4 S)"                      => "AC 400"
+  "10: AC 1,100 ms"                   => "AC 1100"
+  "10,AC,120ms"                       => "AC 120"
+  "10: 맞았습니다!! 2020 KB 310 ms"   => "AC 310"
+  "10: 1.8초 시간 초과"               => "TLE 1800"
+  "10: TLE time=1.2 sec, limit=1 sec" => "TLE 1200"
+  "10: AC ...5 ms"                    => "AC 5"
+  "10: 5 ms"                          => "nothing"
+  "10: 5 ms OK, wrong answer"         => "nothing"
+}
+
+test "a number with no unit, or a piece of one, isn't taken for a time" {
+  expect read_as(
+    "10: AC {each("2", "5 subtasks", "256 초과", "1e3 ms", "2m1.5s", "1,5 s", "1.2.3 s")}"
+  ) == "AC"
+  expect read_log("2s: AC", [TestCase(TestId(1), "2s", Input {})]).results[TestId(1)].timing is none
+}
+
+test "the first time is taken, whatever it's for" {
+  expect read_as("10: AC (limit 2 s) 310 ms") == "AC 2000"
+  expect read_as("10: AC 1 min 5 s") == "AC 5000" and read_as("10: AC 1 100 ms") == "AC 100"
+}
+
+type Logged = List<(Verdict, u16?, Bool)> where 1 <= it.size <= 5
+
+test "of several runs, the first failure is kept, with the longest time for that verdict" (
+  runs: Logged,
+) {
+  lines = runs.map(((verdict, time, is_first)) => {
+    shown = time.map(it => "{it} ms") else ""
+    if is_first { "10: {shown} {verdict.label}" } else { "10: {verdict.label} {shown}" }
+  })
+
+  kept = runs.map(it => it.0).first_where(verdict => verdict != :accepted) else :accepted
+  longest = runs.filter(it => it.0 == kept).filter_map(it => it.1).max()
+  expect read_as(lines.join("\n")) == "{kept.code}{longest.map(it => " {it}") else ""}"
 }

@@ -17,6 +17,8 @@ table places_in(unit: Str) -> Size? {
 }
 
 const numerals = ascii_set("0123456789.,")
+const marks = ascii_set(".,")
+const letters = ascii_set_where(c => c is 'a'..='z' | 'A'..='Z')
 
 // Takes "1,100 ms", "0.4s", "1.2 sec" or "1.8초", and rounds up. It works on the digits, since a
 // float would make 1.1 s a little over 1,100 ms.
@@ -32,6 +34,26 @@ pub fn read_time(typed: Str) -> Time? {
   rounded_down = try "{units}{padded[..places]}".to_int()
   is_exact = padded[places..].bytes.all(digit => digit == '0')
   Time.of(try rounded_down.checked_add(if is_exact { 0 } else { 1 }))
+}
+
+// Returns a line's first time, with the text before it and after it.
+pub fn cut_time(line: Str) -> (Str, Time, Str)? {
+  var end = 0
+  while line.bytes[end..].find_in(numerals) is some(gap) {
+    // Commas and dots before a number are punctuation, unless it's the one dot of ".5 s".
+    from = end + gap
+    (digit, is_joined) = (line.bytes.skip(from, marks), from > 0 and letters.has(line[from - 1]))
+    start = if line[from..digit] == "." and not is_joined { from } else { digit }
+    end = line.bytes.skip(from, numerals)
+
+    // The 3 of "1e3 ms" or the 1.5 of "2m1.5s" isn't a number by itself.
+    if is_joined and digit == from { continue }
+    (_, rest) = unicode.split_prefix_where(line[end..], c => c is ' ' | '\t' | '\u{a0}')
+    (unit, after) = unicode.split_prefix_where(rest, unicode.is_word_char)
+    if read_time("{line[start..end]} {unit}") is some(time) { return (line[..start], time, after) }
+  }
+
+  none
 }
 
 pub fn time_text(time: Time) -> Text { "{time.with_commas()} ms" }

@@ -36,3 +36,7 @@ test "a time or a limit reads back as it's shown" (time: Time) {
 }
 
 expect limit_text(2_000) == "2 s" and limit_text(1_799) == "1,799 ms"
+
+test "a line's time is found after any text, without a panic" (text: Text) {
+  expect cut_time("{text} 5 ms") is not none
+}

@@ -1,0 +1,69 @@
+// Recording times, from a log or by hand.
+import test_tabs { BrowserTab, css }
+import ./rules/helpers { race, unrun_race }
+import ./steps {
+  column, go_to, open_problem, open_text, record_log, scores, select_result, set_limit,
+}
+
+with test_tabs
+
+fn expect_race(tab: BrowserTab) {
+  expect column(tab, 1) == ["AC 1 ms", "AC 5 ms", "AC 400 ms", "AC 310 ms", "AC 300 ms"]
+  expect column(tab, 2)
+    == ["AC 1 ms", "AC 120 ms", "AC→TLE 1,100 ms", "AC→TLE 1,200 ms", "AC→TLE 1,800 ms"]
+  expect scores(tab) == "100 30" and tab.is_visible("Time limit: 1 s")
+}
+
+test "a log's times are kept, through a reload and a backup" {
+  tab = open_problem(unrun_race())
+  set_limit(tab, "1 s")
+  record_log(tab, 1, [
+    "a: AC 0.2 ms",
+    "b: 5 ms AC",
+    "c: OK (0.4s)",
+    "d: 맞았습니다!! 2020 KB 310 ms",
+    "e: AC 300 ms",
+  ])
+  record_log(tab, 2, [
+    "a: AC 1 ms", "b: AC 120ms", "c: AC 1,100 ms", "d: AC 1.2 sec", "e: 정답 1.8초",
+  ])
+  expect_race(tab)
+  tab.reload()
+  expect_race(tab)
+  tab.click("Save to a file")
+  open_text(tab, tab.downloads()[0].text())
+  expect tab.texts(css("h1")) == ["Race (2)"]
+  expect_race(tab)
+}
+
+test "the form says how many results have a time, and a later log replaces a longer time" {
+  tab = open_problem(race())
+  go_to(tab, "Results")
+  select_result(tab, 1, 1)
+  tab.click("Paste a judge's log")
+  tab.type("Judge's log", "c: AC 200 ms\nd: AC 0.3\ne: WA 7 ms")
+  expect tab.texts(css(".timed")) == ["2 of 3 with a time"]
+  tab.click("Record 3 results")
+  expect column(tab, 1)[2..] == ["AC 200 ms", "AC", "WA 7 ms"]
+}
+
+test "runs that were stopped have to be run again for a longer limit" {
+  tab = open_problem(race())
+  record_log(tab, 2, ["c: TLE 1000 ms", "d: TLE", "e: TLE 1.5 s"])
+  set_limit(tab, "1,500 ms")
+  expect scores(tab) == "100 30"
+  set_limit(tab, "1,501 ms")
+  expect scores(tab) == "100 30–100" and tab.is_visible("Run it on c, d and e.")
+  expect column(tab, 2)[2..] == ["TLE→? 1,000 ms", "TLE→?", "TLE→? 1,500 ms"]
+  select_result(tab, 3, 2)
+  expect tab.is_disabled("Mark the rest AC")
+  set_limit(tab, "1 s")
+  expect scores(tab) == "100 30"
+}
+
+test "a wrong answer counts at every limit, whatever its time" {
+  tab = open_problem(race())
+  record_log(tab, 2, ["d: WA 1200 ms"])
+  set_limit(tab, "60 s")
+  expect scores(tab) == "100 30"
+}
