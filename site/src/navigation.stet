@@ -23,6 +23,7 @@ pub type Editor =
   | solution(Solution?)
   | details(SolutionId)
   | judge_log(Solution)
+  | time(TestCase, Solution)
   | time_limit(TimeLimit?)
   | problem(Problem?)
 

@@ -1,5 +1,5 @@
 // Recording times, from a log or by hand.
-import test_tabs { BrowserTab, css }
+import test_tabs { BrowserTab, css, open_tab }
 import ./rules/helpers { race, unrun_race }
 import ./steps {
   column, go_to, open_problem, open_text, record_log, scores, select_result, set_limit,
@@ -66,4 +66,55 @@ test "a wrong answer counts at every limit, whatever its time" {
   record_log(tab, 2, ["d: WA 1200 ms"])
   set_limit(tab, "60 s")
   expect scores(tab) == "100 30"
+}
+
+fn open_time(tab: BrowserTab, test: Int, solution: Int) {
+  go_to(tab, "Results")
+  select_result(tab, test, solution)
+  tab.click("Type a time")
+}
+
+test "a time comes from the slower run in a log, can be typed over, and goes with its input" {
+  tab = open_problem(race())
+  record_log(tab, 1, ["c: AC 450 ms", "c: AC 420 ms"])
+  open_time(tab, 3, 1)
+  expect tab.value("Time") == "450 ms"
+  tab.type("Time", "2")
+  tab.click("Save time")
+  expect tab.has_text(css("dialog .alert"), "The time has to be a number with its unit")
+  tab.type("Time", "2 s")
+  tab.click("Save time")
+  expect column(tab, 1)[2] == "AC→TLE 2,000 ms" and scores(tab) == "30 30"
+  go_to(tab, "Tests")
+  tab.click("Edit c")
+  tab.type("Input", "gen 50000")
+  tab.click("Save test")
+  expect (column(tab, 1)[2], column(tab, 2)[2]) == ("?", "?") and scores(tab) == "30–100 30"
+}
+
+test "Enter types the time of the result under the cursor, even after a sort, but not of an empty cell" {
+  tab = open_tab("/")
+  go_to(tab, "Results")
+  tab.click("Test")
+  tab.click("Test")
+  select_result(tab, 2, 7)
+  tab.press("enter")
+  expect tab.is_disabled("Type a time") and tab.count(css("dialog")) == 0
+  select_result(tab, 2, 2)
+  tab.press("enter")
+  expect tab.is_visible("Time of Plain loop on 11-large-wide")
+  tab.type("Time", "3초")
+  tab.press("enter")
+  expect tab.count(css("dialog")) == 0 and column(tab, 2)[..3] == ["AC", "TLE 3,000 ms", "AC"]
+}
+
+test "a time isn't saved over a result that another tab has changed or cleared" {
+  (tab, other) = (open_problem(race()), open_tab("/"))
+  open_time(tab, 3, 1)
+  go_to(other, "Results")
+  select_result(other, 3, 1)
+  other.press(each("a", "w", "delete"))
+  saved = other.stored(:unsent, "bank")
+  tab.click("Save time")
+  expect tab.is_visible(css("dialog .alert")) and tab.stored(:unsent, "bank") == saved
 }

@@ -7,6 +7,7 @@ import ./solution_details { SolutionDetails }
 import ./solution_editor { SolutionEditor }
 import ./test_editor { TestEditor }
 import ./test_list_editor { TestListEditor }
+import ./time_editor { TimeEditor }
 import ./time_limit_editor { TimeLimitEditor }
 
 // Draws whichever dialog is open.
@@ -36,6 +37,9 @@ view EditorIn(problem: Problem, editor: Editor) {
       existing={solution}
     />
     :judge_log(solution) => <LogEditor key={solution.id} problem={problem} solution={solution}/>
+    :time(test, solution) => if test.run_of(solution.id) is some(run) {
+      <TimeEditor key={(test.id, solution.id)} problem={problem} test={test} solution={solution} seen={run}/>
+    }
     :time_limit(limit) => <TimeLimitEditor key={limit} existing={limit}/>
     :details(id) => if problem.solutions.first_where(it => it.id == id) is some(solution) {
       <SolutionDetails problem={problem} solution={solution}/>

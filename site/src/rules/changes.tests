@@ -6,6 +6,7 @@ import ./names
 import ./problem { NamedDimension, Problem }
 import ./problem_file { read_problem, write }
 import ./report { assess }
+import ./run { Run }
 import ./solution { Intent, Kind, Solution }
 import ./test_case { Amount, Input, TestCase, Verdict }
 import ./times { Time, TimeLimit }
@@ -41,6 +42,7 @@ type Change =
   | pin_test(Pick, Bool)
   | trim
   | record(Pick, Pick, Verdict?, Time?)
+  | set_time(Pick, Pick, Run, Time)
   | accept_missing(Pick)
   | clear_results(Pick)
   | set_time_limit(TimeLimit)
@@ -113,6 +115,12 @@ fn apply(edit problem: Problem, change: Change) {
     :trim => _ = problem.trim(was.tests.map(test => test.id))
     :record(test, solution, verdict, time) =>
       problem.record(test_at(was, test), solution_at(was, solution), verdict, time: time)
+    :set_time(test, solution, stale_run, time) => problem.set_time(
+      test_at(was, test),
+      solution_at(was, solution),
+      was.tests.get(test)?.run_of(solution_at(was, solution)) else stale_run,
+      time,
+    )
     :accept_missing(at) => problem.accept_missing(solution_at(was, at))
     :clear_results(at) => problem.clear_results(solution_at(was, at))
     :set_time_limit(limit) => problem.set_time_limit(was.time_limit, limit)

@@ -64,6 +64,7 @@ pub type Problem {
     remove_solution,
     record,
     record_all,
+    set_time,
     accept_missing,
     clear_results,
     set_time_limit,

@@ -103,6 +103,29 @@ pub fn Problem.record_all(edit self, entries: [Entry]) {
   }
 }
 
+// Gives a result a time, unless its verdict or its time isn't what was `seen` when the form opened.
+pub fn Problem.set_time(edit self, test: TestId, solution: SolutionId, seen: Run, time: Time) {
+  claim succeeds == ((old self).has_solution(solution) and any earlier in old @tests {
+    earlier.id == test and earlier.results.get(solution) == seen.verdict and earlier.time_of(solution) == seen.time()
+  })
+  claim if fails { identical(self, old self) }
+  claim identical(self, Problem { ..old self, tests: @tests })
+  claim differ_only_in_column(@tests, old @tests, solution)
+  claim if succeeds {
+    every i, earlier in old @tests {
+      @tests[i].run_of(solution) == if earlier.id == test {
+        some(Run { verdict: seen.verdict, timing: :took(time) })
+      } else {
+        earlier.run_of(solution)
+      }
+    }
+  }
+
+  run = @tests[@position_of_test(test)].run_of(solution) else fail Refusal.gone
+  if run.verdict != seen.verdict or run.time() != seen.time() { fail Refusal.outdated }
+  @record(test, solution, seen.verdict, time: time)
+}
+
 // Most results are passes, so it's quickest to record the failures and then accept the rest.
 // Returns how many that was. A result that only counts as missing is left as it is.
 pub fn Problem.accept_missing(edit self, solution: SolutionId) -> ignorable Int {

@@ -3,10 +3,11 @@ import fields
 import extra/data_table { Column }
 import extra/data_table/grid
 import widgets/toasts
+import ../navigation
 import ../rules/ids { SolutionId, TestId }
 import ../rules/problem { Entry, Problem }
 import ../rules/solution { Solution }
-import ../rules/test_case { Verdict }
+import ../rules/test_case { TestCase, Verdict }
 import ../store
 import ./parts { GroupChips, RunMark, SectionHead, VerdictMark }
 import ./solution_bar { SolutionBar }
@@ -66,7 +67,7 @@ fn verdict_for_key(event: KeyEvent) -> Verdict? {
 pub view ResultsScreen(problem: Problem) {
   live table =
     data_table.table(rows_for(problem), row => "{row.id}", columns_for(problem), is_paged: false)
-  live cursor = grid.cursor(@table, can_edit: (_, _) => false)
+  live cursor = grid.cursor(@table, can_edit: (_, _) => false, on.open: type_time())
   live current = solution_at(problem, @table.visible_columns, @cursor.cell?.column)
 
   fn selected_cells() -> List<(TestId, SolutionId)> {
@@ -78,6 +79,18 @@ pub view ResultsScreen(problem: Problem) {
     rows.flat_map(row => solutions.map(solution => (TestId(row.id), solution)))
   }
 
+  // The result that the cursor is on, unless that cell is empty.
+  fn current_result() -> (TestCase, Solution)? {
+    line = try @cursor.lines.get((try @cursor.cell).line)
+    id = TestId((try @table.row_at(try line.position())).record.id)
+    (test, solution) = (try problem.tests.first_where(it => it.id == id), try @current)
+    if test.results.has(solution.id) { (test, solution) } else { none }
+  }
+
+  fn type_time() {
+    if current_result() is some((test, solution)) { navigation.open(:time(test, solution)) }
+  }
+
   fn mark(verdict: Verdict?) {
     cells = selected_cells()
     if cells.is_empty() { return toasts.show("Select the cells to mark first.") }
@@ -87,7 +100,7 @@ pub view ResultsScreen(problem: Problem) {
 
   <SectionHead
     title="Results"
-    hint="Select cells, and press A, W, T, M, R, O or P. Delete clears them."
+    hint="Select cells, and press A, W, T, M, R, O or P. Delete clears them, and Enter types a time."
   >
     <div class="row brushes" role="group" aria-label="Mark the selected cells">
       for verdict in Verdict.all {
@@ -130,7 +143,12 @@ pub view ResultsScreen(problem: Problem) {
     </grid.Grid>
   </div>
   if @current is some(solution) {
-    <SolutionBar problem={problem} solution={solution}/>
+    <SolutionBar
+      problem={problem}
+      solution={solution}
+      can_time={current_result() is not none}
+      on.time={type_time()}
+    />
   } else {
     <p class="solution-bar muted">
       if problem.solutions.is_empty() {

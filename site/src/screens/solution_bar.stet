@@ -19,7 +19,7 @@ fn clear_results(solution: Solution) {
   }
 }
 
-pub view SolutionBar(problem: Problem, solution: Solution) {
+pub view SolutionBar(problem: Problem, solution: Solution, can_time: Bool, on.time) {
   report = report_on(problem, solution)
   missing = problem.tests.count(test => test.awaits(solution.id, problem.time_limit))
   empty = problem.tests.count(test => not test.results.has(solution.id))
@@ -30,6 +30,7 @@ pub view SolutionBar(problem: Problem, solution: Solution) {
       " scores {score_text(report.score)}, and deserves {report.deserved}."
       if missing > 0 { " It has {missing.with_noun("result", "results")} missing." }
     </p>
+    <button disabled={not can_time} on.click={on.time()}>"Type a time"</button>
     <button on.click={navigation.open(:judge_log(solution))}>"Paste a judge's log"</button>
     <button disabled={empty == 0} on.click={accept_missing(solution)}>"Mark the rest AC"</button>
     <button disabled={empty == problem.tests.size} on.click={clear_results(solution)}>
