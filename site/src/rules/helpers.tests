@@ -3,7 +3,7 @@ import ./group { Group, Points }
 import ./ids { DimensionId, GroupId, ProblemId, SolutionId, TestId }
 import ./problem { Problem }
 import ./run { Run }
-import ./solution { Intent }
+import ./solution { Intent, Kind }
 import ./test_case { Amount, Input, TestCase, Verdict }
 import ./times { Time, TimeLimit }
 
@@ -75,4 +75,35 @@ pub fn rerun(edit problem: Problem, solution: Str, test: Str, verdict: Verdict?,
     verdict,
     time: time,
   )
+}
+
+// Few enough times that they often tie, or fall on a limit.
+pub type Brief = Int where 0 <= it <= 4
+pub type Letter = u8 where it is 'A' | 'T' | 'W' | '.'
+pub type Small = Int where 0 <= it <= 2
+
+// Most results are passes, or few problems would have a range. A size of none is unrecorded.
+pub data DrawnRun { odd: Letter?, time: Brief?, under: Brief }
+pub data TimedTest { size: Small?, runs: [DrawnRun; 3] }
+pub data Timed { limits: [Small; 2], intents: [(Kind, Bool, Bool); 3], tests: [TimedTest; 4], limit: Brief }
+
+pub fn timed_problem(drawn: Timed) -> Problem {
+  var problem = Problem(ProblemId(1), "Timed")
+  size = problem.add_dimension("N")
+  groups = drawn.limits.map(limit => problem.add_group(50, Map.of_pairs([(size, limit)])))
+  for i, (kind, first, second) in drawn.intents {
+    earns = groups.filter(id => if id == groups[0] { first } else { second })
+    problem.add_solution("s{i}", Intent { kind, earns })
+  }
+
+  for i, test in drawn.tests {
+    problem.add_test("t{i}", test.size.map(it => input_of(it)) else Input {})
+    for j, run in test.runs {
+      change_limit(edit problem, run.under + 1)
+      rerun(edit problem, "s{j}", "t{i}", verdict_for(run.odd else 'A'), run.time)
+    }
+  }
+
+  change_limit(edit problem, drawn.limit + 1)
+  problem
 }
