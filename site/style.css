@@ -138,6 +138,17 @@ html, body { background: var(--sidebar) }
 .tile[data-standing="slips_through"] { background: var(--destructive-fill); color: var(--destructive-foreground) }
 .tile[data-standing="wrongly_failed"] { border: 2px solid var(--destructive); color: var(--destructive) }
 
+/* Choosing the time limit */
+
+.limit-range { display: flex; gap: 0.875rem; padding: 0.625rem 1rem; border-radius: var(--radius); background: var(--success-soft); overflow-wrap: anywhere }
+.limit-range > svg { flex: none; width: 1.25rem; height: 1.25rem; color: var(--success) }
+.limit-range.blocked { background: var(--warning-soft) }
+.limit-range.blocked > svg { color: var(--warning) }
+.limit-range p { margin: 0; color: var(--muted-foreground) }
+.longest .time { font-size: inherit; font-weight: 600 }
+.longest strong, .longest .where { display: block; max-width: 15rem; overflow: hidden; text-overflow: ellipsis }
+.longest .where { color: var(--muted-foreground) }
+
 /* Tests */
 
 .test-name small { display: block; max-width: 15rem; overflow: hidden; color: var(--muted-foreground); font-size: 0.75rem; text-overflow: ellipsis }

@@ -2,7 +2,7 @@
 import test_tabs { BrowserTab, css, open_tab }
 import ./rules/helpers { race, unrun_race }
 import ./steps {
-  column, go_to, open_problem, open_text, record_log, scores, select_result, set_limit,
+  column, go_to, open_problem, open_text, range, record_log, scores, select_result, set_limit,
 }
 
 with test_tabs
@@ -12,6 +12,13 @@ fn expect_race(tab: BrowserTab) {
   expect column(tab, 2)
     == ["AC 1 ms", "AC 120 ms", "AC→TLE 1,100 ms", "AC→TLE 1,200 ms", "AC→TLE 1,800 ms"]
   expect scores(tab) == "100 30" and tab.is_visible("Time limit: 1 s")
+  expect range(tab) == [
+    "Limits from 400 ms to 1,799 ms work",
+    "The lower end is set by Fast on c.",
+    "The upper end is set by Square on e.",
+  ]
+  expect tab.texts(css(".longest .run")) == ["AC 5 ms", "AC 400 ms", "AC 120 ms", "AC→TLE 1,800 ms"]
+  expect tab.texts(css(".longest .where")) == ["on b", "on c", "on b", "on e"]
 }
 
 test "a log's times are kept, through a reload and a backup" {
@@ -50,6 +57,8 @@ test "the form says how many results have a time, and a later log replaces a lon
 test "runs that were stopped have to be run again for a longer limit" {
   tab = open_problem(race())
   record_log(tab, 2, ["c: TLE 1000 ms", "d: TLE", "e: TLE 1.5 s"])
+  expect range(tab)[0] == "Limits from 400 ms to 1,500 ms work"
+  expect tab.texts(css(".longest .where"))[3] == "on e (1 with no time)"
   set_limit(tab, "1,500 ms")
   expect scores(tab) == "100 30"
   set_limit(tab, "1,501 ms")
@@ -65,7 +74,7 @@ test "a wrong answer counts at every limit, whatever its time" {
   tab = open_problem(race())
   record_log(tab, 2, ["d: WA 1200 ms"])
   set_limit(tab, "60 s")
-  expect scores(tab) == "100 30"
+  expect scores(tab) == "100 30" and range(tab)[0] == "Limits from 400 ms work, with no upper end"
 }
 
 fn open_time(tab: BrowserTab, test: Int, solution: Int) {
@@ -77,6 +86,7 @@ fn open_time(tab: BrowserTab, test: Int, solution: Int) {
 test "a time comes from the slower run in a log, can be typed over, and goes with its input" {
   tab = open_problem(race())
   record_log(tab, 1, ["c: AC 450 ms", "c: AC 420 ms"])
+  expect range(tab)[0] == "Limits from 450 ms to 1,799 ms work"
   open_time(tab, 3, 1)
   expect tab.value("Time") == "450 ms"
   tab.type("Time", "2")
@@ -85,6 +95,10 @@ test "a time comes from the slower run in a log, can be typed over, and goes wit
   tab.type("Time", "2 s")
   tab.click("Save time")
   expect column(tab, 1)[2] == "AC→TLE 2,000 ms" and scores(tab) == "30 30"
+  expect range(tab) == [
+    "No limit is known to work",
+    "Fast on c needs 2,000 ms, but Square passes group 2 from 1,800 ms.",
+  ]
   go_to(tab, "Tests")
   tab.click("Edit c")
   tab.type("Input", "gen 50000")

@@ -86,3 +86,9 @@ pub fn record_log(tab: BrowserTab, solution: Int, lines: [Str]) {
   tab.type("Judge's log", lines.join("\n"))
   tab.click(css("dialog button.primary"))
 }
+
+// The range of limits, and then what sets its ends or is in its way.
+pub fn range(tab: BrowserTab) -> List<Text> {
+  go_to(tab, "Scores")
+  tab.texts(css(".limit-range strong, .limit-range p"))
+}

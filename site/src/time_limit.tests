@@ -1,7 +1,9 @@
 // Setting the time limit, and what the page shows at each one.
 import test_tabs { css, open_tab }
 import ./rules/helpers { race }
-import ./steps { column, go_to, open_problem, sample_scores, scores, select_result, set_limit }
+import ./steps {
+  column, go_to, open_problem, range, sample_scores, scores, select_result, set_limit,
+}
 
 with test_tabs
 
@@ -59,11 +61,14 @@ test "a limit that's blank, out of range or has no unit is refused, and changes 
 test "the sample's results are taken as recorded under its first limit, as the form says" {
   tab = open_tab("/")
   note = "The results so far will be taken as recorded under this first limit"
+  expect range(tab).is_empty()
   tab.click("Set a time limit")
   expect tab.has_text(css("dialog"), note)
   tab.click("Cancel")
   set_limit(tab, "1 s")
   expect scores(tab) == sample_scores
+  expect range(tab) == ["No limit is known to work", "Slow input hasn't been run on 11-large-wide."]
+  expect tab.count(css(".longest .muted", text: "No times")) == 28
   tab.click("Time limit: 1 s")
   expect not tab.has_text(css("dialog"), note)
   tab.click("Cancel")

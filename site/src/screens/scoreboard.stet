@@ -34,7 +34,7 @@ fn columns_for(problem: Problem) -> List<Column> {
 }
 
 // A group's column is named by the group's position.
-fn group_in(problem: Problem, field: Str) -> (Size, Group)? {
+pub fn group_in(problem: Problem, field: Str) -> (Size, Group)? {
   at = try Size.of(try field.to_int())
   (at, try problem.groups.get(at))
 }

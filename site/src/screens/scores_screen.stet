@@ -7,6 +7,7 @@ import ../rules/report { assess }
 import ../rules/times { limit_text }
 import ./finding_list { FindingList }
 import ./first_steps { FirstSteps, is_set_up }
+import ./limit_choice { LimitChoice }
 import ./parts { SectionHead }
 import ./scoreboard { Scoreboard }
 
@@ -35,4 +36,5 @@ view Scores(problem: Problem) {
     </button>
   </SectionHead>
   <Scoreboard problem={problem} reports={@assessment.reports}/>
+  if problem.time_limit is not none { <LimitChoice problem={problem}/> }
 }
