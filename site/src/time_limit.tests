@@ -27,6 +27,7 @@ test "scores and findings follow the limit" {
   expect scores(tab) == "30 30" and tab.is_visible("Fast fails group 2, which it should pass")
   set_limit(tab, "400 ms")
   expect scores(tab) == "100 30"
+  expect tab.is_visible("Fast takes over half the time limit on c, d and e")
   set_limit(tab, "1,800 ms")
   expect scores(tab) == "100 100" and tab.is_visible("Square slips through group 2, for 70 points")
   set_limit(tab, "1,799 ms")
@@ -36,6 +37,7 @@ test "scores and findings follow the limit" {
   expect tab.is_visible("No test but e catches Square in group 2.")
   tab.click("Keep it")
   set_limit(tab, "1 s")
+  expect tab.is_visible("Square would pass group 2 at twice the time limit")
   go_to(tab, "Tests")
   tab.click("Delete e")
   expect tab.is_visible("Deleted e.") and not tab.is_visible("Keep it")

@@ -1,11 +1,14 @@
 // What a setter should look at before the contest, with the most serious first.
 import ./group { Group }
+import ./hardest { slowest_in }
 import ./ids { DimensionId, SolutionId }
 import ./positions { positions_where }
 import ./problem { Problem }
 import ./proposal { propose }
 import ./report { Report }
+import ./scoring { outcome }
 import ./test_case { Amount, TestCase }
+import ./times { limit_text, time_text }
 import ./wording { groups_text, limits_text, listed, sizes_text }
 
 pub const full_marks = 100
@@ -40,6 +43,10 @@ pub fn findings(problem: Problem, reports: [Report]) -> List<Finding> {
     found.append(report.groups_where(:slips_through).map(at => slip(problem, report, at)))
     if wrong_failure(problem, report) is some(finding) { found.push(finding) }
     if undecided_groups(problem, report) is some(finding) { found.push(finding) }
+    if narrow_pass(problem, report) is some(finding) { found.push(finding) }
+    found.append(
+      report.groups_where(:stopped).filter_map(at => narrow_failure(problem, report, at))
+    )
   }
 
   for at in 0..problem.groups.size {
@@ -78,10 +85,13 @@ fn wrong_failure(problem: Problem, report: Report) -> Finding? {
     test => test.catches(solution.id, problem.time_limit)
       and lost.any(at => problem.groups[at].holds(test))
   )
+  is_too_slow = problem.time_limit is not none
+    and culprits.any(test => test.counts_as(solution.id, problem.time_limit) == :too_slow)
+  suspects = if is_too_slow { "the time limit, the solution" } else { "the solution" }
   Finding {
     severity: :unfair,
     title: "{solution.name} fails {groups_text(lost)}, which it should pass",
-    detail: "It fails {listed(culprits.map(test => test.name))}. Check the solution, the test and its sizes.",
+    detail: "It fails {listed(culprits.map(test => test.name))}. Check {suspects}, the test and its sizes.",
     remedy: :inspect(solution.id),
   }
 }
@@ -119,6 +129,40 @@ fn undecided_groups(problem: Problem, report: Report) -> Finding? {
 fn lacks_size(test: TestCase, dimension: DimensionId, groups: [Group]) -> Bool {
   not test.input.sizes.has(dimension)
     and groups.any(group => group.limits.has(dimension) and group.may_hold(test))
+}
+
+fn narrow_pass(problem: Problem, report: Report) -> Finding? {
+  (solution, limit) = (report.solution, try problem.time_limit)
+  earned = report.groups_where(:earned).map(at => problem.groups[at])
+  close = problem.tests
+    .filter_map(test => {
+      time = try test.time_of(solution.id)
+      if time > limit / 2 and earned.any(group => group.holds(test)) {
+        (time, test.name)
+      } else {
+        none
+      }
+    })
+    .sorted_by(it => -it.0)
+  (longest, _) = try close.first()
+  Finding {
+    severity: :advice,
+    title: "{solution.name} takes over half the time limit on {listed(close.map(it => it.1))}",
+    detail: "It needs {time_text(longest)} of the {limit_text(limit)} allowed, so a student with the same idea may not pass.",
+    remedy: :inspect(solution.id),
+  }
+}
+
+fn narrow_failure(problem: Problem, report: Report, at: Size) -> Finding? {
+  (solution, group, limit) = (report.solution, problem.groups[at], try problem.time_limit)
+  if outcome(problem.tests, group, solution.id, 2 * limit) != :passed { return none }
+  test = try slowest_in(problem.tests, group, solution.id)
+  Finding {
+    severity: :advice,
+    title: "{solution.name} would pass group {at + 1} at twice the time limit",
+    detail: "Its longest time there is {time_text(try test.time_of(solution.id))}, on {test.name}. Add a harder test, or lower the limit.",
+    remedy: :add_test(group),
+  }
 }
 
 // The greatest size in one dimension among a group's tests, if any has it recorded.

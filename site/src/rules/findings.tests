@@ -1,7 +1,8 @@
+import ./helpers { Timed, change_limit, race, rerun, timed_problem }
 import ./ids { ProblemId }
 import ./report { report_on }
 import ./sample { sample_problem }
-import ./test_case { Input }
+import ./test_case { Input, Verdict }
 
 fn said_of(problem: Problem) -> List<Text> {
   findings(problem, problem.solutions.map(solution => report_on(problem, solution)))
@@ -85,4 +86,61 @@ test "a size is asked for only if an undecided group that the test may join limi
   expect said_of(problem).has(
     "Off by one is undecided in groups 1 and 3: Fill in the max A of 02-one-lantern. Fill in the K of 02-one-lantern and 08-long-bright."
   )
+}
+
+fn said_of_times(problem: Problem) -> List<Text> {
+  said_of(problem).filter(it => it.contains("time limit"))
+}
+
+fn said_of_race_at(limit: Int) -> List<Text> {
+  var problem = race()
+  change_limit(edit problem, limit)
+  said_of_times(problem)
+}
+
+test "a pass in over half the limit, and a failure within twice the limit, are pointed out" {
+  expect said_of_race_at(799) == [
+    "Fast takes over half the time limit on c: It needs 400 ms of the 799 ms allowed, so a student with the same idea may not pass.",
+  ]
+  expect said_of_race_at(each(800, 899)).is_empty()
+  expect said_of_race_at(each(900, 1_000)) == [
+    "Square would pass group 2 at twice the time limit: Its longest time there is 1,800 ms, on e. Add a harder test, or lower the limit.",
+  ]
+}
+
+test "a solution that the limit wrongly stops points to the limit" {
+  expect said_of_race_at(399) == [
+    "Fast fails group 2, which it should pass: It fails c. Check the time limit, the solution, the test and its sizes.",
+  ]
+}
+
+test "twice the limit may be over 60 s, but a stopped run isn't known to pass there" {
+  verdict = each(Verdict.accepted, Verdict.too_slow)
+  var problem = race()
+  change_limit(edit problem, 60_000)
+  rerun(edit problem, "Square", "e", verdict, 120_000)
+  expect said_of_times(problem).size == if verdict == :accepted { 1 } else { 0 }
+}
+
+test "the advice about times is given just when the standings at other limits call for it" (
+  drawn: Timed,
+) {
+  problem = timed_problem(drawn)
+  (limit, said) = (drawn.limit + 1, said_of(problem))
+  var doubled = copy problem
+  change_limit(edit doubled, 2 * limit)
+  for solution in problem.solutions {
+    (now, later) = (report_on(problem, solution).standings, report_on(doubled, solution).standings)
+    var is_close = false
+    for at, group in problem.groups {
+      times = problem.tests
+        .filter(test => group.holds(test))
+        .filter_map(test => test.time_of(solution.id))
+      if now[at] == :earned and times.any(time => 2 * time > limit) { is_close = true }
+      expect said.any(it => it.starts_with("{solution.name} would pass group {at + 1}"))
+        == (now[at] == :stopped and later[at] == :slips_through)
+    }
+
+    expect said.any(it => it.starts_with("{solution.name} takes over half")) == is_close
+  }
 }
