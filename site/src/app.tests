@@ -17,7 +17,7 @@ test "a first visit shows the sample's scores beside what each deserves" {
   expect tab.texts(css(".finding strong")) == [
     "32-bit sums slips through group 2, for 23 points",
     "Slow input is undecided in group 4",
-    "8 tests add nothing",
+    "7 tests add nothing",
   ]
 }
 
@@ -81,7 +81,7 @@ test "a problem with 200 tests and 20 solutions is scored and trimmed" {
   tab.store(:unsent, "bank", json.encode(large_bank()))
   expect scores(tab) == by_hand
   go_to(tab, "Smaller set")
-  tab.click("Delete 181 tests")
+  tab.click("Delete 176 tests")
   expect scores(tab) == by_hand
 }
 

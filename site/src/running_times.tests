@@ -19,6 +19,8 @@ fn expect_race(tab: BrowserTab) {
   ]
   expect tab.texts(css(".longest .run")) == ["AC 5 ms", "AC 400 ms", "AC 120 ms", "AC→TLE 1,800 ms"]
   expect tab.texts(css(".longest .where")) == ["on b", "on c", "on b", "on e"]
+  go_to(tab, "Smaller set")
+  expect tab.texts(css(".kept strong")) == ["b", "c", "e"]
 }
 
 test "a log's times are kept, through a reload and a backup" {

@@ -106,10 +106,10 @@ test "the count of deleted tests is the number that went, whatever the tab had m
   go_to(tab, "Smaller set")
   var bank = first_bank()
   spare = propose(bank.problems[0]).dropped.map(test => test.id)
-  for id in spare[..each(0, 1, 7, 8)] { bank.problems[0].pin_test(id, true) }
-  _ = bank.problems[0].trim(spare[each(0, 7, 8)..])
+  for id in spare[..each(0, 1, 6, 7)] { bank.problems[0].pin_test(id, true) }
+  _ = bank.problems[0].trim(spare[each(0, 6, 7)..])
   tab.store(:unsent, "bank", json.encode(bank), is_heard: false)
-  tab.click("Delete 8 tests")
+  tab.click("Delete 7 tests")
   gone = bank.problems[0].tests.size - stored_bank(tab).problems[0].tests.size
   expect tab.is_visible("Deleted {gone.with_noun("test", "tests")}. No score has changed.")
   expect tab.is_visible("Undo") == (gone > 0)

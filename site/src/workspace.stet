@@ -61,5 +61,9 @@ fn summary(problem: Problem) -> Text {
     problem.total_points().with_noun("point", "points"),
   ].join(" · ")
 
-  if problem.time_limit is some(limit) { "{counts} · time limit {limit_text(limit)}" } else { counts }
+  if problem.time_limit is some(limit) {
+    "{counts} · time limit {limit_text(limit)}"
+  } else {
+    counts
+  }
 }

@@ -38,7 +38,13 @@ view EditorIn(problem: Problem, editor: Editor) {
     />
     :judge_log(solution) => <LogEditor key={solution.id} problem={problem} solution={solution}/>
     :time(test, solution) => if test.run_of(solution.id) is some(run) {
-      <TimeEditor key={(test.id, solution.id)} problem={problem} test={test} solution={solution} seen={run}/>
+      <TimeEditor
+        key={(test.id, solution.id)}
+        problem={problem}
+        test={test}
+        solution={solution}
+        seen={run}
+      />
     }
     :time_limit(limit) => <TimeLimitEditor key={limit} existing={limit}/>
     :details(id) => if problem.solutions.first_where(it => it.id == id) is some(solution) {

@@ -9,7 +9,8 @@ import ../screens/parts { VerdictMark }
 import ./form_dialog { FormDialog, submit }
 
 fn save_log(solution: SolutionId, log: JudgeLog) -> Text? {
-  entries = log.results.map((test, run) => Entry { test, solution, verdict: run.verdict, time: run.time() })
+  entries =
+    log.results.map((test, run) => Entry { test, solution, verdict: run.verdict, time: run.time() })
   submit(problem => problem.record_all(entries))
 }
 
@@ -37,7 +38,9 @@ pub view LogEditor(problem: Problem, solution: Solution) {
         placeholder="{@example}: Wrong answer 12 ms"
         value={edit @text}
       ></textarea>
-      <small>"Each line has a test's name, and then a verdict in English or Korean. Its first time is kept too."</small>
+      <small>
+        "Each line has a test's name, and then a verdict in English or Korean. Its first time is kept too."
+      </small>
     </label>
     <p class="row tally">
       for verdict in Verdict.all {

@@ -9,7 +9,8 @@ import ../rules/wording { run_text }
 import ./form_dialog { FormDialog, submit }
 
 fn save_time(test: TestId, solution: SolutionId, seen: Run, typed: Str) -> Text? {
-  time = read_time(typed) else return "The time has to be a number with its unit, such as {examples}."
+  time =
+    read_time(typed) else return "The time has to be a number with its unit, such as {examples}."
   submit(problem => problem.set_time(test, solution, seen, time))
 }
 
@@ -27,7 +28,9 @@ pub view TimeEditor(problem: Problem, test: TestCase, solution: Solution, seen: 
     <label>
       "Time"
       <input autofocus aria-label="Time" autocomplete="off" value={edit @typed}/>
-      <small>"Such as {examples}. To remove a time, select its cell and press the verdict's key."</small>
+      <small>
+        "Such as {examples}. To remove a time, select its cell and press the verdict's key."
+      </small>
     </label>
   </FormDialog>
 }

@@ -13,7 +13,7 @@ test "the sample has one slip, one missing result and tests to spare" {
   expect said_of(sample_problem(ProblemId(1))) == [
     "32-bit sums slips through group 2, for 23 points: Add a test that it fails, with N ≤ 5,000, Q ≤ 5,000. 08-long-bright catches it, but isn't in this group (N = 200,000, Q = 1).",
     "Slow input is undecided in group 4: Run it on 11-large-wide.",
-    "8 tests add nothing: Every solution here would score the same on just 4 of the 12 tests.",
+    "7 tests add nothing: Every solution here would score the same on just 5 of the 12 tests.",
   ]
 }
 

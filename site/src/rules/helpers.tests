@@ -85,7 +85,13 @@ pub type Small = Int where 0 <= it <= 2
 // Most results are passes, or few problems would have a range. A size of none is unrecorded.
 pub data DrawnRun { odd: Letter?, time: Brief?, under: Brief }
 pub data TimedTest { size: Small?, runs: [DrawnRun; 3] }
-pub data Timed { limits: [Small; 2], intents: [(Kind, Bool, Bool); 3], tests: [TimedTest; 4], limit: Brief }
+
+pub data Timed {
+  limits: [Small; 2],
+  intents: [(Kind, Bool, Bool); 3],
+  tests: [TimedTest; 4],
+  limit: Brief,
+}
 
 pub fn timed_problem(drawn: Timed) -> Problem {
   var problem = Problem(ProblemId(1), "Timed")

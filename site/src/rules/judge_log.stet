@@ -3,7 +3,7 @@ import unicode
 import ./ids { TestId }
 import ./run { Run, Timing }
 import ./test_case { TestCase, Verdict }
-import ./times { cut_time }
+import ./times { cut_time, is_longer }
 import ./verdict_words { read_verdict }
 
 // `skipped` has the lines that gave no result.
@@ -38,7 +38,7 @@ pub fn read_log(text: Str, tests: [TestCase]) -> JudgeLog {
 // slowest run.
 fn is_worse(run: Run, earlier: Run) -> Bool {
   if run.verdict != earlier.verdict { return earlier.verdict == :accepted }
-  run.time() is some(time) and not (earlier.time() is some(other) and other >= time)
+  is_longer(run.time(), earlier.time())
 }
 
 fn read_line(line: Str, names: [Name]) -> (TestId, Run)? {

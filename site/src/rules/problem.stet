@@ -4,6 +4,7 @@ import json { Json }
 import unicode
 import ./catches { Catch }
 import ./group { Group, Points }
+import ./hardest
 import ./ids { DimensionId, GroupId, ProblemId, SolutionId, TestId }
 import ./names { are_fit_names, free_name, is_blank_name }
 import ./refusal { Refusal }
@@ -482,6 +483,7 @@ pub fn Problem.trim(edit self, unwanted: [TestId]) -> Int {
     not unwanted.has(test.id) or trimming.is_needed(test, @tests, @groups, @solutions, @time_limit)
   }
 
+  claim hardest.keeps_hardest(@tests, old @tests, @groups, @solutions)
   claim trimming.has_same_outcomes(@tests, old @tests, @groups, @solutions, @time_limit)
   claim every test in old @tests {
     has_id(@tests, test.id) or trimming.is_spent(test, old @tests, @groups, @solutions, @time_limit)

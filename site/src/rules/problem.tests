@@ -121,8 +121,8 @@ test "a proposal that's out of date deletes only the tests that are still spare"
   problem.pin_test(ids[0], true)
   problem.record(ids[2], problem.solutions[0].id, :crashed)
   problem.remove_test(ids[8], [])
-  expect problem.trim([ids[0], ids[2], ids[3], ids[8]]) == 1
-  expect problem.tests.map(test => test.name[..2]).join(" ") == "01 02 03 05 06 07 08 10 11 12"
+  expect problem.trim([ids[0], ids[2], ids[3], ids[4], ids[8]]) == 1
+  expect problem.tests.map(test => test.name[..2]).join(" ") == "01 02 03 04 06 07 08 10 11 12"
 }
 
 expect "{Refusal.name_taken("예제 1")}" == "The name “예제 1” is already taken."

@@ -105,19 +105,24 @@ pub fn Problem.record_all(edit self, entries: [Entry]) {
 
 // Gives a result a time, unless its verdict or its time isn't what was `seen` when the form opened.
 pub fn Problem.set_time(edit self, test: TestId, solution: SolutionId, seen: Run, time: Time) {
-  claim succeeds == ((old self).has_solution(solution) and any earlier in old @tests {
-    earlier.id == test and earlier.results.get(solution) == seen.verdict and earlier.time_of(solution) == seen.time()
-  })
+  claim succeeds
+    == ((old self).has_solution(solution) and any earlier in old @tests {
+      earlier.id == test
+        and earlier.results.get(solution) == seen.verdict
+        and earlier.time_of(solution) == seen.time()
+    })
+
   claim if fails { identical(self, old self) }
   claim identical(self, Problem { ..old self, tests: @tests })
   claim differ_only_in_column(@tests, old @tests, solution)
   claim if succeeds {
     every i, earlier in old @tests {
-      @tests[i].run_of(solution) == if earlier.id == test {
-        some(Run { verdict: seen.verdict, timing: :took(time) })
-      } else {
-        earlier.run_of(solution)
-      }
+      @tests[i].run_of(solution)
+        == if earlier.id == test {
+          some(Run { verdict: seen.verdict, timing: :took(time) })
+        } else {
+          earlier.run_of(solution)
+        }
     }
   }
 

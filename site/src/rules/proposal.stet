@@ -1,8 +1,10 @@
 // The smaller test set that the page proposes.
+import ./hardest
 import ./hitting_set { Need }
 import ./problem { Problem }
 import ./scoring { score }
 import ./test_case { TestCase, has_id }
+import ./times { Time }
 import ./trimming
 
 part proofs/proposal
@@ -18,6 +20,7 @@ pub fn propose(problem: Problem) -> Proposal {
   claim trimming.has_same_outcomes(
     result.kept, problem.tests, problem.groups, problem.solutions, problem.time_limit,
   )
+  claim hardest.keeps_hardest(result.kept, problem.tests, problem.groups, problem.solutions)
   claim every test in result.kept { trimming.includes(problem.tests, test) }
   claim every test in problem.tests {
     trimming.includes(result.kept, test)
@@ -115,5 +118,29 @@ fn needs(problem: Problem) -> List<Need> {
     }
   }
 
-  found
+  found + hardest_needs(problem, positions)
+}
+
+fn hardest_needs(problem: Problem, positions: [Size]) -> List<Need> {
+  (tests, groups) = (problem.tests, problem.groups)
+  var found = problem.solutions.map(
+    solution => longest(positions, at => hardest.deserved_time(tests[at], groups, solution))
+  )
+  for group in groups {
+    for solution in problem.solutions.filter(it => hardest.is_meant_to_time_out(it, group)) {
+      found.push(longest(positions, at => hardest.time_in(tests[at], group, solution.id)))
+    }
+
+    for dimension, _ in group.limits {
+      found.push(positions.filter(at => hardest.reaches(tests[at], group, dimension)))
+    }
+  }
+
+  found.filter(need => not need.is_empty())
+}
+
+// The positions that tie for the longest time, if any has one.
+fn longest(positions: [Size], time_at: fn(Size) -> Time?) -> Need {
+  most = positions.filter_map(time_at).max() else return []
+  positions.filter(at => time_at(at) == most)
 }

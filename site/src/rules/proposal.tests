@@ -1,14 +1,21 @@
-import ./helpers { verdict_for }
+import ./helpers { Timed, change_limit, race, rerun, timed_problem, verdict_for }
 import ./ids { DimensionId, ProblemId }
 import ./reasons { why_dropped, why_kept }
 import ./sample { sample_problem }
 import ./solution { Intent }
 import ./test_case { Amount, Input }
 
-test "the sample needs only four of its tests, and of two twins it keeps the larger" {
+test "the sample needs only five of its tests" {
   found = propose(sample_problem(ProblemId(1)))
-  expect found.kept.map(test => test.name[..2]) == ["02", "06", "08", "11"]
-  expect found.dropped.size == 8 and found.is_smallest
+  expect found.kept.map(test => test.name[..2]) == ["02", "04", "06", "08", "11"]
+  expect found.dropped.size == 7 and found.is_smallest
+}
+
+test "of two twins it keeps the larger" {
+  var problem = sample_problem(ProblemId(1))
+  limits = Map.of(problem.dimensions, it => (it.id, Amount(6_000)))
+  problem.change_group(copy problem.groups[1], 23, limits)
+  expect propose(problem).kept.map(test => test.name[..2]) == ["02", "04", "06", "08", "11"]
 }
 
 test "a test isn't dropped while a size that it lacks keeps it out of a group" {
@@ -64,10 +71,35 @@ fn is_in_same_groups_if_small(test: TestCase, problem: Problem) -> Bool {
   problem.groups.all(group => group.holds(filled) == group.holds(test))
 }
 
+// The longest times and the reached limits that a smaller set has to keep.
+fn peaks(tests: [TestCase], problem: Problem) -> List<Int?> {
+  var found = List<Int?>()
+  for solution in problem.solutions.filter(it => it.intent.kind != :wrong) {
+    (due, undue) = (
+      problem.groups.filter(it => solution.intent.deserves(it)),
+      problem.groups.filter(it => not solution.intent.deserves(it)),
+    )
+    for groups in [due] + undue.map(group => List.filled(1, group)) {
+      members = tests.filter(test => groups.any(group => group.holds(test)))
+      found.push(members.filter_map(test => test.time_of(solution.id)).max())
+    }
+  }
+
+  for group in problem.groups {
+    for dimension, limit in group.limits {
+      is_reached = tests.any(test => group.holds(test) and test.input.sizes[dimension] == limit)
+      found.push(if is_reached { limit } else { none })
+    }
+  }
+
+  found
+}
+
 // A plain statement of what a smaller set may leave out, which shares no code with the search.
 fn may_keep_only(kept: [TestCase], problem: Problem) -> Bool {
   dropped = problem.tests.filter(test => not kept.any(other => other.id == test.id))
-  dropped.all(test => not test.is_pinned and problem.groups.any(group => group.holds(test)))
+  peaks(kept, problem) == peaks(problem.tests, problem)
+    and dropped.all(test => not test.is_pinned and problem.groups.any(group => group.holds(test)))
     and dropped.all(test => is_in_same_groups_if_small(test, problem))
     and problem.groups.all(group => {
       (stay, go) =
@@ -119,6 +151,30 @@ test "it's still the smallest with pinned tests, unrecorded sizes and groups wit
   expect_smallest(problem_of(limits, tests))
 }
 
+test "it's still the smallest with times, a time limit, and correct and slow solutions" (
+  drawn: Timed,
+) {
+  expect_smallest(timed_problem(drawn))
+}
+
+test "the slowest tests are kept, and so are those that have to be run again" {
+  var problem = race()
+  expect propose(problem).kept.map(test => test.name) == ["b", "c", "e"]
+  for (test, time) in [("c", some(Time(1_000))), ("d", none), ("e", some(Time(1_500)))] {
+    rerun(edit problem, "Square", test, :too_slow, time)
+  }
+
+  change_limit(edit problem, 1_501)
+  expect propose(problem).kept.map(test => test.name) == ["b", "c", "d", "e"]
+}
+
+test "a proposal that's out of date doesn't delete a test that has become the slowest" {
+  var problem = race()
+  spare = propose(problem).dropped.map(test => test.id)
+  rerun(edit problem, each("Fast", "Square"), "d", :accepted, 1_900)
+  expect problem.trim(spare) == 1 and problem.tests.any(test => test.name == "d")
+}
+
 // A search that overlooked the last test would choose the first two, and end up with three.
 test "a test that has to stay, for its pin or its missing result, makes its catches for free" {
   is_pinned = each(true, false)
@@ -133,7 +189,14 @@ test "a test that has to stay, for its pin or its missing result, makes its catc
 }
 
 test "every test has a reason to stay or go" (limits: DrawnLimits, tests: [DrawnTest; 6]) {
-  problem = problem_of(limits, tests)
+  expect_reasons(problem_of(limits, tests))
+}
+
+test "every test has a reason to stay or go when there are times" (drawn: Timed) {
+  expect_reasons(timed_problem(drawn))
+}
+
+fn expect_reasons(problem: Problem) {
   found = propose(problem)
   for test in found.kept {
     reason = why_kept(problem, test, found.kept)

@@ -1,9 +1,11 @@
 // Why the proposal keeps or drops each test, in words.
 import ./catches
+import ./hardest
 import ./hitting_set
 import ./positions { positions_where }
 import ./problem { Problem }
 import ./test_case { TestCase }
+import ./times { time_text }
 import ./trimming { matters_to }
 import ./wording { catches_text, groups_text, listed }
 
@@ -33,6 +35,7 @@ pub fn why_kept(problem: Problem, test: TestCase, kept: [TestCase]) -> Text {
     reasons.push("May yet catch {listed(awaited.map(it => it.name))}.")
   }
 
+  reasons.append(why_hardest(problem, test, kept))
   if not reasons.is_empty() { return reasons.join(" ") }
 
   alone_in = positions_where(
@@ -40,6 +43,38 @@ pub fn why_kept(problem: Problem, test: TestCase, kept: [TestCase]) -> Text {
     group => group.holds(test) and not others.any(other => group.holds(other)),
   )
   "Without it, {groups_text(alone_in)} would have no tests."
+}
+
+fn why_hardest(problem: Problem, test: TestCase, kept: [TestCase]) -> List<Text> {
+  var reasons = List<Text>()
+  for solution in problem.solutions {
+    time = test.time_of(solution.id) else continue
+    var places = List<Text>()
+    if hardest.is_slowest_deserved(test, kept, problem.groups, solution) {
+      places.push("the groups that it deserves")
+    }
+
+    undeserved = positions_where(
+      problem.groups,
+      group => hardest.is_slowest_undeserved(test, kept, group, solution),
+    )
+    if not undeserved.is_empty() { places.push(groups_text(undeserved)) }
+    if places.is_empty() { continue }
+    reasons.push(
+      "{solution.name} has its longest time in {places.join(" and in ")} here ({time_text(time)})."
+    )
+  }
+
+  for dimension in problem.dimensions {
+    reached = positions_where(
+      problem.groups,
+      group => hardest.is_alone_at_limit(test, kept, group, dimension.id),
+    )
+    if reached.is_empty() { continue }
+    reasons.push("Reaches the limit on {dimension.name} of {groups_text(reached)}.")
+  }
+
+  reasons
 }
 
 pub fn why_dropped(problem: Problem, test: TestCase, kept: [TestCase]) -> Text {
@@ -70,16 +105,4 @@ fn stand_ins(problem: Problem, test: TestCase, kept: [TestCase]) -> List<TestCas
   }
 
   hitting_set.smallest(needs, effort: 0).items.sorted().map(at => kept[at])
-}
-
-// The groups in which this test is at a limit that no kept test reaches. No recorded solution
-// depends on that, but a student's may.
-pub fn limits_left_untested(problem: Problem, test: TestCase, kept: [TestCase]) -> List<Size> {
-  positions_where(
-    problem.groups,
-    group => group.holds(test) and group.limits.any((dimension, limit) => {
-      test.input.sizes.get(dimension) == limit
-        and not kept.any(other => group.holds(other) and other.input.sizes.get(dimension) == limit)
-    }),
-  )
 }

@@ -56,6 +56,11 @@ pub fn cut_time(line: Str) -> (Str, Time, Str)? {
   none
 }
 
+// Any time is longer than none.
+pub fn is_longer(time: Time?, other: Time?) -> Bool {
+  time is some(first) and not (other is some(second) and second >= first)
+}
+
 pub fn time_text(time: Time) -> Text { "{time.with_commas()} ms" }
 
 // A statement gives a limit in seconds, if it's a whole number of them.

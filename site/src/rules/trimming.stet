@@ -1,6 +1,7 @@
-// Drops tests without changing any score. A search suggests which to try first, and only the check
-// here decides whether one can go.
+// Drops tests without changing any score, or losing the hardest. A search suggests which to try
+// first, and only the check here decides whether one can go.
 import ./group { Group }
+import ./hardest { is_hardest, keeps_hardest }
 import ./ids { SolutionId, TestId }
 import ./scoring { outcome, score }
 import ./solution { Solution }
@@ -62,6 +63,7 @@ pub fn can_drop(
 
   not is_protected(test, groups)
     and not groups.any(group => is_needed_by(group, test, others, solutions, time_limit))
+    and not is_hardest(test, others, groups, solutions)
 }
 
 // Whether a test would be in the same groups whatever its unrecorded sizes turned out to be.
@@ -111,7 +113,8 @@ pub spec fn is_spent(
 }
 
 // Whether one of `tests` has a reason to stay. It's pinned, or in no group, or may join another,
-// or it's a group's only test, or it may be a group's only one to catch some solution.
+// or it's a group's only test, or it may be a group's only one to catch some solution, or it's
+// harder in some way than the rest.
 pub spec fn is_needed(
   test: TestCase,
   tests: [TestCase],
@@ -120,6 +123,7 @@ pub spec fn is_needed(
   time_limit: Time?,
 ) -> Bool {
   if test.is_pinned or not is_placed(test, groups) { return true }
+  if is_hardest(test, tests, groups, solutions) { return true }
   (every group in groups { not group.holds(test) }) or any group in groups {
     group.holds(test)
       and ((every other in tests { other.id == test.id or not group.holds(other) })
@@ -144,6 +148,7 @@ fn drop_if_spare(
   claim identical(tests, (old tests).without(at))
     or (identical(tests, old tests) and is_needed(chosen, tests, groups, solutions, time_limit))
   claim has_same_outcomes(tests, old tests, groups, solutions, time_limit)
+  claim keeps_hardest(tests, old tests, groups, solutions)
   claim every test in tests { includes(old tests, test) }
   claim every test in old tests {
     includes(tests, test)
@@ -175,6 +180,7 @@ pub fn trim(
     not candidates.has(test.id) or is_needed(test, result, groups, solutions, time_limit)
   }
 
+  claim keeps_hardest(result, tests, groups, solutions)
   claim has_same_outcomes(result, tests, groups, solutions, time_limit)
   claim every solution in solutions {
     score(result, groups, solution.id, time_limit) == score(tests, groups, solution.id, time_limit)
@@ -200,6 +206,7 @@ pub fn trim(
       not candidates[..tried].has(test.id) or is_needed(test, kept, groups, solutions, time_limit)
     }
 
+    invariant keeps_hardest(kept, tests, groups, solutions)
     invariant has_same_outcomes(kept, tests, groups, solutions, time_limit)
     invariant every test in kept { includes(tests, test) }
     invariant every test in tests {

@@ -24,7 +24,8 @@ fn columns_for(problem: Problem) -> List<Column> {
 
 pub view LimitChoice(problem: Problem) {
   live range = limit_range(problem)
-  live rows = List.filled_by(problem.solutions.size, at => Row { at, name: problem.solutions[at].name })
+  live rows =
+    List.filled_by(problem.solutions.size, at => Row { at, name: problem.solutions[at].name })
   live table = data_table.table(@rows, row => "{row.at}", columns_for(problem))
 
   <SectionHead
@@ -39,9 +40,15 @@ pub view LimitChoice(problem: Problem) {
     </div>
   </div>
   <h3>"Longest time in each group"</h3>
-  <data_table.Table table={@table} label="Longest times" cards={false} class="sheet longest pin-first">
+  <data_table.Table
+    table={@table}
+    label="Longest times"
+    cards={false}
+    class="sheet longest pin-first"
+  >
     view cell(row, field) {
-      if group_in(problem, field) is some((_, group)) and problem.solutions.get(row.at) is some(solution) {
+      if group_in(problem, field) is some((_, group))
+          and problem.solutions.get(row.at) is some(solution) {
         <Longest problem={problem} group={group} solution={solution}/>
       } else {
         <strong>{row.name}</strong>
@@ -55,7 +62,9 @@ view Longest(problem: Problem, group: Group, solution: Solution) {
   if slowest_in(problem.tests, group, solution.id) is some(test) {
     untimed = problem.tests.count(it => group.holds(it) and it.time_of(solution.id) is none)
     <RunMark run={test.run_of(solution.id)} time_limit={problem.time_limit}/>
-    <small class="where">" on {test.name}" if untimed > 0 { " ({untimed} with no time)" }</small>
+    <small class="where">
+      " on {test.name}" if untimed > 0 { " ({untimed} with no time)" }
+    </small>
   } else {
     <span class="muted">"No times"</span>
   }

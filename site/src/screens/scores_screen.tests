@@ -72,7 +72,7 @@ test "following the findings closes the gap, until every solution scores what it
   expect tab.is_visible("Every solution scores what it deserves")
   tab.click("See which")
   expect tab.texts(css(".kept strong"))
-    == ["02-one-lantern", "08-long-bright", "11-large-wide", "13-mid-bright"]
+    == ["02-one-lantern", "04-small-bright", "08-long-bright", "11-large-wide", "13-mid-bright"]
 }
 
 test "the scoreboard sorts by the points that are certain" {

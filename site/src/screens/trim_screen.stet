@@ -5,10 +5,10 @@ import extra/data_table { Column }
 import widgets/toasts
 import ../rules/problem { Problem }
 import ../rules/proposal { Proposal, propose }
-import ../rules/reasons { limits_left_untested, why_dropped, why_kept }
+import ../rules/reasons { why_dropped, why_kept }
 import ../rules/scoring { score }
 import ../rules/test_case { TestCase }
-import ../rules/wording { groups_text, score_text }
+import ../rules/wording { score_text }
 import ../store
 import ./first_steps { is_set_up }
 import ./parts { GroupChips, SectionHead }
@@ -85,28 +85,18 @@ view Proposed(problem: Problem, proposal: Proposal) {
       if dropped.is_empty() { <p class="empty">"There's nothing to drop."</p> }
       <ul>
         for test in dropped key test.id {
-          <Fate
-            problem={problem}
-            test={test}
-            reason={why_dropped(problem, test, kept)}
-            at_limit_of={limits_left_untested(problem, test, kept)}
-          />
+          <Fate problem={problem} test={test} reason={why_dropped(problem, test, kept)}/>
         }
       </ul>
     </section>
   </div>
 }
 
-view Fate(problem: Problem, test: TestCase, reason: Str, at_limit_of: [Size] = []) {
+view Fate(problem: Problem, test: TestCase, reason: Str) {
   <li>
     <div>
       <strong>{test.name}</strong>
       <small class="reason">{reason}</small>
-      if not at_limit_of.is_empty() {
-        <small class="warning">
-          "It reaches a limit of {groups_text(at_limit_of)} that no kept test does."
-        </small>
-      }
     </div>
     <GroupChips problem={problem} test={test}/>
     <button

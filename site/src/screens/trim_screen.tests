@@ -1,7 +1,8 @@
 import json
 import test_tabs { BrowserTab, css, open_tab }
 import ../rules/bank { first_bank }
-import ../steps { go_to, sample_scores, scores }
+import ../rules/helpers { race }
+import ../steps { go_to, open_problem, sample_scores, scores }
 
 with test_tabs
 
@@ -13,22 +14,21 @@ fn open_proposal() -> BrowserTab {
 
 test "the proposal gives a reason for each test, and the scores before and after" {
   tab = open_proposal()
-  expect tab.is_visible("4 of the 12 tests would give the same scores")
+  expect tab.is_visible("5 of the 12 tests would give the same scores")
   expect tab.texts(css(".kept strong"))
-    == ["02-one-lantern", "06-mid-wide", "08-long-bright", "11-large-wide"]
+    == ["02-one-lantern", "04-small-bright", "06-mid-wide", "08-long-bright", "11-large-wide"]
   expect tab.texts(css(".kept .reason")) == [
     "Catches Off by one in group 1.",
-    "Catches All pairs in group 2.",
-    "Catches All pairs in group 3; 32-bit sums in groups 3 and 4; Short array in group 3.",
-    "Catches Plain loop in group 4. May yet catch Slow input.",
+    "Reaches the limit on N of group 1. Reaches the limit on Q of group 1.",
+    "Catches All pairs in group 2. Reaches the limit on N of group 2. Reaches the limit on Q of group 2.",
+    "Catches All pairs in group 3; 32-bit sums in groups 3 and 4; Short array in group 3. Reaches the limit on N of group 3.",
+    "Catches Plain loop in group 4. May yet catch Slow input. Reaches the limit on Q of group 4.",
   ]
-  expect tab.texts(css(".dropped .reason"))[2..5] == [
+  expect tab.texts(css(".dropped .reason"))[1..4] == [
     "Every solution passes it.",
     "What it catches is also caught by 06-mid-wide.",
     "What it catches is also caught by 08-long-bright.",
   ]
-  expect tab.texts(css(".dropped .warning"))
-    == ["It reaches a limit of group 1 that no kept test does."]
   for column in [2, 3] {
     expect tab.texts(css(".comparison td:nth-child({column})")).join(" ") == sample_scores
   }
@@ -36,22 +36,40 @@ test "the proposal gives a reason for each test, and the scores before and after
 
 test "dropping the spare tests changes no score, and can be undone" {
   tab = open_proposal()
-  tab.click("Delete 8 tests")
-  expect tab.is_visible("Every test is needed") and tab.count(css(".kept li")) == 4
+  tab.click("Delete 7 tests")
+  expect tab.is_visible("Every test is needed") and tab.count(css(".kept li")) == 5
   expect scores(tab) == sample_scores
+  expect not tab.has_text(css(".findings"), "No test reaches the limits")
   tab.click("Undo")
   expect tab.has_text(css(".problem-head"), "12 tests")
 }
 
+test "the slowest tests are kept, each with its reason" {
+  tab = open_problem(race())
+  go_to(tab, "Smaller set")
+  expect tab.texts(css(".kept .reason")) == [
+    "Square has its longest time in the groups that it deserves here (120 ms). Reaches the limit on N of group 1.",
+    "Fast has its longest time in the groups that it deserves here (400 ms).",
+    "Square has its longest time in group 2 here (1,800 ms). Reaches the limit on N of group 2.",
+  ]
+}
+
 test "a pinned test is kept, in place of its twin" {
-  tab = open_proposal()
+  // With no test at group 2's limits, 05-mid-random is as good as 06-mid-wide.
+  tab = open_tab("/")
+  go_to(tab, "Groups")
+  tab.click("Edit group 2")
+  for limit in ["N ≤", "Q ≤"] { tab.type(limit, "6000") }
+  tab.click("Save group")
+  go_to(tab, "Smaller set")
   tab.click("Pin 01-sample")
   tab.click("Pin 05-mid-random")
   expect tab.is_focused("Pin 05-mid-random")
   tab.click("Copy kept names")
-  expect tab.copied() == "01-sample\n02-one-lantern\n05-mid-random\n08-long-bright\n11-large-wide\n"
+  expect tab.copied()
+    == "01-sample\n02-one-lantern\n04-small-bright\n05-mid-random\n08-long-bright\n11-large-wide\n"
   tab.click("Pin 01-sample")
-  expect tab.is_visible("Delete 8 tests")
+  expect tab.is_visible("Delete 7 tests")
 }
 
 test "a tab that missed another's pin keeps that test, and says how many really went" {
@@ -59,9 +77,10 @@ test "a tab that missed another's pin keeps that test, and says how many really 
   var bank = first_bank()
   bank.problems[0].pin_test(bank.problems[0].tests[0].id, true)
   tab.store(:unsent, "bank", json.encode(bank), is_heard: false)
-  tab.click("Delete 8 tests")
-  expect tab.texts(css(".kept strong")).map(name => name[..2]) == ["01", "02", "06", "08", "11"]
-  expect tab.is_visible("Deleted 7 tests. No score has changed.")
+  tab.click("Delete 7 tests")
+  expect tab.texts(css(".kept strong")).map(name => name[..2])
+    == ["01", "02", "04", "06", "08", "11"]
+  expect tab.is_visible("Deleted 6 tests. No score has changed.")
   tab.click("Undo")
-  expect tab.has_text(css(".problem-head"), "12 tests") and tab.is_visible("Delete 7 tests")
+  expect tab.has_text(css(".problem-head"), "12 tests") and tab.is_visible("Delete 6 tests")
 }

@@ -14,6 +14,7 @@ proof fn is_not_needed(test: TestCase, kept: [TestCase], left: [TestCase], probl
     kept.any(other => group.holds(other)) == problem.tests.any(other => group.holds(other))
   }
 
+  require hardest.keeps_hardest(kept, problem.tests, problem.groups, problem.solutions)
   require every other in kept { trimming.includes(left, other) }
 
   claim not trimming.is_needed(test, left, problem.groups, problem.solutions, problem.time_limit)
