@@ -52,7 +52,7 @@ fn headline(proposal: Proposal) -> Text {
 view Proposed(problem: Problem, proposal: Proposal) {
   (kept, dropped) = (proposal.kept, proposal.dropped)
   quality = if proposal.is_smallest {
-    "No smaller set is safe."
+    "This is the smallest set that gives the same scores and keeps the hardest tests."
   } else {
     "The search was cut short, so there may be a smaller set."
   }

@@ -15,6 +15,7 @@ fn open_proposal() -> BrowserTab {
 test "the proposal gives a reason for each test, and the scores before and after" {
   tab = open_proposal()
   expect tab.is_visible("5 of the 12 tests would give the same scores")
+  expect tab.has_text(css(".section-head"), "This is the smallest set that gives the same scores")
   expect tab.texts(css(".kept strong"))
     == ["02-one-lantern", "04-small-bright", "06-mid-wide", "08-long-bright", "11-large-wide"]
   expect tab.texts(css(".kept .reason")) == [
