@@ -275,11 +275,32 @@ dialog.details { width: min(48rem, 100vw - 1.5rem); max-width: none }
 
 .results { max-height: max(20rem, 100dvh - 22rem) }
 .results :is(th, td):not(:first-child) { padding: 0.25rem; text-align: center }
+.results tbody tr[aria-rowindex], .results tbody tr[aria-rowindex] > * { height: 2rem; padding-block: 0.125rem }
 .result-test { display: flex; align-items: center; justify-content: space-between; gap: 0.5rem }
 .results thead th, .results thead th * { white-space: normal; overflow-wrap: anywhere }
 .result-test .group-chips { overflow: hidden }
 .result-test > :first-child { flex: 1 0 6rem; overflow: hidden; text-overflow: ellipsis }
 .brushes { --gap: 0.375rem }
+
+.results-frame { position: relative }
+
+.more-below {
+  position: absolute;
+  bottom: -0.9375rem;
+  left: 50%;
+  z-index: 5;
+  display: flex;
+  align-items: center;
+  gap: 0.25rem;
+  padding: 0.125rem 0.75rem;
+  border-radius: 1rem;
+  background: var(--bar);
+  color: #fff;
+  font-size: 0.75rem;
+  white-space: nowrap;
+  translate: -50%;
+  pointer-events: none;
+}
 
 /* The grid reports on its own edits, which aren't used, so it would say that nothing had changed. */
 .results-frame [role="status"] { display: none }

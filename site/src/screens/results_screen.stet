@@ -1,5 +1,7 @@
 // A sheet of results, with a row for each test and a column for each solution.
+import browser
 import fields
+import icons { Icon }
 import extra/data_table { Column }
 import extra/data_table/grid
 import widgets/toasts
@@ -64,11 +66,25 @@ fn verdict_for_key(event: KeyEvent) -> Verdict? {
   Verdict.all.first_where(verdict => verdict.code[..1] == letter.upper_ascii())
 }
 
+// A few pixels below the sheet's edge are only a row's padding.
+const slack = 4.0
+
 pub view ResultsScreen(problem: Problem) {
+  var hidden_below = 0.0
+
   live table =
     data_table.table(rows_for(problem), row => "{row.id}", columns_for(problem), is_paged: false)
   live cursor = grid.cursor(@table, can_edit: (_, _) => false, on.open: type_time())
   live current = solution_at(problem, @table.visible_columns, @cursor.cell?.column)
+
+  // The sheet may end just between two rows, and many browsers hide their scroll bars.
+  fn watch_size(sheet: HTMLElement) {
+    observer = ResizeObserver(
+      _ => @hidden_below = F64(sheet.scroll_height - sheet.client_height) - sheet.scroll_top
+    )
+    observer.observe(sheet)
+    if sheet.query_selector("table") is some(rows) { observer.observe(rows) }
+  }
 
   fn selected_cells() -> List<(TestId, SolutionId)> {
     block = @cursor.block else return []
@@ -134,6 +150,8 @@ pub view ResultsScreen(problem: Problem) {
       label="Results"
       empty="There are no tests yet."
       class="sheet results pin-first"
+      on.mount={watch_size(element)}
+      on.scroll={@hidden_below = event.distance_to_bottom}
       on.keydown={if verdict_for_key(event) is some(verdict) { mark(verdict) }}
       on.keyup={if not is_shortcut(event) and event.key is "Delete" | "Backspace" { mark(none) }}
     >
@@ -141,6 +159,9 @@ pub view ResultsScreen(problem: Problem) {
         <Cell problem={problem} id={TestId(row.id)} field={field}/>
       }
     </grid.Grid>
+    if @hidden_below > slack {
+      <span class="more-below"><Icon name={icons.arrow_down}/>"More tests below"</span>
+    }
   </div>
   if @current is some(solution) {
     <SolutionBar

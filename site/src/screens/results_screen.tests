@@ -166,3 +166,15 @@ test "O and P are keys for failures, but a log's line that may mean a pass is li
   paste_log(tab, line)
   expect tab.is_visible("No result was found in “{line}”.") and tab.is_disabled("Record 0 results")
 }
+
+test "the sample's last test is in sight at 1280 × 800, and a sheet that's cut off says so" {
+  tab = open_results()
+  tab.resize(1280, 800)
+  (sheet, last) =
+    (tab.bounding_box(css(".results")), tab.bounding_box(css("tr[aria-rowindex='13']")))
+  expect last.y + last.height <= sheet.y + sheet.height and not tab.is_visible("More tests below")
+  tab.resize(1280, 700)
+  expect tab.is_visible("More tests below")
+  tab.scroll_by(css(".results"), 0.0, 500.0)
+  expect not tab.is_visible("More tests below")
+}
