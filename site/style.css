@@ -61,6 +61,7 @@ html, body { background: var(--sidebar) }
 .code { font-family: var(--mono) }
 
 .section-head { display: flex; flex-wrap: wrap; align-items: end; justify-content: space-between; gap: 0.75rem }
+.section-head hgroup { max-width: 48rem }
 .section-head p { color: var(--muted-foreground) }
 
 :is(.workspace, .editor, .details) :is(h1, h2, h3) { margin: 0 }
@@ -145,6 +146,7 @@ html, body { background: var(--sidebar) }
 .limit-range.blocked { background: var(--warning-soft) }
 .limit-range.blocked > svg { color: var(--warning) }
 .limit-range p { margin: 0; color: var(--muted-foreground) }
+.sheet.longest :is(th, td):first-child { padding-inline-start: 1rem }
 .longest .time { font-size: inherit; font-weight: 600 }
 .longest strong, .longest .where { display: block; max-width: 15rem; overflow: hidden; text-overflow: ellipsis }
 .longest .where { color: var(--muted-foreground) }
@@ -267,6 +269,7 @@ dialog.details { width: min(48rem, 100vw - 1.5rem); max-width: none }
 }
 
 .group-run li { display: flex; align-items: center; gap: 0.375rem; margin: 0; font-size: 0.8125rem }
+.group-run .time { color: var(--muted-foreground) }
 .group-run ul:has(.time) { grid-template-columns: repeat(auto-fill, minmax(13.5rem, 1fr)) }
 .group-run li > :last-child { overflow: hidden; text-overflow: ellipsis; white-space: nowrap }
 .group-run .verdict { flex: none; width: 2.25rem; height: 1.375rem; font-size: 0.75rem }
@@ -333,7 +336,11 @@ dialog.details { width: min(48rem, 100vw - 1.5rem); max-width: none }
 
 .run { display: inline-flex; flex: none; align-items: center; gap: 0.25rem; vertical-align: middle }
 .time { font-size: 0.75rem; font-variant-numeric: tabular-nums; white-space: nowrap }
-.results .time { min-width: 3.5rem; text-align: end }
+.results .time { min-width: 3.5rem; text-align: start }
+
+/* A verdict with no time lines up with those that have one. */
+.with-times .result-cell .verdict:not(:has(+ .time)) { margin-inline-end: 3.75rem }
+.with-times .result-cell + .result-cell { border-inline-start: 1px solid var(--border) }
 .verdict.recounted { width: 3.25rem; font-size: 0.75rem; white-space: nowrap }
 .verdict[data-verdict] { border: none; background: var(--verdict-tint); color: var(--verdict-ink) }
 .brushes .verdict { height: 2rem; box-shadow: inset 0 0 0 1px color-mix(in srgb, currentColor 35%, transparent) }

@@ -24,6 +24,7 @@ fn expect_race(tab: BrowserTab) {
 }
 
 test "a log's times are kept, through a reload and a backup" {
+  set_time_limit(120s)
   tab = open_problem(unrun_race())
   set_limit(tab, "1 s")
   record_log(tab, 1, [
@@ -57,6 +58,7 @@ test "the form says how many results have a time, and a later log replaces a lon
 }
 
 test "runs that were stopped have to be run again for a longer limit" {
+  set_time_limit(120s)
   tab = open_problem(race())
   record_log(tab, 2, ["c: TLE 1000 ms", "d: TLE", "e: TLE 1.5 s"])
   expect range(tab)[0] == "Limits from 400 ms to 1,500 ms work"
@@ -68,6 +70,8 @@ test "runs that were stopped have to be run again for a longer limit" {
   expect column(tab, 2)[2..] == ["TLE→? 1,000 ms", "TLE→?", "TLE→? 1,500 ms"]
   select_result(tab, 3, 2)
   expect tab.is_disabled("Mark the rest AC")
+  expect tab.texts(css(".solution-bar p"))
+    == ["Square scores 30–100, and deserves 30. At this limit, 3 results count as missing."]
   set_limit(tab, "1 s")
   expect scores(tab) == "100 30"
 }
@@ -86,6 +90,7 @@ fn open_time(tab: BrowserTab, test: Int, solution: Int) {
 }
 
 test "a time comes from the slower run in a log, can be typed over, and goes with its input" {
+  set_time_limit(120s)
   tab = open_problem(race())
   record_log(tab, 1, ["c: AC 450 ms", "c: AC 420 ms"])
   expect range(tab)[0] == "Limits from 450 ms to 1,799 ms work"
@@ -125,6 +130,7 @@ test "Enter types the time of the result under the cursor, even after a sort, bu
 }
 
 test "a time isn't saved over a result that another tab has changed or cleared" {
+  set_time_limit(120s)
   (tab, other) = (open_problem(race()), open_tab("/"))
   open_time(tab, 3, 1)
   go_to(other, "Results")

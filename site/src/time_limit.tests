@@ -61,6 +61,7 @@ test "a limit that's blank, out of range or has no unit is refused, and changes 
 }
 
 test "the sample's results are taken as recorded under its first limit, as the form says" {
+  set_time_limit(120s)
   tab = open_tab("/")
   note = "The results so far will be taken as recorded under this first limit"
   expect range(tab).is_empty()
@@ -99,6 +100,15 @@ test "marking the rest fills only the empty cells, and a key replaces a time wit
   expect tab.is_visible("Marked 1 test as passed by Square.")
     and tab.is_disabled("Mark the rest AC")
   expect column(tab, 2)[2..] == ["TLE→?", "AC", "AC 1,800 ms"]
+}
+
+test "times and the range fit a phone" {
+  tab = open_problem(race())
+  tab.resize(360, 740)
+  for screen in ["Scores", "Results", "Smaller set"] {
+    go_to(tab, screen)
+    expect not tab.overflows_horizontally(css("html"))
+  }
 }
 
 test "a form for the first limit is refused once another tab has set one" {

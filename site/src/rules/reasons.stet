@@ -61,7 +61,7 @@ fn why_hardest(problem: Problem, test: TestCase, kept: [TestCase]) -> List<Text>
     if not undeserved.is_empty() { places.push(groups_text(undeserved)) }
     if places.is_empty() { continue }
     reasons.push(
-      "{solution.name} has its longest time in {places.join(" and in ")} here ({time_text(time)})."
+      "It's the slowest for {solution.name} in {places.join(" and in ")}, at {time_text(time)}."
     )
   }
 

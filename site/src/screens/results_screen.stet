@@ -26,12 +26,15 @@ fn rows_for(problem: Problem) -> List<Row> {
 // With more groups than this, their chips are cut off so as to leave room for the results.
 const most_chips = 10
 
+fn has_times(problem: Problem) -> Bool {
+  problem.tests.any(test => test.timings.any((_, timing) => timing is :took(_)))
+}
+
 fn columns_for(problem: Problem) -> List<Column> {
   // A few solutions share the sheet's width, and more than that make it scroll.
   name_width = 160 + 25 * min(problem.groups.size, most_chips)
-  has_times = problem.tests.any(test => test.timings.any((_, timing) => timing is :took(_)))
   width =
-    max(if has_times { 125 } else { 104 }, (1140 - name_width) / max(1, problem.solutions.size))
+    max(if has_times(problem) { 125 } else { 104 }, (1140 - name_width) / max(1, problem.solutions.size))
   var columns: List<Column> = [data_table.column("name", "Test", width: name_width)]
   for solution in problem.solutions {
     columns.push(
@@ -143,7 +146,7 @@ pub view ResultsScreen(problem: Problem) {
   </SectionHead>
 
   // The grid keeps the press of Delete to itself, so this goes by the release.
-  <div class="results-frame">
+  <div class="results-frame" class.with-times={has_times(problem)}>
     <grid.Grid
       table={@table}
       cursor={@cursor}

@@ -28,7 +28,10 @@ pub view SolutionBar(problem: Problem, solution: Solution, can_time: Bool, on.ti
     <p role="status">
       <strong>{solution.name}</strong>
       " scores {score_text(report.score)}, and deserves {report.deserved}."
-      if missing > 0 { " It has {missing.with_noun("result", "results")} missing." }
+      if empty > 0 { " It has {empty.with_noun("result", "results")} missing." }
+      if missing > empty {
+        " At this limit, {(missing - empty).with_noun("result counts", "results count")} as missing."
+      }
     </p>
     <button disabled={not can_time} on.click={on.time()}>"Type a time"</button>
     <button on.click={navigation.open(:judge_log(solution))}>"Paste a judge's log"</button>

@@ -49,9 +49,9 @@ test "the slowest tests are kept, each with its reason" {
   tab = open_problem(race())
   go_to(tab, "Smaller set")
   expect tab.texts(css(".kept .reason")) == [
-    "Square has its longest time in the groups that it deserves here (120 ms). Reaches the limit on N of group 1.",
-    "Fast has its longest time in the groups that it deserves here (400 ms).",
-    "Square has its longest time in group 2 here (1,800 ms). Reaches the limit on N of group 2.",
+    "It's the slowest for Square in the groups that it deserves, at 120 ms. Reaches the limit on N of group 1.",
+    "It's the slowest for Fast in the groups that it deserves, at 400 ms.",
+    "It's the slowest for Square in group 2, at 1,800 ms. Reaches the limit on N of group 2.",
   ]
 }
 
