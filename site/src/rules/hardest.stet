@@ -5,7 +5,9 @@ import ./solution { Solution }
 import ./test_case { TestCase }
 import ./times { Time, is_longer }
 
-// The first test with a solution's longest recorded time in a group, if it has any time there.
+part proofs/hardest
+
+// A test with a solution's longest recorded time in a group, if it has any time there.
 pub fn slowest_in(tests: [TestCase], group: Group, solution: SolutionId) -> TestCase? {
   claim (result is none)
     == (every test in tests { not group.holds(test) or test.time_of(solution) is none })
@@ -18,14 +20,8 @@ pub fn slowest_in(tests: [TestCase], group: Group, solution: SolutionId) -> Test
       }
   }
 
-  var longest = -1, slowest = 0
-  for at, test in tests {
-    if test.time_of(solution) is some(time) and time > longest and group.holds(test) {
-      (longest, slowest) = (time, at)
-    }
-  }
-
-  if longest < 0 { none } else { tests[slowest] }
+  hardest = try tests.max_by(test => time_in(test, group, solution) else -1)
+  if time_in(hardest, group, solution) is none { none } else { hardest }
 }
 
 // A solution's time on a test, if that's in the group.

@@ -55,6 +55,11 @@ fn to_pass(tests: [TestCase], group: Group, solution: SolutionId) -> Demand {
   if not tests.any(test => group.holds(test)) { return :no_limit }
   var longest = Time(0), slowest = 0
   for at, test in tests {
+    invariant every limit: TimeLimit {
+      (longest <= limit)
+        == (every it in tests[..at] { not group.may_hold(it) or it.accepts(solution, limit) })
+    }
+
     if not group.may_hold(test) { continue }
     least = passes_from(test, solution) else return :no_limit
     if least > longest { (longest, slowest) = (least, at) }
@@ -98,6 +103,10 @@ pub fn LimitRange.is_empty(self) -> Bool {
   claim result == (every limit: TimeLimit { not @has(limit) })
 
   least = max(1, @lowest?.limit else 1)
+  prove if least <= max_time_limit {
+    @has(least) == (@obstacles.is_empty() and least <= (@highest?.limit else max_time_limit))
+  }
+
   not @obstacles.is_empty() or least > min(max_time_limit, @highest?.limit else max_time_limit)
 }
 
@@ -118,6 +127,18 @@ fn LimitRange.narrow(edit self, solution: Solution, group: Size, demand: Demand)
   }
 }
 
+spec fn gets_its_due(
+  solution: Solution,
+  limit: TimeLimit,
+  tests: [TestCase],
+  groups: [Group],
+) -> Bool {
+  every group in groups {
+    outcome(tests, group, solution.id, limit)
+      == if solution.intent.deserves(group) { Outcome.passed } else { :failed }
+  }
+}
+
 spec fn is_fair_at(
   limit: TimeLimit,
   tests: [TestCase],
@@ -125,10 +146,7 @@ spec fn is_fair_at(
   solutions: [Solution],
 ) -> Bool {
   every solution in solutions {
-    solution.intent.kind == :wrong or every group in groups {
-      outcome(tests, group, solution.id, limit)
-        == if solution.intent.deserves(group) { Outcome.passed } else { :failed }
-    }
+    solution.intent.kind == :wrong or gets_its_due(solution, limit, tests, groups)
   }
 }
 
@@ -138,9 +156,21 @@ pub fn limit_range(problem: Problem) -> LimitRange {
   }
 
   var range = LimitRange {}
-  for solution in problem.solutions {
+  for done, solution in problem.solutions {
+    invariant every limit: TimeLimit {
+      range.has(limit)
+        == is_fair_at(limit, problem.tests, problem.groups, problem.solutions[..done])
+    }
+
     if solution.intent.kind == :wrong { continue }
+    spec before = range
     for at, group in problem.groups {
+      invariant every limit: TimeLimit {
+        range.has(limit)
+          == (before.has(limit)
+            and gets_its_due(solution, limit, problem.tests, problem.groups[..at]))
+      }
+
       demand = if solution.intent.deserves(group) {
         to_pass(problem.tests, group, solution.id)
       } else {

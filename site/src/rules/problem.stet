@@ -324,8 +324,8 @@ pub fn Problem.remove_solution(edit self, id: SolutionId) {
   claim differ_only_in_column(@tests, old @tests, id)
   claim every test in @tests { not test.results.has(id) }
 
-  @solutions.retain(solution => solution.id != id)
   @clear_results(id)
+  @solutions.retain(solution => solution.id != id)
 }
 
 pub fn Problem.position_of_test(self, id: TestId) -> Size {

@@ -214,3 +214,14 @@ pub fn Problem.set_time_limit(edit self, seen: TimeLimit?, limit: TimeLimit) {
 
   @time_limit = limit
 }
+
+// So every score comes back too.
+pub fn changing_the_limit_back_restores_all(problem: Problem, other: TimeLimit) -> ProofOnly<Bool> {
+  claim succeeds and result
+
+  limit = problem.time_limit else return proof_only(true)
+  var changed = copy problem
+  changed.set_time_limit(limit, other)
+  changed.set_time_limit(other, limit)
+  proof_only(identical(changed, problem))
+}

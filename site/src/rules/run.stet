@@ -43,3 +43,17 @@ pub fn Run.counts_as(self, time_limit: Time?) -> Verdict? {
     else => @verdict
   }
 }
+
+// Whether this could have been recorded of a solution that, left to run, takes `needed` and then
+// passes or fails.
+pub spec fn Run.could_be_of(self, needed: Time, is_right: Bool) -> Bool {
+  match (@verdict, @timing) {
+    (:accepted, some(:took(time))) => is_right and needed == time
+    (:accepted, some(:under(limit))) => is_right and needed <= limit
+    (:accepted, none) => is_right
+    (:too_slow, some(:took(time))) => needed > time
+    (:too_slow, some(:under(limit))) => needed > limit
+    (:too_slow, none) => true
+    else => not is_right
+  }
+}

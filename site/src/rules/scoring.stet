@@ -132,3 +132,50 @@ proof fn decided_groups_stay_decided(
   claim outcome(tests, group, solution, time_limit) == :undecided
     or outcome(later, group, solution, time_limit) == outcome(tests, group, solution, time_limit)
 }
+
+// A group is passed or failed only if that's what a judge would find at this limit, whatever the
+// runs leave unknown. `needed` and `is_right` are the truth about the solution on each test.
+pub proof fn outcomes_are_true(
+  tests: [TestCase],
+  needed: [Time],
+  is_right: [Bool],
+  group: Group,
+  solution: SolutionId,
+  limit: Time,
+) {
+  require needed.size == tests.size and is_right.size == tests.size
+  require every i, test in tests {
+    if test.run_of(solution) is some(run) { run.could_be_of(needed[i], is_right[i]) }
+  }
+
+  spec would_pass = every i, test in tests {
+    not group.holds(test) or (is_right[i] and needed[i] <= limit)
+  }
+
+  claim if outcome(tests, group, solution, limit) == :passed { would_pass }
+  claim if outcome(tests, group, solution, limit) == :failed { not would_pass }
+}
+
+pub proof fn raising_the_limit_lowers_no_score(
+  tests: [TestCase],
+  groups: [Group],
+  solution: SolutionId,
+  low: Time,
+  high: Time,
+) {
+  require low <= high
+
+  claim score(tests, groups, solution, low).least <= score(tests, groups, solution, high).least
+  claim score(tests, groups, solution, low).most <= score(tests, groups, solution, high).most
+
+  sum_le(
+    groups,
+    group => points_won(group, outcome(tests, group, solution, low)),
+    group => points_won(group, outcome(tests, group, solution, high)),
+  )
+  sum_le(
+    groups,
+    group => points_in_reach(group, outcome(tests, group, solution, low)),
+    group => points_in_reach(group, outcome(tests, group, solution, high)),
+  )
+}

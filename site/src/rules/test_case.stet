@@ -111,6 +111,10 @@ pub fn TestCase.record(edit self, solution: SolutionId, run: Run?) {
 }
 
 pub fn TestCase.counts_as(self, solution: SolutionId, time_limit: Time?) -> Verdict? {
+  claim result == if @run_of(solution) is some(run) { run.counts_as(time_limit) } else { none }
+
+  // This is asked of every cell many times, so with no limit its timing isn't looked up.
+  if time_limit is none { return @results.get(solution) }
   (try @run_of(solution)).counts_as(time_limit)
 }
 

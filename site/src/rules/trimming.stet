@@ -224,6 +224,14 @@ pub fn trim(
     at = kept.find_where(test => test.id == id) else continue
     spec before = kept
     drop_if_spare(edit kept, at, groups, solutions, time_limit)
+    prove has_same_outcomes(kept, tests, groups, solutions, time_limit)
+    prove every test in tests {
+      not is_spent(test, kept, groups, solutions, time_limit)
+        or is_spent(test, tests, groups, solutions, time_limit)
+    } by {
+      was_spent(test, kept, tests, groups, solutions, time_limit)
+    }
+
     proof stays_in_order(tests, before, at, before.without(at))
     prove every test in kept {
       not is_needed(test, before, groups, solutions, time_limit)

@@ -33,8 +33,10 @@ fn has_times(problem: Problem) -> Bool {
 fn columns_for(problem: Problem) -> List<Column> {
   // A few solutions share the sheet's width, and more than that make it scroll.
   name_width = 160 + 25 * min(problem.groups.size, most_chips)
-  width =
-    max(if has_times(problem) { 125 } else { 104 }, (1140 - name_width) / max(1, problem.solutions.size))
+  width = max(
+    if has_times(problem) { 125 } else { 104 },
+    (1140 - name_width) / max(1, problem.solutions.size),
+  )
   var columns: List<Column> = [data_table.column("name", "Test", width: name_width)]
   for solution in problem.solutions {
     columns.push(

@@ -18,4 +18,6 @@ proof fn is_not_needed(test: TestCase, kept: [TestCase], left: [TestCase], probl
   require every other in kept { trimming.includes(left, other) }
 
   claim not trimming.is_needed(test, left, problem.groups, problem.solutions, problem.time_limit)
+
+  hardest.is_not_hardest(test, problem.tests, kept, left, problem.groups, problem.solutions)
 }

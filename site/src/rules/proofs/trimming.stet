@@ -16,6 +16,20 @@ proof fn stays_needed(
     or is_needed(test, fewer, groups, solutions, time_limit)
 }
 
+proof fn was_spent(
+  test: TestCase,
+  kept: [TestCase],
+  tests: [TestCase],
+  groups: [Group],
+  solutions: [Solution],
+  time_limit: Time?,
+) {
+  require has_same_outcomes(kept, tests, groups, solutions, time_limit)
+
+  claim not is_spent(test, kept, groups, solutions, time_limit)
+    or is_spent(test, tests, groups, solutions, time_limit)
+}
+
 proof fn stays_in_order(tests: [TestCase], kept: [TestCase], at: Size, rest: [TestCase]) {
   require at < kept.size and have_own_ids(kept)
   require identical(kept, tests.filter(test => has_id(kept, test.id)))
