@@ -157,6 +157,7 @@ pub fn limit_range(problem: Problem) -> LimitRange {
 
   var range = LimitRange {}
   for done, solution in problem.solutions {
+    // The range so far is just the limits that are fair to the solutions so far.
     invariant every limit: TimeLimit {
       range.has(limit)
         == is_fair_at(limit, problem.tests, problem.groups, problem.solutions[..done])

@@ -16,13 +16,4 @@ pub proof fn is_not_hardest(
   }
 
   claim not is_hardest(test, left, groups, solutions)
-
-  prove every solution in solutions { not is_slowest_deserved(test, left, groups, solution) }
-  prove every solution in solutions {
-    every group in groups { not is_slowest_undeserved(test, left, group, solution) }
-  }
-
-  prove every group in groups {
-    every dimension, _ in group.limits { not is_alone_at_limit(test, left, group, dimension) }
-  }
 }
