@@ -38,6 +38,14 @@ spec fn differ_only_in_column(
 }
 
 fn new_run(verdict: Verdict?, time: Time?, time_limit: TimeLimit?) -> Run? {
+  claim result?.verdict == verdict
+  claim if result is some(run) {
+    run.time() == time
+      and if time is none {
+        run.bound() == time_limit and run.counts_as(time_limit) == verdict
+      }
+  }
+
   if time is some(taken) { return Run { verdict: try verdict, timing: :took(taken) } }
   Run { verdict: try verdict, timing: time_limit.map(limit => Timing.under(limit)) }
 }
