@@ -28,15 +28,18 @@ It opens with a sample problem that has one gap in its tests. Follow the finding
 start your own from the menu at the top.
 
 - **Scores** has what each solution would score beside what it deserves, and what to do about any
-  difference. Click a solution for its result on every test.
+  difference. Click a solution for its result on every test. Set the time limit here too. Once there
+  is one, the range of limits that work and each solution's longest times are under the scores.
 - **Results** is where you record what happened. Select cells and press A, W, T, M, R, O or P, for
   AC, WA, TLE, MLE, RE, OLE or PE. All but AC are failures. Or paste a judge's log, with verdicts in
   English, or in Korean with or without their spaces. There a lone O or P gives no result, since
-  people write those for a pass. The page doesn't run any code itself.
+  people write those for a pass. Press Enter to type a result's time. A cell such as `AC→TLE` or
+  `TLE→?` has what was recorded, and then what it counts as. The page doesn't run any code itself.
 - **Tests** has each test's sizes, its groups and what it catches. You can paste a list of them, and
   write a size as `200,000`, `2e5`, `2*10^5` or `20만`.
 - **Groups** has the points and limits, and how near the tests come to each limit.
-- **Smaller set** proposes the fewest tests that give the same scores. Pin any that you want anyway.
+- **Smaller set** proposes the fewest tests that give the same scores and include the hardest. Pin
+  any that you want anyway.
 
 Ctrl+Z undoes up to 100 changes, until you reload or another tab changes something. Everything is
 saved in this browser, which has room for about 5 MB, so record a large input by the command that
@@ -69,8 +72,11 @@ findings, the warning on deleting and the smaller set all go by that.
 - **A log's line gives its first time** after the test's name, just before the verdict or anywhere
   after it. That rule has a limit: it can't tell what a time is for. `AC (limit 2 s) 310 ms` is read
   as 2 s, `AC 1 min 5 s` as 5 s, and `AC 1 100 ms` as 100 ms. Take such words out, or type the time.
+  `1,5 s` and `3 seconds` aren't times, so the form says how many of the results have one. A line
+  with anything else before its verdict, such as the memory used, gives no result and is listed.
 - **Of two runs in one log** with the same verdict, the longer time is kept. A later log replaces the
-  result, time and all, since the solution may have changed.
+  result, time and all, since the solution may have changed. Of two different failures, the first is
+  kept.
 - **The range** is the limits at which every correct or slow solution is known to pass the groups
   that it deserves, and to fail the others. Wrong solutions have no say in it.
 - **Two findings give advice,** about any solution: that it passes a group which it deserves, but
@@ -78,29 +84,37 @@ findings, the warning on deleting and the smaller set all go by that.
 - **The smaller set keeps the hardest tests,** with or without a limit. That's a test with each
   correct or slow solution's longest time over all the groups that it deserves, one with a slow
   solution's longest time in each other group, and one at each size limit that a group's tests reach.
-  A time counts here whatever its verdict.
+  A time counts here whatever its verdict. The scores are the same at the present limit, and may not
+  be at another, so choose the limit before you delete tests.
+- **An older copy of the page** opens a bank or a backup that has times, but ignores them and the
+  limit, and drops them if it saves. So reload any tab that was left open.
 
 ## The rules, and what's proved
 
 These are proved, for every input, of the functions in site/src/rules. A proof says nothing about a
-call that panics, as by running out of memory.
+call that panics, as by running out of memory. A pass, a failure, a catch and a missing result all
+mean what a result counts as at the problem's limit.
 
 | Rule | Where |
 |-|-|
 | A group holds exactly the tests that are within all of its limits. A test *may join* it when only unrecorded sizes keep it out. | group.stet |
 | A group awards its points exactly when it has tests, and they and any that may join it all pass. | scoring.stet |
 | A score is undecided exactly when a group with no failure has a result missing, has no tests, or may be joined by a test that has a failure or no result. Whatever the missing sizes and results turn out to be, the score stays within the range that was given. | scoring.stet |
+| A result counts as the table above says. A group is passed or failed at a limit only if a judge would find the same there, whatever real times are behind the recorded runs. Raising the limit never lowers either end of a score. | run.stet, scoring.stet |
+| Setting the limit loses no verdict or time, and changing it back restores the problem exactly. The first limit becomes that of the results which have neither a time nor a limit, and a later result with no time takes the limit of that day. No other change to a problem alters or removes the limit. | problem_results.stet, problem.stet |
+| A limit from 1 ms to 60 s is in the range exactly when every correct or slow solution passes the groups that it deserves there, and fails the others. There's said to be no range exactly when no such limit is in it. | limit_range.stet |
+| The longest time in a group is that of one of its tests, and none of them has a longer one. | hardest.stet |
 | A correct solution deserves every group, and any other just those that were ticked. Its standing in a group is the one of the five that its results and what it deserves call for. | solution.stet, report.stet |
 | A problem is called fair exactly when it has groups and solutions, and each solution is accepted on all the tests that are in or may join each group that it deserves, which has to have some, and is caught in each other group. Then every score is decided, and is the one deserved. | report.stet |
 | There's a finding of something unfair exactly when a solution slips through a group, or fails one that it deserves. | findings.stet |
-| Recording results changes only the cells that were named, each to the last verdict given for it. "Mark the rest AC" fills only the empty cells of its column, so it never hides a failure, and counts them. Clearing a column, or deleting a solution, empties that column and no other. | problem_results.stet, problem.stet |
-| Changing a test's input or one of its recorded sizes clears its results, and no other test's. Renaming it or filling in a size keeps them. | test_case.stet, problem.stet |
-| No other change to a problem touches a result or an input, apart from deleting its test. A new test or solution starts with no results. | problem.stet |
+| Recording results changes only the cells that were named, each to the last verdict and time given for it. Typing a time changes one cell, keeps its verdict, and is refused if that result has changed meanwhile. "Mark the rest AC" fills only the empty cells of its column, so it never hides a failure, and counts them. Clearing a column, or deleting a solution, empties that column and no other. | problem_results.stet, problem.stet |
+| Changing a test's input or one of its recorded sizes clears its verdicts and times, and no other test's. Renaming it or filling in a size keeps them. | test_case.stet, problem.stet |
+| No other change to a problem touches a result, a time or an input, apart from deleting its test. A new test or solution starts with no results. | problem.stet |
 | Only a change to a group or to the list of sizes touches the groups, and the second just lifts the limits on sizes that have gone. Only a change to a solution, or deleting a group, touches the solutions. Adding a problem leaves the others as they were. | problem.stet, bank.stet |
 | Editing a test, a group, a solution or a problem's name and sizes never replaces a value that differs from the one that the edit started from. | problem.stet, bank.stet |
-| The smaller set gives every recorded solution the same score, and the same outcome in each group. It empties no group, and keeps every test that's pinned, fits no group, may join another once its sizes are filled in, or has a missing result that could still matter. No single test in it could go too. | proposal.stet, trimming.stet |
+| The smaller set gives every recorded solution the same score, and the same outcome in each group. It empties no group, and keeps every test that's pinned, fits no group, may join another once its sizes are filled in, or has a missing result that could still matter. It keeps a hardest test of each of the three kinds above. No single test in it could go too. | proposal.stet, trimming.stet, hardest.stet |
 | Every test is listed to keep or to drop, and not both. Deleting those to drop leaves exactly those to keep. | proposal.stet |
-| Even if the proposal has gone out of date, deleting its spare tests changes no score, and takes no test that wasn't listed, has been pinned since, or is the last to catch a solution. It leaves a listed test only if that's now needed, and counts those that went. | problem.stet |
+| Even if the proposal has gone out of date, deleting its spare tests changes no score, leaves a hardest test of each kind, and takes no test that wasn't listed, has been pinned since, or is the last to catch a solution. It leaves a listed test only if that's now needed, and counts those that went. | problem.stet |
 | Deleting a single test is refused if it catches a solution that no other test catches at all, or in a group that it's in or may join, unless a warning of each such catch is passed along. There's no warning for any other catch. A problem has no third way to lose a test. | problem.stet, catches.stet |
 | A new problem is well formed, and so is one from a file: no id is used twice, no name is blank or repeated in its list, and no limit or result is for something that's gone. Every change keeps it so, even one that's refused. The backup of such a problem opens as it was saved. | problem.stet, problem_soundness.stet, problem_file.stet |
 | No solution has a tick for a group that has just been added, and no test has a value for a size that has, whatever a file said about their ids. | problem.stet, problem_soundness.stet |
@@ -114,6 +128,7 @@ The proofs stop at these points:
 
 - They begin with the values that a rule is given. That a button or a form passes the right test,
   cell or sizes, and that a screen draws the answer, is only tested.
+- The one about what a judge would find assumes that a solution takes the same time whenever it's run.
 - Those about files assume that the browser's JSON parser reads what Stet's would.
 - A problem that comes from the browser's storage is checked only for its shape and its tests' ids.
   If a hand or an earlier version has left it ill formed, the rules about backups and about a new
@@ -126,13 +141,19 @@ The rest is only tested:
 
 - That the smaller set is the smallest. That's compared with trying every subset of six generated
   tests, with pins, missing results, unrecorded sizes and groups that have no limit. If a problem is
-  too hard to search in full, the page says that there may be a smaller one.
+  too hard to search in full, the page says that there may be a smaller one. With times and a limit,
+  it's every subset of four. The proof that no single test could go shares the code's idea of which
+  is the hardest, so only this checks that none is kept as the hardest when it isn't.
 - The findings' words and order, that an undecided group has one, the tests and sizes that it asks
-  for, and the advice. Also the reasons that are given for keeping or dropping a test.
+  for, and the advice, including that about half and twice the limit. Also the reasons that are
+  given for keeping or dropping a test.
+- Which solution and test are named for each end of the range, and what's said to be in its way.
+- That banks and backups from earlier versions open with the same scores. `stet check` also compares
+  the saved types with those in saved/.
 - Which names count as blank or as the same, and that any other is accepted.
 - That the list of sizes is saved as it was typed, and that an edit of a test, a solution or a problem
   which is up to date isn't refused.
-- Reading sizes, logs and lists.
+- Reading sizes, times, logs and lists.
 - The rest of what the page draws and does, including Undo, saving, that a refused change leaves
   nothing behind, and two tabs at once. The largest problem that's tested has 200 tests and 20
   solutions.
