@@ -51,6 +51,21 @@ repair it. An alert offers the exact text as a file. It stays, through changes a
 discard that text and confirm. Each such text has an alert of its own. If there's no room to keep a
 copy of it, changes can't be saved until it's discarded.
 
+## Deleting several tests
+
+Tick them on the Tests screen. The box in the heading ticks or unticks all that match the search, on
+every page. The button deletes them as one change, pinned or not, and one Undo puts them all back.
+
+- **A tick stays with its test** through sorting, paging, searching and renaming. Those that the
+  search hides still count, and the page says how many they are. Leaving the screen, changing problem
+  or reloading clears them all.
+- **A test that's deleted loses its tick,** in any tab, and Undo doesn't bring that back. If this tab
+  hasn't heard of it yet, the others still go, and the page counts just those.
+- **It asks first if no test that's left would catch a mistake,** in a group or at all, as a row's own
+  Delete does. The ticked tests are judged together, so two that cover for each other are asked about.
+  Declining deletes none, and keeps the ticks. So does a loss that another tab has caused meanwhile,
+  and that the question didn't name.
+
 ## Times and the time limit
 
 A problem may have a time limit, from 1 ms to 60 s. It can be changed, but not removed, except by
@@ -78,7 +93,9 @@ findings, the warning on deleting and the smaller set all go by that.
   result, time and all, since the solution may have changed. Of two different failures, the first is
   kept.
 - **The range** is the limits at which every correct or slow solution is known to pass the groups
-  that it deserves, and to fail the others. Wrong solutions have no say in it.
+  that it deserves, and to fail the others. Wrong solutions have no say in it. It's green only if
+  the problem's limit is in it, and otherwise the page says whether that's above or below. With no
+  range, it says neither.
 - **Two findings give advice,** about any solution: that it passes a group which it deserves, but
   with a time over half the limit, or fails one which it doesn't, but would pass at twice the limit.
 - **The smaller set keeps the hardest tests,** with or without a limit. That's a test with each
