@@ -141,11 +141,12 @@ html, body { background: var(--sidebar) }
 
 /* Choosing the time limit */
 
-.limit-range { display: flex; gap: 0.875rem; padding: 0.625rem 1rem; border-radius: var(--radius); background: var(--success-soft); overflow-wrap: anywhere }
-.limit-range > svg { flex: none; width: 1.25rem; height: 1.25rem; color: var(--success) }
-.limit-range.blocked { background: var(--warning-soft) }
-.limit-range.blocked > svg { color: var(--warning) }
+.limit-range { display: flex; gap: 0.875rem; padding: 0.625rem 1rem; border-radius: var(--radius); background: var(--warning-soft); overflow-wrap: anywhere }
+.limit-range > svg { flex: none; width: 1.25rem; height: 1.25rem; color: var(--warning) }
+.limit-range.met { background: var(--success-soft) }
+.limit-range.met > svg { color: var(--success) }
 .limit-range p { margin: 0; color: var(--muted-foreground) }
+.limit-range .outside { color: var(--warning); font-weight: 600 }
 .sheet.longest :is(th, td):first-child { padding-inline-start: 1rem }
 .longest .time { font-size: inherit; font-weight: 600 }
 .longest strong, .longest .where { display: block; max-width: 15rem; overflow: hidden; text-overflow: ellipsis }

@@ -1,6 +1,6 @@
 // Setting the time limit, and what the page shows at each one.
 import test_tabs { css, open_tab }
-import ./rules/helpers { race }
+import ./rules/helpers { race, rerun }
 import ./steps {
   column, go_to, open_problem, range, sample_scores, scores, select_result, set_limit,
 }
@@ -119,4 +119,27 @@ test "a form for the first limit is refused once another tab has set one" {
   tab.click("Save limit")
   expect tab.has_text(css("dialog"), "Another tab has changed this since you opened it.")
   expect other.is_visible("Time limit: 1 s")
+}
+
+test "the range is green only if the limit is in it, and otherwise says which side that's on" {
+  set_time_limit(120s)
+  (limit, said) = each(
+    ("399 ms", "The limit of 399 ms is below the range."),
+    ("400 ms", ""),
+    ("1,799 ms", ""),
+    ("1,800 ms", "The limit of 1,800 ms is above the range."),
+  )
+  tab = open_problem(race())
+  set_limit(tab, limit)
+  expect range(tab)[0] == "Limits from 400 ms to 1,799 ms work"
+  expect tab.texts(css(".limit-range .outside")).join("") == said
+  expect tab.is_visible(css(".limit-range.met")) == said.is_empty()
+}
+
+test "with no range, the limit is on neither side of it, and it isn't green" {
+  var problem = race()
+  rerun(edit problem, "Fast", "c", :accepted, 2_000)
+  tab = open_problem(problem)
+  expect range(tab)[0] == "No limit is known to work"
+  expect tab.count(css(".limit-range.met, .limit-range .outside")) == 0
 }

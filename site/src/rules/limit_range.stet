@@ -110,6 +110,23 @@ pub fn LimitRange.is_empty(self) -> Bool {
   not @obstacles.is_empty() or least > min(max_time_limit, @highest?.limit else max_time_limit)
 }
 
+pub type Place = below | within | above
+
+// Where a limit lies, if there's a range.
+pub fn LimitRange.place_of(self, limit: TimeLimit) -> Place? {
+  claim (result is none) == (every other: TimeLimit { not @has(other) })
+  claim (result == :within) == @has(limit)
+  claim every other: TimeLimit {
+    if @has(other) {
+      (if result == :below { limit < other }) and (if result == :above { limit > other })
+    }
+  }
+
+  if @is_empty() { return none }
+  if @lowest is some(end) and limit < end.limit { return :below }
+  if @highest is some(end) and limit > end.limit { :above } else { :within }
+}
+
 fn LimitRange.narrow(edit self, solution: Solution, group: Size, demand: Demand) {
   claim every limit: TimeLimit {
     @has(limit) == ((old self).has(limit) and demand.allows(limit))

@@ -8,6 +8,7 @@ import ../rules/limit_range { limit_range }
 import ../rules/problem { Problem }
 import ../rules/range_words { range_reasons, range_title }
 import ../rules/solution { Solution }
+import ../rules/times { TimeLimit, limit_text }
 import ./parts { RunMark, SectionHead }
 import ./scoreboard { group_in }
 
@@ -22,8 +23,9 @@ fn columns_for(problem: Problem) -> List<Column> {
   )
 }
 
-pub view LimitChoice(problem: Problem) {
+pub view LimitChoice(problem: Problem, limit: TimeLimit) {
   live range = limit_range(problem)
+  live place = @range.place_of(limit)
   live rows =
     List.filled_by(problem.solutions.size, at => Row { at, name: problem.solutions[at].name })
   live table = data_table.table(@rows, row => "{row.at}", columns_for(problem))
@@ -32,10 +34,13 @@ pub view LimitChoice(problem: Problem) {
     title="Choosing the time limit"
     hint="A limit works if every correct or slow solution is known to pass the groups that it deserves, and to fail the others."
   ></SectionHead>
-  <div class="limit-range" class.blocked={@range.is_empty()}>
-    <Icon name={icons.timer}/>
+  <div class="limit-range" class.met={@place == :within}>
+    <Icon name={if @place == :within { icons.timer } else { icons.triangle_alert }}/>
     <div>
       <strong>{range_title(@range)}</strong>
+      if @place is some(side) and side != :within {
+        <p class="outside">"The limit of {limit_text(limit)} is {side.name} the range."</p>
+      }
       for i, reason in range_reasons(problem, @range) key i { <p>{reason}</p> }
     </div>
   </div>

@@ -36,5 +36,5 @@ view Scores(problem: Problem) {
     </button>
   </SectionHead>
   <Scoreboard problem={problem} reports={@assessment.reports}/>
-  if problem.time_limit is not none { <LimitChoice problem={problem}/> }
+  if problem.time_limit is some(limit) { <LimitChoice problem={problem} limit={limit}/> }
 }
