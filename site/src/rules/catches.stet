@@ -1,4 +1,4 @@
-// Which mistakes would go unnoticed without a test.
+// Which mistakes would go unnoticed without some of the tests.
 import ./group { Group }
 import ./ids { GroupId, SolutionId }
 import ./scoring { outcome }
@@ -10,19 +10,20 @@ import ./times { Time }
 // covers a test that isn't in any group yet.
 pub data Catch { solution: SolutionId, group: GroupId? }
 
-// The catches that `test` makes of one solution, or may once its sizes are filled in, and that none
-// of the `others` does.
+// The catches that the `leaving` tests make of one solution, or may once their sizes are filled in,
+// and that none of the `others` does.
 fn sole_catches_of(
-  test: TestCase,
+  leaving: [TestCase],
   others: [TestCase],
   groups: [Group],
   solution: SolutionId,
   time_limit: Time?,
 ) -> List<Catch> {
-  if not test.catches(solution, time_limit) { return [] }
+  if not leaving.any(test => test.catches(solution, time_limit)) { return [] }
   var found = groups
     .filter(
-      group => group.may_hold(test) and outcome(others, group, solution, time_limit) != :failed
+      group => leaving.any(test => test.catches(solution, time_limit) and group.may_hold(test))
+        and outcome(others, group, solution, time_limit) != :failed
     )
     .map(group => Catch { solution, group: group.id })
   if not others.any(other => other.catches(solution, time_limit)) {
@@ -33,7 +34,7 @@ fn sole_catches_of(
 }
 
 pub fn sole_catches(
-  test: TestCase,
+  leaving: [TestCase],
   others: [TestCase],
   groups: [Group],
   solutions: [Solution],
@@ -41,8 +42,7 @@ pub fn sole_catches(
 ) -> List<Catch> {
   claim every solution in solutions {
     every group in groups {
-      if test.catches(solution.id, time_limit)
-          and group.may_hold(test)
+      if leaving.any(test => test.catches(solution.id, time_limit) and group.may_hold(test))
           and outcome(others, group, solution.id, time_limit) != :failed {
         result.has(Catch { solution: solution.id, group: group.id })
       }
@@ -50,25 +50,25 @@ pub fn sole_catches(
   }
 
   claim every solution in solutions {
-    if test.catches(solution.id, time_limit)
+    if leaving.any(test => test.catches(solution.id, time_limit))
         and not others.any(other => other.catches(solution.id, time_limit)) {
       result.has(Catch { solution: solution.id, group: none })
     }
   }
 
-  // There's no warning for a test that's merely one of several.
+  // There's no warning for a catch that one of the others makes too.
   claim every lost in result {
-    test.catches(lost.solution, time_limit)
-      and if lost.group is some(id) {
-        any group in groups {
-          group.id == id
-            and group.may_hold(test)
-            and outcome(others, group, lost.solution, time_limit) != :failed
-        }
-      } else {
-        not others.any(other => other.catches(lost.solution, time_limit))
+    if lost.group is some(id) {
+      any group in groups {
+        group.id == id
+          and leaving.any(test => test.catches(lost.solution, time_limit) and group.may_hold(test))
+          and outcome(others, group, lost.solution, time_limit) != :failed
       }
+    } else {
+      leaving.any(test => test.catches(lost.solution, time_limit))
+        and not others.any(other => other.catches(lost.solution, time_limit))
+    }
   }
 
-  solutions.flat_map(solution => sole_catches_of(test, others, groups, solution.id, time_limit))
+  solutions.flat_map(solution => sole_catches_of(leaving, others, groups, solution.id, time_limit))
 }

@@ -39,6 +39,7 @@ type Change =
   | add_test(Name, Amounts, Text)
   | change_test(Pick, Name, Amounts, Text)
   | remove_test(Pick)
+  | remove_tests(Pick, Pick)
   | pin_test(Pick, Bool)
   | trim
   | record(Pick, Pick, Verdict?, Time?)
@@ -111,6 +112,10 @@ fn apply(edit problem: Problem, change: Change) {
       test_at(was, at),
       if at < was.tests.size { was.sole_catches(at) } else { [] },
     )
+    :remove_tests(first, second) => {
+      ids = Set.of([test_at(was, first), test_at(was, second)])
+      _ = problem.remove_tests(ids, was.joint_catches(ids))
+    }
     :pin_test(at, is_pinned) => problem.pin_test(test_at(was, at), is_pinned)
     :trim => _ = problem.trim(was.tests.map(test => test.id))
     :record(test, solution, verdict, time) =>

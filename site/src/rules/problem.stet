@@ -47,8 +47,8 @@ pub type Problem {
   claim every method { @last_id >= old @last_id }
   // Whatever a file has said about an id, a group or a size that's added later starts afresh.
   claim every method { @adds_only_fresh_records_to(old self) }
-  // There's no way round the checks that these two make before they delete a test.
-  claim every method except [remove_test, trim] {
+  // There's no way round the checks that these three make before they delete a test.
+  claim every method except [remove_test, remove_tests, trim] {
     every test in old @tests { has_id(@tests, test.id) }
   }
   // A solution's score and its due change with these, so nothing else may touch them.
@@ -401,7 +401,7 @@ pub fn Problem.sole_catches(self, at: Size) -> List<Catch> {
   }
 
   catches.sole_catches(
-    @tests[at],
+    @tests[at..at + 1],
     @tests[..at] + @tests[at + 1..],
     @groups,
     @solutions,
@@ -458,6 +458,89 @@ pub fn Problem.remove_test(edit self, id: TestId, warned: [Catch]) {
   at = @position_of_test(id)
   if not @sole_catches(at).all(lost => warned.has(lost)) { fail Refusal.unwarned_loss }
   _ = @tests.remove(at)
+}
+
+// The catches that would be lost if these tests all went. Two that cover for each other have no
+// sole catch apart, and may have one together.
+pub fn Problem.joint_catches(self, ids: Set<TestId>) -> List<Catch> {
+  // It's no false alarm: one of them catches that solution, and nothing that's left would.
+  spec left = @tests.filter(test => not ids.has(test.id))
+  claim every lost in result {
+    any test in @tests {
+      ids.has(test.id)
+        and test.catches(lost.solution, @time_limit)
+        and if lost.group is some(id) {
+          any group in @groups {
+            group.id == id
+              and group.may_hold(test)
+              and scoring.outcome(left, group, lost.solution, @time_limit) != :failed
+          }
+        } else {
+          every other in left { not other.catches(lost.solution, @time_limit) }
+        }
+    }
+  }
+
+  catches.sole_catches(
+    @tests.filter(test => ids.has(test.id)),
+    @tests.filter(test => not ids.has(test.id)),
+    @groups,
+    @solutions,
+    @time_limit,
+  )
+}
+
+// Deletes all of these tests, or none if that would lose a catch that the person wasn't `warned`
+// of. Returns how many went, since another tab may have deleted some already.
+pub fn Problem.remove_tests(edit self, ids: Set<TestId>, warned: [Catch]) -> Int {
+  claim succeeds == (old self).joint_catches(ids).all(lost => warned.has(lost))
+  claim if fails { identical(self, old self) }
+
+  // They all go, and the others are as they were, in the same order.
+  claim if succeeds {
+    identical(self, Problem { ..old self, tests: @tests })
+      and identical(@tests, (old @tests).filter(test => not ids.has(test.id)))
+      and result == old @tests.size - @tests.size
+  }
+
+  // No solution gets through a group that it used to fail, without a warning that says so.
+  claim every solution in @solutions {
+    every group in @groups {
+      scoring.outcome(old @tests, group, solution.id, @time_limit) != :failed
+        or scoring.outcome(@tests, group, solution.id, @time_limit) == :failed
+        or warned.has(Catch { solution: solution.id, group: group.id })
+    }
+  }
+
+  // Nor does a catch go without one, if it would be a group's last once the sizes are filled in.
+  claim every test in old @tests {
+    every measured: TestCase {
+      every solution in @solutions {
+        every group in @groups {
+          if succeeds
+              and ids.has(test.id)
+              and test.catches(solution.id, @time_limit)
+              and not measured.input.differs_from(test.input)
+              and group.holds(measured) {
+            scoring.outcome(@tests, group, solution.id, @time_limit) == :failed
+              or warned.has(Catch { solution: solution.id, group: group.id })
+          }
+        }
+      }
+    }
+  }
+
+  // Nor does the last evidence against a solution go without one.
+  claim every solution in @solutions {
+    (old @tests).any(test => test.catches(solution.id, @time_limit))
+        == @tests.any(test => test.catches(solution.id, @time_limit))
+      or warned.has(Catch { solution: solution.id, group: none })
+  }
+
+  if not @joint_catches(ids).all(lost => warned.has(lost)) { fail Refusal.unwarned_joint_loss }
+  count = @tests.size
+  @tests.retain(test => not ids.has(test.id))
+  count - @tests.size
 }
 
 // Deletes those of the `unwanted` tests that no score depends on, and returns how many that was.

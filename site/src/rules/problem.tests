@@ -1,3 +1,4 @@
+import ./helpers { Timed, timed_problem }
 import ./sample { sample_problem }
 
 fn scores(problem: Problem) -> List<(Int, Int)> {
@@ -113,6 +114,43 @@ test "a test that may join a group can't stand in for another, since it may not 
   expect problem.sole_catches(each(12, 13))
     == problem.groups.map(group => Catch { solution: model, group: group.id })
   expect problem.sole_catches(1) == [Catch { solution: off_by_one, group: problem.groups[0].id }]
+}
+
+test "two tests that cover for each other don't go together without a warning" {
+  var problem = sample_problem(ProblemId(1))
+  twins = Set.of(problem.tests[4..6].map(test => test.id))
+  lost = problem.joint_catches(twins)
+  expect lost == [Catch { solution: problem.solutions[2].id, group: problem.groups[1].id }]
+  expect problem.remove_tests(twins, []) fails Refusal.unwarned_joint_loss
+  expect problem == sample_problem(ProblemId(1))
+  expect problem.remove_tests(twins, lost) == 2
+}
+
+test "of several tests, a pinned one goes too, and one that has gone already isn't counted" {
+  var problem = sample_problem(ProblemId(1))
+  ids = problem.tests.map(test => test.id)
+  problem.pin_test(ids[0], true)
+  problem.remove_test(ids[2], [])
+  expect problem.remove_tests(Set.of([ids[9], ids[0], ids[2]]), []) == 2
+  expect problem.tests.map(test => test.name[..2]).join(" ") == "02 04 05 06 07 08 09 11 12"
+}
+
+test "deleting tests together is like deleting them in turn, and warns of the same catches" (
+  drawn: Timed,
+  is_ticked: [Bool; 4],
+) {
+  var together = timed_problem(drawn), in_turn = timed_problem(drawn)
+  var ids = Set<TestId>(), warned = List<Catch>()
+  for at, test in together.tests {
+    if not is_ticked[at] { continue }
+    ids.add(test.id)
+    warned.append(in_turn.sole_catches(in_turn.position_of_test(test.id)))
+    in_turn.remove_test(test.id, warned)
+  }
+
+  lost = together.joint_catches(ids)
+  expect lost.all(it => warned.has(it)) and warned.all(it => lost.has(it))
+  expect together.remove_tests(ids, lost) == ids.size and together == in_turn
 }
 
 test "a proposal that's out of date deletes only the tests that are still spare" {

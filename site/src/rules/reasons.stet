@@ -15,7 +15,7 @@ pub fn why_kept(problem: Problem, test: TestCase, kept: [TestCase]) -> Text {
   may_join = positions_where(problem.groups, group => group.awaits_size_of(test))
   sole = catches_text(
     problem,
-    catches.sole_catches(test, others, groups, problem.solutions, problem.time_limit),
+    catches.sole_catches([test], others, groups, problem.solutions, problem.time_limit),
   )
   awaited = problem.solutions.filter(
     solution => test.awaits(solution.id, problem.time_limit)

@@ -9,6 +9,7 @@ pub type Refusal =
   | gone
   | outdated
   | unwarned_loss
+  | unwarned_joint_loss
   | out_of_ids
 
 Refusal is Shown {
@@ -21,6 +22,7 @@ Refusal is Shown {
       :gone => "That has been deleted, perhaps in another tab."
       :outdated => "Another tab has changed this since you opened it. Cancel, and open it again."
       :unwarned_loss => "The results have changed meanwhile, so the test wasn't deleted."
+      :unwarned_joint_loss => "The results have changed meanwhile, so no test was deleted."
       :out_of_ids => "This problem has run out of ids, so nothing can be added to it."
     }
   }
