@@ -162,6 +162,10 @@ html, body { background: var(--sidebar) }
 .sole { display: flex; align-items: center; gap: 0.25rem; color: var(--primary-text); font-weight: 600 }
 .sole svg { flex: none }
 .actions { display: flex; justify-content: end }
+.tests.sheet .tick-cell { width: 1px; padding: 0 }
+.tests .tick { display: flex; align-items: center; gap: 0.75rem; min-height: 2.75rem; padding-inline: 1rem 0.5rem }
+.tests .tick input { margin: 0 }
+.tests tbody tr:has(.tick :checked) { --row-background: var(--selected) }
 
 .group-chips { display: inline-flex; gap: 3px; vertical-align: middle }
 
@@ -379,9 +383,23 @@ dialog.details { width: min(48rem, 100vw - 1.5rem); max-width: none }
   .sheet:is(.scoreboard, .tests) tbody tr { display: grid; grid-template-columns: repeat(2, minmax(0, 1fr)); gap: 0.5rem }
   .sheet:is(.scoreboard, .tests) tbody tr::before, .sheet:is(.scoreboard, .tests) tbody tr::after { display: none }
   .scoreboard.sheet tbody tr > * { display: block; grid-area: auto; margin: 0; padding: 0; text-align: start }
-  .scoreboard.sheet tbody tr > :first-child, .tests.sheet .wrap { grid-column: 1 / -1 }
+  .scoreboard.sheet tbody tr > :first-child { grid-column: 1 / -1 }
 
-  .scoreboard.sheet tbody tr > :not(:first-child)::before {
+  /* A test's card has its tick box down the side, and the heading's box stays above them all. */
+  .tests.sheet tbody tr { grid-template-columns: 2rem minmax(0, 1fr) minmax(0, 1fr); column-gap: 0.25rem; margin-inline: -0.875rem; padding-inline: 0.875rem }
+  .tests.sheet tbody tr > * { display: block; margin: 0; padding: 0 }
+  .tests.sheet tbody tr > :nth-child(1) { grid-area: 1 / 1 }
+  .tests.sheet tbody tr > :nth-child(2) { grid-area: 1 / 2 / auto / -1; margin-inline-end: 4.5rem }
+  .tests.sheet tbody tr > :nth-child(3) { grid-area: 2 / 2 }
+  .tests.sheet tbody tr > :nth-child(4) { grid-area: 2 / 3 }
+  .tests.sheet tbody tr > :nth-child(5) { grid-area: 3 / 2 / auto / -1 }
+  .tests.sheet tbody tr > :nth-child(6) { grid-area: 1 / 3; justify-self: end }
+  .tests.sheet thead, .tests.sheet thead tr, .tests.sheet .tick-cell { display: block; position: static; width: auto; height: auto }
+  .tests.sheet thead { border-bottom: 1px solid var(--border) }
+  .tests .tick { gap: 1.25rem; margin-inline-start: -0.875rem; padding-inline-start: 0.875rem }
+
+  .scoreboard.sheet tbody tr > :not(:first-child)::before,
+  .tests.sheet tbody tr > :nth-child(n + 3):not(:last-child)::before {
     all: unset;
     content: attr(data-label);
     display: block;

@@ -4,11 +4,13 @@ import icons { Icon }
 import extra/data_table { Column }
 import widgets/dialog
 import ../navigation
+import ../rules/ids { TestId }
 import ../rules/problem { Problem }
 import ../rules/test_case { Input, TestCase }
 import ../rules/wording { listed, sizes_text, sole_catches_text }
 import ../store
 import ./parts { DeleteButton, GroupChips, SectionHead }
+import ./test_ticks { TickBox }
 
 // What the table sorts and searches by. The cells are drawn from the test at `at`.
 data Row { at: Int, id: Int, name: Text, input: Text, size: Int?, caught: Int }
@@ -31,7 +33,8 @@ fn row_for(problem: Problem, at: Size) -> Row {
 }
 
 const columns: List<Column> = [
-  data_table.column("name", "Test", also_shows: ["input"]),
+  data_table.column("tick", "Tick", cell_class: "tick-cell", has_data: false),
+  data_table.column("name", "Test", cell_class: "card-top", also_shows: ["input"]),
   data_table.column("size", "Sizes"),
   data_table.column("groups", "Groups", has_data: false),
   data_table.column("caught", "What it catches", cell_class: "wrap", searchable: false),
@@ -41,6 +44,8 @@ const columns: List<Column> = [
 pub view TestsScreen(problem: Problem) {
   live rows = List.filled_by(problem.tests.size, at => row_for(problem, at))
   live table = data_table.table(@rows, row => "{row.id}", columns)
+  live ticks = test_ticks.ticks(problem.tests)
+  live matching = @table.matching_rows().map(row => TestId(row.id))
 
   <SectionHead title="Tests" hint="Each test goes in every group whose limits it fits.">
     <data_table.Search table={@table}/>
@@ -57,8 +62,23 @@ pub view TestsScreen(problem: Problem) {
     empty="There are no tests yet."
     class="sheet tests"
   >
+    view header(index, column) {
+      if column.field == "tick" {
+        <th scope="col" class="tick-cell">
+          <TickBox ticks={@ticks} ids={@matching} label="Tick all that match">
+            <span class="narrow-only">"Tick all that match"</span>
+          </TickBox>
+        </th>
+      } else {
+        <data_table.Header table={@table} index={index} column={column}/>
+      }
+    }
     view cell(row, field) {
-      if Size.of(row.at) is some(at) { <Cell problem={problem} at={at} field={field}/> }
+      if field == "tick" {
+        <TickBox ticks={@ticks} ids={[TestId(row.id)]} label="Tick {row.name}"/>
+      } else if Size.of(row.at) is some(at) {
+        <Cell problem={problem} at={at} field={field}/>
+      }
     }
   </data_table.Table>
   if @table.page_count > 1 { <data_table.Footer table={@table}/> }
