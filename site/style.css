@@ -167,6 +167,27 @@ html, body { background: var(--sidebar) }
 .tests .tick input { margin: 0 }
 .tests tbody tr:has(.tick :checked) { --row-background: var(--selected) }
 
+/* It floats, so that it's in reach from any row, and the first tick doesn't move the next box. */
+.tick-bar {
+  position: fixed;
+  inset: auto 1rem 1rem;
+  z-index: 10;
+  display: flex;
+  align-items: center;
+  width: fit-content;
+  margin-inline: auto;
+  padding: 0.5rem;
+  border: 1px solid var(--border);
+  border-radius: var(--radius);
+  background: var(--card);
+  box-shadow: 0 4px 16px #00000033;
+}
+
+.tick-bar p { margin: 0 }
+.tick-bar p:not(:empty) { padding-inline: 0.5rem 1rem }
+.tick-bar button { flex: none }
+html:has(.tick-bar) { scroll-padding-bottom: 5rem }
+
 .group-chips { display: inline-flex; gap: 3px; vertical-align: middle }
 
 .group-chip, .group-gap {

@@ -84,6 +84,33 @@ pub fn sole_catches_text(problem: Problem, at: Size) -> SoleCatches {
   }
 }
 
+// Whether a test makes a catch, or with `once_sized`, may do when its sizes are filled in.
+fn makes(problem: Problem, test: TestCase, lost: Catch, once_sized: Bool) -> Bool {
+  if not test.catches(lost.solution, problem.time_limit) { return false }
+  group = problem.groups.first_where(it => it.id == lost.group) else return true
+  if once_sized { group.may_hold(test) } else { group.holds(test) }
+}
+
+// Says what would be `lost` with the `leaving` tests, and names just those of them that it's down to.
+pub fn loss_warning(problem: Problem, leaving: [TestCase], lost: [Catch]) -> Text {
+  certain = lost.filter(it => leaving.any(test => makes(problem, test, it, false)))
+  var sentences = List<Text>()
+  for (catches, once_sized) in [(certain, false), (lost.filter(it => not certain.has(it)), true)] {
+    if catches.is_empty() { continue }
+    makers = leaving.filter(test => catches.any(it => makes(problem, test, it, once_sized)))
+    (who, what) = (listed(makers.map(test => test.name)), catches_text(problem, catches).join("; "))
+    sentences.push(if not once_sized {
+      "No test but {who} catches {what}."
+    } else if makers.size == 1 {
+      "{who} may be the only test to catch {what}, once its sizes are filled in."
+    } else {
+      "{who} may be the only tests to catch {what}, once their sizes are filled in."
+    })
+  }
+
+  sentences.join(" ")
+}
+
 expect listed([]) == "" and listed(["a"]) == "a" and listed(["a", "b", "c"]) == "a, b and c"
 expect listed(["a", "b", "c", "d"], most: 2) == "a, b and 2 more"
 expect groups_text([1]) == "group 2" and groups_text([0, 3]) == "groups 1 and 4"

@@ -1,6 +1,10 @@
 // Ticking tests, and deleting them together.
 import test_tabs { BrowserTab, css, open_tab }
-import ../steps { choose, go_to }
+import ../rules/ids { ProblemId }
+import ../rules/sample { sample_problem }
+import ../rules/helpers { race }
+import ../rules/test_case { Input }
+import ../steps { choose, go_to, open_problem, range, sample_scores, scores }
 
 with test_tabs
 
@@ -20,6 +24,13 @@ fn names(tab: BrowserTab) -> List<Text> { tab.texts(css(".test-name strong")) }
 
 fn ticked(tab: BrowserTab) -> List<Text> {
   names(tab).filter(name => tab.is_checked("Tick {name}"))
+}
+
+fn numbers(listed: [Text]) -> Text { listed.map(name => name[..2]).join(" ") }
+
+// How many ticked tests are hidden, if any are, and then the button.
+fn bar(tab: BrowserTab) -> List<Text> {
+  tab.texts(css(".tick-bar > *")).filter(text => not text.is_empty())
 }
 
 fn rename(tab: BrowserTab, test: Str, name: Str) {
@@ -74,4 +85,135 @@ test "leaving the screen, changing problem or reloading clears the ticks" {
 
   go_to(tab, "Tests")
   expect names(tab).size == 12 and ticked(tab).is_empty()
+}
+
+test "the ticked tests go as one change, pinned or not, and one Undo puts them back as they were" {
+  tab = open_tests()
+  expect bar(tab).is_empty()
+  go_to(tab, "Smaller set")
+  tab.click("Pin 01-sample")
+  saved = tab.stored(:unsent, "bank")
+  go_to(tab, "Tests")
+  tick(tab, ["01-sample", "10-large-narrow"])
+  tab.click("Delete 2 tests")
+  expect tab.is_visible("Deleted 2 tests.") and bar(tab).is_empty()
+  expect numbers(names(tab)) == "02 03 04 05 06 07 08 09 11 12"
+  expect scores(open_tab("/")) == sample_scores
+  tab.click("Undo")
+  expect names(tab).size == 12 and ticked(tab).is_empty() and bar(tab).is_empty()
+  expect tab.stored(:unsent, "bank") == saved
+}
+
+test "the tests that a search finds can be deleted together, and stay so after a reload" {
+  tab = open_tests()
+  tab.type("Search", "random")
+  tab.click(tick_all)
+  expect numbers(ticked(tab)) == "03 05 07 09"
+  tab.click("Delete 4 tests")
+  tab.type("Search", "")
+  for _ in 0..2 {
+    go_to(tab, "Tests")
+    expect numbers(names(tab)) == "01 02 04 06 08 10 11 12" and scores(tab) == sample_scores
+    tab.reload()
+  }
+}
+
+test "a ticked test that the search hides still counts, and the heading's box leaves it alone" {
+  tab = open_tests()
+  tick(tab, ["01-sample"])
+  tab.type("Search", "random")
+  expect bar(tab) == ["1 ticked test is hidden by the search.", "Delete 1 test"]
+  tab.click(tick_all)
+  expect bar(tab) == ["1 ticked test is hidden by the search.", "Delete 5 tests"]
+  tab.click(tick_all)
+  expect bar(tab) == ["1 ticked test is hidden by the search.", "Delete 1 test"]
+  tab.type("Search", "")
+  for _ in 0..2 { tab.click("Test") }
+  expect names(tab).last() == "01-sample" and ticked(tab) == ["01-sample"]
+  expect bar(tab) == ["Delete 1 test"]
+  for screen in ["Scores", "Tests"] { go_to(tab, screen) }
+  expect ticked(tab).is_empty() and bar(tab).is_empty()
+}
+
+test "hidden tests are deleted with the rest" {
+  tab = open_tests()
+  tick(tab, ["01-sample", "03-small-random", "04-small-bright"])
+  tab.type("Search", "random")
+  expect bar(tab) == ["2 ticked tests are hidden by the search.", "Delete 3 tests"]
+  tab.click("Delete 3 tests")
+  tab.type("Search", "")
+  expect numbers(names(tab)) == "02 05 06 07 08 09 10 11 12"
+}
+
+test "the heading's box ticks every page, and a test on another page isn't called hidden" {
+  set_time_limit(120s)
+  tab = open_tab("/")
+  choose(tab, "New problem…")
+  tab.type("Name", "Many")
+  tab.click("Save problem")
+  go_to(tab, "Tests")
+  for (prefix, count) in [("old", 60), ("new", 3)] {
+    tab.click("Paste tests")
+    tab.type("One test to a line", List.filled_by(count, i => "{prefix}-{i + 1} 1").join("\n"))
+    tab.click("Add {count} tests")
+  }
+
+  tab.type("Search", "old")
+  tab.click(tick_all)
+  tab.click("Page 3")
+  expect ticked(tab).size == 10 and bar(tab) == ["Delete 60 tests"]
+  tab.click("Delete 60 tests")
+  tab.type("Search", "")
+  expect names(tab) == ["new-1", "new-2", "new-3"]
+  tab.click("Undo")
+  expect tab.texts(css(".problem-head p"))[0].starts_with("63 tests")
+}
+
+test "the button follows what another tab deletes and renames" {
+  (tab, other) = (open_tests(), open_tests())
+  tick(tab, ["01-sample", "03-small-random"])
+  other.click("Delete 03-small-random")
+  rename(other, "01-sample", "first")
+  expect ticked(tab) == ["first"] and bar(tab) == ["Delete 1 test"]
+  tab.click("Delete 1 test")
+  expect numbers(names(tab)) == "02 04 05 06 07 08 09 10 11 12" and names(other) == names(tab)
+}
+
+test "the range follows the tests that go, and their times come back with them" {
+  tab = open_problem(race())
+  go_to(tab, "Tests")
+  tick(tab, ["a", "c"])
+  tab.click("Delete 2 tests")
+  expect scores(tab) == "100 30" and range(tab)[0] == "Limits from 310 ms to 1,799 ms work"
+  tab.click("Undo")
+  expect range(tab)[0] == "Limits from 400 ms to 1,799 ms work"
+}
+
+test "tests that are together the last to catch a mistake are asked about, and all stay or all go" {
+  tab = open_tests()
+  tick(tab, ["01-sample", "05-mid-random", "06-mid-wide"])
+  tab.click("Delete 3 tests")
+  expect tab.is_visible("No test but 05-mid-random and 06-mid-wide catches All pairs in group 2.")
+  if each(true, false) { tab.click("Keep them") } else { tab.press("escape") }
+  expect names(tab).size == 12 and numbers(ticked(tab)) == "01 05 06"
+  tab.click("Delete 3 tests")
+  tab.click("Delete anyway")
+  expect names(tab).size == 9 and scores(tab) == "100 53 34 34 0 34 53–100"
+  tab.click("Undo")
+  expect scores(tab) == sample_scores
+}
+
+test "the question tells the catches that are certain from those that depend on a missing size" {
+  var problem = sample_problem(ProblemId(1))
+  for name in ["x", "y"] {
+    problem.record(problem.add_test(name, Input {}), problem.solutions[5].id, :crashed)
+  }
+
+  tab = open_problem(problem)
+  go_to(tab, "Tests")
+  tick(tab, ["01-sample", "02-one-lantern", "x", "y"])
+  tab.click("Delete 4 tests")
+  expect tab.is_visible(
+    "No test but 02-one-lantern catches Off by one in group 1. x and y may be the only tests to catch Short array in groups 1 and 2, once their sizes are filled in."
+  )
 }

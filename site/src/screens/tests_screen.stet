@@ -7,10 +7,10 @@ import ../navigation
 import ../rules/ids { TestId }
 import ../rules/problem { Problem }
 import ../rules/test_case { Input, TestCase }
-import ../rules/wording { listed, sizes_text, sole_catches_text }
+import ../rules/wording { listed, loss_warning, sizes_text, sole_catches_text }
 import ../store
 import ./parts { DeleteButton, GroupChips, SectionHead }
-import ./test_ticks { TickBox }
+import ./test_ticks { TickBar, TickBox }
 
 // What the table sorts and searches by. The cells are drawn from the test at `at`.
 data Row { at: Int, id: Int, name: Text, input: Text, size: Int?, caught: Int }
@@ -56,6 +56,9 @@ pub view TestsScreen(problem: Problem) {
       <Icon name={icons.plus}/>"Add test"
     </button>
   </SectionHead>
+  if not @ticks.ids.is_empty() {
+    <TickBar problem={problem} ticks={@ticks} matching={@matching}/>
+  }
   <data_table.Table
     table={@table}
     label="Tests"
@@ -141,22 +144,6 @@ view Actions(problem: Problem, test: TestCase) {
   </div>
 }
 
-fn warning_about(problem: Problem, at: Size) -> Text {
-  (name, sole) = (problem.tests[at].name, sole_catches_text(problem, at))
-  var sentences = List<Text>()
-  if not sole.certain.is_empty() {
-    sentences.push("No test but {name} catches {sole.certain.join("; ")}.")
-  }
-
-  if not sole.possible.is_empty() {
-    sentences.push(
-      "{name} may be the only test to catch {sole.possible.join("; ")}, once its sizes are filled in."
-    )
-  }
-
-  sentences.join(" ")
-}
-
 action delete_test(problem: Problem, test: TestCase) {
   skip if running
 
@@ -165,7 +152,7 @@ action delete_test(problem: Problem, test: TestCase) {
   if not lost.is_empty() {
     is_sure = await dialog.confirm(
       "Delete the only test that catches a mistake?",
-      detail: warning_about(problem, at),
+      detail: loss_warning(problem, [problem.tests[at]], lost),
       accept: "Delete anyway",
       decline: "Keep it",
       is_destructive: true,
