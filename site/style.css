@@ -187,6 +187,7 @@ html, body { background: var(--sidebar) }
 .tick-bar p:not(:empty) { padding-inline: 0.5rem 1rem }
 .tick-bar button { flex: none }
 html:has(.tick-bar) { scroll-padding-bottom: 5rem }
+html:has(.tick-bar) .toasts { --toasts-inset: auto 1rem 5rem auto }
 
 .group-chips { display: inline-flex; gap: 3px; vertical-align: middle }
 
@@ -387,6 +388,7 @@ dialog.details { width: min(48rem, 100vw - 1.5rem); max-width: none }
   .rulers { order: 1; flex-basis: 100%; grid-template-columns: 6.5rem 1fr; gap: 0.125rem 1.25rem; padding-inline-end: 0.75rem }
   .limit { text-align: start }
   .largest { grid-column: 2 }
+  .tests .sizes { white-space: normal }
 }
 
 @media (width < 48rem) {

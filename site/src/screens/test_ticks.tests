@@ -1,5 +1,7 @@
 // Ticking tests, and deleting them together.
+import json
 import test_tabs { BrowserTab, css, open_tab }
+import ../rules/bank { first_bank }
 import ../rules/ids { ProblemId }
 import ../rules/sample { sample_problem }
 import ../rules/helpers { race }
@@ -216,4 +218,96 @@ test "the question tells the catches that are certain from those that depend on 
   expect tab.is_visible(
     "No test but 02-one-lantern catches Off by one in group 1. x and y may be the only tests to catch Short array in groups 1 and 2, once their sizes are filled in."
   )
+}
+
+test "a test that went unheard isn't counted, and one that came unheard stays" {
+  tab = open_tests()
+  tab.type("Search", "small")
+  tab.click(tick_all)
+  var bank = first_bank()
+  edit theirs = bank.problems[0]
+  theirs.remove_test(theirs.tests[2].id, [])
+  theirs.add_test("13-small", Input {})
+  tab.store(:unsent, "bank", json.encode(bank), is_heard: false)
+  tab.click("Delete 2 tests")
+  expect tab.is_visible("Deleted 1 test.") and names(tab) == ["13-small"]
+  tab.click("Undo")
+  expect names(tab) == ["04-small-bright", "13-small"]
+}
+
+test "none goes if another tab has made one the last to catch a mistake, unheard" {
+  tab = open_tests()
+  tick(tab, ["01-sample", "06-mid-wide"])
+  var bank = first_bank()
+  bank.problems[0].remove_test(bank.problems[0].tests[4].id, [])
+  tab.store(:unsent, "bank", json.encode(bank), is_heard: false)
+  tab.click("Delete 2 tests")
+  expect tab.is_visible("The results have changed meanwhile, so no test was deleted.")
+  expect tab.stored(:unsent, "bank") == json.encode(bank) and numbers(ticked(tab)) == "01 06"
+  tab.click("Delete 2 tests")
+  expect tab.is_visible("No test but 06-mid-wide catches All pairs in group 2.")
+}
+
+test "a yes doesn't cover a loss that another tab causes while the question is open" {
+  (tab, other) = (open_tests(), open_tests())
+  tick(tab, ["02-one-lantern", "06-mid-wide"])
+  tab.click("Delete 2 tests")
+  other.click("Delete 05-mid-random")
+  tab.click("Delete anyway")
+  expect tab.is_visible("The results have changed meanwhile, so no test was deleted.")
+  expect names(other).size == 11 and numbers(ticked(tab)) == "02 06"
+}
+
+test "a test that loses its tick while the question is open isn't deleted" {
+  (tab, other) = (open_tests(), open_tests())
+  tick(tab, ["01-sample", "02-one-lantern"])
+  tab.click("Delete 2 tests")
+  other.click("Delete 01-sample")
+  other.click("Undo")
+  tab.click("Delete anyway")
+  expect tab.is_visible("Deleted 1 test.") and numbers(names(tab)[..2]) == "01 03"
+}
+
+test "tests can be ticked, deleted and brought back by keyboard" {
+  tab = open_tests()
+  tab.type("Search", "random")
+  for _ in 0..4 { tab.press("tab") }
+  expect tab.is_focused(tick_all)
+  tab.press("space")
+  for _ in 0..4 { tab.press("tab") }
+  expect tab.is_focused("Tick 03-small-random")
+  tab.press("space")
+  for _ in 0..6 { tab.press("shift+tab") }
+  expect tab.is_focused("Delete 3 tests")
+  tab.press("enter")
+  expect names(tab) == ["03-small-random"] and tab.is_focused(css("[role=tabpanel]"))
+  tab.press("ctrl+z")
+  expect numbers(names(tab)) == "03 05 07 09"
+}
+
+test "on a phone, the boxes and the button are in reach, and no toast covers the button" {
+  set_time_limit(120s)
+  tab = open_tests()
+  tab.resize(360, 740)
+  tab.click("Delete 04-small-bright")
+  tick(tab, ["12-large-bright"])
+  tab.type("Search", "random")
+  tab.click(css("thead .tick input"))
+  expect bar(tab) == ["1 ticked test is hidden by the search.", "Delete 5 tests"]
+  box = tab.bounding_box(css(".tick-bar"))
+  expect 0.0 <= box.x and box.x + box.width <= 360.0 and box.y + box.height <= 740.0
+  expect not box.overlaps(tab.bounding_box(css(".toast")))
+  expect not tab.overflows_horizontally(css("html"))
+    and not tab.overflows_horizontally(css(".tests"))
+
+  // The toast's Undo takes the button's place.
+  tab.double_click("Delete 5 tests")
+  tab.type("Search", "")
+  expect numbers(names(tab)) == "01 02 06 08 10 11" and bar(tab).is_empty()
+}
+
+test "on a tablet, the boxes don't push a row's own buttons out of sight" {
+  tab = open_tests()
+  tab.resize(768, 1024)
+  expect not tab.overflows_horizontally(css(".tests"))
 }
