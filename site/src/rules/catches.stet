@@ -10,6 +10,14 @@ import ./times { Time }
 // covers a test that isn't in any group yet.
 pub data Catch { solution: SolutionId, group: GroupId? }
 
+// Whether some test that's in a group, or may join it, catches a solution.
+fn may_catch_in(tests: [TestCase], group: Group, solution: SolutionId, time_limit: Time?) -> Bool {
+  claim result
+    == (any test in tests { test.catches(solution, time_limit) and group.may_hold(test) })
+
+  tests.any(test => test.catches(solution, time_limit) and group.may_hold(test))
+}
+
 // The catches that the `leaving` tests make of one solution, or may once their sizes are filled in,
 // and that none of the `others` does.
 fn sole_catches_of(
@@ -19,10 +27,33 @@ fn sole_catches_of(
   solution: SolutionId,
   time_limit: Time?,
 ) -> List<Catch> {
+  spec is_last = leaving.any(test => test.catches(solution, time_limit))
+    and not others.any(other => other.catches(solution, time_limit))
+  claim if is_last { result.has(Catch { solution, group: none }) }
+  claim every group in groups {
+    if may_catch_in(leaving, group, solution, time_limit)
+        and outcome(others, group, solution, time_limit) != :failed {
+      result.has(Catch { solution, group: group.id })
+    }
+  }
+
+  claim every lost in result {
+    lost.solution == solution
+      and if lost.group is some(id) {
+        any group in groups {
+          group.id == id
+            and may_catch_in(leaving, group, solution, time_limit)
+            and outcome(others, group, solution, time_limit) != :failed
+        }
+      } else {
+        is_last
+      }
+  }
+
   if not leaving.any(test => test.catches(solution, time_limit)) { return [] }
   var found = groups
     .filter(
-      group => leaving.any(test => test.catches(solution, time_limit) and group.may_hold(test))
+      group => may_catch_in(leaving, group, solution, time_limit)
         and outcome(others, group, solution, time_limit) != :failed
     )
     .map(group => Catch { solution, group: group.id })
@@ -42,7 +73,7 @@ pub fn sole_catches(
 ) -> List<Catch> {
   claim every solution in solutions {
     every group in groups {
-      if leaving.any(test => test.catches(solution.id, time_limit) and group.may_hold(test))
+      if may_catch_in(leaving, group, solution.id, time_limit)
           and outcome(others, group, solution.id, time_limit) != :failed {
         result.has(Catch { solution: solution.id, group: group.id })
       }
@@ -61,7 +92,7 @@ pub fn sole_catches(
     if lost.group is some(id) {
       any group in groups {
         group.id == id
-          and leaving.any(test => test.catches(lost.solution, time_limit) and group.may_hold(test))
+          and may_catch_in(leaving, group, lost.solution, time_limit)
           and outcome(others, group, lost.solution, time_limit) != :failed
       }
     } else {

@@ -463,8 +463,19 @@ pub fn Problem.remove_test(edit self, id: TestId, warned: [Catch]) {
 // The catches that would be lost if these tests all went. Two that cover for each other have no
 // sole catch apart, and may have one together.
 pub fn Problem.joint_catches(self, ids: Set<TestId>) -> List<Catch> {
-  // It's no false alarm: one of them catches that solution, and nothing that's left would.
   spec left = @tests.filter(test => not ids.has(test.id))
+  claim every test in @tests {
+    every solution in @solutions {
+      every group in @groups {
+        if ids.has(test.id) and test.catches(solution.id, @time_limit) and group.may_hold(test) {
+          scoring.outcome(left, group, solution.id, @time_limit) == :failed
+            or result.has(Catch { solution: solution.id, group: group.id })
+        }
+      }
+    }
+  }
+
+  // It's no false alarm: one of them catches that solution, and nothing that's left would.
   claim every lost in result {
     any test in @tests {
       ids.has(test.id)

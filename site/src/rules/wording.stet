@@ -91,7 +91,8 @@ fn makes(problem: Problem, test: TestCase, lost: Catch, once_sized: Bool) -> Boo
   if once_sized { group.may_hold(test) } else { group.holds(test) }
 }
 
-// Says what would be `lost` with the `leaving` tests, and names just those of them that it's down to.
+// Says what would be `lost` with the `leaving` tests, and names just those of them that it's down
+// to.
 pub fn loss_warning(problem: Problem, leaving: [TestCase], lost: [Catch]) -> Text {
   certain = lost.filter(it => leaving.any(test => makes(problem, test, it, false)))
   var sentences = List<Text>()
@@ -99,13 +100,15 @@ pub fn loss_warning(problem: Problem, leaving: [TestCase], lost: [Catch]) -> Tex
     if catches.is_empty() { continue }
     makers = leaving.filter(test => catches.any(it => makes(problem, test, it, once_sized)))
     (who, what) = (listed(makers.map(test => test.name)), catches_text(problem, catches).join("; "))
-    sentences.push(if not once_sized {
-      "No test but {who} catches {what}."
-    } else if makers.size == 1 {
-      "{who} may be the only test to catch {what}, once its sizes are filled in."
-    } else {
-      "{who} may be the only tests to catch {what}, once their sizes are filled in."
-    })
+    sentences.push(
+      if not once_sized {
+        "No test but {who} catches {what}."
+      } else if makers.size == 1 {
+        "{who} may be the only test to catch {what}, once its sizes are filled in."
+      } else {
+        "{who} may be the only tests to catch {what}, once their sizes are filled in."
+      }
+    )
   }
 
   sentences.join(" ")
