@@ -63,8 +63,8 @@ every page. The button deletes them as one change, pinned or not, and one Undo p
   hasn't heard of it yet, the others still go, and the page counts just those.
 - **It asks first if no test that's left would catch a mistake,** in a group or at all, as a row's own
   Delete does. The ticked tests are judged together, so two that cover for each other are asked about.
-  Declining deletes none, and keeps the ticks. So does a loss that another tab has caused meanwhile,
-  and that the question didn't name.
+  If you decline, none is deleted and the ticks stay. The same goes if another tab has meanwhile left
+  them the last to catch something that you weren't asked about.
 
 ## Times and the time limit
 
@@ -119,7 +119,7 @@ mean what a result counts as at the problem's limit.
 | A score is undecided exactly when a group with no failure has a result missing, has no tests, or may be joined by a test that has a failure or no result. Whatever the missing sizes and results turn out to be, the score stays within the range that was given. | scoring.stet |
 | A result counts as the table above says. A group is passed or failed at a limit only if a judge would find the same there, whatever real times are behind the recorded runs. Raising the limit never lowers either end of a score. | run.stet, scoring.stet |
 | Setting the limit loses no verdict or time, and changing it back restores the problem exactly. The first limit becomes that of the results which have neither a time nor a limit, and a later result with no time takes the limit of that day. No other change to a problem alters or removes the limit. | problem_results.stet, problem.stet |
-| A limit from 1 ms to 60 s is in the range exactly when every correct or slow solution passes the groups that it deserves there, and fails the others. There's said to be no range exactly when no such limit is in it. | limit_range.stet |
+| A limit from 1 ms to 60 s is in the range exactly when every correct or slow solution passes the groups that it deserves there, and fails the others. There's said to be no range exactly when no such limit is in it. Otherwise a limit is placed within the range exactly when it's in it, and below or above it only if it's under or over every limit that is. | limit_range.stet |
 | The longest time in a group is that of one of its tests, and none of them has a longer one. | hardest.stet |
 | A correct solution deserves every group, and any other just those that were ticked. Its standing in a group is the one of the five that its results and what it deserves call for. | solution.stet, report.stet |
 | A problem is called fair exactly when it has groups and solutions, and each solution is accepted on all the tests that are in or may join each group that it deserves, which has to have some, and is caught in each other group. Then every score is decided, and is the one deserved. | report.stet |
@@ -132,7 +132,8 @@ mean what a result counts as at the problem's limit.
 | The smaller set gives every recorded solution the same score, and the same outcome in each group. It empties no group, and keeps every test that's pinned, fits no group, may join another once its sizes are filled in, or has a missing result that could still matter. It keeps a hardest test of each of the three kinds above. No single test in it could go too. | proposal.stet, trimming.stet, hardest.stet |
 | Every test is listed to keep or to drop, and not both. Deleting those to drop leaves exactly those to keep. | proposal.stet |
 | Even if the proposal has gone out of date, deleting its spare tests changes no score, leaves a hardest test of each kind, and takes no test that wasn't listed, has been pinned since, or is the last to catch a solution. It leaves a listed test only if that's now needed, and counts those that went. | problem.stet |
-| Deleting a single test is refused if it catches a solution that no other test catches at all, or in a group that it's in or may join, unless a warning of each such catch is passed along. There's no warning for any other catch. A problem has no third way to lose a test. | problem.stet, catches.stet |
+| Deleting a single test is refused if it catches a solution that no other test catches at all, or in a group that it's in or may join, unless a warning of each such catch is passed along. There's no warning for any other catch. | problem.stet, catches.stet |
+| Deleting several tests takes all of them or none, and counts those that went. The others stay exactly as they were, in their order, and so does the rest of the problem. It's refused exactly when they make such a catch that no test which is left makes, with no warning of it. A problem has only these three ways to lose a test. | problem.stet, catches.stet |
 | A new problem is well formed, and so is one from a file: no id is used twice, no name is blank or repeated in its list, and no limit or result is for something that's gone. Every change keeps it so, even one that's refused. The backup of such a problem opens as it was saved. | problem.stet, problem_soundness.stet, problem_file.stet |
 | No solution has a tick for a group that has just been added, and no test has a value for a size that has, whatever a file said about their ids. | problem.stet, problem_soundness.stet |
 
@@ -164,7 +165,9 @@ The rest is only tested:
 - The findings' words and order, that an undecided group has one, the tests and sizes that it asks
   for, and the advice, including that about half and twice the limit. Also the reasons that are
   given for keeping or dropping a test.
-- Which solution and test are named for each end of the range, and what's said to be in its way.
+- Which solution and test are named for each end of the range, what's said to be in its way, and its
+  color.
+- Which tests are ticked, how many are hidden, and that one Undo puts the deleted ones back.
 - That banks and backups from earlier versions open with the same scores. `stet check` also compares
   the saved types with those in saved/.
 - Which names count as blank or as the same, and that any other is accepted.
@@ -207,5 +210,7 @@ screens/ has the five screens, and editors/ has the dialogs.
 
 The page uses Stet's look, data_table and its grid, sortable, undo, uploads, icons, dialog, toasts,
 tabs, menus, tooltips and shortcuts. It leaves out the grid's own editing, copy and paste, which
-need a field in the row for each column, where here each solution adds a column. It leaves out
-code_view too, since an input is plain numbers or one command.
+need a field in the row for each column, where here each solution adds a column. The ticks are kept in
+data_table's selection, but not by the table's own boxes, which drop a tick that the search hides,
+and whose heading ticks only one page. It leaves out code_view too, since an input is plain numbers
+or one command.
