@@ -108,50 +108,75 @@ findings, the warning on deleting and the smaller set all go by that.
 
 ## The rules, and what's proved
 
-These are proved, for every input, of the functions in site/src/rules. A proof says nothing about a
-call that panics, as by running out of memory. A pass, a failure, a catch and a missing result all
-mean what a result counts as at the problem's limit.
+These are proved, for every input, of the functions in site/src/rules. A test *catches* a solution
+that fails it. A pass, a failure and a missing result all mean what a result counts as at the
+problem's present limit.
 
-| Rule | Where |
+| Scores | Where |
 |-|-|
 | A group holds exactly the tests that are within all of its limits. A test *may join* it when only unrecorded sizes keep it out. | group.stet |
-| A group awards its points exactly when it has tests, and they and any that may join it all pass. | scoring.stet |
-| A score is undecided exactly when a group with no failure has a result missing, has no tests, or may be joined by a test that has a failure or no result. Whatever the missing sizes and results turn out to be, the score stays within the range that was given. | scoring.stet |
-| A result counts as the table above says. A group is passed or failed at a limit only if a judge would find the same there, whatever real times are behind the recorded runs. Raising the limit never lowers either end of a score. | run.stet, scoring.stet |
-| Setting the limit loses no verdict or time, and changing it back restores the problem exactly. The first limit becomes that of the results which have neither a time nor a limit, and a later result with no time takes the limit of that day. No other change to a problem alters or removes the limit. | problem_results.stet, problem.stet |
-| A limit from 1 ms to 60 s is in the range exactly when every correct or slow solution passes the groups that it deserves there, and fails the others. There's said to be no range exactly when no such limit is in it. Otherwise a limit is placed within the range exactly when it's in it, and below or above it only if it's under or over every limit that is. | limit_range.stet |
-| The longest time in a group is that of one of its tests, and none of them has a longer one. | hardest.stet |
-| A correct solution deserves every group, and any other just those that were ticked. Its standing in a group is the one of the five that its results and what it deserves call for. | solution.stet, report.stet |
-| A problem is called fair exactly when it has groups and solutions, and each solution is accepted on all the tests that are in or may join each group that it deserves, which has to have some, and is caught in each other group. Then every score is decided, and is the one deserved. | report.stet |
-| There's a finding of something unfair exactly when a solution slips through a group, or fails one that it deserves. | findings.stet |
-| Recording results changes only the cells that were named, each to the last verdict and time given for it. Typing a time changes one cell, keeps its verdict, and is refused if that result has changed meanwhile. "Mark the rest AC" fills only the empty cells of its column, so it never hides a failure, and counts them. Clearing a column, or deleting a solution, empties that column and no other. | problem_results.stet, problem.stet |
-| Changing a test's input or one of its recorded sizes clears its verdicts and times, and no other test's. Renaming it or filling in a size keeps them. | test_case.stet, problem.stet |
-| No other change to a problem touches a result, a time or an input, apart from deleting its test. A new test or solution starts with no results. | problem.stet |
-| Only a change to a group or to the list of sizes touches the groups, and the second just lifts the limits on sizes that have gone. Only a change to a solution, or deleting a group, touches the solutions. Adding a problem leaves the others as they were. | problem.stet, bank.stet |
-| Editing a test, a group, a solution or a problem's name and sizes never replaces a value that differs from the one that the edit started from. | problem.stet, bank.stet |
-| The smaller set gives every recorded solution the same score, and the same outcome in each group. It empties no group, and keeps every test that's pinned, fits no group, may join another once its sizes are filled in, or has a missing result that could still matter. It keeps a hardest test of each of the three kinds above. No single test in it could go too. | proposal.stet, trimming.stet, hardest.stet |
-| Every test is listed to keep or to drop, and not both. Deleting those to drop leaves exactly those to keep. | proposal.stet |
-| Even if the proposal has gone out of date, deleting its spare tests changes no score, leaves a hardest test of each kind, and takes no test that wasn't listed, has been pinned since, or is the last to catch a solution. It leaves a listed test only if that's now needed, and counts those that went. | problem.stet |
-| Deleting a single test is refused if it catches a solution that no other test catches at all, or in a group that it's in or may join, unless a warning of each such catch is passed along. There's no warning for any other catch. | problem.stet, catches.stet |
-| Deleting several tests takes all of them or none, and counts those that went. The others stay exactly as they were, in their order, and so does the rest of the problem. It's refused exactly when they make such a catch that no test which is left makes, with no warning of it. A problem has only these three ways to lose a test. | problem.stet, catches.stet |
-| A new problem is well formed, and so is one from a file: no id is used twice, no name is blank or repeated in its list, and no limit or result is for something that's gone. Every change keeps it so, even one that's refused. The backup of such a problem opens as it was saved. | problem.stet, problem_soundness.stet, problem_file.stet |
-| No solution has a tick for a group that has just been added, and no test has a value for a size that has, whatever a file said about their ids. | problem.stet, problem_soundness.stet |
+| A group awards its points exactly when it has tests, and they and any that may join it all pass. It's failed exactly when one of its own tests fails. Otherwise it's undecided. | scoring.stet |
+| A score is undecided exactly when some group is. Whatever the missing sizes and results turn out to be, the score stays between the two numbers that were given. | scoring.stet |
+| A correct solution deserves every group, and any other just those that you chose for it. It's said to slip through exactly the groups that it passes and doesn't deserve, and to fail wrongly exactly those that it fails and does deserve. | solution.stet, report.stet |
+| A problem is called fair exactly when it has groups and solutions, and each solution passes the groups that it deserves and fails the others. Then every score is decided, and is the one deserved. | report.stet |
+| There's at least one finding of something unfair exactly when some solution slips through a group or fails one wrongly. That each such case has a finding is only tested. | findings.stet |
 
-Two things are proved of the page itself, in app.stet. It passes a warning along only after a yes in
-a dialog, and it removes a key from the browser's storage only after one. Those rest on Stet's model
-of a page. What the dialogs say is only tested, and so is that an unreadable bank is set aside before
-it's saved over, is offered exactly, and is all that discarding it removes.
+| Times | Where |
+|-|-|
+| A result counts as the table of times above says. Raising the limit never lowers either end of a score. | run.stet, scoring.stet |
+| A group is passed or failed at a limit only if a judge would find the same there. This assumes that a solution takes the same time on every run, and that a result with no time was really run at the limit that it was recorded under. | scoring.stet |
+| A result with no time is recorded under the limit that's set when you enter it, or under the first limit if there's none yet. | problem_results.stet |
+| Setting the limit loses no verdict or time, and changing it and then changing it back restores the problem exactly. No other change alters or removes the limit. | problem_results.stet, problem.stet |
+| A limit from 1 ms to 60 s is in the range exactly when, at that limit, every correct or slow solution passes the groups that it deserves and fails the others. | limit_range.stet |
+| A limit is rightly called below, within or above the range. There's said to be no range exactly when no limit works. | limit_range.stet |
+| A solution's longest time in a group is the longest that's recorded on that group's tests. | hardest.stet |
+
+| Recording and editing | Where |
+|-|-|
+| Recording results changes only the cells that were named, each to the last verdict and time given for it. | problem_results.stet |
+| Typing a time changes one cell and keeps its verdict. It's refused if that verdict or time has changed meanwhile. | problem_results.stet |
+| "Mark the rest AC" fills just the empty cells of its column, and counts them, so it never hides a failure. Clearing a column, or deleting a solution, empties that column and no other. | problem_results.stet, problem.stet |
+| Changing a test's input or one of its recorded sizes clears its verdicts and times, and no other test's. Renaming it or filling in a size keeps them. | test_case.stet, problem.stet |
+| Nothing else changes a result, a time or an input, apart from deleting its test. A new test or solution starts with no results. | problem.stet |
+| The groups change only when you change a group, or remove a size, which lifts the limits on it. The solutions change only when you change a solution or delete a group. Adding a problem leaves the others as they were. | problem.stet, bank.stet |
+| Editing a test, a group, a solution or a problem's name and sizes never overwrites a value that has changed since the form opened. A judge's log has no such check. | problem.stet, bank.stet |
+
+| Deleting tests | Where |
+|-|-|
+| Deleting one test or several is refused unless you were warned of each catch that would be lost. A catch is lost if they catch a solution that no remaining test does, either at all or in a group that they're in or may join. There's no warning for any other catch. | problem.stet, catches.stet |
+| Deleting several tests is refused for no other reason. It takes all of them or none, and counts those that went. The other tests stay exactly as they were, in order, and so does the rest of the problem. | problem.stet |
+| The smaller set gives every recorded solution the same score, and the same outcome in each group. It empties no group. | proposal.stet, trimming.stet |
+| It keeps every test that's pinned, fits no group, may join a group, or has a missing result that could still matter. It also keeps a hardest test of each of the three kinds above. No single test in it could go too. | proposal.stet, trimming.stet, hardest.stet |
+| Every test is listed to keep or to drop, and not both. Deleting those to drop leaves exactly those to keep. | proposal.stet |
+| Even if that list is out of date, deleting it changes no score, and leaves a hardest test of each kind. It takes no test that's unlisted, pinned, or the last to catch a solution. It leaves a listed test only if that's now needed, and counts those that went. | problem.stet |
+| No change to a problem removes a test, except deleting one, deleting several, or adopting the smaller set. | problem.stet |
+
+| Files | Where |
+|-|-|
+| A problem that's new or from a file is *well formed*. No id is used twice, no name is blank, no two sizes, tests or solutions share a name, and no limit or verdict is for something that's gone. Every change keeps it so, even one that's refused. | problem.stet, problem_soundness.stet, problem_file.stet |
+| The backup of a well-formed problem opens as it was saved. | problem_file.stet |
+| Whatever a file held, a new group starts out deserved only by correct solutions, and a new size starts with no values. | problem.stet, problem_soundness.stet |
+
+Two things are proved of the page itself, in app.stet, and rest on Stet's model of a page. You count
+as warned about deleting a test only after a yes in a dialog, and nothing is removed from the
+browser's storage without one. Saving over what's stored isn't covered. What the dialogs say is only
+tested. So is that an unreadable bank is set aside before it's saved over, that it's offered exactly,
+and that discarding it removes nothing else.
 
 The proofs stop at these points:
 
-- They begin with the values that a rule is given. That a button or a form passes the right test,
-  cell or sizes, and that a screen draws the answer, is only tested.
-- The one about what a judge would find assumes that a solution takes the same time whenever it's run.
+- They begin with the values that a rule is given, so a log or a list that's misread gives a wrong
+  score all the same. That a button or a form passes the right test, cell or sizes, and that a screen
+  draws the answer, is only tested.
+- The warning and the smaller set protect only what's caught at the present limit. A test that would
+  be the only one to catch a solution at another limit may go with no warning.
+- Undo puts back a whole earlier version, so the rules about changes don't cover it. It can take away
+  a test or a result with no warning.
 - Those about files assume that the browser's JSON parser reads what Stet's would.
 - A problem that comes from the browser's storage is checked only for its shape and its tests' ids.
   If a hand or an earlier version has left it ill formed, the rules about backups and about a new
   solution's results don't cover it. "Save to a file" checks each time, and says if the file won't open.
-- Undo puts back a whole earlier version, so the claims about a change don't cover it.
+- They say nothing about a call that panics, as by running out of memory.
 
 It's checked at run time that a file is well formed, and that a problem's name isn't blank.
 
