@@ -63,3 +63,74 @@ I saw each of these. They're documented or could be deliberate, but could hurt a
   test is deleted. Its alert stays and the other tab's work is safe, but it goes on showing old data,
   and doesn't say why.
 - **A test can't be renamed without filling in** a size that was added to the problem later.
+
+## 2027-01-09, a second look, of 0b28336
+
+I drove the released page in Chromium, and looked where the first review didn't. On 150 random problems
+of 7 to 12 tests, the smaller set was as small as the best of every subset, and kept the hardest tests.
+A model of my own also agreed on each unfair finding, on the undecided ones, and on the advice about
+half and twice the limit. I found nothing wrong with files edited by hand, reordering groups, removing a
+size, the sheet's selection through Undo and another tab's deletions, coming back by the Back button,
+a killed browser, a 2 MB input, or 100 groups. The first review's bugs aren't repeated here.
+
+### Bugs, worst first
+
+Each starts from the sample.
+
+1. **A log's line that begins with a pass and then names a failure is recorded as a pass, if the
+   failure has a Korean ending or is written as one word.**
+   - Input: under Results, select a cell of Off by one, and paste `02-one-lantern: OK, 오답입니다` as a
+     judge's log. `OK 시간 초과로 종료`, `OK WrongAnswer` and `OK RuntimeError` do the same.
+   - Right: no result, and the line listed. README.md says so of a line that "begins with a pass and
+     goes on to name a failure", and that's what happens with `OK, 오답` and `OK Wrong_Answer`.
+   - Seen: the form says "AC × 1" and lists nothing. The recorded WA becomes AC, and the score goes
+     from 0 to 11. `정답 아님` ("not correct") and `OK FAIL` are recorded as AC too.
+2. **A spreadsheet's row whose input has two lines adds a test that doesn't exist.**
+   - Input: under Tests, paste this, where each `→` is a tab. A spreadsheet copies a cell that has a
+     line break in quotes like these.
+
+         13-hand→4→1→"4 1
+         9 8 7 6"
+
+   - Right: one test with both lines as its input, or else a refusal. The row is one test, and
+     README.md recommends tabs as the safe way to paste.
+   - Seen: the button says "Add 2 tests", and nothing is refused. 13-hand has the input `"4 1`, and
+     there's a test named `9`, with N = 8, Q = 7 and the input `6"`, in groups 1, 2 and 4. A cell with
+     quotes in it is wrong too: `"gen ""a b"" 5"` is kept as it stands, and not as `gen "a b" 5`.
+3. **With 4,000 tests that haven't been run yet, Scores and Smaller set crash.**
+   - Input: paste 4,000 tests, from `r1 5 2` to `r4000 5 2`, and go to Scores. That's far more than
+     most problems have, but the page takes them and names no limit.
+   - Right: undecided scores, as with 3,000 such tests, which take 1.3 s.
+   - Seen: both screens are empty, with "Something went wrong.", and still are after a reload.
+     Nothing is lost. Scores came back once I had marked the rest AC in every column.
+4. **The search misses a Korean name that's spelled letter by letter, as a Mac's file names may be.**
+   - Input: paste the test `예제1 1 1` in that spelling (NFD), and `예제2 1 1` as it's typed. Search for
+     `예제`, and tick the heading's box.
+   - Right: both are found and ticked. The page takes the two spellings for one name elsewhere, and
+     refuses a typed `예제1` as "already taken".
+   - Seen: only 예제2 is found, and the button says "Delete 1 test". A search for `예제1` finds nothing.
+5. **A solution's details leave out a test that's in no group, even one that it fails.**
+   - Input: paste the test `13-huge 300000 1`, and mark it WA for Prefix sums. Under Scores, click
+     Prefix sums.
+   - Right: 13-huge is there with its WA. README.md says "Click a solution for its result on every
+     test".
+   - Seen: every result is AC, and 13-huge isn't named. A finding says that the test fits no group,
+     but not that the correct solution fails it. A test that may join a group isn't shown there either.
+
+### For the owner to decide
+
+I saw each of these. They're documented or could be deliberate, but could hurt a setter.
+
+- **Typing `WA` in a cell records AC,** since W and A are each a key. Off by one on 02-one-lantern
+  becomes a pass that way, and the score goes from 0 to 11, with no message.
+- **A TLE just under the limit counts as missing.** At 1 s, a log's `11-large-wide: TLE 998 ms` for
+  Plain loop is tallied as a TLE, but catches nothing. That test is then deleted with no question, and
+  Plain loop scores 100 and deserves 53.
+- **A time's form doesn't notice a new input.** If another tab changes the test's input and records the
+  same verdict again, the old input's time is saved on the new one.
+- **A log's summary is read as results if tests are named by numbers.** After `1 AC`, `2 AC` and `3 WA`,
+  the line `1 Wrong answer` makes test 1 a failure too.
+- **Two more kinds of line are misread quietly.** `AC 310/2000 ms` is 2,000 ms. `TL: 2 s, AC 30 ms` is a
+  TLE, so a label of two letters does what one does in the first review's bug 2.
+- **A letter x isn't a times sign in a pasted list.** `13 5 2 x 10^5 gen` has Q = 2, and an input that
+  starts `x 10^5`.
