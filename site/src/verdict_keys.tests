@@ -1,5 +1,6 @@
 // Typing a verdict in the results, where W and A are each a key and WA is one verdict.
-import test_tabs { BrowserTab, open_tab, wait }
+import test_tabs { BrowserTab, css, open_tab, wait }
+import ./rules/test_case { Verdict }
 import ./steps { column, go_to, scores, select_result }
 
 with test_tabs
@@ -42,4 +43,78 @@ test "W, Down and A with no pause mark two cells" {
   select_result(tab, 10, slow_input)
   for key in ["w", "down", "a"] { tab.press(key) }
   expect column(tab, slow_input)[9..11] == ["WA", "AC"]
+}
+
+fn shown(tab: BrowserTab) -> Text { tab.texts(css("tr[aria-rowindex='12'] .verdict"))[6] }
+
+test "typing any verdict's code gives that verdict, whichever was typed just before" {
+  set_time_limit(120s)
+  tab = open_empty_cell()
+  for first in Verdict.all {
+    for second in Verdict.all {
+      for verdict in [first, second] {
+        for letter in verdict.code.lower_ascii().chars { tab.press("{letter}") }
+        expect shown(tab) == verdict.code
+      }
+    }
+  }
+}
+
+// What may come between a W and an A. None of them moves the cursor, which is in the last column.
+table Between | gives: Str {
+  nothing     | "WA"
+  short_pause | "WA"
+  shift       | "WA"
+  held_w      | "WA"
+  long_pause  | "AC"
+  letter      | "AC"
+  another_a   | "AC"
+  control     | "AC"
+  shortcut    | "AC"
+  arrow       | "AC"
+  held_arrow  | "AC"
+  held_delete | "AC"
+  click       | "AC"
+  right_click | "AC"
+  button      | "AC"
+}
+
+test "an A ends a WA only within a second of the W, with nothing but Shift between them" {
+  set_time_limit(120s)
+  tab = open_empty_cell()
+  between = each(Between.all)
+  tab.key_down("w")
+  if between != :held_w { tab.key_up("w") }
+  match between {
+    :nothing => {}
+    :short_pause => wait(900ms)
+    :shift => tab.press("shift")
+    :held_w => tab.key_repeat("w")
+    :long_pause => wait(1100ms)
+    :letter => tab.press("x")
+    :another_a => tab.press("a")
+    :control => tab.press("ctrl")
+    :shortcut => tab.press("alt+w")
+    :arrow => tab.press("right")
+    :held_arrow => tab.key_down("right")
+    :held_delete => tab.key_down("delete")
+    :click => select_result(tab, 11, slow_input)
+    :right_click => tab.right_click(css("tr[aria-rowindex='12'] > :last-child"))
+    :button => tab.click("Wrong answer")
+  }
+
+  tab.press("a")
+  expect shown(tab) == between.gives
+}
+
+test "the A of a WA changes nothing, however long it's held" {
+  tab = open_empty_cell()
+  tab.press("w")
+  tab.key_down("a")
+  for _ in 0..3 {
+    wait(500ms)
+    tab.key_repeat("a")
+  }
+
+  expect shown(tab) == "WA"
 }
