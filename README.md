@@ -15,6 +15,9 @@ It's written in Stet, whose pages are experimental. It has been tried only in Ch
 
 - **One failure settles a group,** whatever is missing. So a log from a judge that stops at the first
   failure can be enough. An empty group is undecided.
+- **Typing `WA` gives WA.** An A within a second of a W, with no other key (but Shift) or click
+  between them, changes nothing, however long it's held. Any other A gives AC at once. So to correct
+  a W, wait a second or press A twice.
 - **Points start at 1.**
 - **Changing a recorded size clears the test's results.** Filling one in doesn't, and nor does
   removing a size from the problem.

@@ -87,10 +87,10 @@ test "an A ends a WA only within a second of the W, with nothing but Shift betwe
   if between != :held_w { tab.key_up("w") }
   match between {
     :nothing => {}
-    :short_pause => wait(900ms)
+    :short_pause => wait(990ms)
     :shift => tab.press("shift")
     :held_w => tab.key_repeat("w")
-    :long_pause => wait(1100ms)
+    :long_pause => wait(1010ms)
     :letter => tab.press("x")
     :another_a => tab.press("a")
     :control => tab.press("ctrl")

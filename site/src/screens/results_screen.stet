@@ -71,11 +71,26 @@ fn verdict_for_key(event: KeyEvent) -> Verdict? {
   Verdict.all.first_where(verdict => verdict.code[..1] == letter.upper_ascii())
 }
 
+// When W was last pressed, and how many clicks and keys but Shift there have been since.
+data LastW { time_stamp: F64, presses_since: Int = 0 }
+
+const most_ms_within_wa = 1000.0
+
+// W and A are each a key, so the A of "WA" is told from a correction by how soon it comes. A key
+// that's held down is one press.
+fn ends_wa(event: KeyEvent, last_w: LastW?) -> Bool {
+  w = last_w else return false
+  verdict_for_key(event) == :accepted
+    and w.presses_since == 1
+    and (event.repeat or event.time_stamp - w.time_stamp <= most_ms_within_wa)
+}
+
 // A few pixels below the sheet's edge are only a row's padding.
 const slack = 4.0
 
 pub view ResultsScreen(problem: Problem) {
   var hidden_below = 0.0
+  var last_w: LastW? = none
 
   live table =
     data_table.table(rows_for(problem), row => "{row.id}", columns_for(problem), is_paged: false)
@@ -119,6 +134,26 @@ pub view ResultsScreen(problem: Problem) {
     Window.focus(@cursor.id)
   }
 
+  fn press(event: KeyEvent) {
+    verdict = verdict_for_key(event) else return
+    if ends_wa(event, @last_w) { return }
+    if verdict == :wrong_answer { @last_w = LastW { time_stamp: event.time_stamp } }
+    mark(verdict)
+  }
+
+  fn count_press() {
+    if edit @last_w is some(w) { w.presses_since += 1 }
+  }
+
+  // The grid keeps some keys to itself, so these hear each press before it does.
+  fn watch_presses() {
+    window.on_keydown(
+      key => if key.key != "Shift" and not key.repeat { count_press() },
+      capture: true,
+    )
+    window.on_pointerdown(_ => count_press(), capture: true)
+  }
+
   <SectionHead
     title="Results"
     hint="Select cells, and press A, W, T, M, R, O or P. Delete clears them, and Enter types a time."
@@ -148,7 +183,7 @@ pub view ResultsScreen(problem: Problem) {
   </SectionHead>
 
   // The grid keeps the press of Delete to itself, so this goes by the release.
-  <div class="results-frame" class.with-times={has_times(problem)}>
+  <div class="results-frame" class.with-times={has_times(problem)} on.mount={watch_presses()}>
     <grid.Grid
       table={@table}
       cursor={@cursor}
@@ -157,7 +192,7 @@ pub view ResultsScreen(problem: Problem) {
       class="sheet results pin-first"
       on.mount={watch_size(element)}
       on.scroll={@hidden_below = event.distance_to_bottom}
-      on.keydown={if verdict_for_key(event) is some(verdict) { mark(verdict) }}
+      on.keydown={press(event)}
       on.keyup={if not is_shortcut(event) and event.key is "Delete" | "Backspace" { mark(none) }}
     >
       view cell(row, field) {

@@ -117,6 +117,13 @@ test "a Korean keyboard's keys give the verdicts that are printed on them" {
   expect verdict_for_key(KeyEvent { key, code, ctrl: true }) is none
 }
 
+test "a Korean keyboard's A ends a WA too, up to a second after the W" {
+  expect verdict_for_key(KeyEvent { key: "ㅉ", code: "KeyW", shift: true }) == :wrong_answer
+  last_w = LastW { time_stamp: 5_000.0, presses_since: 1 }
+  a = KeyEvent { key: each("ㅁ", "Process"), code: "KeyA", time_stamp: 6_000.0 }
+  expect ends_wa(a, last_w) and not ends_wa(KeyEvent { ..a, time_stamp: 6_001.0 }, last_w)
+}
+
 // On a French keyboard, Q is where the A would be.
 expect verdict_for_key(KeyEvent { key: "q", code: "KeyA" }) is none
 
