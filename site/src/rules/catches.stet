@@ -3,12 +3,47 @@ import ./group { Group }
 import ./ids { GroupId, SolutionId }
 import ./scoring { outcome }
 import ./solution { Solution }
-import ./test_case { TestCase }
+import ./test_case { TestCase, has_id }
 import ./times { Time }
 
 // A solution's failure in one group, or with no group, in the problem as a whole. The second kind
 // covers a test that isn't in any group yet.
 pub data Catch { solution: SolutionId, group: GroupId? }
+
+// A test shows a mistake if it has any failure on record, whatever that counts as, or a pass that
+// took longer than the limit.
+pub spec fn shows_mistake(test: TestCase, solution: SolutionId, time_limit: Time?) -> Bool {
+  test.results.get(solution) is some(verdict)
+    and (verdict != :accepted
+      or (test.time_of(solution) is some(time) and time_limit is some(limit) and time > limit))
+}
+
+// Whether each mistake that one of `tests` shows is still shown by one of those `left`, both at all
+// and in each group that the test is in or may join, unless the person was `warned` of it.
+pub spec fn keeps_mistakes_shown(
+  left: [TestCase],
+  tests: [TestCase],
+  groups: [Group],
+  solutions: [Solution],
+  time_limit: Time?,
+  warned: [Catch],
+) -> Bool {
+  every test in tests {
+    every solution in solutions {
+      if not has_id(left, test.id) and shows_mistake(test, solution.id, time_limit) {
+        (warned.has(Catch { solution: solution.id, group: none })
+            or any other in left { shows_mistake(other, solution.id, time_limit) })
+          and every group in groups {
+            not group.may_hold(test)
+              or warned.has(Catch { solution: solution.id, group: group.id })
+              or any other in left {
+                group.holds(other) and shows_mistake(other, solution.id, time_limit)
+              }
+          }
+      }
+    }
+  }
+}
 
 // Whether some test that's in a group, or may join it, catches a solution.
 fn may_catch_in(tests: [TestCase], group: Group, solution: SolutionId, time_limit: Time?) -> Bool {

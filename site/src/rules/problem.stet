@@ -455,6 +455,8 @@ pub fn Problem.remove_test(edit self, id: TestId, warned: [Catch]) {
       or warned.has(Catch { solution: solution.id, group: none })
   }
 
+  claim catches.keeps_mistakes_shown(@tests, old @tests, @groups, @solutions, @time_limit, warned)
+
   at = @position_of_test(id)
   if not @sole_catches(at).all(lost => warned.has(lost)) { fail Refusal.unwarned_loss }
   _ = @tests.remove(at)
@@ -548,6 +550,8 @@ pub fn Problem.remove_tests(edit self, ids: Set<TestId>, warned: [Catch]) -> Int
       or warned.has(Catch { solution: solution.id, group: none })
   }
 
+  claim catches.keeps_mistakes_shown(@tests, old @tests, @groups, @solutions, @time_limit, warned)
+
   if not @joint_catches(ids).all(lost => warned.has(lost)) { fail Refusal.unwarned_joint_loss }
   count = @tests.size
   @tests.retain(test => not ids.has(test.id))
@@ -588,6 +592,8 @@ pub fn Problem.trim(edit self, unwanted: [TestId]) -> Int {
     @tests.any(test => test.catches(solution.id, @time_limit))
       == (old @tests).any(test => test.catches(solution.id, @time_limit))
   }
+
+  claim catches.keeps_mistakes_shown(@tests, old @tests, @groups, @solutions, @time_limit, [])
 
   // Nor may it delete a test that some group may yet turn out to need.
   claim every test in old @tests { has_id(@tests, test.id) or trimming.is_placed(test, @groups) }
