@@ -68,13 +68,17 @@ every page. The button deletes them as one change, pinned or not, and one Undo p
   Delete does. The ticked tests are judged together, so two that cover for each other are asked about.
   If you decline, none is deleted and the ticks stay. The same goes if another tab has meanwhile left
   them the last to catch something that you weren't asked about.
+- **A TLE that counts as missing (`TLE→?`) may be a catch,** though it decides no score. So deleting
+  it, alone or with others, asks first too, if no test that's left catches that solution or has such a
+  TLE for it, in a group or at all. It doesn't stand in for a real catch, which is still asked about.
 
 ## Times and the time limit
 
 A problem may have a time limit, from 1 ms to 60 s. It can be changed, but not removed, except by
 Undo. A result may have a time. Either is a number with ms, s, sec or 초, rounded up to whole
 milliseconds. With no limit, results count as recorded. With one, they count as below, and scores,
-findings, the warning on deleting and the smaller set all go by that.
+findings, the warning on deleting and the smaller set all go by that. The warning also covers a TLE
+that counts as missing.
 
 | Recorded | Counts as that | Otherwise |
 |-|-|-|
@@ -146,7 +150,8 @@ problem's present limit.
 
 | Deleting tests | Where |
 |-|-|
-| Deleting one test or several is refused unless you were warned of each catch that would be lost. A catch is lost if they catch a solution that no remaining test does, either at all or in a group that they're in or may join. There's no warning for any other catch. | problem.stet, catches.stet |
+| Deleting one test or several is refused unless you were warned of each catch that would be lost. A catch is lost if they catch a solution that no remaining test does, either at all or in a group that they're in or may join. It may be lost if they have a TLE that counts as missing, and no remaining test there catches that solution or has such a TLE, and that needs a warning too. There's no warning for anything else. | problem.stet, catches.stet |
+| No way of deleting takes the last test that shows a solution's mistake, in a group or at all, without a warning. A test shows one by any recorded failure, even a TLE that counts as missing, or by a pass that took longer than the limit. The smaller set gives no warning, so it never takes that test. | problem.stet, catches.stet |
 | Deleting several tests is refused for no other reason. It takes all of them or none, and counts those that went. The other tests stay exactly as they were, in order, and so does the rest of the problem. | problem.stet |
 | The smaller set gives every recorded solution the same score, and the same outcome in each group. It empties no group. | proposal.stet, trimming.stet |
 | It keeps every test that's pinned, fits no group, may join a group, or has a missing result that could still matter. It also keeps a hardest test of each of the three kinds above. No single test in it could go too. | proposal.stet, trimming.stet, hardest.stet |
@@ -171,8 +176,9 @@ The proofs stop at these points:
 - They begin with the values that a rule is given, so a log or a list that's misread gives a wrong
   score all the same. That a button or a form passes the right test, cell or sizes, and that a screen
   draws the answer, is only tested.
-- The warning and the smaller set protect only what's caught at the present limit. A test that would
-  be the only one to catch a solution at another limit may go with no warning.
+- The warning and the smaller set protect only what's caught at the present limit, and the last TLE
+  that counts as missing. A test that would be the only one to catch a solution at another limit may
+  still go with no warning, as by a slow pass, or by the later of two such TLEs.
 - Undo puts back a whole earlier version, so the rules about changes don't cover it. It can take away
   a test or a result with no warning.
 - Those about files assume that the browser's JSON parser reads what Stet's would.

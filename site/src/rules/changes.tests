@@ -108,13 +108,11 @@ fn apply(edit problem: Problem, change: Change) {
       name.typed,
       Input { sizes: amounts_in(was, sizes), text },
     )
-    :remove_test(at) => problem.remove_test(
-      test_at(was, at),
-      if at < was.tests.size { was.sole_catches(at) } else { [] },
-    )
+    :remove_test(at) =>
+      problem.remove_test(test_at(was, at), was.losses(Set.of([test_at(was, at)])))
     :remove_tests(first, second) => {
       ids = Set.of([test_at(was, first), test_at(was, second)])
-      _ = problem.remove_tests(ids, was.joint_catches(ids))
+      _ = problem.remove_tests(ids, was.losses(ids))
     }
     :pin_test(at, is_pinned) => problem.pin_test(test_at(was, at), is_pinned)
     :trim => _ = problem.trim(was.tests.map(test => test.id))

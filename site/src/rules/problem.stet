@@ -412,13 +412,12 @@ pub fn Problem.sole_catches(self, at: Size) -> List<Catch> {
 // Deletes a test, unless that would lose a catch that isn't among those the person was `warned` of.
 pub fn Problem.remove_test(edit self, id: TestId, warned: [Catch]) {
   spec before = old self
-  claim if before.tests.find_where(test => test.id == id) is some(position) {
-    succeeds == before.sole_catches(position).all(lost => warned.has(lost))
-  }
+  claim succeeds
+    == (has_id(before.tests, id) and before.losses(Set.of([id])).all(lost => warned.has(lost)))
 
   claim if fails { identical(self, old self) }
   claim if succeeds {
-    any i, test in old @tests { test.id == id and identical(@tests, (old @tests).without(i)) }
+    identical(@tests, (old @tests).filter(test => test.id != id))
   }
 
   // No solution gets through a group that it used to fail, without a warning that says so.
@@ -455,16 +454,19 @@ pub fn Problem.remove_test(edit self, id: TestId, warned: [Catch]) {
       or warned.has(Catch { solution: solution.id, group: none })
   }
 
-  claim catches.keeps_mistakes_shown(@tests, old @tests, @groups, @solutions, @time_limit, warned)
+  // Nor does the last test that shows a mistake, even by a TLE that counts as missing.
+  claim every test in old @tests {
+    has_id(@tests, test.id)
+      or catches.is_covered(test, @tests, @groups, @solutions, @time_limit, warned)
+  }
 
-  at = @position_of_test(id)
-  if not @sole_catches(at).all(lost => warned.has(lost)) { fail Refusal.unwarned_loss }
-  _ = @tests.remove(at)
+  _ = @position_of_test(id)
+  _ = @remove_tests(Set.of([id]), warned) catch _ { fail Refusal.unwarned_loss }
 }
 
-// The catches that would be lost if these tests all went. Two that cover for each other have no
-// sole catch apart, and may have one together.
-pub fn Problem.joint_catches(self, ids: Set<TestId>) -> List<Catch> {
+// The catches that would be lost if these tests all went, or may be, by a TLE that counts as
+// missing. Two tests that cover for each other have no sole catch apart, and may have one together.
+pub fn Problem.losses(self, ids: Set<TestId>) -> List<Catch> {
   spec left = @tests.filter(test => not ids.has(test.id))
   claim every test in @tests {
     every solution in @solutions {
@@ -477,24 +479,21 @@ pub fn Problem.joint_catches(self, ids: Set<TestId>) -> List<Catch> {
     }
   }
 
-  // It's no false alarm: one of them catches that solution, and nothing that's left would.
+  claim every test in @tests {
+    not ids.has(test.id) or catches.is_covered(test, left, @groups, @solutions, @time_limit, result)
+  }
+
+  // It's no false alarm: one of them has the last such TLE, or catches that solution, and nothing
+  // that's left would.
   claim every lost in result {
     any test in @tests {
       ids.has(test.id)
-        and test.catches(lost.solution, @time_limit)
-        and if lost.group is some(id) {
-          any group in @groups {
-            group.id == id
-              and group.may_hold(test)
-              and scoring.outcome(left, group, lost.solution, @time_limit) != :failed
-          }
-        } else {
-          every other in left { not other.catches(lost.solution, @time_limit) }
-        }
+        and (catches.is_last_catch(lost, test, left, @groups, @time_limit)
+          or catches.is_last_tle(lost, test, left, @groups, @time_limit))
     }
   }
 
-  catches.sole_catches(
+  catches.losses(
     @tests.filter(test => ids.has(test.id)),
     @tests.filter(test => not ids.has(test.id)),
     @groups,
@@ -506,7 +505,7 @@ pub fn Problem.joint_catches(self, ids: Set<TestId>) -> List<Catch> {
 // Deletes all of these tests, or none if that would lose a catch that the person wasn't `warned`
 // of. Returns how many went, since another tab may have deleted some already.
 pub fn Problem.remove_tests(edit self, ids: Set<TestId>, warned: [Catch]) -> Int {
-  claim succeeds == (old self).joint_catches(ids).all(lost => warned.has(lost))
+  claim succeeds == (old self).losses(ids).all(lost => warned.has(lost))
   claim if fails { identical(self, old self) }
 
   // They all go, and the others are as they were, in the same order.
@@ -550,9 +549,13 @@ pub fn Problem.remove_tests(edit self, ids: Set<TestId>, warned: [Catch]) -> Int
       or warned.has(Catch { solution: solution.id, group: none })
   }
 
-  claim catches.keeps_mistakes_shown(@tests, old @tests, @groups, @solutions, @time_limit, warned)
+  // Nor does the last test that shows a mistake, even by a TLE that counts as missing.
+  claim every test in old @tests {
+    has_id(@tests, test.id)
+      or catches.is_covered(test, @tests, @groups, @solutions, @time_limit, warned)
+  }
 
-  if not @joint_catches(ids).all(lost => warned.has(lost)) { fail Refusal.unwarned_joint_loss }
+  if not @losses(ids).all(lost => warned.has(lost)) { fail Refusal.unwarned_joint_loss }
   count = @tests.size
   @tests.retain(test => not ids.has(test.id))
   count - @tests.size
@@ -593,13 +596,23 @@ pub fn Problem.trim(edit self, unwanted: [TestId]) -> Int {
       == (old @tests).any(test => test.catches(solution.id, @time_limit))
   }
 
-  claim catches.keeps_mistakes_shown(@tests, old @tests, @groups, @solutions, @time_limit, [])
+  claim every test in old @tests {
+    has_id(@tests, test.id)
+      or catches.is_covered(test, @tests, @groups, @solutions, @time_limit, [])
+  }
 
   // Nor may it delete a test that some group may yet turn out to need.
   claim every test in old @tests { has_id(@tests, test.id) or trimming.is_placed(test, @groups) }
 
   count = @tests.size
   @tests = trimming.trim(@tests, unwanted, @groups, @solutions, @time_limit)
+  prove every test in old @tests {
+    has_id(@tests, test.id)
+      or catches.is_covered(test, @tests, @groups, @solutions, @time_limit, [])
+  } by {
+    trimming.spent_tests_are_covered(test, @tests, old @tests, @groups, @solutions, @time_limit)
+  }
+
   count - @tests.size
 }
 

@@ -1,5 +1,6 @@
 import ./helpers { Timed, timed_problem }
 import ./sample { sample_problem }
+import ./wording { loss_warning }
 
 fn scores(problem: Problem) -> List<(Int, Int)> {
   problem.solutions
@@ -119,7 +120,7 @@ test "a test that may join a group can't stand in for another, since it may not 
 test "two tests that cover for each other don't go together without a warning" {
   var problem = sample_problem(ProblemId(1))
   twins = Set.of(problem.tests[4..6].map(test => test.id))
-  lost = problem.joint_catches(twins)
+  lost = problem.losses(twins)
   expect lost == [Catch { solution: problem.solutions[2].id, group: problem.groups[1].id }]
   expect problem.remove_tests(twins, []) fails Refusal.unwarned_joint_loss
   expect problem == sample_problem(ProblemId(1))
@@ -144,13 +145,26 @@ test "deleting tests together is like deleting them in turn, and warns of the sa
   for at, test in together.tests {
     if not is_ticked[at] { continue }
     ids.add(test.id)
-    warned.append(in_turn.sole_catches(in_turn.position_of_test(test.id)))
+    warned.append(in_turn.losses(Set.of([test.id])))
     in_turn.remove_test(test.id, warned)
   }
 
-  lost = together.joint_catches(ids)
+  lost = together.losses(ids)
   expect lost.all(it => warned.has(it)) and warned.all(it => lost.has(it))
   expect together.remove_tests(ids, lost) == ids.size and together == in_turn
+}
+
+test "the question names just the solutions whose catches would be lost, or may be" (
+  drawn: Timed,
+  is_ticked: [Bool; 4],
+) {
+  problem = timed_problem(drawn)
+  leaving = problem.tests.filter(test => is_ticked[problem.position_of_test(test.id)])
+  lost = problem.losses(Set.of(leaving.map(test => test.id)))
+  warning = loss_warning(problem, leaving, lost)
+  for solution in problem.solutions {
+    expect warning.contains(solution.name) == lost.any(it => it.solution == solution.id)
+  }
 }
 
 test "a proposal that's out of date deletes only the tests that are still spare" {

@@ -138,6 +138,16 @@ pub fn TestCase.awaits(self, solution: SolutionId, time_limit: Time?) -> Bool {
   @counts_as(solution, time_limit) is none
 }
 
+// A TLE that counts as missing. It decides no score, but the solution may be too slow all the same.
+pub fn TestCase.has_uncounted_tle(self, solution: SolutionId, time_limit: Time?) -> Bool {
+  claim result
+    == (@run_of(solution) is some(run)
+      and run.verdict == :too_slow
+      and run.counts_as(time_limit) is none)
+
+  @results.get(solution) is some(:too_slow) and @awaits(solution, time_limit)
+}
+
 // Takes each result that has no timing to have been recorded under this limit.
 pub fn TestCase.assume_limit(edit self, limit: TimeLimit) {
   claim identical(self, TestCase { ..old self, timings: @timings })

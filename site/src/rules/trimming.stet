@@ -1,5 +1,6 @@
 // Drops tests without changing any score, or losing the hardest. A search suggests which to try
 // first, and only the check here decides whether one can go.
+import ./catches { is_covered }
 import ./group { Group }
 import ./hardest { is_hardest, keeps_hardest }
 import ./ids { SolutionId, TestId }

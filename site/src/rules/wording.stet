@@ -1,6 +1,7 @@
 // Phrases that several screens share.
 import ./catches { Catch }
 import ./group { Group }
+import ./positions { positions_where }
 import ./problem { Problem }
 import ./run { Run }
 import ./scoring { Score }
@@ -64,8 +65,7 @@ pub fn catches_text(problem: Problem, catches: [Catch]) -> List<Text> {
   problem.solutions.filter_map(solution => {
     own = catches.filter(it => it.solution == solution.id)
     if own.is_empty() { return none }
-    positions: List<Size> =
-      own.filter_map(it => problem.groups.find_where(group => group.id == it.group))
+    positions = positions_where(problem.groups, group => own.any(it => it.group == group.id))
     if positions.is_empty() { solution.name } else { "{solution.name} in {groups_text(positions)}" }
   })
 }
@@ -84,31 +84,41 @@ pub fn sole_catches_text(problem: Problem, at: Size) -> SoleCatches {
   }
 }
 
-// Whether a test makes a catch, or with `once_sized`, may do when its sizes are filled in.
-fn makes(problem: Problem, test: TestCase, lost: Catch, once_sized: Bool) -> Bool {
-  if not test.catches(lost.solution, problem.time_limit) { return false }
+// How a test comes to make a catch, from the surest way to the least sure.
+type Grounds = certain | once_sized | uncounted_tle
+
+fn makes(problem: Problem, test: TestCase, lost: Catch, grounds: Grounds) -> Bool {
+  has_result = if grounds == :uncounted_tle {
+    test.has_uncounted_tle(lost.solution, problem.time_limit)
+  } else {
+    test.catches(lost.solution, problem.time_limit)
+  }
+
+  if not has_result { return false }
   group = problem.groups.first_where(it => it.id == lost.group) else return true
-  if once_sized { group.may_hold(test) } else { group.holds(test) }
+  if grounds == :certain { group.holds(test) } else { group.may_hold(test) }
+}
+
+table loss_sentence(grounds: Grounds, is_one_test: Bool, who: Str, what: Str) -> Text {
+  :certain       | _     | _ | _ => "No test but {who} catches {what}."
+  :once_sized    | true  | _ | _ => "{who} may be the only test to catch {what}, once its sizes are filled in."
+  :once_sized    | false | _ | _ => "{who} may be the only tests to catch {what}, once their sizes are filled in."
+  :uncounted_tle | true  | _ | _ => "The TLE on {who} counts as missing at this limit, but may be the only catch of {what}."
+  :uncounted_tle | false | _ | _ => "The TLEs on {who} count as missing at this limit, but may be the only catch of {what}."
 }
 
 // Says what would be `lost` with the `leaving` tests, and names just those of them that it's down
-// to.
+// to. Each catch is told once, on its surest grounds.
 pub fn loss_warning(problem: Problem, leaving: [TestCase], lost: [Catch]) -> Text {
-  certain = lost.filter(it => leaving.any(test => makes(problem, test, it, false)))
-  var sentences = List<Text>()
-  for (catches, once_sized) in [(certain, false), (lost.filter(it => not certain.has(it)), true)] {
+  var sentences = List<Text>(), told = List<Catch>()
+  for grounds in Grounds.all {
+    catches =
+      lost.filter(it => not told.has(it) and leaving.any(test => makes(problem, test, it, grounds)))
     if catches.is_empty() { continue }
-    makers = leaving.filter(test => catches.any(it => makes(problem, test, it, once_sized)))
+    makers = leaving.filter(test => catches.any(it => makes(problem, test, it, grounds)))
     (who, what) = (listed(makers.map(test => test.name)), catches_text(problem, catches).join("; "))
-    sentences.push(
-      if not once_sized {
-        "No test but {who} catches {what}."
-      } else if makers.size == 1 {
-        "{who} may be the only test to catch {what}, once its sizes are filled in."
-      } else {
-        "{who} may be the only tests to catch {what}, once their sizes are filled in."
-      }
-    )
+    sentences.push(loss_sentence(grounds, makers.size == 1, who, what))
+    told.extend(catches)
   }
 
   sentences.join(" ")

@@ -54,7 +54,7 @@ pub view TickBar(problem: Problem, ticks: ticks, matching: [TestId]) {
   action delete_ticked() {
     skip if running
 
-    lost = problem.joint_catches(ticks.ids)
+    lost = problem.losses(ticks.ids)
     if not lost.is_empty() {
       is_sure = await dialog.confirm(
         "Delete {tests_text(ticks.ids.size)}, and leave a mistake uncaught?",

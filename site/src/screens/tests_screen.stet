@@ -147,12 +147,11 @@ view Actions(problem: Problem, test: TestCase) {
 action delete_test(problem: Problem, test: TestCase) {
   skip if running
 
-  at = problem.tests.find_where(it => it.id == test.id) else return
-  lost = problem.sole_catches(at)
+  lost = problem.losses(Set.of([test.id]))
   if not lost.is_empty() {
     is_sure = await dialog.confirm(
       "Delete the only test that catches a mistake?",
-      detail: loss_warning(problem, [problem.tests[at]], lost),
+      detail: loss_warning(problem, [test], lost),
       accept: "Delete anyway",
       decline: "Keep it",
       is_destructive: true,

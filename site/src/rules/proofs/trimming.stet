@@ -30,6 +30,22 @@ proof fn was_spent(
     or is_spent(test, tests, groups, solutions, time_limit)
 }
 
+// A TLE that counts as missing keeps its test, unless another catches that solution in each group.
+pub proof fn spent_tests_are_covered(
+  test: TestCase,
+  kept: [TestCase],
+  tests: [TestCase],
+  groups: [Group],
+  solutions: [Solution],
+  time_limit: Time?,
+) {
+  require has_same_outcomes(kept, tests, groups, solutions, time_limit)
+
+  claim is_protected(test, groups)
+    or not is_spent(test, tests, groups, solutions, time_limit)
+    or is_covered(test, kept, groups, solutions, time_limit, [])
+}
+
 proof fn stays_in_order(tests: [TestCase], kept: [TestCase], at: Size, rest: [TestCase]) {
   require at < kept.size and have_own_ids(kept)
   require identical(kept, tests.filter(test => has_id(kept, test.id)))
