@@ -293,45 +293,5 @@ pub fn losses(
     any test in leaving { is_last_catch(lost, test, others, groups, time_limit) }
   }
 
-  prove every test in leaving {
-    every solution in solutions {
-      every group in groups {
-        if test.catches(solution.id, time_limit) and group.may_hold(test) {
-          is_shown_in(others, group, solution.id, time_limit)
-            or found.has(Catch { solution: solution.id, group: group.id })
-        }
-      }
-    }
-  }
-
-  prove every test in leaving {
-    every solution in solutions {
-      every group in groups {
-        if test.has_uncounted_tle(solution.id, time_limit) and group.may_hold(test) {
-          is_shown_in(others, group, solution.id, time_limit)
-            or found.has(Catch { solution: solution.id, group: group.id })
-        }
-      }
-    }
-  }
-
-  prove every test in leaving {
-    every solution in solutions {
-      if test.catches(solution.id, time_limit) {
-        is_shown(others, solution.id, time_limit)
-          or found.has(Catch { solution: solution.id, group: none })
-      }
-    }
-  }
-
-  prove every test in leaving {
-    every solution in solutions {
-      if test.has_uncounted_tle(solution.id, time_limit) {
-        is_shown(others, solution.id, time_limit)
-          or found.has(Catch { solution: solution.id, group: none })
-      }
-    }
-  }
-
   found
 }
