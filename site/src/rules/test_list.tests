@@ -86,3 +86,19 @@ test "a spaced size isn't noticed if its end could be a size, or falls in the in
   expect added_by("13 200 500") == ["13 | N = 200, Q = 500 | "]
   expect added_by("13 5 200 000 gen") == ["13 | N = 5, Q = 200 | 000 gen"]
 }
+
+// This is how a spreadsheet copies an input of two lines.
+const two_lines = "13-hand\t4\t1\t\"4 1\n9 8 7 6\""
+
+test "a cell that's wholly in quotes may have line breaks and doubled quotes" {
+  rows = [two_lines, `14-quoted→4→1→"gen ""a b"" 5"`, `15-path→4→1→"./my gen" 5`]
+  expect added_by(rows.join("\n").replace("→", "\t")) == [
+    "13-hand | N = 4, Q = 1 | 4 1\n9 8 7 6",
+    `14-quoted | N = 4, Q = 1 | gen "a b" 5`,
+    `15-path | N = 4, Q = 1 | "./my gen" 5`,
+  ]
+}
+
+test "a quote that opens a cell and is never closed is refused" {
+  expect added_by(two_lines[..two_lines.size - 1]) fails Refusal.bad_line(1, _)
+}

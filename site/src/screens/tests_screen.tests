@@ -113,6 +113,24 @@ test "a pasted list adds all of its tests or none" {
   expect tab.texts(css(".group-chips"))[12..].map(it => it.replace(" ", "")) == ["1234", "Nogroup"]
 }
 
+test "a spreadsheet's row is one test, even if its input has two lines" {
+  tab = open_tab("/")
+  go_to(tab, "Tests")
+  tab.click("Paste tests")
+  unclosed = "13-hand\t4\t1\t\"4 1\n9 8 7 6"
+  tab.type("One test to a line", unclosed)
+  tab.click("Add 1 test")
+  expect tab.is_visible("Line 1: A quote opens a cell, but none closes it.")
+  expect tab.count(css(".sizes")) == 12
+  rows = ["{unclosed}\"", `14-quoted→4→1→"gen ""a b"" 5"`, `15-path→4→1→"./my gen" 5`]
+  tab.type("One test to a line", rows.join("\n").replace("→", "\t"))
+  tab.click("Add 3 tests")
+  expect tab.texts(css(".test-name strong"))[12..] == ["13-hand", "14-quoted", "15-path"]
+  expect tab.texts(css(".test-name small"))[13..] == [`gen "a b" 5`, `"./my gen" 5`]
+  tab.click("Edit 13-hand")
+  expect tab.value("Input") == "4 1\n9 8 7 6"
+}
+
 test "a pasted size with a space in its thousands is refused, and isn't taken for two" {
   tab = open_tab("/")
   go_to(tab, "Tests")
