@@ -1,3 +1,4 @@
+import csv
 import ./ids { ProblemId }
 import ./sample { sample_problem }
 import ./test_case { Amount }
@@ -101,4 +102,52 @@ test "a cell that's wholly in quotes may have line breaks and doubled quotes" {
 
 test "a quote that opens a cell and is never closed is refused" {
   expect added_by(two_lines[..two_lines.size - 1]) fails Refusal.bad_line(1, _)
+}
+
+// What a cell may hold. A line of numbers could pass for a test of its own.
+table Piece | text: Str {
+  quote     | "\""
+  new_line  | "\n"
+  tab       | "\t"
+  space     | " "
+  numbers   | "9 8 7"
+  korean    | "예제"
+}
+
+type Pieces = List<Piece> where it.size <= 6
+
+fn joined(pieces: Pieces) -> Text { pieces.map(piece => piece.text).join("") }
+
+fn copied_row(cells: [Text], line_ending: csv.LineEnding) -> Text {
+  var writer = csv.Writer.for_programs('\t', line_ending: line_ending)
+  writer.write_row(cells)
+  writer.take_text()
+}
+
+type Sheet = List<(Pieces, Pieces, Bool)> where it.size <= 4
+
+test "each row that a spreadsheet copies is one test, whatever its cells hold or what's typed between" (
+  sheet: Sheet,
+  line_ending: csv.LineEnding,
+) {
+  var text = "", expected = List<Text>()
+  for i, (name_start, input, has_typed_line) in sheet {
+    name = "{joined(name_start)}row{i}"
+    text.add(copied_row([name, "4", "1", joined(input)], line_ending))
+    expected.push("{name.trim()} | N = 4, Q = 1 | {joined(input).trim()}")
+    if has_typed_line {
+      text.add("typed{i} 5 2 \"a\"\" b\n\n")
+      expected.push("typed{i} | N = 5, Q = 2 | \"a\"\" b")
+    }
+  }
+
+  expect added_by(text) == expected
+}
+
+test "a row that has lost its last quote is refused, even if a later row has quotes" (
+  input: Pieces,
+) {
+  row = copied_row(["13", "4", "1", "4 1\n{joined(input)}"], :lf).trim()
+  later = each("", "\n14 1 1", "\n14\t1\t1\t\"./my gen\" 5", "\n14\t1\t1\t\"4 1\n9 8 7\"")
+  expect added_by("{row[..row.size - 1]}{later}") fails Refusal.bad_line(1, _)
 }
