@@ -226,6 +226,11 @@ a real one by hand.
   probably wrong. Of two tests that are as useful as each other, it prefers the larger.
 - **A test that a log has as both passed and failed** is recorded as failed. A single line that
   begins with a pass and goes on to name a failure gives no result, and is listed.
+- **In a pasted row with tabs,** a cell that's wholly in quotes may have line breaks and tabs, and two
+  quotes inside it stand for one, as a spreadsheet copies them. If a quote opens a cell and is never
+  closed, the list is refused. So it is if the quote is closed in the middle of a cell on a later line,
+  which may be another row. Other quotes, as in `"./my gen" 5`, are kept. Spaces and line breaks at
+  the two ends of an input are left out, in quotes or not.
 - **In a pasted list with no tabs,** a size ends at the first space that isn't beside `*`, `×` or `^`,
   or before `만`. So `200 000` is two cells, and a size of three digits that starts with 0 is refused.
   That rule has a limit. It can't tell `200 500` from two sizes, and if the line's last size is

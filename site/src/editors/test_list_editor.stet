@@ -1,4 +1,5 @@
 // Adds a pasted list of tests, all of them or none.
+import ../rules/pasted_rows { rows_of }
 import ../rules/problem { Problem }
 import ../rules/test_list { add_tests }
 import ./form_dialog { FormDialog, submit }
@@ -9,7 +10,7 @@ pub view TestListEditor(problem: Problem) {
   var text = ""
   var complaint: Text? = none
 
-  live count = @text.lines().count(line => not line.is_blank())
+  live count = rows_of(@text).size
   live sizes = problem.dimensions.map(dimension => dimension.name).join(", ")
   live example = problem.dimensions.map(_ => "1000").join(" ")
 

@@ -1,16 +1,16 @@
-// Adds many tests at once, from lines that have a name, the sizes, and then perhaps the input.
+// Adds many tests at once, from rows that have a name, the sizes, and then perhaps the input.
 import ./amounts { read_amount }
+import ./pasted_rows { rows_of }
 import ./problem { Problem }
 import ./refusal { Refusal }
 import ./test_case { Input }
 
 const how_to_write = "Write a size with no spaces or leading zeros, as in 200,000 or 200000."
 
-// A spreadsheet puts tabs between its cells, which may then have spaces in them.
-fn cells_of(line: Str, size_count: Size) -> List<Str> {
-  if line.has('\t') { return line.split('\t').list() }
+// The cells of a line that has no tabs.
+fn cells_of(line: Str, size_count: Size) -> List<Text> {
   (name, after_name) = line.trim().cut(' ')
-  var cells: List<Str> = [name], rest = (after_name else "").trim()
+  var cells: List<Text> = [name], rest = (after_name else "").trim()
   for _ in 0..size_count {
     end = end_of_size(rest)
     cells.push(rest[..end])
@@ -39,28 +39,33 @@ fn is_end_of_number(cell: Str) -> Bool {
   cell.size == 3 and cell.starts_with("0") and cell.bytes.all(byte => byte.is_digit())
 }
 
-// Stops at the first line that's wrong, with the tests before it added.
+// Stops at the first row that's wrong, with the tests before it added.
 pub fn add_tests(edit problem: Problem, text: Str) {
-  for index, line in text.lines() {
-    if line.is_blank() { continue }
-    cells = cells_of(line, problem.dimensions.size)
+  for row in rows_of(text) {
+    cells = match row.text {
+      :spaced(line) => cells_of(line, problem.dimensions.size)
+      :tabbed(tabbed) => tabbed
+      :unclosed =>
+        fail Refusal.bad_line(row.line_number, "A quote opens a cell, but none closes it.")
+    }
+
     var input = Input {}
     for at, dimension in problem.dimensions {
       cell = cells.get(at + 1) else ""
-      if not line.has('\t') and is_end_of_number(cell) {
+      if row.text is :spaced(_) and is_end_of_number(cell) {
         fail Refusal.bad_line(
-          index + 1,
+          row.line_number,
           "{dimension.name} is “{cell}”, which looks like the end of a larger number. {how_to_write}",
         )
       }
 
       input.sizes[dimension.id] = read_amount(cell)
-        else fail Refusal.bad_line(index + 1, "{dimension.name} has to be a whole number.")
+        else fail Refusal.bad_line(row.line_number, "{dimension.name} has to be a whole number.")
     }
 
     input.text = cells[1 + problem.dimensions.size..].join(" ").trim()
     _ = problem.add_test(cells[0], input) catch refusal {
-      fail Refusal.bad_line(index + 1, "{refusal}")
+      fail Refusal.bad_line(row.line_number, "{refusal}")
     }
   }
 }

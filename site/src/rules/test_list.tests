@@ -151,3 +151,21 @@ test "a row that has lost its last quote is refused, even if a later row has quo
   later = each("", "\n14 1 1", "\n14\t1\t1\t\"./my gen\" 5", "\n14\t1\t1\t\"4 1\n9 8 7\"")
   expect added_by("{row[..row.size - 1]}{later}") fails Refusal.bad_line(1, _)
 }
+
+test "a wrong row is named by its first line, however many lines those before it have" {
+  expect added_by("{two_lines}\n\n14\t1\tx\t\"a\nb\"") fails Refusal.bad_line(4, _)
+}
+
+test "other quotes are kept as they are, and don't join lines" {
+  input = each(`say "a`, `a" ""b""`, `"a" "b"`, `"" a`)
+  expect added_by("13\t1\t1\t{input}\n\"14 1 1 \"{input}\n15 1 1 b\"")
+    == ["13 | N = 1, Q = 1 | {input}", "\"14 | N = 1, Q = 1 | \"{input}", "15 | N = 1, Q = 1 | b\""]
+}
+
+test "any text is added or refused, with a test for each row that the button counts" (
+  pieces: List<Piece>,
+) {
+  text = pieces.map(piece => piece.text).join("")
+  added = added_by(text) catch _ { return }
+  expect added.size == rows_of(text).size
+}
