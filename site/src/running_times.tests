@@ -83,6 +83,21 @@ test "a wrong answer counts at every limit, whatever its time" {
   expect scores(tab) == "100 30" and range(tab)[0] == "Limits from 400 ms work, with no upper end"
 }
 
+test "a log's time may have an exponent" {
+  set_time_limit(120s)
+  tab = open_tab("/")
+  set_limit(tab, "1 s")
+  for (logged, shown, score) in [
+    ("AC 1.23e+03 ms", "AC→TLE 1,230 ms", "53"),
+    ("AC 9.5e-05 s", "AC 1 ms", "100"),
+    ("AC 1.23e3 ms", "AC→TLE 1,230 ms", "53"),
+    ("WA expected 1e+09, 15 ms", "WA 15 ms", "53"),
+  ] {
+    record_log(tab, 1, ["12-large-bright: {logged}"])
+    expect column(tab, 1)[11] == shown and scores(tab).starts_with("{score} ")
+  }
+}
+
 fn open_time(tab: BrowserTab, test: Int, solution: Int) {
   go_to(tab, "Results")
   select_result(tab, test, solution)
