@@ -137,6 +137,40 @@ test "the first time is taken, whatever it's for" {
   expect read_as("10: AC 1 min 5 s") == "AC 5000" and read_as("10: AC 1 100 ms") == "AC 100"
 }
 
+type Shift = Int where -12 <= it <= 12
+
+// Writes a number of millionths with its point moved left by `shift`, and an exponent that makes up
+// for that.
+fn with_exponent(millionths: u32, shift: Shift, e: Str, plus: Str, width: Size) -> Text {
+  places = 6 + shift
+  digits = if places > 0 {
+    Int(millionths).zero_pad(places + 1)
+  } else {
+    "{millionths}{"0".repeat(-places)}"
+  }
+
+  point = digits.size - max(places, 0)
+  mantissa = if places > 0 { "{digits[..point]}.{digits[point..]}" } else { digits }
+  "{mantissa}{e}{if shift < 0 { "-" } else { plus }}{shift.abs().zero_pad(width)}"
+}
+
+test "a time is the same wherever its point is put, and no piece of another number is taken for it" (
+  millionths: u32,
+  shift: Shift,
+) {
+  (e, plus, width) = each(("e", "+", 2), ("e", "", 1), ("E", "+", 3))
+  number = with_exponent(millionths, shift, e, plus, width)
+  for (unit, per_ms) in [(" ms", 1_000_000), ("s", 1_000), ("초", 1_000)] {
+    expected = "AC {Int(millionths).ceil_div(per_ms)}"
+    expect read_as("10: AC {number}{unit}") == expected
+      and read_as("10: {number}{unit} AC") == expected
+  }
+
+  for other in ["{number},", "{number}", "x{number} ms", "1,5{e}{plus}3 ms", "{number}.5 s"] {
+    expect read_as("10: WA expected {other} 15 ms") == "WA 15"
+  }
+}
+
 type Logged = List<(Verdict, u16?, Bool)> where 1 <= it.size <= 5
 
 test "of several runs, the first failure is kept, with the longest time for that verdict" (
