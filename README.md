@@ -92,8 +92,9 @@ that counts as missing.
 - **A verdict key** replaces a result with one that has no time. "Mark the rest AC" fills only cells
   that are really empty.
 - **A log's line gives its first time** after the test's name, just before the verdict or anywhere
-  after it. That rule has a limit: it can't tell what a time is for. `AC (limit 2 s) 310 ms` is read
-  as 2 s, `AC 1 min 5 s` as 5 s, and `AC 1 100 ms` as 100 ms. Take such words out, or type the time.
+  after it. There, but not in a form, a time may have an exponent, as in `1.23e+03 ms` or `1.23e3 ms`.
+  The rule has a limit: it can't tell what a time is for. `AC (limit 2 s) 310 ms` is read as 2 s,
+  `AC 1 min 5 s` as 5 s, and `AC 1 100 ms` as 100 ms. Take such words out, or type the time.
   `1,5 s` and `3 seconds` aren't times, so the form says how many of the results have one. A line
   with anything else before its verdict, such as the memory used, gives no result and is listed.
 - **Of two runs in one log** with the same verdict, the longer time is kept. A later log replaces the

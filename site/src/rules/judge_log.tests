@@ -120,6 +120,9 @@ test read_as {
   "10: 맞았습니다!! 2020 KB 310 ms"   => "AC 310"
   "10: 1.8초 시간 초과"               => "TLE 1800"
   "10: TLE time=1.2 sec, limit=1 sec" => "TLE 1200"
+  "10: AC 1e3 ms"                     => "AC 1000"
+  "10: AC 4.9e-324 s"                 => "AC 1"
+  "10: AC time-5 ms"                  => "AC 5"
   "10: AC ...5 ms"                    => "AC 5"
   "10: 5 ms"                          => "nothing"
   "10: 5 ms OK, wrong answer"         => "nothing"
@@ -127,7 +130,7 @@ test read_as {
 
 test "a number with no unit, or a piece of one, isn't taken for a time" {
   expect read_as(
-    "10: AC {each("2", "5 subtasks", "256 초과", "1e3 ms", "2m1.5s", "1,5 s", "1.2.3 s")}"
+    "10: AC {each("2", "5 subtasks", "256 초과", "1e+3", "1e+99999 ms", "2m1.5s", "1,5 s", "1.2.3 s")}"
   ) == "AC"
   expect read_log("2s: AC", [TestCase(TestId(1), "2s", Input {})]).results[TestId(1)].timing is none
 }
