@@ -174,6 +174,26 @@ test "O and P are keys for failures, but a log's line that may mean a pass is li
   expect tab.is_visible("No result was found in “{line}”.") and tab.is_disabled("Record 0 results")
 }
 
+test "a pass that goes on to name a failure is listed, with a Korean ending or with no spaces" {
+  tab = open_results()
+  select_result(tab, 2, 5)
+  tab.click("Paste a judge's log")
+  for said in ["OK, 오답입니다", "OK 시간 초과로 종료", "OK WrongAnswer", "OK RuntimeError"] {
+    line = "02-one-lantern: {said}"
+    tab.type("Judge's log", line)
+    expect tab.is_visible("No result was found in “{line}”.")
+      and tab.is_disabled("Record 0 results")
+  }
+
+  for said in ["OK, 3 results read", "OK, 정답입니다"] {
+    tab.type("Judge's log", "02-one-lantern: {said}")
+    expect tab.texts(css(".tally > span")) == ["AC × 1"]
+  }
+
+  tab.click("Cancel")
+  expect scores(tab) == sample_scores
+}
+
 test "the sample's last test is in sight at 1280 × 800, and a sheet that's cut off says so" {
   tab = open_results()
   tab.resize(1280, 800)
