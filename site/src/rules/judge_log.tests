@@ -86,16 +86,61 @@ test "every failure is read, with any of its Korean spaces left out, and undoes 
   gaps: [Bool; 3],
 ) {
   for failure in Failure.all {
-    var korean = ""
-    for i, word in failure.korean.words().list() {
-      korean.add(if gaps[i] { " {word}" } else { word })
-    }
-
-    for named in [failure.code, failure.english, korean] {
+    for named in [failure.code, failure.english, with_gaps(failure.korean, gaps)] {
       expect results_of("10: {named}{aside.text}").map(it => it.1.code) == [failure.code]
       expect results_of("10: {pass.text}{aside.text}, {named}") == []
     }
   }
+}
+
+fn with_gaps(name: Str, gaps: [Bool; 3]) -> Text {
+  var spelled = ""
+  for i, word in name.words().list() {
+    spelled.add(if gaps[i] { " {word}" } else { word })
+  }
+
+  spelled
+}
+
+type Syllable = Int where 0xAC00 <= it <= 0xD7A3
+type Syllables = List<Syllable> where it.size <= 3
+
+fn korean_text(syllables: Syllables) -> Text {
+  syllables.map(it => "{Char.of(it) else panic("a syllable is a character")}").join("")
+}
+
+test "no line that begins with a pass is recorded if it names a failure, however that's joined up" (
+  pass: Pass,
+  aside: Aside,
+  gaps: [Bool; 3],
+  before: Syllables,
+  ending: Syllables,
+) {
+  var names: List<Text> = Failure.all.map(failure => with_gaps(failure.english, gaps))
+  for korean in Failure.all.map(failure => failure.korean) + ["오답"] {
+    names.push("{korean_text(before)}{with_gaps(korean, gaps)}{korean_text(ending)}")
+  }
+
+  for named in names {
+    line = "10: {pass.text}{aside.text}, {named}"
+    for logged in [line, unicode.nfd(line)] { expect log_of(logged).skipped == [logged] }
+  }
+}
+
+// README.md says that other words aren't understood.
+test "a pass stands if what follows is no failure's name, though it starts or ends like one" {
+  said = each(
+    "3 results read",
+    "정답입니다",
+    "시간 3초",
+    "메모리 사용량",
+    "was right",
+    "simple",
+    "r e",
+    "t le",
+    "FAIL",
+  )
+  expect results_of("10: OK, {said}") == [(1, :accepted)]
 }
 
 test "a lone O or P gives no result, since people write those for a pass" (aside: Aside) {
