@@ -226,7 +226,11 @@ a real one by hand.
 - **The smaller set never empties a group,** and keeps a test that fits no group, whose sizes are
   probably wrong. Of two tests that are as useful as each other, it prefers the larger.
 - **A test that a log has as both passed and failed** is recorded as failed. A single line that
-  begins with a pass and goes on to name a failure gives no result, and is listed.
+  begins with a pass and goes on to name a failure gives no result, and is listed. There a failure's
+  Korean name counts whatever is joined to it, as in `OK, 오답입니다`, and its full English name counts
+  without its spaces, as in `OK WrongAnswer`. Other words after a pass, such as `FAIL`, aren't
+  understood, so that line is recorded as AC. With no pass before it, `오답입니다` or `WrongAnswer` gives
+  no result either, and is listed.
 - **In a pasted row with tabs,** a cell that's wholly in quotes may have line breaks and tabs, and two
   quotes inside it stand for one, as a spreadsheet copies them. If a quote opens a cell and is never
   closed, the list is refused. So it is if the quote is closed in the middle of a cell on a later line,

@@ -4,7 +4,7 @@ import ./ids { TestId }
 import ./run { Run, Timing }
 import ./test_case { TestCase, Verdict }
 import ./times { cut_time, is_longer }
-import ./verdict_words { read_verdict }
+import ./verdict_words { has_korean_failure, read_verdict, spell_english_failure }
 
 // `skipped` has the lines that gave no result.
 pub data JudgeLog { results: Map<TestId, Run> = Map(), skipped: List<Text> = [] }
@@ -75,9 +75,12 @@ fn names_a_failure(text: Str) -> Bool {
   words = unicode.split_where(text, c => not unicode.is_word_char(c)).filter(word => word.size > 1)
   for at in 0..words.size {
     if leading_verdict(words[at..]) is some(verdict) and verdict != :accepted { return true }
+    for count in 1..=min(words.size - at, most_words_in_a_verdict) {
+      if spell_english_failure(words[at..at + count]) { return true }
+    }
   }
 
-  false
+  has_korean_failure(words.join(" "))
 }
 
 fn leading_verdict(words: [Str]) -> Verdict? {

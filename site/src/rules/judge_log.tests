@@ -134,6 +134,7 @@ test "a pass stands if what follows is no failure's name, though it starts or en
     "정답입니다",
     "시간 3초",
     "메모리 사용량",
+    "시나리오 답 5",
     "was right",
     "simple",
     "r e",
@@ -142,6 +143,8 @@ test "a pass stands if what follows is no failure's name, though it starts or en
   )
   expect results_of("10: OK, {said}") == [(1, :accepted)]
 }
+
+expect log_of("10: 오답입니다\n10: WrongAnswer").skipped.size == 2
 
 test "a lone O or P gives no result, since people write those for a pass" (aside: Aside) {
   line = "10: {each("O", "o", "P", "p", "O!", "P E")}{aside.text}"
