@@ -1,6 +1,12 @@
 // A log's form and a time's form, while another tab changes the tests that they'd record on.
+import json
 import test_tabs { BrowserTab, css, open_tab }
-import ./steps { column, go_to, select_result, set_limit }
+import ./rules/bank { Bank }
+import ./rules/ids { ProblemId }
+import ./rules/problem { Problem }
+import ./rules/sample { sample_problem }
+import ./rules/test_case { Input }
+import ./steps { add_test, column, go_to, open_problem, select_result, set_limit }
 
 with test_tabs
 
@@ -69,4 +75,94 @@ test "a time is refused if its test has a new input, even with the same verdict 
   tab.click("Save time")
   expect complaint(tab) == "12-large-bright has a new input or size. {out_of_date}"
   expect tab.value("Time") == "900 ms" and column(other, 1)[11] == "AC"
+}
+
+// What another tab may do to 12-large-bright, and whether a result for it is still good afterward.
+table Meddling             | is_harmless: Bool {
+  new_text                 | false
+  new_size                 | false
+  new_test_in_its_name     | false
+  its_name_to_another_test | false
+  filled_in_size           | true
+  respelled_name           | true
+  pin                      | true
+  new_text_elsewhere       | true
+}
+
+fn meddle(edit problem: Problem, meddling: Meddling) {
+  (test, other) = (copy problem.tests[11], copy problem.tests[0])
+  var input = copy test.input
+  match meddling {
+    :new_text | :new_test_in_its_name => input.text = "gen 2"
+    :new_size => input.sizes[problem.dimensions[1].id] = 199_999
+    :filled_in_size => input.sizes[problem.add_dimension("max A")] = 9
+    else => {}
+  }
+
+  problem.change_test(
+    test,
+    if meddling == :respelled_name { "12-LARGE-bright" } else { test.name },
+    input,
+  )
+  match meddling {
+    :new_test_in_its_name => {
+      problem.remove_test(test.id, [])
+      problem.add_test("12-LARGE-bright", input)
+    }
+    :its_name_to_another_test => {
+      problem.change_test(test, "old", input)
+      problem.change_test(other, test.name, other.input)
+    }
+    :pin => problem.pin_test(test.id, true)
+    :new_text_elsewhere => problem.change_test(other, other.name, Input { ..other.input, text: "" })
+    else => {}
+  }
+
+  problem.accept_missing(problem.solutions[0].id)
+}
+
+test "whatever another tab does, heard or not, no form records on an input but the one it opened on" {
+  set_time_limit(120s)
+  (meddling, is_log, is_heard) = (each(Meddling.all), each(true, false), each(true, false))
+  var problem = sample_problem(ProblemId(1))
+  (first_text, model) = (copy problem.tests[11].input.text, problem.solutions[0].id)
+  tab = open_problem(problem)
+  go_to(tab, "Results")
+  select_result(tab, 12, 1)
+  tab.click(if is_log { "Paste a judge's log" } else { "Type a time" })
+  if is_log {
+    tab.type("Judge's log", "12-large-bright: AC 900 ms")
+  } else {
+    tab.type("Time", "900 ms")
+  }
+
+  meddle(edit problem, meddling)
+  tab.store(
+    :unsent,
+    "bank",
+    json.encode(Bank { problems: [problem], last_id: 1 }),
+    is_heard: is_heard,
+  )
+  tab.click(css("dialog button.primary"))
+
+  saved = json.decode<Bank>(tab.stored(:unsent, "bank") else panic("it was saved")).problems[0]
+  timed = saved.tests.filter(test => test.time_of(model) == 900)
+
+  // Only a log that has heard of the new names goes by them.
+  if meddling.is_harmless or (meddling == :its_name_to_another_test and not (is_log and is_heard)) {
+    expect timed.map(test => test.input.text) == [first_text] and tab.count(css("dialog")) == 0
+  } else {
+    expect saved == problem and not complaint(tab).is_empty()
+  }
+}
+
+test "a log is recorded on a test that came after it opened, unless that has changed since" {
+  (tab, other) = (open_tab("/"), open_tab("/"))
+  paste_log(tab, "13-late: WA")
+  go_to(other, "Tests")
+  add_test(other, "13-late", "5", "2")
+  is_changed = each(true, false)
+  if is_changed { edit_test(other, "13-late", "N =", "6") }
+  tab.click("Record 1 result")
+  expect column(other, slow_input)[12] == if is_changed { "?" } else { "WA" }
 }
