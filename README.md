@@ -142,12 +142,13 @@ problem's present limit.
 | Recording and editing | Where |
 |-|-|
 | Recording results changes only the cells that were named, each to the last verdict and time given for it. | problem_results.stet |
-| Typing a time changes one cell and keeps its verdict. It's refused if that verdict or time has changed meanwhile. | problem_results.stet |
+| Typing a time changes one cell and keeps its verdict. It's refused if that verdict or time, or the test's input or a recorded size, has changed meanwhile. | problem_results.stet |
+| A judge's log is refused, with nothing recorded, if the limit, or the input or a recorded size of a test that it's for, isn't what the form saw. So it is if one of its names has passed to a test with another input. It's refused for nothing else, unless its test or solution is gone. That each form keeps what it saw when it opened is only tested. | problem_results.stet |
 | "Mark the rest AC" fills just the empty cells of its column, and counts them, so it never hides a failure. Clearing a column, or deleting a solution, empties that column and no other. | problem_results.stet, problem.stet |
 | Changing a test's input or one of its recorded sizes clears its verdicts and times, and no other test's. Renaming it or filling in a size keeps them. | test_case.stet, problem.stet |
 | Nothing else changes a result, a time or an input, apart from deleting its test. A new test or solution starts with no results. | problem.stet |
 | The groups change only when you change a group, or remove a size, which lifts the limits on it. The solutions change only when you change a solution or delete a group. Adding a problem leaves the others as they were. | problem.stet, bank.stet |
-| Editing a test, a group, a solution or a problem's name and sizes never overwrites a value that has changed since the form opened. A judge's log has no such check. | problem.stet, bank.stet |
+| Editing a test, a group, a solution or a problem's name and sizes never overwrites a value that has changed since the form opened. | problem.stet, bank.stet |
 
 | Deleting tests | Where |
 |-|-|
@@ -208,7 +209,7 @@ The rest is only tested:
 - Which names count as blank or as the same, and that any other is accepted.
 - That the list of sizes is saved as it was typed, and that an edit of a test, a solution or a problem
   which is up to date isn't refused.
-- Reading sizes, times, logs and lists.
+- Reading sizes, times, logs and lists, and the rule for typing `WA`.
 - The rest of what the page draws and does, including Undo, saving, that a refused change leaves
   nothing behind, and two tabs at once. The largest problem that's tested has 200 tests and 20
   solutions.
@@ -246,6 +247,11 @@ a real one by hand.
 - **A form is out of date** if another tab has edited, deleted or undone its record, or a size that
   it would rename or keep. A group's limit on a size that's gone is just left out. Undo never frees
   an id, so a form can't land on a record that was added later.
+- **A log or a time is out of date** if a test that it would record on has another input or recorded
+  size than when the form opened, and a log is if the limit is different too. The form says why and
+  keeps its text, and nothing is recorded. Changes to other tests don't matter, and nor does filling in
+  a size, or a change that has been changed back. A test that's added while a log's form is open is
+  held to the input that it came with, or to that of the test which had its name.
 
 ## The code
 

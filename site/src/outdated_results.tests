@@ -41,6 +41,10 @@ test "a log is refused whole if one of its tests has a new input, and the form k
 
   expect tab.value("Judge's log") == log
   expect column(other, slow_input)[9..11] == ["AC", "?"]
+  tab.click("Cancel")
+  paste_log(tab, log)
+  tab.click("Record 2 results")
+  expect column(other, slow_input)[9..11] == ["WA", "AC"]
 }
 
 test "a log is refused if the limit has changed" {

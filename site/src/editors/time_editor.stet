@@ -1,5 +1,5 @@
 // Gives one result a time, or changes its time.
-import ../rules/ids { SolutionId, TestId }
+import ../rules/ids { SolutionId }
 import ../rules/problem { Problem }
 import ../rules/run { Run }
 import ../rules/solution { Solution }
@@ -8,7 +8,7 @@ import ../rules/times { examples, read_time, time_text }
 import ../rules/wording { run_text }
 import ./form_dialog { FormDialog, submit }
 
-fn save_time(test: TestId, solution: SolutionId, seen: Run, typed: Str) -> Text? {
+fn save_time(test: TestCase, solution: SolutionId, seen: Run, typed: Str) -> Text? {
   time =
     read_time(typed) else return "The time has to be a number with its unit, such as {examples}."
   submit(problem => problem.set_time(test, solution, seen, time))
@@ -22,7 +22,7 @@ pub view TimeEditor(problem: Problem, test: TestCase, solution: Solution, seen: 
     title="Time of {solution.name} on {test.name}"
     accept="Save time"
     complaint={@complaint}
-    on.submit={@complaint = save_time(test.id, solution.id, seen, @typed)}
+    on.submit={@complaint = save_time(test, solution.id, seen, @typed)}
   >
     <p class="muted">"Recorded as {run_text(seen, problem.time_limit)}"</p>
     <label>

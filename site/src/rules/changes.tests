@@ -119,7 +119,7 @@ fn apply(edit problem: Problem, change: Change) {
     :record(test, solution, verdict, time) =>
       problem.record(test_at(was, test), solution_at(was, solution), verdict, time: time)
     :set_time(test, solution, stale_run, time) => problem.set_time(
-      test_at(was, test),
+      was.tests.get(test) else stale_test,
       solution_at(was, solution),
       was.tests.get(test)?.run_of(solution_at(was, solution)) else stale_run,
       time,

@@ -6,7 +6,7 @@ import ./catches { Catch }
 import ./group { Group, Points }
 import ./hardest
 import ./ids { DimensionId, GroupId, ProblemId, SolutionId, TestId }
-import ./names { are_fit_names, free_name, is_blank_name }
+import ./names { are_fit_names, free_name, is_blank_name, is_same_name }
 import ./refusal { Refusal }
 import ./run { Run, Timing }
 import ./scoring
@@ -65,6 +65,7 @@ pub type Problem {
     remove_solution,
     record,
     record_all,
+    record_log,
     set_time,
     accept_missing,
     clear_results,

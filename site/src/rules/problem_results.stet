@@ -111,11 +111,55 @@ pub fn Problem.record_all(edit self, entries: [Entry]) {
   }
 }
 
-// Gives a result a time, unless its verdict or its time isn't what was `seen` when the form opened.
-pub fn Problem.set_time(edit self, test: TestId, solution: SolutionId, seen: Run, time: Time) {
+// Whether a test has the input that it had when it was `seen`. A log knows a test by its name, so
+// it must also have the input of the test that had that name then.
+spec fn is_as_seen(test: TestCase, seen: [TestCase]) -> Bool {
+  seen.first_where(it => it.id == test.id) is some(itself)
+    and not test.input.differs_from(itself.input)
+    and if seen.find_where(it => is_same_name(it.name, test.name)) is some(at) { not test.input.differs_from(seen[at].input) }
+}
+
+// Records a judge's log, unless the limit, or the input of a test that it's for, isn't what was
+// `seen` when the form opened.
+pub fn Problem.record_log(edit self, entries: [Entry], seen: [TestCase], seen_limit: TimeLimit?) {
+  spec is_up_to_date = old @time_limit == seen_limit and every entry in entries {
+    any test in old @tests { test.id == entry.test and is_as_seen(test, seen) }
+  }
+
+  claim succeeds == (is_up_to_date and every entry in entries { (old self).has_solution(entry.solution) })
+  claim if not is_up_to_date { identical(self, old self) }
+  claim identical(self, Problem { ..old self, tests: @tests })
+  claim differ_only_in_cells(@tests, old @tests, entries)
+  claim if succeeds { are_recorded(entries, @tests, seen_limit) }
+
+  // No result lands on an input that the form hasn't seen.
+  claim every i, test in @tests {
+    every solution: SolutionId {
+      test.run_of(solution) == (old @tests)[i].run_of(solution)
+        or any earlier in seen { earlier.id == test.id and not test.input.differs_from(earlier.input) }
+    }
+  }
+
+  if @time_limit != seen_limit { fail Refusal.outdated_limit }
+  seen_names = seen.map(it => unicode.name_key(it.name))
+  for entry in entries {
+    test = @tests[@position_of_test(entry.test)]
+    itself = seen.first_where(it => it.id == test.id) else fail Refusal.outdated_input(test.name)
+    if test.input.differs_from(itself.input)
+      or (seen_names.find(unicode.name_key(test.name)) is some(at) and test.input.differs_from(seen[at].input)) {
+      fail Refusal.outdated_input(test.name)
+    }
+  }
+
+  @record_all(entries)
+}
+
+// Gives a result a time, unless the test's input, or the result's verdict or time, isn't what was seen when the form opened.
+pub fn Problem.set_time(edit self, test: TestCase, solution: SolutionId, seen: Run, time: Time) {
   claim succeeds
     == ((old self).has_solution(solution) and any earlier in old @tests {
-      earlier.id == test
+      earlier.id == test.id
+        and not earlier.input.differs_from(test.input)
         and earlier.results.get(solution) == seen.verdict
         and earlier.time_of(solution) == seen.time()
     })
@@ -126,7 +170,7 @@ pub fn Problem.set_time(edit self, test: TestId, solution: SolutionId, seen: Run
   claim if succeeds {
     every i, earlier in old @tests {
       @tests[i].run_of(solution)
-        == if earlier.id == test {
+        == if earlier.id == test.id {
           some(Run { verdict: seen.verdict, timing: :took(time) })
         } else {
           earlier.run_of(solution)
@@ -134,9 +178,11 @@ pub fn Problem.set_time(edit self, test: TestId, solution: SolutionId, seen: Run
     }
   }
 
-  run = @tests[@position_of_test(test)].run_of(solution) else fail Refusal.gone
+  current = @tests[@position_of_test(test.id)]
+  if current.input.differs_from(test.input) { fail Refusal.outdated_input(current.name) }
+  run = current.run_of(solution) else fail Refusal.gone
   if run.verdict != seen.verdict or run.time() != seen.time() { fail Refusal.outdated }
-  @record(test, solution, seen.verdict, time: time)
+  @record(test.id, solution, seen.verdict, time: time)
 }
 
 // Most results are passes, so it's quickest to record the failures and then accept the rest.

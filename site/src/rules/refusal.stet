@@ -8,9 +8,13 @@ pub type Refusal =
   | bad_line(number: Int, reason: Text)
   | gone
   | outdated
+  | outdated_input(test: Text)
+  | outdated_limit
   | unwarned_loss
   | unwarned_joint_loss
   | out_of_ids
+
+const out_of_date = "Another tab has changed this since you opened it. Cancel, and open it again."
 
 Refusal is Shown {
   fn text(self) -> Text {
@@ -20,7 +24,9 @@ Refusal is Shown {
       :name_taken(name) => "The name “{name}” is already taken."
       :bad_line(number, reason) => "Line {number}: {reason}"
       :gone => "That has been deleted, perhaps in another tab."
-      :outdated => "Another tab has changed this since you opened it. Cancel, and open it again."
+      :outdated => out_of_date
+      :outdated_input(test) => "{test} has a new input or size. {out_of_date}"
+      :outdated_limit => "The time limit is new. {out_of_date}"
       :unwarned_loss => "The results have changed meanwhile, so the test wasn't deleted."
       :unwarned_joint_loss => "The results have changed meanwhile, so no test was deleted."
       :out_of_ids => "This problem has run out of ids, so nothing can be added to it."
