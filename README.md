@@ -180,7 +180,7 @@ The proofs stop at these points:
   draws the answer, is only tested.
 - The warning and the smaller set protect only what's caught at the present limit, and the last TLE
   that counts as missing. A test that would be the only one to catch a solution at another limit may
-  still go with no warning, as by a slow pass, or by the later of two such TLEs.
+  still go with no warning, as by a slow pass, or by a TLE that ran longer than the one that's left.
 - Undo puts back a whole earlier version, so the rules about changes don't cover it. It can take away
   a test or a result with no warning.
 - Those about files assume that the browser's JSON parser reads what Stet's would.
@@ -251,7 +251,7 @@ a real one by hand.
   size than when the form opened, and a log is if the limit is different too. The form says why and
   keeps its text, and nothing is recorded. Changes to other tests don't matter, and nor does filling in
   a size, or a change that has been changed back. A test that's added while a log's form is open is
-  held to the input that it came with, or to that of the test which had its name.
+  held to the input that it came with, and to that of any test which had its name.
 
 ## The code
 

@@ -9,7 +9,12 @@ import ../rules/wording { listed }
 import ../screens/parts { VerdictMark }
 import ./form_dialog { FormDialog, submit }
 
-fn save_log(solution: SolutionId, log: JudgeLog, seen: [TestCase], seen_limit: TimeLimit?) -> Text? {
+fn save_log(
+  solution: SolutionId,
+  log: JudgeLog,
+  seen: [TestCase],
+  seen_limit: TimeLimit?,
+) -> Text? {
   entries =
     log.results.map((test, run) => Entry { test, solution, verdict: run.verdict, time: run.time() })
   submit(problem => problem.record_log(entries, seen, seen_limit))

@@ -1,5 +1,6 @@
-// Cuts a pasted list into rows. A spreadsheet puts tabs between its cells, and quotes round one that
-// has a line break or a quote. A CSV reader won't do, since other lines and cells stay as typed.
+// Cuts a pasted list into rows. A spreadsheet puts tabs between its cells, and quotes round one
+// that has a line break or a quote. A CSV reader won't do, since other lines and cells stay as
+// typed.
 
 // A row with no tabs is `spaced`. One with an `unclosed` quote runs to the end of the list.
 pub type RowText = spaced(Text) | tabbed(List<Text>) | unclosed
@@ -13,12 +14,12 @@ pub fn rows_of(pasted: Str) -> List<Row> {
   lines = pasted.lines().map(line => "{line}\n").join("")
   var rows = List<Row>(), rest = lines[..], line_number = 1
   while rest.cut('\n') is (line, some(later)) {
-    (text, after) =
-      if line.has('\t') or starts_with_quoted_cell(rest) {
-        cut_tabbed_row(rest)
-      } else {
-        (RowText.spaced(line), later)
-      }
+    (text, after) = if line.has('\t') or starts_with_quoted_cell(rest) {
+      cut_tabbed_row(rest)
+    } else {
+      (RowText.spaced(line), later)
+    }
+
     if not line.is_blank() { rows.push(Row { line_number, text }) }
     line_number += rest[..rest.size - after.size].bytes.count(byte => byte == '\n')
     rest = after

@@ -461,7 +461,7 @@ pub fn Problem.remove_test(edit self, id: TestId, warned: [Catch]) {
       or catches.is_covered(test, @tests, @groups, @solutions, @time_limit, warned)
   }
 
-  _ = @position_of_test(id)
+  if not @tests.any(test => test.id == id) { fail Refusal.gone }
   _ = @remove_tests(Set.of([id]), warned) catch _ { fail Refusal.unwarned_loss }
 }
 

@@ -116,7 +116,9 @@ pub fn Problem.record_all(edit self, entries: [Entry]) {
 spec fn is_as_seen(test: TestCase, seen: [TestCase]) -> Bool {
   seen.first_where(it => it.id == test.id) is some(itself)
     and not test.input.differs_from(itself.input)
-    and if seen.find_where(it => is_same_name(it.name, test.name)) is some(at) { not test.input.differs_from(seen[at].input) }
+    and if seen.find_where(it => is_same_name(it.name, test.name)) is some(at) {
+      not test.input.differs_from(seen[at].input)
+    }
 }
 
 // Records a judge's log, unless the limit, or the input of a test that it's for, isn't what was
@@ -126,7 +128,8 @@ pub fn Problem.record_log(edit self, entries: [Entry], seen: [TestCase], seen_li
     any test in old @tests { test.id == entry.test and is_as_seen(test, seen) }
   }
 
-  claim succeeds == (is_up_to_date and every entry in entries { (old self).has_solution(entry.solution) })
+  claim succeeds
+    == (is_up_to_date and every entry in entries { (old self).has_solution(entry.solution) })
   claim if not is_up_to_date { identical(self, old self) }
   claim identical(self, Problem { ..old self, tests: @tests })
   claim differ_only_in_cells(@tests, old @tests, entries)
@@ -135,8 +138,9 @@ pub fn Problem.record_log(edit self, entries: [Entry], seen: [TestCase], seen_li
   // No result lands on an input that the form hasn't seen.
   claim every i, test in @tests {
     every solution: SolutionId {
-      test.run_of(solution) == (old @tests)[i].run_of(solution)
-        or any earlier in seen { earlier.id == test.id and not test.input.differs_from(earlier.input) }
+      test.run_of(solution) == (old @tests)[i].run_of(solution) or any earlier in seen {
+        earlier.id == test.id and not test.input.differs_from(earlier.input)
+      }
     }
   }
 
@@ -146,7 +150,8 @@ pub fn Problem.record_log(edit self, entries: [Entry], seen: [TestCase], seen_li
     test = @tests[@position_of_test(entry.test)]
     itself = seen.first_where(it => it.id == test.id) else fail Refusal.outdated_input(test.name)
     if test.input.differs_from(itself.input)
-      or (seen_names.find(unicode.name_key(test.name)) is some(at) and test.input.differs_from(seen[at].input)) {
+        or (seen_names.find(unicode.name_key(test.name)) is some(at)
+          and test.input.differs_from(seen[at].input)) {
       fail Refusal.outdated_input(test.name)
     }
   }
@@ -154,7 +159,8 @@ pub fn Problem.record_log(edit self, entries: [Entry], seen: [TestCase], seen_li
   @record_all(entries)
 }
 
-// Gives a result a time, unless the test's input, or the result's verdict or time, isn't what was seen when the form opened.
+// Gives a result a time, unless the test's input, or the result's verdict or time, isn't what was
+// seen when the form opened.
 pub fn Problem.set_time(edit self, test: TestCase, solution: SolutionId, seen: Run, time: Time) {
   claim succeeds
     == ((old self).has_solution(solution) and any earlier in old @tests {
