@@ -17,8 +17,6 @@ const config = site.Config { base: "./" }
 
 // No handler passes on a warning about deleting a test unless the person has said yes to a
 // question.
-claim before Problem.remove_test(_, _, warned) { warned.is_empty() or dialog.confirm returned true }
-
 claim before Problem.remove_tests(_, _, warned) {
   warned.is_empty() or dialog.confirm returned true
 }

@@ -110,7 +110,7 @@ fn meddle(edit problem: Problem, meddling: Meddling) {
   )
   match meddling {
     :new_test_in_its_name => {
-      problem.remove_test(test.id, [])
+      problem.remove_tests(:one(test), [])
       problem.add_test("12-LARGE-bright", input)
     }
     :its_name_to_another_test => {

@@ -3,7 +3,7 @@ import ./findings { findings }
 import ./group { Group, Points }
 import ./ids { DimensionId, GroupId, ProblemId, SolutionId, TestId }
 import ./names
-import ./problem { NamedDimension, Problem }
+import ./problem { Deletion, NamedDimension, Problem }
 import ./problem_file { read_problem, write }
 import ./report { assess }
 import ./run { Run }
@@ -80,6 +80,10 @@ fn amounts_in(problem: Problem, drawn: Amounts) -> Map<DimensionId, Amount> {
   Map.of(drawn, ((at, amount)) => (dimension_at(problem, at), amount))
 }
 
+fn remove_warned(edit problem: Problem, deletion: Deletion) {
+  problem.remove_tests(deletion, problem.losses(deletion.ids()))
+}
+
 fn apply(edit problem: Problem, change: Change) {
   was = copy problem
   match change {
@@ -108,12 +112,9 @@ fn apply(edit problem: Problem, change: Change) {
       name.typed,
       Input { sizes: amounts_in(was, sizes), text },
     )
-    :remove_test(at) =>
-      problem.remove_test(test_at(was, at), was.losses(Set.of([test_at(was, at)])))
-    :remove_tests(first, second) => {
-      ids = Set.of([test_at(was, first), test_at(was, second)])
-      _ = problem.remove_tests(ids, was.losses(ids))
-    }
+    :remove_test(at) => remove_warned(edit problem, :one(was.tests.get(at) else stale_test))
+    :remove_tests(first, second) =>
+      remove_warned(edit problem, :ticked(Set.of([test_at(was, first), test_at(was, second)])))
     :pin_test(at, is_pinned) => problem.pin_test(test_at(was, at), is_pinned)
     :trim => _ = problem.trim(was.tests.map(test => test.id))
     :record(test, solution, verdict, time) =>

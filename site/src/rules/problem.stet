@@ -1,5 +1,5 @@
 // One contest problem, and every change that can be made to it. Those that record results are in
-// problem_results.stet.
+// problem_results.stet, and those that delete tests are in problem_deleting.stet.
 import json { Json }
 import unicode
 import ./catches { Catch }
@@ -15,6 +15,7 @@ import ./test_case { Amount, Input, TestCase, Verdict, has_id, have_own_ids }
 import ./times { Time, TimeLimit }
 import ./trimming
 
+part problem_deleting
 part problem_results
 part problem_soundness
 
@@ -47,8 +48,8 @@ pub type Problem {
   claim every method { @last_id >= old @last_id }
   // Whatever a file has said about an id, a group or a size that's added later starts afresh.
   claim every method { @adds_only_fresh_records_to(old self) }
-  // There's no way round the checks that these three make before they delete a test.
-  claim every method except [remove_test, remove_tests, trim] {
+  // There's no way round the checks that these two make before they delete a test.
+  claim every method except [remove_tests, trim] {
     every test in old @tests { has_id(@tests, test.id) }
   }
   // A solution's score and its due change with these, so nothing else may touch them.
@@ -382,239 +383,6 @@ pub fn Problem.change_test(edit self, seen: TestCase, typed: Str, input: Input) 
   others = @tests.filter(other => other.id != seen.id)
   @tests[at].name = free_name(typed, others.map(other => other.name))
   @tests[at].set_input(input)
-}
-
-pub fn Problem.sole_catches(self, at: Size) -> List<Catch> {
-  require at < @tests.size
-
-  // It's no false alarm: without this test, nothing catches that solution, in that group or at all.
-  claim every lost in result {
-    @tests[at].catches(lost.solution, @time_limit)
-      and if lost.group is some(id) {
-        any group in @groups {
-          group.id == id
-            and group.may_hold(@tests[at])
-            and scoring.outcome(@tests.without(at), group, lost.solution, @time_limit) != :failed
-        }
-      } else {
-        every other in @tests.without(at) { not other.catches(lost.solution, @time_limit) }
-      }
-  }
-
-  catches.sole_catches(
-    @tests[at..at + 1],
-    @tests[..at] + @tests[at + 1..],
-    @groups,
-    @solutions,
-    @time_limit,
-  )
-}
-
-// Deletes a test, unless that would lose a catch that isn't among those the person was `warned` of.
-pub fn Problem.remove_test(edit self, id: TestId, warned: [Catch]) {
-  spec before = old self
-  claim succeeds
-    == (has_id(before.tests, id) and before.losses(Set.of([id])).all(lost => warned.has(lost)))
-
-  claim if fails { identical(self, old self) }
-  claim if succeeds {
-    identical(@tests, (old @tests).filter(test => test.id != id))
-  }
-
-  // No solution gets through a group that it used to fail, without a warning that says so.
-  claim every solution in @solutions {
-    every group in @groups {
-      scoring.outcome(old @tests, group, solution.id, @time_limit) != :failed
-        or scoring.outcome(@tests, group, solution.id, @time_limit) == :failed
-        or warned.has(Catch { solution: solution.id, group: group.id })
-    }
-  }
-
-  // Nor does a catch go without one, if it would be a group's last once the sizes are filled in.
-  claim every test in old @tests {
-    every measured: TestCase {
-      every solution in @solutions {
-        every group in @groups {
-          if succeeds
-              and test.id == id
-              and test.catches(solution.id, @time_limit)
-              and not measured.input.differs_from(test.input)
-              and group.holds(measured) {
-            scoring.outcome(@tests, group, solution.id, @time_limit) == :failed
-              or warned.has(Catch { solution: solution.id, group: group.id })
-          }
-        }
-      }
-    }
-  }
-
-  // Nor does the last evidence against a solution go without one.
-  claim every solution in @solutions {
-    (old @tests).any(test => test.catches(solution.id, @time_limit))
-        == @tests.any(test => test.catches(solution.id, @time_limit))
-      or warned.has(Catch { solution: solution.id, group: none })
-  }
-
-  // Nor does the last test that shows a mistake, even by a TLE that counts as missing.
-  claim every test in old @tests {
-    has_id(@tests, test.id)
-      or catches.is_covered(test, @tests, @groups, @solutions, @time_limit, warned)
-  }
-
-  if not @tests.any(test => test.id == id) { fail Refusal.gone }
-  _ = @remove_tests(Set.of([id]), warned) catch _ { fail Refusal.unwarned_loss }
-}
-
-// The catches that would be lost if these tests all went, or may be, by a TLE that counts as
-// missing. Two tests that cover for each other have no sole catch apart, and may have one together.
-pub fn Problem.losses(self, ids: Set<TestId>) -> List<Catch> {
-  spec left = @tests.filter(test => not ids.has(test.id))
-  claim every test in @tests {
-    every solution in @solutions {
-      every group in @groups {
-        if ids.has(test.id) and test.catches(solution.id, @time_limit) and group.may_hold(test) {
-          scoring.outcome(left, group, solution.id, @time_limit) == :failed
-            or result.has(Catch { solution: solution.id, group: group.id })
-        }
-      }
-    }
-  }
-
-  claim every test in @tests {
-    not ids.has(test.id) or catches.is_covered(test, left, @groups, @solutions, @time_limit, result)
-  }
-
-  // It's no false alarm: one of them has the last such TLE, or catches that solution, and nothing
-  // that's left would.
-  claim every lost in result {
-    any test in @tests {
-      ids.has(test.id)
-        and (catches.is_last_catch(lost, test, left, @groups, @time_limit)
-          or catches.is_last_tle(lost, test, left, @groups, @time_limit))
-    }
-  }
-
-  catches.losses(
-    @tests.filter(test => ids.has(test.id)),
-    @tests.filter(test => not ids.has(test.id)),
-    @groups,
-    @solutions,
-    @time_limit,
-  )
-}
-
-// Deletes all of these tests, or none if that would lose a catch that the person wasn't `warned`
-// of. Returns how many went, since another tab may have deleted some already.
-pub fn Problem.remove_tests(edit self, ids: Set<TestId>, warned: [Catch]) -> Int {
-  claim succeeds == (old self).losses(ids).all(lost => warned.has(lost))
-  claim if fails { identical(self, old self) }
-
-  // They all go, and the others are as they were, in the same order.
-  claim if succeeds {
-    identical(self, Problem { ..old self, tests: @tests })
-      and identical(@tests, (old @tests).filter(test => not ids.has(test.id)))
-      and result == old @tests.size - @tests.size
-  }
-
-  // No solution gets through a group that it used to fail, without a warning that says so.
-  claim every solution in @solutions {
-    every group in @groups {
-      scoring.outcome(old @tests, group, solution.id, @time_limit) != :failed
-        or scoring.outcome(@tests, group, solution.id, @time_limit) == :failed
-        or warned.has(Catch { solution: solution.id, group: group.id })
-    }
-  }
-
-  // Nor does a catch go without one, if it would be a group's last once the sizes are filled in.
-  claim every test in old @tests {
-    every measured: TestCase {
-      every solution in @solutions {
-        every group in @groups {
-          if succeeds
-              and ids.has(test.id)
-              and test.catches(solution.id, @time_limit)
-              and not measured.input.differs_from(test.input)
-              and group.holds(measured) {
-            scoring.outcome(@tests, group, solution.id, @time_limit) == :failed
-              or warned.has(Catch { solution: solution.id, group: group.id })
-          }
-        }
-      }
-    }
-  }
-
-  // Nor does the last evidence against a solution go without one.
-  claim every solution in @solutions {
-    (old @tests).any(test => test.catches(solution.id, @time_limit))
-        == @tests.any(test => test.catches(solution.id, @time_limit))
-      or warned.has(Catch { solution: solution.id, group: none })
-  }
-
-  // Nor does the last test that shows a mistake, even by a TLE that counts as missing.
-  claim every test in old @tests {
-    has_id(@tests, test.id)
-      or catches.is_covered(test, @tests, @groups, @solutions, @time_limit, warned)
-  }
-
-  if not @losses(ids).all(lost => warned.has(lost)) { fail Refusal.unwarned_joint_loss }
-  count = @tests.size
-  @tests.retain(test => not ids.has(test.id))
-  count - @tests.size
-}
-
-// Deletes those of the `unwanted` tests that no score depends on, and returns how many that was.
-pub fn Problem.trim(edit self, unwanted: [TestId]) -> Int {
-  claim every solution in @solutions {
-    scoring.score(@tests, @groups, solution.id, @time_limit)
-      == scoring.score(old @tests, old @groups, solution.id, @time_limit)
-  }
-
-  claim identical(self, Problem { ..old self, tests: @tests })
-  claim result == old @tests.size - @tests.size
-
-  // The tests that are left are as they were, in the same order.
-  claim identical(@tests, (old @tests).filter(test => has_id(@tests, test.id)))
-
-  // It deletes no test that wasn't asked for, or that has been pinned since it was proposed.
-  claim every test in old @tests {
-    has_id(@tests, test.id) or (unwanted.has(test.id) and not test.is_pinned)
-  }
-
-  // An unwanted test is left only if it's needed.
-  claim every test in @tests {
-    not unwanted.has(test.id) or trimming.is_needed(test, @tests, @groups, @solutions, @time_limit)
-  }
-
-  claim hardest.keeps_hardest(@tests, old @tests, @groups, @solutions)
-  claim trimming.has_same_outcomes(@tests, old @tests, @groups, @solutions, @time_limit)
-  claim every test in old @tests {
-    has_id(@tests, test.id) or trimming.is_spent(test, old @tests, @groups, @solutions, @time_limit)
-  }
-
-  // It gives no warning, so it mustn't delete the last evidence against any solution.
-  claim every solution in @solutions {
-    @tests.any(test => test.catches(solution.id, @time_limit))
-      == (old @tests).any(test => test.catches(solution.id, @time_limit))
-  }
-
-  claim every test in old @tests {
-    has_id(@tests, test.id)
-      or catches.is_covered(test, @tests, @groups, @solutions, @time_limit, [])
-  }
-
-  // Nor may it delete a test that some group may yet turn out to need.
-  claim every test in old @tests { has_id(@tests, test.id) or trimming.is_placed(test, @groups) }
-
-  count = @tests.size
-  @tests = trimming.trim(@tests, unwanted, @groups, @solutions, @time_limit)
-  prove every test in old @tests {
-    has_id(@tests, test.id)
-      or catches.is_covered(test, @tests, @groups, @solutions, @time_limit, [])
-  } by {
-    trimming.spent_tests_are_covered(test, @tests, old @tests, @groups, @solutions, @time_limit)
-  }
-
-  count - @tests.size
 }
 
 pub fn Problem.pin_test(edit self, id: TestId, is_pinned: Bool) {

@@ -81,19 +81,19 @@ test "a group moves to just before another, or to the end" {
 test "the only test that catches a mistake in a group isn't deleted without a warning" {
   var problem = sample_problem(ProblemId(1))
   (bright, overflow, off_by_one) =
-    (problem.tests[7].id, problem.solutions[3].id, problem.solutions[4].id)
+    (copy problem.tests[7], problem.solutions[3].id, problem.solutions[4].id)
   lost = [overflow, off_by_one].map(solution => Catch { solution, group: problem.groups[2].id })
   expect problem.sole_catches(7) == lost[..1]
-  expect problem.remove_test(bright, []) fails Refusal.unwarned_loss
-  expect problem.remove_test(bright, lost[1..]) fails Refusal.unwarned_loss
-  problem.remove_test(bright, lost[..1])
+  expect problem.remove_tests(:one(bright), []) fails Refusal.unwarned_loss
+  expect problem.remove_tests(:one(bright), lost[1..]) fails Refusal.unwarned_loss
+  problem.remove_tests(:one(bright), lost[..1])
   expect problem.tests.size == 11
 }
 
 test "of two tests that catch the same mistake, the second to go needs a warning" {
   var problem = sample_problem(ProblemId(1))
-  problem.remove_test(problem.tests[4].id, [])
-  expect problem.remove_test(problem.tests[4].id, []) fails Refusal.unwarned_loss
+  problem.remove_tests(:one(problem.tests[4]), [])
+  expect problem.remove_tests(:one(problem.tests[4]), []) fails Refusal.unwarned_loss
 }
 
 test "a test that fits no group can still be the only one to catch a mistake" {
@@ -122,17 +122,17 @@ test "two tests that cover for each other don't go together without a warning" {
   twins = Set.of(problem.tests[4..6].map(test => test.id))
   lost = problem.losses(twins)
   expect lost == [Catch { solution: problem.solutions[2].id, group: problem.groups[1].id }]
-  expect problem.remove_tests(twins, []) fails Refusal.unwarned_joint_loss
+  expect problem.remove_tests(:ticked(twins), []) fails Refusal.unwarned_joint_loss
   expect problem == sample_problem(ProblemId(1))
-  expect problem.remove_tests(twins, lost) == 2
+  expect problem.remove_tests(:ticked(twins), lost) == 2
 }
 
 test "of several tests, a pinned one goes too, and one that has gone already isn't counted" {
   var problem = sample_problem(ProblemId(1))
   ids = problem.tests.map(test => test.id)
   problem.pin_test(ids[0], true)
-  problem.remove_test(ids[2], [])
-  expect problem.remove_tests(Set.of([ids[9], ids[0], ids[2]]), []) == 2
+  problem.remove_tests(:one(problem.tests[2]), [])
+  expect problem.remove_tests(:ticked(Set.of([ids[9], ids[0], ids[2]])), []) == 2
   expect problem.tests.map(test => test.name[..2]).join(" ") == "02 04 05 06 07 08 09 11 12"
 }
 
@@ -146,12 +146,12 @@ test "deleting tests together is like deleting them in turn, and warns of the sa
     if not is_ticked[at] { continue }
     ids.add(test.id)
     warned.append(in_turn.losses(Set.of([test.id])))
-    in_turn.remove_test(test.id, warned)
+    in_turn.remove_tests(:one(test), warned)
   }
 
   lost = together.losses(ids)
   expect lost.all(it => warned.has(it)) and warned.all(it => lost.has(it))
-  expect together.remove_tests(ids, lost) == ids.size and together == in_turn
+  expect together.remove_tests(:ticked(ids), lost) == ids.size and together == in_turn
 }
 
 test "the question names just the solutions whose catches would be lost, or may be" (
@@ -172,7 +172,7 @@ test "a proposal that's out of date deletes only the tests that are still spare"
   ids = problem.tests.map(test => test.id)
   problem.pin_test(ids[0], true)
   problem.record(ids[2], problem.solutions[0].id, :crashed)
-  problem.remove_test(ids[8], [])
+  problem.remove_tests(:one(problem.tests[8]), [])
   expect problem.trim([ids[0], ids[2], ids[3], ids[4], ids[8]]) == 1
   expect problem.tests.map(test => test.name[..2]).join(" ") == "01 02 03 04 06 07 08 10 11 12"
 }

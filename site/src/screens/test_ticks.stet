@@ -1,12 +1,10 @@
 // The ticks on the Tests screen. The table's own don't outlast a search, so these are kept apart.
 import icons { Icon }
 import extra/data_table/selection
-import widgets/dialog
 import ../rules/ids { TestId }
 import ../rules/problem { Problem }
 import ../rules/test_case { TestCase }
-import ../rules/wording { loss_warning }
-import ../store
+import ./deleting { delete_tests, tests_text }
 
 fn key_of(id: TestId) -> Text { "{Int(id)}" }
 
@@ -45,8 +43,6 @@ pub view TickBox(ticks: ticks, ids: [TestId], label: Str, children: view()) {
   </label>
 }
 
-fn tests_text(count: Int) -> Text { count.with_noun("test", "tests") }
-
 // The button that deletes the ticked tests, and how many of them aren't `matching` the search.
 pub view TickBar(problem: Problem, ticks: ticks, matching: [TestId]) {
   live hidden = ticks.ids.size - matching.count(id => ticks.ids.has(id))
@@ -54,24 +50,7 @@ pub view TickBar(problem: Problem, ticks: ticks, matching: [TestId]) {
   action delete_ticked() {
     skip if running
 
-    lost = problem.losses(ticks.ids)
-    if not lost.is_empty() {
-      is_sure = await dialog.confirm(
-        "Delete {tests_text(ticks.ids.size)}, and leave a mistake uncaught?",
-        detail: loss_warning(problem, problem.tests.filter(test => ticks.ids.has(test.id)), lost),
-        accept: "Delete anyway",
-        decline: if ticks.ids.size == 1 { "Keep it" } else { "Keep them" },
-        is_destructive: true,
-      )
-      if not is_sure { return }
-    }
-
-    // These are read after the question, since a test may have lost its tick meanwhile.
-    ids = copy ticks.ids
-    store.attempt_and_count(
-      it => it.remove_tests(ids, lost),
-      count => "Deleted {tests_text(count)}.",
-    )
+    await delete_tests(problem, () => :ticked(ticks.ids))
   }
 
   <div class="tick-bar">

@@ -226,7 +226,7 @@ test "a test that went unheard isn't counted, and one that came unheard stays" {
   tab.click(tick_all)
   var bank = first_bank()
   edit theirs = bank.problems[0]
-  theirs.remove_test(theirs.tests[2].id, [])
+  theirs.remove_tests(:one(theirs.tests[2]), [])
   theirs.add_test("13-small", Input {})
   tab.store(:unsent, "bank", json.encode(bank), is_heard: false)
   tab.click("Delete 2 tests")
@@ -239,7 +239,7 @@ test "none goes if another tab has made one the last to catch a mistake, unheard
   tab = open_tests()
   tick(tab, ["01-sample", "06-mid-wide"])
   var bank = first_bank()
-  bank.problems[0].remove_test(bank.problems[0].tests[4].id, [])
+  bank.problems[0].remove_tests(:one(bank.problems[0].tests[4]), [])
   tab.store(:unsent, "bank", json.encode(bank), is_heard: false)
   tab.click("Delete 2 tests")
   expect tab.is_visible("The results have changed meanwhile, so no test was deleted.")

@@ -2,13 +2,12 @@
 import fields
 import icons { Icon }
 import extra/data_table { Column }
-import widgets/dialog
 import ../navigation
 import ../rules/ids { TestId }
 import ../rules/problem { Problem }
 import ../rules/test_case { Input, TestCase }
-import ../rules/wording { listed, loss_warning, sizes_text, sole_catches_text }
-import ../store
+import ../rules/wording { listed, sizes_text, sole_catches_text }
+import ./deleting { delete_tests }
 import ./parts { DeleteButton, GroupChips, SectionHead }
 import ./test_ticks { TickBar, TickBox }
 
@@ -147,17 +146,5 @@ view Actions(problem: Problem, test: TestCase) {
 action delete_test(problem: Problem, test: TestCase) {
   skip if running
 
-  lost = problem.losses(Set.of([test.id]))
-  if not lost.is_empty() {
-    is_sure = await dialog.confirm(
-      "Delete the only test that catches a mistake?",
-      detail: loss_warning(problem, [test], lost),
-      accept: "Delete anyway",
-      decline: "Keep it",
-      is_destructive: true,
-    )
-    if not is_sure { return }
-  }
-
-  if store.attempt(it => it.remove_test(test.id, lost)) { store.offer_undo("Deleted {test.name}.") }
+  await delete_tests(problem, () => :one(test))
 }
