@@ -2,7 +2,7 @@
 import ../rules/ids { TestId }
 import ../rules/problem { Problem }
 import ../rules/test_case { Input, TestCase }
-import ../rules/wording { sole_catches_text }
+import ../rules/wording { losses_text_on }
 import ../screens/parts { GroupChips }
 import ./amount_fields { AmountFields, amounts_in, complaint_about, typed_from }
 import ./form_dialog { FormDialog, submit }
@@ -51,27 +51,25 @@ pub view TestEditor(problem: Problem, existing: TestCase?, first_input: Input) {
         value={edit @text}
       ></textarea>
     </label>
-    if problem.tests.find_where(test => test.id == existing?.id) is some(at)
-        and @input.differs_from(problem.tests[at].input) {
-      <ClearingWarning problem={problem} at={at}/>
+    if problem.tests.first_where(it => it.id == existing?.id) is some(test)
+        and @input.differs_from(test.input) {
+      <ClearingWarning problem={problem} test={test}/>
     }
   </FormDialog>
 }
 
-view ClearingWarning(problem: Problem, at: Size) {
-  test = problem.tests.get(at) else return
-
+view ClearingWarning(problem: Problem, test: TestCase) {
   if test.results.is_empty() { return }
 
-  lost = sole_catches_text(problem, at)
+  losses = problem.losses(Set.of([test.id]))
 
   <p class="alert warning" role="status">
     "The input has changed, so saving clears its {test.results.size.with_noun("result", "results")}."
-    if not lost.certain.is_empty() {
-      " It's the only test that catches {lost.certain.join("; ")}."
+    if losses_text_on(:certain, problem, losses) is some(what) {
+      " It's the only test that catches {what}."
     }
-    if not lost.possible.is_empty() {
-      " It may be the only test to catch {lost.possible.join("; ")}."
+    if losses_text_on(:once_sized, problem, losses) is some(what) {
+      " It may be the only test to catch {what}."
     }
   </p>
 }

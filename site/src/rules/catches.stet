@@ -6,9 +6,19 @@ import ./solution { Solution }
 import ./test_case { TestCase }
 import ./times { Time }
 
+part proofs/catches
+
 // A solution's failure in one group, or with no group, in the problem as a whole. The second kind
 // covers a test that isn't in any group yet.
 pub data Catch { solution: SolutionId, group: GroupId? }
+
+// How a test comes to make a catch, from the surest way to the least sure. It may catch the
+// solution for `certain`, or only `once_sized`, in a group that it may join, or it may just have a
+// TLE that counts as missing.
+pub type Grounds = certain | once_sized | uncounted_tle
+
+// A catch that would go with some tests, and the surest grounds on which any of them makes it.
+pub data Loss { what: Catch, grounds: Grounds }
 
 // A test shows a mistake if it has any failure on record, whatever that counts as, or a pass that
 // took longer than the limit.
@@ -62,100 +72,6 @@ pub spec fn is_covered(
   }
 }
 
-// Whether some test that's in a group, or may join it, catches a solution.
-fn may_catch_in(tests: [TestCase], group: Group, solution: SolutionId, time_limit: Time?) -> Bool {
-  claim result
-    == (any test in tests { test.catches(solution, time_limit) and group.may_hold(test) })
-
-  tests.any(test => test.catches(solution, time_limit) and group.may_hold(test))
-}
-
-// The catches that the `leaving` tests make of one solution, or may once their sizes are filled in,
-// and that none of the `others` does.
-fn sole_catches_of(
-  leaving: [TestCase],
-  others: [TestCase],
-  groups: [Group],
-  solution: SolutionId,
-  time_limit: Time?,
-) -> List<Catch> {
-  spec is_last = leaving.any(test => test.catches(solution, time_limit))
-    and not others.any(other => other.catches(solution, time_limit))
-  claim if is_last { result.has(Catch { solution, group: none }) }
-  claim every group in groups {
-    if may_catch_in(leaving, group, solution, time_limit)
-        and outcome(others, group, solution, time_limit) != :failed {
-      result.has(Catch { solution, group: group.id })
-    }
-  }
-
-  claim every lost in result {
-    lost.solution == solution
-      and if lost.group is some(id) {
-        any group in groups {
-          group.id == id
-            and may_catch_in(leaving, group, solution, time_limit)
-            and outcome(others, group, solution, time_limit) != :failed
-        }
-      } else {
-        is_last
-      }
-  }
-
-  if not leaving.any(test => test.catches(solution, time_limit)) { return [] }
-  var found = groups
-    .filter(
-      group => may_catch_in(leaving, group, solution, time_limit)
-        and outcome(others, group, solution, time_limit) != :failed
-    )
-    .map(group => Catch { solution, group: group.id })
-  if not others.any(other => other.catches(solution, time_limit)) {
-    found.push(Catch { solution, group: none })
-  }
-
-  found
-}
-
-pub fn sole_catches(
-  leaving: [TestCase],
-  others: [TestCase],
-  groups: [Group],
-  solutions: [Solution],
-  time_limit: Time?,
-) -> List<Catch> {
-  claim every solution in solutions {
-    every group in groups {
-      if may_catch_in(leaving, group, solution.id, time_limit)
-          and outcome(others, group, solution.id, time_limit) != :failed {
-        result.has(Catch { solution: solution.id, group: group.id })
-      }
-    }
-  }
-
-  claim every solution in solutions {
-    if leaving.any(test => test.catches(solution.id, time_limit))
-        and not others.any(other => other.catches(solution.id, time_limit)) {
-      result.has(Catch { solution: solution.id, group: none })
-    }
-  }
-
-  // There's no warning for a catch that one of the others makes too.
-  claim every lost in result {
-    if lost.group is some(id) {
-      any group in groups {
-        group.id == id
-          and may_catch_in(leaving, group, lost.solution, time_limit)
-          and outcome(others, group, lost.solution, time_limit) != :failed
-      }
-    } else {
-      leaving.any(test => test.catches(lost.solution, time_limit))
-        and not others.any(other => other.catches(lost.solution, time_limit))
-    }
-  }
-
-  solutions.flat_map(solution => sole_catches_of(leaving, others, groups, solution.id, time_limit))
-}
-
 // Whether a test makes a catch, or may once its sizes are filled in, and none of the `others` does.
 pub spec fn is_last_catch(
   lost: Catch,
@@ -164,8 +80,6 @@ pub spec fn is_last_catch(
   groups: [Group],
   time_limit: Time?,
 ) -> Bool {
-  opaque
-
   test.catches(lost.solution, time_limit)
     and if lost.group is some(id) {
       any group in groups {
@@ -186,8 +100,6 @@ pub spec fn is_last_tle(
   groups: [Group],
   time_limit: Time?,
 ) -> Bool {
-  opaque
-
   test.has_uncounted_tle(lost.solution, time_limit)
     and if lost.group is some(id) {
       any group in groups {
@@ -200,97 +112,205 @@ pub spec fn is_last_tle(
     }
 }
 
-fn may_catch(test: TestCase, solution: SolutionId, time_limit: Time?) -> Bool {
-  claim result == shows_mistake(test, solution, time_limit)
-
-  test.catches(solution, time_limit) or test.has_uncounted_tle(solution, time_limit)
-}
-
-fn has_last_tle_in(
-  leaving: [TestCase],
+// Whether a loss is no false alarm, since this test is the last to make it, as a real catch or as
+// an uncounted TLE, whichever its grounds say.
+pub spec fn is_lost_with(
+  loss: Loss,
+  test: TestCase,
   others: [TestCase],
-  group: Group,
-  solution: SolutionId,
+  groups: [Group],
   time_limit: Time?,
 ) -> Bool {
-  claim result
-    == (not is_shown_in(others, group, solution, time_limit) and any test in leaving {
-      test.has_uncounted_tle(solution, time_limit) and group.may_hold(test)
-    })
-
-  leaving.any(test => test.has_uncounted_tle(solution, time_limit) and group.may_hold(test))
-    and not others.any(other => may_catch(other, solution, time_limit) and group.holds(other))
+  if loss.grounds == :uncounted_tle {
+    is_last_tle(loss.what, test, others, groups, time_limit)
+  } else {
+    is_last_catch(loss.what, test, others, groups, time_limit)
+  }
 }
 
-// The catches of one solution that the `leaving` tests may make by an uncounted TLE, where none of
-// the `others` catches it or has such a TLE.
-fn last_tles_of(
-  leaving: [TestCase],
+spec fn has_loss(losses: [Loss], what: Catch, is_real: Bool) -> Bool {
+  any loss in losses {
+    loss.what == what and not (is_real and loss.grounds == :uncounted_tle)
+  }
+}
+
+// Whether the `losses` have each catch of a solution that would go with this test, both at all and
+// in each group that it's in or may join. A real catch is never passed off as an uncounted TLE.
+pub spec fn has_losses_with(
+  losses: [Loss],
+  test: TestCase,
   others: [TestCase],
   groups: [Group],
   solution: SolutionId,
   time_limit: Time?,
-) -> List<Catch> {
-  claim every test in leaving {
-    if test.has_uncounted_tle(solution, time_limit) {
-      (is_shown(others, solution, time_limit) or result.has(Catch { solution, group: none }))
-        and every group in groups {
-          not group.may_hold(test)
-            or is_shown_in(others, group, solution, time_limit)
-            or result.has(Catch { solution, group: group.id })
-        }
+) -> Bool {
+  if test.catches(solution, time_limit) {
+    (others.any(other => other.catches(solution, time_limit))
+        or has_loss(losses, Catch { solution, group: none }, true))
+      and every group in groups {
+        not group.may_hold(test)
+          or outcome(others, group, solution, time_limit) == :failed
+          or has_loss(losses, Catch { solution, group: group.id }, true)
+      }
+  } else if test.has_uncounted_tle(solution, time_limit) {
+    (is_shown(others, solution, time_limit)
+        or has_loss(losses, Catch { solution, group: none }, false))
+      and every group in groups {
+        not group.may_hold(test)
+          or is_shown_in(others, group, solution, time_limit)
+          or has_loss(losses, Catch { solution, group: group.id }, false)
+      }
+  }
+}
+
+// Whether a test makes a catch on these grounds. With no group, the catch is in the problem as a
+// whole, which has every test.
+pub fn makes_catch(
+  test: TestCase,
+  solution: SolutionId,
+  group: read Group?,
+  grounds: Grounds,
+  time_limit: Time?,
+) -> Bool {
+  match grounds {
+    :certain => test.catches(solution, time_limit) and (group?.holds(test) else true)
+    :once_sized => test.catches(solution, time_limit) and (group?.awaits_size_of(test) else false)
+    :uncounted_tle =>
+      test.has_uncounted_tle(solution, time_limit) and (group?.may_hold(test) else true)
+  }
+}
+
+// A test stands in for those that go only if it's sure to be in the group. Its own uncounted TLE
+// stands in for another such TLE, but not for a real catch.
+fn stands_in(
+  other: TestCase,
+  solution: SolutionId,
+  group: read Group?,
+  grounds: Grounds,
+  time_limit: Time?,
+) -> Bool {
+  (other.catches(solution, time_limit)
+      or (grounds == :uncounted_tle and other.has_uncounted_tle(solution, time_limit)))
+    and (group?.holds(other) else true)
+}
+
+fn loss_in(
+  group: read Group?,
+  leaving: [TestCase],
+  others: [TestCase],
+  solution: SolutionId,
+  time_limit: Time?,
+) -> Loss? {
+  claim every grounds: Grounds {
+    if leaving.any(test => makes_catch(test, solution, group, grounds, time_limit))
+        and not others.any(other => stands_in(other, solution, group, grounds, time_limit)) {
+      result is some(loss) and Int(loss.grounds) <= Int(grounds)
     }
   }
 
-  claim every lost in result {
-    any test in leaving { is_last_tle(lost, test, others, groups, time_limit) }
+  claim if result is some(loss) {
+    loss.what == Catch { solution, group: group?.id }
+      and leaving.any(test => makes_catch(test, solution, group, loss.grounds, time_limit))
+      and not others.any(other => stands_in(other, solution, group, loss.grounds, time_limit))
   }
 
-  if not leaving.any(test => test.has_uncounted_tle(solution, time_limit)) { return [] }
-  var found = groups
-    .filter(group => has_last_tle_in(leaving, others, group, solution, time_limit))
-    .map(group => Catch { solution, group: group.id })
-  if not others.any(other => may_catch(other, solution, time_limit)) {
-    found.push(Catch { solution, group: none })
+  grounds = try Grounds.all.first_where(
+    it => leaving.any(test => makes_catch(test, solution, group, it, time_limit))
+  )
+  if others.any(other => stands_in(other, solution, group, grounds, time_limit)) { return none }
+  Loss { what: Catch { solution, group: group?.id }, grounds }
+}
+
+fn losses_of(
+  solution: SolutionId,
+  leaving: [TestCase],
+  others: [TestCase],
+  groups: [Group],
+  time_limit: Time?,
+) -> List<Loss> {
+  claim every test in leaving {
+    has_losses_with(result, test, others, groups, solution, time_limit)
+  }
+
+  claim every loss in result {
+    any test in leaving { is_lost_with(loss, test, others, groups, time_limit) }
+  }
+
+  // Most results are passes, which needn't be looked at again for each group.
+  failing = leaving.filter(
+    test => test.catches(solution, time_limit) or test.has_uncounted_tle(solution, time_limit)
+  )
+  var found = groups.filter_map(group => loss_in(group, failing, others, solution, time_limit))
+  if loss_in(none, failing, others, solution, time_limit) is some(loss) { found.push(loss) }
+  prove every group in groups {
+    if loss_in(group, failing, others, solution, time_limit) is some(loss) { found.has(loss) }
+  }
+
+  prove every loss in found {
+    loss == loss_in(none, failing, others, solution, time_limit) or any group in groups {
+      loss == loss_in(group, failing, others, solution, time_limit)
+    }
+  }
+
+  prove every test in failing {
+    has_losses_with(found, test, others, groups, solution, time_limit)
+  }
+
+  prove if loss_in(none, failing, others, solution, time_limit) is some(loss) {
+    any test in failing { is_lost_with(loss, test, others, groups, time_limit) }
+  }
+
+  prove every group in groups {
+    if loss_in(group, failing, others, solution, time_limit) is some(loss) {
+      any test in failing { is_lost_with(loss, test, others, groups, time_limit) }
+    }
+  }
+
+  prove every loss in found {
+    any test in failing { is_lost_with(loss, test, others, groups, time_limit) }
   }
 
   found
 }
 
-// The sole catches, and those that may go with the last uncounted TLE. One may be listed as both.
+// Each catch that the `leaving` tests make, or may, and for which none of the `others` stands in.
 pub fn losses(
   leaving: [TestCase],
   others: [TestCase],
   groups: [Group],
   solutions: [Solution],
   time_limit: Time?,
-) -> List<Catch> {
-  spec sole = sole_catches(leaving, others, groups, solutions, time_limit)
-  claim every lost in sole { result.has(lost) }
+) -> List<Loss> {
   claim every test in leaving {
-    is_covered(test, others, groups, solutions, time_limit, result)
-  }
-
-  claim every lost in result {
-    any test in leaving {
-      is_last_catch(lost, test, others, groups, time_limit)
-        or is_last_tle(lost, test, others, groups, time_limit)
+    every solution in solutions {
+      has_losses_with(result, test, others, groups, solution.id, time_limit)
     }
   }
 
-  tles =
-    solutions.flat_map(solution => last_tles_of(leaving, others, groups, solution.id, time_limit))
-  prove every lost in tles {
-    any test in leaving { is_last_tle(lost, test, others, groups, time_limit) }
+  claim every loss in result {
+    any test in leaving { is_lost_with(loss, test, others, groups, time_limit) }
   }
 
-  found = sole_catches(leaving, others, groups, solutions, time_limit) + tles
+  found =
+    solutions.flat_map(solution => losses_of(solution.id, leaving, others, groups, time_limit))
   prove every solution in solutions {
-    every lost in last_tles_of(leaving, others, groups, solution.id, time_limit) { found.has(lost) }
+    every loss in losses_of(solution.id, leaving, others, groups, time_limit) { found.has(loss) }
   }
 
-  prove every lost in sole {
-    any test in leaving { is_last_catch(lost, test, others, groups, time_limit) }
+  prove every test in leaving {
+    every solution in solutions {
+      has_losses_with(found, test, others, groups, solution.id, time_limit)
+    }
+  } by {
+    stay_listed(
+      losses_of(solution.id, leaving, others, groups, time_limit),
+      found,
+      test,
+      others,
+      groups,
+      solution.id,
+      time_limit,
+    )
   }
 
   found

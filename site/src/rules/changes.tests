@@ -81,7 +81,7 @@ fn amounts_in(problem: Problem, drawn: Amounts) -> Map<DimensionId, Amount> {
 }
 
 fn remove_warned(edit problem: Problem, deletion: Deletion) {
-  problem.remove_tests(deletion, problem.losses(deletion.ids()))
+  problem.remove_tests(deletion, problem.losses(deletion.ids()).map(loss => loss.what))
 }
 
 fn apply(edit problem: Problem, change: Change) {

@@ -2,7 +2,7 @@
 // problem_results.stet, and those that delete tests are in problem_deleting.stet.
 import json { Json }
 import unicode
-import ./catches { Catch }
+import ./catches { Catch, Loss }
 import ./group { Group, Points }
 import ./hardest
 import ./ids { DimensionId, GroupId, ProblemId, SolutionId, TestId }

@@ -78,12 +78,20 @@ test "a group moves to just before another, or to the end" {
   expect problem.groups.map(group => group.points) == [11, 19, 47, 23]
 }
 
+fn losses_at(problem: Problem, at: Size) -> List<Loss> {
+  problem.losses(Set.of([problem.tests[at].id]))
+}
+
+fn lost_with(problem: Problem, ids: Set<TestId>) -> List<Catch> {
+  problem.losses(ids).map(loss => loss.what)
+}
+
 test "the only test that catches a mistake in a group isn't deleted without a warning" {
   var problem = sample_problem(ProblemId(1))
   (bright, overflow, off_by_one) =
     (copy problem.tests[7], problem.solutions[3].id, problem.solutions[4].id)
   lost = [overflow, off_by_one].map(solution => Catch { solution, group: problem.groups[2].id })
-  expect problem.sole_catches(7) == lost[..1]
+  expect losses_at(problem, 7) == [Loss { what: lost[0], grounds: :certain }]
   expect problem.remove_tests(:one(bright), []) fails Refusal.unwarned_loss
   expect problem.remove_tests(:one(bright), lost[1..]) fails Refusal.unwarned_loss
   problem.remove_tests(:one(bright), lost[..1])
@@ -101,7 +109,8 @@ test "a test that fits no group can still be the only one to catch a mistake" {
   model = problem.solutions[0].id
   sizes = Map.of_pairs([(problem.dimensions[0].id, Amount(200_001))])
   problem.record(problem.add_test("too large", Input { sizes }), model, :crashed)
-  expect problem.sole_catches(12) == [Catch { solution: model, group: none }]
+  expect losses_at(problem, 12)
+    == [Loss { what: Catch { solution: model, group: none }, grounds: :certain }]
 }
 
 test "a test that may join a group can't stand in for another, since it may not join" {
@@ -112,15 +121,19 @@ test "a test that may join a group can't stand in for another, since it may not 
     for solution in [model, off_by_one] { problem.record(test, solution, :crashed) }
   }
 
-  expect problem.sole_catches(each(12, 13))
-    == problem.groups.map(group => Catch { solution: model, group: group.id })
-  expect problem.sole_catches(1) == [Catch { solution: off_by_one, group: problem.groups[0].id }]
+  expect losses_at(problem, each(12, 13)) == problem.groups.map(group => Loss {
+    what: Catch { solution: model, group: group.id },
+    grounds: :once_sized,
+  })
+
+  what = Catch { solution: off_by_one, group: problem.groups[0].id }
+  expect losses_at(problem, 1) == [Loss { what, grounds: :certain }]
 }
 
 test "two tests that cover for each other don't go together without a warning" {
   var problem = sample_problem(ProblemId(1))
   twins = Set.of(problem.tests[4..6].map(test => test.id))
-  lost = problem.losses(twins)
+  lost = lost_with(problem, twins)
   expect lost == [Catch { solution: problem.solutions[2].id, group: problem.groups[1].id }]
   expect problem.remove_tests(:ticked(twins), []) fails Refusal.unwarned_joint_loss
   expect problem == sample_problem(ProblemId(1))
@@ -145,25 +158,26 @@ test "deleting tests together is like deleting them in turn, and warns of the sa
   for at, test in together.tests {
     if not is_ticked[at] { continue }
     ids.add(test.id)
-    warned.append(in_turn.losses(Set.of([test.id])))
+    warned.append(lost_with(in_turn, Set.of([test.id])))
     in_turn.remove_tests(:one(test), warned)
   }
 
-  lost = together.losses(ids)
+  lost = lost_with(together, ids)
   expect lost.all(it => warned.has(it)) and warned.all(it => lost.has(it))
   expect together.remove_tests(:ticked(ids), lost) == ids.size and together == in_turn
 }
 
-test "the question names just the solutions whose catches would be lost, or may be" (
+test "no loss is listed twice, and the question names just the solutions that have one" (
   drawn: Timed,
   is_ticked: [Bool; 4],
 ) {
   problem = timed_problem(drawn)
   leaving = problem.tests.filter(test => is_ticked[problem.position_of_test(test.id)])
-  lost = problem.losses(Set.of(leaving.map(test => test.id)))
-  warning = loss_warning(problem, leaving, lost)
+  losses = problem.losses(Set.of(leaving.map(test => test.id)))
+  expect Set.of(losses.map(loss => loss.what)).size == losses.size
+  warning = loss_warning(problem, leaving, losses)
   for solution in problem.solutions {
-    expect warning.contains(solution.name) == lost.any(it => it.solution == solution.id)
+    expect warning.contains(solution.name) == losses.any(it => it.what.solution == solution.id)
   }
 }
 

@@ -19,58 +19,22 @@ pub fn Deletion.ids(self) -> Set<TestId> {
   }
 }
 
-pub fn Problem.sole_catches(self, at: Size) -> List<Catch> {
-  require at < @tests.size
-
-  // It's no false alarm: without this test, nothing catches that solution, in that group or at all.
-  claim every lost in result {
-    @tests[at].catches(lost.solution, @time_limit)
-      and if lost.group is some(id) {
-        any group in @groups {
-          group.id == id
-            and group.may_hold(@tests[at])
-            and scoring.outcome(@tests.without(at), group, lost.solution, @time_limit) != :failed
-        }
-      } else {
-        every other in @tests.without(at) { not other.catches(lost.solution, @time_limit) }
-      }
-  }
-
-  catches.sole_catches(
-    @tests[at..at + 1],
-    @tests[..at] + @tests[at + 1..],
-    @groups,
-    @solutions,
-    @time_limit,
-  )
-}
-
 // The catches that would be lost if these tests all went, or may be, by a TLE that counts as
 // missing. Two tests that cover for each other have no sole catch apart, and may have one together.
-pub fn Problem.losses(self, ids: Set<TestId>) -> List<Catch> {
+pub fn Problem.losses(self, ids: Set<TestId>) -> List<Loss> {
   spec left = @tests.filter(test => not ids.has(test.id))
   claim every test in @tests {
     every solution in @solutions {
-      every group in @groups {
-        if ids.has(test.id) and test.catches(solution.id, @time_limit) and group.may_hold(test) {
-          scoring.outcome(left, group, solution.id, @time_limit) == :failed
-            or result.has(Catch { solution: solution.id, group: group.id })
-        }
-      }
+      not ids.has(test.id)
+        or catches.has_losses_with(result, test, left, @groups, solution.id, @time_limit)
     }
-  }
-
-  claim every test in @tests {
-    not ids.has(test.id) or catches.is_covered(test, left, @groups, @solutions, @time_limit, result)
   }
 
   // It's no false alarm: one of them has the last such TLE, or catches that solution, and nothing
   // that's left would.
-  claim every lost in result {
+  claim every loss in result {
     any test in @tests {
-      ids.has(test.id)
-        and (catches.is_last_catch(lost, test, left, @groups, @time_limit)
-          or catches.is_last_tle(lost, test, left, @groups, @time_limit))
+      ids.has(test.id) and catches.is_lost_with(loss, test, left, @groups, @time_limit)
     }
   }
 
@@ -88,7 +52,7 @@ pub fn Problem.losses(self, ids: Set<TestId>) -> List<Catch> {
 pub fn Problem.remove_tests(edit self, deletion: Deletion, warned: [Catch]) -> ignorable Int {
   spec is_gone = deletion is :one(test) and not has_id(old @tests, test.id)
   claim succeeds
-    == (not is_gone and (old self).losses(deletion.ids()).all(lost => warned.has(lost)))
+    == (not is_gone and (old self).losses(deletion.ids()).all(loss => warned.has(loss.what)))
   claim if fails { identical(self, old self) }
 
   // They all go, and the others are as they were, in the same order.
@@ -140,8 +104,34 @@ pub fn Problem.remove_tests(edit self, deletion: Deletion, warned: [Catch]) -> i
 
   if deletion is :one(test) and not @tests.any(it => it.id == test.id) { fail Refusal.gone }
   ids = deletion.ids()
-  if not @losses(ids).all(lost => warned.has(lost)) {
+  if not @losses(ids).all(loss => warned.has(loss.what)) {
     fail if deletion is :one(_) { Refusal.unwarned_loss } else { Refusal.unwarned_joint_loss }
+  }
+
+  spec left = @tests.filter(test => not ids.has(test.id))
+  prove every test in @tests {
+    not ids.has(test.id)
+      or (catches.is_covered(test, left, @groups, @solutions, @time_limit, warned)
+        and every solution in @solutions {
+          every group in @groups {
+            if test.catches(solution.id, @time_limit) and group.may_hold(test) {
+              scoring.outcome(left, group, solution.id, @time_limit) == :failed
+                or warned.has(Catch { solution: solution.id, group: group.id })
+            }
+          }
+        })
+  } by {
+    if ids.has(test.id) {
+      catches.warning_of_all_covers(
+        @losses(ids),
+        test,
+        left,
+        @groups,
+        @solutions,
+        @time_limit,
+        warned,
+      )
+    }
   }
 
   count = @tests.size

@@ -7,16 +7,13 @@ import ./problem { Problem }
 import ./test_case { TestCase }
 import ./times { time_text }
 import ./trimming { matters_to }
-import ./wording { catches_text, groups_text, listed }
+import ./wording { groups_text, listed, losses_text_on }
 
 pub fn why_kept(problem: Problem, test: TestCase, kept: [TestCase]) -> Text {
   others = kept.filter(other => other.id != test.id)
   groups = problem.groups.filter(group => group.holds(test))
   may_join = positions_where(problem.groups, group => group.awaits_size_of(test))
-  sole = catches_text(
-    problem,
-    catches.sole_catches([test], others, groups, problem.solutions, problem.time_limit),
-  )
+  losses = catches.losses([test], others, groups, problem.solutions, problem.time_limit)
   awaited = problem.solutions.filter(
     solution => test.awaits(solution.id, problem.time_limit)
       and groups.any(group => matters_to(test, others, group, solution.id, problem.time_limit))
@@ -30,7 +27,7 @@ pub fn why_kept(problem: Problem, test: TestCase, kept: [TestCase]) -> Text {
     reasons.push("It may belong in {groups_text(may_join)}, so fill in its sizes.")
   }
 
-  if not sole.is_empty() { reasons.push("Catches {sole.join("; ")}.") }
+  if losses_text_on(:certain, problem, losses) is some(what) { reasons.push("Catches {what}.") }
   if not awaited.is_empty() {
     reasons.push("May yet catch {listed(awaited.map(it => it.name))}.")
   }

@@ -63,10 +63,10 @@ test "a later result with no time is recorded under the limit of that day" {
 test "the warning on deleting goes by what results count as" {
   var problem = race()
   last = Set.of([problem.tests[4].id])
-  expect problem.sole_catches(4).is_empty() and problem.losses(last).is_empty()
+  expect problem.losses(last).is_empty()
   change_limit(edit problem, 1_799)
-  expect problem.sole_catches(4).map(lost => lost.group) == [problem.groups[1].id, none]
-  expect problem.losses(last) == problem.sole_catches(4)
+  expect problem.losses(last).map(loss => loss.what.group) == [problem.groups[1].id, none]
+  expect problem.losses(last).all(loss => loss.grounds == :certain)
 }
 
 test "a limit isn't set over one that the form didn't show" {

@@ -1,5 +1,5 @@
 // Phrases that several screens share.
-import ./catches { Catch }
+import ./catches { Grounds, Loss, makes_catch }
 import ./group { Group }
 import ./positions { positions_where }
 import ./problem { Problem }
@@ -60,43 +60,22 @@ pub fn run_text(run: Run, time_limit: Time?) -> Text {
   }
 }
 
-// A phrase for each solution among some catches, such as "Greedy in groups 1 and 2".
-pub fn catches_text(problem: Problem, catches: [Catch]) -> List<Text> {
-  problem.solutions.filter_map(solution => {
-    own = catches.filter(it => it.solution == solution.id)
+// Names each solution among some losses, as in "Greedy in groups 1 and 2; Slow in group 3". It's
+// none if there are no losses.
+pub fn losses_text(problem: Problem, losses: [Loss]) -> Text? {
+  phrases = problem.solutions.filter_map(solution => {
+    own = losses.filter(it => it.what.solution == solution.id)
     if own.is_empty() { return none }
-    positions = positions_where(problem.groups, group => own.any(it => it.group == group.id))
+    positions = positions_where(problem.groups, group => own.any(it => it.what.group == group.id))
     if positions.is_empty() { solution.name } else { "{solution.name} in {groups_text(positions)}" }
   })
+
+  if phrases.is_empty() { none } else { phrases.join("; ") }
 }
 
-// Those phrases for the catches that only one test makes. The `possible` ones are in groups that it
-// may join.
-pub data SoleCatches { certain: List<Text>, possible: List<Text> }
-
-pub fn sole_catches_text(problem: Problem, at: Size) -> SoleCatches {
-  sole = problem.sole_catches(at)
-  may_join = problem.groups.filter(group => group.awaits_size_of(problem.tests[at]))
-  possible = sole.filter(it => may_join.any(group => group.id == it.group))
-  SoleCatches {
-    certain: catches_text(problem, sole.filter(it => not possible.has(it))),
-    possible: catches_text(problem, possible),
-  }
-}
-
-// How a test comes to make a catch, from the surest way to the least sure.
-type Grounds = certain | once_sized | uncounted_tle
-
-fn makes(problem: Problem, test: TestCase, lost: Catch, grounds: Grounds) -> Bool {
-  has_result = if grounds == :uncounted_tle {
-    test.has_uncounted_tle(lost.solution, problem.time_limit)
-  } else {
-    test.catches(lost.solution, problem.time_limit)
-  }
-
-  if not has_result { return false }
-  group = problem.groups.first_where(it => it.id == lost.group) else return true
-  if grounds == :certain { group.holds(test) } else { group.may_hold(test) }
+// The same, for just the losses that are on these grounds.
+pub fn losses_text_on(grounds: Grounds, problem: Problem, losses: [Loss]) -> Text? {
+  losses_text(problem, losses.filter(it => it.grounds == grounds))
 }
 
 table loss_sentence(grounds: Grounds, is_one_test: Bool, who: Str, what: Str) -> Text {
@@ -107,18 +86,20 @@ table loss_sentence(grounds: Grounds, is_one_test: Bool, who: Str, what: Str) ->
   :uncounted_tle | false | _ | _ => "The TLEs on {who} count as missing at this limit, but may be the only catch of {what}."
 }
 
-// Says what would be `lost` with the `leaving` tests, and names just those of them that it's down
-// to. Each catch is told once, on its surest grounds.
-pub fn loss_warning(problem: Problem, leaving: [TestCase], lost: [Catch]) -> Text {
-  var sentences = List<Text>(), told = List<Catch>()
+fn is_down_to(loss: Loss, test: TestCase, problem: Problem) -> Bool {
+  group: read Group? = problem.groups.first_where(it => it.id == loss.what.group)
+  makes_catch(test, loss.what.solution, group, loss.grounds, problem.time_limit)
+}
+
+// Says what would be lost with the `leaving` tests, and names just those of them that it's down to.
+pub fn loss_warning(problem: Problem, leaving: [TestCase], losses: [Loss]) -> Text {
+  var sentences = List<Text>()
   for grounds in Grounds.all {
-    catches =
-      lost.filter(it => not told.has(it) and leaving.any(test => makes(problem, test, it, grounds)))
-    if catches.is_empty() { continue }
-    makers = leaving.filter(test => catches.any(it => makes(problem, test, it, grounds)))
-    (who, what) = (listed(makers.map(test => test.name)), catches_text(problem, catches).join("; "))
+    told = losses.filter(it => it.grounds == grounds)
+    what = losses_text(problem, told) else continue
+    makers = leaving.filter(test => told.any(loss => is_down_to(loss, test, problem)))
+    who = listed(makers.map(test => test.name))
     sentences.push(loss_sentence(grounds, makers.size == 1, who, what))
-    told.extend(catches)
   }
 
   sentences.join(" ")

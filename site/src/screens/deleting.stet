@@ -24,11 +24,11 @@ fn news(deletion: Deletion, count: Int) -> Text {
 pub fn delete_tests(problem: Problem, chosen: fn() -> Deletion) {
   asked = chosen()
   ids = asked.ids()
-  lost = problem.losses(ids)
-  if not lost.is_empty() {
+  losses = problem.losses(ids)
+  if not losses.is_empty() {
     is_sure = await dialog.confirm(
       question(asked),
-      detail: loss_warning(problem, problem.tests.filter(test => ids.has(test.id)), lost),
+      detail: loss_warning(problem, problem.tests.filter(test => ids.has(test.id)), losses),
       accept: "Delete anyway",
       decline: if ids.size == 1 { "Keep it" } else { "Keep them" },
       is_destructive: true,
@@ -36,6 +36,6 @@ pub fn delete_tests(problem: Problem, chosen: fn() -> Deletion) {
     if not is_sure { return }
   }
 
-  deletion = chosen()
-  store.attempt_and_count(it => it.remove_tests(deletion, lost), count => news(deletion, count))
+  (deletion, warned) = (chosen(), losses.map(loss => loss.what))
+  store.attempt_and_count(it => it.remove_tests(deletion, warned), count => news(deletion, count))
 }

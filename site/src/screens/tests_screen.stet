@@ -6,7 +6,7 @@ import ../navigation
 import ../rules/ids { TestId }
 import ../rules/problem { Problem }
 import ../rules/test_case { Input, TestCase }
-import ../rules/wording { listed, sizes_text, sole_catches_text }
+import ../rules/wording { listed, losses_text_on, sizes_text }
 import ./deleting { delete_tests }
 import ./parts { DeleteButton, GroupChips, SectionHead }
 import ./test_ticks { TickBar, TickBox }
@@ -95,17 +95,17 @@ view Cell(problem: Problem, at: Size, field: Str) {
     </div>
     "size" => <span class="sizes">{sizes_text(problem, test)}</span>
     "groups" => <GroupChips problem={problem} test={test}/>
-    "caught" => <Catches problem={problem} at={at} test={test}/>
+    "caught" => <Catches problem={problem} test={test}/>
     else => <Actions problem={problem} test={test}/>
   }
 }
 
-view Catches(problem: Problem, at: Size, test: TestCase) {
+view Catches(problem: Problem, test: TestCase) {
   caught = problem.solutions
     .filter(solution => test.catches(solution.id, problem.time_limit))
     .map(solution => solution.name)
   missing = problem.solutions.count(solution => test.awaits(solution.id, problem.time_limit))
-  sole = sole_catches_text(problem, at)
+  losses = problem.losses(Set.of([test.id]))
 
   <div class="catches">
     if not caught.is_empty() {
@@ -113,14 +113,14 @@ view Catches(problem: Problem, at: Size, test: TestCase) {
     } else if missing == 0 {
       <span class="muted">"Nothing"</span>
     }
-    if not sole.certain.is_empty() {
+    if losses_text_on(:certain, problem, losses) is some(what) {
       <small class="sole">
-        <Icon name={icons.shield}/>"Only test to catch {sole.certain.join("; ")}"
+        <Icon name={icons.shield}/>"Only test to catch {what}"
       </small>
     }
-    if not sole.possible.is_empty() {
+    if losses_text_on(:once_sized, problem, losses) is some(what) {
       <small class="sole">
-        <Icon name={icons.shield}/>"May be the only test to catch {sole.possible.join("; ")}"
+        <Icon name={icons.shield}/>"May be the only test to catch {what}"
       </small>
     }
     if missing > 0 {
