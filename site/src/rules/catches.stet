@@ -1,6 +1,6 @@
 // Which mistakes would go unnoticed without some of the tests.
 import ./group { Group }
-import ./ids { GroupId, SolutionId }
+import ./ids { GroupId, SolutionId, TestId }
 import ./scoring { outcome }
 import ./solution { Solution }
 import ./test_case { TestCase }
@@ -242,32 +242,9 @@ fn losses_of(
   )
   var found = groups.filter_map(group => loss_in(group, failing, others, solution, time_limit))
   if loss_in(none, failing, others, solution, time_limit) is some(loss) { found.push(loss) }
-  prove every group in groups {
-    if loss_in(group, failing, others, solution, time_limit) is some(loss) { found.has(loss) }
-  }
-
-  prove every loss in found {
-    loss == loss_in(none, failing, others, solution, time_limit) or any group in groups {
-      loss == loss_in(group, failing, others, solution, time_limit)
-    }
-  }
-
+  proof are_no_false_alarms(found, failing, others, groups, solution, time_limit)
   prove every test in failing {
     has_losses_with(found, test, others, groups, solution, time_limit)
-  }
-
-  prove if loss_in(none, failing, others, solution, time_limit) is some(loss) {
-    any test in failing { is_lost_with(loss, test, others, groups, time_limit) }
-  }
-
-  prove every group in groups {
-    if loss_in(group, failing, others, solution, time_limit) is some(loss) {
-      any test in failing { is_lost_with(loss, test, others, groups, time_limit) }
-    }
-  }
-
-  prove every loss in found {
-    any test in failing { is_lost_with(loss, test, others, groups, time_limit) }
   }
 
   found
@@ -293,9 +270,6 @@ pub fn losses(
 
   found =
     solutions.flat_map(solution => losses_of(solution.id, leaving, others, groups, time_limit))
-  prove every solution in solutions {
-    every loss in losses_of(solution.id, leaving, others, groups, time_limit) { found.has(loss) }
-  }
 
   prove every test in leaving {
     every solution in solutions {

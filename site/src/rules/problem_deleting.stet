@@ -109,30 +109,16 @@ pub fn Problem.remove_tests(edit self, deletion: Deletion, warned: [Catch]) -> i
   }
 
   spec left = @tests.filter(test => not ids.has(test.id))
-  prove every test in @tests {
-    not ids.has(test.id)
-      or (catches.is_covered(test, left, @groups, @solutions, @time_limit, warned)
-        and every solution in @solutions {
-          every group in @groups {
-            if test.catches(solution.id, @time_limit) and group.may_hold(test) {
-              scoring.outcome(left, group, solution.id, @time_limit) == :failed
-                or warned.has(Catch { solution: solution.id, group: group.id })
-            }
-          }
-        })
-  } by {
-    if ids.has(test.id) {
-      catches.warning_of_all_covers(
-        @losses(ids),
-        test,
-        left,
-        @groups,
-        @solutions,
-        @time_limit,
-        warned,
-      )
-    }
-  }
+  proof catches.warning_covers(
+    @losses(ids),
+    @tests,
+    ids,
+    left,
+    @groups,
+    @solutions,
+    @time_limit,
+    warned,
+  )
 
   count = @tests.size
   @tests.retain(test => not ids.has(test.id))

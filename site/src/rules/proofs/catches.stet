@@ -1,6 +1,35 @@
 // The lemmas about losses.
 part of catches
 
+proof fn are_no_false_alarms(
+  found: [Loss],
+  leaving: [TestCase],
+  others: [TestCase],
+  groups: [Group],
+  solution: SolutionId,
+  time_limit: Time?,
+) {
+  require every loss in found {
+    loss == loss_in(none, leaving, others, solution, time_limit) or any group in groups {
+      loss == loss_in(group, leaving, others, solution, time_limit)
+    }
+  }
+
+  claim every loss in found {
+    any test in leaving { is_lost_with(loss, test, others, groups, time_limit) }
+  }
+
+  prove if loss_in(none, leaving, others, solution, time_limit) is some(loss) {
+    any test in leaving { is_lost_with(loss, test, others, groups, time_limit) }
+  }
+
+  prove every group in groups {
+    if loss_in(group, leaving, others, solution, time_limit) is some(loss) {
+      any test in leaving { is_lost_with(loss, test, others, groups, time_limit) }
+    }
+  }
+}
+
 proof fn stay_listed(
   some_losses: [Loss],
   losses: [Loss],
@@ -16,9 +45,11 @@ proof fn stay_listed(
   claim has_losses_with(losses, test, others, groups, solution, time_limit)
 }
 
-pub proof fn warning_of_all_covers(
+// It's enough to be warned of the losses, whatever their grounds.
+pub proof fn warning_covers(
   losses: [Loss],
-  test: TestCase,
+  tests: [TestCase],
+  ids: Set<TestId>,
   left: [TestCase],
   groups: [Group],
   solutions: [Solution],
@@ -26,16 +57,23 @@ pub proof fn warning_of_all_covers(
   warned: [Catch],
 ) {
   require every loss in losses { warned.has(loss.what) }
-  require every solution in solutions {
-    has_losses_with(losses, test, left, groups, solution.id, time_limit)
+  require every test in tests {
+    every solution in solutions {
+      not ids.has(test.id) or has_losses_with(losses, test, left, groups, solution.id, time_limit)
+    }
   }
 
-  claim is_covered(test, left, groups, solutions, time_limit, warned)
-  claim every solution in solutions {
-    every group in groups {
-      if test.catches(solution.id, time_limit) and group.may_hold(test) {
-        outcome(left, group, solution.id, time_limit) == :failed
-          or warned.has(Catch { solution: solution.id, group: group.id })
+  claim every test in tests {
+    not ids.has(test.id) or is_covered(test, left, groups, solutions, time_limit, warned)
+  }
+
+  claim every test in tests {
+    every solution in solutions {
+      every group in groups {
+        if ids.has(test.id) and test.catches(solution.id, time_limit) and group.may_hold(test) {
+          outcome(left, group, solution.id, time_limit) == :failed
+            or warned.has(Catch { solution: solution.id, group: group.id })
+        }
       }
     }
   }
