@@ -1,11 +1,10 @@
-import json
 import test_tabs { css, open_tab }
 import ./rules/bank { Bank }
 import ./rules/ids { ProblemId }
 import ./rules/problem { Problem }
 import ./rules/solution { Intent }
 import ./rules/test_case { Input }
-import ./steps { add_test, go_to, scores }
+import ./steps { add_test, go_to, open_screen, scores, store_bank }
 
 with test_tabs
 
@@ -78,7 +77,7 @@ test "a problem with 200 tests and 20 solutions is scored and trimmed" {
   set_time_limit(120s)
   by_hand = "80 0 0 10 10 10 20 20 30 30 30 40 40 50 50 50 60 60 70 70"
   tab = open_tab("/")
-  tab.store(:unsent, "bank", json.encode(large_bank()))
+  store_bank(tab, large_bank())
   expect scores(tab) == by_hand
   go_to(tab, "Smaller set")
   tab.click("Delete 176 tests")
@@ -87,7 +86,6 @@ test "a problem with 200 tests and 20 solutions is scored and trimmed" {
 
 test "clicking and typing at random never breaks the page" {
   set_time_limit(120s)
-  tab = open_tab("/")
-  go_to(tab, each("Scores", "Results", "Tests", "Groups", "Smaller set"))
+  tab = open_screen(each("Scores", "Results", "Tests", "Groups", "Smaller set"))
   tab.run_random_steps(40)
 }

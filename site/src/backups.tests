@@ -1,13 +1,14 @@
 import json
 import test_tabs { BrowserTab, css, open_tab }
 import ./rules/bank { first_bank }
-import ./steps { add_test, go_to, open_text, sample_scores, scores }
+import ./steps {
+  add_size, add_test, go_to, open_screen, open_text, sample_scores, scores, store_text,
+}
 
 with test_tabs
 
 test "a saved file opens in another browser, beside the problems that are there" {
-  tab = open_tab("/")
-  go_to(tab, "Tests")
+  tab = open_screen("Tests")
   add_test(tab, "13", "200000", "200000")
   tab.click("Save to a file")
   saved = tab.downloads()[0]
@@ -28,7 +29,7 @@ test "another kind of file is refused" {
 
 test "the page says when it can't save, or can't read what was saved" {
   tab = open_tab("/")
-  tab.store(:unsent, "bank", "[oops")
+  store_text(tab, "[oops")
   expect tab.has_text(css("main > .alert"), "couldn't be read") and scores(tab) == sample_scores
   tab.set_storage_full(true)
   go_to(tab, "Tests")
@@ -39,10 +40,7 @@ test "the page says when it can't save, or can't read what was saved" {
 
 test "a form with a size that another tab has undone is refused, so the backup still opens" {
   (tab, other) = (open_tab("/"), open_tab("/"))
-  other.click("Edit name and sizes")
-  other.click("Add a size")
-  other.type("Size 3", "max A")
-  other.click("Save problem")
+  add_size(other, "max A")
   tab.click("Edit name and sizes")
   other.click("Undo last change")
   tab.click("Save problem")
@@ -55,8 +53,7 @@ test "a form with a size that another tab has undone is refused, so the backup s
 }
 
 test "sizes too large for a JavaScript number survive a reload and a backup" {
-  tab = open_tab("/")
-  go_to(tab, "Tests")
+  tab = open_screen("Tests")
   add_test(tab, "13", "10^18", "999999999999999999")
   tab.reload()
   tab.click("Save to a file")
@@ -73,7 +70,7 @@ test "saving a problem that the browser had kept damaged says that its file won'
   tab.click("Save to a file")
   expect not tab.is_visible(warning)
   damaged = json.encode(first_bank()).replace(`"id":2,"name":"Q"`, `"id":26,"name":"Q"`)
-  tab.store(:unsent, "bank", damaged)
+  store_text(tab, damaged)
   tab.click("Save to a file")
   expect tab.is_visible(warning) and tab.downloads().size == 2
 }
@@ -90,7 +87,7 @@ const edited_problem = """
 fn open_saved(problem: Str, is_in_bank: Bool) -> BrowserTab {
   tab = open_tab("/")
   if is_in_bank {
-    tab.store(:unsent, "bank", "\{\"problems\": [{problem}], \"last_id\": 1}")
+    store_text(tab, "\{\"problems\": [{problem}], \"last_id\": 1}")
   } else {
     open_text(tab, "\{\"format\": \"contest-test-case-bank/1\", \"problem\": {problem}}")
   }

@@ -1,6 +1,6 @@
 // What the page makes of tests that may join a group, once their sizes are filled in.
 import test_tabs { BrowserTab, css, open_tab }
-import ./steps { go_to, limit_max_a, scores, select_result, set_max_a }
+import ./steps { edit_test, go_to, limit_max_a, scores, select_result }
 
 with test_tabs
 
@@ -33,7 +33,7 @@ test "the smaller set keeps the tests that may join a group, and gives the same 
 test "filling in the size decides the group, one way or the other" {
   (size, score, slips) = each(("7", "0", false), ("101", "11", true))
   tab = open_limited()
-  set_max_a(tab, "02-one-lantern", size)
+  edit_test(tab, "02-one-lantern", "max A =", size)
   expect scores(tab) == "100 53 11 34 {score} 34 53–100"
   expect tab.is_visible("Off by one slips through group 1, for 11 points") == slips
 }

@@ -1,12 +1,13 @@
 // A log's form and a time's form, while another tab changes the tests that they'd record on.
-import json
 import test_tabs { BrowserTab, css, open_tab }
-import ./rules/bank { Bank }
 import ./rules/ids { ProblemId }
 import ./rules/problem { Problem }
 import ./rules/sample { sample_problem }
 import ./rules/test_case { Input }
-import ./steps { add_test, column, go_to, open_problem, select_result, set_limit }
+import ./steps {
+  add_test, column, edit_test, go_to, open_problem, paste_log, select_result, set_limit,
+  store_problem, stored_bank,
+}
 
 with test_tabs
 
@@ -14,25 +15,11 @@ const slow_input = 7
 const log = "10-large-narrow: WA\n11-large-wide: AC"
 const out_of_date = "Another tab has changed this since you opened it. Cancel, and open it again."
 
-fn paste_log(tab: BrowserTab, text: Str) {
-  go_to(tab, "Results")
-  select_result(tab, 11, slow_input)
-  tab.click("Paste a judge's log")
-  tab.type("Judge's log", text)
-}
-
-fn edit_test(tab: BrowserTab, test: Str, field: Str, typed: Str) {
-  go_to(tab, "Tests")
-  tab.click("Edit {test}")
-  tab.type(field, typed)
-  tab.click("Save test")
-}
-
 fn complaint(tab: BrowserTab) -> Text { tab.texts(css("dialog .alert.danger")).join("") }
 
 test "a log is refused whole if one of its tests has a new input, and the form keeps its text" {
   (tab, other) = (open_tab("/"), open_tab("/"))
-  paste_log(tab, log)
+  paste_log(tab, slow_input, [log])
   edit_test(other, "11-large-wide", "Input", "gen wide 200000 200000 --seed 2")
   for _ in 0..2 {
     tab.click("Record 2 results")
@@ -42,7 +29,7 @@ test "a log is refused whole if one of its tests has a new input, and the form k
   expect tab.value("Judge's log") == log
   expect column(other, slow_input)[9..11] == ["AC", "?"]
   tab.click("Cancel")
-  paste_log(tab, log)
+  paste_log(tab, slow_input, [log])
   tab.click("Record 2 results")
   expect column(other, slow_input)[9..11] == ["WA", "AC"]
 }
@@ -50,7 +37,7 @@ test "a log is refused whole if one of its tests has a new input, and the form k
 test "a log is refused if the limit has changed" {
   (tab, other) = (open_tab("/"), open_tab("/"))
   if each(true, false) { set_limit(tab, "1 s") }
-  paste_log(tab, log)
+  paste_log(tab, slow_input, [log])
   set_limit(other, "2 s")
   tab.click("Record 2 results")
   expect complaint(tab) == "The time limit is new. {out_of_date}"
@@ -60,7 +47,7 @@ test "a log is refused if the limit has changed" {
 
 test "a log is recorded if only another test has a new input" {
   (tab, other) = (open_tab("/"), open_tab("/"))
-  paste_log(tab, log)
+  paste_log(tab, slow_input, [log])
   edit_test(other, "01-sample", "Input", "1 1")
   tab.click("Record 2 results")
   expect column(other, slow_input)[9..11] == ["WA", "AC"]
@@ -141,15 +128,10 @@ test "whatever another tab does, heard or not, no form records on an input but t
   }
 
   meddle(edit problem, meddling)
-  tab.store(
-    :unsent,
-    "bank",
-    json.encode(Bank { problems: [problem], last_id: 1 }),
-    is_heard: is_heard,
-  )
+  store_problem(tab, problem, is_heard: is_heard)
   tab.click(css("dialog button.primary"))
 
-  saved = json.decode<Bank>(tab.stored(:unsent, "bank") else panic("it was saved")).problems[0]
+  saved = stored_bank(tab).problems[0]
   timed = saved.tests.filter(test => test.time_of(model) == 900)
 
   // Only a log that has heard of the new names goes by them.
@@ -162,7 +144,7 @@ test "whatever another tab does, heard or not, no form records on an input but t
 
 test "a log is recorded on a test that came after it opened, unless that has changed since" {
   (tab, other) = (open_tab("/"), open_tab("/"))
-  paste_log(tab, "13-late: WA")
+  paste_log(tab, slow_input, ["13-late: WA"])
   go_to(other, "Tests")
   add_test(other, "13-late", "5", "2")
   is_changed = each(true, false)

@@ -1,5 +1,7 @@
 import test_tabs { css, open_tab }
-import ./steps { add_test, choose, go_to, sample_scores, scores, select_result }
+import ./steps {
+  add_size, add_test, choose, edit_test, go_to, sample_scores, scores, select_result,
+}
 
 with test_tabs
 
@@ -32,15 +34,10 @@ test "a problem is built from nothing, and the sample is left alone" {
 
 test "a size that's added later is filled in without clearing any results" {
   tab = open_tab("/")
-  tab.click("Edit name and sizes")
-  tab.click("Add a size")
-  tab.type("Size 3", "max A")
-  tab.click("Save problem")
+  add_size(tab, "max A")
   go_to(tab, "Tests")
   expect tab.texts(css(".sizes"))[0] == "N = 5, Q = 2, max A = ?"
-  tab.click("Edit 01-sample")
-  tab.type("max A =", "5")
-  tab.click("Save test")
+  edit_test(tab, "01-sample", "max A =", "5")
   expect scores(tab) == sample_scores
 }
 
@@ -50,10 +47,7 @@ test "removing a size lifts the limits on it, and its tests can still be renamed
   tab.click("Remove size 2")
   expect tab.is_visible("Removing a size lifts every group's limit on it.")
   tab.click("Save problem")
-  go_to(tab, "Tests")
-  tab.click("Edit 01-sample")
-  tab.type("Name", "00")
-  tab.click("Save test")
+  edit_test(tab, "01-sample", "Name", "00")
   expect scores(tab) == "100 34 11 34 0 34 34–100"
 }
 

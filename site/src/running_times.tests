@@ -2,7 +2,8 @@
 import test_tabs { BrowserTab, css, open_tab }
 import ./rules/helpers { race, unrun_race }
 import ./steps {
-  column, go_to, open_problem, open_text, range, record_log, scores, select_result, set_limit,
+  column, edit_test, go_to, open_problem, open_screen, open_text, paste_log, range, record_log,
+  scores, select_result, set_limit, stored_text,
 }
 
 with test_tabs
@@ -48,10 +49,7 @@ test "a log's times are kept, through a reload and a backup" {
 
 test "the form says how many results have a time, and a later log replaces a longer time" {
   tab = open_problem(race())
-  go_to(tab, "Results")
-  select_result(tab, 1, 1)
-  tab.click("Paste a judge's log")
-  tab.type("Judge's log", "c: AC 200 ms\nd: AC 0.3\ne: WA 7 ms")
+  paste_log(tab, 1, ["c: AC 200 ms", "d: AC 0.3", "e: WA 7 ms"])
   expect tab.texts(css(".timed")) == ["2 of 3 with a time"]
   tab.click("Record 3 results")
   expect column(tab, 1)[2..] == ["AC 200 ms", "AC", "WA 7 ms"]
@@ -121,16 +119,12 @@ test "a time comes from the slower run in a log, can be typed over, and goes wit
     "No limit is known to work",
     "Fast on c needs 2,000 ms, but Square passes group 2 from 1,800 ms.",
   ]
-  go_to(tab, "Tests")
-  tab.click("Edit c")
-  tab.type("Input", "gen 50000")
-  tab.click("Save test")
+  edit_test(tab, "c", "Input", "gen 50000")
   expect (column(tab, 1)[2], column(tab, 2)[2]) == ("?", "?") and scores(tab) == "30–100 30"
 }
 
 test "Enter types the time of the result under the cursor, even after a sort, but not of an empty cell" {
-  tab = open_tab("/")
-  go_to(tab, "Results")
+  tab = open_screen("Results")
   tab.click("Test")
   tab.click("Test")
   select_result(tab, 2, 7)
@@ -151,7 +145,7 @@ test "a time isn't saved over a result that another tab has changed or cleared" 
   go_to(other, "Results")
   select_result(other, 3, 1)
   other.press(each("a", "w", "delete"))
-  saved = other.stored(:unsent, "bank")
+  saved = stored_text(other)
   tab.click("Save time")
-  expect tab.is_visible(css("dialog .alert")) and tab.stored(:unsent, "bank") == saved
+  expect tab.is_visible(css("dialog .alert")) and stored_text(tab) == saved
 }

@@ -1,10 +1,16 @@
 // Steps that the page tests share.
 import json
 import test_tabs { BrowserTab, css, open_tab, role }
-import ./rules/bank { Bank }
+import ./rules/bank { Bank, first_bank }
 import ./rules/problem { Problem }
 
 pub fn go_to(tab: BrowserTab, screen: Str) { tab.click(role(:tab, screen)) }
+
+pub fn open_screen(screen: Str) -> BrowserTab {
+  tab = open_tab("/")
+  go_to(tab, screen)
+  tab
+}
 
 pub fn scores(tab: BrowserTab) -> Text {
   go_to(tab, "Scores")
@@ -16,6 +22,13 @@ pub fn add_test(tab: BrowserTab, name: Str, n: Str, q: Str) {
   tab.type("Name", name)
   tab.type("N =", n)
   tab.type("Q =", q)
+  tab.click("Save test")
+}
+
+pub fn edit_test(tab: BrowserTab, test: Str, field: Str, typed: Str) {
+  go_to(tab, "Tests")
+  tab.click("Edit {test}")
+  tab.type(field, typed)
   tab.click("Save test")
 }
 
@@ -38,13 +51,6 @@ pub fn add_size(tab: BrowserTab, name: Str) {
   tab.click("Save problem")
 }
 
-pub fn set_max_a(tab: BrowserTab, test: Str, size: Str) {
-  go_to(tab, "Tests")
-  tab.click("Edit {test}")
-  tab.type("max A =", size)
-  tab.click("Save test")
-}
-
 // Leaves 01-sample alone in group 1. Tests 02, 03 and 04 are out of it only for want of a max A.
 pub fn limit_max_a(tab: BrowserTab) {
   add_size(tab, "max A")
@@ -52,7 +58,7 @@ pub fn limit_max_a(tab: BrowserTab) {
   tab.click("Edit group 1")
   tab.type("max A ≤", "100")
   tab.click("Save group")
-  set_max_a(tab, "01-sample", "5")
+  edit_test(tab, "01-sample", "max A =", "5")
 }
 
 pub fn open_text(tab: BrowserTab, text: Str) {
@@ -60,9 +66,29 @@ pub fn open_text(tab: BrowserTab, text: Str) {
   tab.type(css("input[type=file]"), "chosen.json")
 }
 
+// Each of these three saves as another tab would. A tab that's frozen doesn't hear of that.
+pub fn store_text(tab: BrowserTab, text: Str, is_heard: Bool = true) {
+  tab.store(:unsent, "bank", text, is_heard: is_heard)
+}
+
+pub fn store_bank(tab: BrowserTab, bank: Bank, is_heard: Bool = true) {
+  store_text(tab, json.encode(bank), is_heard: is_heard)
+}
+
+pub fn store_problem(tab: BrowserTab, problem: Problem, is_heard: Bool = true) {
+  store_bank(tab, Bank { problems: [problem], last_id: 1 }, is_heard: is_heard)
+}
+
+pub fn stored_text(tab: BrowserTab) -> Text? { tab.stored(:unsent, "bank") }
+
+// The bank that a later visit would find.
+pub fn stored_bank(tab: BrowserTab) -> Bank {
+  stored_text(tab).map(text => json.decode<Bank>(text)) else first_bank()
+}
+
 pub fn open_problem(problem: Problem) -> BrowserTab {
   tab = open_tab("/")
-  tab.store(:unsent, "bank", json.encode(Bank { problems: [problem], last_id: 1 }))
+  store_problem(tab, problem)
   tab
 }
 
@@ -79,11 +105,15 @@ pub fn column(tab: BrowserTab, solution: Int) -> List<Text> {
   tab.texts(css("tbody tr[aria-rowindex] > :nth-child({solution + 1})"))
 }
 
-pub fn record_log(tab: BrowserTab, solution: Int, lines: [Str]) {
+pub fn paste_log(tab: BrowserTab, solution: Int, lines: [Str]) {
   go_to(tab, "Results")
   select_result(tab, 1, solution)
   tab.click("Paste a judge's log")
   tab.type("Judge's log", lines.join("\n"))
+}
+
+pub fn record_log(tab: BrowserTab, solution: Int, lines: [Str]) {
+  paste_log(tab, solution, lines)
   tab.click(css("dialog button.primary"))
 }
 

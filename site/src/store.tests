@@ -1,24 +1,17 @@
 // What's kept when a save fails, or when another tab saves too.
-import json
-import test_tabs { BrowserTab, css, open_tab, role }
-import ./rules/bank { Bank, first_bank }
+import test_tabs { css, role }
+import ./rules/bank { first_bank }
 import ./rules/proposal { propose }
 import ./rules/test_case { Input }
-import ./steps { add_test, go_to, select_result }
+import ./steps { add_test, go_to, open_screen, select_result, store_bank, stored_bank }
 
 with test_tabs
 
-fn open_tests() -> BrowserTab {
-  tab = open_tab("/")
-  go_to(tab, "Tests")
-  tab
-}
-
 // The tests that a later visit finds, after the sample's twelve.
-fn saved_tests() -> List<Text> { open_tests().texts(css(".test-name strong"))[12..] }
+fn saved_tests() -> List<Text> { open_screen("Tests").texts(css(".test-name strong"))[12..] }
 
 test "undoing a change that couldn't be saved doesn't erase what another tab has saved since" {
-  (tab, other) = (open_tests(), open_tests())
+  (tab, other) = (open_screen("Tests"), open_screen("Tests"))
   tab.set_storage_full(true)
   add_test(tab, "mine", "1", "1")
   tab.set_storage_full(false)
@@ -27,15 +20,10 @@ test "undoing a change that couldn't be saved doesn't erase what another tab has
   expect saved_tests() == ["theirs"]
 }
 
-fn stored_bank(tab: BrowserTab) -> Bank {
-  tab.stored(:unsent, "bank").map(text => json.decode<Bank>(text)) else first_bank()
-}
-
-// A tab that's frozen doesn't hear of another's save.
 type Step = add(is_storage_full: Bool) | undo | redo | save_elsewhere(is_heard: Bool)
 
 test "nothing that a tab does erases a test that another has saved" (steps: [Step; 5]) {
-  tab = open_tests()
+  tab = open_screen("Tests")
   var theirs = List<Text>()
   for i, step in steps {
     match step {
@@ -50,7 +38,7 @@ test "nothing that a tab does erases a test that another has saved" (steps: [Ste
         var bank = stored_bank(tab)
         theirs.push("theirs {i}")
         bank.problems[0].add_test("theirs {i}", Input {})
-        tab.store(:unsent, "bank", json.encode(bank), is_heard: is_heard)
+        store_bank(tab, bank, is_heard: is_heard)
       }
     }
 
@@ -60,7 +48,7 @@ test "nothing that a tab does erases a test that another has saved" (steps: [Ste
 }
 
 test "the browser asks before a change that couldn't be saved is left behind" {
-  tab = open_tests()
+  tab = open_screen("Tests")
   tab.set_storage_full(true)
   add_test(tab, "mine", "1", "1")
   tab.reload()
@@ -68,7 +56,7 @@ test "the browser asks before a change that couldn't be saved is left behind" {
 }
 
 test "the alert that a save has failed is in sight from the foot of a long list" {
-  tab = open_tests()
+  tab = open_screen("Tests")
   tab.resize(1280, 600)
   tab.set_storage_full(true)
   tab.click("Delete 12-large-bright")
@@ -77,7 +65,7 @@ test "the alert that a save has failed is in sight from the foot of a long list"
 
 test "on any screen, the page warns for just as long as there's something unsaved" {
   set_time_limit(120s)
-  tab = open_tests()
+  tab = open_screen("Tests")
   tab.resize(each(360, 1280), 400)
   tab.set_storage_full(true)
   add_test(tab, "mine", "1", "1")
@@ -102,13 +90,12 @@ test "on any screen, the page warns for just as long as there's something unsave
 }
 
 test "the count of deleted tests is the number that went, whatever the tab had missed" {
-  tab = open_tab("/")
-  go_to(tab, "Smaller set")
+  tab = open_screen("Smaller set")
   var bank = first_bank()
   spare = propose(bank.problems[0]).dropped.map(test => test.id)
   for id in spare[..each(0, 1, 6, 7)] { bank.problems[0].pin_test(id, true) }
   _ = bank.problems[0].trim(spare[each(0, 6, 7)..])
-  tab.store(:unsent, "bank", json.encode(bank), is_heard: false)
+  store_bank(tab, bank, is_heard: false)
   tab.click("Delete 7 tests")
   gone = bank.problems[0].tests.size - stored_bank(tab).problems[0].tests.size
   expect tab.is_visible("Deleted {gone.with_noun("test", "tests")}. No score has changed.")
@@ -116,8 +103,7 @@ test "the count of deleted tests is the number that went, whatever the tab had m
 }
 
 test "the count of tests marked as passed is the number that were, whatever the tab had missed" {
-  tab = open_tab("/")
-  go_to(tab, "Results")
+  tab = open_screen("Results")
   select_result(tab, 11, 7)
   (missing, said) = each((0, "0 tests"), (1, "1 test"), (3, "3 tests"))
   var bank = first_bank()
@@ -125,7 +111,7 @@ test "the count of tests marked as passed is the number that were, whatever the 
   solution = theirs.solutions[6].id
   theirs.accept_missing(solution)
   for at in 0..missing { theirs.record(theirs.tests[at].id, solution, none) }
-  tab.store(:unsent, "bank", json.encode(bank), is_heard: false)
+  store_bank(tab, bank, is_heard: false)
   tab.click("Mark the rest AC")
   expect tab.is_visible("Marked {said} as passed by Slow input.")
   expect tab.is_visible("Undo") == (missing > 0)

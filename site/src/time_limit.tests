@@ -2,7 +2,7 @@
 import test_tabs { css, open_tab }
 import ./rules/helpers { race, rerun }
 import ./steps {
-  column, go_to, open_problem, range, sample_scores, scores, select_result, set_limit,
+  column, go_to, open_problem, range, sample_scores, scores, select_result, set_limit, stored_text,
 }
 
 with test_tabs
@@ -45,13 +45,13 @@ test "scores and findings follow the limit" {
 
 test "a limit that's blank, out of range or has no unit is refused, and changes nothing" {
   tab = open_problem(race())
-  saved = tab.stored(:unsent, "bank")
+  saved = stored_text(tab)
   tab.click("Time limit: 1 s")
   for typed in ["0 ms", "61 s", "2", "", "60.0001 s"] {
     tab.type("Time limit", typed)
     tab.click("Save limit")
     expect tab.has_text(css("dialog .alert"), "The limit has to be from 1 ms to 60 s")
-    expect tab.stored(:unsent, "bank") == saved
+    expect stored_text(tab) == saved
   }
 
   (typed, shown) = each(("0.2 ms", "1 ms"), ("60초", "60 s"))

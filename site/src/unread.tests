@@ -2,13 +2,13 @@
 import json
 import test_tabs { BrowserTab, becomes_true, css, open_tab }
 import ./rules/bank { first_bank }
-import ./steps { choose, go_to }
+import ./steps { choose, go_to, open_screen, store_bank, store_text, stored_text }
 
 with test_tabs
 
 fn open_with(saved: Str) -> BrowserTab {
   tab = open_tab("/")
-  tab.store(:unsent, "bank", saved)
+  store_text(tab, saved)
   tab.reload()
   go_to(tab, "Tests")
   tab
@@ -71,7 +71,7 @@ test "each unreadable text is offered exactly, whatever happens, until she says 
       :damage(damaged, is_heard) => {
         // Only a save sets a text aside, so there's one before the next damage lands on it.
         change(tab)
-        tab.store(:unsent, "bank", damaged.text, is_heard: is_heard)
+        store_text(tab, damaged.text, is_heard: is_heard)
         if not is_heard { change(tab) }
         if not kept.has(damaged.text) { kept.push(damaged.text) }
       }
@@ -91,8 +91,7 @@ test "each unreadable text is offered exactly, whatever happens, until she says 
 
 test "discarding the text after another tab has saved over it leaves that tab's work" {
   tab = open_with("[oops")
-  other = open_tab("/")
-  go_to(other, "Tests")
+  other = open_screen("Tests")
   tab.click("Discard the text")
   other.click("Delete 01-sample")
   tab.click("Discard")
@@ -120,16 +119,16 @@ test "with storage full the text is still offered, and discarding it loses no un
 test "a tab that missed a save over the text doesn't take the new bank for an unreadable one" {
   tab = open_with("[oops")
   tab.store(:unsent, "bank.unread", "[oops", is_heard: false)
-  tab.store(:unsent, "bank", json.encode(first_bank()), is_heard: false)
+  store_bank(tab, first_bank(), is_heard: false)
   tab.click("Discard the text")
   tab.click("Discard")
-  expect offered(tab) == [] and tab.stored(:unsent, "bank") == json.encode(first_bank())
+  expect offered(tab) == [] and stored_text(tab) == json.encode(first_bank())
 }
 
 test "a second unreadable text, even an empty one, is offered beside the first" {
   tab = open_with("[oops")
   tab.click("Delete 01-sample")
-  tab.store(:unsent, "bank", "")
+  store_text(tab, "")
   expect offered(tab).sorted() == ["", "[oops"]
 }
 

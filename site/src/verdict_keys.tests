@@ -1,7 +1,7 @@
 // Typing a verdict in the results, where W and A are each a key and WA is one verdict.
-import test_tabs { BrowserTab, css, open_tab, wait }
+import test_tabs { BrowserTab, css, wait }
 import ./rules/test_case { Verdict }
-import ./steps { column, go_to, scores, select_result }
+import ./steps { column, open_screen, scores, select_result }
 
 with test_tabs
 
@@ -9,8 +9,7 @@ const slow_input = 7
 
 // Slow input has no result on test 11.
 fn open_empty_cell() -> BrowserTab {
-  tab = open_tab("/")
-  go_to(tab, "Results")
+  tab = open_screen("Results")
   select_result(tab, 11, slow_input)
   tab
 }

@@ -1,16 +1,12 @@
 // Forms that are open while another tab changes the same problem.
 import test_tabs { BrowserTab, css, open_tab }
-import ../steps { go_to, select_result }
+import ../steps { go_to, open_screen, select_result, stored_text }
 
 with test_tabs
 
 test "changing a group's points doesn't put back a limit that another tab has changed" {
-  (tab, other) = (open_tab("/"), open_tab("/"))
-  for each_tab in [tab, other] {
-    go_to(each_tab, "Groups")
-    each_tab.click("Edit group 1")
-  }
-
+  (tab, other) = (open_screen("Groups"), open_screen("Groups"))
+  for each_tab in [tab, other] { each_tab.click("Edit group 1") }
   other.type("N ≤", "50")
   other.click("Save group")
   tab.type("Points", "12")
@@ -26,8 +22,7 @@ table Form | screen: Str | opener: Str           | accept: Str {
 }
 
 fn open_form(form: Form) -> BrowserTab {
-  tab = open_tab("/")
-  go_to(tab, form.screen)
+  tab = open_screen(form.screen)
   tab.click(form.opener)
   if form == :solution { tab.click("Edit solution") }
   tab
@@ -64,10 +59,10 @@ test "whatever another tab changes in a record, a form that was already open doe
   (tab, other) = (open_form(form), open_form(form))
   alter(other, control)
   other.click(form.accept)
-  saved = other.stored(:unsent, "bank")
+  saved = stored_text(other)
   expect saved is not none
   tab.click(form.accept)
-  expect tab.stored(:unsent, "bank") == saved
+  expect stored_text(tab) == saved
   expect tab.has_text(css("dialog"), "Another tab has changed this since you opened it.")
 }
 
@@ -82,8 +77,8 @@ test "a form is still saved after another tab has changed only what it doesn't s
   go_to(other, "Results")
   select_result(other, 1, 2)
   other.press("w")
-  saved = other.stored(:unsent, "bank")
+  saved = stored_text(other)
   alter(tab, if form == :group { "Points" } else { "Name" })
   tab.click(form.accept)
-  expect tab.count(css("dialog")) == 0 and tab.stored(:unsent, "bank") != saved
+  expect tab.count(css("dialog")) == 0 and stored_text(tab) != saved
 }

@@ -1,12 +1,11 @@
 // Deleting tests, by a row's button or by the ticks, and the question that may come first.
 import test_tabs { css, open_tab }
-import ../steps { go_to, scores, set_limit }
+import ../steps { go_to, open_screen, scores, set_limit }
 
 with test_tabs
 
 test "a row's button and the ticks' button warn of the same loss, each with its own question" {
-  tab = open_tab("/")
-  go_to(tab, "Tests")
+  tab = open_screen("Tests")
   warning = "No test but 08-long-bright catches 32-bit sums in group 3."
   tab.click("Delete 08-long-bright")
   expect tab.is_visible("Delete the only test that catches a mistake?") and tab.is_visible(warning)
@@ -20,12 +19,8 @@ test "a row's button and the ticks' button warn of the same loss, each with its 
 }
 
 test "a yes for a row's test is refused if another tab has deleted it meanwhile" {
-  (tab, other) = (open_tab("/"), open_tab("/"))
-  for each_tab in [tab, other] {
-    go_to(each_tab, "Tests")
-    each_tab.click("Delete 08-long-bright")
-  }
-
+  (tab, other) = (open_screen("Tests"), open_screen("Tests"))
+  for each_tab in [tab, other] { each_tab.click("Delete 08-long-bright") }
   other.click("Delete anyway")
   tab.click("Delete anyway")
   expect tab.is_visible("That has been deleted, perhaps in another tab.")
@@ -33,8 +28,7 @@ test "a yes for a row's test is refused if another tab has deleted it meanwhile"
 }
 
 test "a yes for the ticked tests isn't refused if another tab has deleted them all meanwhile" {
-  (tab, other) = (open_tab("/"), open_tab("/"))
-  for each_tab in [tab, other] { go_to(each_tab, "Tests") }
+  (tab, other) = (open_screen("Tests"), open_screen("Tests"))
   tab.click("Tick 08-long-bright")
   tab.click("Delete 1 test")
   other.click("Delete 08-long-bright")

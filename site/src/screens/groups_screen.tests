@@ -1,16 +1,10 @@
-import test_tabs { BrowserTab, css, open_tab }
-import ../steps { go_to, sample_scores, scores }
+import test_tabs { css, open_tab }
+import ../steps { go_to, open_screen, sample_scores, scores }
 
 with test_tabs
 
-fn open_groups() -> BrowserTab {
-  tab = open_tab("/")
-  go_to(tab, "Groups")
-  tab
-}
-
 test "each group shows its points, its tests and how far they reach" {
-  tab = open_groups()
+  tab = open_screen("Groups")
   expect tab.texts(css(".group-facts strong"))
     == ["11 points", "23 points", "19 points", "47 points"]
   expect tab.texts(css(".group-facts small")) == ["4 tests", "6 tests", "3 tests", "12 tests"]
@@ -25,7 +19,7 @@ test "each group shows its points, its tests and how far they reach" {
 }
 
 test "tightening a limit moves tests out of the group, and the scores follow" {
-  tab = open_groups()
+  tab = open_screen("Groups")
   tab.click("Edit group 3")
   tab.type("N ≤", "199999")
   expect tab.is_visible("It holds 2 of 12 tests.")
@@ -35,7 +29,7 @@ test "tightening a limit moves tests out of the group, and the scores follow" {
 }
 
 test "a group needs points, and a blank limit is no limit" {
-  tab = open_groups()
+  tab = open_screen("Groups")
   tab.click("Add group")
   for points in ["", "0", "ten"] {
     tab.type("Points", points)
@@ -55,7 +49,7 @@ test "a group needs points, and a blank limit is no limit" {
 }
 
 test "a deleted group comes back with the solutions that deserved it" {
-  tab = open_groups()
+  tab = open_screen("Groups")
   tab.click("Delete group 2")
   expect scores(tab) == "77 30 11 11 0 11 30–77"
   tab.click("Undo")
@@ -63,7 +57,7 @@ test "a deleted group comes back with the solutions that deserved it" {
 }
 
 test "groups are renumbered when they're put in another order" {
-  tab = open_groups()
+  tab = open_screen("Groups")
   tab.focus(css(".groups > li:first-child button:not(.ghost)"))
   for key in ["space", "down", "space"] { tab.press(key) }
   expect tab.texts(css(".group-facts strong"))[..2] == ["23 points", "11 points"]
@@ -72,7 +66,7 @@ test "groups are renumbered when they're put in another order" {
 }
 
 test "a group's form doesn't bring back a limit on a size that another tab has removed" {
-  (tab, other) = (open_groups(), open_tab("/"))
+  (tab, other) = (open_screen("Groups"), open_tab("/"))
   tab.click("Edit group 3")
   other.click("Edit name and sizes")
   other.click("Remove size 2")
@@ -83,7 +77,7 @@ test "a group's form doesn't bring back a limit on a size that another tab has r
 }
 
 test "the most points that the form offers can be typed as it writes them" {
-  tab = open_groups()
+  tab = open_screen("Groups")
   tab.click("Edit group 1")
   tab.type("Points", "10,000")
   tab.click("Save group")

@@ -1,20 +1,14 @@
-import test_tabs { BrowserTab, css, open_tab }
-import ../steps { go_to, open_text, sample_scores, scores, select_result }
+import test_tabs { BrowserTab, css }
+import ../steps { go_to, open_screen, open_text, paste_log, sample_scores, scores, select_result }
 
 with test_tabs
-
-fn open_results() -> BrowserTab {
-  tab = open_tab("/")
-  go_to(tab, "Results")
-  tab
-}
 
 fn row(tab: BrowserTab, test: Int) -> Text {
   tab.texts(css("tr[aria-rowindex='{test + 1}'] .verdict")).join(" ")
 }
 
 test "a key records a result, and the score follows" {
-  tab = open_results()
+  tab = open_screen("Results")
   expect row(tab, 11) == "AC TLE MLE AC WA RE ?"
   select_result(tab, 11, 7)
   expect tab.texts(css(".solution-bar p"))
@@ -25,7 +19,7 @@ test "a key records a result, and the score follows" {
 }
 
 test "a block is marked by a button or cleared by Delete, as one step" {
-  tab = open_results()
+  tab = open_screen("Results")
   select_result(tab, 1, 2)
   tab.press("shift+down")
   tab.press("shift+right")
@@ -40,14 +34,14 @@ test "a block is marked by a button or cleared by Delete, as one step" {
 }
 
 test "other keys and shortcuts record nothing" {
-  tab = open_results()
+  tab = open_screen("Results")
   select_result(tab, 11, 7)
   for key in ["x", "enter", "ctrl+a", "alt+w"] { tab.press(key) }
   expect tab.is_disabled("Undo last change")
 }
 
 test "after a sort, a key still marks the test that's under the cursor" {
-  tab = open_results()
+  tab = open_screen("Results")
   tab.click("Test")
   tab.click("Test")
   select_result(tab, 2, 7)
@@ -56,7 +50,7 @@ test "after a sort, a key still marks the test that's under the cursor" {
 }
 
 test "a column can be cleared, and filled with passes round its failures" {
-  tab = open_results()
+  tab = open_screen("Results")
   select_result(tab, 5, 1)
   tab.click("Clear column")
   expect tab.has_text(css(".solution-bar"), "Prefix sums scores 0–100,")
@@ -68,7 +62,7 @@ test "a column can be cleared, and filled with passes round its failures" {
 }
 
 test "a judge's log is previewed, and then recorded for the solution under the cursor" {
-  tab = open_results()
+  tab = open_screen("Results")
   select_result(tab, 1, 7)
   tab.click("Paste a judge's log")
   expect tab.is_disabled("Record 0 results")
@@ -80,14 +74,14 @@ test "a judge's log is previewed, and then recorded for the solution under the c
 }
 
 test "the browser's shortcut for clearing its history doesn't clear results" {
-  tab = open_results()
+  tab = open_screen("Results")
   select_result(tab, 1, 1)
   tab.press("ctrl+shift+delete")
   expect row(tab, 1) == "AC AC AC AC AC AC AC"
 }
 
 test "each of the sheet's keys changes a result by itself, and none does in a shortcut" {
-  tab = open_results()
+  tab = open_screen("Results")
   for key in ["w", "t", "m", "r", "o", "p", "delete", "a", "backspace"] {
     before = row(tab, 1)
     for held in ["ctrl", "alt", "meta", "ctrl+shift"] {
@@ -127,15 +121,9 @@ test "a Korean keyboard's A ends a WA too, up to a second after the W" {
 // On a French keyboard, Q is where the A would be.
 expect verdict_for_key(KeyEvent { key: "q", code: "KeyA" }) is none
 
-fn paste_log(tab: BrowserTab, log: Str) {
-  select_result(tab, 11, 7)
-  tab.click("Paste a judge's log")
-  tab.type("Judge's log", log)
-}
-
 test "too much output is recorded as a failure, which is saved and warned of like any other" {
-  tab = open_results()
-  paste_log(tab, "11-large-wide: 출력 초과")
+  tab = open_screen("Results")
+  paste_log(tab, 7, ["11-large-wide: 출력 초과"])
   expect tab.texts(css(".tally > span")) == ["OLE × 1"]
   tab.click("Record 1 result")
   expect row(tab, 11) == "AC TLE MLE AC WA RE OLE" and tab.is_disabled("Mark the rest AC")
@@ -154,15 +142,15 @@ test "too much output is recorded as a failure, which is saved and warned of lik
 
 test "a log records a presentation error, and a Korean verdict that has no space" {
   (logged, code) = each(("PE", "PE"), ("시간초과", "TLE"))
-  tab = open_results()
-  paste_log(tab, "11-large-wide: {logged}")
+  tab = open_screen("Results")
+  paste_log(tab, 7, ["11-large-wide: {logged}"])
   expect tab.texts(css(".tally > span")) == ["{code} × 1"]
   tab.click("Record 1 result")
   expect row(tab, 11) == "AC TLE MLE AC WA RE {code}" and scores(tab) == "100 53 11 34 0 34 53"
 }
 
 test "O and P are keys for failures, but a log's line that may mean a pass is listed" {
-  tab = open_results()
+  tab = open_screen("Results")
   for (key, code) in [("o", "OLE"), ("p", "PE")] {
     select_result(tab, 11, 7)
     tab.press(key)
@@ -170,12 +158,12 @@ test "O and P are keys for failures, but a log's line that may mean a pass is li
   }
 
   line = each("11-large-wide: O", "11-large-wide: OK, presentation error")
-  paste_log(tab, line)
+  paste_log(tab, 7, [line])
   expect tab.is_visible("No result was found in “{line}”.") and tab.is_disabled("Record 0 results")
 }
 
 test "a pass that goes on to name a failure is listed, with a Korean ending or with no spaces" {
-  tab = open_results()
+  tab = open_screen("Results")
   select_result(tab, 2, 5)
   tab.click("Paste a judge's log")
   for said in ["OK, 오답입니다", "OK 시간 초과로 종료", "OK WrongAnswer", "OK RuntimeError"] {
@@ -195,7 +183,7 @@ test "a pass that goes on to name a failure is listed, with a Korean ending or w
 }
 
 test "the sample's last test is in sight at 1280 × 800, and a sheet that's cut off says so" {
-  tab = open_results()
+  tab = open_screen("Results")
   tab.resize(1280, 800)
   (sheet, last) =
     (tab.bounding_box(css(".results")), tab.bounding_box(css("tr[aria-rowindex='13']")))

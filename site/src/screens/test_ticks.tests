@@ -1,22 +1,19 @@
 // Ticking tests, and deleting them together.
 import json
-import test_tabs { BrowserTab, css, open_tab }
+import test_tabs { BrowserTab, css, open_tab, role }
 import ../rules/bank { first_bank }
 import ../rules/ids { ProblemId }
 import ../rules/sample { sample_problem }
 import ../rules/helpers { race }
 import ../rules/test_case { Input }
-import ../steps { choose, go_to, open_problem, range, sample_scores, scores }
+import ../steps {
+  choose, edit_test, go_to, open_problem, open_screen, range, sample_scores, scores, store_bank,
+  stored_text,
+}
 
 with test_tabs
 
 const tick_all = "Tick all that match"
-
-fn open_tests() -> BrowserTab {
-  tab = open_tab("/")
-  go_to(tab, "Tests")
-  tab
-}
 
 fn tick(tab: BrowserTab, names: [Str]) {
   for name in names { tab.click("Tick {name}") }
@@ -35,25 +32,19 @@ fn bar(tab: BrowserTab) -> List<Text> {
   tab.texts(css(".tick-bar > *")).filter(text => not text.is_empty())
 }
 
-fn rename(tab: BrowserTab, test: Str, name: Str) {
-  tab.click("Edit {test}")
-  tab.type("Name", name)
-  tab.click("Save test")
-}
-
 test "a tick stays with its test through searching, sorting and renaming" {
-  tab = open_tests()
+  tab = open_screen("Tests")
   tick(tab, ["01-sample", "05-mid-random", "06-mid-wide", "06-mid-wide"])
   tab.type("Search", "random")
   expect ticked(tab) == ["05-mid-random"]
   tab.type("Search", "")
   tab.click("Test")
-  rename(tab, "01-sample", "last")
+  edit_test(tab, "01-sample", "Name", "last")
   expect ticked(tab) == ["05-mid-random", "last"]
 }
 
 test "the heading's box follows the tests that match, and is off when none does" {
-  tab = open_tests()
+  tab = open_screen("Tests")
   tab.type("Search", "mid")
   tick(tab, ["05-mid-random"])
   expect not tab.is_checked(tick_all)
@@ -66,7 +57,7 @@ test "the heading's box follows the tests that match, and is off when none does"
 }
 
 test "a test that's deleted in any tab loses its tick, even if that's undone" {
-  (tab, other) = (open_tests(), open_tests())
+  (tab, other) = (open_screen("Tests"), open_screen("Tests"))
   tick(tab, ["01-sample", "03-small-random"])
   deleter = if each(true, false) { tab } else { other }
   deleter.click("Delete 03-small-random")
@@ -75,7 +66,7 @@ test "a test that's deleted in any tab loses its tick, even if that's undone" {
 }
 
 test "leaving the screen, changing problem or reloading clears the ticks" {
-  tab = open_tests()
+  tab = open_screen("Tests")
   choose(tab, "Add the sample problem")
   tick(tab, ["01-sample"])
   expect ticked(tab) == ["01-sample"]
@@ -90,11 +81,11 @@ test "leaving the screen, changing problem or reloading clears the ticks" {
 }
 
 test "the ticked tests go as one change, pinned or not, and one Undo puts them back as they were" {
-  tab = open_tests()
+  tab = open_screen("Tests")
   expect bar(tab).is_empty()
   go_to(tab, "Smaller set")
   tab.click("Pin 01-sample")
-  saved = tab.stored(:unsent, "bank")
+  saved = stored_text(tab)
   go_to(tab, "Tests")
   tick(tab, ["01-sample", "10-large-narrow"])
   tab.click("Delete 2 tests")
@@ -103,11 +94,11 @@ test "the ticked tests go as one change, pinned or not, and one Undo puts them b
   expect scores(open_tab("/")) == sample_scores
   tab.click("Undo")
   expect names(tab).size == 12 and ticked(tab).is_empty() and bar(tab).is_empty()
-  expect tab.stored(:unsent, "bank") == saved
+  expect stored_text(tab) == saved
 }
 
 test "the tests that a search finds can be deleted together, and stay so after a reload" {
-  tab = open_tests()
+  tab = open_screen("Tests")
   tab.type("Search", "random")
   tab.click(tick_all)
   expect numbers(ticked(tab)) == "03 05 07 09"
@@ -121,7 +112,7 @@ test "the tests that a search finds can be deleted together, and stay so after a
 }
 
 test "a ticked test that the search hides still counts, and the heading's box leaves it alone" {
-  tab = open_tests()
+  tab = open_screen("Tests")
   tick(tab, ["01-sample"])
   tab.type("Search", "random")
   expect bar(tab) == ["1 ticked test is hidden by the search.", "Delete 1 test"]
@@ -138,7 +129,7 @@ test "a ticked test that the search hides still counts, and the heading's box le
 }
 
 test "hidden tests are deleted with the rest" {
-  tab = open_tests()
+  tab = open_screen("Tests")
   tick(tab, ["01-sample", "03-small-random", "04-small-bright"])
   tab.type("Search", "random")
   expect bar(tab) == ["2 ticked tests are hidden by the search.", "Delete 3 tests"]
@@ -172,10 +163,10 @@ test "the heading's box ticks every page, and a test on another page isn't calle
 }
 
 test "the button follows what another tab deletes and renames" {
-  (tab, other) = (open_tests(), open_tests())
+  (tab, other) = (open_screen("Tests"), open_screen("Tests"))
   tick(tab, ["01-sample", "03-small-random"])
   other.click("Delete 03-small-random")
-  rename(other, "01-sample", "first")
+  edit_test(other, "01-sample", "Name", "first")
   expect ticked(tab) == ["first"] and bar(tab) == ["Delete 1 test"]
   tab.click("Delete 1 test")
   expect numbers(names(tab)) == "02 04 05 06 07 08 09 10 11 12" and names(other) == names(tab)
@@ -192,7 +183,7 @@ test "the range follows the tests that go, and their times come back with them" 
 }
 
 test "tests that are together the last to catch a mistake are asked about, and all stay or all go" {
-  tab = open_tests()
+  tab = open_screen("Tests")
   tick(tab, ["01-sample", "05-mid-random", "06-mid-wide"])
   tab.click("Delete 3 tests")
   expect tab.is_visible("No test but 05-mid-random and 06-mid-wide catches All pairs in group 2.")
@@ -221,14 +212,14 @@ test "the question tells the catches that are certain from those that depend on 
 }
 
 test "a test that went unheard isn't counted, and one that came unheard stays" {
-  tab = open_tests()
+  tab = open_screen("Tests")
   tab.type("Search", "small")
   tab.click(tick_all)
   var bank = first_bank()
   edit theirs = bank.problems[0]
   theirs.remove_tests(:one(theirs.tests[2]), [])
   theirs.add_test("13-small", Input {})
-  tab.store(:unsent, "bank", json.encode(bank), is_heard: false)
+  store_bank(tab, bank, is_heard: false)
   tab.click("Delete 2 tests")
   expect tab.is_visible("Deleted 1 test.") and names(tab) == ["13-small"]
   tab.click("Undo")
@@ -236,20 +227,20 @@ test "a test that went unheard isn't counted, and one that came unheard stays" {
 }
 
 test "none goes if another tab has made one the last to catch a mistake, unheard" {
-  tab = open_tests()
+  tab = open_screen("Tests")
   tick(tab, ["01-sample", "06-mid-wide"])
   var bank = first_bank()
   bank.problems[0].remove_tests(:one(bank.problems[0].tests[4]), [])
-  tab.store(:unsent, "bank", json.encode(bank), is_heard: false)
+  store_bank(tab, bank, is_heard: false)
   tab.click("Delete 2 tests")
   expect tab.is_visible("The results have changed meanwhile, so no test was deleted.")
-  expect tab.stored(:unsent, "bank") == json.encode(bank) and numbers(ticked(tab)) == "01 06"
+  expect stored_text(tab) == json.encode(bank) and numbers(ticked(tab)) == "01 06"
   tab.click("Delete 2 tests")
   expect tab.is_visible("No test but 06-mid-wide catches All pairs in group 2.")
 }
 
 test "a yes doesn't cover a loss that another tab causes while the question is open" {
-  (tab, other) = (open_tests(), open_tests())
+  (tab, other) = (open_screen("Tests"), open_screen("Tests"))
   tick(tab, ["02-one-lantern", "06-mid-wide"])
   tab.click("Delete 2 tests")
   other.click("Delete 05-mid-random")
@@ -259,7 +250,7 @@ test "a yes doesn't cover a loss that another tab causes while the question is o
 }
 
 test "a test that loses its tick while the question is open isn't deleted" {
-  (tab, other) = (open_tests(), open_tests())
+  (tab, other) = (open_screen("Tests"), open_screen("Tests"))
   tick(tab, ["01-sample", "02-one-lantern"])
   tab.click("Delete 2 tests")
   other.click("Delete 01-sample")
@@ -269,7 +260,7 @@ test "a test that loses its tick while the question is open isn't deleted" {
 }
 
 test "tests can be ticked, deleted and brought back by keyboard" {
-  tab = open_tests()
+  tab = open_screen("Tests")
   tab.type("Search", "random")
   for _ in 0..4 { tab.press("tab") }
   expect tab.is_focused(tick_all)
@@ -287,7 +278,7 @@ test "tests can be ticked, deleted and brought back by keyboard" {
 
 test "on a phone, the boxes and the button are in reach, and no toast covers the button" {
   set_time_limit(120s)
-  tab = open_tests()
+  tab = open_screen("Tests")
   tab.resize(360, 740)
   tab.click("Delete 04-small-bright")
   tick(tab, ["12-large-bright"])
@@ -307,7 +298,7 @@ test "on a phone, the boxes and the button are in reach, and no toast covers the
 }
 
 test "on a tablet, the boxes don't push a row's own buttons out of sight" {
-  tab = open_tests()
+  tab = open_screen("Tests")
   tab.resize(768, 1024)
   expect not tab.overflows_horizontally(css(".tests"))
 }

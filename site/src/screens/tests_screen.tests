@@ -1,11 +1,10 @@
 import test_tabs { css, open_tab }
-import ../steps { add_test, go_to, sample_scores, scores }
+import ../steps { add_test, go_to, open_screen, sample_scores, scores }
 
 with test_tabs
 
 test "each test is listed with its sizes, its groups and what it catches" {
-  tab = open_tab("/")
-  go_to(tab, "Tests")
+  tab = open_screen("Tests")
   expect tab.texts(css(".sizes"))[7] == "N = 200,000, Q = 1"
   expect tab.texts(css(".group-chips")).map(it => it.replace(" ", ""))
     == ["124", "1234", "124", "124", "24", "24", "34", "34", "4", "4", "4", "4"]
@@ -19,8 +18,7 @@ test "each test is listed with its sizes, its groups and what it catches" {
 }
 
 test "a new test leaves undecided the groups that it goes in, and is saved" {
-  tab = open_tab("/")
-  go_to(tab, "Tests")
+  tab = open_screen("Tests")
   add_test(tab, "13-mid-bright", "5e3", "5,000")
   expect scores(tab) == "30–100 30–53 11 11–34 0 11–34 30–100"
   tab.reload()
@@ -28,8 +26,7 @@ test "a new test leaves undecided the groups that it goes in, and is saved" {
 }
 
 test "a test needs a name of its own and whole sizes, and Cancel saves nothing" {
-  tab = open_tab("/")
-  go_to(tab, "Tests")
+  tab = open_screen("Tests")
   add_test(tab, "01-Sample", "5", "")
   expect tab.is_visible("Q has to be a whole number, such as 200000, 2e5 or 2*10^5.")
   tab.type("Q =", "1")
@@ -41,8 +38,7 @@ test "a test needs a name of its own and whole sizes, and Cancel saves nothing" 
 
 test "editing a test's input clears its results, and the form says so first" {
   (field, typed) = each(("Input", "gen bright 200000 1 --seed 2"), ("N =", "199,999"))
-  tab = open_tab("/")
-  go_to(tab, "Tests")
+  tab = open_screen("Tests")
   tab.click("Edit 08-long-bright")
   tab.type(field, typed)
   expect tab.texts(css("dialog .alert")) == [
@@ -53,8 +49,7 @@ test "editing a test's input clears its results, and the form says so first" {
 }
 
 test "renaming a test, or writing its size another way, keeps its results" {
-  tab = open_tab("/")
-  go_to(tab, "Tests")
+  tab = open_screen("Tests")
   tab.click("Edit 08-long-bright")
   tab.type("Name", "08-overflow")
   tab.type("N =", "2*10^5")
@@ -64,8 +59,7 @@ test "renaming a test, or writing its size another way, keeps its results" {
 }
 
 test "deleting the only test that catches a mistake is asked about first" {
-  tab = open_tab("/")
-  go_to(tab, "Tests")
+  tab = open_screen("Tests")
   tab.click("Delete 08-long-bright")
   expect tab.is_visible("No test but 08-long-bright catches 32-bit sums in group 3.")
   tab.click("Keep it")
@@ -80,8 +74,7 @@ test "deleting the only test that catches a mistake is asked about first" {
 }
 
 test "a test that has a twin goes at once, and then the twin is asked about" {
-  tab = open_tab("/")
-  go_to(tab, "Tests")
+  tab = open_screen("Tests")
   tab.click("Delete 05-mid-random")
   expect tab.is_visible("Deleted 05-mid-random.") and not tab.is_visible("Keep it")
   tab.click("Delete 06-mid-wide")
@@ -101,8 +94,7 @@ test "a warning that another tab has outdated doesn't let the test be deleted" {
 }
 
 test "a pasted list adds all of its tests or none" {
-  tab = open_tab("/")
-  go_to(tab, "Tests")
+  tab = open_screen("Tests")
   tab.click("Paste tests")
   tab.type("One test to a line", "13 100 1\n14 many 1")
   tab.click("Add 2 tests")
@@ -114,8 +106,7 @@ test "a pasted list adds all of its tests or none" {
 }
 
 test "a spreadsheet's row is one test, even if its input has two lines" {
-  tab = open_tab("/")
-  go_to(tab, "Tests")
+  tab = open_screen("Tests")
   tab.click("Paste tests")
   unclosed = "13-hand\t4\t1\t\"4 1\n9 8 7 6"
   tab.type("One test to a line", unclosed)
@@ -132,8 +123,7 @@ test "a spreadsheet's row is one test, even if its input has two lines" {
 }
 
 test "a pasted size with a space in its thousands is refused, and isn't taken for two" {
-  tab = open_tab("/")
-  go_to(tab, "Tests")
+  tab = open_screen("Tests")
   tab.click("Paste tests")
   tab.type("One test to a line", "13-big 200 000 200 000 gen big")
   tab.click("Add 1 test")
@@ -148,8 +138,7 @@ test "a pasted size with a space in its thousands is refused, and isn't taken fo
 }
 
 test "the tests can be searched by their input, and sorted by size" {
-  tab = open_tab("/")
-  go_to(tab, "Tests")
+  tab = open_screen("Tests")
   tab.type("Search", "gen random")
   tab.click("Sizes")
   expect tab.texts(css(".test-name strong"))
@@ -157,16 +146,14 @@ test "the tests can be searched by their input, and sorted by size" {
 }
 
 test "the form shows a test's groups as its sizes are typed" {
-  tab = open_tab("/")
-  go_to(tab, "Tests")
+  tab = open_screen("Tests")
   tab.click("Edit 08-long-bright")
   tab.type("N =", "5000")
   expect tab.texts(css("dialog .group-chip")) == ["2", "3", "4"]
 }
 
 test "a form for a test that another tab has undone isn't saved over the next test" {
-  (tab, other) = (open_tab("/"), open_tab("/"))
-  for each_tab in [tab, other] { go_to(each_tab, "Tests") }
+  (tab, other) = (open_screen("Tests"), open_screen("Tests"))
   add_test(other, "13", "1", "1")
   tab.click("Edit 13")
   other.click("Undo last change")
@@ -177,8 +164,7 @@ test "a form for a test that another tab has undone isn't saved over the next te
 }
 
 test "a double click deletes one test, and not the one that takes its place" {
-  tab = open_tab("/")
-  go_to(tab, "Tests")
+  tab = open_screen("Tests")
 
   // Asking for the layout moves the test to a real browser, where the next row does move up.
   spot = tab.bounding_box("Delete 03-small-random")

@@ -1,19 +1,12 @@
-import json
-import test_tabs { BrowserTab, css, open_tab }
+import test_tabs { css }
 import ../rules/bank { first_bank }
 import ../rules/helpers { race }
-import ../steps { go_to, open_problem, sample_scores, scores }
+import ../steps { go_to, open_problem, open_screen, sample_scores, scores, store_bank }
 
 with test_tabs
 
-fn open_proposal() -> BrowserTab {
-  tab = open_tab("/")
-  go_to(tab, "Smaller set")
-  tab
-}
-
 test "the proposal gives a reason for each test, and the scores before and after" {
-  tab = open_proposal()
+  tab = open_screen("Smaller set")
   expect tab.is_visible("5 of the 12 tests would give the same scores")
   expect tab.has_text(css(".section-head"), "This is the smallest set that gives the same scores")
   expect tab.texts(css(".kept strong"))
@@ -36,7 +29,7 @@ test "the proposal gives a reason for each test, and the scores before and after
 }
 
 test "dropping the spare tests changes no score, and can be undone" {
-  tab = open_proposal()
+  tab = open_screen("Smaller set")
   tab.click("Delete 7 tests")
   expect tab.is_visible("Every test is needed") and tab.count(css(".kept li")) == 5
   expect scores(tab) == sample_scores
@@ -57,8 +50,7 @@ test "the slowest tests are kept, each with its reason" {
 
 test "a pinned test is kept, in place of its twin" {
   // With no test at group 2's limits, 05-mid-random is as good as 06-mid-wide.
-  tab = open_tab("/")
-  go_to(tab, "Groups")
+  tab = open_screen("Groups")
   tab.click("Edit group 2")
   for limit in ["N ≤", "Q ≤"] { tab.type(limit, "6000") }
   tab.click("Save group")
@@ -74,10 +66,10 @@ test "a pinned test is kept, in place of its twin" {
 }
 
 test "a tab that missed another's pin keeps that test, and says how many really went" {
-  tab = open_proposal()
+  tab = open_screen("Smaller set")
   var bank = first_bank()
   bank.problems[0].pin_test(bank.problems[0].tests[0].id, true)
-  tab.store(:unsent, "bank", json.encode(bank), is_heard: false)
+  store_bank(tab, bank, is_heard: false)
   tab.click("Delete 7 tests")
   expect tab.texts(css(".kept strong")).map(name => name[..2])
     == ["01", "02", "04", "06", "08", "11"]
