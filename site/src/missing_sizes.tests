@@ -41,7 +41,7 @@ test "filling in the size decides the group, one way or the other" {
 test "a missing result on a test that may join a group leaves it undecided too" {
   tab = open_limited()
   go_to(tab, "Results")
-  select_result(tab, 3, 1)
+  select_result(tab, "03-small-random", "Prefix sums")
   tab.press("delete")
   expect scores(tab) == "19–100 53 11 34 0–11 34 53–100"
   expect tab.texts(css(".finding strong"))[1] == "Prefix sums is undecided in groups 1, 2 and 4"
@@ -68,7 +68,7 @@ test "deleting a test that may be a group's only one to catch a mistake is asked
 test "the list, the form and the warning tell a catch that a test makes from one that it may" {
   tab = open_limited()
   go_to(tab, "Results")
-  select_result(tab, 2, 1)
+  select_result(tab, "02-one-lantern", "Prefix sums")
   tab.press("w")
   go_to(tab, "Tests")
   (certain, possible) =

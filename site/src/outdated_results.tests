@@ -5,21 +5,21 @@ import ./rules/problem { Problem }
 import ./rules/sample { sample_problem }
 import ./rules/test_case { Input }
 import ./steps {
-  add_test, column, edit_test, go_to, open_problem, paste_log, select_result, set_limit,
-  store_problem, stored_bank,
+  add_test, edit_test, go_to, open_problem, open_time, paste_log, result_of, results, select_result,
+  set_limit, store_problem, stored_bank,
 }
 
 with test_tabs
 
-const slow_input = 7
 const log = "10-large-narrow: WA\n11-large-wide: AC"
+const logged = ["10-large-narrow", "11-large-wide"]
 const out_of_date = "Another tab has changed this since you opened it. Cancel, and open it again."
 
 fn complaint(tab: BrowserTab) -> Text { tab.texts(css("dialog .alert.danger")).join("") }
 
 test "a log is refused whole if one of its tests has a new input, and the form keeps its text" {
   (tab, other) = (open_tab("/"), open_tab("/"))
-  paste_log(tab, slow_input, [log])
+  paste_log(tab, "Slow input", [log])
   edit_test(other, "11-large-wide", "Input", "gen wide 200000 200000 --seed 2")
   for _ in 0..2 {
     tab.click("Record 2 results")
@@ -27,45 +27,44 @@ test "a log is refused whole if one of its tests has a new input, and the form k
   }
 
   expect tab.value("Judge's log") == log
-  expect column(other, slow_input)[9..11] == ["AC", "?"]
+  expect results(other, logged, "Slow input") == ["AC", "?"]
   tab.click("Cancel")
-  paste_log(tab, slow_input, [log])
+  paste_log(tab, "Slow input", [log])
   tab.click("Record 2 results")
-  expect column(other, slow_input)[9..11] == ["WA", "AC"]
+  expect results(other, logged, "Slow input") == ["WA", "AC"]
 }
 
 test "a log is refused if the limit has changed" {
   (tab, other) = (open_tab("/"), open_tab("/"))
   if each(true, false) { set_limit(tab, "1 s") }
-  paste_log(tab, slow_input, [log])
+  paste_log(tab, "Slow input", [log])
   set_limit(other, "2 s")
   tab.click("Record 2 results")
   expect complaint(tab) == "The time limit is new. {out_of_date}"
   expect tab.value("Judge's log") == log
-  expect column(other, slow_input)[9..11] == ["AC", "?"]
+  expect results(other, logged, "Slow input") == ["AC", "?"]
 }
 
 test "a log is recorded if only another test has a new input" {
   (tab, other) = (open_tab("/"), open_tab("/"))
-  paste_log(tab, slow_input, [log])
+  paste_log(tab, "Slow input", [log])
   edit_test(other, "01-sample", "Input", "1 1")
   tab.click("Record 2 results")
-  expect column(other, slow_input)[9..11] == ["WA", "AC"]
+  expect results(other, logged, "Slow input") == ["WA", "AC"]
 }
 
 test "a time is refused if its test has a new input, even with the same verdict again" {
   (tab, other) = (open_tab("/"), open_tab("/"))
-  go_to(tab, "Results")
-  select_result(tab, 12, 1)
-  tab.click("Type a time")
+  open_time(tab, "12-large-bright", "Prefix sums")
   edit_test(other, "12-large-bright", "Input", "gen bright 200000 200000 --seed 2")
   go_to(other, "Results")
-  select_result(other, 12, 1)
+  select_result(other, "12-large-bright", "Prefix sums")
   other.press("a")
   tab.type("Time", "900 ms")
   tab.click("Save time")
   expect complaint(tab) == "12-large-bright has a new input or size. {out_of_date}"
-  expect tab.value("Time") == "900 ms" and column(other, 1)[11] == "AC"
+  expect tab.value("Time") == "900 ms"
+    and result_of(other, "12-large-bright", "Prefix sums") == "AC"
 }
 
 // What another tab may do to 12-large-bright, and whether a result for it is still good afterward.
@@ -118,12 +117,10 @@ test "whatever another tab does, heard or not, no form records on an input but t
   var problem = sample_problem(ProblemId(1))
   (first_text, model) = (copy problem.tests[11].input.text, problem.solutions[0].id)
   tab = open_problem(problem)
-  go_to(tab, "Results")
-  select_result(tab, 12, 1)
-  tab.click(if is_log { "Paste a judge's log" } else { "Type a time" })
   if is_log {
-    tab.type("Judge's log", "12-large-bright: AC 900 ms")
+    paste_log(tab, "Prefix sums", ["12-large-bright: AC 900 ms"])
   } else {
+    open_time(tab, "12-large-bright", "Prefix sums")
     tab.type("Time", "900 ms")
   }
 
@@ -144,11 +141,11 @@ test "whatever another tab does, heard or not, no form records on an input but t
 
 test "a log is recorded on a test that came after it opened, unless that has changed since" {
   (tab, other) = (open_tab("/"), open_tab("/"))
-  paste_log(tab, slow_input, ["13-late: WA"])
+  paste_log(tab, "Slow input", ["13-late: WA"])
   go_to(other, "Tests")
   add_test(other, "13-late", "5", "2")
   is_changed = each(true, false)
   if is_changed { edit_test(other, "13-late", "N =", "6") }
   tab.click("Record 1 result")
-  expect column(other, slow_input)[12] == if is_changed { "?" } else { "WA" }
+  expect result_of(other, "13-late", "Slow input") == if is_changed { "?" } else { "WA" }
 }

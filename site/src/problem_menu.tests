@@ -24,7 +24,7 @@ test "a problem is built from nothing, and the sample is left alone" {
   tab.click("Save solution")
   expect scores(tab) == "0–100"
   go_to(tab, "Results")
-  select_result(tab, 1, 1)
+  select_result(tab, "1", "Model")
   tab.press("a")
   tab.reload()
   expect scores(tab) == "100" and tab.is_visible("Every solution scores what it deserves")

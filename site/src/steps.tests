@@ -34,11 +34,6 @@ pub fn edit_test(tab: BrowserTab, test: Str, field: Str, typed: Str) {
 
 pub const sample_scores = "100 53 11 34 0 34 53–100"
 
-// Clicks a cell of the results. Rows and columns count from 1, as the sample's tests do.
-pub fn select_result(tab: BrowserTab, test: Int, solution: Int) {
-  tab.click(css("tbody tr[aria-rowindex='{test + 1}'] > :nth-child({solution + 1})"))
-}
-
 pub fn choose(tab: BrowserTab, item: Str) {
   tab.click("Problems")
   tab.click(item)
@@ -99,26 +94,69 @@ pub fn set_limit(tab: BrowserTab, limit: Str) {
   tab.click("Save limit")
 }
 
-// What the results show for one solution, counting from 1, on each test.
-pub fn column(tab: BrowserTab, solution: Int) -> List<Text> {
-  go_to(tab, "Results")
-  tab.texts(css("tbody tr[aria-rowindex] > :nth-child({solution + 1})"))
-}
-
-pub fn paste_log(tab: BrowserTab, solution: Int, lines: [Str]) {
-  go_to(tab, "Results")
-  select_result(tab, 1, solution)
-  tab.click("Paste a judge's log")
-  tab.type("Judge's log", lines.join("\n"))
-}
-
-pub fn record_log(tab: BrowserTab, solution: Int, lines: [Str]) {
-  paste_log(tab, solution, lines)
-  tab.click(css("dialog button.primary"))
-}
-
 // The range of limits, and then what sets its ends or is in its way.
 pub fn range(tab: BrowserTab) -> List<Text> {
   go_to(tab, "Scores")
   tab.texts(css(".limit-range strong, .limit-range p"))
+}
+
+// The tests that have a row under Results, from the top.
+pub fn result_rows(tab: BrowserTab) -> List<Text> { tab.texts(css(".result-test > :first-child")) }
+
+// ARIA and CSS count from 1, and the heading and the tests' names come first.
+pub fn row_selector(tab: BrowserTab, test: Str) -> Text {
+  at = result_rows(tab).find(test) else panic("{test} has no row")
+  "tr[aria-rowindex='{at + 2}']"
+}
+
+fn column_selector(tab: BrowserTab, solution: Str) -> Text {
+  at = tab.texts(css(".results th")).find(solution) else panic("{solution} has no column")
+  ":nth-child({at + 1})"
+}
+
+// A cell of the results, as a target.
+pub fn cell(tab: BrowserTab, test: Str, solution: Str) -> Text {
+  css("{row_selector(tab, test)} > {column_selector(tab, solution)}")
+}
+
+pub fn select_result(tab: BrowserTab, test: Str, solution: Str) {
+  tab.click(cell(tab, test, solution))
+}
+
+// Each solution's verdict on one test.
+pub fn row(tab: BrowserTab, test: Str) -> Text {
+  tab.texts(css("{row_selector(tab, test)} .verdict")).join(" ")
+}
+
+// What Results shows for one solution on each test.
+pub fn column(tab: BrowserTab, solution: Str) -> List<Text> {
+  go_to(tab, "Results")
+  tab.texts(css("tbody tr[aria-rowindex] > {column_selector(tab, solution)}"))
+}
+
+pub fn results(tab: BrowserTab, tests: [Str], solution: Str) -> List<Text> {
+  go_to(tab, "Results")
+  tests.flat_map(test => tab.texts(cell(tab, test, solution)))
+}
+
+pub fn result_of(tab: BrowserTab, test: Str, solution: Str) -> Text {
+  results(tab, [test], solution)[0]
+}
+
+pub fn open_time(tab: BrowserTab, test: Str, solution: Str) {
+  go_to(tab, "Results")
+  select_result(tab, test, solution)
+  tab.click("Type a time")
+}
+
+pub fn paste_log(tab: BrowserTab, solution: Str, lines: [Str]) {
+  go_to(tab, "Results")
+  select_result(tab, result_rows(tab)[0], solution)
+  tab.click("Paste a judge's log")
+  tab.type("Judge's log", lines.join("\n"))
+}
+
+pub fn record_log(tab: BrowserTab, solution: Str, lines: [Str]) {
+  paste_log(tab, solution, lines)
+  tab.click(css("dialog button.primary"))
 }

@@ -104,7 +104,7 @@ test "the count of deleted tests is the number that went, whatever the tab had m
 
 test "the count of tests marked as passed is the number that were, whatever the tab had missed" {
   tab = open_screen("Results")
-  select_result(tab, 11, 7)
+  select_result(tab, "11-large-wide", "Slow input")
   (missing, said) = each((0, "0 tests"), (1, "1 test"), (3, "3 tests"))
   var bank = first_bank()
   edit theirs = bank.problems[0]

@@ -2,7 +2,8 @@
 import test_tabs { css, open_tab }
 import ./rules/helpers { race, rerun }
 import ./steps {
-  column, go_to, open_problem, range, sample_scores, scores, select_result, set_limit, stored_text,
+  column, go_to, open_problem, range, results, sample_scores, scores, select_result, set_limit,
+  stored_text,
 }
 
 with test_tabs
@@ -16,7 +17,7 @@ test "a cell and a solution's details show the time, and what the result counts 
   tab.click("Square")
   expect tab.texts(css(".group-run:nth-of-type(2) .run")) == shown
   tab.click("Close")
-  expect column(tab, 2) == shown
+  expect column(tab, "Square") == shown
   expect tab.attribute(css(".run", text: shown[2]), "data-tip")
     == "AC at 1,100 ms. It counts as TLE at 1 s."
 }
@@ -75,12 +76,13 @@ test "the sample's results are taken as recorded under its first limit, as the f
   tab.click("Time limit: 1 s")
   expect not tab.has_text(css("dialog"), note)
   tab.click("Cancel")
+  tests = ["04-small-bright", "05-mid-random", "06-mid-wide", "07-long-random"]
   set_limit(tab, "2 s")
   expect scores(tab) == "100 53–100 11–34 34 0 34 53–100"
-  expect column(tab, 3)[3..7] == ["AC", "TLE→?", "TLE→?", "MLE"]
+  expect results(tab, tests, "All pairs") == ["AC", "TLE→?", "TLE→?", "MLE"]
   set_limit(tab, "500 ms")
   expect scores(tab) == "0–100 0–53 0–11 0–34 0 0–34 0–100"
-  expect column(tab, 3)[3..7] == ["AC→?", "TLE", "TLE", "MLE"]
+  expect results(tab, tests, "All pairs") == ["AC→?", "TLE", "TLE", "MLE"]
   set_limit(tab, "1 s")
   expect scores(tab) == sample_scores
 }
@@ -88,18 +90,18 @@ test "the sample's results are taken as recorded under its first limit, as the f
 test "marking the rest fills only the empty cells, and a key replaces a time with none" {
   tab = open_problem(race())
   go_to(tab, "Results")
-  for (test, key) in [(3, "t"), (4, "delete")] {
-    select_result(tab, test, 2)
+  for (test, key) in [("c", "t"), ("d", "delete")] {
+    select_result(tab, test, "Square")
     tab.press(key)
   }
 
   set_limit(tab, "2 s")
   go_to(tab, "Results")
-  select_result(tab, 1, 2)
+  select_result(tab, "a", "Square")
   tab.click("Mark the rest AC")
   expect tab.is_visible("Marked 1 test as passed by Square.")
     and tab.is_disabled("Mark the rest AC")
-  expect column(tab, 2)[2..] == ["TLE→?", "AC", "AC 1,800 ms"]
+  expect results(tab, ["c", "d", "e"], "Square") == ["TLE→?", "AC", "AC 1,800 ms"]
 }
 
 test "times and the range fit a phone" {

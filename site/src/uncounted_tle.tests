@@ -45,7 +45,7 @@ test "two such tests are asked about together, but not for a group where another
 test "so is a TLE that was stopped just short of the limit, and it goes after a yes" {
   tab = open_tab("/")
   set_limit(tab, "1 s")
-  record_log(tab, 2, ["11-large-wide: TLE 998 ms"])
+  record_log(tab, "Plain loop", ["11-large-wide: TLE 998 ms"])
   expect scores(tab) == "100 53–100 11 34 0 34 53–100"
   go_to(tab, "Tests")
   tab.click("Delete 11-large-wide")
@@ -58,7 +58,7 @@ test "so is a TLE that was stopped just short of the limit, and it goes after a 
 
 test "a catch is asked about even if such a TLE is left, and both are told if they go together" {
   tab = open_at_raised_limit()
-  record_log(tab, 3, ["06-mid-wide: TLE"])
+  record_log(tab, "All pairs", ["06-mid-wide: TLE"])
   go_to(tab, "Tests")
   tab.click("Delete 06-mid-wide")
   expect tab.is_visible("No test but 06-mid-wide catches All pairs in group 2.")
@@ -71,7 +71,7 @@ test "a catch is asked about even if such a TLE is left, and both are told if th
 test "such a TLE is asked about on a test that's in no group" {
   tab = open_at_raised_limit()
   add_test(tab, "13-huge", "300000", "1")
-  record_log(tab, 1, ["13-huge: TLE 1.5 s"])
+  record_log(tab, "Prefix sums", ["13-huge: TLE 1.5 s"])
   go_to(tab, "Tests")
   tab.click("Delete 13-huge")
   expect tab.is_visible(

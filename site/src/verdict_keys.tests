@@ -1,32 +1,31 @@
 // Typing a verdict in the results, where W and A are each a key and WA is one verdict.
-import test_tabs { BrowserTab, css, wait }
+import test_tabs { BrowserTab, wait }
 import ./rules/test_case { Verdict }
-import ./steps { column, open_screen, scores, select_result }
+import ./steps { cell, open_screen, result_of, results, scores, select_result }
 
 with test_tabs
 
-const slow_input = 7
-
-// Slow input has no result on test 11.
 fn open_empty_cell() -> BrowserTab {
   tab = open_screen("Results")
-  select_result(tab, 11, slow_input)
+  select_result(tab, "11-large-wide", "Slow input")
   tab
 }
 
 test "typing WA records WA, as one step for Undo" {
   tab = open_empty_cell()
   for key in each(["w", "a"], ["shift+W", "shift+A"]) { tab.press(key) }
-  expect column(tab, slow_input)[10] == "WA" and scores(tab) == "100 53 11 34 0 34 53"
+  expect result_of(tab, "11-large-wide", "Slow input") == "WA"
+    and scores(tab) == "100 53 11 34 0 34 53"
   tab.press("ctrl+z")
-  expect column(tab, slow_input)[10] == "?"
+  expect result_of(tab, "11-large-wide", "Slow input") == "?"
 }
 
 test "typing WA over a wrong answer leaves it one" {
   tab = open_empty_cell()
-  select_result(tab, 2, 5)
+  select_result(tab, "02-one-lantern", "Off by one")
   for key in ["w", "a"] { tab.press(key) }
-  expect column(tab, 5)[1] == "WA" and scores(tab) == "100 53 11 34 0 34 53–100"
+  expect result_of(tab, "02-one-lantern", "Off by one") == "WA"
+    and scores(tab) == "100 53 11 34 0 34 53–100"
 }
 
 test "an A that comes well after a W corrects it" {
@@ -34,17 +33,17 @@ test "an A that comes well after a W corrects it" {
   tab.press("w")
   wait(2s)
   tab.press("a")
-  expect column(tab, slow_input)[10] == "AC"
+  expect result_of(tab, "11-large-wide", "Slow input") == "AC"
 }
 
 test "W, Down and A with no pause mark two cells" {
   tab = open_empty_cell()
-  select_result(tab, 10, slow_input)
+  select_result(tab, "10-large-narrow", "Slow input")
   for key in ["w", "down", "a"] { tab.press(key) }
-  expect column(tab, slow_input)[9..11] == ["WA", "AC"]
+  expect results(tab, ["10-large-narrow", "11-large-wide"], "Slow input") == ["WA", "AC"]
 }
 
-fn shown(tab: BrowserTab) -> Text { tab.texts(css("tr[aria-rowindex='12'] .verdict"))[6] }
+fn shown(tab: BrowserTab) -> Text { tab.texts(cell(tab, "11-large-wide", "Slow input"))[0] }
 
 test "typing any verdict's code gives that verdict, whichever was typed just before" {
   set_time_limit(120s)
@@ -97,8 +96,8 @@ test "an A ends a WA only within a second of the W, with nothing but Shift betwe
     :arrow => tab.press("right")
     :held_arrow => tab.key_down("right")
     :held_delete => tab.key_down("delete")
-    :click => select_result(tab, 11, slow_input)
-    :right_click => tab.right_click(css("tr[aria-rowindex='12'] > :last-child"))
+    :click => select_result(tab, "11-large-wide", "Slow input")
+    :right_click => tab.right_click(cell(tab, "11-large-wide", "Slow input"))
     :button => tab.click("Wrong answer")
   }
 

@@ -75,7 +75,7 @@ test "a form is still saved after another tab has changed only what it doesn't s
   go_to(other, "Smaller set")
   other.click("Pin 01-sample")
   go_to(other, "Results")
-  select_result(other, 1, 2)
+  select_result(other, "01-sample", "Plain loop")
   other.press("w")
   saved = stored_text(other)
   alter(tab, if form == :group { "Points" } else { "Name" })

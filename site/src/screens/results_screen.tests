@@ -1,33 +1,32 @@
-import test_tabs { BrowserTab, css }
-import ../steps { go_to, open_screen, open_text, paste_log, sample_scores, scores, select_result }
+import test_tabs { css }
+import ../steps {
+  go_to, open_screen, open_text, paste_log, result_rows, row, row_selector, sample_scores, scores,
+  select_result,
+}
 
 with test_tabs
 
-fn row(tab: BrowserTab, test: Int) -> Text {
-  tab.texts(css("tr[aria-rowindex='{test + 1}'] .verdict")).join(" ")
-}
-
 test "a key records a result, and the score follows" {
   tab = open_screen("Results")
-  expect row(tab, 11) == "AC TLE MLE AC WA RE ?"
-  select_result(tab, 11, 7)
+  expect row(tab, "11-large-wide") == "AC TLE MLE AC WA RE ?"
+  select_result(tab, "11-large-wide", "Slow input")
   expect tab.texts(css(".solution-bar p"))
     == ["Slow input scores 53–100, and deserves 53. It has 1 result missing."]
   tab.press("t")
-  expect row(tab, 11) == "AC TLE MLE AC WA RE TLE"
+  expect row(tab, "11-large-wide") == "AC TLE MLE AC WA RE TLE"
   expect tab.texts(css(".solution-bar p")) == ["Slow input scores 53, and deserves 53."]
 }
 
 test "a block is marked by a button or cleared by Delete, as one step" {
   tab = open_screen("Results")
-  select_result(tab, 1, 2)
+  select_result(tab, "01-sample", "Plain loop")
   tab.press("shift+down")
   tab.press("shift+right")
   tab.click("Runtime error")
-  expect [1, 2, 3].map(test => row(tab, test))
+  expect ["01-sample", "02-one-lantern", "03-small-random"].map(test => row(tab, test))
     == ["AC RE RE AC AC AC AC", "AC RE RE AC WA AC AC", "AC AC AC AC AC AC AC"]
   tab.press("delete")
-  expect row(tab, 2) == "AC ? ? AC WA AC AC"
+  expect row(tab, "02-one-lantern") == "AC ? ? AC WA AC AC"
   tab.press("ctrl+z")
   tab.press("ctrl+z")
   expect scores(tab) == sample_scores
@@ -35,7 +34,7 @@ test "a block is marked by a button or cleared by Delete, as one step" {
 
 test "other keys and shortcuts record nothing" {
   tab = open_screen("Results")
-  select_result(tab, 11, 7)
+  select_result(tab, "11-large-wide", "Slow input")
   for key in ["x", "enter", "ctrl+a", "alt+w"] { tab.press(key) }
   expect tab.is_disabled("Undo last change")
 }
@@ -44,17 +43,18 @@ test "after a sort, a key still marks the test that's under the cursor" {
   tab = open_screen("Results")
   tab.click("Test")
   tab.click("Test")
-  select_result(tab, 2, 7)
+  expect result_rows(tab)[..2] == ["12-large-bright", "11-large-wide"]
+  select_result(tab, "11-large-wide", "Slow input")
   tab.press("a")
   expect scores(tab) == "100 53 11 34 0 34 100"
 }
 
 test "a column can be cleared, and filled with passes round its failures" {
   tab = open_screen("Results")
-  select_result(tab, 5, 1)
+  select_result(tab, "05-mid-random", "Prefix sums")
   tab.click("Clear column")
   expect tab.has_text(css(".solution-bar"), "Prefix sums scores 0–100,")
-  select_result(tab, 5, 1)
+  select_result(tab, "05-mid-random", "Prefix sums")
   tab.press("w")
   tab.click("Mark the rest AC")
   expect tab.is_visible("Marked 11 tests as passed by Prefix sums.")
@@ -63,36 +63,36 @@ test "a column can be cleared, and filled with passes round its failures" {
 
 test "a judge's log is previewed, and then recorded for the solution under the cursor" {
   tab = open_screen("Results")
-  select_result(tab, 1, 7)
+  select_result(tab, "01-sample", "Slow input")
   tab.click("Paste a judge's log")
   expect tab.is_disabled("Record 0 results")
   tab.type("Judge's log", "Compiled.\n01-sample.in: 맞았습니다!!\n11-large-wide.in: 시간 초과")
   expect tab.texts(css(".tally > span")) == ["AC × 1", "TLE × 1"]
   expect tab.is_visible("No result was found in “Compiled.”.")
   tab.click("Record 2 results")
-  expect row(tab, 11) == "AC TLE MLE AC WA RE TLE"
+  expect row(tab, "11-large-wide") == "AC TLE MLE AC WA RE TLE"
 }
 
 test "the browser's shortcut for clearing its history doesn't clear results" {
   tab = open_screen("Results")
-  select_result(tab, 1, 1)
+  select_result(tab, "01-sample", "Prefix sums")
   tab.press("ctrl+shift+delete")
-  expect row(tab, 1) == "AC AC AC AC AC AC AC"
+  expect row(tab, "01-sample") == "AC AC AC AC AC AC AC"
 }
 
 test "each of the sheet's keys changes a result by itself, and none does in a shortcut" {
   tab = open_screen("Results")
   for key in ["w", "t", "m", "r", "o", "p", "delete", "a", "backspace"] {
-    before = row(tab, 1)
+    before = row(tab, "01-sample")
     for held in ["ctrl", "alt", "meta", "ctrl+shift"] {
-      select_result(tab, 1, 1)
+      select_result(tab, "01-sample", "Prefix sums")
       tab.press("{held}+{key}")
-      expect row(tab, 1) == before
+      expect row(tab, "01-sample") == before
     }
 
-    select_result(tab, 1, 1)
+    select_result(tab, "01-sample", "Prefix sums")
     tab.press(key)
-    expect row(tab, 1) != before
+    expect row(tab, "01-sample") != before
   }
 }
 
@@ -123,10 +123,11 @@ expect verdict_for_key(KeyEvent { key: "q", code: "KeyA" }) is none
 
 test "too much output is recorded as a failure, which is saved and warned of like any other" {
   tab = open_screen("Results")
-  paste_log(tab, 7, ["11-large-wide: 출력 초과"])
+  paste_log(tab, "Slow input", ["11-large-wide: 출력 초과"])
   expect tab.texts(css(".tally > span")) == ["OLE × 1"]
   tab.click("Record 1 result")
-  expect row(tab, 11) == "AC TLE MLE AC WA RE OLE" and tab.is_disabled("Mark the rest AC")
+  expect row(tab, "11-large-wide") == "AC TLE MLE AC WA RE OLE"
+    and tab.is_disabled("Mark the rest AC")
   expect scores(tab) == "100 53 11 34 0 34 53"
   tab.reload()
   expect scores(tab) == "100 53 11 34 0 34 53"
@@ -143,28 +144,29 @@ test "too much output is recorded as a failure, which is saved and warned of lik
 test "a log records a presentation error, and a Korean verdict that has no space" {
   (logged, code) = each(("PE", "PE"), ("시간초과", "TLE"))
   tab = open_screen("Results")
-  paste_log(tab, 7, ["11-large-wide: {logged}"])
+  paste_log(tab, "Slow input", ["11-large-wide: {logged}"])
   expect tab.texts(css(".tally > span")) == ["{code} × 1"]
   tab.click("Record 1 result")
-  expect row(tab, 11) == "AC TLE MLE AC WA RE {code}" and scores(tab) == "100 53 11 34 0 34 53"
+  expect row(tab, "11-large-wide") == "AC TLE MLE AC WA RE {code}"
+    and scores(tab) == "100 53 11 34 0 34 53"
 }
 
 test "O and P are keys for failures, but a log's line that may mean a pass is listed" {
   tab = open_screen("Results")
   for (key, code) in [("o", "OLE"), ("p", "PE")] {
-    select_result(tab, 11, 7)
+    select_result(tab, "11-large-wide", "Slow input")
     tab.press(key)
-    expect row(tab, 11) == "AC TLE MLE AC WA RE {code}"
+    expect row(tab, "11-large-wide") == "AC TLE MLE AC WA RE {code}"
   }
 
   line = each("11-large-wide: O", "11-large-wide: OK, presentation error")
-  paste_log(tab, 7, [line])
+  paste_log(tab, "Slow input", [line])
   expect tab.is_visible("No result was found in “{line}”.") and tab.is_disabled("Record 0 results")
 }
 
 test "a pass that goes on to name a failure is listed, with a Korean ending or with no spaces" {
   tab = open_screen("Results")
-  select_result(tab, 2, 5)
+  select_result(tab, "02-one-lantern", "Off by one")
   tab.click("Paste a judge's log")
   for said in ["OK, 오답입니다", "OK 시간 초과로 종료", "OK WrongAnswer", "OK RuntimeError"] {
     line = "02-one-lantern: {said}"
@@ -186,7 +188,7 @@ test "the sample's last test is in sight at 1280 × 800, and a sheet that's cut 
   tab = open_screen("Results")
   tab.resize(1280, 800)
   (sheet, last) =
-    (tab.bounding_box(css(".results")), tab.bounding_box(css("tr[aria-rowindex='13']")))
+    (tab.bounding_box(css(".results")), tab.bounding_box(css(row_selector(tab, "12-large-bright"))))
   expect last.y + last.height <= sheet.y + sheet.height and not tab.is_visible("More tests below")
   tab.resize(1280, 700)
   expect tab.is_visible("More tests below")

@@ -59,14 +59,22 @@ test "following the findings closes the gap, until every solution scores what it
   expect tab.count(css(".finding")) == 6
 
   go_to(tab, "Results")
-  for i, key in ["a", "a", "t", "w", "w", "a", "a"] {
-    select_result(tab, 13, i + 1)
+  for (solution, key) in [
+    ("Prefix sums", "a"),
+    ("Plain loop", "a"),
+    ("All pairs", "t"),
+    ("32-bit sums", "w"),
+    ("Off by one", "w"),
+    ("Short array", "a"),
+    ("Slow input", "a"),
+  ] {
+    select_result(tab, "13-mid-bright", solution)
     tab.press(key)
   }
 
   go_to(tab, "Scores")
   tab.click("Record results")
-  select_result(tab, 11, 7)
+  select_result(tab, "11-large-wide", "Slow input")
   tab.press("t")
   expect scores(tab) == "100 53 11 11 0 34 53"
   expect tab.is_visible("Every solution scores what it deserves")
