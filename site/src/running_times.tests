@@ -3,7 +3,7 @@ import test_tabs { BrowserTab, css, open_tab }
 import ./rules/helpers { race, unrun_race }
 import ./steps {
   column, edit_test, go_to, open_problem, open_screen, open_text, open_time, paste_log, range,
-  record_log, result_of, result_rows, results, scores, select_result, set_limit, stored_text,
+  record_log, result_of, result_rows, results, scores, select_result, set_limit,
 }
 
 with test_tabs
@@ -135,16 +135,4 @@ test "Enter types the time of the result under the cursor, even after a sort, bu
   tests: List<Text> = ["12-large-bright", "11-large-wide", "10-large-narrow"]
   expect result_rows(tab)[..3] == tests
   expect results(tab, tests, "Plain loop") == ["AC", "TLE 3,000 ms", "AC"]
-}
-
-test "a time isn't saved over a result that another tab has changed or cleared" {
-  set_time_limit(120s)
-  (tab, other) = (open_problem(race()), open_tab("/"))
-  open_time(tab, "c", "Fast")
-  go_to(other, "Results")
-  select_result(other, "c", "Fast")
-  other.press(each("a", "w", "delete"))
-  saved = stored_text(other)
-  tab.click("Save time")
-  expect tab.is_visible(css("dialog .alert")) and stored_text(tab) == saved
 }

@@ -32,6 +32,20 @@ pub fn edit_test(tab: BrowserTab, test: Str, field: Str, typed: Str) {
   tab.click("Save test")
 }
 
+// The tests that have a row under Tests, from the top.
+pub fn test_names(tab: BrowserTab) -> List<Text> { tab.texts(css(".test-name strong")) }
+
+pub fn tick(tab: BrowserTab, names: [Str]) {
+  for name in names { tab.click("Tick {name}") }
+}
+
+pub fn ticked(tab: BrowserTab) -> List<Text> {
+  test_names(tab).filter(name => tab.is_checked("Tick {name}"))
+}
+
+// The sample's tests are numbered, so "01 05" stands for 01-sample and 05-mid-random.
+pub fn numbers(names: [Text]) -> Text { names.map(name => name[..2]).join(" ") }
+
 pub const sample_scores = "100 53 11 34 0 34 53–100"
 
 pub fn choose(tab: BrowserTab, item: Str) {

@@ -3,12 +3,12 @@ import test_tabs { css, role }
 import ./rules/bank { first_bank }
 import ./rules/proposal { propose }
 import ./rules/test_case { Input }
-import ./steps { add_test, go_to, open_screen, select_result, store_bank, stored_bank }
+import ./steps { add_test, go_to, open_screen, select_result, store_bank, stored_bank, test_names }
 
 with test_tabs
 
 // The tests that a later visit finds, after the sample's twelve.
-fn saved_tests() -> List<Text> { open_screen("Tests").texts(css(".test-name strong"))[12..] }
+fn saved_tests() -> List<Text> { test_names(open_screen("Tests"))[12..] }
 
 test "undoing a change that couldn't be saved doesn't erase what another tab has saved since" {
   (tab, other) = (open_screen("Tests"), open_screen("Tests"))

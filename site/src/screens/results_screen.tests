@@ -32,13 +32,6 @@ test "a block is marked by a button or cleared by Delete, as one step" {
   expect scores(tab) == sample_scores
 }
 
-test "other keys and shortcuts record nothing" {
-  tab = open_screen("Results")
-  select_result(tab, "11-large-wide", "Slow input")
-  for key in ["x", "enter", "ctrl+a", "alt+w"] { tab.press(key) }
-  expect tab.is_disabled("Undo last change")
-}
-
 test "after a sort, a key still marks the test that's under the cursor" {
   tab = open_screen("Results")
   tab.click("Test")
@@ -71,29 +64,6 @@ test "a judge's log is previewed, and then recorded for the solution under the c
   expect tab.is_visible("No result was found in “Compiled.”.")
   tab.click("Record 2 results")
   expect row(tab, "11-large-wide") == "AC TLE MLE AC WA RE TLE"
-}
-
-test "the browser's shortcut for clearing its history doesn't clear results" {
-  tab = open_screen("Results")
-  select_result(tab, "01-sample", "Prefix sums")
-  tab.press("ctrl+shift+delete")
-  expect row(tab, "01-sample") == "AC AC AC AC AC AC AC"
-}
-
-test "each of the sheet's keys changes a result by itself, and none does in a shortcut" {
-  tab = open_screen("Results")
-  for key in ["w", "t", "m", "r", "o", "p", "delete", "a", "backspace"] {
-    before = row(tab, "01-sample")
-    for held in ["ctrl", "alt", "meta", "ctrl+shift"] {
-      select_result(tab, "01-sample", "Prefix sums")
-      tab.press("{held}+{key}")
-      expect row(tab, "01-sample") == before
-    }
-
-    select_result(tab, "01-sample", "Prefix sums")
-    tab.press(key)
-    expect row(tab, "01-sample") != before
-  }
 }
 
 // A test's tab can't change its layout, so these are the events that a Korean one sends.

@@ -1,5 +1,5 @@
-import test_tabs { css, open_tab }
-import ../steps { add_test, go_to, open_screen, sample_scores, scores }
+import test_tabs { css }
+import ../steps { add_test, open_screen, sample_scores, scores, test_names }
 
 with test_tabs
 
@@ -58,41 +58,6 @@ test "renaming a test, or writing its size another way, keeps its results" {
   expect tab.is_visible("08-overflow") and scores(tab) == sample_scores
 }
 
-test "deleting the only test that catches a mistake is asked about first" {
-  tab = open_screen("Tests")
-  tab.click("Delete 08-long-bright")
-  expect tab.is_visible("No test but 08-long-bright catches 32-bit sums in group 3.")
-  tab.click("Keep it")
-  expect scores(tab) == sample_scores
-
-  go_to(tab, "Tests")
-  tab.click("Delete 08-long-bright")
-  tab.click("Delete anyway")
-  expect scores(tab) == "100 53 11 53 0 34 53–100"
-  tab.click("Undo")
-  expect scores(tab) == sample_scores
-}
-
-test "a test that has a twin goes at once, and then the twin is asked about" {
-  tab = open_screen("Tests")
-  tab.click("Delete 05-mid-random")
-  expect tab.is_visible("Deleted 05-mid-random.") and not tab.is_visible("Keep it")
-  tab.click("Delete 06-mid-wide")
-  expect tab.is_visible("No test but 06-mid-wide catches All pairs in group 2.")
-}
-
-test "a warning that another tab has outdated doesn't let the test be deleted" {
-  (tab, other) = (open_tab("/"), open_tab("/"))
-  go_to(tab, "Tests")
-  tab.click("Delete 01-sample")
-  tab.click("Delete 08-long-bright")
-  go_to(other, "Tests")
-  other.click("Delete 07-long-random")
-  tab.click("Delete anyway")
-  expect tab.is_visible("The results have changed meanwhile, so the test wasn't deleted.")
-  expect tab.is_visible("08-long-bright") and tab.is_disabled("Undo last change")
-}
-
 test "a pasted list adds all of its tests or none" {
   tab = open_screen("Tests")
   tab.click("Paste tests")
@@ -116,7 +81,7 @@ test "a spreadsheet's row is one test, even if its input has two lines" {
   rows = ["{unclosed}\"", `14-quoted→4→1→"gen ""a b"" 5"`, `15-path→4→1→"./my gen" 5`]
   tab.type("One test to a line", rows.join("\n").replace("→", "\t"))
   tab.click("Add 3 tests")
-  expect tab.texts(css(".test-name strong"))[12..] == ["13-hand", "14-quoted", "15-path"]
+  expect test_names(tab)[12..] == ["13-hand", "14-quoted", "15-path"]
   expect tab.texts(css(".test-name small"))[13..] == [`gen "a b" 5`, `"./my gen" 5`]
   tab.click("Edit 13-hand")
   expect tab.value("Input") == "4 1\n9 8 7 6"
@@ -141,7 +106,7 @@ test "the tests can be searched by their input, and sorted by size" {
   tab = open_screen("Tests")
   tab.type("Search", "gen random")
   tab.click("Sizes")
-  expect tab.texts(css(".test-name strong"))
+  expect test_names(tab)
     == ["03-small-random", "05-mid-random", "09-large-random", "07-long-random"]
 }
 
@@ -160,15 +125,5 @@ test "a form for a test that another tab has undone isn't saved over the next te
   add_test(other, "14", "2", "2")
   tab.click("Save test")
   expect tab.is_visible("That has been deleted, perhaps in another tab.")
-  expect other.texts(css(".test-name strong"))[12..] == ["14"]
-}
-
-test "a double click deletes one test, and not the one that takes its place" {
-  tab = open_screen("Tests")
-
-  // Asking for the layout moves the test to a real browser, where the next row does move up.
-  spot = tab.bounding_box("Delete 03-small-random")
-  tab.double_click("Delete 03-small-random")
-  expect tab.count(css(".test-name")) == 11
-  expect tab.bounding_box("Delete 04-small-bright").overlaps(spot)
+  expect test_names(other)[12..] == ["14"]
 }

@@ -1,9 +1,39 @@
-// Typing a verdict in the results, where W and A are each a key and WA is one verdict.
+// The keys that mark results. W and A are each a key, and yet WA is one verdict.
 import test_tabs { BrowserTab, wait }
-import ./rules/test_case { Verdict }
-import ./steps { cell, open_screen, result_of, results, scores, select_result }
+import ../rules/test_case { Verdict }
+import ../steps { cell, open_screen, result_of, results, row, scores, select_result }
 
 with test_tabs
+
+test "other keys and shortcuts record nothing" {
+  tab = open_screen("Results")
+  select_result(tab, "11-large-wide", "Slow input")
+  for key in ["x", "enter", "ctrl+a", "alt+w"] { tab.press(key) }
+  expect tab.is_disabled("Undo last change")
+}
+
+test "the browser's shortcut for clearing its history doesn't clear results" {
+  tab = open_screen("Results")
+  select_result(tab, "01-sample", "Prefix sums")
+  tab.press("ctrl+shift+delete")
+  expect row(tab, "01-sample") == "AC AC AC AC AC AC AC"
+}
+
+test "each of the sheet's keys changes a result by itself, and none does in a shortcut" {
+  tab = open_screen("Results")
+  for key in ["w", "t", "m", "r", "o", "p", "delete", "a", "backspace"] {
+    before = row(tab, "01-sample")
+    for held in ["ctrl", "alt", "meta", "ctrl+shift"] {
+      select_result(tab, "01-sample", "Prefix sums")
+      tab.press("{held}+{key}")
+      expect row(tab, "01-sample") == before
+    }
+
+    select_result(tab, "01-sample", "Prefix sums")
+    tab.press(key)
+    expect row(tab, "01-sample") != before
+  }
+}
 
 fn open_empty_cell() -> BrowserTab {
   tab = open_screen("Results")
