@@ -6,7 +6,7 @@ import ../rules/sample { sample_problem }
 import ../rules/test_case { Input }
 import ../steps {
   add_test, edit_test, go_to, open_problem, open_screen, open_time, paste_log, result_of, results,
-  select_result, set_limit, store_problem, stored_bank, stored_text,
+  scores, select_result, set_limit, store_problem, stored_bank, stored_text,
 }
 
 with test_tabs
@@ -124,6 +124,19 @@ test "a log is refused if the limit has changed" {
   expect results(other, logged, "Slow input") == ["AC", "?"]
 }
 
+test "a log is refused if its solution has been deleted, and the form keeps its text" {
+  (tab, other) = (open_tab("/"), open_tab("/"))
+  paste_log(tab, "Slow input", ["11-large-wide: AC"])
+  other.click("Slow input")
+  other.click("Delete solution")
+  expect other.is_visible("Deleted Slow input and its results.")
+  tab.click("Record 1 result")
+  expect complaint(tab) == "That has been deleted, perhaps in another tab."
+  expect tab.value("Judge's log") == "11-large-wide: AC"
+  tab.click("Cancel")
+  expect scores(tab) == "100 53 11 34 0 34"
+}
+
 test "a log is recorded if only another test has a new input" {
   (tab, other) = (open_tab("/"), open_tab("/"))
   paste_log(tab, "Slow input", [log])
@@ -239,4 +252,14 @@ test "a time isn't saved over a result that another tab has changed or cleared" 
   saved = stored_text(other)
   tab.click("Save time")
   expect tab.is_visible(css("dialog .alert")) and stored_text(tab) == saved
+}
+
+test "a time is saved though its test has a new name, and the problem a new limit" {
+  (tab, other) = (open_tab("/"), open_tab("/"))
+  open_time(tab, "12-large-bright", "Prefix sums")
+  edit_test(other, "12-large-bright", "Name", "12-big")
+  set_limit(other, "2 s")
+  tab.type("Time", "900 ms")
+  tab.click("Save time")
+  expect tab.count(css("dialog")) == 0 and result_of(tab, "12-big", "Prefix sums") == "AC 900 ms"
 }

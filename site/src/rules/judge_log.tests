@@ -144,6 +144,22 @@ test "a pass stands if what follows is no failure's name, though it starts or en
   expect results_of("10: OK, {said}") == [(1, :accepted)]
 }
 
+test "after a pass, a full name is found however it's split, in up to three whole words" {
+  said = each("run time error", "Time limitExceeded", "오 답", "틀렸 습니다", "제한시 간초과로")
+  expect results_of("10: OK, {said}") == []
+}
+
+test "an English name has to be whole words, and so has a one-word Korean name that's split" {
+  said = each(
+    "wronganswers",
+    "no timelimitexceededs",
+    "ti me limit exceeded",
+    "오 답입니다",
+    "틀 렸 습 니다",
+  )
+  expect results_of("10: OK, {said}") == [(1, :accepted)]
+}
+
 expect log_of("10: 오답입니다\n10: WrongAnswer").skipped.size == 2
 
 test "a lone O or P gives no result, since people write those for a pass" (aside: Aside) {

@@ -51,6 +51,7 @@ test "a group needs points, and a blank limit is no limit" {
 test "a deleted group comes back with the solutions that deserved it" {
   tab = open_screen("Groups")
   tab.click("Delete group 2")
+  expect tab.is_visible("Deleted group 2. Its tests are still there.")
   expect scores(tab) == "77 30 11 11 0 11 30–77"
   tab.click("Undo")
   expect scores(tab) == sample_scores and tab.texts(css(".deserved"))[1] == "53"

@@ -32,6 +32,12 @@ test "a block is marked by a button or cleared by Delete, as one step" {
   expect scores(tab) == sample_scores
 }
 
+test "a verdict's button asks for a selection if there's none" {
+  tab = open_screen("Results")
+  tab.click("Accepted")
+  expect tab.is_visible("Select the cells to mark first.") and tab.is_disabled("Undo last change")
+}
+
 test "after a sort, a key still marks the test that's under the cursor" {
   tab = open_screen("Results")
   tab.click("Test")
@@ -52,6 +58,16 @@ test "a column can be cleared, and filled with passes round its failures" {
   tab.click("Mark the rest AC")
   expect tab.is_visible("Marked 11 tests as passed by Prefix sums.")
   expect scores(tab) == "30 53 11 34 0 34 53–100"
+}
+
+test "clearing a column says so, and that message's Undo puts it back" {
+  tab = open_screen("Results")
+  select_result(tab, "01-sample", "Plain loop")
+  tab.click("Clear column")
+  expect tab.is_visible("Cleared the results of Plain loop.")
+  expect scores(tab) == "100 0–100 11 34 0 34 53–100"
+  tab.click("Undo")
+  expect scores(tab) == sample_scores
 }
 
 test "a judge's log is previewed, and then recorded for the solution under the cursor" {

@@ -110,6 +110,21 @@ test "the tests can be searched by their input, and sorted by size" {
     == ["03-small-random", "05-mid-random", "09-large-random", "07-long-random"]
 }
 
+test "a row shows only the start of a long input, and that's all that the search sees" {
+  input = "gen {"x".repeat(200)} --seed 77"
+  tab = open_screen("Tests")
+  tab.click("Paste tests")
+  tab.type("One test to a line", "13-long 5 2 {input}")
+  tab.click("Add 1 test")
+  tab.type("Search", "gen xxx")
+  expect test_names(tab) == ["13-long"] and tab.texts(css(".test-name small")) == [input[..200]]
+  tab.click("Edit 13-long")
+  expect tab.value("Input") == input and input.size == 214
+  tab.click("Cancel")
+  tab.type("Search", "seed")
+  expect test_names(tab).is_empty()
+}
+
 test "the form shows a test's groups as its sizes are typed" {
   tab = open_screen("Tests")
   tab.click("Edit 08-long-bright")

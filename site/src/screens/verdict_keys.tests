@@ -1,7 +1,7 @@
 // The keys that mark results. W and A are each a key, and yet WA is one verdict.
 import test_tabs { BrowserTab, wait }
 import ../rules/test_case { Verdict }
-import ../steps { cell, open_screen, result_of, results, row, scores, select_result }
+import ../steps { cell, open_screen, result_of, results, row, sample_scores, scores, select_result }
 
 with test_tabs
 
@@ -48,6 +48,19 @@ test "typing WA records WA, as one step for Undo" {
     and scores(tab) == "100 53 11 34 0 34 53"
   tab.press("ctrl+z")
   expect result_of(tab, "11-large-wide", "Slow input") == "?"
+}
+
+test "typing WA marks a whole block, and one Undo takes it all back" {
+  tab = open_screen("Results")
+  select_result(tab, "01-sample", "Prefix sums")
+  for key in ["shift+down", "shift+right", "w", "a"] { tab.press(key) }
+  for solution in ["Prefix sums", "Plain loop"] {
+    expect results(tab, ["01-sample", "02-one-lantern"], solution) == ["WA", "WA"]
+  }
+
+  expect scores(tab) == "0 0 11 34 0 34 53–100"
+  tab.click("Undo last change")
+  expect scores(tab) == sample_scores and tab.is_disabled("Undo last change")
 }
 
 test "typing WA over a wrong answer leaves it one" {
