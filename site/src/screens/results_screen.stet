@@ -12,7 +12,9 @@ import ../rules/solution { Solution }
 import ../rules/test_case { TestCase, Verdict }
 import ../store
 import ./parts { GroupChips, RunMark, SectionHead, VerdictMark }
+import ./sheet_edge
 import ./solution_bar { SolutionBar }
+import ./verdict_keys
 
 // The table has a column for each solution, so its cells are drawn from the problem and not the
 // row.
@@ -23,6 +25,13 @@ fn rows_for(problem: Problem) -> List<Row> {
   problem.tests.map(test => Row { id: Int(test.id), name: test.name })
 }
 
+// The widths are in pixels. The first column has a test's name, and then a chip for each group.
+const sheet_width = 1140
+const name_width = 160
+const chip_width = 25
+const least_verdict_width = 104
+const least_timed_width = 125
+
 // With more groups than this, their chips are cut off so as to leave room for the results.
 const most_chips = 10
 
@@ -32,12 +41,12 @@ fn has_times(problem: Problem) -> Bool {
 
 fn columns_for(problem: Problem) -> List<Column> {
   // A few solutions share the sheet's width, and more than that make it scroll.
-  name_width = 160 + 25 * min(problem.groups.size, most_chips)
+  test_width = name_width + chip_width * min(problem.groups.size, most_chips)
   width = max(
-    if has_times(problem) { 125 } else { 104 },
-    (1140 - name_width) / max(1, problem.solutions.size),
+    if has_times(problem) { least_timed_width } else { least_verdict_width },
+    (sheet_width - test_width) / max(1, problem.solutions.size),
   )
-  var columns: List<Column> = [data_table.column("name", "Test", width: name_width)]
+  var columns: List<Column> = [data_table.column("name", "Test", width: test_width)]
   for solution in problem.solutions {
     columns.push(
       data_table.column(
@@ -62,49 +71,13 @@ fn solution_at(problem: Problem, columns: [Column], at: Size?) -> Solution? {
 
 fn record(entries: [Entry]) { store.attempt(problem => problem.record_all(entries)) }
 
-fn is_shortcut(event: KeyEvent) -> Bool { event.ctrl or event.meta or event.alt }
-
-// A Korean keyboard gives "ㅁ" for the A key, so a key that isn't Latin goes by where it is.
-fn verdict_for_key(event: KeyEvent) -> Verdict? {
-  if is_shortcut(event) { return none }
-  letter = if event.key.size == 1 { event.key } else { try event.code.strip_prefix("Key") }
-  Verdict.all.first_where(verdict => verdict.code[..1] == letter.upper_ascii())
-}
-
-// When W was last pressed, and how many clicks and keys but Shift there have been since.
-data LastW { time_stamp: F64, presses_since: Int = 0 }
-
-const most_ms_within_wa = 1000.0
-
-// W and A are each a key, so the A of "WA" is told from a correction by how soon it comes. A key
-// that's held down is one press.
-fn ends_wa(event: KeyEvent, last_w: LastW?) -> Bool {
-  w = last_w else return false
-  verdict_for_key(event) == :accepted
-    and w.presses_since == 1
-    and (event.repeat or event.time_stamp - w.time_stamp <= most_ms_within_wa)
-}
-
-// A few pixels below the sheet's edge are only a row's padding.
-const slack = 4.0
-
 pub view ResultsScreen(problem: Problem) {
-  var hidden_below = 0.0
-  var last_w: LastW? = none
-
   live table =
     data_table.table(rows_for(problem), row => "{row.id}", columns_for(problem), is_paged: false)
   live cursor = grid.cursor(@table, can_edit: (_, _) => false, on.open: type_time())
   live current = solution_at(problem, @table.visible_columns, @cursor.cell?.column)
-
-  // The sheet may end just between two rows, and many browsers hide their scroll bars.
-  fn watch_size(sheet: HTMLElement) {
-    observer = ResizeObserver(
-      _ => @hidden_below = F64(sheet.scroll_height - sheet.client_height) - sheet.scroll_top
-    )
-    observer.observe(sheet)
-    if sheet.query_selector("table") is some(rows) { observer.observe(rows) }
-  }
+  live keys = verdict_keys.listener(on.mark: mark(value))
+  live edge = sheet_edge.watcher()
 
   fn selected_cells() -> List<(TestId, SolutionId)> {
     block = @cursor.block else return []
@@ -134,72 +107,29 @@ pub view ResultsScreen(problem: Problem) {
     Window.focus(@cursor.id)
   }
 
-  fn press(event: KeyEvent) {
-    verdict = verdict_for_key(event) else return
-    if ends_wa(event, @last_w) { return }
-    if verdict == :wrong_answer { @last_w = LastW { time_stamp: event.time_stamp } }
-    mark(verdict)
-  }
-
-  fn count_press() {
-    if edit @last_w is some(w) { w.presses_since += 1 }
-  }
-
-  // The grid keeps some keys to itself, so these hear each press before it does.
-  fn watch_presses() {
-    window.on_keydown(
-      key => if key.key != "Shift" and not key.repeat { count_press() },
-      capture: true,
-    )
-    window.on_pointerdown(_ => count_press(), capture: true)
-  }
-
   <SectionHead
     title="Results"
     hint="Select cells, and press A, W, T, M, R, O or P. Delete clears them, and Enter types a time."
   >
-    <div class="row brushes" role="group" aria-label="Mark the selected cells">
-      for verdict in Verdict.all {
-        <button
-          class="plain"
-          aria-label={verdict.label}
-          data-tip={verdict.label}
-          data-tip-keys={verdict.code[..1]}
-          on.click={mark(verdict)}
-        >
-          <VerdictMark verdict={verdict}/>
-        </button>
-      }
-      <button
-        class="plain"
-        aria-label="Not run"
-        data-tip="Not run"
-        data-tip-keys="Delete"
-        on.click={mark(none)}
-      >
-        <VerdictMark verdict={none}/>
-      </button>
-    </div>
+    <VerdictButtons on.mark={mark(value)}/>
   </SectionHead>
-
-  // The grid keeps the press of Delete to itself, so this goes by the release.
-  <div class="results-frame" class.with-times={has_times(problem)} on.mount={watch_presses()}>
+  <div class="results-frame" class.with-times={has_times(problem)}>
     <grid.Grid
       table={@table}
       cursor={@cursor}
       label="Results"
       empty="There are no tests yet."
       class="sheet results pin-first"
-      on.mount={watch_size(element)}
-      on.scroll={@hidden_below = event.distance_to_bottom}
-      on.keydown={press(event)}
-      on.keyup={if not is_shortcut(event) and event.key is "Delete" | "Backspace" { mark(none) }}
+      on.mount={@edge.watch(element)}
+      on.scroll={@edge.set_hidden(event.distance_to_bottom)}
+      on.keydown={@keys.press(event)}
+      on.keyup={@keys.release(event)}
     >
       view cell(row, field) {
         <Cell problem={problem} id={TestId(row.id)} field={field}/>
       }
     </grid.Grid>
-    if @hidden_below > slack {
+    if @edge.has_more_below {
       <span class="more-below"><Icon name={icons.arrow_down}/>"More tests below"</span>
     }
   </div>
@@ -219,6 +149,31 @@ pub view ResultsScreen(problem: Problem) {
       }
     </p>
   }
+}
+
+view VerdictButtons(on.mark: Verdict?) {
+  <div class="row brushes" role="group" aria-label="Mark the selected cells">
+    for verdict in Verdict.all {
+      <button
+        class="plain"
+        aria-label={verdict.label}
+        data-tip={verdict.label}
+        data-tip-keys={verdict_keys.key_for(verdict)}
+        on.click={on.mark(verdict)}
+      >
+        <VerdictMark verdict={verdict}/>
+      </button>
+    }
+    <button
+      class="plain"
+      aria-label="Not run"
+      data-tip="Not run"
+      data-tip-keys="Delete"
+      on.click={on.mark(none)}
+    >
+      <VerdictMark verdict={none}/>
+    </button>
+  </div>
 }
 
 view Cell(problem: Problem, id: TestId, field: Str) {

@@ -82,31 +82,6 @@ test "a judge's log is previewed, and then recorded for the solution under the c
   expect row(tab, "11-large-wide") == "AC TLE MLE AC WA RE TLE"
 }
 
-// A test's tab can't change its layout, so these are the events that a Korean one sends.
-test "a Korean keyboard's keys give the verdicts that are printed on them" {
-  (key, code, verdict) = each(
-    ("ㅁ", "KeyA", Verdict.accepted),
-    ("ㅈ", "KeyW", Verdict.wrong_answer),
-    ("ㅅ", "KeyT", Verdict.too_slow),
-    ("ㅡ", "KeyM", Verdict.out_of_memory),
-    ("ㄱ", "KeyR", Verdict.crashed),
-    ("ㅐ", "KeyO", Verdict.too_much_output),
-    ("ㅔ", "KeyP", Verdict.badly_presented),
-  )
-  expect verdict_for_key(KeyEvent { key, code }) == verdict
-  expect verdict_for_key(KeyEvent { key, code, ctrl: true }) is none
-}
-
-test "a Korean keyboard's A ends a WA too, up to a second after the W" {
-  expect verdict_for_key(KeyEvent { key: "ㅉ", code: "KeyW", shift: true }) == :wrong_answer
-  last_w = LastW { time_stamp: 5_000.0, presses_since: 1 }
-  a = KeyEvent { key: each("ㅁ", "Process"), code: "KeyA", time_stamp: 6_000.0 }
-  expect ends_wa(a, last_w) and not ends_wa(KeyEvent { ..a, time_stamp: 6_001.0 }, last_w)
-}
-
-// On a French keyboard, Q is where the A would be.
-expect verdict_for_key(KeyEvent { key: "q", code: "KeyA" }) is none
-
 test "too much output is recorded as a failure, which is saved and warned of like any other" {
   tab = open_screen("Results")
   paste_log(tab, "Slow input", ["11-large-wide: 출력 초과"])

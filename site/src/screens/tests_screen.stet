@@ -11,6 +11,11 @@ import ./deleting { delete_tests }
 import ./parts { DeleteButton, GroupChips, SectionHead }
 import ./test_ticks { TickBar, TickBox }
 
+const most_input_bytes = 200
+
+// A row has only this much of a test's input, so the search finds nothing that comes after it.
+fn start_of_input(test: TestCase) -> Str { test.input.text.first_bytes(most_input_bytes) }
+
 // What the table sorts and searches by. The cells are drawn from the test at `at`.
 data Row { at: Int, id: Int, name: Text, input: Text, size: Int?, caught: Int }
 Row is fields.Fields
@@ -21,7 +26,7 @@ fn row_for(problem: Problem, at: Size) -> Row {
     at,
     id: Int(test.id),
     name: test.name,
-    input: test.input.text.first_bytes(200),
+    input: start_of_input(test),
     size: if problem.dimensions.first() is some(first) {
       test.input.sizes.get(first.id)
     } else {
@@ -91,7 +96,7 @@ view Cell(problem: Problem, at: Size, field: Str) {
 
   match field {
     "name" => <div class="test-name">
-      <strong>{test.name}</strong><small class="code">{test.input.text.first_bytes(200)}</small>
+      <strong>{test.name}</strong><small class="code">{start_of_input(test)}</small>
     </div>
     "size" => <span class="sizes">{sizes_text(problem, test)}</span>
     "groups" => <GroupChips problem={problem} test={test}/>

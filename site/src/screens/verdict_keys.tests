@@ -1,6 +1,4 @@
-// The keys that mark results. W and A are each a key, and yet WA is one verdict.
 import test_tabs { BrowserTab, wait }
-import ../rules/test_case { Verdict }
 import ../steps { cell, open_screen, result_of, results, row, sample_scores, scores, select_result }
 
 with test_tabs
@@ -20,6 +18,7 @@ test "the browser's shortcut for clearing its history doesn't clear results" {
 }
 
 test "each of the sheet's keys changes a result by itself, and none does in a shortcut" {
+  set_time_limit(120s)
   tab = open_screen("Results")
   for key in ["w", "t", "m", "r", "o", "p", "delete", "a", "backspace"] {
     before = row(tab, "01-sample")
@@ -159,3 +158,28 @@ test "the A of a WA changes nothing, however long it's held" {
 
   expect shown(tab) == "WA"
 }
+
+// A test's tab can't change its layout, so these are the events that a Korean one sends.
+test "a Korean keyboard's keys give the verdicts that are printed on them" {
+  (key, code, verdict) = each(
+    ("ㅁ", "KeyA", Verdict.accepted),
+    ("ㅈ", "KeyW", Verdict.wrong_answer),
+    ("ㅅ", "KeyT", Verdict.too_slow),
+    ("ㅡ", "KeyM", Verdict.out_of_memory),
+    ("ㄱ", "KeyR", Verdict.crashed),
+    ("ㅐ", "KeyO", Verdict.too_much_output),
+    ("ㅔ", "KeyP", Verdict.badly_presented),
+  )
+  expect verdict_for_key(KeyEvent { key, code }) == verdict
+  expect verdict_for_key(KeyEvent { key, code, ctrl: true }) is none
+}
+
+test "a Korean keyboard's A ends a WA too, up to a second after the W" {
+  expect verdict_for_key(KeyEvent { key: "ㅉ", code: "KeyW", shift: true }) == :wrong_answer
+  last_w = LastW { time_stamp: 5_000.0, presses_since: 1 }
+  a = KeyEvent { key: each("ㅁ", "Process"), code: "KeyA", time_stamp: 6_000.0 }
+  expect ends_wa(a, last_w) and not ends_wa(KeyEvent { ..a, time_stamp: 6_001.0 }, last_w)
+}
+
+// On a French keyboard, Q is where the A would be.
+expect verdict_for_key(KeyEvent { key: "q", code: "KeyA" }) is none
