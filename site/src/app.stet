@@ -4,13 +4,14 @@ import widgets/dialog
 import widgets/shortcuts { Command }
 import widgets/toasts
 import widgets/tooltips
-import ./backups { StorageAlert }
 import ./editors/editors { OpenEditor }
 import ./navigation
 import ./problem_menu { Shelf }
 import ./rules/problem { Problem }
 import ./store { Direction }
 import ./top_bar { TopBar }
+import ./unread { UnreadAlerts }
+import ./unsaved { UnsavedAlert }
 import ./workspace { Workspace }
 
 const config = site.Config { base: "./" }
@@ -47,7 +48,8 @@ view Page() {
   >
     <TopBar/>
     <main class="workspace">
-      <StorageAlert/>
+      <UnsavedAlert/>
+      <UnreadAlerts unread={store.unread_banks}/>
       if store.problem is some(problem) {
         <Workspace key={problem.id} problem={problem}/>
       } else {

@@ -1,5 +1,4 @@
 // The bank as the browser keeps it, and which problem is open. Every change comes through here.
-import json
 import storage
 import extra/undo
 import widgets/toasts
@@ -7,13 +6,11 @@ import ./rules/bank { Bank, first_bank }
 import ./rules/ids { ProblemId }
 import ./rules/problem { Problem }
 import ./rules/refusal { Refusal }
+import ./unread
 
 const max_undo_steps = 100
 const open_key = "open-problem"
 const bank_key = "bank"
-
-// Before the slot saves over text that it can't read, it copies that to a new key with this prefix.
-const unread_prefix = "bank.unread"
 
 // Undo would erase another tab's work, so it can't go back past that.
 live saved = storage.slot(
@@ -24,16 +21,7 @@ live saved = storage.slot(
   on.outside_change: forget_history(),
 )
 
-// Each saved text that couldn't be read as a bank, and that hasn't been discarded.
-pub var unread = List<Text>()
-
-task notice_unread {
-  restart on @saved.is_unreadable
-
-  find_unread()
-}
-
-live other_tabs = storage.watch(bank_key, on.outside_change: find_unread())
+pub live unread_banks = unread.finder(@saved, bank_key)
 
 var history = undo.History<Bank>.new(max_undo_steps)
 
@@ -93,7 +81,7 @@ pub fn change_bank<R: Owned, E>(make_change: pure fn(edit Bank) -> R fails E) ->
     (made, replace(edit bank, changed))
   })
 
-  find_unread()
+  @unread_banks.find()
   if before == @saved.value { return answer }
   offer_undo.stop()
   @history.record(before)
@@ -125,42 +113,11 @@ pub fn travel(direction: Direction) {
 
   // This tab may not have heard of another's save, which the slot's `set` would erase.
   @saved.change(newest => if newest == seen { newest = copy bank })
-  find_unread()
+  @unread_banks.find()
   if @saved.value == bank and bank.changed_since(seen) is some(id) { open(id) }
 }
 
 fn forget_history() {
   offer_undo.stop()
   @history.clear()
-}
-
-// What's under a key, if that's a bank which couldn't be read.
-fn unread_at(key: Str) -> Text? {
-  if key.starts_with(unread_prefix) { return Storage.get(:unsent, key) }
-  if key != bank_key or not @saved.is_unreadable { return none }
-
-  // This tab may not have heard that another has saved a good bank there.
-  text = try Storage.get(:unsent, key)
-  if json.try_decode<Bank>(text) is none { text } else { none }
-}
-
-fn find_unread() {
-  @unread.clear()
-  for key in Storage.keys(:unsent) {
-    if unread_at(key) is some(text) and not @unread.has(text) { @unread.push(text) }
-  }
-}
-
-// This goes by the text, since a save in any tab may have moved it to another key.
-pub fn discard_unread(text: Str) {
-  // The slot starts afresh if its own text goes, so what it couldn't save is saved again.
-  (bank, is_unsaved) = (copy @saved.value, @saved.has_failed and unread_at(bank_key) == text)
-
-  // If the browser refuses to remove one, it's found again, and its alert stays.
-  for key in Storage.keys(:unsent) {
-    if unread_at(key) == text { _ = Storage.set(:unsent, key, none) }
-  }
-
-  if is_unsaved { @saved.set(bank) }
-  find_unread()
 }
