@@ -44,19 +44,24 @@ pub fn open(id: ProblemId) {
 }
 
 // Changes the open problem, as one step for Undo. A change that's refused leaves it as it was.
-pub fn change(make_change: pure fn(edit Problem) fails Refusal) {
+pub fn change<R: Owned>(make_change: pure fn(edit Problem) -> R fails Refusal) -> R {
   id = @open_id
   change_bank(bank => make_change(edit bank.problems[bank.position_of(id)]))
 }
 
-// The same, for a button that has no form to show a refusal in. Returns whether it was made.
-pub fn attempt(make_change: pure fn(edit Problem) fails Refusal) -> ignorable Bool {
-  change(make_change) catch refusal {
+// The same, for a button that has no form to show a refusal in. Returns none if it was refused.
+pub fn attempt<R: Owned>(make_change: pure fn(edit Problem) -> R fails Refusal) -> ignorable R? {
+  answer = change(make_change) catch refusal {
     toasts.show("{refusal}", kind: :error)
-    return false
+    return none
   }
 
-  true
+  some(answer)
+}
+
+// The same, and then gives the `news`, with a button that undoes the change.
+pub fn attempt_and_tell(make_change: pure fn(edit Problem) fails Refusal, news: Str) {
+  if attempt(make_change) is not none { offer_undo(news) }
 }
 
 // The same, for a change that returns how many tests it touched, and whose `news` gives that
@@ -65,11 +70,7 @@ pub fn attempt_and_count(
   make_change: pure fn(edit Problem) -> Int fails Refusal,
   news: fn(Int) -> Text,
 ) {
-  id = @open_id
-  count = change_bank(bank => make_change(edit bank.problems[bank.position_of(id)])) catch refusal {
-    return toasts.show("{refusal}", kind: :error)
-  }
-
+  count = attempt(make_change) else return
   if count > 0 { offer_undo(news(count)) } else { toasts.show(news(count)) }
 }
 

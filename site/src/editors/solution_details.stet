@@ -11,9 +11,10 @@ import ../store
 
 fn delete_solution(solution: Solution) {
   navigation.close_editor()
-  if store.attempt(problem => problem.remove_solution(solution.id)) {
-    store.offer_undo("Deleted {solution.name} and its results.")
-  }
+  store.attempt_and_tell(
+    problem => problem.remove_solution(solution.id),
+    "Deleted {solution.name} and its results.",
+  )
 }
 
 pub view SolutionDetails(problem: Problem, solution: Solution) {

@@ -19,9 +19,10 @@ fn move_group(move: sortable.Move<GroupId>) {
 }
 
 fn delete_group(id: GroupId, number: Int) {
-  if store.attempt(problem => problem.remove_group(id)) {
-    store.offer_undo("Deleted group {number}. Its tests are still there.")
-  }
+  store.attempt_and_tell(
+    problem => problem.remove_group(id),
+    "Deleted group {number}. Its tests are still there.",
+  )
 }
 
 pub view GroupsScreen(problem: Problem) {

@@ -14,9 +14,10 @@ fn accept_missing(solution: Solution) {
 }
 
 fn clear_results(solution: Solution) {
-  if store.attempt(problem => problem.clear_results(solution.id)) {
-    store.offer_undo("Cleared the results of {solution.name}.")
-  }
+  store.attempt_and_tell(
+    problem => problem.clear_results(solution.id),
+    "Cleared the results of {solution.name}.",
+  )
 }
 
 pub view SolutionBar(problem: Problem, solution: Solution, can_time: Bool, on.time) {
