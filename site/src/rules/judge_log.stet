@@ -4,16 +4,13 @@ import ./ids { TestId }
 import ./run { Run, Timing }
 import ./test_case { TestCase, Verdict }
 import ./times { cut_time, is_longer }
-import ./verdict_words { has_korean_failure, read_verdict, spell_english_failure }
+import ./verdict_words { leading_verdict, names_a_failure }
 
 // `skipped` has the lines that gave no result.
 pub data JudgeLog { results: Map<TestId, Run> = Map(), skipped: List<Text> = [] }
 
 // A test's name, in the spelling by which names are compared.
 data Name { test: TestId, folded: Text }
-
-// "Time limit exceeded" is the longest.
-const most_words_in_a_verdict = 3
 
 const openers = ascii_set("([ ")
 const closers = ascii_set(")] ")
@@ -68,25 +65,4 @@ fn after_name(line: Str, name: Str) -> Text? {
   rest = try line.strip_prefix(name)
   after = rest.strip_prefix(".in") else rest.strip_prefix(".txt") else rest
   if after.bytes.first() is some(' ' | '\t' | ':' | ',') { after } else { none }
-}
-
-// A letter by itself is more likely a unit than a verdict.
-fn names_a_failure(text: Str) -> Bool {
-  words = unicode.split_where(text, c => not unicode.is_word_char(c)).filter(word => word.size > 1)
-  for at in 0..words.size {
-    if leading_verdict(words[at..]) is some(verdict) and verdict != :accepted { return true }
-    for count in 1..=min(words.size - at, most_words_in_a_verdict) {
-      if spell_english_failure(words[at..at + count]) { return true }
-    }
-  }
-
-  has_korean_failure(words.join(" "))
-}
-
-fn leading_verdict(words: [Str]) -> Verdict? {
-  for count in reverse 1..=min(words.size, most_words_in_a_verdict) {
-    if read_verdict(words[..count].join(" ")) is some(verdict) { return verdict }
-  }
-
-  none
 }
