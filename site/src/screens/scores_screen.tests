@@ -47,12 +47,16 @@ test "a deleted solution comes back with its results" {
   expect scores(tab) == sample_scores
 }
 
-test "following the findings closes the gap, until every solution scores what it deserves" {
+// This is the example in README.md.
+test "following the findings closes the gap, and then gives the smaller set" {
+  set_time_limit(120s)
   tab = open_tab("/")
   expect not tab.is_visible("Every solution scores what it deserves")
+  expect tab.texts(css(".finding strong"))[0] == "32-bit sums slips through group 2, for 23 points"
   tab.click("Add such a test")
   expect (tab.value("N ="), tab.value("Q =")) == ("5,000", "5,000")
   tab.type("Name", "13-mid-bright")
+  tab.type("Input", "gen bright 5000 5000")
   tab.click("Save test")
   expect tab.count(css(".finding")) == 4
   tab.click("Show 2 more")
@@ -73,6 +77,7 @@ test "following the findings closes the gap, until every solution scores what it
   }
 
   go_to(tab, "Scores")
+  expect tab.is_visible("Slow input is undecided in group 4")
   tab.click("Record results")
   select_result(tab, "11-large-wide", "Slow input")
   tab.press("t")
@@ -81,6 +86,8 @@ test "following the findings closes the gap, until every solution scores what it
   tab.click("See which")
   expect tab.texts(css(".kept strong"))
     == ["02-one-lantern", "04-small-bright", "08-long-bright", "11-large-wide", "13-mid-bright"]
+  tab.click("Delete 8 tests")
+  expect scores(tab) == "100 53 11 11 0 34 53"
 }
 
 test "the scoreboard sorts by the points that are certain" {
