@@ -19,10 +19,6 @@ proof fn are_no_false_alarms(
     any test in leaving { is_lost_with(loss, test, others, groups, time_limit) }
   }
 
-  prove if loss_in(none, leaving, others, solution, time_limit) is some(loss) {
-    any test in leaving { is_lost_with(loss, test, others, groups, time_limit) }
-  }
-
   prove every group in groups {
     if loss_in(group, leaving, others, solution, time_limit) is some(loss) {
       any test in leaving { is_lost_with(loss, test, others, groups, time_limit) }
